@@ -1,0 +1,68 @@
+// The steps that turn a grower's cost into a price, in the order that the merchant put them.
+import ./bands { Bands }
+import ./endings { Endings }
+import ./freight { Freight }
+import ./margin { Margin }
+import ./money { Rate }
+import ./wine { Wine }
+
+pub const max_steps = 20
+
+// There may be many kinds of freight. The other steps come once each, so their settings are in the
+// Recipe itself.
+pub type Step = freight(Freight) | margin | tax | endings
+
+pub data Recipe {
+  steps: List<Step>,
+  // The margin to aim for, by what a bottle costs once it's delivered.
+  margins: Bands<Margin>,
+  tax: Rate,
+  endings: Endings,
+  min_margin: Margin,
+}
+  where steps.size <= max_steps
+    and steps.count(step => step is :margin) == 1
+    and steps.count(step => step is :tax) == 1
+    and steps.count(step => step is :endings) == 1
+
+pub fn Step.freight_on(self, wine: Wine) -> Int {
+  if self is :freight(freight) { freight.on(wine) } else { 0 }
+}
+
+// What a bottle costs once it's in the shop. All freight counts, wherever its step stands, so no
+// order of the steps can hide a cost from the minimum margin.
+pub fn Recipe.landed_cost(self, wine: Wine) -> Int {
+  claim every step in @steps { result >= wine.cost.per_bottle() + step.freight_on(wine) }
+  claim result * wine.cost.count >= wine.cost.amount
+
+  wine.cost.per_bottle() + @steps.sum(step => step.freight_on(wine))
+}
+
+pub fn Recipe.min_margin_for(self, wine: Wine) -> Margin { wine.min_margin else @min_margin }
+
+// The lowest price that keeps the wine's minimum margin.
+pub fn Recipe.floor(self, wine: Wine) -> Int {
+  margin.floor_price(@landed_cost(wine), @min_margin_for(wine), @tax)
+}
+
+// What a bottle's price has come to after each of the steps.
+pub fn Recipe.trace(self, wine: Wine) -> List<Int> {
+  var price = wine.cost.per_bottle(), prices = List<Int>()
+  for step in @steps {
+    price = match step {
+      :freight(freight) => price + freight.on(wine)
+      :margin => margin.with_margin(price, @margins.at(@landed_cost(wine)))
+      :tax => margin.with_tax(price, @tax)
+      :endings => @endings.round(price)
+    }
+
+    prices.push(price)
+  }
+
+  prices
+}
+
+// The price that the steps ask for, before the minimum margin and the ladders have had their say.
+pub fn Recipe.target(self, wine: Wine) -> Int {
+  @trace(wine).last() else panic("a recipe has at least three steps")
+}

@@ -1,0 +1,55 @@
+import ./bands { Band }
+import ./wine { Cost }
+
+const carriage = Freight { id: 1, name: "Carriage", charge: :per_case(500) }
+const duty = Freight { id: 2, name: "Duty", charge: :per_bottle(3) }
+
+fn recipe_of(steps: List<Step>) -> Recipe {
+  Recipe {
+    steps,
+    margins: Bands { first: 4000, later: [Band { from: 2000, value: 3000 }] },
+    tax: 2000,
+    endings: Endings { styles: Bands { first: :fifty_or_ninety } },
+    min_margin: 3000,
+  }
+}
+
+const morgon = Wine {
+  id: 1,
+  grower: "Château Thibaut",
+  name: "Morgon",
+  cost: Cost { amount: 10_000, count: 12 },
+}
+
+test "each step works on what the one before it left" {
+  recipe = recipe_of([:freight(carriage), :freight(duty), :margin, :tax, :endings])
+
+  // 8,34 € + 0,42 € + 0,03 €, then divided by 0,6, and then times 1,2.
+  expect recipe.trace(morgon) == [876, 879, 1465, 1758, 1750]
+  expect recipe.target(morgon) == 1750
+}
+
+test "freight after the margin isn't marked up, but still counts toward the floor" {
+  early = recipe_of([:freight(carriage), :margin, :tax, :endings])
+  late = recipe_of([:margin, :tax, :freight(carriage), :endings])
+  expect late.trace(morgon) == [1390, 1668, 1710, 1690]
+  expect late.floor(morgon) == 1503 and early.floor(morgon) == 1503
+}
+
+test "a magnum pays for two bottles, and its landed cost picks the margin" {
+  magnum = Wine { ..morgon, format: :magnum, cost: Cost { amount: 5985, count: 3 } }
+  expect recipe_of([:freight(duty), :margin, :tax, :endings]).trace(magnum)
+    == [2001, 2859, 3431, 3450]
+}
+
+test "freight for some growers leaves the others alone" {
+  breakage = Freight { id: 3, name: "Breakage", charge: :share(150), growers: ["CHATEAU THIBAUT"] }
+  expect breakage.on(morgon) == 13
+  expect breakage.on(Wine { ..morgon, grower: "Mas Roux" }) == 0
+}
+
+test "a wine's own minimum replaces the shop's" {
+  recipe = recipe_of([:margin, :tax, :endings])
+  expect recipe.floor(morgon) == 1431
+  expect recipe.floor(Wine { ..morgon, min_margin: 1000 }) == 1113
+}
