@@ -1,0 +1,127 @@
+// How much room the floors, locks and ladders leave each price. Nothing here looks at the steps'
+// targets or at today's prices.
+//
+// A wine is known by its position in a list, where it comes after every wine that it has to stay
+// above. So one pass up the list finds the lowest prices, and one pass down finds the highest.
+import ./money { Amount }
+
+// The wine at `upper` has to cost at least `gap` more than the one at `lower`.
+pub data Link { lower: Size, upper: Size, gap: Amount } where lower < upper
+
+// A price has a floor that keeps its margin, unless it's locked.
+pub data Limit { price: Int, is_locked: Bool }
+
+pub spec fn Link.holds(self, prices: [Int]) -> Bool { prices[@upper] >= prices[@lower] + @gap }
+
+// If even the lowest prices break a link, then its upper wine is locked too low.
+pub fn Link.is_blocked(self, lowest: [Int]) -> Bool { lowest[@upper] - lowest[@lower] < @gap }
+
+pub spec fn links_fit(links: [Link], count: Int) -> Bool {
+  every link in links { link.upper < count }
+}
+
+// Whether these prices keep every floor and lock, and every link that raising a price could keep.
+pub spec fn is_allowed(prices: [Int], limits: [Limit], links: [Link]) -> Bool {
+  prices.size == limits.size
+    and links_fit(links, limits.size)
+    and (every at, limit in limits {
+      if limit.is_locked { prices[at] == limit.price } else { prices[at] >= limit.price }
+    })
+    and (every link in links { limits[link.upper].is_locked or link.holds(prices) })
+}
+
+// The lowest that the next wine can go, given the prices of all those before it.
+pub fn lowest_after(prices: [Int], floor: Int, links: [Link]) -> Int {
+  claim result >= floor
+  claim every link in links {
+    if link.upper == prices.size { result >= prices[link.lower] + link.gap }
+  }
+
+  claim result == floor
+    or (any link in links {
+      link.upper == prices.size and result == prices[link.lower] + link.gap
+    })
+
+  var lowest = floor
+  for link in links {
+    if link.upper == prices.size { lowest = max(lowest, prices[link.lower] + link.gap) }
+  }
+
+  lowest
+}
+
+pub spec fn is_lowest(lowest: [Int], limits: [Limit], links: [Link]) -> Bool {
+  is_allowed(lowest, limits, links)
+    and (every at, limit in limits {
+      lowest[at] == limit.price
+        or (any link in links {
+          link.upper == at and lowest[at] == lowest[link.lower] + link.gap
+        })
+    })
+}
+
+pub fn lowest_prices(limits: [Limit], links: [Link]) -> List<Int> {
+  proved require links_fit(links, limits.size)
+  claim is_lowest(result, limits, links)
+
+  var lowest = List<Int>()
+  for limit in limits {
+    lowest.push(
+      if limit.is_locked { limit.price } else { lowest_after(lowest, limit.price, links) }
+    )
+  }
+
+  lowest
+}
+
+// No allowed price is under the lowest one. So a blocked link can't be kept by any choice of
+// prices.
+pub proof fn nothing_is_lower(lowest: [Int], prices: [Int], limits: [Limit], links: [Link]) {
+  require is_lowest(lowest, limits, links) and is_allowed(prices, limits, links)
+  claim every at in 0..limits.size { lowest[at] <= prices[at] }
+}
+
+// The highest that a wine can go, given how high those above it can. It's none if no lock is above
+// it. A blocked link doesn't count, since giving up margin for it would gain nothing.
+pub fn highest_under(highest: [Int?], at: Size, lowest: [Int], links: [Link]) -> Int? {
+  var ceiling: Int? = none
+  for link in links {
+    if link.lower != at or link.is_blocked(lowest) { continue }
+    above = highest[link.upper] else continue
+    ceiling = min(above - link.gap, ceiling else Int.max_value())
+  }
+
+  ceiling
+}
+
+// Whether a price that stays under its ceiling always leaves room for the wines above it.
+pub spec fn leaves_room(highest: [Int?], lowest: [Int], limits: [Limit], links: [Link]) -> Bool {
+  highest.size == limits.size
+    and (every at, limit in limits {
+      if limit.is_locked { highest[at] == limit.price }
+    })
+    and (every at, ceiling in highest {
+      if ceiling is some(price) { lowest[at] <= price }
+    })
+    and (every link in links {
+      if link.holds(lowest) and highest[link.upper] is some(above) {
+        highest[link.lower] is some(below) and below + link.gap <= above
+      }
+    })
+}
+
+pub fn highest_prices(lowest: [Int], limits: [Limit], links: [Link]) -> List<Int?> {
+  proved require is_allowed(lowest, limits, links)
+  claim leaves_room(result, lowest, limits, links)
+
+  var highest = List<Int?>.filled(limits.size, none)
+  for at, limit in reverse limits {
+    highest[at] = if limit.is_locked {
+      limit.price
+    } else {
+      highest_under(highest, at, lowest, links)
+    }
+  }
+
+  highest
+}
