@@ -1,0 +1,180 @@
+// Chooses each price within the room that's left for it. The floors, locks and ladders always win.
+// After them comes leaving a price as it is, and then a preferred ending near the target.
+import ./endings { Endings }
+import ./freight { Cents }
+import ./money { Rate, whole }
+import ./room { Limit, Link }
+
+// A change is trivial if it's less than `amount`, or less than `share` of today's price.
+pub data Threshold { amount: Cents, share: Rate }
+
+pub fn Threshold.is_trivial(self, today: Int, price: Int) -> Bool {
+  change = (price - today).abs()
+  change < @amount or change * whole < @share * today
+}
+
+// All that decides the prices, apart from what's on the shelves today.
+pub type Plan {
+  pub readonly limits: List<Limit>,
+  pub readonly links: List<Link>,
+  pub readonly lowest: List<Int>,
+  highest: List<Int?>,
+  aims: List<Int>,
+  endings: Endings,
+  threshold: Threshold,
+}
+  claim room.is_lowest(@lowest, @limits, @links)
+  claim room.leaves_room(@highest, @lowest, @limits, @links)
+
+pub fn Plan.new(
+  limits: [Limit],
+  links: [Link],
+  targets: [Int],
+  endings: Endings,
+  threshold: Threshold,
+) -> Plan {
+  proved require room.links_fit(links, limits.size)
+  claim result.limits == limits and result.links == links
+
+  lowest = room.lowest_prices(limits, links)
+  highest = room.highest_prices(lowest, limits, links)
+  aims = aims_under_locks(targets, lowest, limits, links, endings)
+  Plan { limits, links, lowest, highest, aims, endings, threshold }
+}
+
+// Brings down the targets that are too close to a lock above them. Each is left room for a
+// preferred ending where it can be, so that a ladder doesn't end in 19,98 €, 19,99 € and 20,00 €.
+fn aims_under_locks(
+  targets: [Int],
+  lowest: [Int],
+  limits: [Limit],
+  links: [Link],
+  endings: Endings,
+) -> List<Int> {
+  var ceilings = List<Int?>.filled(limits.size, none)
+  for at, limit in reverse limits {
+    if limit.is_locked {
+      ceilings[at] = limit.price
+    } else if room.highest_under(ceilings, at, lowest, links) is some(ceiling) {
+      neat = endings.at_or_below(ceiling) else 0
+      ceilings[at] = if neat >= lowest[at] { neat } else { ceiling }
+    }
+  }
+
+  List.filled_by(limits.size, at => min(targets[at], ceilings[at] else targets[at]))
+}
+
+// The prices that one wine may have, once those beneath it are chosen.
+pub data Span { low: Int, high: Int? }
+
+pub fn Span.has(self, price: Int) -> Bool { @low <= price <= (@high else price) }
+
+// The span of the wine that comes after the `chosen` ones.
+pub fn Plan.span_after(self, chosen: [Int]) -> Span {
+  at = chosen.size
+  low = if @limits[at].is_locked {
+    @lowest[at]
+  } else {
+    room.lowest_after(chosen, @lowest[at], @links)
+  }
+
+  Span { low, high: @highest[at] }
+}
+
+// The price that a wine would get if it had none yet.
+pub fn Plan.ideal(self, at: Size, span: Span) -> Int {
+  claim if span.has(span.low) { span.has(result) }
+
+  aim = @aims[at]
+  if aim >= span.low { return min(aim, span.high else aim) }
+  raised = @endings.at_or_above(span.low)
+  if span.has(raised) { raised } else { span.low }
+}
+
+// Today's price stays if the rules allow it and the change would be trivial.
+pub spec fn Plan.is_choice(self, chosen: [Int], today: Int?, price: Int) -> Bool {
+  span = @span_after(chosen)
+  ideal = @ideal(chosen.size, span)
+  old_price = today else return price == ideal
+  change = max(ideal - old_price, old_price - ideal)
+  is_small = change < @threshold.amount or change * whole < @threshold.share * old_price
+  is_allowed = span.low <= old_price <= (span.high else old_price)
+  price == if is_small and is_allowed { old_price } else { ideal }
+}
+
+fn Plan.choose_after(self, chosen: [Int], today: Int?) -> Int {
+  claim @is_choice(chosen, today, result)
+
+  span = @span_after(chosen)
+  ideal = @ideal(chosen.size, span)
+  if today is some(price) and span.has(price) and @threshold.is_trivial(price, ideal) {
+    return price
+  }
+
+  ideal
+}
+
+// Whether the prices that have been chosen so far keep the rules, and leave room for the rest.
+spec fn Plan.is_sound(self, chosen: [Int]) -> Bool {
+  chosen.size <= @limits.size
+    and (every at, price in chosen { @lowest[at] <= price <= (@highest[at] else price) })
+    and (every link in @links {
+      if link.upper < chosen.size and not @limits[link.upper].is_locked { link.holds(chosen) }
+    })
+}
+
+proof fn choice_is_sound(plan: Plan, chosen: [Int], today: Int?, price: Int) {
+  require plan.is_sound(chosen) and chosen.size < plan.limits.size
+  require plan.choose_after(chosen, today) == price
+  claim plan.is_sound(chosen + [price])
+}
+
+// Whether `prices` are what a run chooses, starting from `today`.
+pub spec fn Plan.leads_to(self, today: [Int?], prices: [Int]) -> Bool {
+  prices.size == today.size
+    and (every at, price in prices { @is_choice(prices[..at], today[at], price) })
+}
+
+pub fn Plan.settle(self, today: [Int?]) -> List<Int> {
+  proved require today.size == @limits.size
+  claim room.is_allowed(result, @limits, @links)
+
+  // A link is broken only if the lowest prices break it too.
+  claim every link in @links { link.holds(result) == link.holds(@lowest) }
+  claim @leads_to(today, result)
+
+  var chosen = List<Int>()
+  for at, price_today in today {
+    invariant chosen.size == at and @is_sound(chosen)
+    invariant @leads_to(today[..at], chosen)
+
+    price = @choose_after(chosen, price_today)
+    proof choice_is_sound(self, chosen, price_today, price)
+    chosen.push(price)
+  }
+
+  chosen
+}
+
+// A run that starts from the prices that another run chose ends with the same ones.
+pub proof fn chosen_prices_stay(
+  plan: Plan,
+  before: [Int?],
+  first: [Int],
+  after: [Int?],
+  second: [Int],
+) {
+  require plan.leads_to(before, first) and plan.leads_to(after, second)
+  require after.size == first.size and (every at, price in first { after[at] == price })
+  claim second == first
+
+  prove every count in 0..first.size + 1 { second[..count] == first[..count] } by {
+    if count > 0 {
+      at = count - 1
+      prove second[..at] == first[..at]
+      prove plan.is_choice(first[..at], before[at], first[at])
+      prove plan.is_choice(second[..at], after[at], second[at])
+      prove second[at] == first[at]
+    }
+  }
+}
