@@ -5,8 +5,9 @@
 // above. So one pass up the list finds the lowest prices, and one pass down finds the highest.
 import ./money { Amount }
 
-// The wine at `upper` has to cost at least `gap` more than the one at `lower`.
-pub data Link { lower: Size, upper: Size, gap: Amount } where lower < upper
+// The wine at `upper` has to cost at least `gap` more than the one at `lower`. `ladder` is the id
+// of the ladder that says so.
+pub data Link { lower: Size, upper: Size, gap: Amount, ladder: Int = 0 } where lower < upper
 
 // A price has a floor that keeps its margin, unless it's locked.
 pub data Limit { price: Int, is_locked: Bool }
