@@ -18,7 +18,7 @@ pub type Plan {
   pub readonly limits: List<Limit>,
   pub readonly links: List<Link>,
   pub readonly lowest: List<Int>,
-  highest: List<Int?>,
+  pub readonly highest: List<Int?>,
   aims: List<Int>,
   endings: Endings,
   threshold: Threshold,

@@ -41,6 +41,8 @@ pub fn Cost.per_bottle(self) -> Int {
   @amount.ceil_div(@count)
 }
 
+pub fn Wine.shelf_price(self) -> Int? { @shelf.map(price => Int(price)) }
+
 // The name, with the format if that isn't an ordinary bottle.
 pub fn Wine.title(self) -> Text {
   if @format == :bottle { @name } else { "{@name} · {@format.label}" }

@@ -1,0 +1,120 @@
+// A whole run, from the merchant's book to her new prices. The claims here are the page's promises.
+import ./cellar { Cellar, Ladder }
+import ./margin { keeps_margin }
+import ./reasons { Reason }
+import ./recipe { Recipe }
+import ./room { Limit }
+import ./settle { Plan, Threshold }
+import ./wine { Wine }
+
+// Everything that the merchant has entered.
+pub data Book { cellar: Cellar, recipe: Recipe, threshold: Threshold }
+
+// One wine's new price. `cost` is a bottle's, with its freight.
+pub data Line { wine: Wine, price: Int, cost: Int, floor: Int, reason: Reason }
+
+// A ladder can't keep its order, because `lock` is locked too low. The wine beneath it, `lower`,
+// can't go under `lowest`, which comes from the lock or the minimum margin of `foot`.
+pub data Conflict { ladder: Int, lock: Wine, lower: Wine, lowest: Int, foot: Wine }
+
+pub data Pricing { lines: List<Line>, conflicts: List<Conflict> }
+
+fn limit_for(wine: Wine, recipe: Recipe) -> Limit {
+  price = wine.lock else return Limit { price: recipe.floor(wine), is_locked: false }
+  Limit { price, is_locked: true }
+}
+
+fn Book.plan(self) -> Plan {
+  limits = @cellar.wines.map(wine => limit_for(wine, @recipe))
+  targets = @cellar.wines.map(wine => @recipe.target(wine))
+  Plan(limits, @cellar.links, targets, @recipe.endings, @threshold)
+}
+
+// A locked wine has its locked price, and any other keeps its minimum margin.
+pub spec fn is_safe(price: Int, wine: Wine, recipe: Recipe) -> Bool {
+  if wine.lock is some(locked) { return price == locked }
+  keeps_margin(price, recipe.landed_cost(wine), wine.min_margin else recipe.min_margin, recipe.tax)
+}
+
+spec fn is_step(ladder: Ladder, rung: Int, lower: Wine, upper: Wine) -> Bool {
+  lower.id == ladder.rungs[rung - 1] and upper.id == ladder.rungs[rung]
+}
+
+spec fn Pricing.keeps_or_names_lock(self, ladder: Ladder, rung: Int) -> Bool {
+  every lower in @lines {
+    every upper in @lines {
+      if is_step(ladder, rung, lower.wine, upper.wine) and upper.price < lower.price + ladder.gap {
+        upper.wine.lock is not none
+          and (any conflict in @conflicts {
+            conflict.ladder == ladder.id and conflict.lock == upper.wine
+          })
+      }
+    }
+  }
+}
+
+pub fn Book.reprice(self) -> Pricing {
+  claim result.lines.size == @cellar.wines.size
+  claim every at, line in result.lines { line.wine == @cellar.wines[at] }
+  claim every line in result.lines { is_safe(line.price, line.wine, @recipe) }
+  claim every ladder in @cellar.ladders {
+    every rung in 1..ladder.rungs.size { result.keeps_or_names_lock(ladder, rung) }
+  }
+
+  wines = @cellar.wines
+  plan = @plan()
+  prices = plan.settle(wines.map(wine => wine.shelf_price()))
+  lines = List.filled_by(wines.size, at => Line {
+    wine: wines[at],
+    price: prices[at],
+    cost: @recipe.landed_cost(wines[at]),
+    floor: @recipe.floor(wines[at]),
+    reason: reasons.reason_for(at, @recipe.target(wines[at]), prices, plan, wines),
+  })
+
+  Pricing { lines, conflicts: conflicts_in(plan, wines) }
+}
+
+fn conflicts_in(plan: Plan, wines: [Wine]) -> List<Conflict> {
+  proved require wines.size == plan.limits.size
+  claim every link in plan.links {
+    link.holds(plan.lowest)
+      or (any conflict in result {
+        conflict.ladder == link.ladder and conflict.lock == wines[link.upper]
+      })
+  }
+
+  claim if result.is_empty() {
+    every link in plan.links { link.holds(plan.lowest) }
+  } else {
+    any link in plan.links { not link.holds(plan.lowest) }
+  }
+
+  var conflicts = List<Conflict>()
+  for link in plan.links {
+    if not link.is_blocked(plan.lowest) { continue }
+    conflicts.push(Conflict {
+      ladder: link.ladder,
+      lock: wines[link.upper],
+      lower: wines[link.lower],
+      lowest: plan.lowest[link.lower],
+      foot: wines[reasons.foot_beneath(link.lower, plan)],
+    })
+  }
+
+  conflicts
+}
+
+pub fn Line.has_moved(self) -> Bool { @wine.shelf_price() != @price }
+
+// The lines that need a new label.
+pub fn Pricing.moved(self) -> List<Line> {
+  claim result == @lines.filter(line => line.wine.shelf != line.price)
+
+  @lines.filter(line => line.has_moved())
+}
+
+// The book once its new prices are on the shelves.
+pub fn Book.shelved(self) -> Book {
+  Book { ..self, cellar: @cellar.with_shelf_prices(@reprice().lines.map(line => line.price)) }
+}

@@ -1,0 +1,50 @@
+// Why a price came out as it did. This only explains prices, and never changes one.
+import ./room { Link }
+import ./settle { Plan }
+import ./wine { Wine }
+
+// `held` has the price that the wine would have moved to. `above` has the wine that lifted it, and
+// `under` has the locked one that brought it down.
+pub type Reason = steps | locked | held(Int) | floor | above(Wine) | under(Wine)
+
+pub fn reason_for(at: Size, target: Int, prices: [Int], plan: Plan, wines: [Wine]) -> Reason {
+  if plan.limits[at].is_locked { return :locked }
+  span = plan.span_after(prices[..at])
+  ideal = plan.ideal(at, span)
+  if prices[at] != ideal { return :held(ideal) }
+  if ideal == target { return :steps }
+  if ideal < target { return :under(wines[lock_above(at, plan)]) }
+
+  link = link_that_needs(span.low, at, prices, plan.links) else return :floor
+  :above(wines[link.lower])
+}
+
+fn link_that_needs(price: Int, at: Size, prices: [Int], links: [Link]) -> Link? {
+  links.first_where(link => link.upper == at and prices[link.lower] + link.gap == price)
+}
+
+// Climbs by the tightest link each time, until it comes to a lock.
+fn lock_above(start: Size, plan: Plan) -> Size {
+  var at = start
+  while not plan.limits[at].is_locked {
+    tightest = plan.links.first_where(
+      link => link.lower == at
+        and not link.is_blocked(plan.lowest)
+        and plan.highest[link.upper].map(price => price - link.gap) == plan.highest[at]
+    )
+    at = (tightest else panic("only a lock brings a price down")).upper
+  }
+
+  at
+}
+
+// The wine whose own lock or floor decides how low this one can go. It may be the same wine.
+pub fn foot_beneath(start: Size, plan: Plan) -> Size {
+  var at = start
+  while plan.lowest[at] > plan.limits[at].price {
+    link = link_that_needs(plan.lowest[at], at, plan.lowest, plan.links)
+    at = (link else panic("only a link lifts a price off its floor")).lower
+  }
+
+  at
+}
