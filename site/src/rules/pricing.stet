@@ -24,7 +24,9 @@ fn limit_for(wine: Wine, recipe: Recipe) -> Limit {
   Limit { price, is_locked: true }
 }
 
-fn Book.plan(self) -> Plan {
+pub fn Book.shelf_prices(self) -> List<Int?> { @cellar.wines.map(wine => wine.shelf_price()) }
+
+pub fn Book.plan(self) -> Plan {
   limits = @cellar.wines.map(wine => limit_for(wine, @recipe))
   targets = @cellar.wines.map(wine => @recipe.target(wine))
   Plan(limits, @cellar.links, targets, @recipe.endings, @threshold)
@@ -61,9 +63,13 @@ pub fn Book.reprice(self) -> Pricing {
     every rung in 1..ladder.rungs.size { result.keeps_or_names_lock(ladder, rung) }
   }
 
+  // These two are for the proofs in promises.stet.
+  claim @plan().leads_to(@shelf_prices(), result.lines.map(line => line.price))
+  claim result.conflicts.is_empty() == (every link in @cellar.links { link.holds(@plan().lowest) })
+
   wines = @cellar.wines
   plan = @plan()
-  prices = plan.settle(wines.map(wine => wine.shelf_price()))
+  prices = plan.settle(@shelf_prices())
   lines = List.filled_by(wines.size, at => Line {
     wine: wines[at],
     price: prices[at],

@@ -1,0 +1,48 @@
+// The promises that compare one run with another, or with any prices at all. This file is only
+// proofs, and none of it is in the page.
+import ./pricing { Book, Pricing, is_safe }
+import ./recipe { Recipe }
+import ./room
+import ./settle
+import ./wine { Wine }
+
+proof fn shelf_price_is_ignored(recipe: Recipe, a: Wine, b: Wine) {
+  require identical(Wine { ..a, shelf: b.shelf }, b)
+  claim if recipe.floor(a) returns x {
+    if recipe.floor(b) returns y { x == y }
+  }
+
+  claim if recipe.target(a) returns x {
+    if recipe.target(b) returns y { x == y }
+  }
+}
+
+// Once the new prices are on the shelves, running the same costs again moves none of them.
+pub proof fn second_run_changes_nothing(book: Book, shelved: Book, again: Pricing) {
+  require identical(book.shelved(), shelved) and identical(shelved.reprice(), again)
+  claim every line in again.lines { line.wine.shelf == line.price }
+
+  prove every at, wine in book.cellar.wines {
+    book.recipe.floor(wine) == book.recipe.floor(shelved.cellar.wines[at])
+      and book.recipe.target(wine) == book.recipe.target(shelved.cellar.wines[at])
+  } by {
+    shelf_price_is_ignored(book.recipe, wine, shelved.cellar.wines[at])
+  }
+
+  prove identical(shelved.plan(), book.plan())
+
+  first = book.reprice().lines.map(line => line.price)
+  second = again.lines.map(line => line.price)
+  settle.chosen_prices_stay(book.plan(), book.shelf_prices(), first, shelved.shelf_prices(), second)
+}
+
+// No lock is named while there's some choice of prices that keeps every margin, lock and ladder.
+pub proof fn no_lock_is_named_in_vain(book: Book, pricing: Pricing, prices: [Int]) {
+  require identical(book.reprice(), pricing) and prices.size == book.cellar.wines.size
+  require every at, wine in book.cellar.wines { is_safe(prices[at], wine, book.recipe) }
+  require every link in book.cellar.links { link.holds(prices) }
+  claim pricing.conflicts.is_empty()
+
+  plan = book.plan()
+  room.nothing_is_lower(plan.lowest, prices, plan.limits, plan.links)
+}
