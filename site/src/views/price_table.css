@@ -1,0 +1,7 @@
+.filters { display: flex; flex-wrap: wrap; gap: .5rem; align-items: center }
+.wine { display: grid; line-height: 1.3; font-weight: 500 }
+.wine small { font-weight: 400 }
+.price { font-size: 1.05rem }
+.price.moved { font-weight: 700 }
+.change.up { color: var(--primary-text) }
+.change.down { color: var(--green) }

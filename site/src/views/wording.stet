@@ -1,0 +1,58 @@
+// The words for what the rules decided.
+import ../rules/money { euros }
+import ../rules/pricing { Conflict, Line }
+
+pub table Status | label: Str {
+  steps          | "By the steps"
+  held           | "Held"
+  floor          | "Margin floor"
+  lifted         | "Lifted"
+  lowered        | "Lowered"
+  locked         | "Locked"
+  thin           | "Locked too low"
+}
+
+pub fn status_of(line: Line) -> Status {
+  match line.reason {
+    :steps => :steps
+    :held(_) => :held
+    :floor => :floor
+    :above(_) => :lifted
+    :under(_) => :lowered
+    :locked => if line.price < line.floor { :thin } else { :locked }
+  }
+}
+
+pub fn explain(line: Line) -> Text {
+  match line.reason {
+    :steps => "This is the price that your steps ask for."
+    :held(ideal) => "Left as it is, since a move to {euros(ideal)} is too small for a new label."
+    :floor => "Raised, since the minimum margin needs at least {euros(line.floor)}."
+    :above(lower) => "Lifted, to stay above {lower.title()} on its ladder."
+    :under(upper) => "Lowered, to stay under {upper.title()}, which is locked."
+    :locked if line.price < line.floor =>
+      "Locked below its minimum margin, which needs {euros(line.floor)}."
+    :locked => "Locked, so no rule moves it."
+  }
+}
+
+pub fn name_lock(conflict: Conflict) -> Text {
+  lock = conflict.lock
+  "{lock.title()} ({lock.grower}) is locked at {euros(lock.lock else panic("only a lock blocks a ladder"))}."
+}
+
+pub fn explain_conflict(conflict: Conflict) -> Text {
+  (lower, foot) = (conflict.lower.title(), conflict.foot)
+  lowest = euros(conflict.lowest)
+  if conflict.lower.lock is not none { return "Beneath it, {lower} is locked at {lowest}." }
+
+  cause = if foot.lock is some(price) {
+    "while {foot.title()} is locked at {euros(price)}"
+  } else if foot.id == conflict.lower.id {
+    "and keep its minimum margin"
+  } else {
+    "while {foot.title()} keeps its minimum margin"
+  }
+
+  "Beneath it, {lower} can't go under {lowest} {cause}."
+}
