@@ -1,10 +1,10 @@
-import test_tabs { css, open_tab }
-import ./helpers { in_wine, shown }
+import test_tabs
+import ./helpers { in_wine, open_page, shown }
 
 with test_tabs
 
 test "a wine's row has its cost, its prices and its margin" {
-  tab = open_tab("/")
+  tab = open_page()
 
   // 64,80 € / 12 + 0,45 € is 5,85 €. At 38% and with tax that's 11,33 €, which is closest to
   // 11,50 €. That leaves 9,58 € before tax, and 3,73 € of it is 38,9%.
@@ -19,7 +19,7 @@ test "a wine's row has its cost, its prices and its margin" {
 }
 
 test "a price that isn't what the steps ask for says why" {
-  tab = open_tab("/")
+  tab = open_page()
   expect in_wine(tab, "Chablis Grand Cru Les Clos 2022", ".price, .why") == "82,00 €|Margin floor"
   expect in_wine(tab, "Vouvray Réserve 2022", ".price, .why") == "18,90 €|Lifted"
   expect in_wine(tab, "Chablis 2024", ".price, .why") == "25,00 €|Lowered"
@@ -28,7 +28,7 @@ test "a price that isn't what the steps ask for says why" {
 }
 
 test "the overview sums up the run, and names the lock that blocks a ladder" {
-  tab = open_tab("/")
+  tab = open_page()
   expect shown(tab, ".figures dd") == [
     "10 of 18", "8 up, 1 down, 1 new",
     "1 held", "1 label spared",
@@ -43,7 +43,7 @@ test "the overview sums up the run, and names the lock that blocks a ladder" {
 }
 
 test "the search finds a wine without its accents" {
-  tab = open_tab("/")
+  tab = open_page()
   tab.type("Find a wine", "cote du py")
   expect shown(tab, ".price") == ["27,00 €"]
 }

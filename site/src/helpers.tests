@@ -1,5 +1,5 @@
 // Helpers for the tests that open the page.
-import test_tabs { BrowserTab, css, in_row }
+import test_tabs { BrowserTab, css, in_row, open_blank_tab }
 
 // What the matching elements say, with ordinary spaces in place of those that don't break.
 pub fn shown(tab: BrowserTab, selector: Str) -> List<Text> { plain(tab.texts(css(selector))) }
@@ -10,3 +10,19 @@ pub fn in_wine(tab: BrowserTab, name: Str, selector: Str) -> Text {
 }
 
 fn plain(texts: [Text]) -> List<Text> { texts.map(text => text.replace("\u{a0}", " ")) }
+
+pub fn price_of(tab: BrowserTab, name: Str) -> Text { in_wine(tab, name, ".price") }
+
+// Fills in a field that saves when Enter is pressed.
+pub fn enter(tab: BrowserTab, field: Str, text: Str) {
+  tab.type(field, text)
+  tab.press_in(field, "enter")
+}
+
+// A window that's tall enough for the table to draw every wine of the example.
+pub fn open_page() -> BrowserTab {
+  tab = open_blank_tab()
+  tab.resize(1360, 1800)
+  tab.visit("/")
+  tab
+}

@@ -1,15 +1,23 @@
 // The merchant's book, which is saved in the browser, and the prices that follow from it.
 import json { Json }
 import storage
+import extra/undo
 import ./example
 import ./rules/pricing { Book }
 import ./rules/summary { summarize }
-import ./rules/wine { name_key }
+import ./rules/wine { Wine, name_key }
 
 pub data Saved { book: Book, is_example: Bool = false }
 pub Saved is Json
 
-live slot = storage.slot("ardoise", Saved { book: example.book(), is_example: true })
+var history = undo.History<Saved>.new(max_steps: 100)
+
+// The history is dropped when another tab saves, since Undo would erase that tab's work.
+live slot = storage.slot(
+  "ardoise",
+  Saved { book: example.book(), is_example: true },
+  on.outside_change: @history.clear(),
+)
 
 pub live book = @slot.value.book
 pub live pricing = @book.reprice()
@@ -17,3 +25,38 @@ pub live pricing = @book.reprice()
 // The lines as people expect to read them, by grower and then from the cheapest up.
 pub live lines = @pricing.lines.sorted_by(line => (name_key(line.wine.grower), line.cost))
 pub live summary = summarize(@pricing)
+pub live can_undo = @history.can_undo()
+pub live can_redo = @history.can_redo()
+
+// Saves a change, as one step that can be undone.
+fn save(make_change: pure fn(edit Saved)) {
+  before = copy @slot.value
+  @slot.change(saved => make_change(edit saved))
+  if @slot.value != before { @history.record(before) }
+}
+
+pub fn change(make_change: pure fn(edit Book)) { save(saved => make_change(edit saved.book)) }
+
+pub fn change_wine(id: Int, make_change: pure fn(edit Wine)) {
+  change(book => {
+    var wines = copy book.cellar.wines
+    if edit wines.first_where(wine => wine.id == id) is some(wine) { make_change(edit wine) }
+    book.cellar = book.cellar.with_wines(wines)
+  })
+}
+
+pub fn remove_wine(id: Int) {
+  change(
+    book => book.cellar = book.cellar.with_wines(book.cellar.wines.filter(wine => wine.id != id))
+  )
+}
+
+pub fn undo_change() {
+  var saved = copy @slot.value
+  if @history.undo(edit saved) { @slot.set(saved) }
+}
+
+pub fn redo_change() {
+  var saved = copy @slot.value
+  if @history.redo(edit saved) { @slot.set(saved) }
+}

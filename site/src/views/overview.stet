@@ -4,6 +4,7 @@ import ../rules/money { euros, rough_percent }
 import ../rules/pricing { Conflict }
 import ../rules/summary { basket_margin }
 import ../store
+import ./wine_sheet
 import ./wording
 
 pub view Overview() {
@@ -61,5 +62,12 @@ view ConflictNotice(conflict: Conflict) {
       " The ladder “{ladder.name}” needs it at {euros(conflict.lowest + ladder.gap)} or more. "
       {wording.explain_conflict(conflict)}
     </p>
+    <button
+      class="small"
+      aria-label="Review the lock on {conflict.lock.title()}"
+      on.click={wine_sheet.open(conflict.lock.id)}
+    >
+      "Review the lock"
+    </button>
   </div>
 }

@@ -5,3 +5,7 @@
 .price.moved { font-weight: 700 }
 .change.up { color: var(--primary-text) }
 .change.down { color: var(--green) }
+.wine button { justify-self: start; text-align: start; font-weight: inherit }
+
+/* This lifts the reason over the link that covers its row, so that its tooltip can show. */
+.why { position: relative }

@@ -7,6 +7,7 @@ import ../rules/pricing { Line }
 import ../rules/summary { change_of }
 import ../rules/wine { describe_pack }
 import ../store
+import ./wine_sheet
 import ./wording { Status }
 
 pub data Row {
@@ -72,7 +73,10 @@ pub view PriceTable() {
 
 view Cell(row: Row, field: Str) {
   match field {
-    "name" => <span class="wine">{row.name}<small>{row.pack}</small></span>
+    "name" => <span class="wine">
+      <button class="plain row-link" on.click={wine_sheet.open(row.id)}>{row.name}</button>
+      <small>{row.pack}</small>
+    </span>
     "cost" => <span class="cost muted">{euros(row.cost)}</span>
     "today" => <span class="today muted">{row.today.map(price => euros(price)) else "–"}</span>
     "price" => <span class="price" class.moved={row.change != 0}>{euros(row.price)}</span>

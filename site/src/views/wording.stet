@@ -1,6 +1,8 @@
 // The words for what the rules decided.
-import ../rules/money { euros }
+import ../rules/money { euros, percent }
 import ../rules/pricing { Conflict, Line }
+import ../rules/recipe { Recipe, Step }
+import ../rules/wine { Wine }
 
 pub table Status | label: Str {
   steps          | "By the steps"
@@ -55,4 +57,14 @@ pub fn explain_conflict(conflict: Conflict) -> Text {
   }
 
   "Beneath it, {lower} can't go under {lowest} {cause}."
+}
+
+// A step, with the setting that it has for this wine.
+pub fn describe_step(step: Step, recipe: Recipe, wine: Wine) -> Text {
+  match step {
+    :freight(freight) => freight.name
+    :margin => "Margin of {percent(recipe.margins.at(recipe.landed_cost(wine)))}"
+    :tax => "Tax of {percent(recipe.tax)}"
+    :endings => "Price ending"
+  }
 }
