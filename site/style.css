@@ -15,6 +15,8 @@
   --blue: light-dark(#2b568c, #9fc2f0);
 }
 
+small { color: var(--muted-foreground) }
+
 /* The reason for a price has the same color wherever it's shown. */
 .why {
   --tone: var(--muted-foreground);
@@ -37,4 +39,4 @@
 .prices .table-group > * { padding-inline-start: 0 }
 .prices .table-group .table-sort { margin-inline-start: -.4rem; font: 600 1rem var(--font-heading) }
 .prices .table-group .table-icon { opacity: .6; visibility: visible }
-.prices :is(td, th):has(.why) { padding-inline: 1rem 0 }
+.prices tr:not(.table-group) > :last-child { padding-inline: 1rem 0 }

@@ -1,4 +1,12 @@
+.app {
+  display: grid;
+  grid-template: auto 1fr / 22.5rem minmax(0, 1fr);
+  min-height: 100dvh;
+  background: linear-gradient(to right, var(--paper) 22.5rem, transparent 0);
+}
+
 .masthead {
+  grid-column: 1 / -1;
   display: flex;
   align-items: center;
   gap: .6rem;
@@ -16,6 +24,18 @@
 .tools .ghost:enabled:hover { background: #ffffff22 }
 .tools .ghost:disabled { opacity: .35 }
 .tools :focus-visible { outline-color: var(--cream) }
+
+aside {
+  position: sticky;
+  top: 0;
+  align-self: start;
+  display: grid;
+  grid-template-columns: minmax(0, 1fr);
+  gap: 1.1rem;
+  max-height: 100dvh;
+  overflow-y: auto;
+  padding: 1.1rem 1.25rem 1.5rem;
+}
 
 main {
   display: flex;

@@ -6,6 +6,7 @@ import widgets/tooltips
 import ./store
 import ./views/overview { Overview }
 import ./views/price_table { PriceTable }
+import ./views/steps_panel { StepsPanel }
 import ./views/wine_sheet { WineSheet }
 
 type Shortcut = undo | redo
@@ -52,6 +53,7 @@ view Page() {
         </button>
       </div>
     </header>
+    <aside aria-label="Steps and limits"><StepsPanel/></aside>
     <main>
       <Overview/>
       <PriceTable/>

@@ -24,7 +24,8 @@ test "a price that isn't what the steps ask for says why" {
   expect in_wine(tab, "Vouvray Réserve 2022", ".price, .why") == "18,90 €|Lifted"
   expect in_wine(tab, "Chablis 2024", ".price, .why") == "25,00 €|Lowered"
   expect in_wine(tab, "Vouvray Moelleux 2020 · Half liter", ".price, .why") == "19,20 €|Held"
-  expect in_wine(tab, "Brut Réserve", ".price, .margin, .why") == "35,00 €|29,5 %|Locked too low"
+  expect in_wine(tab, "Brut Réserve", ".price, .margin, .why")
+    == "35,00 €|29,5 %|Locked, low margin"
 }
 
 test "the overview sums up the run, and names the lock that blocks a ladder" {

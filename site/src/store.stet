@@ -24,18 +24,22 @@ pub live pricing = @book.reprice()
 
 // The lines as people expect to read them, by grower and then from the cheapest up.
 pub live lines = @pricing.lines.sorted_by(line => (name_key(line.wine.grower), line.cost))
+pub live growers = Set.of(@lines.map(line => line.wine.grower)).keys()
 pub live summary = summarize(@pricing)
 pub live can_undo = @history.can_undo()
 pub live can_redo = @history.can_redo()
 
 // Saves a change, as one step that can be undone.
-fn save(make_change: pure fn(edit Saved)) {
+fn save<R: Owned>(make_change: pure fn(edit Saved) -> R) -> R {
   before = copy @slot.value
-  @slot.change(saved => make_change(edit saved))
+  outcome = @slot.change(saved => make_change(edit saved))
   if @slot.value != before { @history.record(before) }
+  outcome
 }
 
-pub fn change(make_change: pure fn(edit Book)) { save(saved => make_change(edit saved.book)) }
+pub fn change<R: Owned>(make_change: pure fn(edit Book) -> R) -> R {
+  save(saved => make_change(edit saved.book))
+}
 
 pub fn change_wine(id: Int, make_change: pure fn(edit Wine)) {
   change(book => {

@@ -66,3 +66,40 @@ pub fn Recipe.trace(self, wine: Wine) -> List<Int> {
 pub fn Recipe.target(self, wine: Wine) -> Int {
   @trace(wine).last() else panic("a recipe has at least three steps")
 }
+
+// This tells the steps apart, wherever they're moved to.
+pub fn Step.id(self) -> Text {
+  match self {
+    :freight(freight) => "freight-{freight.id}"
+    :margin => "margin"
+    :tax => "tax"
+    :endings => "endings"
+  }
+}
+
+pub fn Recipe.position_of(self, step: Step) -> Size {
+  @steps.find_where(other => other.id() == step.id()) else panic("the recipe has no such step")
+}
+
+// New freight costs nothing yet, and goes just before the margin.
+pub fn Recipe.add_freight(edit self) {
+  if @steps.size >= max_steps { return }
+  ids = @steps.map(step => if step is :freight(freight) { freight.id } else { 0 })
+  freight = Freight { id: (ids.max() else 0) + 1, name: "Freight", charge: :per_bottle(0) }
+  var steps = copy @steps
+  steps.insert(@position_of(:margin), :freight(freight))
+  @steps = steps
+}
+
+pub fn Recipe.change_freight(edit self, id: Int, change: pure fn(edit Freight)) {
+  var steps = copy @steps
+  for edit step in steps {
+    if edit step is :freight(freight) and freight.id == id { change(edit freight) }
+  }
+
+  @steps = steps
+}
+
+pub fn Recipe.remove_freight(edit self, id: Int) {
+  @steps = @steps.filter(step => not (step is :freight(freight) and freight.id == id))
+}

@@ -53,7 +53,7 @@ fn columns() -> List<data_table.Column> {
     column("price", "New price", width: 104, searchable: false),
     column("change", "Change", width: 92, searchable: false),
     column("margin", "Margin", width: 84, searchable: false),
-    column("status", "Why", options: statuses, width: 140),
+    column("status", "Why", options: statuses, width: 152),
   ]
 }
 

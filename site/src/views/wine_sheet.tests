@@ -30,7 +30,7 @@ test "a lock brings down the wines beneath it, as far as their margins allow" {
   tab.click("Morgon Côte du Py 2023")
   enter(tab, "Locked price", "19.5")
   tab.click("Close")
-  expect in_wine(tab, "Morgon Côte du Py 2023", ".price, .why") == "19,50 €|Locked too low"
+  expect in_wine(tab, "Morgon Côte du Py 2023", ".price, .why") == "19,50 €|Locked, low margin"
   expect in_wine(tab, "Morgon 2024", ".price, .why") == "17,90 €|Lowered"
 }
 

@@ -11,7 +11,7 @@ pub table Status | label: Str {
   lifted         | "Lifted"
   lowered        | "Lowered"
   locked         | "Locked"
-  thin           | "Locked too low"
+  thin           | "Locked, low margin"
 }
 
 pub fn status_of(line: Line) -> Status {
