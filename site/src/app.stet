@@ -5,7 +5,7 @@ import widgets/toasts
 import widgets/tooltips
 import ./store
 import ./views/overview { Overview }
-import ./views/price_table { PriceTable }
+import ./views/sections { Sections }
 import ./views/steps_panel { StepsPanel }
 import ./views/wine_sheet { WineSheet }
 
@@ -56,7 +56,7 @@ view Page() {
     <aside aria-label="Steps and limits"><StepsPanel/></aside>
     <main>
       <Overview/>
-      <PriceTable/>
+      <Sections/>
     </main>
     <WineSheet/>
     <toasts.ToastList/>

@@ -3,6 +3,7 @@ import json { Json }
 import storage
 import extra/undo
 import ./example
+import ./rules/cellar { Cellar, Ladder }
 import ./rules/pricing { Book }
 import ./rules/summary { summarize }
 import ./rules/wine { Wine, name_key }
@@ -24,6 +25,7 @@ pub live pricing = @book.reprice()
 
 // The lines as people expect to read them, by grower and then from the cheapest up.
 pub live lines = @pricing.lines.sorted_by(line => (name_key(line.wine.grower), line.cost))
+pub live lines_by_id = Map.of(@pricing.lines, line => (line.wine.id, line))
 pub live growers = Set.of(@lines.map(line => line.wine.grower)).keys()
 pub live summary = summarize(@pricing)
 pub live can_undo = @history.can_undo()
@@ -53,6 +55,16 @@ pub fn remove_wine(id: Int) {
   change(
     book => book.cellar = book.cellar.with_wines(book.cellar.wines.filter(wine => wine.id != id))
   )
+}
+
+// Returns false, and changes nothing, if the ladders would contradict each other.
+pub fn change_ladders(make_change: pure fn(edit List<Ladder>)) -> Bool {
+  change(book => {
+    var ladders = copy book.cellar.ladders
+    make_change(edit ladders)
+    book.cellar = Cellar.of(book.cellar.wines, ladders) else return false
+    true
+  })
 }
 
 pub fn undo_change() {
