@@ -25,7 +25,7 @@ test "a price that isn't what the steps ask for says why" {
   expect in_wine(tab, "Chablis 2024", ".price, .why") == "25,00 €|Lowered"
   expect in_wine(tab, "Vouvray Moelleux 2020 · Half liter", ".price, .why") == "19,20 €|Held"
   expect in_wine(tab, "Brut Réserve", ".price, .margin, .why")
-    == "35,00 €|29,5 %|Locked, low margin"
+    == "34,00 €|27,4 %|Locked, low margin"
 }
 
 test "the overview sums up the run, and names the lock that blocks a ladder" {
@@ -33,13 +33,13 @@ test "the overview sums up the run, and names the lock that blocks a ladder" {
   expect shown(tab, ".figures dd") == [
     "10 of 18", "8 up, 1 down, 1 new",
     "1 held", "1 label spared",
-    "34,3 %", "32,4 % at today's prices",
+    "34,1 %", "31,8 % at today's prices",
     "3 of 4", "1 blocked by a lock",
   ]
 
   // 19,95 € at a margin of 30% and with tax is 34,20 €, and the ladder's gap is 3 €.
   expect shown(tab, ".conflict p") == [
-    "Brut Réserve (Champagne Lenoir-Vasseur) is locked at 35,00 €. The ladder “Champagne” needs it at 37,20 € or more. Beneath it, Brut Tradition can't go under 34,20 € and keep its minimum margin.",
+    "Brut Réserve (Champagne Lenoir-Vasseur) is locked at 34,00 €. The ladder “Champagne” needs it at 37,20 € or more, for its gap of 3,00 €. Beneath it, Brut Tradition can't go under 34,20 € and keep its minimum margin.",
   ]
 }
 

@@ -45,8 +45,8 @@ fn wines() -> List<Wine> {
     wine(13, tramontane, "Côtes Catalanes Rosé 2026", 5280, 12, none),
     wine(14, tramontane, "Côtes du Roussillon 2024", 7080, 12, 1350),
     wine(15, tramontane, "Collioure 2023", 7260, 6, 2450),
-    wine(16, champagne, "Brut Tradition", 11_340, 6, 3500),
-    Wine { ..wine(17, champagne, "Brut Réserve", 11_700, 6, 3500), lock: 3500 },
+    wine(16, champagne, "Brut Tradition", 11_340, 6, 3200),
+    Wine { ..wine(17, champagne, "Brut Réserve", 11_700, 6, 3400), lock: 3400 },
     wine(18, champagne, "Brut Tradition", 12_600, 3, 7200, format: :magnum),
   ]
 }

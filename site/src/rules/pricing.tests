@@ -33,6 +33,12 @@ test "a lock that's in a ladder's way is named, with the floor that meets it" {
     == [Conflict { ladder: 0, lock: wines[2], lower: wines[1], lowest: 1900, foot: wines[0] }]
 }
 
+test "a lock that only leaves too small a gap is named, and the order is still kept" {
+  pricing = book_of([bottle(1, 1120), Wine { ..bottle(2, 900), lock: 2000 }], [[1, 2]]).reprice()
+  expect pricing.prices() == [1990, 2000]
+  expect pricing.conflicts.map(conflict => conflict.lock.id) == [2]
+}
+
 test "two locks that leave no room between them are both named" {
   wines = [
     Wine { ..bottle(1, 500), lock: 1500 },

@@ -23,14 +23,16 @@ fn link_that_needs(price: Int, at: Size, prices: [Int], links: [Link]) -> Link? 
   links.first_where(link => link.upper == at and prices[link.lower] + link.gap == price)
 }
 
+fn ceiling_from(link: Link, plan: Plan) -> Int? {
+  (try plan.highest[link.upper]) - (try link.gap_to_keep(plan.lowest))
+}
+
 // Climbs by the tightest link each time, until it comes to a lock.
 fn lock_above(start: Size, plan: Plan) -> Size {
   var at = start
   while not plan.limits[at].is_locked {
     tightest = plan.links.first_where(
-      link => link.lower == at
-        and not link.is_blocked(plan.lowest)
-        and plan.highest[link.upper].map(price => price - link.gap) == plan.highest[at]
+      link => link.lower == at and ceiling_from(link, plan) == plan.highest[at]
     )
     at = (tightest else panic("only a lock brings a price down")).upper
   }

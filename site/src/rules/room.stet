@@ -17,6 +17,13 @@ pub spec fn Link.holds(self, prices: [Int]) -> Bool { prices[@upper] >= prices[@
 // If even the lowest prices break a link, then its upper wine is locked too low.
 pub fn Link.is_blocked(self, lowest: [Int]) -> Bool { lowest[@upper] - lowest[@lower] < @gap }
 
+// A blocked link may still have room for its order, if not for its gap. If it hasn't even that, it
+// asks for nothing, since giving up margin for it would gain nothing.
+pub fn Link.gap_to_keep(self, lowest: [Int]) -> Int? {
+  if not @is_blocked(lowest) { return @gap }
+  if lowest[@lower] < lowest[@upper] { 1 } else { none }
+}
+
 pub spec fn links_fit(links: [Link], count: Int) -> Bool {
   every link in links { link.upper < count }
 }
@@ -83,40 +90,65 @@ pub proof fn nothing_is_lower(lowest: [Int], prices: [Int], limits: [Limit], lin
 }
 
 // The highest that a wine can go, given how high those above it can. It's none if no lock is above
-// it. A blocked link doesn't count, since giving up margin for it would gain nothing.
+// it.
 pub fn highest_under(highest: [Int?], at: Size, lowest: [Int], links: [Link]) -> Int? {
+  proved require links_fit(links, lowest.size) and highest.size == lowest.size and at < lowest.size
+  claim every link in links {
+    if link.lower == at { link.fits_under(result, highest, lowest) }
+  }
+
+  claim if every above in at + 1..lowest.size {
+    lowest[above] <= (highest[above] else lowest[above])
+  } {
+    lowest[at] <= (result else lowest[at])
+  }
+
   var ceiling: Int? = none
   for link in links {
-    if link.lower != at or link.is_blocked(lowest) { continue }
+    if link.lower != at { continue }
+    gap = link.gap_to_keep(lowest) else continue
     above = highest[link.upper] else continue
-    ceiling = min(above - link.gap, ceiling else Int.max_value())
+    ceiling = min(above - gap, ceiling else Int.max_value())
   }
 
   ceiling
 }
 
-// Whether a price that stays under its ceiling always leaves room for the wines above it.
-pub spec fn leaves_room(highest: [Int?], lowest: [Int], limits: [Limit], links: [Link]) -> Bool {
+// Whether a price that's at most `ceiling` leaves the room that this link needs.
+spec fn Link.fits_under(self, ceiling: Int?, highest: [Int?], lowest: [Int]) -> Bool {
+  above = highest[@upper] else return true
+  if lowest[@lower] >= lowest[@upper] { return true }
+  ceiling is some(below) and below + (if @holds(lowest) { @gap } else { 1 }) <= above
+}
+
+// Whether the ceilings of the wines from `start` on can be met, and leave room for those above.
+pub spec fn leaves_room(
+  highest: [Int?],
+  lowest: [Int],
+  limits: [Limit],
+  links: [Link],
+  start: Int,
+) -> Bool {
   highest.size == limits.size
-    and (every at, limit in limits {
-      if limit.is_locked { highest[at] == limit.price }
+    and (every at in start..limits.size {
+      if limits[at].is_locked { highest[at] == limits[at].price }
     })
-    and (every at, ceiling in highest {
-      if ceiling is some(price) { lowest[at] <= price }
+    and (every at in start..limits.size {
+      if highest[at] is some(price) { lowest[at] <= price }
     })
     and (every link in links {
-      if link.holds(lowest) and highest[link.upper] is some(above) {
-        highest[link.lower] is some(below) and below + link.gap <= above
-      }
+      if link.lower >= start { link.fits_under(highest[link.lower], highest, lowest) }
     })
 }
 
 pub fn highest_prices(lowest: [Int], limits: [Limit], links: [Link]) -> List<Int?> {
   proved require is_allowed(lowest, limits, links)
-  claim leaves_room(result, lowest, limits, links)
+  claim leaves_room(result, lowest, limits, links, 0)
 
   var highest = List<Int?>.filled(limits.size, none)
   for at, limit in reverse limits {
+    invariant leaves_room(highest, lowest, limits, links, at)
+
     highest[at] = if limit.is_locked {
       limit.price
     } else {

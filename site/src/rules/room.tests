@@ -10,11 +10,18 @@ test "a floor pushes up the wines above it, and a lock holds down those below it
   expect highest_prices(lowest, limits, staircase) == [1800, 1900, 2000, none]
 }
 
-test "a lock that's out of reach blocks its link, and holds nothing down" {
+test "a lock that leaves no room for the gap still has the wines beneath it cost less" {
   limits = [free(1000), free(900), locked(1199)]
   lowest = lowest_prices(limits, staircase)
   expect staircase.map(link => link.is_blocked(lowest)) == [false, true]
-  expect highest_prices(lowest, limits, staircase) == [none, none, 1199]
+  expect highest_prices(lowest, limits, staircase) == [1098, 1198, 1199]
+}
+
+test "a lock that's out of reach blocks its link, and holds nothing down" {
+  limits = [free(1000), free(900), locked(1100)]
+  lowest = lowest_prices(limits, staircase)
+  expect staircase.map(link => link.is_blocked(lowest)) == [false, true]
+  expect highest_prices(lowest, limits, staircase) == [none, none, 1100]
 }
 
 test "a wine under two locks stays under the lower" {

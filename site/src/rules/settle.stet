@@ -5,6 +5,9 @@ import ./freight { Cents }
 import ./money { Rate, whole }
 import ./room { Limit, Link }
 
+// Where there's no room for a preferred ending, a multiple of this is the next best thing.
+const ten_cents = 10
+
 // A change is trivial if it's less than `amount`, or less than `share` of today's price.
 pub data Threshold { amount: Cents, share: Rate }
 
@@ -24,7 +27,7 @@ pub type Plan {
   threshold: Threshold,
 }
   claim room.is_lowest(@lowest, @limits, @links)
-  claim room.leaves_room(@highest, @lowest, @limits, @links)
+  claim room.leaves_room(@highest, @lowest, @limits, @links, 0)
 
 pub fn Plan.new(
   limits: [Limit],
@@ -51,13 +54,15 @@ fn aims_under_locks(
   links: [Link],
   endings: Endings,
 ) -> List<Int> {
+  proved require room.links_fit(links, limits.size) and lowest.size == limits.size
+
   var ceilings = List<Int?>.filled(limits.size, none)
   for at, limit in reverse limits {
     if limit.is_locked {
       ceilings[at] = limit.price
     } else if room.highest_under(ceilings, at, lowest, links) is some(ceiling) {
-      neat = endings.at_or_below(ceiling) else 0
-      ceilings[at] = if neat >= lowest[at] { neat } else { ceiling }
+      neat = [endings.at_or_below(ceiling) else 0, ceiling.floor_div(ten_cents) * ten_cents]
+      ceilings[at] = neat.first_where(price => price >= lowest[at]) else ceiling
     }
   }
 
@@ -87,8 +92,8 @@ pub fn Plan.ideal(self, at: Size, span: Span) -> Int {
 
   aim = @aims[at]
   if aim >= span.low { return min(aim, span.high else aim) }
-  raised = @endings.at_or_above(span.low)
-  if span.has(raised) { raised } else { span.low }
+  neat = [@endings.at_or_above(span.low), span.low.ceil_div(ten_cents) * ten_cents]
+  neat.first_where(price => span.has(price)) else span.low
 }
 
 // Today's price stays if the rules allow it and the change would be trivial.
@@ -141,6 +146,10 @@ pub fn Plan.settle(self, today: [Int?]) -> List<Int> {
 
   // A link is broken only if the lowest prices break it too.
   claim every link in @links { link.holds(result) == link.holds(@lowest) }
+  claim every link in @links {
+    if @lowest[link.lower] < @lowest[link.upper] { result[link.lower] < result[link.upper] }
+  }
+
   claim @leads_to(today, result)
 
   var chosen = List<Int>()

@@ -40,6 +40,8 @@ test "wines come down under a lock, and keep their endings" {
 
 test "an ending is given up before a ladder is" {
   expect on_ladder([free(1995), locked(2000)], [2190, 0]) == [1999, 2000]
+  expect on_ladder([free(1955), locked(1985)], [2190, 0]) == [1980, 1985]
+  expect on_ladder([free(1955), locked(1985)], [1950, 0]) == [1960, 1985]
 }
 
 test "a wine that can't fit under a lock keeps its own target" {

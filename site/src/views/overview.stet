@@ -59,7 +59,7 @@ view ConflictNotice(conflict: Conflict) {
     <Icon name={icons.lock}/>
     <p>
       <strong>{wording.name_lock(conflict)}</strong>
-      " The ladder “{ladder.name}” needs it at {euros(conflict.lowest + ladder.gap)} or more. "
+      " The ladder “{ladder.name}” needs it at {euros(conflict.lowest + ladder.gap)} or more, for its gap of {euros(ladder.gap)}. "
       {wording.explain_conflict(conflict)}
     </p>
     <button

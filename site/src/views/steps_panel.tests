@@ -85,7 +85,7 @@ test "the tax and the endings change every price" {
 test "a higher minimum raises every unlocked margin to it" {
   tab = open_page()
   enter(tab, "Minimum margin", "45")
-  expect shown(tab, ".margin").filter(margin => margin < "45,0 %") == ["29,5 %", "34,7 %"]
+  expect shown(tab, ".margin").filter(margin => margin < "45,0 %") == ["27,4 %", "34,7 %"]
   expect shown(tab, ".why[data-status=thin]").size == 2
 }
 
