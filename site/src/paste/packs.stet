@@ -1,0 +1,129 @@
+// Reads how a wine is sold, such as "carton de 6", "12 x 75cl" or "magnum". A wrong count would
+// divide a cost by the wrong number, so a word that isn't known is never skipped.
+import text_search
+import unicode
+import ../rules/money
+import ../rules/wine { Count, Format }
+
+// `count` is none if the text only gives a volume, or says nothing.
+pub data Pack { count: Count?, format: Format }
+
+type Meaning = count(Int) | named(Format) | volume(Format) | bottle | case | filler
+
+table meaning_of(word: Str) -> Meaning? {
+  "trois" or "three"                           => :count(3)
+  "six"                                        => :count(6)
+  "douze" or "douzaine" or "twelve" or "dozen" => :count(12)
+  "demi" or "demie" or "half" or "halve"       => :named(:half)
+  "clavelin"                                   => :named(:clavelin)
+  "magnum" or "mag"                            => :named(:magnum)
+  "jeroboam"                                   => :named(:jeroboam)
+  "bouteille" or "bottle" or "btl" or "bt" or "blle" or "unite" or "single" => :bottle
+  "carton" or "ctn" or "crt" or "caisse" or "cb" or "cbo" or "colis" => :case
+  "case" or "box" or "pack" or "owc"           => :case
+  "x" or "de" or "en" or "par" or "la" or "le" or "bois" or "of" or "per" or "a" => :filler
+  else                                         => none
+}
+
+table milliliters_in(unit: Str) -> Int? {
+  "ml" => 1
+  "cl" => 10
+  "l" or "litre" or "litres" or "liter" or "liters" => 1000
+  else => none
+}
+
+// Returns none if the text has an unknown word, disagrees with itself, or is a case of who knows
+// how many.
+pub fn read_pack(text: Str) -> Pack? {
+  meanings = try meanings_in(text)
+  var count: Count? = none, format: Format? = none
+  for meaning in meanings {
+    match meaning {
+      :count(number) => {
+        if (count else number) != number { return none }
+        count = try Count.of(number)
+      }
+      :named(found) | :volume(found) => {
+        if (format else found) != found { return none }
+        format = found
+      }
+      else => {}
+    }
+  }
+
+  if meanings.has(:case) and (count else 1) == 1 { return none }
+  if count is none and meanings.any(meaning => meaning is :bottle | :named(_)) { count = 1 }
+  Pack { count, format: format else :bottle }
+}
+
+fn meanings_in(text: Str) -> List<Meaning>? {
+  words = words_of(text_search.fold(text).replace("double magnum", "jeroboam"))
+  var meanings = List<Meaning>(), at = 0
+  while at < words.size {
+    word = words[at]
+    at += 1
+    if not word[0].is_digit() {
+      meanings.push(meaning_of(word) else try meaning_of(try word.strip_suffix("s")))
+    } else if milliliters_in(words.get(at) else "") is some(unit) {
+      meanings.push(:volume(try format_of(word, unit)))
+      at += 1
+    } else {
+      meanings.push(try meaning_of_number(word))
+    }
+  }
+
+  meanings
+}
+
+// A number with no unit is a count if it can be, and otherwise a volume, as in "6x75".
+fn meaning_of_number(number: Str) -> Meaning? {
+  if number.to_int() is some(count) and count <= wine.max_count { return :count(count) }
+  :volume(format_of(number, 10) else format_of(number, 1) else try format_of(number, 1000))
+}
+
+fn format_of(number: Str, unit: Int) -> Format? {
+  hundredths = try money.read_hundredths(number)
+  Format.all.first_where(format => format.milliliters * 100 == hundredths * unit)
+}
+
+// Splits text into runs of letters and runs of digits, so that "6x1,5l" is four words.
+fn words_of(text: Str) -> List<Text> {
+  var spaced = "", was_in_number = false
+  for character in text.replace("×", "x").replace("*", "x").replace("1/2", "demi").chars {
+    is_in_number = character.is_digit() or (was_in_number and character is ',' | '.')
+    is_in_word = is_in_number or unicode.is_letter(character)
+    if is_in_number != was_in_number or not is_in_word { spaced.push(' ') }
+    if is_in_word { spaced.push_char(character) }
+    was_in_number = is_in_number
+  }
+
+  spaced.words().list().map(word => word.strip_suffix(",") else word)
+}
+
+// Takes the format out of a name such as "Morgon 2024 (magnum)", and returns the two. "Demi" stays,
+// since it's more often the start of "demi-sec".
+pub fn split_format(name: Str) -> (Text, Text) {
+  var kept = List<Text>(), format = List<Text>()
+  for word in name.words() {
+    key = wine.name_key(word)
+    if milliliters_in(key) is not none and kept.last() is some(last) and is_volume("{last} {key}") {
+      format.push("{last} {key}")
+      kept.pop()
+    } else if key is "magnum" | "jeroboam" | "clavelin" or is_volume(word) {
+      format.push(word)
+    } else {
+      kept.push(word)
+    }
+  }
+
+  if format.is_empty() { return (kept.join(" "), "") }
+  if wine.name_key(kept.last() else "") == "double" { format.insert(0, kept.pop() else "") }
+  if wine.name_key(kept.last() else "").is_empty() { kept.pop() }
+  (kept.join(" "), format.join(" "))
+}
+
+// Whether the text ends in a number and a unit, whether or not any bottle holds that much.
+fn is_volume(text: Str) -> Bool {
+  [.., number, unit] = words_of(text.lower_ascii()) else return false
+  number[0].is_digit() and milliliters_in(unit) is not none
+}
