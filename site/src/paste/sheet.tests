@@ -1,0 +1,38 @@
+fn roles(text: Str) -> List<Role> { read_sheet(text).roles }
+
+test "cells may be set apart by tabs, semicolons, commas or runs of spaces" {
+  text = each(
+    "Morgon\t6\t58,20\r\n\r\n\t\t\nFleurie\t12\t120\n",
+    "Morgon; 6 ;58,20\nFleurie;12;120",
+    "Morgon,6,\"58,20\"\rFleurie,12,120",
+    "Morgon     6  58,20\n  Fleurie   12   120",
+  )
+  expect read_sheet(text).rows == [["Morgon", "6", "58,20"], ["Fleurie", "12", "120"]]
+}
+
+expect read_sheet("\"Les Clos\" 2022;6;280\nChablis;6").rows
+  == [["\"Les Clos\" 2022", "6", "280"], ["Chablis", "6"]]
+
+expect read_sheet("Vin\t\"Prix\nHT\"\nMorgon\t58").headings == ["Vin", "Prix HT"]
+expect read_sheet(" \n").rows.is_empty()
+
+test "headings are found under a title" {
+  sheet = read_sheet("Tarif des vins 2027\nCuvée;Colisage;Prix HT\nMorgon;6;58,20")
+  expect sheet.titles == [["Tarif des vins 2027"]] and sheet.rows == [["Morgon", "6", "58,20"]]
+}
+
+expect roles("Réf;Domaine;Appellation;Cuvée;Millésime;Contenance;Colisage;P.U. H.T.;Prix de vente")
+  == [:ignored, :grower, :wine, :wine, :vintage, :volume, :pack, :bottle_cost, :price]
+
+expect roles("Grower,Wine,Pack,Case price,Price") == [:grower, :wine, :pack, :pack_cost, :price]
+expect roles("Vin;Prix HT/bouteille;Prix carton") == [:wine, :bottle_cost, :pack_cost]
+
+// These could be a cost or a shelf price, so the merchant has to say.
+expect roles("Vin;Format;Prix") == [:wine, :pack, :ignored]
+expect roles("Vin;Prix de vente HT;Prix conseillé TTC") == [:wine, :ignored, :ignored]
+expect roles("Morgon;18,50") == [:wine, :ignored]
+
+expect roles("Roux;Morgon;2024;carton de 6;58,20;18,50\nRoux;Fleurie;;magnum;22;")
+  == [:grower, :wine, :vintage, :pack, :pack_cost, :price]
+
+test "no text makes the reader panic" (text: Text) { _ = read_sheet(text) }
