@@ -1,0 +1,73 @@
+import ./sheet { read_sheet }
+
+fn rows(text: Str, grower: Str = "", count: Count? = none) -> List<Row> {
+  pasted = read_sheet(text)
+  Reading { roles: pasted.roles, grower, count }.rows_of(pasted)
+}
+
+fn entry(
+  name: Str,
+  amount: Amount,
+  count: Count,
+  format: Format = :bottle,
+  price: Amount? = none,
+  grower: Str = "Roux",
+) -> Row {
+  :entry(Entry { grower, name, format, cost: Cost { amount, count }, price })
+}
+
+test "a list may mix bottles, magnums and cases" {
+  text = """
+    Domaine;Vin;Millésime;Conditionnement;Prix HT;Prix actuel
+    Roux;Morgon;2024;carton de 6;58,20 €;18,50 €
+    ;Morgon magnum;2024;3;64,50;-
+    ;Fleurie 2023;2023;12 x 75 cl;1 120;
+    Petit;Crémant;NV;bouteille;7,1;14€90
+    """
+  expect rows(text) == [
+    entry("Morgon 2024", 5820, 6, price: 1850),
+    entry("Morgon 2024", 6450, 3, format: :magnum),
+    entry("Fleurie 2023", 112_000, 12),
+    entry("Crémant", 710, 1, price: 1490, grower: "Petit"),
+  ]
+}
+
+test "a cost per bottle is multiplied up to its case" {
+  text = "Vin;Contenance;Colisage;Prix unitaire HT\nMorgon;75;6;9,70\nMorgon;3;;55"
+  expect rows(text, grower: "Roux")
+    == [entry("Morgon", 5820, 6), entry("Morgon", 5500, 1, format: :jeroboam)]
+}
+
+test "a pack's cost needs a count, which the merchant can give for the whole list" {
+  text = "Wine;Size;Cost\nMorgon;75 cl;58,20\nMorgon;magnum;22"
+  expect rows(text, grower: "Roux")[0] == :left_out(:no_count)
+  expect rows(text, grower: "Roux", count: 6)
+    == [entry("Morgon", 5820, 6), entry("Morgon", 2200, 1, format: :magnum)]
+}
+
+test "a row that can't be trusted is left out, with the reason" {
+  text = """
+    Grower,Wine,Pack,Cost
+    ,Morgon,6,58
+    Roux,Morgon,6,58,20
+    Roux,,6,58
+    Roux,Morgon,crate,58
+    Roux,Morgon,6,sold out
+    Roux,Morgon,6,0
+    Roux,Whites
+    """
+  expect rows(text) == [
+    :left_out(:no_grower),
+    :left_out(:too_many_cells),
+    :left_out(:no_name),
+    :left_out(:bad_pack("crate")),
+    :left_out(:bad_amount("sold out")),
+    :left_out(:bad_amount("0")),
+    :left_out(:no_figures),
+  ]
+}
+
+expect Reading { roles: [:grower, :price] }.question() == :which_is_wine
+expect Reading { roles: [:wine, :pack] }.question() == :which_is_money
+expect Reading { roles: [:wine, :pack_cost, :pack_cost] }.question() == :twice(:pack_cost)
+expect Reading { roles: [:wine, :wine, :pack_cost, :bottle_cost] }.question() is none
