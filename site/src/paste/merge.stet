@@ -1,0 +1,193 @@
+// Brings a pasted list into the wines that are already known. It never removes a wine, or touches a
+// lock, and a wine keeps its id, so it keeps its place on its ladders.
+import ../rules/wine { Cost, Format, Wine, name_key }
+import ./entries { Entry, Problem, Row }
+import ./sheet { is_year }
+
+pub data Choices {
+  // A newer vintage takes the place of the older, unless the list has both.
+  replaces_vintages: Bool = true,
+  // A list that's pasted again puts back its shelf prices, though they've been changed since.
+  restores_prices: Bool = false,
+}
+
+// `is_stale` says that the row is as it was last time, and the shelf has been repriced since.
+pub type Outcome =
+  | added(Wine)
+  | known(before: Wine, after: Wine, is_stale: Bool)
+  | left_out(Problem)
+
+// There's an outcome for each row.
+pub data Merged { wines: List<Wine>, outcomes: List<Outcome> }
+
+data Key { grower: Text, name: Text, format: Format }
+
+fn key_of(grower: Str, name: Str, format: Format) -> Key {
+  // The vintage goes last, wherever in the name a list puts it.
+  key = name_key(name)
+  Key {
+    grower: name_key(grower),
+    name: key.words().list().sorted_by(word => is_year(word)).join(" "),
+    format,
+  }
+}
+
+fn entry_key(entry: Entry) -> Key { key_of(entry.grower, entry.name, entry.format) }
+
+// It's none for a wine that has no vintage.
+fn Key.without_vintage(self) -> Key? {
+  (name, some(year)) = @name.cut_last(' ') else return none
+  if is_year(year) { Key { ..self, name } } else { none }
+}
+
+pub fn merge(known: [Wine], pasted: [Row], choices: Choices = Choices {}) -> Merged {
+  keys = known.map(wine => key_of(wine.grower, wine.name, wine.format))
+  rows = without_duplicates(with_growers(pasted, known, keys))
+  places = places_for(rows, keys, choices)
+
+  var wines = copy known, outcomes = List<Outcome>()
+  var next_id = (known.map(wine => wine.id).max() else 0) + 1
+  for row in rows {
+    match row {
+      :left_out(problem) => outcomes.push(:left_out(problem))
+      :entry(entry) => if places.get(entry_key(entry)) is some(at) {
+        is_stale = is_repeat(entry, known[at]) and known[at].shelf != entry.price
+        wines[at] = updated(known[at], entry, keeps_shelf: is_stale and not choices.restores_prices)
+        outcomes.push(:known(known[at], wines[at], is_stale))
+      } else if entry.cost is some(cost) and not entry.grower.is_empty() {
+        wine = Wine {
+          id: next_id,
+          grower: entry.grower,
+          name: entry.name,
+          format: entry.format,
+          cost,
+        }
+
+        wines.push(updated(wine, entry))
+        outcomes.push(:added(updated(wine, entry)))
+        next_id += 1
+      } else {
+        outcomes.push(:left_out(if entry.cost is none { :unknown_wine } else { :no_grower }))
+      }
+    }
+  }
+
+  Merged { wines, outcomes }
+}
+
+fn is_repeat(entry: Entry, wine: Wine) -> Bool {
+  entry.price is not none
+    and entry.price == wine.pasted_shelf
+    and (entry.cost else wine.cost) == wine.cost
+}
+
+fn updated(wine: Wine, entry: Entry, keeps_shelf: Bool = false) -> Wine {
+  claim result.id == wine.id and result.lock == wine.lock and result.min_margin == wine.min_margin
+
+  var after = Wine { ..wine, cost: entry.cost else wine.cost }
+  if key_of(wine.grower, wine.name, wine.format) != entry_key(entry) { after.name = entry.name }
+  if entry.price is some(price) and not keeps_shelf {
+    after.shelf = price
+    after.pasted_shelf = price
+  }
+
+  after
+}
+
+// Spells each grower as he was first spelled. A row that names none gets the grower of the one
+// known wine that has its name.
+fn with_growers(rows: [Row], known: [Wine], keys: [Key]) -> List<Row> {
+  var spellings = Map<Text, Text>(), makers = Map<Key, List<Text>>()
+  for at, wine in known {
+    spellings[keys[at].grower] = wine.grower
+    makers.get_or_insert(Key { ..keys[at], grower: "" }, []).push(wine.grower)
+  }
+
+  var named = copy rows
+  for edit row in named {
+    :entry(entry) = copy row else continue
+    growers: List<Text> = if entry.grower.is_empty() {
+      makers.get(entry_key(entry)) else [""]
+    } else {
+      [copy spellings.get_or_insert(name_key(entry.grower), entry.grower)]
+    }
+
+    row = if growers.size > 1 {
+      :left_out(:several_growers)
+    } else {
+      :entry(Entry { ..entry, grower: growers[0] })
+    }
+  }
+
+  named
+}
+
+// A list may offer one wine both by the bottle and by the case. The dearer is kept, so that the
+// margin holds however it's bought.
+fn without_duplicates(all: [Row]) -> List<Row> {
+  var rows = copy all, kept = Map<Key, (Size, Entry)>()
+  for at, row in all {
+    :entry(entry) = row else continue
+    key = entry_key(entry)
+    (rival_at, rival) = copy (kept.get(key) else {
+      kept[key] = (at, entry)
+      continue
+    })
+
+    (winner_at, winner) = if is_dearer(entry.cost, rival.cost) {
+      (at, Entry { ..entry, price: entry.price else rival.price })
+    } else {
+      (rival_at, Entry { ..rival, price: rival.price else entry.price })
+    }
+
+    rows[at] = :left_out(:duplicate)
+    rows[rival_at] = :left_out(:duplicate)
+    rows[winner_at] = :entry(winner)
+    kept[key] = (winner_at, winner)
+  }
+
+  rows
+}
+
+fn is_dearer(cost: Cost?, rival: Cost?) -> Bool {
+  ours = cost else return false
+  theirs = rival else return true
+  ours.amount * theirs.count > theirs.amount * ours.count
+}
+
+// Which known wine each key stands for.
+fn places_for(rows: [Row], keys: [Key], choices: Choices) -> Map<Key, Size> {
+  var places = Map<Key, Size>()
+  for at, key in keys { places[key] = at }
+  if not choices.replaces_vintages { return places }
+
+  entries = rows.filter_map(row => if row is :entry(entry) { some(entry) } else { none })
+  listed = Set.of(entries.map(entry => entry_key(entry)))
+  leaving = by_wine(keys.filter(key => not listed.has(key)))
+  arriving = by_wine(
+    entries
+      .filter(entry => entry.cost is not none)
+      .map(entry => entry_key(entry))
+      .filter(key => not places.has(key))
+  )
+
+  // With several vintages on either side, it's not plain which follows which.
+  for wine, newer in arriving {
+    older = leaving.get(wine) else continue
+    ([old_key], [new_key]) = (older, newer) else continue
+    if old_key.name < new_key.name and places.get(old_key) is some(at) { places[new_key] = at }
+  }
+
+  places
+}
+
+// Gathers the keys that differ only in their vintage.
+fn by_wine(keys: [Key]) -> Map<Key, List<Key>> {
+  var groups = Map<Key, List<Key>>()
+  for key in keys {
+    wine = key.without_vintage() else continue
+    groups.get_or_insert(wine, []).push(key)
+  }
+
+  groups
+}

@@ -1,0 +1,118 @@
+import ../rules/money { Amount }
+import ../rules/samples { book_of }
+import ./entries { Reading }
+import ./sheet { read_sheet }
+
+const morgon = Wine {
+  id: 7,
+  grower: "Clos Aubépin",
+  name: "Morgon 2024",
+  cost: Cost { amount: 5400, count: 6 },
+  shelf: 1850,
+  lock: 1850,
+}
+
+fn paste(known: [Wine], text: Str, choices: Choices = Choices {}) -> Merged {
+  pasted = read_sheet(text)
+  merge(known, Reading { roles: pasted.roles }.rows_of(pasted), choices)
+}
+
+fn costs(lines: Str) -> Text { "Grower;Wine;Pack;Cost;Shelf\n{lines}" }
+
+test "a known wine gets its new cost however it's spelled, and its magnum is another wine" {
+  merged = paste(
+    [morgon],
+    costs("CLOS AUBEPIN;2024 morgon;12;116,40\nclos aubepin;Morgon 2024;magnum;22;41"),
+  )
+  expect merged.wines == [
+    Wine { ..morgon, cost: Cost { amount: 11_640, count: 12 } },
+    Wine {
+      id: 8,
+      grower: "Clos Aubépin",
+      name: "Morgon 2024",
+      format: :magnum,
+      cost: Cost { amount: 2200, count: 1 },
+      shelf: 4100,
+      pasted_shelf: 4100,
+    },
+  ]
+}
+
+test "a list of shelf prices needs no growers, unless two make the same wine" {
+  prices = "Wine;Shelf price\nMorgon 2024;19\nFleurie;21"
+  merged = paste([morgon], prices)
+  expect merged.wines == [Wine { ..morgon, shelf: 1900, pasted_shelf: 1900 }]
+  expect merged.outcomes[1] == :left_out(:unknown_wine)
+  expect paste([morgon, Wine { ..morgon, id: 8, grower: "Roux" }], prices).outcomes[0]
+    == :left_out(:several_growers)
+}
+
+expect paste([], "Wine;Pack;Cost\nMorgon;6;58").outcomes == [:left_out(:no_grower)]
+
+test "a wine that's listed twice takes its dearer cost, and the price from either row" {
+  merged = paste([], costs("Roux;Morgon;12;108;19\nRoux;Morgon;bottle;9,50\nRoux;Morgon;6;56"))
+  expect merged.wines.map(wine => (wine.cost, wine.shelf))
+    == [(Cost { amount: 950, count: 1 }, 1900)]
+  expect merged.outcomes.map(outcome => outcome == :left_out(:duplicate)) == [true, false, true]
+}
+
+fn names_after(lines: Str, choices: Choices = Choices {}) -> List<(Int, Text)> {
+  paste([morgon], costs(lines), choices).wines.map(wine => (wine.id, wine.name))
+}
+
+test "a newer vintage takes the place of the last, if that's the only way to read it" {
+  newer = "Clos Aubépin;Morgon 2025;6;60"
+  expect names_after(newer) == [(7, "Morgon 2025")]
+  expect names_after(newer, Choices { replaces_vintages: false })
+    == [(7, "Morgon 2024"), (8, "Morgon 2025")]
+  expect names_after("{newer}\n;Morgon 2024;6;54") == [(7, "Morgon 2024"), (8, "Morgon 2025")]
+  expect names_after("{newer}\n;Morgon 2026;6;62").size == 3
+  expect names_after("Clos Aubépin;Morgon 2019;6;90") == [(7, "Morgon 2024"), (8, "Morgon 2019")]
+}
+
+test "a list that comes again doesn't undo the repricing, unless that's asked for" {
+  list = costs("Roux;Morgon;6;60;15")
+  repriced = book_of(paste([], list).wines).shelved().cellar.wines
+  expect repriced[0].shelf == 1990
+  expect paste(repriced, list).outcomes == [:known(repriced[0], repriced[0], true)]
+  expect paste(repriced, list, Choices { restores_prices: true }).wines[0].shelf == 1500
+
+  // With another cost it's another list, whose price is believed.
+  expect paste(repriced, costs("Roux;Morgon;6;61;15")).wines[0].shelf == 1500
+}
+
+table DrawnName | text: Str {
+  older         | "Morgon 2023"
+  middle        | "MORGON 2024"
+  newer         | "Morgon 2025"
+  undated       | "Crémant"
+}
+
+data DrawnRow { is_roux: Bool, name: DrawnName, is_magnum: Bool, cost: Cost?, price: Amount? }
+
+fn DrawnRow.row(self) -> Row {
+  grower = if @is_roux { "Roux" } else { "Petit" }
+  :entry(Entry {
+    grower,
+    name: @name.text,
+    format: if @is_magnum { :magnum } else { :bottle },
+    cost: @cost,
+    price: @price,
+  })
+}
+
+test "pasting the same list again changes nothing, before or after its prices are shelved" (
+  earlier: List<DrawnRow>,
+  drawn: List<DrawnRow>,
+  replaces_vintages: Bool,
+) {
+  (rows, choices) = (drawn.map(row => row.row()), Choices { replaces_vintages })
+  known = merge([], earlier.map(row => row.row())).wines
+  merged = merge(known, rows, choices)
+  expect merged.outcomes.size == rows.size
+  expect merged.wines[..known.size].map(wine => wine.id) == known.map(wine => wine.id)
+  expect merge(merged.wines, rows, choices).wines == merged.wines
+
+  shelved = book_of(merged.wines).shelved().cellar.wines
+  expect merge(shelved, rows, choices).wines == shelved
+}
