@@ -23,6 +23,8 @@
 .tools .ghost { color: inherit; background: none }
 .tools .ghost:enabled:hover { background: #ffffff22 }
 .tools .ghost:disabled { opacity: .35 }
+.tools .paste { margin-inline-start: .5rem; background: var(--cream); color: var(--claret) }
+.tools .paste:hover { background: white }
 .tools :focus-visible { outline-color: var(--cream) }
 
 aside {

@@ -5,6 +5,7 @@ import widgets/toasts
 import widgets/tooltips
 import ./store
 import ./views/overview { Overview }
+import ./views/paste_dialog { PasteDialog }
 import ./views/sections { Sections }
 import ./views/steps_panel { StepsPanel }
 import ./views/wine_sheet { WineSheet }
@@ -51,6 +52,9 @@ view Page() {
         >
           <Icon name={icons.redo_2}/>
         </button>
+        <button class="paste" on.click={paste_dialog.open()}>
+          <Icon name={icons.clipboard_paste}/>"Paste costs"
+        </button>
       </div>
     </header>
     <aside aria-label="Steps and limits"><StepsPanel/></aside>
@@ -58,6 +62,7 @@ view Page() {
       <Overview/>
       <Sections/>
     </main>
+    <PasteDialog/>
     <WineSheet/>
     <toasts.ToastList/>
     <tooltips.Tooltips/>

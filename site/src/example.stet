@@ -90,3 +90,15 @@ pub fn book() -> Book {
   cellar = Cellar.of(wines(), ladders()) else panic("the example's ladders agree")
   Book { cellar, recipe: recipe(), threshold: Threshold { amount: 50, share: 200 } }
 }
+
+// A list to try pasting, with a new vintage, a new grower and a line that can't be read.
+pub const list = """
+  Domaine;Vin;Millésime;Conditionnement;Prix HT;Prix actuel TTC
+  Clos Aubépin;Beaujolais-Villages;2025;carton de 12;74,40;
+  ;Morgon;2025;carton de 6;63,00;
+  ;Morgon Côte du Py;2023;6 x 75 cl;84,60;
+  Domaine Weisskopf;Riesling;2024;caisse de douze;93,60;15,50
+  ;Riesling Grand Cru;2021;bouteille;19,80;36,00
+  ;Crémant d'Alsace;;3 magnums;52,50;33,00
+  ;Vendanges Tardives;2018;6 x 50 cl;épuisé;42,00
+  """

@@ -26,3 +26,8 @@ pub fn open_page() -> BrowserTab {
   tab.visit("/")
   tab
 }
+
+pub fn paste_list(tab: BrowserTab, list: Str) {
+  tab.click("Paste costs")
+  tab.type("The list", list)
+}

@@ -3,6 +3,8 @@ import json { Json }
 import storage
 import extra/undo
 import ./example
+import ./paste/entries { Row }
+import ./paste/merge { Choices, merge }
 import ./rules/cellar { Cellar, Ladder }
 import ./rules/pricing { Book }
 import ./rules/summary { summarize }
@@ -21,6 +23,7 @@ live slot = storage.slot(
 )
 
 pub live book = @slot.value.book
+pub live is_example = @slot.value.is_example
 pub live pricing = @book.reprice()
 
 // The lines as people expect to read them, by grower and then from the cheapest up.
@@ -64,6 +67,27 @@ pub fn change_ladders(make_change: pure fn(edit List<Ladder>)) -> Bool {
     make_change(edit ladders)
     book.cellar = Cellar.of(book.cellar.wines, ladders) else return false
     true
+  })
+}
+
+// Removes every wine and ladder, and the freight that was only for their growers.
+fn Saved.clear(edit self) {
+  @book.cellar = Cellar.empty()
+  @book.recipe.steps = @book.recipe.steps.filter(
+    step => not (step is :freight(freight) and not freight.growers.is_empty())
+  )
+  @is_example = false
+}
+
+pub fn clear_cellar() { save(saved => saved.clear()) }
+
+// The cellar stops being an example once it has the merchant's own wines in it.
+pub fn add_list(rows: [Row], choices: Choices, clears_first: Bool, is_example_list: Bool) {
+  save(saved => {
+    if clears_first and saved.is_example { saved.clear() }
+    if not is_example_list { saved.is_example = false }
+    cellar = saved.book.cellar
+    saved.book.cellar = cellar.with_wines(merge(cellar.wines, rows, choices).wines)
   })
 }
 

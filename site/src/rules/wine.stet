@@ -28,7 +28,8 @@ pub data Wine {
   cost: Cost,
   // The price that's on the shelf today. A new wine has none.
   shelf: Price? = none,
-  // The shelf price that the latest pasted list gave, by which that list is known if it comes again.
+  // The shelf price that the latest pasted list gave, by which that list is known if it comes
+  // again.
   pasted_shelf: Amount? = none,
   // A price that was chosen by hand, and that no rule may move.
   lock: Amount? = none,

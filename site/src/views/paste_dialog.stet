@@ -1,0 +1,189 @@
+// Where a list is pasted, checked and brought in. What's typed here outlasts the dialog, so a stray
+// Escape loses nothing.
+import icons { Icon }
+import unicode
+import widgets/dialog
+import widgets/toasts
+import ../example
+import ../paste/entries { Question, Reading, Row }
+import ../paste/merge { Choices, Outcome, merge }
+import ../paste/sheet { Role, read_sheet }
+import ../rules/wine { Count, Wine }
+import ../store
+import ./paste_preview { Kind, Preview, kind_of }
+
+// The merchant's own roles for the columns, and the headings and guesses that they corrected.
+data Correction { headings: List<Text>?, guessed: List<Role>, roles: List<Role> }
+
+var is_open = false
+var text = ""
+var grower = ""
+var count: Count? = none
+var choices = Choices {}
+var correction: Correction? = none
+var wants_example_gone = true
+
+live pasted = read_sheet(@text)
+
+live roles = if @correction is some(made)
+    and made.headings == @pasted.headings
+    and made.guessed == @pasted.roles {
+  made.roles
+} else {
+  @pasted.roles
+}
+
+live reading = Reading { roles: @roles, grower: unicode.words(@grower).join(" "), count: @count }
+live rows: List<Row> = if @reading.question() is none { @reading.rows_of(@pasted) } else { [] }
+live is_example_list = @text == example.list
+live offers_clearing = store.is_example and not @is_example_list
+live clears_example = @offers_clearing and @wants_example_gone
+live known: List<Wine> = if @clears_example { [] } else { store.book.cellar.wines }
+live outcomes = merge(@known, @rows, @choices).outcomes
+live usable = @outcomes.count(outcome => outcome is not :left_out(_))
+
+pub fn open() { @is_open = true }
+
+fn set_role(column: Size, role: Role) {
+  var chosen = copy @roles
+  chosen[column] = role
+  @correction = Correction { headings: @pasted.headings, guessed: @pasted.roles, roles: chosen }
+}
+
+fn tally() -> Text {
+  counts = Kind.all.map(kind => (kind, @outcomes.count(outcome => kind_of(outcome) == kind)))
+  counts
+    .filter(((_, lines)) => lines > 0)
+    .map(((kind, lines)) => "{lines} {kind.label.lower_ascii()}")
+    .join(", ")
+}
+
+fn bring_in() {
+  toasts.show("The list is in: {tally()}.", kind: :success)
+  store.add_list(copy @rows, copy @choices, @clears_example, @is_example_list)
+  (@is_open, @text, @grower, @count, @choices, @correction) =
+    (false, "", "", none, Choices {}, none)
+}
+
+pub view PasteDialog() {
+  if not @is_open { return }
+  <dialog.Dialog class="paste" aria-label="Paste a list" on.close={@is_open = false}>
+    <header>
+      <hgroup>
+        <h2>"Paste a list"</h2>
+        <p>
+          "Growers' costs, your current prices, or both, from a spreadsheet, a CSV file or an email."
+        </p>
+      </hgroup>
+      <button class="ghost icon" aria-label="Close" on.click={@is_open = false}>
+        <Icon name={icons.x}/>
+      </button>
+    </header>
+    <div class="body">
+      <textarea
+        aria-label="The list"
+        autofocus
+        wrap="off"
+        spellcheck="false"
+        value={edit @text}
+        placeholder={
+          "Grower;Wine;Pack;Cost;Current price\nClos Aubépin;Morgon 2025;case of 6;63,00;18,50\nClos Aubépin;Morgon 2025;magnum;22,50;38,00"
+        }
+      ></textarea>
+      if @pasted.roles.is_empty() {
+        <p class="muted">
+          "Headings can be in French or English, and costs are before tax. "
+          if store.is_example {
+            <button class="link" on.click={@text = example.list}>"Try an example list"</button>
+          }
+        </p>
+      } else {
+        <Columns/>
+        <Options/>
+        if @reading.question() is some(question) {
+          <p class="alert warning" role="status">{ask(question)}</p>
+        } else {
+          <Preview cells={@pasted.rows} outcomes={@outcomes}/>
+        }
+      }
+    </div>
+    <footer>
+      <p class="tally">{tally()}</p>
+      <button class="primary" disabled={@usable == 0} on.click={bring_in()}>
+        "Use {@usable.with_noun("line", "lines")}"
+      </button>
+    </footer>
+  </dialog.Dialog>
+}
+
+fn ask(question: Question) -> Text {
+  match question {
+    :which_is_wine => "Choose the column that has the wines' names."
+    :which_is_money => "Choose the column that has the costs, or today's shelf prices."
+    :twice(role) => "Only one column can be “{role.label}”. Set the others to “Ignore”."
+  }
+}
+
+view Columns() {
+  if not @pasted.titles.is_empty() {
+    <small class="titles">
+      "Skipped, above the headings: {@pasted.titles.map(cells => cells.join(" ")).join(" / ")}"
+    </small>
+  }
+  <div class="roles">
+    for column, role in @roles key column {
+      <label>
+        <span>{(@pasted.headings else @pasted.rows[0]).get(column) else ""}</span>
+        <select
+          aria-label="Column {column + 1}"
+          class.ignored={role == :ignored}
+          value={role}
+          on.change={set_role(column, value)}
+        >
+          for choice in Role.all { <option value={choice.name}>{choice.label}</option> }
+        </select>
+      </label>
+    }
+  </div>
+}
+
+fn is_new_vintage(outcome: Outcome) -> Bool {
+  outcome is :known(before, after, _) and before.name != after.name
+}
+
+// Each option only shows when it would make a difference to this list.
+view Options() {
+  <div class="options">
+    if not @roles.has(:grower) or not @grower.is_empty() or @outcomes.has(:left_out(:no_grower)) {
+      <label>"Grower, where the list names none" <input value={edit @grower}/></label>
+    }
+    if @count is not none or @outcomes.has(:left_out(:no_count)) {
+      <label>
+        "Pack, where the list gives none"
+        <select value={edit @count}>
+          <option value="">"Leave the line out"</option>
+          <option value="1">"Single bottle"</option>
+          <option value="6">"Case of 6"</option>
+          <option value="12">"Case of 12"</option>
+        </select>
+      </label>
+    }
+    if @offers_clearing {
+      <label>
+        <input type="checkbox" checked={edit @wants_example_gone}/>"Clear the example wines first"
+      </label>
+    }
+    if not @choices.replaces_vintages or @outcomes.any(outcome => is_new_vintage(outcome)) {
+      <label>
+        <input type="checkbox" checked={edit @choices.replaces_vintages}/>
+        "A new vintage replaces the last"
+      </label>
+    }
+    if @outcomes.any(outcome => outcome is :known(_, _, true)) {
+      <label>
+        <input type="checkbox" checked={edit @choices.restores_prices}/>
+        "Go back to this list's shelf prices"
+      </label>
+    }
+  </div>
+}

@@ -1,0 +1,65 @@
+import test_tabs { css }
+import ../helpers { in_wine, open_page, paste_list, price_of, shown }
+
+with test_tabs
+
+test "the example list is previewed, and its new vintage keeps its place on the ladder" {
+  tab = open_page()
+  tab.click("Paste costs")
+  expect tab.is_disabled("Use 0 lines")
+  tab.click("Try an example list")
+  expect shown(tab, ".tally") == ["1 left out, 3 new, 2 changed, 1 unchanged"]
+  expect in_wine(tab, "Morgon 2025", ".figure, .note")
+    == "10,50 €|18,50 €|Changed Replaces Morgon 2024. A bottle used to cost 9,70 €."
+  expect shown(tab, ".note")[0] == "Left out “épuisé” isn't an amount in euros and cents."
+
+  tab.click("Use 6 lines")
+  expect tab.count(css(".price")) == 21
+  tab.click("Ladders")
+  expect shown(tab, "[aria-label=Beaujolais] .rung strong") == ["12,90 €", "21,50 €", "28,00 €"]
+}
+
+test "her own list replaces the example, and one Undo brings that back" {
+  tab = open_page()
+  paste_list(tab, "Roux\tFleurie\tcase of twelve\t120\t17,90\nRoux\tFleurie\tmagnum\t21,10\t")
+  tab.click("Use 2 lines")
+
+  // With carriage they cost 10,45 € and 22,00 €, which the steps take to 20,24 € and 40,01 €.
+  expect shown(tab, ".cost, .today, .price")
+    == ["10,45 €", "17,90 €", "20,50 €", "22,00 €", "–", "40,00 €"]
+  expect shown(tab, ".step strong") == ["Carriage", "Margin", "Tax", "Price endings"]
+  tab.click("Undo")
+  expect tab.count(css(".price")) == 18
+}
+
+test "a second list adds to her own wines, and never clears them" {
+  tab = open_page()
+  paste_list(tab, "Roux;Fleurie;12;120")
+  tab.click("Use 1 line")
+  tab.click("Paste costs")
+  expect tab.value("The list") == ""
+  tab.type("The list", "Wine;Current price\nfleurie;20,20\nChénas;19")
+  expect shown(tab, ".tally") == ["1 left out, 1 changed"]
+  tab.click("Use 1 line")
+  expect in_wine(tab, "Fleurie", ".price, .why") == "20,20 €|Held"
+}
+
+test "a list that leaves things unsaid is asked about, and not guessed at" {
+  tab = open_page()
+  paste_list(tab, "Tarif 2027\nVin;Prix\nFleurie;120")
+  expect shown(tab, ".titles") == ["Skipped, above the headings: Tarif 2027"]
+  expect tab.is_visible("Choose the column that has the costs, or today's shelf prices.")
+  tab.type("Column 2", "Cost of the pack")
+  expect shown(tab, ".note") == ["Left out It doesn't say how many bottles the cost is for."]
+  tab.type("Pack, where the list gives none", "Case of 12")
+  expect shown(tab, ".note") == ["Left out It has no grower. Give one above."]
+  tab.type("Grower, where the list names none", "Roux")
+
+  // Neither closing the dialog nor mending a line loses her answers.
+  tab.press("escape")
+  paste_list(tab, "Tarif 2027\nVin;Prix\nFleurie;132")
+  tab.click("Clear the example wines first")
+  tab.click("Use 1 line")
+  expect in_wine(tab, "Fleurie", ".cost") == "11,45 €"
+  expect price_of(tab, "Collioure 2023") == "24,50 €"
+}

@@ -1,0 +1,5 @@
+.name { display: grid; line-height: 1.3 }
+.note { font-size: .85rem }
+.why[data-kind=left_out] { --tone: var(--alarm) }
+.why[data-kind=added] { --tone: var(--green) }
+.why[data-kind=changed] { --tone: var(--blue) }

@@ -1,0 +1,115 @@
+// What each pasted row would do, shown before any of it is done.
+import fields
+import extra/data_table { column }
+import ../paste/entries { Problem }
+import ../paste/merge { Outcome }
+import ../rules/money { euros }
+import ../rules/wine { Wine, describe_pack }
+
+// The rows that need a look come first.
+pub table Kind | label: Str {
+  left_out     | "Left out"
+  added        | "New"
+  changed      | "Changed"
+  same         | "Unchanged"
+}
+
+pub fn kind_of(outcome: Outcome) -> Kind {
+  match outcome {
+    :left_out(_) => :left_out
+    :added(_) => :added
+    :known(before, after, _) => if changes(before, after).is_empty() { :same } else { :changed }
+  }
+}
+
+fn changes(before: Wine, after: Wine) -> List<Text> {
+  var notes = List<Text>()
+  if before.name != after.name { notes.push("Replaces {before.name}.") }
+  if before.cost != after.cost {
+    notes.push("A bottle used to cost {euros(before.cost.per_bottle())}.")
+  }
+
+  if before.shelf != after.shelf {
+    notes.push("Its price was {before.shelf.map(price => euros(price)) else "not set"}.")
+  }
+
+  notes
+}
+
+fn explain(problem: Problem) -> Text {
+  match problem {
+    :too_many_cells => "It has more cells than there are headings."
+    :no_name => "It has no wine's name."
+    :no_grower => "It has no grower. Give one above."
+    :no_figures => "It has no cost or price."
+    :no_count => "It doesn't say how many bottles the cost is for."
+    :bad_pack(text) => "“{text}” can't be read as a pack. Write it like “6 x 75 cl”."
+    :bad_amount(text) => "“{text}” isn't an amount in euros and cents."
+    :unknown_wine => "No wine has this name and format yet. Paste its cost first."
+    :several_growers => "Several growers make it. Give its grower above."
+    :duplicate => "It's on another line too, which is no cheaper, so that one is used."
+  }
+}
+
+pub data Row {
+  position: Int,
+  kind: Kind,
+  name: Text,
+  detail: Text = "",
+  cost: Text = "",
+  price: Text = "",
+  note: Text = "",
+}
+
+pub Row is fields.Fields
+
+fn row_for(position: Int, cells: [Text], outcome: Outcome) -> Row {
+  kind = kind_of(outcome)
+  (wine, note) = match outcome {
+    :left_out(problem) => {
+      name = cells.filter(cell => not cell.is_empty()).join(" · ")
+      return Row { position, kind, name, note: explain(problem) }
+    }
+    :added(wine) => (wine, "")
+    :known(before, after, is_stale) => if is_stale and kind == :same {
+      (after, "Keeps the price that it's been given since.")
+    } else {
+      (after, changes(before, after).join(" "))
+    }
+  }
+
+  Row {
+    position,
+    kind,
+    name: wine.title(),
+    detail: "{wine.grower}, {euros(wine.cost.amount)} / {describe_pack(wine.cost.count, wine.format)}",
+    cost: euros(wine.cost.per_bottle()),
+    price: wine.shelf.map(price => euros(price)) else "–",
+    note,
+  }
+}
+
+pub view Preview(cells: [List<Text>], outcomes: [Outcome]) {
+  live rows = List
+    .filled_by(outcomes.size, at => row_for(at, cells[at], outcomes[at]))
+    .sorted_by(row => Int(row.kind))
+  live table = data_table.table(@rows, row => "{row.position}", [
+    column("name", "Wine", sortable: false, cell_class: "wrap"),
+    column("cost", "Per bottle", sortable: false, numeric: true),
+    column("price", "Today", sortable: false, numeric: true),
+    column("note", "What happens", sortable: false, cell_class: "wrap"),
+  ])
+
+  <data_table.Table table={@table} label="Pasted lines" class="preview">
+    view cell(row, field) {
+      match field {
+        "name" => <span class="name">{row.name}<small>{row.detail}</small></span>
+        "note" => <span class="note">
+          <span class="why" data-kind={row.kind}>{row.kind.label}</span>" {row.note}"
+        </span>
+        else => <span class="figure">{@table.cell_text(row, field)}</span>
+      }
+    }
+  </data_table.Table>
+  if @table.page_count > 1 { <data_table.Footer table={@table}/> }
+}
