@@ -40,3 +40,13 @@ small { color: var(--muted-foreground) }
 .prices .table-group .table-sort { margin-inline-start: -.4rem; font: 600 1rem var(--font-heading) }
 .prices .table-group .table-icon { opacity: .6; visibility: visible }
 .prices tr:not(.table-group) > :last-child { padding-inline: 1rem 0 }
+
+/* A sentence about a section, with that section's buttons. */
+.toolbar { display: flex; flex-wrap: wrap; align-items: center; gap: .5rem }
+.toolbar > p { flex: 1 1 16rem; margin: 0; color: var(--muted-foreground) }
+
+@page { margin: 12mm 9mm }
+
+@media print {
+  .screen-only, .toasts { display: none !important }
+}

@@ -46,3 +46,9 @@ main {
   min-width: 0;
   padding: 1.25rem 1.5rem 3rem;
 }
+
+@media print {
+  .app { display: block; min-height: 0; background: none }
+  .masthead, aside { display: none }
+  main { display: block; padding: 0 }
+}

@@ -1,5 +1,6 @@
 // Ardoise turns growers' case prices into shelf prices.
 import icons { Icon }
+import widgets/dialog
 import widgets/shortcuts { Command }
 import widgets/toasts
 import widgets/tooltips
@@ -64,6 +65,7 @@ view Page() {
     </main>
     <PasteDialog/>
     <WineSheet/>
+    <dialog.ConfirmDialog/>
     <toasts.ToastList/>
     <tooltips.Tooltips/>
   </div>

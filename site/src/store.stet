@@ -6,7 +6,7 @@ import ./example
 import ./paste/entries { Row }
 import ./paste/merge { Choices, merge }
 import ./rules/cellar { Cellar, Ladder }
-import ./rules/pricing { Book }
+import ./rules/pricing { Book, Line }
 import ./rules/summary { summarize }
 import ./rules/wine { Wine, name_key }
 
@@ -25,14 +25,18 @@ live slot = storage.slot(
 pub live book = @slot.value.book
 pub live is_example = @slot.value.is_example
 pub live pricing = @book.reprice()
-
-// The lines as people expect to read them, by grower and then from the cheapest up.
-pub live lines = @pricing.lines.sorted_by(line => (name_key(line.wine.grower), line.cost))
+pub live lines = in_reading_order(@pricing.lines)
+pub live moved = in_reading_order(@pricing.moved())
 pub live lines_by_id = Map.of(@pricing.lines, line => (line.wine.id, line))
 pub live growers = Set.of(@lines.map(line => line.wine.grower)).keys()
 pub live summary = summarize(@pricing)
 pub live can_undo = @history.can_undo()
 pub live can_redo = @history.can_redo()
+
+// By grower, and then from the cheapest up.
+fn in_reading_order(lines: [Line]) -> List<Line> {
+  lines.sorted_by(line => (name_key(line.wine.grower), line.cost))
+}
 
 // Saves a change, as one step that can be undone.
 fn save<R: Owned>(make_change: pure fn(edit Saved) -> R) -> R {
@@ -88,6 +92,15 @@ pub fn add_list(rows: [Row], choices: Choices, clears_first: Bool, is_example_li
     if not is_example_list { saved.is_example = false }
     cellar = saved.book.cellar
     saved.book.cellar = cellar.with_wines(merge(cellar.wines, rows, choices).wines)
+  })
+}
+
+// Returns false if the book is no longer the one whose labels the merchant saw.
+pub fn shelve(seen: Book) -> Bool {
+  change(book => {
+    if book != seen { return false }
+    book = book.shelved()
+    true
   })
 }
 

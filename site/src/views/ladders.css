@@ -1,6 +1,3 @@
-.intro { display: flex; align-items: center; justify-content: space-between; gap: 1rem }
-.intro p { margin: 0; color: var(--muted-foreground) }
-
 .key, .ladder { --floor: #c9a24a; --above: light-dark(#80203c, #d9718e) }
 .key { display: flex; flex-wrap: wrap; gap: .25rem 1.25rem; margin: 0; font-size: .8rem }
 .key span { display: flex; align-items: center; gap: .4rem }

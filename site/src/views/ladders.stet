@@ -58,7 +58,7 @@ fn range_of(grower: Str) -> List<Int> {
 }
 
 pub view Ladders() {
-  <div class="intro">
+  <div class="toolbar">
     <p>
       "Each wine has to cost more than the one before it. Drag them into the order that you want."
     </p>

@@ -21,7 +21,7 @@ pub view Overview() {
 
   summary = store.summary
 
-  <dl class="figures">
+  <dl class="figures screen-only">
     <div>
       <dt>"Prices that move"</dt>
       <dd>"{summary.moved()} " <small>"of {@lines.size}"</small></dd>
@@ -55,7 +55,7 @@ pub view Overview() {
 view ConflictNotice(conflict: Conflict) {
   ladder = store.book.cellar.ladders.first_where(ladder => ladder.id == conflict.ladder) else return
 
-  <div class="conflict" role="status">
+  <div class="conflict screen-only" role="status">
     <Icon name={icons.lock}/>
     <p>
       <strong>{wording.name_lock(conflict)}</strong>

@@ -1,11 +1,14 @@
 // The tabs that share the main part of the page.
 import widgets/tabs
+import ../store
+import ./labels { Labels }
 import ./ladders { Ladders }
 import ./price_table { PriceTable }
 
 table Section | label: Str {
   prices      | "Prices"
   ladders     | "Ladders"
+  labels | "Labels"
 }
 
 var selected = Section.prices
@@ -13,17 +16,21 @@ var selected = Section.prices
 pub view Sections() {
   <tabs.Tabs
     id="sections"
-    aria-label="Sections"
+    class="screen-only" aria-label="Sections"
     items={Section.all}
     selected={@selected}
     on.select={@selected = value}
   >
-    view label(section) { {section.label} }
+    view label(section) {
+      {section.label}
+      if section == :labels { " " <span class="badge">"{store.moved.size}"</span> }
+    }
   </tabs.Tabs>
   <tabs.Panel id="sections" class="stack">
     match @selected {
       :prices => <PriceTable/>
       :ladders => <Ladders/>
+      :labels => <Labels/>
     }
   </tabs.Panel>
 }

@@ -1,0 +1,90 @@
+import test_tabs { BrowserTab, css }
+import ../helpers { enter, open_page, paste_list, price_of, shown }
+
+with test_tabs
+
+fn open_labels(tab: BrowserTab) { tab.click(css("[role=tab]", showing: "Labels")) }
+
+fn mark_shelved(tab: BrowserTab) {
+  open_labels(tab)
+  tab.click("Mark as shelved")
+  tab.click("Put them on the shelves")
+}
+
+test "only the prices that moved get a label" {
+  tab = open_page()
+  open_labels(tab)
+  expect shown(tab, ".label .name, .amount").chunks(2).map(label => label.join(" at ")) == [
+    "Brut Tradition at 36,00 €",
+    "Brut Tradition at 76,00 €",
+    "Morgon 2024 at 19,50 €",
+    "Morgon Côte du Py 2023 at 27,00 €",
+    "Morgon 2024 at 41,00 €",
+    "Chablis Grand Cru Les Clos 2022 at 82,00 €",
+    "Touraine Sauvignon 2025 at 11,50 €",
+    "Vouvray Réserve 2022 at 18,90 €",
+    "Côtes Catalanes Rosé 2026 at 9,50 €",
+    "Côtes du Roussillon 2024 at 12,50 €",
+  ]
+  expect shown(tab, ".volume > *")[..4] == ["75 cl", "48,00 €/L", "Magnum 1,5 L", "50,67 €/L"]
+  expect shown(tab, ".was")[7..9] == ["Was 17,90 €", "New on the shelf"]
+}
+
+test "a printout has the labels and nothing else" {
+  tab = open_page()
+  open_labels(tab)
+  others = [
+    "Paste costs",
+    "Minimum margin",
+    "Print 10 labels",
+    "Was 32,00\u{a0}€",
+    "Prices that move",
+    "Ladders",
+  ]
+  expect others.all(other => tab.is_visible(other))
+  tab.set_printing(true)
+  expect not others.any(other => tab.is_visible(other))
+  expect tab.count(css(".label")) == 10
+}
+
+test "once the prices are shelved, the same list moves nothing" {
+  list = "Roux;Fleurie;12;120;17,90\nRoux;Chénas;6;51;15"
+  tab = open_page()
+  paste_list(tab, list)
+  tab.click("Use 2 lines")
+  mark_shelved(tab)
+  expect tab.is_visible("No price moves")
+
+  paste_list(tab, list)
+  expect shown(tab, ".tally") == ["2 unchanged"]
+  tab.click("Use 2 lines")
+  tab.reload()
+  expect shown(tab, ".today, .price") == ["17,50 €", "17,50 €", "20,50 €", "20,50 €"]
+
+  paste_list(tab, list)
+  tab.click("Go back to this list's shelf prices")
+  tab.click("Use 2 lines")
+  expect shown(tab, ".today") == ["15,00 €", "17,90 €"]
+}
+
+test "shelving can be declined, or undone" {
+  tab = open_page()
+  open_labels(tab)
+  tab.click("Mark as shelved")
+  tab.press("escape")
+  expect tab.count(css(".label")) == 10
+  mark_shelved(tab)
+  expect tab.count(css(".label")) == 0
+  tab.click("Undo")
+  expect tab.count(css(".label")) == 10
+}
+
+test "prices that another tab changes meanwhile aren't shelved unseen" {
+  (tab, other) = (open_page(), open_page())
+  open_labels(tab)
+  tab.click("Mark as shelved")
+  enter(other, "Minimum margin", "45")
+  tab.click("Put them on the shelves")
+  expect tab.has_text(css(".toasts"), "The prices changed in another tab.")
+  expect tab.count(css(".label")) == 16
+}
