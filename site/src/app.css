@@ -5,28 +5,6 @@
   background: linear-gradient(to right, var(--paper) 22.5rem, transparent 0);
 }
 
-.masthead {
-  grid-column: 1 / -1;
-  display: flex;
-  align-items: center;
-  gap: .6rem;
-  height: 3.75rem;
-  padding-inline: 1.25rem;
-  background: var(--claret);
-  color: var(--cream);
-}
-
-.masthead h1 { margin: 0; font-size: 1.6rem; font-weight: 500; color: inherit }
-.masthead p { margin: .25rem 0 0 .4rem; font: italic 1rem var(--font-heading); opacity: .8 }
-.masthead > :global(svg) { width: 1.5rem; height: 1.5rem; color: #e6c46e }
-.tools { display: flex; align-items: center; gap: .25rem; margin-inline-start: auto }
-.tools .ghost { color: inherit; background: none }
-.tools .ghost:enabled:hover { background: #ffffff22 }
-.tools .ghost:disabled { opacity: .35 }
-.tools .paste { margin-inline-start: .5rem; background: var(--cream); color: var(--claret) }
-.tools .paste:hover { background: white }
-.tools :focus-visible { outline-color: var(--cream) }
-
 aside {
   position: sticky;
   top: 0;
@@ -47,8 +25,11 @@ main {
   padding: 1.25rem 1.5rem 3rem;
 }
 
+.example { margin: 0; font: italic 1.05rem var(--font-heading); color: var(--muted-foreground) }
+.example .link { font: inherit }
+.empty { margin-block: 10vh }
+
 @media print {
   .app { display: block; min-height: 0; background: none }
-  .masthead, aside { display: none }
   main { display: block; padding: 0 }
 }

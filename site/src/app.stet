@@ -5,6 +5,7 @@ import widgets/shortcuts { Command }
 import widgets/toasts
 import widgets/tooltips
 import ./store
+import ./views/masthead { Masthead }
 import ./views/overview { Overview }
 import ./views/paste_dialog { PasteDialog }
 import ./views/sections { Sections }
@@ -30,43 +31,49 @@ view Page() {
   }
 
   <div class="app" on.keydown={hear(event)}>
-    <header class="masthead">
-      <Icon name={icons.grape}/>
-      <h1>"Ardoise"</h1>
-      <p>"From growers' costs to shelf prices"</p>
-      <div class="tools">
-        <button
-          class="ghost icon"
-          aria-label="Undo"
-          data-tip="Undo"
-          disabled={not store.can_undo}
-          on.click={store.undo_change()}
-        >
-          <Icon name={icons.undo_2}/>
-        </button>
-        <button
-          class="ghost icon"
-          aria-label="Redo"
-          data-tip="Redo"
-          disabled={not store.can_redo}
-          on.click={store.redo_change()}
-        >
-          <Icon name={icons.redo_2}/>
-        </button>
-        <button class="paste" on.click={paste_dialog.open()}>
-          <Icon name={icons.clipboard_paste}/>"Paste costs"
-        </button>
-      </div>
-    </header>
-    <aside aria-label="Steps and limits"><StepsPanel/></aside>
+    <Masthead/>
+    <aside class="screen-only" aria-label="Steps and limits"><StepsPanel/></aside>
     <main>
-      <Overview/>
-      <Sections/>
+      <Notices/>
+      if store.lines.is_empty() {
+        <EmptyCellar/>
+      } else {
+        <Overview/>
+        <Sections/>
+      }
     </main>
     <PasteDialog/>
     <WineSheet/>
     <dialog.ConfirmDialog/>
     <toasts.ToastList/>
     <tooltips.Tooltips/>
+  </div>
+}
+
+view Notices() {
+  if store.is_unreadable {
+    <p class="alert danger screen-only" role="alert">
+      "What this browser had saved couldn't be read, so here is the example. Open a backup if you have one."
+    </p>
+  } else if store.is_example {
+    <p class="example screen-only">
+      "This cellar is an example. Change a step, open a wine, or "
+      <button class="link" on.click={paste_dialog.open()}>"paste your own list"</button>
+      "."
+    </p>
+  }
+}
+
+view EmptyCellar() {
+  <div class="empty">
+    <Icon name={icons.wine}/>
+    <h2>"The cellar is empty"</h2>
+    <p>
+      "Paste a grower's list, in bottles, magnums or cases. Add your current prices, and only those that move will get a label."
+    </p>
+    <div class="row">
+      <button class="primary" on.click={paste_dialog.open()}>"Paste a list"</button>
+      <button on.click={store.load_example()}>"Start again from the example"</button>
+    </div>
   </div>
 }

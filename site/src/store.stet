@@ -13,17 +13,16 @@ import ./rules/wine { Wine, name_key }
 pub data Saved { book: Book, is_example: Bool = false }
 pub Saved is Json
 
+fn example_cellar() -> Saved { Saved { book: example.book(), is_example: true } }
+
 var history = undo.History<Saved>.new(max_steps: 100)
 
 // The history is dropped when another tab saves, since Undo would erase that tab's work.
-live slot = storage.slot(
-  "ardoise",
-  Saved { book: example.book(), is_example: true },
-  on.outside_change: @history.clear(),
-)
+live slot = storage.slot("ardoise", example_cellar(), on.outside_change: @history.clear())
 
 pub live book = @slot.value.book
 pub live is_example = @slot.value.is_example
+pub live is_unreadable = @slot.is_unreadable
 pub live pricing = @book.reprice()
 pub live lines = in_reading_order(@pricing.lines)
 pub live moved = in_reading_order(@pricing.moved())
@@ -102,6 +101,17 @@ pub fn shelve(seen: Book) -> Bool {
     book = book.shelved()
     true
   })
+}
+
+pub fn load_example() { save(saved => saved = example_cellar()) }
+
+pub fn backup() -> Text { json.encode(@slot.value) }
+
+// Returns false, and changes nothing, if the text isn't a backup or breaks one of the rules.
+pub fn restore(text: Str) -> Bool {
+  restored = json.try_decode<Saved>(text) else return false
+  save(saved => saved = restored)
+  true
 }
 
 pub fn undo_change() {

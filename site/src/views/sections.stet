@@ -3,12 +3,14 @@ import widgets/tabs
 import ../store
 import ./labels { Labels }
 import ./ladders { Ladders }
+import ./new_list { NewList }
 import ./price_table { PriceTable }
 
 table Section | label: Str {
   prices      | "Prices"
   ladders     | "Ladders"
-  labels | "Labels"
+  new_list    | "New list"
+  labels      | "Labels"
 }
 
 var selected = Section.prices
@@ -16,7 +18,8 @@ var selected = Section.prices
 pub view Sections() {
   <tabs.Tabs
     id="sections"
-    class="screen-only" aria-label="Sections"
+    class="screen-only"
+    aria-label="Sections"
     items={Section.all}
     selected={@selected}
     on.select={@selected = value}
@@ -30,6 +33,7 @@ pub view Sections() {
     match @selected {
       :prices => <PriceTable/>
       :ladders => <Ladders/>
+      :new_list => <NewList/>
       :labels => <Labels/>
     }
   </tabs.Panel>

@@ -1,0 +1,55 @@
+import test_tabs { BrowserTab, css }
+import ../helpers { enter, open_page, price_of }
+
+with test_tabs
+
+fn download_backup(tab: BrowserTab) -> Text {
+  tab.click("Backups")
+  tab.click("Download a backup")
+  tab.downloads()[0].text()
+}
+
+fn open_backup(tab: BrowserTab, text: Str) {
+  tab.add_file("backup.json", "application/json", text.bytes)
+  tab.type(css("input[type=file]"), "backup.json")
+}
+
+test "a backup brings back the wines, steps and ladders of an emptied cellar" {
+  tab = open_page()
+  enter(tab, "Minimum margin", "35")
+  backup = download_backup(tab)
+  tab.click("Remove all wines")
+  expect tab.is_visible("The cellar is empty")
+  enter(tab, "Minimum margin", "10")
+
+  tab.click("Backups")
+  open_backup(tab, backup)
+  expect tab.value("Minimum margin") == "35"
+  expect price_of(tab, "Vouvray Réserve 2022") == "18,90 €"
+}
+
+test "a backup that's damaged, or whose ladders go round in a circle, changes nothing" {
+  (good, bad) = each(("[16,17]", "[16,17,16]"), (`"tax":2000`, `"tax":-1`), ("\{", ""))
+  tab = open_page()
+  backup = download_backup(tab)
+  expect backup.contains(good)
+  open_backup(tab, backup.replace(good, bad))
+  expect tab.has_text(css(".toasts"), "That file isn't a backup from Ardoise")
+  expect tab.is_disabled("Undo")
+}
+
+test "the example can be had again once the cellar is empty" {
+  tab = open_page()
+  tab.click("Backups")
+  tab.click("Remove all wines")
+  tab.reload()
+  tab.click("Start again from the example")
+  expect tab.count(css(".price")) == 18 and tab.count(css(".example")) == 1
+}
+
+test "saved data that can't be read is owned up to" {
+  tab = open_page()
+  tab.store(:local, "ardoise", "not a cellar")
+  tab.reload()
+  expect tab.has_text(css("main [role=alert]"), "couldn't be read")
+}
