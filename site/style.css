@@ -36,10 +36,26 @@ small { color: var(--muted-foreground) }
 
 /* The data table's groups are the growers, so they're set like the headings of a wine list. */
 .prices .table-group { --row-background: var(--paper) }
-.prices .table-group > * { padding-inline-start: 0 }
-.prices .table-group .table-sort { margin-inline-start: -.4rem; font: 600 1rem var(--font-heading) }
+.prices .table-group > * { padding-inline-start: 0; overflow: visible }
+
+.prices .table-group .table-sort {
+  position: static;
+  max-width: none;
+  margin-inline-start: -.4rem;
+  font: 600 1rem var(--font-heading);
+}
+
 .prices .table-group .table-icon { opacity: .6; visibility: visible }
-.prices tr:not(.table-group) > :last-child { padding-inline: 1rem 0 }
+
+@media (width >= 48rem) {
+  .prices tr:not(.table-group) > :last-child { padding-inline: 1rem 0 }
+}
+
+/* On a tablet, the landed cost gives its room to the wine's name. */
+@media screen and (width < 56rem) {
+  .prices :is(th, td, col):nth-child(2) { display: none }
+  .prices table { min-width: 0 !important }
+}
 
 /* A sentence about a section, with that section's buttons. */
 .toolbar { display: flex; flex-wrap: wrap; align-items: center; gap: .5rem }

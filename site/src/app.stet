@@ -32,7 +32,7 @@ view Page() {
 
   <div class="app" on.keydown={hear(event)}>
     <Masthead/>
-    <aside class="screen-only" aria-label="Steps and limits"><StepsPanel/></aside>
+    <Sidebar/>
     <main>
       <Notices/>
       if store.lines.is_empty() {
@@ -48,6 +48,23 @@ view Page() {
     <toasts.ToastList/>
     <tooltips.Tooltips/>
   </div>
+}
+
+// A narrow window has no room for the steps beside the prices, so there they fold away.
+view Sidebar() {
+  var is_unfolded = false
+
+  <aside class="screen-only" aria-label="Steps and limits">
+    <button
+      class="plain unfold"
+      aria-expanded={@is_unfolded}
+      on.click={@is_unfolded = not @is_unfolded}
+    >
+      "Steps and limits"
+      <Icon name={if @is_unfolded { icons.chevron_up } else { icons.chevron_down }}/>
+    </button>
+    <div class="panel" class.unfolded={@is_unfolded}><StepsPanel/></div>
+  </aside>
 }
 
 view Notices() {

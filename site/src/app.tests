@@ -1,4 +1,4 @@
-import test_tabs
+import test_tabs { css }
 import ./helpers { in_wine, open_page, shown }
 
 with test_tabs
@@ -47,4 +47,16 @@ test "the search finds a wine without its accents" {
   tab = open_page()
   tab.type("Find a wine", "cote du py")
   expect shown(tab, ".price") == ["27,00 €"]
+}
+
+test "every section fits a phone, where the steps fold away" {
+  tab = open_page()
+  tab.resize(360, 740)
+  expect not tab.is_visible("Minimum margin")
+  tab.click(css(".unfold"))
+  expect tab.is_visible("Minimum margin")
+  for section in ["Prices", "Ladders", "New list", "Labels"] {
+    tab.click(css("[role=tab]", showing: section))
+    expect not tab.overflows_horizontally(css("html"))
+  }
 }

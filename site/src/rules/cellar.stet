@@ -131,7 +131,7 @@ pub fn Cellar.with_shelf_prices(self, prices: [Int]) -> Cellar {
   }
 
   wines = List.filled_by(@wines.size, at => Wine { ..@wines[at], shelf: Price(prices[at]) })
-  Cellar { ..self, wines }
+  Cellar { ..copy self, wines }
 }
 
 // A cellar is saved without its links, and is checked again as it's loaded.

@@ -122,5 +122,5 @@ pub fn Pricing.moved(self) -> List<Line> {
 
 // The book once its new prices are on the shelves.
 pub fn Book.shelved(self) -> Book {
-  Book { ..self, cellar: @cellar.with_shelf_prices(@reprice().lines.map(line => line.price)) }
+  Book { ..copy self, cellar: @cellar.with_shelf_prices(@reprice().lines.map(line => line.price)) }
 }

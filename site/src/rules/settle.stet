@@ -42,7 +42,7 @@ pub fn Plan.new(
   lowest = room.lowest_prices(limits, links)
   highest = room.highest_prices(lowest, limits, links)
   aims = aims_under_locks(targets, lowest, limits, links, endings)
-  Plan { limits, links, lowest, highest, aims, endings, threshold }
+  Plan { limits, links, lowest, highest, aims, endings: copy endings, threshold }
 }
 
 // Brings down the targets that are too close to a lock above them. Each is left room for a

@@ -24,3 +24,13 @@ h1 { margin: 0; font-size: 1.6rem; font-weight: 500; color: inherit }
 .backups { display: grid; gap: .5rem; color: var(--foreground) }
 .backups p { margin: 0 0 .25rem; font-size: .9rem }
 .clear { color: var(--alarm) }
+
+@media (width < 48rem) {
+  .masthead > p { display: none }
+}
+
+@media (width < 30rem) {
+  .masthead { padding-inline: 1rem }
+  .tools { gap: 0 }
+  .paste span { display: none }
+}

@@ -11,7 +11,7 @@
 }
 
 header, footer { display: flex; justify-content: space-between; gap: 1rem; margin: 0; padding: 1rem 1.5rem }
-header { align-items: start }
+header { flex-wrap: nowrap; align-items: start }
 footer { align-items: center; border-top: 1px solid var(--border); background: var(--paper) }
 h2 { margin: 0; font: 500 1.5rem var(--font-heading) }
 p { margin: 0 }
@@ -25,6 +25,7 @@ textarea {
   field-sizing: fixed;
   font: .82rem/1.5 ui-monospace, "Liberation Mono", monospace;
   tab-size: 12;
+  text-overflow: clip;
 }
 
 .roles { display: grid; grid-template-columns: repeat(auto-fill, minmax(9.3rem, 1fr)); gap: .5rem }

@@ -1,4 +1,5 @@
 .filters { display: flex; flex-wrap: wrap; gap: .5rem; align-items: center }
+.filters > :global(:first-child) { flex: 1 1 8rem; min-width: 0; max-width: 16rem }
 .wine { display: grid; line-height: 1.3; font-weight: 500 }
 .wine small { font-weight: 400 }
 .price { font-size: 1.05rem }

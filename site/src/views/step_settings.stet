@@ -76,7 +76,7 @@ view FreightSettings(freight: Freight) {
   </div>
   <MultiSelect
     aria-label="Only for these growers"
-    placeholder={if freight.growers.is_empty() { "For all growers" } else { "Add a grower" }}
+    placeholder={if freight.growers.is_empty() { "For all growers" } else { "Add…" }}
     chosen={options_for(freight.growers)}
     options={options_for(store.growers.filter(grower => text_search.contains(grower, @search)))}
     on.search={@search = value}

@@ -1,6 +1,6 @@
 .sheet { width: min(29rem, 100vw); display: flex; flex-direction: column; gap: 1.1rem }
 .sheet > * { margin: 0; flex: none }
-header { display: flex; justify-content: space-between; align-items: start; gap: 1rem }
+header { display: flex; flex-wrap: nowrap; justify-content: space-between; align-items: start; gap: 1rem }
 header p { margin: 0; font-size: .85rem }
 h2 { margin: 0; font: 500 1.5rem/1.2 var(--font-heading) }
 
