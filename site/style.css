@@ -34,6 +34,9 @@ small { color: var(--muted-foreground) }
 .why[data-status=locked] { --tone: var(--foreground) }
 .why[data-status=thin] { --tone: var(--alarm) }
 
+/* The page scrolls and the table doesn't, so that its header stays at the top of the window. */
+.prices { overflow: visible }
+
 /* The data table's groups are the growers, so they're set like the headings of a wine list. */
 .prices .table-group { --row-background: var(--paper) }
 .prices .table-group > * { padding-inline-start: 0; overflow: visible }

@@ -1,5 +1,5 @@
 import test_tabs { css }
-import ./helpers { in_wine, open_page, shown }
+import ./helpers { in_wine, open_page, paste_list, shown }
 
 with test_tabs
 
@@ -59,4 +59,19 @@ test "every section fits a phone, where the steps fold away" {
     tab.click(css("[role=tab]", showing: section))
     expect not tab.overflows_horizontally(css("html"))
   }
+}
+
+test "a cellar of 1,500 wines is priced, down to its last label" {
+  set_time_limit(120s)
+  rows =
+    List.filled_by(1500, i => "Domaine {i % 150};Cuvée {i};carton de 6;{60 + i % 2 * 60};20,50")
+  tab = open_page()
+  paste_list(tab, rows.join("\n"))
+  tab.click("Use 1,500 lines")
+
+  // A case at 60 € stays at 20,50 €. One at 120 € is 20,45 € a bottle, which the steps take to 37
+  // €.
+  expect shown(tab, ".figures dd")[..2] == ["750 of 1500", "750 up, 0 down, 0 new"]
+  tab.click(css("[role=tab]", showing: "Labels"))
+  expect shown(tab, ".amount") == List.filled(750, "37,00 €")
 }

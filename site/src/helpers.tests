@@ -29,5 +29,5 @@ pub fn open_page() -> BrowserTab {
 
 pub fn paste_list(tab: BrowserTab, list: Str) {
   tab.click("Paste costs")
-  tab.type("The list", list)
+  tab.paste("The list", list)
 }

@@ -91,6 +91,7 @@ pub fn add_list(rows: [Row], choices: Choices, clears_first: Bool, is_example_li
     if not is_example_list { saved.is_example = false }
     cellar = saved.book.cellar
     saved.book.cellar = cellar.with_wines(merge(cellar.wines, rows, choices).wines)
+    saved.book.recipe.respell_growers(saved.book.cellar.wines)
   })
 }
 

@@ -1,6 +1,6 @@
 // What it costs to get a bottle to the shop: carriage, duty, breakage and the like.
 import ./money { Rate, whole }
-import ./wine { Wine, name_key }
+import ./wine { Wine }
 
 pub const max_charge = 100_000
 
@@ -10,11 +10,11 @@ pub type Cents = Int where 0 <= it <= max_charge
 // bottles that the grower sells together, and a `share` is a percentage of the grower's price.
 pub type Charge = per_bottle(Cents) | per_case(Cents) | share(Rate)
 
-// With no `growers`, it applies to every wine.
+// With no `growers`, it applies to every wine. They're spelled just as the wines spell them.
 pub data Freight { id: Int, name: Text, charge: Charge, growers: List<Text> = [] }
 
 pub fn Freight.applies_to(self, wine: Wine) -> Bool {
-  @growers.is_empty() or @growers.any(grower => name_key(grower) == name_key(wine.grower))
+  @growers.is_empty() or @growers.has(wine.grower)
 }
 
 // One bottle's part of the charge, rounded up to the cent.

@@ -4,7 +4,7 @@ import ./endings { Endings }
 import ./freight { Freight }
 import ./margin { Margin }
 import ./money { Rate }
-import ./wine { Wine }
+import ./wine { Wine, name_key }
 
 pub const max_steps = 20
 
@@ -91,6 +91,7 @@ pub fn Recipe.add_freight(edit self) {
   @steps = steps
 }
 
+// allow(slow-guard): a recipe has at most twenty steps.
 pub fn Recipe.change_freight(edit self, id: Int, change: pure fn(edit Freight)) {
   var steps = copy @steps
   for edit step in steps {
@@ -98,6 +99,17 @@ pub fn Recipe.change_freight(edit self, id: Int, change: pure fn(edit Freight)) 
   }
 
   @steps = steps
+}
+
+// A grower whose wines were all removed may come back spelled another way, and still owes his
+// freight.
+pub fn Recipe.respell_growers(edit self, wines: [Wine]) {
+  spellings = Map.of(wines, wine => (name_key(wine.grower), copy wine.grower))
+  for step in copy @steps {
+    :freight(freight) = step else continue
+    growers = freight.growers.map(grower => copy (spellings.get(name_key(grower)) else grower))
+    @change_freight(freight.id, it => it.growers = growers)
+  }
 }
 
 pub fn Recipe.remove_freight(edit self, id: Int) {

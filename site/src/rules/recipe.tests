@@ -43,9 +43,21 @@ test "a magnum pays for two bottles, and its landed cost picks the margin" {
 }
 
 test "freight for some growers leaves the others alone" {
-  breakage = Freight { id: 3, name: "Breakage", charge: :share(150), growers: ["CHATEAU THIBAUT"] }
+  breakage = Freight { id: 3, name: "Breakage", charge: :share(150), growers: ["Château Thibaut"] }
   expect breakage.on(morgon) == 13
   expect breakage.on(Wine { ..morgon, grower: "Mas Roux" }) == 0
+}
+
+test "a grower who comes back spelled another way keeps his freight" {
+  var recipe = recipe_of([
+    :freight(Freight { ..carriage, growers: ["CHATEAU THIBAUT", "Roux"] }),
+    :margin,
+    :tax,
+    :endings,
+  ])
+  recipe.respell_growers([morgon])
+  expect recipe.landed_cost(morgon) == 876
+  expect recipe.landed_cost(Wine { ..morgon, grower: "Roux" }) == 876
 }
 
 test "a wine's own minimum replaces the shop's" {

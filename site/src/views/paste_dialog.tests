@@ -57,7 +57,8 @@ test "a list that leaves things unsaid is asked about, and not guessed at" {
 
   // Neither closing the dialog nor mending a line loses her answers.
   tab.press("escape")
-  paste_list(tab, "Tarif 2027\nVin;Prix\nFleurie;132")
+  tab.click("Paste costs")
+  tab.type("The list", "Tarif 2027\nVin;Prix\nFleurie;132")
   tab.click("Clear the example wines first")
   tab.click("Use 1 line")
   expect in_wine(tab, "Fleurie", ".cost") == "11,45 €"
