@@ -64,3 +64,12 @@ test "a list that leaves things unsaid is asked about, and not guessed at" {
   expect in_wine(tab, "Fleurie", ".cost") == "11,45 €"
   expect price_of(tab, "Collioure 2023") == "24,50 €"
 }
+
+test "costs per bottle that are read as costs per case are questioned" {
+  tab = open_page()
+  paste_list(tab, "Domaine;Vin;Colisage;Prix HT\nRoux;Fleurie;6;9,70")
+  expect shown(tab, ".note") == ["To check That's very cheap. Is the cost per bottle?"]
+  tab.type("Column 4", "Cost per bottle")
+  expect shown(tab, ".tally") == ["1 new"]
+  expect in_wine(tab, "Fleurie", "small, .figure") == "Roux, 58,20 € / case of 6|9,70 €|–"
+}

@@ -1,6 +1,7 @@
 // What each pasted row would do, shown before any of it is done.
 import fields
 import extra/data_table { column }
+import ../paste/doubts { Doubt, doubt_about }
 import ../paste/entries { Problem }
 import ../paste/merge { Outcome }
 import ../rules/money { euros }
@@ -9,12 +10,14 @@ import ../rules/wine { Wine, describe_pack }
 // The rows that need a look come first.
 pub table Kind | label: Str {
   left_out     | "Left out"
+  doubtful     | "To check"
   added        | "New"
   changed      | "Changed"
   same         | "Unchanged"
 }
 
 pub fn kind_of(outcome: Outcome) -> Kind {
+  if doubt_about(outcome) is not none { return :doubtful }
   match outcome {
     :left_out(_) => :left_out
     :added(_) => :added
@@ -51,6 +54,12 @@ fn explain(problem: Problem) -> Text {
   }
 }
 
+table question(doubt: Doubt) -> Str {
+  :cost_jumped    => "Is this cost for a bottle or for the pack?"
+  :very_cheap     => "That's very cheap. Is the cost per bottle?"
+  :far_from_price => "This cost and this shelf price don't seem to go together."
+}
+
 pub data Row {
   position: Int,
   kind: Kind,
@@ -85,7 +94,7 @@ fn row_for(position: Int, cells: [Text], outcome: Outcome) -> Row {
     detail: "{wine.grower}, {euros(wine.cost.amount)} / {describe_pack(wine.cost.count, wine.format)}",
     cost: euros(wine.cost.per_bottle()),
     price: wine.shelf.map(price => euros(price)) else "–",
-    note,
+    note: doubt_about(outcome).map(doubt => "{question(doubt)} {note}") else note,
   }
 }
 
