@@ -75,3 +75,8 @@ test "a cellar of 1,500 wines is priced, down to its last label" {
   tab.click(css("[role=tab]", showing: "Labels"))
   expect shown(tab, ".amount") == List.filled(750, "37,00 €")
 }
+
+test "no run of random clicks and typing breaks the page" {
+  set_time_limit(120s)
+  open_page().run_random_steps(80)
+}

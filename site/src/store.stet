@@ -73,9 +73,10 @@ pub fn change_ladders(make_change: pure fn(edit List<Ladder>)) -> Bool {
   })
 }
 
-// Removes every wine and ladder, and the freight that was only for their growers.
+// Removes every wine and ladder. The steps stay, apart from freight for the example's growers.
 fn Saved.clear(edit self) {
   @book.cellar = Cellar.empty()
+  if not @is_example { return }
   @book.recipe.steps = @book.recipe.steps.filter(
     step => not (step is :freight(freight) and not freight.growers.is_empty())
   )

@@ -46,13 +46,14 @@ pub type Cellar {
 
 pub fn Cellar.empty() -> Cellar { Cellar {} }
 
-// Returns none if the ladders go round in a circle or name a missing wine, or two wines share an
-// id.
+// Returns none if the ladders go round in a circle or name a missing wine, or two wines or two
+// ladders share an id.
 pub fn Cellar.of(wines: [Wine], ladders: [Ladder]) -> Cellar? {
   claim if result is some(cellar) {
     is_permutation(cellar.wines, wines) and cellar.ladders == ladders
   }
 
+  if Set.of(ladders.map(ladder => ladder.id)).size < ladders.size { return none }
   heights = heights_of(ladders)
   sorted = wines.sorted_by(wine => (heights.get(wine.id) else 0, wine.id))
   links = try links_of(sorted, ladders)

@@ -23,6 +23,7 @@ expect Cellar.of(wines(3), ladders([[0, 1], [1, 2], [2, 0]])) is none
 expect Cellar.of(wines(3), ladders([[0, 1, 0]])) is none
 expect Cellar.of(wines(3), ladders([[7]])) is none
 expect Cellar.of(wines(1) + wines(1), []) is none
+expect Cellar.of(wines(1), ladders([[0]]) + ladders([[0]])) is none
 
 test "a wine that's removed leaves its ladder, whose other rungs keep their order" {
   cellar = Cellar.of(wines(3), ladders([[2, 1, 0]])) else panic("there's no circle")

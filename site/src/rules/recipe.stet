@@ -1,4 +1,5 @@
 // The steps that turn a grower's cost into a price, in the order that the merchant put them.
+import json { Json }
 import ./bands { Bands }
 import ./endings { Endings }
 import ./freight { Freight }
@@ -21,9 +22,12 @@ pub data Recipe {
   min_margin: Margin,
 }
   where steps.size <= max_steps
-    and steps.count(step => step is :margin) == 1
-    and steps.count(step => step is :tax) == 1
-    and steps.count(step => step is :endings) == 1
+    and steps.has(:margin)
+    and steps.has(:tax)
+    and steps.has(:endings)
+    and steps.all(step => steps.count(other => other.id() == step.id()) == 1)
+
+pub Recipe is Json
 
 pub fn Step.freight_on(self, wine: Wine) -> Int {
   if self is :freight(freight) { freight.on(wine) } else { 0 }

@@ -65,3 +65,10 @@ test "a wine's own minimum replaces the shop's" {
   expect recipe.floor(morgon) == 1431
   expect recipe.floor(Wine { ..morgon, min_margin: 1000 }) == 1113
 }
+
+test "a saved recipe can't repeat a step, or do without its tax" {
+  saved = json.encode(recipe_of([:freight(carriage), :freight(duty), :margin, :tax, :endings]))
+  expect json.try_decode<Recipe>(saved) is not none
+  expect json.try_decode<Recipe>(saved.replace(`"id":2`, `"id":1`)) is none
+  expect json.try_decode<Recipe>(saved.replace(`"tax",`, "")) is none
+}

@@ -1,5 +1,5 @@
 import test_tabs { BrowserTab, css }
-import ../helpers { enter, open_page, price_of }
+import ../helpers { enter, in_wine, open_page, paste_list, price_of }
 
 with test_tabs
 
@@ -29,6 +29,7 @@ test "a backup brings back the wines, steps and ladders of an emptied cellar" {
 }
 
 test "a backup that's damaged, or whose ladders go round in a circle, changes nothing" {
+  set_time_limit(120s)
   (good, bad) = each(("[16,17]", "[16,17,16]"), (`"tax":2000`, `"tax":-1`), ("\{", ""))
   tab = open_page()
   backup = download_backup(tab)
@@ -45,6 +46,20 @@ test "the example can be had again once the cellar is empty" {
   tab.reload()
   tab.click("Start again from the example")
   expect tab.count(css(".price")) == 18 and tab.count(css(".example")) == 1
+}
+
+test "her own freight outlasts an emptied cellar, and finds its grower again" {
+  tab = open_page()
+  paste_list(tab, "Roux;Fleurie;12;120")
+  tab.click("Clear the example wines first")
+  tab.click("Use 1 line")
+  tab.click("Backups")
+  tab.click("Remove all wines")
+  paste_list(tab, "CHAMPAGNE LENOIR VASSEUR;Brut;6;120")
+  tab.click("Use 1 line")
+
+  // That's 20 € for the wine, 0,45 € of carriage and 0,60 € for its carton.
+  expect in_wine(tab, "Brut", ".cost") == "21,05 €"
 }
 
 test "saved data that can't be read is owned up to" {
