@@ -26,10 +26,12 @@ fn limit_for(wine: Wine, recipe: Recipe) -> Limit {
 
 pub fn Book.shelf_prices(self) -> List<Int?> { @cellar.wines.map(wine => wine.shelf_price()) }
 
+pub fn Book.limits(self) -> List<Limit> { @cellar.wines.map(wine => limit_for(wine, @recipe)) }
+
+pub fn Book.targets(self) -> List<Int> { @cellar.wines.map(wine => @recipe.target(wine)) }
+
 pub fn Book.plan(self) -> Plan {
-  limits = @cellar.wines.map(wine => limit_for(wine, @recipe))
-  targets = @cellar.wines.map(wine => @recipe.target(wine))
-  Plan(limits, @cellar.links, targets, @recipe.endings, @threshold)
+  Plan(@limits(), @cellar.links, @targets(), @recipe.endings, @threshold)
 }
 
 // A locked wine has its locked price, and any other keeps its minimum margin.

@@ -22,6 +22,7 @@ pub proof fn second_run_changes_nothing(book: Book, shelved: Book, again: Pricin
   require identical(book.shelved(), shelved) and identical(shelved.reprice(), again)
   claim every line in again.lines { line.wine.shelf == line.price }
 
+  // No floor or target depends on a shelf price, so both runs have the same plan.
   prove every at, wine in book.cellar.wines {
     book.recipe.floor(wine) == book.recipe.floor(shelved.cellar.wines[at])
       and book.recipe.target(wine) == book.recipe.target(shelved.cellar.wines[at])
@@ -29,6 +30,8 @@ pub proof fn second_run_changes_nothing(book: Book, shelved: Book, again: Pricin
     shelf_price_is_ignored(book.recipe, wine, shelved.cellar.wines[at])
   }
 
+  prove identical(shelved.limits(), book.limits())
+  prove identical(shelved.targets(), book.targets())
   prove identical(shelved.plan(), book.plan())
 
   first = book.reprice().lines.map(line => line.price)

@@ -86,6 +86,7 @@ pub fn Recipe.position_of(self, step: Step) -> Size {
 }
 
 // New freight costs nothing yet, and goes just before the margin.
+// allow(slow-guard): a recipe has at most twenty steps.
 pub fn Recipe.add_freight(edit self) {
   if @steps.size >= max_steps { return }
   ids = @steps.map(step => if step is :freight(freight) { freight.id } else { 0 })

@@ -147,6 +147,7 @@ pub fn highest_prices(lowest: [Int], limits: [Limit], links: [Link]) -> List<Int
 
   var highest = List<Int?>.filled(limits.size, none)
   for at, limit in reverse limits {
+    // The ceilings are found from the top down, so those above this wine are already right.
     invariant leaves_room(highest, lowest, limits, links, at)
 
     highest[at] = if limit.is_locked {

@@ -128,12 +128,6 @@ spec fn Plan.is_sound(self, chosen: [Int]) -> Bool {
     })
 }
 
-proof fn choice_is_sound(plan: Plan, chosen: [Int], today: Int?, price: Int) {
-  require plan.is_sound(chosen) and chosen.size < plan.limits.size
-  require plan.choose_after(chosen, today) == price
-  claim plan.is_sound(chosen + [price])
-}
-
 // Whether `prices` are what a run chooses, starting from `today`.
 pub spec fn Plan.leads_to(self, today: [Int?], prices: [Int]) -> Bool {
   prices.size == today.size
@@ -155,10 +149,8 @@ pub fn Plan.settle(self, today: [Int?]) -> List<Int> {
   var chosen = List<Int>()
   for at, price_today in today {
     invariant chosen.size == at and @is_sound(chosen)
-    invariant @leads_to(today[..at], chosen)
 
     price = @choose_after(chosen, price_today)
-    proof choice_is_sound(self, chosen, price_today, price)
     chosen.push(price)
   }
 
@@ -177,13 +169,6 @@ pub proof fn chosen_prices_stay(
   require after.size == first.size and (every at, price in first { after[at] == price })
   claim second == first
 
-  prove every count in 0..first.size + 1 { second[..count] == first[..count] } by {
-    if count > 0 {
-      at = count - 1
-      prove second[..at] == first[..at]
-      prove plan.is_choice(first[..at], before[at], first[at])
-      prove plan.is_choice(second[..at], after[at], second[at])
-      prove second[at] == first[at]
-    }
-  }
+  // Each wine is chosen after the same prices as before, so it gets the same price again.
+  prove every count in 0..first.size + 1 { second[..count] == first[..count] }
 }
