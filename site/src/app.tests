@@ -80,3 +80,11 @@ test "no run of random clicks and typing breaks the page" {
   set_time_limit(120s)
   open_page().run_random_steps(80)
 }
+
+test "the table sets the moved prices in bold, and filters by reason" {
+  tab = open_page()
+  expect shown(tab, ".price.moved")[..3] == ["36,00 €", "76,00 €", "19,50 €"]
+  tab.click("Filter by Why")
+  tab.click(css("label, [role=menuitemcheckbox]", showing: "Lowered"))
+  expect shown(tab, ".wine button") == ["Chablis 2024"]
+}
