@@ -51,6 +51,9 @@ small { color: var(--muted-foreground) }
 .prices .table-group .table-icon { opacity: .6; visibility: visible }
 
 @media (width >= 48rem) {
+  /* A great bottle's price has five digits, which need the whole cell. */
+  .prices td:has(.cost, .today, .price, .change) { padding-inline: 0 .6rem }
+  .prices thead th:nth-child(n + 2):nth-child(-n + 5) { padding-inline-end: .6rem }
   .prices tr:not(.table-group) > :last-child { padding-inline: 1rem 0 }
 }
 

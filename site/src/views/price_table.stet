@@ -48,10 +48,10 @@ fn columns() -> List<data_table.Column> {
   [
     column("name", "Wine", cell_class: "wrap", also_shows: ["grower"]),
     column("grower", "Grower", filter: true, hidden: true),
-    column("cost", "Landed cost", width: 120, cell_class: "wide-only", searchable: false),
+    column("cost", "Landed cost", width: 112, cell_class: "wide-only", searchable: false),
     column("today", "Today", width: 92, searchable: false),
-    column("price", "New price", width: 104, cell_class: "card-top", searchable: false),
-    column("change", "Change", width: 92, cell_class: "wide-only", searchable: false),
+    column("price", "New price", width: 108, cell_class: "card-top", searchable: false),
+    column("change", "Change", width: 96, cell_class: "wide-only", searchable: false),
     column("margin", "Margin", width: 84, searchable: false),
     column("status", "Why", options: statuses, width: 152),
   ]
