@@ -31,3 +31,11 @@ pub fn paste_list(tab: BrowserTab, list: Str) {
   tab.click("Paste costs")
   tab.paste("The list", list)
 }
+
+pub fn open_labels(tab: BrowserTab) { tab.click(css("[role=tab]", showing: "Labels")) }
+
+pub fn mark_shelved(tab: BrowserTab) {
+  open_labels(tab)
+  tab.click("Mark as shelved")
+  tab.click("Put them on the shelves")
+}

@@ -1,15 +1,7 @@
-import test_tabs { BrowserTab, css }
-import ../helpers { enter, open_page, paste_list, price_of, shown }
+import test_tabs { css }
+import ../helpers { enter, mark_shelved, open_labels, open_page, paste_list, price_of, shown }
 
 with test_tabs
-
-fn open_labels(tab: BrowserTab) { tab.click(css("[role=tab]", showing: "Labels")) }
-
-fn mark_shelved(tab: BrowserTab) {
-  open_labels(tab)
-  tab.click("Mark as shelved")
-  tab.click("Put them on the shelves")
-}
 
 test "only the prices that moved get a label" {
   tab = open_page()

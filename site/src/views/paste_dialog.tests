@@ -1,5 +1,5 @@
-import test_tabs { css }
-import ../helpers { in_wine, open_page, paste_list, price_of, shown }
+import test_tabs { BrowserTab, css }
+import ../helpers { in_wine, mark_shelved, open_page, paste_list, price_of, shown }
 
 with test_tabs
 
@@ -72,4 +72,50 @@ test "costs per bottle that are read as costs per case are questioned" {
   tab.type("Column 4", "Cost per bottle")
   expect shown(tab, ".tally") == ["1 new"]
   expect in_wine(tab, "Fleurie", "small, .figure") == "Roux, 58,20 € / case of 6|9,70 €|–"
+}
+
+// Each wine of the price table, with its new price.
+fn new_prices(tab: BrowserTab) -> List<Text> {
+  shown(tab, ".wine button, .price").chunks(2).map(pair => pair.join(" at "))
+}
+
+const magnum_headings = "Domaine;Vin;Colisage;Prix HT bouteille;Prix HT magnum"
+
+test "each cost in a column of magnums is a wine of its own" {
+  tab = open_page()
+  paste_list(
+    tab,
+    "{magnum_headings}\nRoux;Morgon 2024;6;9,70;21,50\nRoux;Fleurie 2024;6;11,00;\nRoux;Chénas 2024;6;;21,50",
+  )
+  expect shown(tab, ".tally") == ["4 new"]
+  expect shown(tab, ".preview .name small") == [
+    "Roux, 58,20 € / case of 6",
+    "Roux, 21,50 € / magnum",
+    "Roux, 66,00 € / case of 6",
+    "Roux, 21,50 € / magnum",
+  ]
+
+  tab.click("Use 4 lines")
+  expect new_prices(tab) == [
+    "Morgon 2024 at 19,50 €",
+    "Fleurie 2024 at 21,90 €",
+    "Morgon 2024 · Magnum at 41,00 €",
+    "Chénas 2024 · Magnum at 41,00 €",
+  ]
+  expect shown(tab, ".cost") == ["10,15 €", "11,45 €", "22,40 €", "22,40 €"]
+}
+
+test "a line's shelf price stays with its bottle, and the same list again changes neither wine" {
+  list = "{magnum_headings};Prix actuel TTC\nRoux;Morgon 2024;6;9,70;21,50;18,50"
+  tab = open_page()
+  paste_list(tab, list)
+  expect shown(tab, ".tally") == ["2 new"]
+  tab.click("Use 2 lines")
+  expect shown(tab, ".today, .price") == ["18,50 €", "19,50 €", "–", "41,00 €"]
+
+  mark_shelved(tab)
+  paste_list(tab, list)
+  expect shown(tab, ".tally") == ["2 unchanged"]
+  tab.click("Use 2 lines")
+  expect tab.is_visible("No price moves") and tab.count(css(".label")) == 0
 }
