@@ -1,0 +1,80 @@
+// Draws what a grower means to charge, writes it as his list, and checks that pasting the list
+// gives back what he meant.
+import ../rules/money { figure }
+import ../rules/wine { Cost, Count, Format, Wine }
+import ./entries { Reading }
+import ./merge { Merged, merge }
+import ./sheet { read_sheet }
+
+type Charge = Int where 100 <= it <= 100_000
+
+fn paste(lines: [List<Text>], known: [Wine] = []) -> Merged {
+  pasted = read_sheet(lines.map(cells => cells.join(";")).join("\n"))
+  merge(known, Reading { roles: pasted.roles }.rows_of(pasted))
+}
+
+fn cell(charge: Charge?) -> Text { charge.map(cents => figure(cents)) else "" }
+
+// `format` is none if the column can't be taken for the cost of one bottle of a known format.
+table Heading    | text: Str                   | format: Format? {
+  magnum         | "Prix HT magnum"            | :magnum
+  magnums        | "Tarif Magnums 2027"        | :magnum
+  centiliters    | "P.U. H.T. 150cl"           | :magnum
+  liters         | "Cost per bottle (1.5 L)"   | :magnum
+  half           | "Prix HT demi-bouteille"    | :half
+  fraction       | "Prix HT 1/2 btl"           | :half
+  half_volume    | "Prix HT/bouteille 37,5 cl" | :half
+  half_liter     | "Cost 500 ml"               | :half_liter
+  clavelin       | "Prix HT clavelin"          | :clavelin
+  liter          | "Prix HT 1 L"               | :liter
+  jeroboam       | "Prix HT jéroboam"          | :jeroboam
+  double_magnum  | "Prix HT double-magnum"     | :jeroboam
+  case           | "Prix HT carton magnum"     | none
+  counted        | "Prix HT 6 x 1,5 L"         | none
+  two_formats    | "Prix HT magnum / jéroboam" | none
+  unknown_volume | "Prix HT 70 cl"             | none
+  unknown_name   | "Prix HT mathusalem"        | none
+  by_the_liter   | "Prix HT au litre"          | none
+  shelf_price    | "Prix TTC magnum"           | none
+}
+
+data FormatsLine { count: Count, is_half: Bool, own: Charge?, others: [Charge?; 2], shelf: Charge? }
+
+test "each cost goes to the format that it was given for, and to no other" (
+  headings: [Heading; 2],
+  drawn: List<FormatsLine>,
+  is_by_case: Bool,
+) {
+  // Two columns for one format are asked about, so there the second is left off.
+  columns = if headings[0].format == headings[1].format { [0] } else { [0, 1] }
+  own_heading = if is_by_case { "Prix HT carton" } else { "Prix HT bouteille" }
+  var lines: List<List<Text>> = [
+    ["Domaine", "Vin", "Format", own_heading, "Prix actuel"]
+      + columns.map(column => "{headings[column].text}"),
+  ]
+
+  var meant = List<(Text, Format, Cost, Int?)>()
+  for at, line in drawn {
+    name = "Cuvée {at}"
+    is_half = line.is_half and headings.all(heading => heading.format != :half)
+    format = if is_half { Format.half } else { :bottle }
+    lines.push(
+      ["Roux", name, "{line.count} x {format.volume}", cell(line.own), cell(line.shelf)]
+        + columns.map(column => cell(line.others[column]))
+    )
+
+    if line.own is some(charge) {
+      amount = if is_by_case { charge } else { charge * line.count }
+      meant.push((name, format, Cost { amount, count: line.count }, line.shelf.map(it => Int(it))))
+    }
+
+    for column in columns {
+      (some(other), some(amount)) = (headings[column].format, line.others[column]) else continue
+      meant.push((name, other, Cost { amount, count: 1 }, none))
+    }
+  }
+
+  wines = paste(lines).wines
+  expect wines.map(wine => (wine.name, wine.format, wine.cost, wine.shelf_price())) == meant
+  expect paste(lines, known: wines).wines == wines
+}
