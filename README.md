@@ -64,6 +64,20 @@ The brief leaves these open.
 - A line that's ambiguous, such as "1,234" or a case with no count, is left out with the reason. A cost
   that looks like a bottle's taken for a case's is marked to check.
 
+## How a list's columns are read
+
+What each column holds is guessed from its heading, and you can change any of them.
+
+- **A cost column that names a format other than 75 cl,** such as "Prix HT magnum" or "Prix HT 37,5 cl",
+  gives the cost of one bottle of that format, and each filled cell is a wine of its own. The formats
+  are 37,5 cl, 50 cl, 62 cl, 1 L, 1,5 L and 3 L.
+  - The line's pack, shelf price and other costs stay with the format that the line gives, or 75 cl
+    if it gives none. If that format has its own column filled too, that cost is used, and the line's
+    other cost is shown as left out.
+  - A heading starts as "Ignore" if it names such a format and a case, several formats, another
+    volume, or a price by the liter. So does a shelf price or a pack count for such a format. A
+    format's name that the page has never heard of isn't noticed.
+
 ## The code
 
 In site/src, rules/ works out the prices and paste/ reads lists, and neither knows about the page.

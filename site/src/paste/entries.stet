@@ -1,4 +1,4 @@
-// Turns each row of a sheet into a wine's cost or price, or into the reason that it can't be one.
+// Turns each row of a sheet into wines' costs and prices, or into the reason that it can't be.
 import ../rules/money { Amount, read_amount }
 import ../rules/wine { Cost, Count, Format }
 import ./packs { Pack, read_pack, split_format }
@@ -17,6 +17,7 @@ pub type Problem =
   | no_grower
   | no_figures
   | no_count
+  | second_cost
   | bad_pack(Text)
   | bad_amount(Text)
   | unknown_wine
@@ -30,24 +31,31 @@ pub type Question = which_is_wine | which_is_money | twice(Role)
 
 pub fn Reading.question(self) -> Question? {
   if not @roles.has(:wine) { return :which_is_wine }
-  if not @roles.any(role => role is :pack_cost | :bottle_cost | :price) { return :which_is_money }
-  single: List<Role> = [:grower, :vintage, :pack_cost, :bottle_cost, :price]
+  if not @roles.any(role => role.is_cost() or role == :price) { return :which_is_money }
+  single = Role.all.filter(role => role.is_cost() or role is :grower | :vintage | :price)
   :twice(try single.first_where(role => @roles.count(other => other == role) > 1))
 }
 
+// `line` is its place among the sheet's rows.
+pub data Offer { line: Size, row: Row }
+
 // There's a result for each of the sheet's rows, so none is dropped unseen.
-pub fn Reading.rows_of(self, sheet: Sheet) -> List<Row> {
-  claim result.size == sheet.rows.size
+pub fn Reading.offers_in(self, sheet: Sheet) -> List<Offer> {
+  claim every line in 0..sheet.rows.size { result.any(offer => offer.line == line) }
 
   // Spreadsheets often name a grower only on the first of his rows.
-  var grower = copy @grower, rows = List<Row>()
-  for cells in sheet.rows {
+  var grower = copy @grower, offers = List<Offer>()
+  for line, cells in sheet.rows {
     named = @cell(cells, :grower)
     if not named.is_empty() { grower = named }
-    rows.push(Row.entry(@entry_of(cells, grower)) catch problem { Row.left_out(problem) })
+    offers.append(@rows_for(cells, grower).map(row => Offer { line, row }))
   }
 
-  rows
+  offers
+}
+
+pub fn Reading.rows_of(self, sheet: Sheet) -> List<Row> {
+  @offers_in(sheet).map(offer => offer.row)
 }
 
 // The text of all the columns that have this role, such as an appellation and a cuvée.
@@ -60,29 +68,72 @@ fn Reading.cell(self, cells: [Text], role: Role) -> Text {
   parts.join(" ")
 }
 
-fn Reading.entry_of(self, cells: [Text], grower: Str) -> Entry {
+fn Reading.is_filled(self, cells: [Text], role: Role) -> Bool { not @cell(cells, role).is_empty() }
+
+// The line's own wine, and then one for each cost that it has in a format's column. Each is read
+// by itself, so a magnum that's sold out doesn't keep its bottle out.
+fn Reading.rows_for(self, cells: [Text], grower: Str) -> List<Row> {
+  claim not result.is_empty()
+
   // Such a row has probably been split at a decimal comma, so its figures can't be trusted.
   if cells[min(cells.size, @roles.size)..].any(cell => not cell.is_empty()) {
-    fail Problem.too_many_cells
+    return [:left_out(:too_many_cells)]
   }
 
+  costs = @roles.filter(role => role.is_cost() and @is_filled(cells, role))
+  by_format = costs.filter(role => role.format is not none)
+  if by_format.is_empty() { return [row_of(() => @own_entry(cells, grower))] }
+
+  own_format = some(@pack(cells).format) catch _ { none }
+  has_own_cost = costs.size > by_format.size
+  var rows = List<Row>()
+  if by_format.any(role => role.format == own_format) {
+    if has_own_cost { rows.push(:left_out(:second_cost)) }
+  } else if has_own_cost or @is_filled(cells, :price) {
+    rows.push(row_of(() => @own_entry(cells, grower)))
+  }
+
+  for role in by_format {
+    is_own = role.format == own_format
+    rows.push(row_of(() => @format_entry(cells, grower, role, is_own)))
+  }
+
+  rows
+}
+
+fn row_of(read_entry: fn() -> Entry fails Problem) -> Row {
+  Row.entry(read_entry()) catch problem { Row.left_out(problem) }
+}
+
+fn Reading.own_entry(self, cells: [Text], grower: Str) -> Entry {
   (pack_cost, bottle_cost, price) =
     (@amount(cells, :pack_cost), @amount(cells, :bottle_cost), @amount(cells, :price))
   if pack_cost is none and bottle_cost is none and price is none { fail Problem.no_figures }
 
-  (name, format_in_name) = split_format(@cell(cells, :wine))
+  name = @name(cells, grower)
+  pack = @pack(cells)
+  cost = cost_of(pack_cost, bottle_cost, pack.count else @count)
+  Entry { grower, name, format: pack.format, cost, price }
+}
+
+// It only gets the line's pack and shelf price if it has the line's own format.
+fn Reading.format_entry(self, cells: [Text], grower: Str, role: Role, is_own: Bool) -> Entry {
+  format = role.format else panic("it's only called for a format's column")
+  (count, price) = if is_own {
+    (@pack(cells).count else @count, @amount(cells, :price))
+  } else {
+    (none, none)
+  }
+
+  cost = cost_of(none, @amount(cells, role), count)
+  Entry { grower, name: @name(cells, grower), format, cost, price }
+}
+
+fn Reading.name(self, cells: [Text], grower: Str) -> Text {
+  (name, _) = split_format(@cell(cells, :wine))
   if name.is_empty() { fail Problem.no_name }
   if grower.is_empty() and @roles.has(:grower) { fail Problem.no_grower }
-
-  pack = @pack(cells, format_in_name)
-  cost = cost_of(pack_cost, bottle_cost, pack.count else @count)
-  Entry {
-    grower,
-    name: with_vintage(name, @cell(cells, :vintage)),
-    format: pack.format,
-    cost,
-    price,
-  }
+  with_vintage(name, @cell(cells, :vintage))
 }
 
 fn Reading.amount(self, cells: [Text], role: Role) -> Amount? {
@@ -91,7 +142,9 @@ fn Reading.amount(self, cells: [Text], role: Role) -> Amount? {
   read_amount(text) else fail Problem.bad_amount(text)
 }
 
-fn Reading.pack(self, cells: [Text], format_in_name: Str) -> Pack {
+fn Reading.pack(self, cells: [Text]) -> Pack {
+  (_, format_in_name) = split_format(@cell(cells, :wine))
+
   // In a column of volumes, a bare 3 is liters and not bottles.
   volume = @cell(cells, :volume)
   unit = if volume is "1" | "3" { " L" } else { "" }

@@ -71,3 +71,39 @@ expect Reading { roles: [:grower, :price] }.question() == :which_is_wine
 expect Reading { roles: [:wine, :pack] }.question() == :which_is_money
 expect Reading { roles: [:wine, :pack_cost, :pack_cost] }.question() == :twice(:pack_cost)
 expect Reading { roles: [:wine, :wine, :pack_cost, :bottle_cost] }.question() is none
+expect Reading { roles: [:wine, :magnum_cost] }.question() is none
+expect Reading { roles: [:wine, :magnum_cost, :magnum_cost] }.question() == :twice(:magnum_cost)
+
+fn with_magnums(line: Str, count: Count? = none) -> List<Row> {
+  rows(
+    "Vin;Format;Prix HT bouteille;Prix HT magnum;Prix actuel\n{line}",
+    grower: "Roux",
+    count: count,
+  )
+}
+
+test "a line's pack and shelf price stay with the format that it gives" {
+  magnum = entry("Morgon", 2150, 1, format: :magnum)
+  expect with_magnums("Morgon;;9,70;21,50;18,50", count: 6)
+    == [entry("Morgon", 5820, 6, price: 1850), magnum]
+  expect with_magnums("Morgon;6;;21,50;18,50") == [
+    :entry(Entry { grower: "Roux", name: "Morgon", format: :bottle, cost: none, price: 1850 }),
+    magnum,
+  ]
+
+  magnums = entry("Morgon", 6450, 3, format: :magnum, price: 4100)
+  expect with_magnums("Morgon;3 magnums;;21,50;41") == [magnums]
+  expect with_magnums("Morgon magnum;3;;21,50;41") == [magnums]
+  expect with_magnums("Morgon;3 magnums;21,50;;41") == [magnums]
+  expect with_magnums("Morgon;3 magnums;9,70;21,50;41") == [:left_out(:second_cost), magnums]
+}
+
+test "a format that can't be read doesn't keep out the line's other formats" {
+  magnum = entry("Morgon", 2150, 1, format: :magnum)
+  sold_out = Row.left_out(:bad_amount("épuisé"))
+  expect with_magnums("Morgon;6;9,70;épuisé") == [entry("Morgon", 5820, 6), sold_out]
+  expect with_magnums("Morgon;6;épuisé;21,50") == [sold_out, magnum]
+  expect with_magnums("Morgon;carton;9,70;21,50") == [:left_out(:bad_pack("carton")), magnum]
+  expect with_magnums("Morgon;6;-;-") == [:left_out(:no_figures)]
+  expect with_magnums("Morgon;6;9;70;21;50") == [:left_out(:too_many_cells)]
+}

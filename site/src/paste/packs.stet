@@ -63,7 +63,7 @@ fn meanings_in(text: Str) -> List<Meaning>? {
     word = words[at]
     at += 1
     if not word[0].is_digit() {
-      meanings.push(meaning_of(word) else try meaning_of(try word.strip_suffix("s")))
+      meanings.push(try meaning_of_word(word))
     } else if milliliters_in(words.get(at) else "") is some(unit) {
       meanings.push(:volume(try format_of(word, unit)))
       at += 1
@@ -73,6 +73,10 @@ fn meanings_in(text: Str) -> List<Meaning>? {
   }
 
   meanings
+}
+
+fn meaning_of_word(word: Str) -> Meaning? {
+  meaning_of(word) else try meaning_of(try word.strip_suffix("s"))
 }
 
 // A number with no unit is a count if it can be, and otherwise a volume, as in "6x75".
@@ -98,6 +102,55 @@ fn words_of(text: Str) -> List<Text> {
   }
 
   spaced.words().list().map(word => word.strip_suffix(",") else word)
+}
+
+// `unclear` is a format that isn't known, several formats, or a case of another format than 75 cl.
+pub type Named = nothing | one(Format) | unclear
+
+const unknown_formats =
+  "rehoboam mathusalem methuselah imperiale salmanazar balthazar nabuchodonosor jero fillette bib"
+
+// The format that a column's heading names. Unlike a pack, a heading is mostly other words.
+pub fn format_in_heading(heading: Str) -> Named {
+  words = heading_words(heading)
+  var formats = Set<Format>(), is_case = false
+  for at, word in words {
+    (previous, next) = (words.get(at - 1) else " ", words.get(at + 1) else "")
+    is_number = word[0].is_digit()
+    if is_number and milliliters_in(next) is some(unit) {
+      formats.add(format_of(word, unit) else return :unclear)
+      continue
+    }
+
+    // A unit with no number is a price by the liter, and not that of any bottle.
+    if milliliters_in(word) is not none and not previous[0].is_digit() { return :unclear }
+    if unknown_formats.words().any(name => word == name or word == "{name}s") { return :unclear }
+    match (if is_number { meaning_of_number(word) } else { meaning_of_word(word) }) else :filler {
+      :named(:half) if next is "gros" | "palette" | "sec" => {}
+      :named(:magnum) if previous is "double" | "doubles" | "dbl" | "dble" => formats.add(:jeroboam)
+      :named(format) => formats.add(format)
+      // With no unit, 150 may as well be a number of bottles or of euros.
+      :volume(format) => if format == :bottle { formats.add(format) } else { return :unclear }
+      :bottle if next == "or" or (previous == "or" and not formats.is_empty()) =>
+        formats.add(:bottle)
+      :case => is_case = true
+      :count(count) if count > 1 => is_case = true
+      else => {}
+    }
+  }
+
+  match formats.keys() {
+    [] => :nothing
+    [format] if format == :bottle or not is_case => :one(format)
+    else => :unclear
+  }
+}
+
+// A slash is read as "or", unless it's in "1/2". That may also be the start of a date.
+fn heading_words(heading: Str) -> List<Text> {
+  folded = text_search.fold(heading.replace("½", " demi ")).replace("l'", " ").replace("l’", " ")
+  spaced = " {words_of(folded.replace("/", " or ")).join(" ")} ".replace(" ou ", " or ")
+  words_of(spaced.replace(" 1 or 2 or ", " ").replace(" 1 or 2 ", " demi "))
 }
 
 // Takes the format out of a name such as "Morgon 2024 (magnum)", and returns the two. "Demi" stays,

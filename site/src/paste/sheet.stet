@@ -3,20 +3,30 @@
 import csv
 import unicode
 import ../rules/money { read_amount }
-import ../rules/wine { name_key }
-import ./packs { read_pack }
+import ../rules/wine { Format, name_key }
+import ./packs { format_in_heading, read_pack }
 
-pub table Role | label: Str {
-  ignored      | "Ignore"
-  grower       | "Grower"
-  wine         | "Wine"
-  vintage      | "Vintage"
-  pack         | "Pack or format"
-  volume       | "Bottle volume"
-  pack_cost    | "Cost of the pack"
-  bottle_cost  | "Cost per bottle"
-  price        | "Today's shelf price"
+// A role that has a `format` is the cost of one bottle of it, whichever format the line itself
+// gives.
+pub table Role    | label: Str              | format: Format? {
+  ignored         | "Ignore"                | none
+  grower          | "Grower"                | none
+  wine            | "Wine"                  | none
+  vintage         | "Vintage"               | none
+  pack            | "Pack or format"        | none
+  volume          | "Bottle volume"         | none
+  pack_cost       | "Cost of the pack"      | none
+  bottle_cost     | "Cost per bottle"       | none
+  half_cost       | "Cost per half bottle"  | :half
+  half_liter_cost | "Cost per 50 cl bottle" | :half_liter
+  clavelin_cost   | "Cost per clavelin"     | :clavelin
+  liter_cost      | "Cost per 1 L bottle"   | :liter
+  magnum_cost     | "Cost per magnum"       | :magnum
+  jeroboam_cost   | "Cost per jeroboam"     | :jeroboam
+  price           | "Today's shelf price"   | none
 }
+
+pub fn Role.is_cost(self) -> Bool { self is :pack_cost | :bottle_cost or @format is not none }
 
 // `titles` are the rows above the headings, and `roles` has a guess for each column.
 pub data Sheet {
@@ -77,8 +87,7 @@ fn are_headings(row: [Text]) -> Bool {
 // the shop's if another column has the cost.
 fn roles_by_heading(headings: [Text]) -> List<Role> {
   roles = headings.map(heading => role_of(heading))
-  has_cost = roles.has(:pack_cost) or roles.has(:bottle_cost)
-  if not has_cost or roles.has(:price) { return roles }
+  if not roles.any(role => role.is_cost()) or roles.has(:price) { return roles }
   List.filled_by(roles.size, at => if name_key(headings[at]) is "price" | "prix" {
     :price
   } else {
@@ -86,11 +95,28 @@ fn roles_by_heading(headings: [Text]) -> List<Role> {
   })
 }
 
+// A line's pack, cost and shelf price go to the format that the line gives. So a column that's
+// about some other format can't be any of those.
 fn role_of(heading: Str) -> Role {
   key = name_key(heading.replace("/", " "))
     .replace("p u", "pu")
     .replace("h t", "ht")
     .replace("t t c", "ttc")
+  role = role_by_words(key)
+  named = format_in_heading(heading)
+  if named is :nothing | :one(:bottle) { return role }
+  if role.is_cost() and named is :one(format) {
+    return Role.all.first_where(it => it.format == format) else panic("each format has a role")
+  }
+
+  // "Colisage magnum" counts the magnums, but "Format (bouteille/magnum)" is the line's own.
+  is_other_pack = role == :pack
+    and not mentions(key, "format size")
+    and (named is :one(_) or mentions(key, "case carton caisse colis"))
+  if role.is_cost() or role == :price or is_other_pack { :ignored } else { role }
+}
+
+fn role_by_words(key: Str) -> Role {
   if mentions(key, "ttc shelf retail current today vente actuel pvc boutique") {
     return if mentions(key, "ht cost cout achat conseille recommended") { :ignored } else { :price }
   }

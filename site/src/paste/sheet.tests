@@ -36,3 +36,40 @@ expect roles("Roux;Morgon;2024;carton de 6;58,20;18,50\nRoux;Fleurie;;magnum;22;
   == [:grower, :wine, :vintage, :pack, :pack_cost, :price]
 
 test "no text makes the reader panic" (text: Text) { _ = read_sheet(text) }
+
+test "a heading that only seems to name another format keeps its role" {
+  heading = each(
+    "Prix HT bouteille 75 cl",
+    "Prix HT/btl au 01/01/2027",
+    "Prix HT/btl au 1/2/2027",
+    "Tarif bouteille 2031/2032",
+    "Prix HT bouteille demi-gros",
+    "Prix HT à l'unité, bouteille",
+  )
+  expect role_of(heading) == :bottle_cost
+}
+
+expect roles("Vin;Format (bouteille/magnum);Contenance (cl);Prix HT carton 6 x 75 cl")
+  == [:wine, :pack, :volume, :pack_cost]
+
+test "a column that's about another format is never the line's own cost, pack or shelf price" {
+  heading = each(
+    "Prix HT caisse de 3 magnums",
+    "Prix carton ½",
+    "Prix HT bouteille ou magnum",
+    "Prix HT magnum/bouteille",
+    "Prix HT 75cl / 150cl",
+    "Prix HT 150",
+    "Prix magnum",
+    "Prix actuel magnum",
+    "Colisage magnum",
+    "Cond. magnum",
+    "Carton magnums",
+  )
+  expect role_of(heading) == :ignored
+}
+
+test "every format but the ordinary bottle has a column of its own" (format: Format) {
+  expect role_of("Prix HT bouteille {format.volume}").format
+    == if format == :bottle { none } else { some(format) }
+}

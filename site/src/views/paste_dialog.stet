@@ -5,7 +5,7 @@ import unicode
 import widgets/dialog
 import widgets/toasts
 import ../example
-import ../paste/entries { Question, Reading, Row }
+import ../paste/entries { Offer, Question, Reading }
 import ../paste/merge { Choices, Outcome, merge }
 import ../paste/sheet { Role, read_sheet }
 import ../rules/wine { Count, Wine }
@@ -34,7 +34,14 @@ live roles = if @correction is some(made)
 }
 
 live reading = Reading { roles: @roles, grower: unicode.words(@grower).join(" "), count: @count }
-live rows: List<Row> = if @reading.question() is none { @reading.rows_of(@pasted) } else { [] }
+
+live offers: List<Offer> = if @reading.question() is none {
+  @reading.offers_in(@pasted)
+} else {
+  []
+}
+
+live rows = @offers.map(offer => offer.row)
 live is_example_list = @text == example.list
 live offers_clearing = store.is_example and not @is_example_list
 live clears_example = @offers_clearing and @wants_example_gone
@@ -103,7 +110,7 @@ pub view PasteDialog() {
         if @reading.question() is some(question) {
           <p class="alert warning" role="status">{ask(question)}</p>
         } else {
-          <Preview cells={@pasted.rows} outcomes={@outcomes}/>
+          <Preview sheet={@pasted} offers={@offers} outcomes={@outcomes}/>
         }
       }
     </div>

@@ -119,3 +119,16 @@ test "a line's shelf price stays with its bottle, and the same list again change
   tab.click("Use 2 lines")
   expect tab.is_visible("No price moves") and tab.count(css(".label")) == 0
 }
+
+test "a format's column can be chosen by hand, and the preview says which format is left out" {
+  tab = open_page()
+  paste_list(
+    tab,
+    "Domaine;Vin;Colisage;Prix HT bouteille;Prix HT carton magnum\nRoux;Morgon;6;9,70;21,50\nRoux;Morgon;6;;22,50",
+  )
+  expect shown(tab, ".tally") == ["1 left out, 1 new"]
+  tab.type("Column 5", "Cost per magnum")
+  expect shown(tab, ".tally") == ["1 left out, 2 new"]
+  expect shown(tab, ".preview .name small")
+    == ["Magnum", "Roux, 58,20 € / case of 6", "Roux, 22,50 € / magnum"]
+}

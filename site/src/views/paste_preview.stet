@@ -2,8 +2,9 @@
 import fields
 import extra/data_table { column }
 import ../paste/doubts { Doubt, doubt_about }
-import ../paste/entries { Problem }
+import ../paste/entries { Offer, Problem }
 import ../paste/merge { Outcome }
+import ../paste/sheet { Sheet }
 import ../rules/money { euros }
 import ../rules/wine { Wine, describe_pack }
 
@@ -46,6 +47,7 @@ fn explain(problem: Problem) -> Text {
     :no_grower => "It has no grower. Give one above."
     :no_figures => "It has no cost or price."
     :no_count => "It doesn't say how many bottles the cost is for."
+    :second_cost => "Its format has a cost column of its own, so its other cost isn't used."
     :bad_pack(text) => "“{text}” can't be read as a pack. Write it like “6 x 75 cl”."
     :bad_amount(text) => "“{text}” isn't an amount in euros and cents."
     :unknown_wine => "No wine has this name and format yet. Paste its cost first."
@@ -72,12 +74,20 @@ pub data Row {
 
 pub Row is fields.Fields
 
-fn row_for(position: Int, cells: [Text], outcome: Outcome) -> Row {
+fn row_for(position: Int, sheet: Sheet, offer: Offer, outcome: Outcome) -> Row {
   kind = kind_of(outcome)
   (wine, note) = match outcome {
     :left_out(problem) => {
-      name = cells.filter(cell => not cell.is_empty()).join(" · ")
-      return Row { position, kind, name, note: explain(problem) }
+      name = sheet.rows[offer.line].filter(cell => not cell.is_empty()).join(" · ")
+
+      // A line may have several formats, of which only this one is left out.
+      detail = if offer.row is :entry(entry) and entry.format != :bottle {
+        entry.format.label
+      } else {
+        ""
+      }
+
+      return Row { position, kind, name, detail, note: explain(problem) }
     }
     :added(wine) => (wine, "")
     :known(before, after, is_stale) => if is_stale and kind == :same {
@@ -98,9 +108,9 @@ fn row_for(position: Int, cells: [Text], outcome: Outcome) -> Row {
   }
 }
 
-pub view Preview(cells: [List<Text>], outcomes: [Outcome]) {
+pub view Preview(sheet: Sheet, offers: [Offer], outcomes: [Outcome]) {
   live rows = List
-    .filled_by(outcomes.size, at => row_for(at, cells[at], outcomes[at]))
+    .filled_by(outcomes.size, at => row_for(at, sheet, offers[at], outcomes[at]))
     .sorted_by(row => Int(row.kind))
   live table = data_table.table(@rows, row => "{row.position}", [
     column("name", "Wine", sortable: false, cell_class: "wrap"),
