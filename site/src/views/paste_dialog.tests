@@ -132,3 +132,73 @@ test "a format's column can be chosen by hand, and the preview says which format
   expect shown(tab, ".preview .name small")
     == ["Magnum", "Roux, 58,20 € / case of 6", "Roux, 22,50 € / magnum"]
 }
+
+const meursault = "Domaine;Vin;Colisage;Prix HT\nRoux;Meursault 2023;6;38,00"
+
+fn is_asking(tab: BrowserTab) -> Bool {
+  tab.is_visible("A bottle") and tab.is_visible("The pack") and tab.is_disabled("Use 0 lines")
+}
+
+test "a cost that could be a bottle's or the pack's is asked about, each time that it's pasted" {
+  tab = open_page()
+  paste_list(tab, meursault)
+  expect is_asking(tab)
+  expect shown(tab, ".question p") == ["Is “Prix HT” the cost of a bottle, or of the whole pack?"]
+  tab.click("A bottle")
+  expect shown(tab, ".preview .name small") == ["Roux, 228,00 € / case of 6"]
+  tab.click("Use 1 line")
+  expect shown(tab, ".cost, .price") == ["38,45 €", "66,00 €"]
+
+  paste_list(tab, meursault)
+  expect is_asking(tab)
+  tab.click("A bottle")
+  expect shown(tab, ".tally") == ["1 unchanged"]
+  tab.type("Column 4", "Cost of the pack")
+  expect shown(tab, ".preview .name small") == ["Roux, 38,00 € / case of 6"]
+  tab.click("Use 1 line")
+  expect new_prices(tab) == ["Meursault 2023 at 12,90 €"]
+}
+
+test "a list with no headings is asked about too" {
+  tab = open_page()
+  paste_list(tab, "Roux;Fleurie 2024;6;66,00")
+  expect is_asking(tab)
+  expect shown(tab, ".question p") == ["Is column 4 the cost of a bottle, or of the whole pack?"]
+  tab.click("The pack")
+  tab.click("Use 1 line")
+  expect new_prices(tab) == ["Fleurie 2024 at 21,90 €"]
+}
+
+test "nothing is asked if the heading says, or if every pack is a single bottle" {
+  tab = open_page()
+  paste_list(tab, "Domaine;Vin;Colisage;Prix HT carton\nRoux;Fleurie 2024;6;66,00")
+  tab.click("Use 1 line")
+  paste_list(tab, "Domaine;Vin;Format;Prix HT\nRoux;Morgon 2024;magnum;21,50")
+  tab.click("Use 1 line")
+  expect new_prices(tab) == ["Fleurie 2024 at 21,90 €", "Morgon 2024 · Magnum at 41,00 €"]
+}
+
+test "her answer lasts while she mends a line, but not for a list that's pasted over it" {
+  tab = open_page()
+  paste_list(tab, meursault)
+  tab.click("A bottle")
+  tab.type("The list", meursault.replace("38,00", "39,50"))
+  expect shown(tab, ".preview .name small") == ["Roux, 237,00 € / case of 6"]
+
+  tab.type("The list", "Domaine;Vin;Colisage;Prix HT\nPetit;Fleurie 2024;6;66,00")
+  expect is_asking(tab)
+  tab.type("Column 4", "Cost of the pack")
+  expect shown(tab, ".preview .name small") == ["Petit, 66,00 € / case of 6"]
+  tab.type("The list", meursault)
+  expect is_asking(tab)
+}
+
+test "her answer outlasts a mend that changes how many columns there are" {
+  tab = open_page()
+  paste_list(tab, "Roux;Fleurie;6;66,00\nRoux;Morgon;magnum;21;50")
+  expect is_asking(tab)
+  tab.click("The pack")
+  tab.type("The list", "Roux;Fleurie;6;66,00\nRoux;Morgon;magnum;21,50")
+  expect shown(tab, ".preview .name small")
+    == ["Roux, 66,00 € / case of 6", "Roux, 21,50 € / magnum"]
+}
