@@ -10,7 +10,8 @@ type Charge = Int where 100 <= it <= 100_000
 
 fn paste(lines: [List<Text>], known: [Wine] = []) -> Merged {
   pasted = read_sheet(lines.map(cells => cells.join(";")).join("\n"))
-  merge(known, Reading { roles: pasted.roles }.rows_of(pasted))
+  reading = Reading { roles: pasted.roles }
+  merge(known, if reading.question() is none { reading.rows_of(pasted) } else { [] })
 }
 
 fn cell(charge: Charge?) -> Text { charge.map(cents => figure(cents)) else "" }
@@ -77,4 +78,61 @@ test "each cost goes to the format that it was given for, and to no other" (
   wines = paste(lines).wines
   expect wines.map(wine => (wine.name, wine.format, wine.cost, wine.shelf_price())) == meant
   expect paste(lines, known: wines).wines == wines
+}
+
+// `is_by_case` is none for a heading that growers write for either.
+table CostHeading | text: Str                       | is_by_case: Bool? {
+  bottle          | "Prix HT bouteille"             | false
+  unit            | "P.U. H.T."                     | false
+  case            | "Prix HT carton"                | true
+  counted_case    | "Tarif caisse de 6 bouteilles"  | true
+  bare            | "Prix HT"                       | none
+  rate            | "Tarif 2027"                    | none
+  english         | "Cost"                          | none
+  volume          | "Prix HT 75 cl"                 | none
+  counted_volume  | "Prix HT 6 x 75 cl"             | none
+  both            | "Prix HT bouteille (en carton)" | none
+}
+
+type Beside = nothing | magnums | bottle_cost | case_cost
+data PackLine { count: Count, each_bottle: Charge, has_beside: Bool }
+
+test "with no answer, a wine comes in at what its grower charges for it, or the whole list waits" (
+  heading: CostHeading?,
+  beside: Beside,
+  means_case: Bool,
+  drawn: List<PackLine>,
+) {
+  other = if heading is none or heading?.is_by_case is not none { Beside.nothing } else { beside }
+
+  // Where each format has its column, that of 75 cl is for one bottle, as the others are.
+  said = if heading == :volume and other == :magnums { some(false) } else { heading?.is_by_case }
+  is_by_case = said else means_case
+  other_heading = match other {
+    :nothing => ""
+    :magnums => "Prix HT magnum"
+    :bottle_cost => "Prix HT bouteille"
+    :case_cost => "Prix HT carton"
+  }
+
+  var lines = List<List<Text>>(), meant = List<Cost>(), is_open = false
+  if heading is some(it) {
+    lines.push(["Domaine", "Vin", "Colisage", it.text, other_heading])
+  }
+
+  for at, line in drawn {
+    cost = Cost { amount: line.each_bottle * line.count, count: line.count }
+    other_cell = match other {
+      :bottle_cost if line.has_beside => figure(line.each_bottle)
+      :case_cost if line.has_beside => figure(cost.amount)
+      else => ""
+    }
+
+    charged = figure(if is_by_case { cost.amount } else { line.each_bottle })
+    lines.push(["Roux", "Cuvée {at}", "x{line.count}", charged, other_cell])
+    meant.push(cost)
+    if said is none and other_cell.is_empty() and line.count > 1 { is_open = true }
+  }
+
+  expect paste(lines).wines.map(wine => wine.cost) == if is_open { [] } else { meant }
 }
