@@ -39,9 +39,13 @@ The main claims are in [pricing.stet](site/src/rules/pricing.stet) and
   moves none of them. That pasting the same list again leaves the wines as they were is only tested.
 - **A run's labels are for just the wines whose price moved.**
 
+One rule about pasting is proved, in [entries.stet](site/src/paste/entries.stet): **a cost is divided
+by a pack's count only if it's given as the pack's cost,** and then it always is. Which column gives
+that, by its heading or by your answer, and reading the count, are only tested.
+
 The rest is only tested: that a run finishes without a fault, that a price follows the steps and gets
 its ending when nothing is in the way, which changes are trivial, the reason that's given for a price,
-reading pasted lists, saving, and all that the page draws or exports. Nothing has been tried on a
+the rest of reading pasted lists, saving, and all that the page draws or exports. Nothing has been tried on a
 real printer, or with a screen reader.
 
 ## What was decided
@@ -77,6 +81,17 @@ What each column holds is guessed from its heading, and you can change any of th
   - A heading starts as "Ignore" if it names such a format and a case, several formats, another
     volume, or a price by the liter. So does a shelf price or a pack count for such a format. A
     format's name that the page has never heard of isn't noticed.
+- **If a cost column doesn't say whether it's for a bottle or for the pack,** and a line with such a
+  cost has a pack of more than one, the page asks, and no line can be used until you answer. That
+  covers "Prix HT", a heading that names both, a list with no headings, and a pack that you gave.
+  - One click answers for the whole list, as does choosing what the column is. So a column that mixes
+    the two has to be pasted as two lists.
+  - The answer lasts while you change, add or remove a line. You're asked again once the list is
+    used, or when several lines change at once, as when another list is pasted over it or beneath it.
+    A list of one line counts as another if several of its cells change at once.
+  - A line needs no answer if it also has a cost in a column that does say, and that cost is used.
+    Beside a column for another format, "Prix HT 75 cl" says that it's for a bottle.
+  - A pack's count and format come from its line, even under a heading such as "carton de 6 x 75 cl".
 
 ## The code
 

@@ -93,7 +93,7 @@ pub fn book() -> Book {
 
 // A list to try pasting, with a new vintage, a new grower and a line that can't be read.
 pub const list = """
-  Domaine;Vin;Millésime;Conditionnement;Prix HT;Prix actuel TTC
+  Domaine;Vin;Millésime;Conditionnement;Prix HT du colis;Prix actuel TTC
   Clos Aubépin;Beaujolais-Villages;2025;carton de 12;74,40;
   ;Morgon;2025;carton de 6;63,00;
   ;Morgon Côte du Py;2023;6 x 75 cl;84,60;

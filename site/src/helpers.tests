@@ -32,6 +32,12 @@ pub fn paste_list(tab: BrowserTab, list: Str) {
   tab.paste("The list", list)
 }
 
+// Pastes a list that doesn't say what its costs are for, and answers that they're the packs'.
+pub fn paste_pack_costs(tab: BrowserTab, list: Str) {
+  paste_list(tab, list)
+  tab.click("The pack")
+}
+
 pub fn open_labels(tab: BrowserTab) { tab.click(css("[role=tab]", showing: "Labels")) }
 
 pub fn mark_shelved(tab: BrowserTab) {

@@ -17,6 +17,7 @@ pub type Problem =
   | no_grower
   | no_figures
   | no_count
+  | bottle_or_pack
   | second_cost
   | bad_pack(Text)
   | bad_amount(Text)
@@ -27,13 +28,18 @@ pub type Problem =
 pub type Row = entry(Entry) | left_out(Problem)
 
 // What has to be settled before any row can be read.
-pub type Question = which_is_wine | which_is_money | twice(Role)
+pub type Question = which_is_wine | which_is_money | twice(Role) | bottle_or_pack(column: Size)
 
-pub fn Reading.question(self) -> Question? {
+pub fn Reading.question(self, sheet: Sheet) -> Question? {
   if not @roles.has(:wine) { return :which_is_wine }
   if not @roles.any(role => role.is_cost() or role == :price) { return :which_is_money }
   single = Role.all.filter(role => role.is_cost() or role is :grower | :vintage | :price)
-  :twice(try single.first_where(role => @roles.count(other => other == role) > 1))
+  if single.first_where(role => @roles.count(other => other == role) > 1) is some(role) {
+    return :twice(role)
+  }
+
+  column = try @roles.find(:cost)
+  if @rows_of(sheet).has(:left_out(:bottle_or_pack)) { :bottle_or_pack(column) } else { none }
 }
 
 // `line` is its place among the sheet's rows.
@@ -106,13 +112,18 @@ fn row_of(read_entry: fn() -> Entry fails Problem) -> Row {
 }
 
 fn Reading.own_entry(self, cells: [Text], grower: Str) -> Entry {
-  (pack_cost, bottle_cost, price) =
-    (@amount(cells, :pack_cost), @amount(cells, :bottle_cost), @amount(cells, :price))
-  if pack_cost is none and bottle_cost is none and price is none { fail Problem.no_figures }
+  quote = Quote {
+    pack: @amount(cells, :pack_cost),
+    bottle: @amount(cells, :bottle_cost),
+    unsaid: @amount(cells, :cost),
+  }
+
+  price = @amount(cells, :price)
+  if quote == (Quote {}) and price is none { fail Problem.no_figures }
 
   name = @name(cells, grower)
   pack = @pack(cells)
-  cost = cost_of(pack_cost, bottle_cost, pack.count else @count)
+  cost = quote.cost(pack.count else @count)
   Entry { grower, name, format: pack.format, cost, price }
 }
 
@@ -125,7 +136,7 @@ fn Reading.format_entry(self, cells: [Text], grower: Str, role: Role, is_own: Bo
     (none, none)
   }
 
-  cost = cost_of(none, @amount(cells, role), count)
+  cost = Quote { bottle: @amount(cells, role) }.cost(count)
   Entry { grower, name: @name(cells, grower), format, cost, price }
 }
 
@@ -152,16 +163,32 @@ fn Reading.pack(self, cells: [Text]) -> Pack {
   read_pack(text) else fail Problem.bad_pack(text.words().list().join(" "))
 }
 
-fn cost_of(pack_cost: Amount?, bottle_cost: Amount?, count: Count?) -> Cost? {
-  if pack_cost is some(amount) and count is some(known) { return Cost { amount, count: known } }
-  if bottle_cost is some(each_bottle) {
+// A line's costs, by what each is said to be for.
+data Quote { pack: Amount? = none, bottle: Amount? = none, unsaid: Amount? = none }
+
+fn Quote.cost(self, count: Count?) -> Cost? {
+  // Only a cost that's said to be the pack's is shared among its bottles. Any other is one
+  // bottle's.
+  claim if succeeds and result is some(cost) {
+    (@pack == cost.amount and count == cost.count)
+      or (@bottle is some(each_bottle) and cost.amount == each_bottle * cost.count)
+      or (@unsaid == cost.amount and count == 1 and cost.count == 1)
+  }
+
+  claim if @pack is some(amount) and count is some(known) {
+    succeeds and result == Cost { amount, count: known }
+  }
+
+  if @pack is some(amount) and count is some(known) { return Cost { amount, count: known } }
+  if @unsaid is some(amount) and count == 1 { return Cost { amount, count: 1 } }
+  if @bottle is some(each_bottle) {
     amount = Amount.of(each_bottle * (count else 1))
       else fail Problem.bad_amount(money.figure(each_bottle))
     return Cost { amount, count: count else 1 }
   }
 
-  if pack_cost is not none { fail Problem.no_count }
-  none
+  if @pack is none and @unsaid is none { return none }
+  fail if count is none { Problem.no_count } else { Problem.bottle_or_pack }
 }
 
 fn with_vintage(name: Str, vintage: Str) -> Text {

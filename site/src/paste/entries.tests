@@ -18,7 +18,7 @@ fn entry(
 
 test "a list may mix bottles, magnums and cases" {
   text = """
-    Domaine;Vin;Millésime;Conditionnement;Prix HT;Prix actuel
+    Domaine;Vin;Millésime;Conditionnement;Prix HT colis;Prix actuel
     Roux;Morgon;2024;carton de 6;58,20 €;18,50 €
     ;Morgon magnum;2024;3;64,50;-
     ;Fleurie 2023;2023;12 x 75 cl;1 120;
@@ -39,7 +39,7 @@ test "a cost per bottle is multiplied up to its case" {
 }
 
 test "a pack's cost needs a count, which the merchant can give for the whole list" {
-  text = "Wine;Size;Cost\nMorgon;75 cl;58,20\nMorgon;magnum;22"
+  text = "Wine;Size;Pack cost\nMorgon;75 cl;58,20\nMorgon;magnum;22"
   expect rows(text, grower: "Roux")[0] == :left_out(:no_count)
   expect rows(text, grower: "Roux", count: 6)
     == [entry("Morgon", 5820, 6), entry("Morgon", 2200, 1, format: :magnum)]
@@ -47,7 +47,7 @@ test "a pack's cost needs a count, which the merchant can give for the whole lis
 
 test "a row that can't be trusted is left out, with the reason" {
   text = """
-    Grower,Wine,Pack,Cost
+    Grower,Wine,Pack,Pack cost
     ,Morgon,6,58
     Roux,Morgon,6,58,20
     Roux,,6,58
@@ -67,12 +67,14 @@ test "a row that can't be trusted is left out, with the reason" {
   ]
 }
 
-expect Reading { roles: [:grower, :price] }.question() == :which_is_wine
-expect Reading { roles: [:wine, :pack] }.question() == :which_is_money
-expect Reading { roles: [:wine, :pack_cost, :pack_cost] }.question() == :twice(:pack_cost)
-expect Reading { roles: [:wine, :wine, :pack_cost, :bottle_cost] }.question() is none
-expect Reading { roles: [:wine, :magnum_cost] }.question() is none
-expect Reading { roles: [:wine, :magnum_cost, :magnum_cost] }.question() == :twice(:magnum_cost)
+fn question(roles: [Role]) -> Question? { Reading { roles }.question(read_sheet("")) }
+
+expect question([:grower, :price]) == :which_is_wine
+expect question([:wine, :pack]) == :which_is_money
+expect question([:wine, :pack_cost, :pack_cost]) == :twice(:pack_cost)
+expect question([:wine, :wine, :pack_cost, :bottle_cost]) is none
+expect question([:wine, :magnum_cost]) is none
+expect question([:wine, :magnum_cost, :magnum_cost]) == :twice(:magnum_cost)
 
 fn with_magnums(line: Str, count: Count? = none) -> List<Row> {
   rows(
@@ -106,4 +108,18 @@ test "a format that can't be read doesn't keep out the line's other formats" {
   expect with_magnums("Morgon;carton;9,70;21,50") == [:left_out(:bad_pack("carton")), magnum]
   expect with_magnums("Morgon;6;-;-") == [:left_out(:no_figures)]
   expect with_magnums("Morgon;6;9;70;21;50") == [:left_out(:too_many_cells)]
+}
+
+test "a cost that isn't said to be for a bottle or the pack is asked about, once there's a pack" {
+  sheet = read_sheet("Vin;Format;Prix HT\nMorgon;75 cl;58,20\nMorgon;magnum;22\nChénas;6;épuisé")
+  reading = Reading { roles: sheet.roles, grower: "Roux" }
+  expect reading.question(sheet) is none
+  expect reading.rows_of(sheet) == [
+    :left_out(:no_count),
+    entry("Morgon", 2200, 1, format: :magnum),
+    :left_out(:bad_amount("épuisé")),
+  ]
+
+  // Giving the pack doesn't say that the cost is the pack's.
+  expect Reading { ..reading, count: 6 }.question(sheet) == :bottle_or_pack(2)
 }

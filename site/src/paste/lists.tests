@@ -11,7 +11,7 @@ type Charge = Int where 100 <= it <= 100_000
 fn paste(lines: [List<Text>], known: [Wine] = []) -> Merged {
   pasted = read_sheet(lines.map(cells => cells.join(";")).join("\n"))
   reading = Reading { roles: pasted.roles }
-  merge(known, if reading.question() is none { reading.rows_of(pasted) } else { [] })
+  merge(known, if reading.question(pasted) is none { reading.rows_of(pasted) } else { [] })
 }
 
 fn cell(charge: Charge?) -> Text { charge.map(cents => figure(cents)) else "" }

@@ -17,7 +17,7 @@ fn paste(known: [Wine], text: Str, choices: Choices = Choices {}) -> Merged {
   merge(known, Reading { roles: pasted.roles }.rows_of(pasted), choices)
 }
 
-fn costs(lines: Str) -> Text { "Grower;Wine;Pack;Cost;Shelf\n{lines}" }
+fn costs(lines: Str) -> Text { "Grower;Wine;Pack;Pack cost;Shelf\n{lines}" }
 
 test "a known wine gets its new cost however it's spelled, and its magnum is another wine" {
   merged = paste(
@@ -47,7 +47,7 @@ test "a list of shelf prices needs no growers, unless two make the same wine" {
     == :left_out(:several_growers)
 }
 
-expect paste([], "Wine;Pack;Cost\nMorgon;6;58").outcomes == [:left_out(:no_grower)]
+expect paste([], "Wine;Pack;Pack cost\nMorgon;6;58").outcomes == [:left_out(:no_grower)]
 
 test "a wine that's listed twice takes its dearer cost, and the price from either row" {
   merged = paste([], costs("Roux;Morgon;12;108;19\nRoux;Morgon;bottle;9,50\nRoux;Morgon;6;56"))

@@ -104,7 +104,8 @@ fn words_of(text: Str) -> List<Text> {
   spaced.words().list().map(word => word.strip_suffix(",") else word)
 }
 
-// `unclear` is a format that isn't known, several formats, or a case of another format than 75 cl.
+// `one` is a single bottle. `unclear` is a format that isn't known, several formats, or a case of
+// another format than 75 cl.
 pub type Named = nothing | one(Format) | unclear
 
 const unknown_formats =
@@ -141,7 +142,8 @@ pub fn format_in_heading(heading: Str) -> Named {
 
   match formats.keys() {
     [] => :nothing
-    [format] if format == :bottle or not is_case => :one(format)
+    [format] if not is_case => :one(format)
+    [:bottle] => :nothing
     else => :unclear
   }
 }

@@ -6,27 +6,30 @@ import ../rules/money { read_amount }
 import ../rules/wine { Format, name_key }
 import ./packs { format_in_heading, read_pack }
 
-// A role that has a `format` is the cost of one bottle of it, whichever format the line itself
-// gives.
-pub table Role    | label: Str              | format: Format? {
-  ignored         | "Ignore"                | none
-  grower          | "Grower"                | none
-  wine            | "Wine"                  | none
-  vintage         | "Vintage"               | none
-  pack            | "Pack or format"        | none
-  volume          | "Bottle volume"         | none
-  pack_cost       | "Cost of the pack"      | none
-  bottle_cost     | "Cost per bottle"       | none
-  half_cost       | "Cost per half bottle"  | :half
-  half_liter_cost | "Cost per 50 cl bottle" | :half_liter
-  clavelin_cost   | "Cost per clavelin"     | :clavelin
-  liter_cost      | "Cost per 1 L bottle"   | :liter
-  magnum_cost     | "Cost per magnum"       | :magnum
-  jeroboam_cost   | "Cost per jeroboam"     | :jeroboam
-  price           | "Today's shelf price"   | none
+// A plain `cost` is one that nobody has said is a bottle's or the pack's. A role that has a
+// `format` is the cost of one bottle of it, whichever format the line itself gives.
+pub table Role    | label: Str               | format: Format? {
+  ignored         | "Ignore"                 | none
+  grower          | "Grower"                 | none
+  wine            | "Wine"                   | none
+  vintage         | "Vintage"                | none
+  pack            | "Pack or format"         | none
+  volume          | "Bottle volume"          | none
+  cost            | "Cost (bottle or pack?)" | none
+  pack_cost       | "Cost of the pack"       | none
+  bottle_cost     | "Cost per bottle"        | none
+  half_cost       | "Cost per half bottle"   | :half
+  half_liter_cost | "Cost per 50 cl bottle"  | :half_liter
+  clavelin_cost   | "Cost per clavelin"      | :clavelin
+  liter_cost      | "Cost per 1 L bottle"    | :liter
+  magnum_cost     | "Cost per magnum"        | :magnum
+  jeroboam_cost   | "Cost per jeroboam"      | :jeroboam
+  price           | "Today's shelf price"    | none
 }
 
-pub fn Role.is_cost(self) -> Bool { self is :pack_cost | :bottle_cost or @format is not none }
+pub fn Role.is_cost(self) -> Bool {
+  self is :cost | :pack_cost | :bottle_cost or @format is not none
+}
 
 // `titles` are the rows above the headings, and `roles` has a guess for each column.
 pub data Sheet {
@@ -83,15 +86,19 @@ fn are_headings(row: [Text]) -> Bool {
     and (roles.has(:wine) or roles.count(role => role != :ignored) > 1)
 }
 
-// A column that's just called "Price" could be the grower's or the shop's. It's only guessed to be
-// the shop's if another column has the cost.
 fn roles_by_heading(headings: [Text]) -> List<Role> {
   roles = headings.map(heading => role_of(heading))
-  if not roles.any(role => role.is_cost()) or roles.has(:price) { return roles }
-  List.filled_by(roles.size, at => if name_key(headings[at]) is "price" | "prix" {
-    :price
-  } else {
-    roles[at]
+
+  // A column that's just called "Price" could be the grower's or the shop's. It's only guessed to
+  // be the shop's if another column has the cost.
+  lacks_price = roles.any(role => role.is_cost()) and not roles.has(:price)
+
+  // Where each format has its column, "Prix HT 75 cl" is for one bottle, as the others are.
+  has_formats = roles.any(role => role.format is not none)
+  List.filled_by(roles.size, at => match roles[at] {
+    :ignored if lacks_price and name_key(headings[at]) is "price" | "prix" => Role.price
+    :cost if has_formats and format_in_heading(headings[at]) == :one(:bottle) => :bottle_cost
+    else => roles[at]
   })
 }
 
@@ -124,10 +131,10 @@ fn role_by_words(key: Str) -> Role {
   is_money = mentions(key, "prix price €")
   is_cost = mentions(key, "cost cout tarif achat ht pa pu")
   is_for_case = mentions(key, "case carton caisse colis pack")
-  is_for_bottle = mentions(key, "bouteille bottle btl unitaire unit col pu")
-  if (is_cost or is_money) and is_for_case { return :pack_cost }
-  if is_cost {
-    return if is_for_bottle { :bottle_cost } else { :pack_cost }
+  is_for_bottle = mentions(without_counted(key), "bouteille bottle btl unitaire unit col pu")
+  if is_cost or (is_money and is_for_case) {
+    if is_for_case == is_for_bottle { return :cost }
+    return if is_for_case { :pack_cost } else { :bottle_cost }
   }
 
   if is_money { return :ignored }
@@ -143,6 +150,17 @@ fn role_by_words(key: Str) -> Role {
   }
 
   :ignored
+}
+
+// Drops the word after a pack's count, since "carton de 6 bouteilles" isn't about one bottle.
+fn without_counted(key: Str) -> Text {
+  var kept = List<Str>(), previous = 0
+  for word in key.words() {
+    if not 1 < previous <= wine.max_count { kept.push(word) }
+    previous = word.to_int() else 0
+  }
+
+  kept.join(" ")
 }
 
 fn mentions(key: Str, keywords: Str) -> Bool {
@@ -165,7 +183,7 @@ fn roles_by_content(rows: [List<Text>]) -> List<Role> {
       }
       :year => :vintage
       :pack => :pack
-      :amount if rank == 0 and kinds.has(:pack) => :pack_cost
+      :amount if rank == 0 and kinds.has(:pack) => :cost
       :amount if rank == 1 and kinds.has(:pack) => :price
       else => :ignored
     }

@@ -33,7 +33,7 @@ expect roles("Vin;Prix de vente HT;Prix conseillé TTC") == [:wine, :ignored, :i
 expect roles("Morgon;18,50") == [:wine, :ignored]
 
 expect roles("Roux;Morgon;2024;carton de 6;58,20;18,50\nRoux;Fleurie;;magnum;22;")
-  == [:grower, :wine, :vintage, :pack, :pack_cost, :price]
+  == [:grower, :wine, :vintage, :pack, :cost, :price]
 
 test "no text makes the reader panic" (text: Text) { _ = read_sheet(text) }
 

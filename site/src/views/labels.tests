@@ -1,5 +1,5 @@
 import test_tabs { css }
-import ../helpers { enter, mark_shelved, open_labels, open_page, paste_list, price_of, shown }
+import ../helpers { enter, mark_shelved, open_labels, open_page, paste_pack_costs, price_of, shown }
 
 with test_tabs
 
@@ -42,18 +42,18 @@ test "a printout has the labels and nothing else" {
 test "once the prices are shelved, the same list moves nothing" {
   list = "Roux;Fleurie;12;120;17,90\nRoux;Chénas;6;51;15"
   tab = open_page()
-  paste_list(tab, list)
+  paste_pack_costs(tab, list)
   tab.click("Use 2 lines")
   mark_shelved(tab)
   expect tab.is_visible("No price moves")
 
-  paste_list(tab, list)
+  paste_pack_costs(tab, list)
   expect shown(tab, ".tally") == ["2 unchanged"]
   tab.click("Use 2 lines")
   tab.reload()
   expect shown(tab, ".today, .price") == ["17,50 €", "17,50 €", "20,50 €", "20,50 €"]
 
-  paste_list(tab, list)
+  paste_pack_costs(tab, list)
   tab.click("Go back to this list's shelf prices")
   tab.click("Use 2 lines")
   expect shown(tab, ".today") == ["15,00 €", "17,90 €"]

@@ -1,5 +1,5 @@
 import test_tabs { BrowserTab, css }
-import ../helpers { enter, in_wine, open_page, paste_list, price_of }
+import ../helpers { enter, in_wine, open_page, paste_pack_costs, price_of }
 
 with test_tabs
 
@@ -50,12 +50,12 @@ test "the example can be had again once the cellar is empty" {
 
 test "her own freight outlasts an emptied cellar, and finds its grower again" {
   tab = open_page()
-  paste_list(tab, "Roux;Fleurie;12;120")
+  paste_pack_costs(tab, "Roux;Fleurie;12;120")
   tab.click("Clear the example wines first")
   tab.click("Use 1 line")
   tab.click("Backups")
   tab.click("Remove all wines")
-  paste_list(tab, "CHAMPAGNE LENOIR VASSEUR;Brut;6;120")
+  paste_pack_costs(tab, "CHAMPAGNE LENOIR VASSEUR;Brut;6;120")
   tab.click("Use 1 line")
 
   // That's 20 € for the wine, 0,45 € of carriage and 0,60 € for its carton.

@@ -35,3 +35,4 @@ textarea {
 .ignored { color: var(--muted-foreground); border-style: dashed }
 .options { display: flex; flex-wrap: wrap; align-items: end; gap: .5rem 1.5rem }
 .options:empty { display: none }
+.question { display: flex; flex-wrap: wrap; align-items: center; justify-content: space-between; gap: .5rem 1rem }

@@ -5,42 +5,28 @@ import unicode
 import widgets/dialog
 import widgets/toasts
 import ../example
+import ../paste/corrections { Corrections }
 import ../paste/entries { Offer, Question, Reading }
 import ../paste/merge { Choices, Outcome, merge }
 import ../paste/sheet { Role, read_sheet }
 import ../rules/wine { Count, Wine }
 import ../store
-import ./paste_preview { Kind, Preview, kind_of }
-
-// The merchant's own roles for the columns, and the headings and guesses that they corrected.
-data Correction { headings: List<Text>?, guessed: List<Role>, roles: List<Role> }
+import ./paste_preview { Kind, Preview, kind_of, name_column }
 
 var is_open = false
 var text = ""
 var grower = ""
 var count: Count? = none
 var choices = Choices {}
-var correction: Correction? = none
+var corrections = Corrections()
 var wants_example_gone = true
 
 live pasted = read_sheet(@text)
-
-live roles = if @correction is some(made)
-    and made.headings == @pasted.headings
-    and made.guessed == @pasted.roles {
-  made.roles
-} else {
-  @pasted.roles
-}
-
+live roles = @corrections.roles_for(@pasted)
 live reading = Reading { roles: @roles, grower: unicode.words(@grower).join(" "), count: @count }
 
-live offers: List<Offer> = if @reading.question() is none {
-  @reading.offers_in(@pasted)
-} else {
-  []
-}
-
+live question = @reading.question(@pasted)
+live offers: List<Offer> = if @question is none { @reading.offers_in(@pasted) } else { [] }
 live rows = @offers.map(offer => offer.row)
 live is_example_list = @text == example.list
 live offers_clearing = store.is_example and not @is_example_list
@@ -51,10 +37,11 @@ live usable = @outcomes.count(outcome => outcome is not :left_out(_))
 
 pub fn open() { @is_open = true }
 
-fn set_role(column: Size, role: Role) {
-  var chosen = copy @roles
-  chosen[column] = role
-  @correction = Correction { headings: @pasted.headings, guessed: @pasted.roles, roles: chosen }
+fn set_role(column: Size, role: Role) { @corrections.set(@pasted, column, role) }
+
+fn set_text(typed: Str) {
+  @text = typed
+  @corrections.follow(@pasted)
 }
 
 fn tally() -> Text {
@@ -68,8 +55,8 @@ fn tally() -> Text {
 fn bring_in() {
   toasts.show("The list is in: {tally()}.", kind: :success)
   store.add_list(copy @rows, copy @choices, @clears_example, @is_example_list)
-  (@is_open, @text, @grower, @count, @choices, @correction) =
-    (false, "", "", none, Choices {}, none)
+  (@is_open, @text, @grower, @count, @choices, @corrections) =
+    (false, "", "", none, Choices {}, Corrections())
 }
 
 pub view PasteDialog() {
@@ -92,23 +79,32 @@ pub view PasteDialog() {
         autofocus
         wrap="off"
         spellcheck="false"
-        value={edit @text}
+        value={@text}
+        on.input={set_text(value)}
         placeholder={
-          "Grower;Wine;Pack;Cost;Current price\nClos Aubépin;Morgon 2025;case of 6;63,00;18,50\nClos Aubépin;Morgon 2025;magnum;22,50;38,00"
+          "Grower;Wine;Pack;Pack cost;Current price\nClos Aubépin;Morgon 2025;case of 6;63,00;18,50\nClos Aubépin;Morgon 2025;magnum;22,50;38,00"
         }
       ></textarea>
       if @pasted.roles.is_empty() {
         <p class="muted">
           "Headings can be in French or English, and costs are before tax. "
           if store.is_example {
-            <button class="link" on.click={@text = example.list}>"Try an example list"</button>
+            <button class="link" on.click={set_text(example.list)}>"Try an example list"</button>
           }
         </p>
       } else {
         <Columns/>
         <Options/>
-        if @reading.question() is some(question) {
-          <p class="alert warning" role="status">{ask(question)}</p>
+        if @question is some(question) {
+          <div class="alert warning question">
+            <p role="status">{ask(question)}</p>
+            if question is :bottle_or_pack(column) {
+              <div class="row">
+                <button on.click={set_role(column, :bottle_cost)}>"A bottle"</button>
+                <button on.click={set_role(column, :pack_cost)}>"The pack"</button>
+              </div>
+            }
+          </div>
         } else {
           <Preview sheet={@pasted} offers={@offers} outcomes={@outcomes}/>
         }
@@ -128,6 +124,8 @@ fn ask(question: Question) -> Text {
     :which_is_wine => "Choose the column that has the wines' names."
     :which_is_money => "Choose the column that has the costs, or today's shelf prices."
     :twice(role) => "Only one column can be “{role.label}”. Set the others to “Ignore”."
+    :bottle_or_pack(column) =>
+      "Is {name_column(@pasted, column)} the cost of a bottle, or of the whole pack?"
   }
 }
 
@@ -147,7 +145,10 @@ view Columns() {
           value={role}
           on.change={set_role(column, value)}
         >
-          for choice in Role.all { <option value={choice.name}>{choice.label}</option> }
+          // A plain cost is a question, so it isn't among the answers.
+          for choice in Role.all.filter(it => it != :cost or it == role) {
+            <option value={choice.name}>{choice.label}</option>
+          }
         </select>
       </label>
     }

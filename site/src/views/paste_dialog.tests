@@ -1,5 +1,7 @@
 import test_tabs { BrowserTab, css }
-import ../helpers { in_wine, mark_shelved, open_page, paste_list, price_of, shown }
+import ../helpers {
+  in_wine, mark_shelved, open_page, paste_list, paste_pack_costs, price_of, shown,
+}
 
 with test_tabs
 
@@ -21,7 +23,7 @@ test "the example list is previewed, and its new vintage keeps its place on the 
 
 test "her own list replaces the example, and one Undo brings that back" {
   tab = open_page()
-  paste_list(tab, "Roux\tFleurie\tcase of twelve\t120\t17,90\nRoux\tFleurie\tmagnum\t21,10\t")
+  paste_pack_costs(tab, "Roux\tFleurie\tcase of twelve\t120\t17,90\nRoux\tFleurie\tmagnum\t21,10\t")
   tab.click("Use 2 lines")
 
   // With carriage they cost 10,45 € and 22,00 €, which the steps take to 20,24 € and 40,01 €.
@@ -34,7 +36,7 @@ test "her own list replaces the example, and one Undo brings that back" {
 
 test "a second list adds to her own wines, and never clears them" {
   tab = open_page()
-  paste_list(tab, "Roux;Fleurie;12;120")
+  paste_pack_costs(tab, "Roux;Fleurie;12;120")
   tab.click("Use 1 line")
   tab.click("Paste costs")
   expect tab.value("The list") == ""
@@ -67,7 +69,7 @@ test "a list that leaves things unsaid is asked about, and not guessed at" {
 
 test "costs per bottle that are read as costs per case are questioned" {
   tab = open_page()
-  paste_list(tab, "Domaine;Vin;Colisage;Prix HT\nRoux;Fleurie;6;9,70")
+  paste_pack_costs(tab, "Domaine;Vin;Colisage;Prix HT\nRoux;Fleurie;6;9,70")
   expect shown(tab, ".note") == ["To check That's very cheap. Is the cost per bottle?"]
   tab.type("Column 4", "Cost per bottle")
   expect shown(tab, ".tally") == ["1 new"]

@@ -40,6 +40,11 @@ fn changes(before: Wine, after: Wine) -> List<Text> {
   notes
 }
 
+pub fn name_column(sheet: Sheet, column: Size) -> Text {
+  heading = (sheet.headings else []).get(column) else ""
+  if heading.is_empty() { "column {column + 1}" } else { "“{heading}”" }
+}
+
 fn explain(problem: Problem) -> Text {
   match problem {
     :too_many_cells => "It has more cells than there are headings."
@@ -47,6 +52,7 @@ fn explain(problem: Problem) -> Text {
     :no_grower => "It has no grower. Give one above."
     :no_figures => "It has no cost or price."
     :no_count => "It doesn't say how many bottles the cost is for."
+    :bottle_or_pack => "It doesn't say whether the cost is for a bottle or for the pack."
     :second_cost => "Its format has a cost column of its own, so its other cost isn't used."
     :bad_pack(text) => "“{text}” can't be read as a pack. Write it like “6 x 75 cl”."
     :bad_amount(text) => "“{text}” isn't an amount in euros and cents."
