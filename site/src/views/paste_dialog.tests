@@ -1,6 +1,6 @@
 import test_tabs { BrowserTab, css }
 import ../helpers {
-  in_wine, mark_shelved, open_page, paste_list, paste_pack_costs, price_of, shown,
+  in_wine, mark_shelved, open_labels, open_page, paste_list, paste_pack_costs, price_of, shown,
 }
 
 with test_tabs
@@ -203,4 +203,55 @@ test "her answer outlasts a mend that changes how many columns there are" {
   tab.type("The list", "Roux;Fleurie;6;66,00\nRoux;Morgon;magnum;21,50")
   expect shown(tab, ".preview .name small")
     == ["Roux, 66,00 € / case of 6", "Roux, 21,50 € / magnum"]
+}
+
+test "white, red and rosé are three wines, whether or not the name has the colour" {
+  white = each("Sancerre", "Sancerre Blanc")
+  list = """
+    Domaine;Appellation;Couleur;Millésime;Colisage;Prix HT carton;Prix actuel TTC
+    Roux;{white};Blanc;2025;6;72,00;23,90
+    Roux;Sancerre;Rouge;2025;6;84,00;28,00
+    Roux;Sancerre;Rosé;2025;6;66,00;21,90
+    """
+  tab = open_page()
+  paste_list(tab, list)
+  expect shown(tab, ".tally") == ["3 new"]
+  tab.click("Use 3 lines")
+  expect new_prices(tab) == [
+    "Sancerre Rosé 2025 at 21,90 €",
+    "Sancerre Blanc 2025 at 23,90 €",
+    "Sancerre Rouge 2025 at 28,00 €",
+  ]
+  open_labels(tab)
+  expect tab.is_visible("No price moves") and tab.count(css(".label")) == 0
+}
+
+test "two vintages under “Mill.” are two wines" {
+  tab = open_page()
+  paste_list(
+    tab,
+    "Domaine;Vin;Mill.;Colisage;Prix HT carton\nRoux;Morgon;2023;6;64,20\nRoux;Morgon;2024;6;58,20",
+  )
+  expect shown(tab, ".tally") == ["2 new"]
+  tab.click("Use 2 lines")
+  expect new_prices(tab) == ["Morgon 2024 at 19,50 €", "Morgon 2023 at 21,50 €"]
+}
+
+test "a repeat's note names the ignored column that tells the two apart" {
+  list = "Domaine;Vin;Parcelle;Colisage;Prix HT carton\nRoux;Morgon;Charmes;6;58,20\nRoux;Morgon;Corcelette;6;64,20"
+  tab = open_page()
+  paste_list(tab, list)
+  expect shown(tab, ".preview .name")[0] == "Roux · Morgon · Charmes · 6 · 58,20"
+  expect shown(tab, ".note") == [
+    "Left out Another line has the same name and is no cheaper, so that one is used. They differ in “Parcelle”, which can be made part of the name: set it to “Wine” above.",
+    "New",
+  ]
+  tab.click("Use 1 line")
+  expect new_prices(tab) == ["Morgon at 21,50 €"]
+
+  tab.click("Undo")
+  paste_list(tab, list)
+  tab.type("Column 3", "Wine")
+  tab.click("Use 2 lines")
+  expect new_prices(tab) == ["Morgon Charmes at 19,50 €", "Morgon Corcelette at 21,50 €"]
 }
