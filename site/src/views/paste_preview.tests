@@ -1,0 +1,56 @@
+import ../paste/entries { Reading }
+import ../paste/merge { merge }
+import ../paste/sheet { read_sheet }
+
+fn preview(lines: [Text]) -> List<Row> {
+  sheet = read_sheet(lines.join("\n"))
+  offers = Reading { roles: sheet.roles }.offers_in(sheet)
+  outcomes = merge([], offers.map(offer => offer.row)).outcomes
+  List.filled_by(outcomes.size, at => row_for(at, sheet, offers[at], outcomes[at]))
+}
+
+// A column that tells two wines apart, and whether the page is expected to read it by itself.
+table Detail    | heading: Str | first: Str | second: Str  | is_read: Bool {
+  couleur       | "Couleur"    | "Blanc"    | "Rosé"       | true
+  colour        | "COLOUR"     | "White"    | "Red"        | true
+  color         | "Color"      | "Red"      | ""           | true
+  vintage       | "Mill."      | "2023"     | "2024"       | true
+  short_vintage | "Millésime"  | "23"       | "24"         | false
+  plot          | "Parcelle"   | "Charmes"  | "Corcelette" | false
+  aging         | "Élevage"    | ""         | "Fût"        | false
+}
+
+data DrawnLine { is_morgon: Bool, is_first: Bool, has_magnum: Bool, euros: u8 }
+
+test "a wine is never lost to a different one without a note that names the column" (
+  detail: Detail,
+  drawn: List<DrawnLine>,
+) {
+  var lines: List<Text> = ["Domaine;Vin;{detail.heading};Stock;Prix HT bouteille;Prix HT magnum"]
+
+  // The line that each of the preview's rows comes from, and whether it's that line's magnum.
+  var sources = List<(DrawnLine, Bool)>()
+  for line in drawn {
+    (name, cost) = (if line.is_morgon { "Morgon" } else { "Fleurie" }, Int(line.euros) + 5)
+    said = if line.is_first { detail.first } else { detail.second }
+    magnum = if line.has_magnum { "{900 - cost}" } else { "" }
+    lines.push("Roux;{name};{said};oui;{cost};{magnum}")
+    sources.push((line, false))
+    if line.has_magnum { sources.push((line, true)) }
+  }
+
+  rows = preview(lines)
+  expect rows.size == sources.size
+  for at, (line, is_magnum) in sources {
+    is_in = List
+      .filled_by(rows.size, it => it)
+      .any(
+        it => rows[it].kind != :left_out
+          and sources[it].1 == is_magnum
+          and (sources[it].0.is_morgon, sources[it].0.is_first) == (line.is_morgon, line.is_first)
+      )
+    expect is_in or not detail.is_read
+    expect rows[at].note.contains("“{detail.heading}”") == not is_in
+    expect not rows[at].note.contains("Stock")
+  }
+}
