@@ -92,6 +92,12 @@ What each column holds is guessed from its heading, and you can change any of th
   - A line needs no answer if it also has a cost in a column that does say, and that cost is used.
     Beside a column for another format, "Prix HT 75 cl" says that it's for a bottle.
   - A pack's count and format come from its line, even under a heading such as "carton de 6 x 75 cl".
+- **A column headed Couleur, Colour or Color is part of the wine's name,** unless the name already has
+  that word, and "Mill." is a vintage. A wine that was saved without its colour or vintage isn't
+  renamed, so such a list adds new wines beside it.
+- **If a line is left out as a repeat, and differs from the one that's used in an ignored column,** its
+  note names that column. Set it to "Wine" to make it part of the name. The same goes for a vintage
+  that isn't a four-digit year. Only the lines of one list are compared.
 
 ## The code
 

@@ -1,6 +1,6 @@
 // Turns each row of a sheet into wines' costs and prices, or into the reason that it can't be.
 import ../rules/money { Amount, read_amount }
-import ../rules/wine { Cost, Count, Format }
+import ../rules/wine { Cost, Count, Format, name_key }
 import ./packs { Pack, read_pack, split_format }
 import ./sheet { Role, Sheet }
 
@@ -23,7 +23,8 @@ pub type Problem =
   | bad_amount(Text)
   | unknown_wine
   | several_growers
-  | duplicate
+  // `of` is the place of the row that's used instead.
+  | duplicate(of: Size)
 
 pub type Row = entry(Entry) | left_out(Problem)
 
@@ -62,6 +63,27 @@ pub fn Reading.offers_in(self, sheet: Sheet) -> List<Offer> {
 
 pub fn Reading.rows_of(self, sheet: Sheet) -> List<Row> {
   @offers_in(sheet).map(offer => offer.row)
+}
+
+// The columns that would tell two lines apart, if they were part of the name.
+pub fn Reading.unread_differences(self, line: [Text], other: [Text]) -> List<Size> {
+  var columns = List<Size>()
+  for column, role in @roles {
+    if unread(line.get(column) else "", role) != unread(other.get(column) else "", role) {
+      columns.push(column)
+    }
+  }
+
+  columns
+}
+
+// A vintage that isn't a year, such as "24" or "NV", is passed over as an ignored cell is.
+fn unread(cell: Str, role: Role) -> Text {
+  if role == :ignored or (role == :vintage and not sheet.is_year(cell)) {
+    name_key(cell)
+  } else {
+    ""
+  }
 }
 
 // The text of all the columns that have this role, such as an appellation and a cuvée.
@@ -144,7 +166,7 @@ fn Reading.name(self, cells: [Text], grower: Str) -> Text {
   (name, _) = split_format(@cell(cells, :wine))
   if name.is_empty() { fail Problem.no_name }
   if grower.is_empty() and @roles.has(:grower) { fail Problem.no_grower }
-  with_vintage(name, @cell(cells, :vintage))
+  with_vintage(with_colour(name, @cell(cells, :colour)), @cell(cells, :vintage))
 }
 
 fn Reading.amount(self, cells: [Text], role: Role) -> Amount? {
@@ -189,6 +211,17 @@ fn Quote.cost(self, count: Count?) -> Cost? {
 
   if @pack is none and @unsaid is none { return none }
   fail if count is none { Problem.no_count } else { Problem.bottle_or_pack }
+}
+
+// The colour goes before a vintage that ends the name, as it does before one from its own column.
+fn with_colour(name: Str, colour: Str) -> Text {
+  if colour.is_empty() or " {name_key(name)} ".contains(" {name_key(colour)} ") { return name }
+  (start, last) = name.cut_last(' ')
+  if last is some(year) and sheet.is_year(year) {
+    "{start} {colour} {year}"
+  } else {
+    "{name} {colour}"
+  }
 }
 
 fn with_vintage(name: Str, vintage: Str) -> Text {

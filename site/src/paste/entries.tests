@@ -123,3 +123,14 @@ test "a cost that isn't said to be for a bottle or the pack is asked about, once
   // Giving the pack doesn't say that the cost is the pack's.
   expect Reading { ..reading, count: 6 }.question(sheet) == :bottle_or_pack(2)
 }
+
+test with_colour {
+  "Sancerre", "Blanc"            => "Sancerre Blanc"
+  "Sancerre 2025", "Blanc"       => "Sancerre Blanc 2025"
+  "Sancerre (ROSE) 2025", "Rosé" => "Sancerre (ROSE) 2025"
+  "Chablis Blanchot", "Blanc"    => "Chablis Blanchot Blanc"
+  "Sancerre", ""                 => "Sancerre"
+}
+
+expect rows("Couleur;Vin;Mill.;Prix HT magnum\nRouge;Sancerre;2025;30", grower: "Roux")
+  == [entry("Sancerre Rouge 2025", 3000, 1, format: :magnum)]

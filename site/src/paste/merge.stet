@@ -125,7 +125,7 @@ fn with_growers(rows: [Row], known: [Wine], keys: [Key]) -> List<Row> {
 // A list may offer one wine both by the bottle and by the case. The dearer is kept, so that the
 // margin holds however it's bought.
 fn without_duplicates(all: [Row]) -> List<Row> {
-  var rows = copy all, kept = Map<Key, (Size, Entry)>()
+  var rows = copy all, kept = Map<Key, (Size, Entry)>(), repeats = List<(Size, Key)>()
   for at, row in all {
     :entry(entry) = row else continue
     key = entry_key(entry)
@@ -140,10 +140,14 @@ fn without_duplicates(all: [Row]) -> List<Row> {
       (rival_at, Entry { ..rival, price: rival.price else entry.price })
     }
 
-    rows[at] = :left_out(:duplicate)
-    rows[rival_at] = :left_out(:duplicate)
+    repeats.push((if winner_at == at { rival_at } else { at }, key))
     rows[winner_at] = :entry(winner)
     kept[key] = (winner_at, winner)
+  }
+
+  for (at, key) in repeats {
+    (winner_at, _) = kept.get(key) else panic("a repeated key has been kept")
+    rows[at] = :left_out(:duplicate(winner_at))
   }
 
   rows

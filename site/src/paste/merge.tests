@@ -53,7 +53,7 @@ test "a wine that's listed twice takes its dearer cost, and the price from eithe
   merged = paste([], costs("Roux;Morgon;12;108;19\nRoux;Morgon;bottle;9,50\nRoux;Morgon;6;56"))
   expect merged.wines.map(wine => (wine.cost, wine.shelf))
     == [(Cost { amount: 950, count: 1 }, 1900)]
-  expect merged.outcomes.map(outcome => outcome == :left_out(:duplicate)) == [true, false, true]
+  expect merged.outcomes.map(outcome => outcome == :left_out(:duplicate(1))) == [true, false, true]
 }
 
 fn names_after(lines: Str, choices: Choices = Choices {}) -> List<(Int, Text)> {

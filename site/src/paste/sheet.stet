@@ -12,6 +12,7 @@ pub table Role    | label: Str               | format: Format? {
   ignored         | "Ignore"                 | none
   grower          | "Grower"                 | none
   wine            | "Wine"                   | none
+  colour          | "Colour"                 | none
   vintage         | "Vintage"                | none
   pack            | "Pack or format"         | none
   volume          | "Bottle volume"          | none
@@ -149,6 +150,8 @@ fn role_by_words(key: Str) -> Role {
     return :wine
   }
 
+  if mentions(key, "couleur colour color") { return :colour }
+  if mentions(key, "mill") { return :vintage }
   :ignored
 }
 

@@ -73,3 +73,6 @@ test "every format but the ordinary bottle has a column of its own" (format: For
   expect role_of("Prix HT bouteille {format.volume}").format
     == if format == :bottle { none } else { some(format) }
 }
+
+// A column that has the name and more is still the name's.
+expect roles("Vin et couleur;Cuvée / Mill.;Color;Mill") == [:wine, :wine, :colour, :vintage]

@@ -106,7 +106,7 @@ pub view PasteDialog() {
             }
           </div>
         } else {
-          <Preview sheet={@pasted} offers={@offers} outcomes={@outcomes}/>
+          <Preview sheet={@pasted} reading={@reading} offers={@offers} outcomes={@outcomes}/>
         }
       }
     </div>

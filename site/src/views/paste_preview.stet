@@ -2,7 +2,7 @@
 import fields
 import extra/data_table { column }
 import ../paste/doubts { Doubt, doubt_about }
-import ../paste/entries { Offer, Problem }
+import ../paste/entries { Offer, Problem, Reading }
 import ../paste/merge { Outcome }
 import ../paste/sheet { Sheet }
 import ../rules/money { euros }
@@ -58,8 +58,14 @@ fn explain(problem: Problem) -> Text {
     :bad_amount(text) => "“{text}” isn't an amount in euros and cents."
     :unknown_wine => "No wine has this name and format yet. Paste its cost first."
     :several_growers => "Several growers make it. Give its grower above."
-    :duplicate => "It's on another line too, which is no cheaper, so that one is used."
+    :duplicate(_) => "It's on another line too, which is no cheaper, so that one is used."
   }
+}
+
+// No page can know every heading, so what looks like a repeat may be another wine.
+fn explain_lookalike(columns: [Text]) -> Text {
+  which = if columns.size == 1 { "it" } else { "a column" }
+  "Another line has the same name and is no cheaper, so that one is used. They differ in {columns.join(" and ")}, which can be made part of the name: set {which} to “Wine” above."
 }
 
 table question(doubt: Doubt) -> Str {
@@ -80,11 +86,19 @@ pub data Row {
 
 pub Row is fields.Fields
 
-fn row_for(position: Int, sheet: Sheet, offer: Offer, outcome: Outcome) -> Row {
+fn row_for(
+  position: Int,
+  sheet: Sheet,
+  reading: Reading,
+  offers: [Offer],
+  outcome: Outcome,
+) -> Row {
   kind = kind_of(outcome)
   (wine, note) = match outcome {
     :left_out(problem) => {
-      name = sheet.rows[offer.line].filter(cell => not cell.is_empty()).join(" · ")
+      offer = offers[position]
+      cells = sheet.rows[offer.line]
+      name = cells.filter(cell => not cell.is_empty()).join(" · ")
 
       // A line may have several formats, of which only this one is left out.
       detail = if offer.row is :entry(entry) and entry.format != :bottle {
@@ -93,7 +107,19 @@ fn row_for(position: Int, sheet: Sheet, offer: Offer, outcome: Outcome) -> Row {
         ""
       }
 
-      return Row { position, kind, name, detail, note: explain(problem) }
+      differences: List<Size> = if problem is :duplicate(used) {
+        reading.unread_differences(cells, sheet.rows[offers[used].line])
+      } else {
+        []
+      }
+
+      note = if differences.is_empty() {
+        explain(problem)
+      } else {
+        explain_lookalike(differences.map(column => name_column(sheet, column)))
+      }
+
+      return Row { position, kind, name, detail, note }
     }
     :added(wine) => (wine, "")
     :known(before, after, is_stale) => if is_stale and kind == :same {
@@ -114,9 +140,9 @@ fn row_for(position: Int, sheet: Sheet, offer: Offer, outcome: Outcome) -> Row {
   }
 }
 
-pub view Preview(sheet: Sheet, offers: [Offer], outcomes: [Outcome]) {
+pub view Preview(sheet: Sheet, reading: Reading, offers: [Offer], outcomes: [Outcome]) {
   live rows = List
-    .filled_by(outcomes.size, at => row_for(at, sheet, offers[at], outcomes[at]))
+    .filled_by(outcomes.size, at => row_for(at, sheet, reading, offers, outcomes[at]))
     .sorted_by(row => Int(row.kind))
   live table = data_table.table(@rows, row => "{row.position}", [
     column("name", "Wine", sortable: false, cell_class: "wrap"),

@@ -1,12 +1,12 @@
-import ../paste/entries { Reading }
 import ../paste/merge { merge }
 import ../paste/sheet { read_sheet }
 
 fn preview(lines: [Text]) -> List<Row> {
   sheet = read_sheet(lines.join("\n"))
-  offers = Reading { roles: sheet.roles }.offers_in(sheet)
+  reading = Reading { roles: sheet.roles }
+  offers = reading.offers_in(sheet)
   outcomes = merge([], offers.map(offer => offer.row)).outcomes
-  List.filled_by(outcomes.size, at => row_for(at, sheet, offers[at], outcomes[at]))
+  List.filled_by(outcomes.size, at => row_for(at, sheet, reading, offers, outcomes[at]))
 }
 
 // A column that tells two wines apart, and whether the page is expected to read it by itself.
@@ -53,4 +53,18 @@ test "a wine is never lost to a different one without a note that names the colu
     expect rows[at].note.contains("“{detail.heading}”") == not is_in
     expect not rows[at].note.contains("Stock")
   }
+}
+
+test "a note names every such column, by its number if it has no heading" {
+  rows = preview([
+    "Domaine;Vin;Parcelle;;Prix HT bouteille",
+    "Roux;Morgon;Charmes;bio;9",
+    "Roux;Morgon;CORCELETTE;-;10",
+    "Roux;Morgon;Corcelette;;11",
+  ])
+  expect rows.map(row => row.note) == [
+    "Another line has the same name and is no cheaper, so that one is used. They differ in “Parcelle” and column 4, which can be made part of the name: set a column to “Wine” above.",
+    "It's on another line too, which is no cheaper, so that one is used.",
+    "",
+  ]
 }
