@@ -40,13 +40,14 @@ The main claims are in [pricing.stet](site/src/rules/pricing.stet) and
 - **A run's labels are for just the wines whose price moved.**
 
 One rule about pasting is proved, in [entries.stet](site/src/paste/entries.stet): **a cost is divided
-by a pack's count only if it's given as the pack's cost,** and then it always is. Which column gives
-that, by its heading or by your answer, and reading the count, are only tested.
+by a pack's count only if it's given as the pack's cost,** and then it is whenever the count is known.
+Telling which column gives the pack's cost, by its heading or by your answer, is only tested. So are
+reading the count, and which format a cost goes to.
 
 The rest is only tested: that a run finishes without a fault, that a price follows the steps and gets
 its ending when nothing is in the way, which changes are trivial, the reason that's given for a price,
-the rest of reading pasted lists, saving, and all that the page draws or exports. Nothing has been tried on a
-real printer, or with a screen reader.
+the rest of reading pasted lists, saving, and all that the page draws or exports. Nothing has been
+tried on a real printer, or with a screen reader.
 
 ## What was decided
 
@@ -89,8 +90,9 @@ What each column holds is guessed from its heading, and you can change any of th
   - The answer lasts while you change, add or remove a line. You're asked again once the list is
     used, or when several lines change at once, as when another list is pasted over it or beneath it.
     A list of one line counts as another if several of its cells change at once.
-  - A line needs no answer if it also has a cost in a column that does say, and that cost is used.
-    Beside a column for another format, "Prix HT 75 cl" says that it's for a bottle.
+  - Such a line needs no answer if it also has a bottle's or a pack's cost in a column that does say,
+    and that cost is used. Beside a column for another format, "Prix HT 75 cl" says that it's for
+    a bottle.
   - A pack's count and format come from its line, even under a heading such as "carton de 6 x 75 cl".
 - **A column headed Couleur, Colour or Color is part of the wine's name,** unless the name already has
   that word, and "Mill." is a vintage. A wine that was saved without its colour or vintage isn't

@@ -45,18 +45,17 @@ pub fn Corrections.follow(edit self, edited: Sheet) {
 
 fn is_mended(before: Sheet, after: Sheet) -> Bool {
   if after.rows.is_empty() { return false }
-
-  // A line break, a separator or a quote can change many rows without changing what's written.
-  if writing_in(before) == writing_in(after) { return true }
-
   earlier = Set.of(before.rows)
-  match after.rows.filter(row => not earlier.has(row)) {
+  is_one_line = match after.rows.filter(row => not earlier.has(row)) {
     [] => true
     [_] if after.rows.size > 1 => true
     // No line is as it was, so only its cells can show that it's the same one.
     [line] => before.rows is [only] and only.count(cell => not line.has(cell)) <= 1
     else => false
   }
+
+  // A line break, a separator or a quote can change many rows without changing what's written.
+  is_one_line or writing_in(before) == writing_in(after)
 }
 
 fn writing_in(sheet: Sheet) -> Text {

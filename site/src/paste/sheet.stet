@@ -8,24 +8,24 @@ import ./packs { format_in_heading, read_pack }
 
 // A plain `cost` is one that nobody has said is a bottle's or the pack's. A role that has a
 // `format` is the cost of one bottle of it, whichever format the line itself gives.
-pub table Role    | label: Str               | format: Format? {
-  ignored         | "Ignore"                 | none
-  grower          | "Grower"                 | none
-  wine            | "Wine"                   | none
-  colour          | "Colour"                 | none
-  vintage         | "Vintage"                | none
-  pack            | "Pack or format"         | none
-  volume          | "Bottle volume"          | none
-  cost            | "Cost (bottle or pack?)" | none
-  pack_cost       | "Cost of the pack"       | none
-  bottle_cost     | "Cost per bottle"        | none
-  half_cost       | "Cost per half bottle"   | :half
-  half_liter_cost | "Cost per 50 cl bottle"  | :half_liter
-  clavelin_cost   | "Cost per clavelin"      | :clavelin
-  liter_cost      | "Cost per 1 L bottle"    | :liter
-  magnum_cost     | "Cost per magnum"        | :magnum
-  jeroboam_cost   | "Cost per jeroboam"      | :jeroboam
-  price           | "Today's shelf price"    | none
+pub table Role    | label: Str            | format: Format? {
+  ignored         | "Ignore"              | none
+  grower          | "Grower"              | none
+  wine            | "Wine"                | none
+  colour          | "Colour"              | none
+  vintage         | "Vintage"             | none
+  pack            | "Pack or format"      | none
+  volume          | "Bottle volume"       | none
+  cost            | "Cost"                | none
+  pack_cost       | "Cost of the pack"    | none
+  bottle_cost     | "Cost per bottle"     | none
+  half_cost       | "Cost per 37,5 cl"    | :half
+  half_liter_cost | "Cost per 50 cl"      | :half_liter
+  clavelin_cost   | "Cost per clavelin"   | :clavelin
+  liter_cost      | "Cost per 1 L"        | :liter
+  magnum_cost     | "Cost per magnum"     | :magnum
+  jeroboam_cost   | "Cost per jeroboam"   | :jeroboam
+  price           | "Today's shelf price" | none
 }
 
 pub fn Role.is_cost(self) -> Bool {

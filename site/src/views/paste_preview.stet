@@ -86,6 +86,30 @@ pub data Row {
 
 pub Row is fields.Fields
 
+fn left_out_row(
+  position: Int,
+  sheet: Sheet,
+  reading: Reading,
+  offers: [Offer],
+  problem: Problem,
+) -> Row {
+  offer = offers[position]
+  cells = sheet.rows[offer.line]
+  name = cells.filter(cell => not cell.is_empty()).join(" · ")
+  var row = Row { position, kind: :left_out, name, note: explain(problem) }
+
+  // A line may have several formats, of which only this one is left out.
+  if offer.row is :entry(entry) and entry.format != :bottle { row.detail = entry.format.label }
+  if problem is :duplicate(used) {
+    columns = reading.unread_differences(cells, sheet.rows[offers[used].line])
+    if not columns.is_empty() {
+      row.note = explain_lookalike(columns.map(it => name_column(sheet, it)))
+    }
+  }
+
+  row
+}
+
 fn row_for(
   position: Int,
   sheet: Sheet,
@@ -95,32 +119,7 @@ fn row_for(
 ) -> Row {
   kind = kind_of(outcome)
   (wine, note) = match outcome {
-    :left_out(problem) => {
-      offer = offers[position]
-      cells = sheet.rows[offer.line]
-      name = cells.filter(cell => not cell.is_empty()).join(" · ")
-
-      // A line may have several formats, of which only this one is left out.
-      detail = if offer.row is :entry(entry) and entry.format != :bottle {
-        entry.format.label
-      } else {
-        ""
-      }
-
-      differences: List<Size> = if problem is :duplicate(used) {
-        reading.unread_differences(cells, sheet.rows[offers[used].line])
-      } else {
-        []
-      }
-
-      note = if differences.is_empty() {
-        explain(problem)
-      } else {
-        explain_lookalike(differences.map(column => name_column(sheet, column)))
-      }
-
-      return Row { position, kind, name, detail, note }
-    }
+    :left_out(problem) => return left_out_row(position, sheet, reading, offers, problem)
     :added(wine) => (wine, "")
     :known(before, after, is_stale) => if is_stale and kind == :same {
       (after, "Keeps the price that it's been given since.")
