@@ -98,6 +98,9 @@ fn Reading.cell(self, cells: [Text], role: Role) -> Text {
 
 fn Reading.is_filled(self, cells: [Text], role: Role) -> Bool { not @cell(cells, role).is_empty() }
 
+// What a line calls its wine. `format` is any that was written in the name.
+data Title { grower: Str, name: Text, format: Text }
+
 // The line's own wine, and then one for each cost that it has in a format's column. Each is read
 // by itself, so a magnum that's sold out doesn't keep its bottle out.
 fn Reading.rows_for(self, cells: [Text], grower: Str) -> List<Row> {
@@ -108,22 +111,24 @@ fn Reading.rows_for(self, cells: [Text], grower: Str) -> List<Row> {
     return [:left_out(:too_many_cells)]
   }
 
+  (name, format) = split_format(@cell(cells, :wine))
+  title = Title { grower, name, format }
   costs = @roles.filter(role => role.is_cost() and @is_filled(cells, role))
   by_format = costs.filter(role => role.format is not none)
-  if by_format.is_empty() { return [row_of(() => @own_entry(cells, grower))] }
+  if by_format.is_empty() { return [row_of(() => @own_entry(cells, title))] }
 
-  own_format = some(@pack(cells).format) catch _ { none }
+  own_format = some(@pack(cells, title.format).format) catch _ { none }
   has_own_cost = costs.size > by_format.size
   var rows = List<Row>()
   if by_format.any(role => role.format == own_format) {
     if has_own_cost { rows.push(:left_out(:second_cost)) }
   } else if has_own_cost or @is_filled(cells, :price) {
-    rows.push(row_of(() => @own_entry(cells, grower)))
+    rows.push(row_of(() => @own_entry(cells, title)))
   }
 
   for role in by_format {
     is_own = role.format == own_format
-    rows.push(row_of(() => @format_entry(cells, grower, role, is_own)))
+    rows.push(row_of(() => @format_entry(cells, title, role, is_own)))
   }
 
   rows
@@ -133,7 +138,7 @@ fn row_of(read_entry: fn() -> Entry fails Problem) -> Row {
   Row.entry(read_entry()) catch problem { Row.left_out(problem) }
 }
 
-fn Reading.own_entry(self, cells: [Text], grower: Str) -> Entry {
+fn Reading.own_entry(self, cells: [Text], title: Title) -> Entry {
   quote = Quote {
     pack: @amount(cells, :pack_cost),
     bottle: @amount(cells, :bottle_cost),
@@ -143,30 +148,29 @@ fn Reading.own_entry(self, cells: [Text], grower: Str) -> Entry {
   price = @amount(cells, :price)
   if quote == (Quote {}) and price is none { fail Problem.no_figures }
 
-  name = @name(cells, grower)
-  pack = @pack(cells)
+  name = @name(cells, title)
+  pack = @pack(cells, title.format)
   cost = quote.cost(pack.count else @count)
-  Entry { grower, name, format: pack.format, cost, price }
+  Entry { grower: title.grower, name, format: pack.format, cost, price }
 }
 
 // It only gets the line's pack and shelf price if it has the line's own format.
-fn Reading.format_entry(self, cells: [Text], grower: Str, role: Role, is_own: Bool) -> Entry {
+fn Reading.format_entry(self, cells: [Text], title: Title, role: Role, is_own: Bool) -> Entry {
   format = role.format else panic("it's only called for a format's column")
   (count, price) = if is_own {
-    (@pack(cells).count else @count, @amount(cells, :price))
+    (@pack(cells, title.format).count else @count, @amount(cells, :price))
   } else {
     (none, none)
   }
 
   cost = Quote { bottle: @amount(cells, role) }.cost(count)
-  Entry { grower, name: @name(cells, grower), format, cost, price }
+  Entry { grower: title.grower, name: @name(cells, title), format, cost, price }
 }
 
-fn Reading.name(self, cells: [Text], grower: Str) -> Text {
-  (name, _) = split_format(@cell(cells, :wine))
-  if name.is_empty() { fail Problem.no_name }
-  if grower.is_empty() and @roles.has(:grower) { fail Problem.no_grower }
-  with_vintage(with_colour(name, @cell(cells, :colour)), @cell(cells, :vintage))
+fn Reading.name(self, cells: [Text], title: Title) -> Text {
+  if title.name.is_empty() { fail Problem.no_name }
+  if title.grower.is_empty() and @roles.has(:grower) { fail Problem.no_grower }
+  with_vintage(with_colour(title.name, @cell(cells, :colour)), @cell(cells, :vintage))
 }
 
 fn Reading.amount(self, cells: [Text], role: Role) -> Amount? {
@@ -175,9 +179,7 @@ fn Reading.amount(self, cells: [Text], role: Role) -> Amount? {
   read_amount(text) else fail Problem.bad_amount(text)
 }
 
-fn Reading.pack(self, cells: [Text]) -> Pack {
-  (_, format_in_name) = split_format(@cell(cells, :wine))
-
+fn Reading.pack(self, cells: [Text], format_in_name: Str) -> Pack {
   // In a column of volumes, a bare 3 is liters and not bottles.
   volume = @cell(cells, :volume)
   unit = if volume is "1" | "3" { " L" } else { "" }
