@@ -13,7 +13,32 @@ pub type Charge = per_bottle(Cents) | per_case(Cents) | share(Rate)
 // With no `growers`, it applies to every wine. They're spelled just as the wines spell them.
 pub data Freight { id: Int, name: Text, charge: Charge, growers: List<Text> = [] }
 
+// What a pack's charge comes to with no rounding is counted in parts, of which a cent has this
+// many.
+pub const parts_in_cent = 750 * whole
+
+pub spec fn Freight.is_owed_on(self, wine: Wine) -> Bool {
+  @growers.size == 0 or (any grower in @growers { grower == wine.grower })
+}
+
+// What the carrier bills for the wine's whole pack, in parts of a cent.
+pub spec fn Freight.bill_for(self, wine: Wine) -> Int {
+  if not @is_owed_on(wine) { return 0 }
+  match @charge {
+    :per_bottle(cents) => cents * wine.format.milliliters * wine.cost.count * whole
+    :per_case(cents) => cents * parts_in_cent
+    :share(rate) => wine.cost.amount * rate * 750
+  }
+}
+
+// One bottle's share of that bill, rounded up to the cent.
+pub spec fn Freight.share_for(self, wine: Wine) -> Int {
+  @bill_for(wine).ceil_div(wine.cost.count * parts_in_cent)
+}
+
 pub fn Freight.applies_to(self, wine: Wine) -> Bool {
+  claim result == @is_owed_on(wine)
+
   @growers.is_empty() or @growers.has(wine.grower)
 }
 
@@ -35,5 +60,7 @@ pub fn Charge.on(self, wine: Wine) -> Int {
 }
 
 pub fn Freight.on(self, wine: Wine) -> Int {
+  claim result == @share_for(wine)
+
   if @applies_to(wine) { @charge.on(wine) } else { 0 }
 }

@@ -37,7 +37,7 @@ pub fn Book.plan(self) -> Plan {
 // A locked wine has its locked price, and any other keeps its minimum margin.
 pub spec fn is_safe(price: Int, wine: Wine, recipe: Recipe) -> Bool {
   if wine.lock is some(locked) { return price == locked }
-  keeps_margin(price, recipe.landed_cost(wine), wine.min_margin else recipe.min_margin, recipe.tax)
+  keeps_margin(price, recipe.full_cost(wine), wine.min_margin else recipe.min_margin, recipe.tax)
 }
 
 spec fn is_step(ladder: Ladder, rung: Int, lower: Wine, upper: Wine) -> Bool {
@@ -61,6 +61,10 @@ pub fn Book.reprice(self) -> Pricing {
   claim result.lines.size == @cellar.wines.size
   claim every at, line in result.lines { line.wine == @cellar.wines[at] }
   claim every line in result.lines { is_safe(line.price, line.wine, @recipe) }
+  claim every line in result.lines {
+    line.cost == @recipe.full_cost(line.wine) and line.floor == @recipe.floor(line.wine)
+  }
+
   claim every ladder in @cellar.ladders {
     every rung in 1..ladder.rungs.size { result.keeps_or_names_lock(ladder, rung) }
   }

@@ -1,10 +1,44 @@
 // The promises that compare one run with another, or with any prices at all. This file is only
 // proofs, and none of it is in the page.
+import ./freight { parts_in_cent }
+import ./margin
+import ./money { whole }
 import ./pricing { Book, Pricing, is_safe }
-import ./recipe { Recipe }
+import ./recipe { Recipe, Step }
 import ./room
 import ./settle
 import ./wine { Wine }
+
+// All that the grower and the carriers bill for one pack, in parts of a cent, with no rounding.
+spec fn bills_for(wine: Wine, steps: [Step]) -> Int {
+  wine.cost.amount * parts_in_cent
+    + steps.sum(step => if step is :freight(freight) { freight.bill_for(wine) } else { 0 })
+}
+
+proof fn shares_cover_the_bills(wine: Wine, steps: [Step]) {
+  claim (wine.cost.amount.ceil_div(wine.cost.count) + steps.sum(step => step.share_for(wine)))
+      * (wine.cost.count * parts_in_cent)
+    >= bills_for(wine, steps)
+}
+
+// Selling a whole pack at a safe price pays the tax and every bill, and leaves the minimum margin.
+// Nothing here is rounded.
+pub proof fn a_pack_pays_its_bills(price: Int, wine: Wine, recipe: Recipe) {
+  require wine.lock is none and is_safe(price, wine, recipe)
+
+  spec least = wine.min_margin else recipe.min_margin
+  claim price * (whole - least) * (wine.cost.count * parts_in_cent)
+    >= bills_for(wine, recipe.steps) * (whole + recipe.tax)
+
+  shares_cover_the_bills(wine, recipe.steps)
+  margin.rounding_hides_no_shortfall(price, recipe.full_cost(wine), least, recipe.tax)
+
+  // What holds for a bottle in cents holds for the pack in parts of a cent.
+  spec parts = wine.cost.count * parts_in_cent
+  spec cost = recipe.full_cost(wine)
+  prove price * (whole - least) * parts >= cost * (whole + recipe.tax) * parts
+  prove (cost * parts) * (whole + recipe.tax) >= bills_for(wine, recipe.steps) * (whole + recipe.tax)
+}
 
 proof fn shelf_price_is_ignored(recipe: Recipe, a: Wine, b: Wine) {
   require identical(Wine { ..a, shelf: b.shelf }, b)

@@ -3,7 +3,7 @@ import json { Json }
 import ./bands { Bands }
 import ./endings { Endings }
 import ./freight { Freight }
-import ./margin { Margin }
+import ./margin { Margin, keeps_margin }
 import ./money { Rate }
 import ./wine { Wine, name_key }
 
@@ -29,13 +29,25 @@ pub data Recipe {
 
 pub Recipe is Json
 
+pub spec fn Step.share_for(self, wine: Wine) -> Int {
+  if self is :freight(freight) { freight.share_for(wine) } else { 0 }
+}
+
+// A bottle's share of its pack, and of every charge that's owed on it.
+pub spec fn Recipe.full_cost(self, wine: Wine) -> Int {
+  wine.cost.amount.ceil_div(wine.cost.count) + @steps.sum(step => step.share_for(wine))
+}
+
 pub fn Step.freight_on(self, wine: Wine) -> Int {
+  claim result == @share_for(wine)
+
   if self is :freight(freight) { freight.on(wine) } else { 0 }
 }
 
 // What a bottle costs once it's in the shop. All freight counts, wherever its step stands, so no
 // order of the steps can hide a cost from the minimum margin.
 pub fn Recipe.landed_cost(self, wine: Wine) -> Int {
+  claim result == @full_cost(wine)
   claim every step in @steps { result >= wine.cost.per_bottle() + step.freight_on(wine) }
   claim result * wine.cost.count >= wine.cost.amount
 
@@ -46,6 +58,11 @@ pub fn Recipe.min_margin_for(self, wine: Wine) -> Margin { wine.min_margin else 
 
 // The lowest price that keeps the wine's minimum margin.
 pub fn Recipe.floor(self, wine: Wine) -> Int {
+  claim every price: Int {
+    keeps_margin(price, @full_cost(wine), wine.min_margin else @min_margin, @tax)
+      == (price >= result)
+  }
+
   margin.floor_price(@landed_cost(wine), @min_margin_for(wine), @tax)
 }
 

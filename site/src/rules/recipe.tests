@@ -72,3 +72,19 @@ test "a saved recipe can't repeat a step, or do without its tax" {
   expect json.try_decode<Recipe>(saved.replace(`"id":2`, `"id":1`)) is none
   expect json.try_decode<Recipe>(saved.replace(`"tax",`, "")) is none
 }
+
+test "every charge that's owed on a wine is added, each rounded up, and no other" {
+  recipe = recipe_of([
+    :freight(carriage),
+    :freight(Freight { ..duty, growers: ["Mas Roux", "Château Thibaut"] }),
+    :margin,
+    :freight(Freight { id: 3, name: "Breakage", charge: :share(150) }),
+    :tax,
+    :freight(Freight { id: 4, name: "Cartons", charge: :per_case(2400), growers: ["Mas Roux"] }),
+    :endings,
+  ])
+
+  expect recipe.landed_cost(morgon) == 834 + 42 + 3 + 13
+  expect recipe.landed_cost(Wine { ..morgon, grower: "Mas Roux" }) == 834 + 42 + 3 + 13 + 200
+  expect recipe.landed_cost(Wine { ..morgon, grower: "Roux" }) == 834 + 42 + 13
+}
