@@ -203,14 +203,31 @@ fn Quote.cost(self, count: Count?) -> Cost? {
     succeeds and result == Cost { amount, count: known }
   }
 
+  // Failing that, a bottle's cost is used, whatever stands beside it.
+  claim if @bottle is some(each_bottle) and (@pack is none or count is none) {
+    succeeds == (each_bottle * (count else 1) <= money.max_amount)
+      and (fails
+        or (result is some(cost)
+          and cost.count == (count else 1)
+          and cost.amount == each_bottle * cost.count))
+  }
+
+  // A cost that doesn't say what it's for comes last. In a pack of several, it's asked about.
+  claim if @unsaid is some(amount) and @pack is none and @bottle is none {
+    if count == 1 { succeeds and result == Cost { amount, count: 1 } } else { fails }
+  }
+
+  // No cost is dropped unseen: the line gets one, or it's left out with a reason.
+  claim (succeeds and result is none) == (self == Quote {})
+
   if @pack is some(amount) and count is some(known) { return Cost { amount, count: known } }
-  if @unsaid is some(amount) and count == 1 { return Cost { amount, count: 1 } }
   if @bottle is some(each_bottle) {
     amount = Amount.of(each_bottle * (count else 1))
       else fail Problem.bad_amount(money.figure(each_bottle))
     return Cost { amount, count: count else 1 }
   }
 
+  if @unsaid is some(amount) and count == 1 { return Cost { amount, count: 1 } }
   if @pack is none and @unsaid is none { return none }
   fail if count is none { Problem.no_count } else { Problem.bottle_or_pack }
 }

@@ -124,6 +124,13 @@ test "a cost that isn't said to be for a bottle or the pack is asked about, once
   expect Reading { ..reading, count: 6 }.question(sheet) == :bottle_or_pack(2)
 }
 
+test "a bottle's cost is used before one that doesn't say what it's for, whatever the pack" (
+  count: Count,
+) {
+  expect rows("Vin;Colisage;Prix HT;Prix HT bouteille\nMorgon;x{count};8,10;9,70", grower: "Roux")
+    == [entry("Morgon", 970 * count, count)]
+}
+
 test with_colour {
   "Sancerre", "Blanc"            => "Sancerre Blanc"
   "Sancerre 2025", "Blanc"       => "Sancerre Blanc 2025"
