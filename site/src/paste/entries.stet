@@ -88,6 +88,8 @@ fn unread(cell: Str, role: Role) -> Text {
 
 // The text of all the columns that have this role, such as an appellation and a cuvée.
 fn Reading.cell(self, cells: [Text], role: Role) -> Text {
+  claim @roles.has(role) or result.is_empty()
+
   var parts = List<Text>()
   for column, cell in cells {
     if @roles.get(column) == role and cell is not "" | "-" | "–" { parts.push(cell) }
@@ -98,6 +100,32 @@ fn Reading.cell(self, cells: [Text], role: Role) -> Text {
 
 fn Reading.is_filled(self, cells: [Text], role: Role) -> Bool { not @cell(cells, role).is_empty() }
 
+// Whether the line's cell for this role reads as that amount, for each of `count` bottles.
+spec fn Reading.says(self, cells: [Text], role: Role, amount: Int, count: Int) -> Bool {
+  @is_filled(cells, role)
+    and read_amount(@cell(cells, role)) is some(each)
+    and each * count == amount
+}
+
+// Whether this is the cost that's written for the line's own wine. It's the pack's or a bottle's if
+// the line has either, and it's only none if the line has no cost at all.
+spec fn Reading.is_own_cost(self, cells: [Text], found: Cost?) -> Bool {
+  is_said = @is_filled(cells, :pack_cost) or @is_filled(cells, :bottle_cost)
+  cost = found else return not is_said and not @is_filled(cells, :cost)
+  if not is_said {
+    return cost.count == 1 and @says(cells, :cost, cost.amount, 1)
+  }
+
+  @says(cells, :pack_cost, cost.amount, 1) or @says(cells, :bottle_cost, cost.amount, cost.count)
+}
+
+// Whether the entry has the format of this role's column, and the cost that's written there.
+spec fn Reading.is_from_column(self, cells: [Text], role: Role, entry: Entry) -> Bool {
+  role.format == entry.format
+    and entry.cost is some(cost)
+    and @says(cells, role, cost.amount, cost.count)
+}
+
 // What a line calls its wine. `format` is any that was written in the name.
 data Title { grower: Str, name: Text, format: Text }
 
@@ -106,6 +134,31 @@ data Title { grower: Str, name: Text, format: Text }
 fn Reading.rows_for(self, cells: [Text], grower: Str) -> List<Row> {
   claim not result.is_empty()
 
+  // No cost is made up, and none is dropped unless a row is shown as left out.
+  claim every row in result {
+    if row is :entry(entry) {
+      @is_own_cost(cells, entry.cost)
+        or (any role in @roles { @is_from_column(cells, role, entry) })
+    }
+  }
+
+  claim if result[0] is :entry(entry)
+      and (@is_filled(cells, :pack_cost)
+        or @is_filled(cells, :bottle_cost)
+        or @is_filled(cells, :cost)) {
+    @is_own_cost(cells, entry.cost)
+  }
+
+  // The last rows are one for each format's column that's filled.
+  spec columns = @roles.filter(role => role.format is not none and @is_filled(cells, role))
+  claim result == [Row.left_out(:too_many_cells)]
+    or (result.size >= columns.size
+      and (every at, role in columns {
+        if result[result.size - columns.size + at] is :entry(entry) {
+          @is_from_column(cells, role, entry)
+        }
+      }))
+
   // Such a row has probably been split at a decimal comma, so its figures can't be trusted.
   if cells[min(cells.size, @roles.size)..].any(cell => not cell.is_empty()) {
     return [:left_out(:too_many_cells)]
@@ -113,12 +166,12 @@ fn Reading.rows_for(self, cells: [Text], grower: Str) -> List<Row> {
 
   (name, format) = split_format(@cell(cells, :wine))
   title = Title { grower, name, format }
-  costs = @roles.filter(role => role.is_cost() and @is_filled(cells, role))
-  by_format = costs.filter(role => role.format is not none)
+  by_format = @roles.filter(role => role.format is not none and @is_filled(cells, role))
   if by_format.is_empty() { return [row_of(() => @own_entry(cells, title))] }
 
   own_format = some(@pack(cells, title.format).format) catch _ { none }
-  has_own_cost = costs.size > by_format.size
+  has_own_cost =
+    @roles.any(role => role.is_cost() and role.format is none and @is_filled(cells, role))
   var rows = List<Row>()
   if by_format.any(role => role.format == own_format) {
     if has_own_cost { rows.push(:left_out(:second_cost)) }
@@ -126,7 +179,14 @@ fn Reading.rows_for(self, cells: [Text], grower: Str) -> List<Row> {
     rows.push(row_of(() => @own_entry(cells, title)))
   }
 
-  for role in by_format {
+  prove by_format == columns
+  spec own_rows = rows
+  for done, role in by_format {
+    invariant rows.size == own_rows.size + done and rows[..own_rows.size] == own_rows
+    invariant every at in 0..done {
+      if rows[own_rows.size + at] is :entry(entry) { @is_from_column(cells, by_format[at], entry) }
+    }
+
     is_own = role.format == own_format
     rows.push(row_of(() => @format_entry(cells, title, role, is_own)))
   }
@@ -139,6 +199,8 @@ fn row_of(read_entry: fn() -> Entry fails Problem) -> Row {
 }
 
 fn Reading.own_entry(self, cells: [Text], title: Title) -> Entry {
+  claim if succeeds { @is_own_cost(cells, result.cost) }
+
   quote = Quote {
     pack: @amount(cells, :pack_cost),
     bottle: @amount(cells, :bottle_cost),
@@ -156,6 +218,8 @@ fn Reading.own_entry(self, cells: [Text], title: Title) -> Entry {
 
 // It only gets the line's pack and shelf price if it has the line's own format.
 fn Reading.format_entry(self, cells: [Text], title: Title, role: Role, is_own: Bool) -> Entry {
+  claim if succeeds and @is_filled(cells, role) { @is_from_column(cells, role, result) }
+
   format = role.format else panic("it's only called for a format's column")
   (count, price) = if is_own {
     (@pack(cells, title.format).count else @count, @amount(cells, :price))
