@@ -123,17 +123,63 @@ pub fn Recipe.change_freight(edit self, id: Int, change: pure fn(edit Freight)) 
   @steps = steps
 }
 
-// A grower whose wines were all removed may come back spelled another way, and still owes his
-// freight.
-pub fn Recipe.respell_growers(edit self, wines: [Wine]) {
-  spellings = Map.of(wines, wine => (name_key(wine.grower), copy wine.grower))
-  for step in copy @steps {
-    :freight(freight) = step else continue
-    growers = freight.growers.map(grower => copy (spellings.get(name_key(grower)) else grower))
-    @change_freight(freight.id, it => it.growers = growers)
-  }
+// Whether the second step is the first, with at most its growers spelled otherwise, and is still
+// owed on each of these wines that owed it.
+pub spec fn still_charges(before: Step, after: Step, wines: [Wine]) -> Bool {
+  (:freight(earlier), :freight(later)) = (before, after) else return before == after
+  identical(Freight { ..later, growers: earlier.growers }, earlier)
+    and (every wine in wines {
+      if earlier.is_owed_on(wine) { later.is_owed_on(wine) }
+    })
 }
 
+// Whether the grower is spelled as some wine spells him, or has no wines.
+spec fn is_spelled_as(grower: Str, wines: [Wine]) -> Bool {
+  (any wine in wines { wine.grower == grower })
+    or (every wine in wines { name_key(wine.grower) != name_key(grower) })
+}
+
+pub spec fn Step.is_spelled_as(self, wines: [Wine]) -> Bool {
+  :freight(freight) = self else return true
+  every grower in freight.growers { is_spelled_as(grower, wines) }
+}
+
+// A grower whose wines were all removed may come back spelled another way, and still owes his
+// freight. A spelling that some wine still has is left alone.
+// allow(slow-guard): a recipe has at most twenty steps.
+pub fn Recipe.respell_growers(edit self, wines: [Wine]) {
+  claim identical(self, Recipe { ..old self, steps: @steps }) and @steps.size == old @steps.size
+  claim every at, step in old @steps { still_charges(step, @steps[at], wines) }
+  claim every wine in wines { @full_cost(wine) >= (old self).full_cost(wine) }
+  claim every step in @steps { step.is_spelled_as(wines) }
+  claim if every step in old @steps { step.is_spelled_as(wines) } { identical(self, old self) }
+
+  @steps = @steps.map(step => step.respelled(wines))
+}
+
+fn Step.respelled(self, wines: [Wine]) -> Step {
+  claim still_charges(self, result, wines) and result.is_spelled_as(wines)
+  claim if @is_spelled_as(wines) { identical(result, self) }
+
+  :freight(freight) = self else return self
+  :freight(Freight {
+    ..freight,
+    growers: freight.growers.map(grower => spelling_of(grower, wines)),
+  })
+}
+
+fn spelling_of(grower: Str, wines: [Wine]) -> Text {
+  claim is_spelled_as(result, wines)
+  claim (result == grower) == is_spelled_as(grower, wines)
+  claim name_key(result) == name_key(grower)
+
+  if wines.any(wine => wine.grower == grower) { return grower }
+  key = name_key(grower)
+  in_use = Set.of(wines.map(wine => wine.grower)).keys()
+  in_use.last_where(other => name_key(other) == key) else grower
+}
+
+// allow(slow-guard): a recipe has at most twenty steps.
 pub fn Recipe.remove_freight(edit self, id: Int) {
   @steps = @steps.filter(step => not (step is :freight(freight) and freight.id == id))
 }

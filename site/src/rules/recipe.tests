@@ -60,6 +60,17 @@ test "a grower who comes back spelled another way keeps his freight" {
   expect recipe.landed_cost(Wine { ..morgon, grower: "Roux" }) == 876
 }
 
+test "a grower who's spelled two ways, as a backup may have him, keeps his freight" {
+  var recipe = recipe_of([
+    :freight(Freight { ..carriage, growers: ["Château Thibaut"] }),
+    :margin,
+    :tax,
+    :endings,
+  ])
+  recipe.respell_growers([morgon, Wine { ..morgon, id: 2, grower: "CHATEAU THIBAUT" }])
+  expect recipe.landed_cost(morgon) == 876
+}
+
 test "a wine's own minimum replaces the shop's" {
   recipe = recipe_of([:margin, :tax, :endings])
   expect recipe.floor(morgon) == 1431
