@@ -3,7 +3,7 @@ import ./cellar { Cellar, Ladder }
 import ./margin { keeps_margin }
 import ./reasons { Reason }
 import ./recipe { Recipe }
-import ./room { Limit }
+import ./room { Limit, Link }
 import ./settle { Plan, Threshold }
 import ./wine { Wine }
 
@@ -57,6 +57,35 @@ spec fn Pricing.keeps_or_names_lock(self, ladder: Ladder, rung: Int) -> Bool {
   }
 }
 
+// Whether the conflict is about a step of its ladder that these prices do break, and names the
+// locked wine at the top of that step.
+spec fn Pricing.bears_out(self, conflict: Conflict, ladders: [Ladder]) -> Bool {
+  any ladder in ladders {
+    ladder.id == conflict.ladder
+      and (any rung in 1..ladder.rungs.size {
+        is_step(ladder, rung, conflict.lower, conflict.lock)
+      })
+      and conflict.lock.lock is some(locked)
+      and locked < conflict.lowest + ladder.gap
+      and (any line in @lines { line.wine == conflict.lock })
+      and (any line in @lines {
+        line.wine == conflict.lower and line.price >= conflict.lowest
+      })
+  }
+}
+
+// Whether the conflict is about this link, which even the lowest prices break.
+pub spec fn Conflict.is_about(self, link: Link, plan: Plan, wines: [Wine]) -> Bool {
+  link.upper < wines.size
+    and wines.size == plan.limits.size
+    and not link.holds(plan.lowest)
+    and @ladder == link.ladder
+    and @lock == wines[link.upper]
+    and @lower == wines[link.lower]
+    and @lowest == plan.lowest[link.lower]
+    and (any at in 0..wines.size { @foot == wines[at] and reasons.is_foot(at, link.lower, plan) })
+}
+
 pub fn Book.reprice(self) -> Pricing {
   claim result.lines.size == @cellar.wines.size
   claim every at, line in result.lines { line.wine == @cellar.wines[at] }
@@ -69,9 +98,14 @@ pub fn Book.reprice(self) -> Pricing {
     every rung in 1..ladder.rungs.size { result.keeps_or_names_lock(ladder, rung) }
   }
 
-  // These two are for the proofs in promises.stet.
+  claim every conflict in result.conflicts { result.bears_out(conflict, @cellar.ladders) }
+
+  // These are for the proofs in promises.stet.
   claim @plan().leads_to(@shelf_prices(), result.lines.map(line => line.price))
   claim result.conflicts.is_empty() == (every link in @cellar.links { link.holds(@plan().lowest) })
+  claim every conflict in result.conflicts {
+    any link in @cellar.links { conflict.is_about(link, @plan(), @cellar.wines) }
+  }
 
   wines = @cellar.wines
   plan = @plan()
@@ -94,6 +128,10 @@ fn conflicts_in(plan: Plan, wines: [Wine]) -> List<Conflict> {
       or (any conflict in result {
         conflict.ladder == link.ladder and conflict.lock == wines[link.upper]
       })
+  }
+
+  claim every conflict in result {
+    any link in plan.links { conflict.is_about(link, plan, wines) }
   }
 
   claim if result.is_empty() {

@@ -37,7 +37,8 @@ pub proof fn a_pack_pays_its_bills(price: Int, wine: Wine, recipe: Recipe) {
   spec parts = wine.cost.count * parts_in_cent
   spec cost = recipe.full_cost(wine)
   prove price * (whole - least) * parts >= cost * (whole + recipe.tax) * parts
-  prove (cost * parts) * (whole + recipe.tax) >= bills_for(wine, recipe.steps) * (whole + recipe.tax)
+  prove (cost * parts) * (whole + recipe.tax)
+    >= bills_for(wine, recipe.steps) * (whole + recipe.tax)
 }
 
 proof fn shelf_price_is_ignored(recipe: Recipe, a: Wine, b: Wine) {
@@ -79,6 +80,32 @@ pub proof fn no_lock_is_named_in_vain(book: Book, pricing: Pricing, prices: [Int
   require every at, wine in book.cellar.wines { is_safe(prices[at], wine, book.recipe) }
   require every link in book.cellar.links { link.holds(prices) }
   claim pricing.conflicts.is_empty()
+
+  plan = book.plan()
+  room.nothing_is_lower(plan.lowest, prices, plan.limits, plan.links)
+}
+
+// No lock is named that isn't in the way, whatever other locks are. Take any prices that keep every
+// margin and lock, and every step of a ladder that doesn't end at a lock. The wine beneath a named
+// lock still costs at least what the conflict says, which leaves no room for the gap.
+pub proof fn each_named_lock_is_in_the_way(book: Book, pricing: Pricing, prices: [Int]) {
+  spec wines = book.cellar.wines
+
+  require identical(book.reprice(), pricing) and prices.size == wines.size
+  require every at, wine in wines { is_safe(prices[at], wine, book.recipe) }
+  require every link in book.cellar.links {
+    wines[link.upper].lock is not none or link.holds(prices)
+  }
+
+  claim every conflict in pricing.conflicts {
+    any link in book.cellar.links {
+      link.ladder == conflict.ladder
+        and wines[link.upper] == conflict.lock
+        and wines[link.lower] == conflict.lower
+        and prices[link.lower] >= conflict.lowest
+        and not link.holds(prices)
+    }
+  }
 
   plan = book.plan()
   room.nothing_is_lower(plan.lowest, prices, plan.limits, plan.links)

@@ -40,10 +40,34 @@ fn lock_above(start: Size, plan: Plan) -> Size {
   at
 }
 
+// Whether links with no slack in them climb from one wine's lowest price to the other's.
+spec fn holds_up(foot: Int, top: Int, plan: Plan) -> Bool {
+  decreases max(top - foot, 0)
+
+  foot == top
+    or (any link in plan.links {
+      link.lower == foot
+        and link.upper <= top
+        and plan.lowest[link.upper] == plan.lowest[link.lower] + link.gap
+        and holds_up(link.upper, top, plan)
+    })
+}
+
+// The foot stands on its own lock or floor, and holds the top up.
+pub spec fn is_foot(foot: Int, top: Int, plan: Plan) -> Bool {
+  0 <= foot < plan.limits.size
+    and plan.lowest[foot] == plan.limits[foot].price
+    and holds_up(foot, top, plan)
+}
+
 // The wine whose own lock or floor decides how low this one can go. It may be the same wine.
 pub fn foot_beneath(start: Size, plan: Plan) -> Size {
+  claim is_foot(result, start, plan)
+
   var at = start
   while plan.lowest[at] > plan.limits[at].price {
+    invariant at <= start and holds_up(at, start, plan)
+
     link = link_that_needs(plan.lowest[at], at, plan.lowest, plan.links)
     at = (link else panic("only a link lifts a price off its floor")).lower
   }
