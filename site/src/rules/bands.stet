@@ -7,6 +7,14 @@ pub data Band<T> { from: Amount, value: T }
 pub data Bands<T> { first: T, later: List<Band<T>> = [] }
 
 pub fn Bands.at<T: Copy>(self, cents: Int) -> T {
+  claim if @later.all(band => cents < band.from) { identical(result, @first) }
+  claim every at, band in @later {
+    if band.from <= cents
+        and (every higher in at + 1..@later.size { cents < @later[higher].from }) {
+      identical(result, band.value)
+    }
+  }
+
   (@later.last_where(band => band.from <= cents) else return @first).value
 }
 

@@ -15,11 +15,30 @@ pub table Style   | label: Str      | period: Int | offset: Int | other_offset: 
   any_cent        | "any cent"      | 1           | 0           | 0
 }
 
+// Whether the price ends as the style's label says.
+spec fn Style.is_met_by(self, price: Int) -> Bool {
+  (euros, cents) = (price / 100, price % 100)
+  match self {
+    :fifty_or_ninety => cents == 50 or cents == 90
+    :ninety => cents == 90
+    :ninety_five => cents == 95
+    :ninety_nine => cents == 99
+    :half_euros => cents == 0 or cents == 50
+    :whole_euros => cents == 0
+    :five_or_nine => cents == 0 and (euros % 10 == 5 or euros % 10 == 9)
+    :fives => cents == 0 and (euros % 10 == 0 or euros % 10 == 5)
+    :ten_cents => cents % 10 == 0
+    :any_cent => true
+  }
+}
+
 pub type Direction = nearest | up
 
 pub data Endings { styles: Bands<Style>, direction: Direction = :nearest }
 
 pub fn Endings.is_preferred(self, price: Int) -> Bool {
+  claim result == (price > 0 and @styles.at(price).is_met_by(price))
+
   style = @styles.at(price)
   rest = price.floor_mod(style.period)
   price > 0 and (rest == style.offset or rest == style.other_offset)
@@ -49,9 +68,21 @@ pub fn Endings.at_or_below(self, price: Int) -> Int? {
   none
 }
 
-// A price that's halfway between two endings goes up.
+// Whether `rounded` is the closest ending in the direction that was chosen. A price that's halfway
+// between two endings goes up.
+pub spec fn Endings.rounds_to(self, price: Int, rounded: Int) -> Bool {
+  @is_preferred(rounded)
+    and (@direction == :nearest or rounded >= price)
+    and (every other: Int {
+      if @is_preferred(other) and other != rounded and (@direction == :nearest or other >= price) {
+        (gap, other_gap) = ((rounded - price).abs(), (other - price).abs())
+        gap < other_gap or (gap == other_gap and rounded > other)
+      }
+    })
+}
+
 pub fn Endings.round(self, price: Int) -> Int {
-  claim @is_preferred(result)
+  claim @is_preferred(result) and @rounds_to(price, result)
 
   above = @at_or_above(price)
   if @direction == :up { return above }

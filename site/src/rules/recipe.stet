@@ -4,7 +4,7 @@ import ./bands { Bands }
 import ./endings { Endings }
 import ./freight { Freight }
 import ./margin { Margin, keeps_margin }
-import ./money { Rate }
+import ./money { Rate, whole }
 import ./wine { Wine, name_key }
 
 pub const max_steps = 20
@@ -66,10 +66,38 @@ pub fn Recipe.floor(self, wine: Wine) -> Int {
   margin.floor_price(@landed_cost(wine), @min_margin_for(wine), @tax)
 }
 
+// Whether the step takes a bottle's price from `before` to `after`. The margin and the tax each
+// give the least price that leaves `before` once they're taken off.
+spec fn Recipe.takes(self, step: Step, wine: Wine, before: Int, after: Int) -> Bool {
+  match step {
+    :freight(freight) => after == before + freight.share_for(wine)
+    :margin => {
+      kept = whole - @margins.at(@landed_cost(wine))
+      (after - 1) * kept < before * whole <= after * kept
+    }
+    :tax => (after - 1) * whole < before * (whole + @tax) <= after * whole
+    :endings => @endings.rounds_to(before, after)
+  }
+}
+
+// Whether each step starts from the price that the one before it left.
+spec fn Recipe.leads_through(self, wine: Wine, prices: [Int]) -> Bool {
+  prices.size <= @steps.size
+    and (every at, price in prices {
+      @takes(@steps[at], wine, if at == 0 { wine.cost.per_bottle() } else { prices[at - 1] }, price)
+    })
+}
+
 // What a bottle's price has come to after each of the steps.
 pub fn Recipe.trace(self, wine: Wine) -> List<Int> {
+  claim result.size == @steps.size and @leads_through(wine, result)
+
   var price = wine.cost.per_bottle(), prices = List<Int>()
-  for step in @steps {
+  for done, step in @steps {
+    invariant prices.size == done and @leads_through(wine, prices)
+    invariant price == (prices.last() else wine.cost.per_bottle())
+
+    spec before = price
     price = match step {
       :freight(freight) => price + freight.on(wine)
       :margin => margin.with_margin(price, @margins.at(@landed_cost(wine)))
@@ -77,6 +105,7 @@ pub fn Recipe.trace(self, wine: Wine) -> List<Int> {
       :endings => @endings.round(price)
     }
 
+    prove @takes(step, wine, before, price)
     prices.push(price)
   }
 
@@ -85,6 +114,9 @@ pub fn Recipe.trace(self, wine: Wine) -> List<Int> {
 
 // The price that the steps ask for, before the minimum margin and the ladders have had their say.
 pub fn Recipe.target(self, wine: Wine) -> Int {
+  claim @trace(wine).last() == result
+  claim if @steps.last() == Step.endings { @endings.is_preferred(result) }
+
   @trace(wine).last() else panic("a recipe has at least three steps")
 }
 
