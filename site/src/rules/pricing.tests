@@ -49,6 +49,14 @@ test "two locks that leave no room between them are both named" {
     == [Conflict { ladder: 1, lock: wines[2], lower: wines[1], lowest: 1600, foot: wines[0] }]
 }
 
+test "a price that fits under a lock isn't lowered, though the steps give it no ending" {
+  // 16,62 € before tax is closest to 16,50 €, which is 19,80 € with tax.
+  var book = book_of([bottle(1, 997), Wine { ..bottle(2, 900), lock: 2080 }], [[1, 2]])
+  book.recipe.steps = [:margin, :endings, :tax]
+  expect book.reprice().prices() == [1980, 2080]
+  expect book.reprice().line(1).reason == :steps
+}
+
 test "the dearest wine with the steepest steps is still priced exactly" {
   var book = book_of([Wine { ..bottle(1, 100_000_000), format: :jeroboam }])
   book.recipe.margins.first = 9000

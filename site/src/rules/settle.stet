@@ -62,7 +62,10 @@ fn aims_under_locks(
       ceilings[at] = limit.price
     } else if room.highest_under(ceilings, at, lowest, links) is some(ceiling) {
       neat = [endings.at_or_below(ceiling) else 0, ceiling.floor_div(ten_cents) * ten_cents]
-      ceilings[at] = neat.first_where(price => price >= lowest[at]) else ceiling
+      aim = neat.first_where(price => price >= lowest[at]) else ceiling
+
+      // A target that fits stays as it is, though the steps may have left it with no ending.
+      ceilings[at] = if targets[at] <= ceiling { max(aim, targets[at]) } else { aim }
     }
   }
 
