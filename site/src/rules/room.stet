@@ -89,6 +89,16 @@ pub proof fn nothing_is_lower(lowest: [Int], prices: [Int], limits: [Limit], lin
   claim every at in 0..limits.size { lowest[at] <= prices[at] }
 }
 
+// Whether a link from this wine would take it to a ceiling above, or past one, at this price.
+pub spec fn is_pressed(at: Int, price: Int, ceilings: [Int?], links: [Link]) -> Bool {
+  any link in links {
+    link.lower == at
+      and link.upper < ceilings.size
+      and ceilings[link.upper] is some(above)
+      and price + link.gap >= above
+  }
+}
+
 // The highest that a wine can go, given how high those above it can. It's none if no lock is above
 // it.
 pub fn highest_under(highest: [Int?], at: Size, lowest: [Int], links: [Link]) -> Int? {
@@ -102,6 +112,8 @@ pub fn highest_under(highest: [Int?], at: Size, lowest: [Int], links: [Link]) ->
   } {
     lowest[at] <= (result else lowest[at])
   }
+
+  claim if result is some(price) { is_pressed(at, price, highest, links) }
 
   var ceiling: Int? = none
   for link in links {
@@ -141,14 +153,26 @@ pub spec fn leaves_room(
     })
 }
 
+// Whether the ceilings of the wines from `start` on are no lower than they need be.
+pub spec fn are_tight(highest: [Int?], limits: [Limit], links: [Link], start: Int) -> Bool {
+  highest.size == limits.size
+    and (every at in start..limits.size {
+      if not limits[at].is_locked and highest[at] is some(price) {
+        is_pressed(at, price, highest, links)
+      }
+    })
+}
+
 pub fn highest_prices(lowest: [Int], limits: [Limit], links: [Link]) -> List<Int?> {
   proved require is_allowed(lowest, limits, links)
   claim leaves_room(result, lowest, limits, links, 0)
+  claim are_tight(result, limits, links, 0)
 
   var highest = List<Int?>.filled(limits.size, none)
   for at, limit in reverse limits {
     // The ceilings are found from the top down, so those above this wine are already right.
     invariant leaves_room(highest, lowest, limits, links, at)
+    invariant are_tight(highest, limits, links, at)
 
     highest[at] = if limit.is_locked {
       limit.price
@@ -158,4 +182,74 @@ pub fn highest_prices(lowest: [Int], limits: [Limit], links: [Link]) -> List<Int
   }
 
   highest
+}
+
+// Whether the wine is locked, or ladders climb from it to one that is.
+pub spec fn reaches_lock(at: Int, limits: [Limit], links: [Link]) -> Bool {
+  decreases max(limits.size - at, 0)
+
+  0 <= at < limits.size
+    and (limits[at].is_locked
+      or (any link in links { link.lower == at and reaches_lock(link.upper, limits, links) }))
+}
+
+// Whether the `wanted` prices keep their gaps all the way up from this wine to each lock above it.
+// That's so of any wine that has no lock above it.
+pub spec fn fits_under_locks(at: Int, wanted: [Int], limits: [Limit], links: [Link]) -> Bool {
+  decreases max(limits.size - at, 0)
+
+  0 <= at < limits.size
+    and wanted.size == limits.size
+    and (every link in links {
+      if link.lower == at and reaches_lock(link.upper, limits, links) {
+        if limits[link.upper].is_locked {
+          wanted[at] + link.gap <= limits[link.upper].price
+        } else {
+          wanted[at] + link.gap <= wanted[link.upper]
+            and fits_under_locks(link.upper, wanted, limits, links)
+        }
+      }
+    })
+}
+
+// Whether each ceiling from `start` on comes from a lock, and spares a wanted price that fits.
+pub spec fn spares(
+  ceilings: [Int?],
+  wanted: [Int],
+  limits: [Limit],
+  links: [Link],
+  start: Int,
+) -> Bool {
+  ceilings.size == limits.size
+    and wanted.size == limits.size
+    and (every at in start..limits.size {
+      if limits[at].is_locked {
+        ceilings[at] == limits[at].price
+      } else if ceilings[at] is some(ceiling) {
+        reaches_lock(at, limits, links)
+          and (wanted[at] <= ceiling or not fits_under_locks(at, wanted, limits, links))
+      } else {
+        true
+      }
+    })
+}
+
+pub proof fn tight_ceilings_spare(
+  highest: [Int?],
+  wanted: [Int],
+  limits: [Limit],
+  links: [Link],
+  start: Size,
+) {
+  require are_tight(highest, limits, links, 0) and wanted.size == limits.size
+  require every at, limit in limits {
+    if limit.is_locked { highest[at] == limit.price }
+  }
+
+  decreases max(limits.size - start, 0)
+  claim spares(highest, wanted, limits, links, start)
+
+  if start < limits.size {
+    tight_ceilings_spare(highest, wanted, limits, links, start + 1)
+  }
 }

@@ -6,7 +6,7 @@ import ./freight { Freight }
 import ./margin { Margin }
 import ./money { Amount }
 import ./pricing { Book }
-import ./recipe { Recipe }
+import ./recipe { Recipe, Step }
 import ./settle { Threshold }
 import ./wine { Cost, Count, Wine }
 
@@ -47,6 +47,8 @@ pub data DrawnBook {
   dear_style: Style,
   min_margin: Margin,
   threshold: Gap,
+  // The steps are sorted by these, so they come in every order.
+  ranks: [u8; 4],
 }
 
 pub fn DrawnBook.book(self) -> Book {
@@ -60,14 +62,15 @@ pub fn DrawnBook.book(self) -> Book {
     rungs: [4, 1, 5, 0, 3, 2].filter(rung => @ladders[id].0[rung]),
   })
 
+  steps: List<Step> = [
+    :freight(Freight { id: 1, name: "Carriage", charge: :per_case(50) }),
+    :margin,
+    :tax,
+    :endings,
+  ]
   recipe = Recipe {
     ..plain_recipe(),
-    steps: [
-      :freight(Freight { id: 1, name: "Carriage", charge: :per_case(50) }),
-      :margin,
-      :tax,
-      :endings,
-    ],
+    steps: [0, 1, 2, 3].sorted_by(at => @ranks[at]).map(at => steps[at]),
     endings: Endings {
       styles: Bands { first: @style, later: [Band { from: 1800, value: @dear_style }] },
     },

@@ -22,9 +22,9 @@ pub type Plan {
   pub readonly links: List<Link>,
   pub readonly lowest: List<Int>,
   pub readonly highest: List<Int?>,
-  aims: List<Int>,
-  endings: Endings,
-  threshold: Threshold,
+  pub readonly aims: List<Int>,
+  pub readonly endings: Endings,
+  pub readonly threshold: Threshold,
 }
   claim room.is_lowest(@lowest, @limits, @links)
   claim room.leaves_room(@highest, @lowest, @limits, @links, 0)
@@ -37,12 +37,28 @@ pub fn Plan.new(
   threshold: Threshold,
 ) -> Plan {
   proved require room.links_fit(links, limits.size)
+  proved require targets.size == limits.size
   claim result.limits == limits and result.links == links
+  claim identical(result.endings, endings) and result.threshold == threshold
+  claim room.spares(result.highest, targets, limits, links, 0)
+  claim keep_targets(result.aims, targets, limits, links)
 
   lowest = room.lowest_prices(limits, links)
   highest = room.highest_prices(lowest, limits, links)
+  proof room.tight_ceilings_spare(highest, targets, limits, links, 0)
   aims = aims_under_locks(targets, lowest, limits, links, endings)
   Plan { limits, links, lowest, highest, aims, endings: copy endings, threshold }
+}
+
+// Whether no aim is above its target, and one is below only if a lock leaves it no room.
+pub spec fn keep_targets(aims: [Int], targets: [Int], limits: [Limit], links: [Link]) -> Bool {
+  aims.size == limits.size
+    and targets.size == limits.size
+    and (every at, aim in aims {
+      aim == targets[at]
+        or (aim < targets[at]
+          and (limits[at].is_locked or not room.fits_under_locks(at, targets, limits, links)))
+    })
 }
 
 // Brings down the targets that are too close to a lock above them. Each is left room for a
@@ -55,9 +71,14 @@ fn aims_under_locks(
   endings: Endings,
 ) -> List<Int> {
   proved require room.links_fit(links, limits.size) and lowest.size == limits.size
+  proved require targets.size == limits.size
+  claim keep_targets(result, targets, limits, links)
 
   var ceilings = List<Int?>.filled(limits.size, none)
   for at, limit in reverse limits {
+    invariant room.spares(ceilings, targets, limits, links, at)
+    invariant every below in 0..at { ceilings[below] is none }
+
     if limit.is_locked {
       ceilings[at] = limit.price
     } else if room.highest_under(ceilings, at, lowest, links) is some(ceiling) {
@@ -92,6 +113,12 @@ pub fn Plan.span_after(self, chosen: [Int]) -> Span {
 // The price that a wine would get if it had none yet.
 pub fn Plan.ideal(self, at: Size, span: Span) -> Int {
   claim if span.has(span.low) { span.has(result) }
+  claim if span.has(@aims[at]) { result == @aims[at] }
+  claim if span.high is none and @aims[at] < span.low {
+    result >= span.low
+      and @endings.is_preferred(result)
+      and (every between in span.low..result { not @endings.is_preferred(between) })
+  }
 
   aim = @aims[at]
   if aim >= span.low { return min(aim, span.high else aim) }
@@ -99,9 +126,12 @@ pub fn Plan.ideal(self, at: Size, span: Span) -> Int {
   neat.first_where(price => span.has(price)) else span.low
 }
 
-// Today's price stays if the rules allow it and the change would be trivial.
+// Today's price stays if the rules allow it and the change would be trivial. This also says that
+// the two calls return, so that a proof about a run can use their claims.
 pub spec fn Plan.is_choice(self, chosen: [Int], today: Int?, price: Int) -> Bool {
+  if not (@span_after(chosen) returns _) { return false }
   span = @span_after(chosen)
+  if not (@ideal(chosen.size, span) returns _) { return false }
   ideal = @ideal(chosen.size, span)
   old_price = today else return price == ideal
   change = max(ideal - old_price, old_price - ideal)
