@@ -4,7 +4,7 @@ import storage
 import extra/undo
 import ./example
 import ./paste/entries { Row }
-import ./paste/merge { Choices, merge }
+import ./paste/merge { Choices, with_list }
 import ./rules/cellar { Cellar, Ladder }
 import ./rules/pricing { Book, Line }
 import ./rules/summary { summarize }
@@ -90,9 +90,7 @@ pub fn add_list(rows: [Row], choices: Choices, clears_first: Bool, is_example_li
   save(saved => {
     if clears_first and saved.is_example { saved.clear() }
     if not is_example_list { saved.is_example = false }
-    cellar = saved.book.cellar
-    saved.book.cellar = cellar.with_wines(merge(cellar.wines, rows, choices).wines)
-    saved.book.recipe.respell_growers(saved.book.cellar.wines)
+    saved.book = with_list(saved.book, rows, choices)
   })
 }
 

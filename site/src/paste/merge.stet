@@ -1,5 +1,7 @@
 // Brings a pasted list into the wines that are already known. It never removes a wine, or touches a
 // lock, and a wine keeps its id, so it keeps its place on its ladders.
+import ../rules/pricing { Book }
+import ../rules/recipe { Recipe, still_charges }
 import ../rules/wine { Cost, Format, Wine, name_key }
 import ./entries { Entry, Problem, Row }
 import ./sheet { is_year }
@@ -40,7 +42,43 @@ fn Key.without_vintage(self) -> Key? {
   if is_year(year) { Key { ..self, name } } else { none }
 }
 
+// Whether it's still the same wine, with its id, grower, format, lock and minimum margin.
+spec fn is_kept(before: Wine, after: Wine) -> Bool {
+  after == Wine {
+    ..before,
+    name: after.name,
+    cost: after.cost,
+    shelf: after.shelf,
+    pasted_shelf: after.pasted_shelf,
+  }
+}
+
+// The book once the list is in.
+pub fn with_list(book: Book, pasted: [Row], choices: Choices) -> Book {
+  claim every before in book.cellar.wines {
+    any after in result.cellar.wines { is_kept(before, after) }
+  }
+
+  claim result.cellar.ladders == book.cellar.ladders
+
+  // The steps stay too, and no charge comes off a wine.
+  claim identical(result.recipe, Recipe { ..book.recipe, steps: result.recipe.steps })
+    and result.threshold == book.threshold
+  claim result.recipe.steps.size == book.recipe.steps.size
+  claim every at, step in book.recipe.steps {
+    still_charges(step, result.recipe.steps[at], result.cellar.wines)
+  }
+
+  cellar = book.cellar.with_wines(merge(book.cellar.wines, pasted, choices).wines)
+  var recipe = copy book.recipe
+  recipe.respell_growers(cellar.wines)
+  Book { cellar, recipe, threshold: book.threshold }
+}
+
 pub fn merge(known: [Wine], pasted: [Row], choices: Choices = Choices {}) -> Merged {
+  claim result.wines.size >= known.size
+  claim every at, wine in known { is_kept(wine, result.wines[at]) }
+
   keys = known.map(wine => key_of(wine.grower, wine.name, wine.format))
   rows = without_duplicates(with_growers(pasted, known, keys))
   places = places_for(rows, keys, choices)

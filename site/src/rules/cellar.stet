@@ -35,13 +35,23 @@ pub spec fn have_own_ids(wines: [Wine]) -> Bool {
   }
 }
 
+spec fn has_id(wines: [Wine], id: Int) -> Bool {
+  any wine in wines { wine.id == id }
+}
+
+spec fn rungs_are_wines(ladders: [Ladder], wines: [Wine]) -> Bool {
+  every ladder in ladders {
+    every id in ladder.rungs { has_id(wines, id) }
+  }
+}
+
 // Every wine comes after those that it has to stay above.
 pub type Cellar {
   pub readonly wines: List<Wine> = [],
   pub readonly ladders: List<Ladder> = [],
   pub readonly links: List<Link> = [],
 }
-  claim have_own_ids(@wines)
+  claim have_own_ids(@wines) and rungs_are_wines(@ladders, @wines)
   claim are_links(@links, @wines, @ladders)
 
 pub fn Cellar.empty() -> Cellar { Cellar {} }
@@ -97,6 +107,7 @@ fn positions_of(wines: [Wine]) -> Map<Int, Size>? {
 
 fn links_of(wines: [Wine], ladders: [Ladder]) -> List<Link>? {
   claim if result is some(links) { have_own_ids(wines) and are_links(links, wines, ladders) }
+  claim if result is not none { rungs_are_wines(ladders, wines) }
 
   positions = try positions_of(wines)
   var links = List<Link>()
@@ -117,6 +128,9 @@ pub fn Cellar.wine(self, id: Int) -> read Wine? { @wines.first_where(wine => win
 
 // Replaces the wines. Any that have gone are taken off their ladders.
 pub fn Cellar.with_wines(self, wines: [Wine]) -> Cellar {
+  claim is_permutation(result.wines, wines)
+  claim if every wine in @wines { has_id(wines, wine.id) } { result.ladders == @ladders }
+
   ids = Set.of(wines.map(wine => wine.id))
   ladders =
     @ladders.map(ladder => Ladder { ..ladder, rungs: ladder.rungs.filter(id => ids.has(id)) })

@@ -21,6 +21,17 @@ test "the example list is previewed, and its new vintage keeps its place on the 
   expect shown(tab, "[aria-label=Beaujolais] .rung strong") == ["12,90 €", "21,50 €", "28,00 €"]
 }
 
+test "a locked wine's new vintage keeps its lock and its ladder, through a reload" {
+  tab = open_page()
+  paste_pack_costs(tab, "Domaine Anne Delorge;Chablis Vieilles Vignes 2024;6;90")
+  tab.click("Clear the example wines first")
+  tab.click("Use 1 line")
+  tab.reload()
+  expect tab.count(css(".price")) == 18
+  expect in_wine(tab, "Chablis Vieilles Vignes 2024", ".cost, .price") == "15,45 €|27,50 €"
+  expect in_wine(tab, "Chablis 2024", ".price, .why") == "25,00 €|Lowered"
+}
+
 test "her own list replaces the example, and one Undo brings that back" {
   tab = open_page()
   paste_pack_costs(tab, "Roux\tFleurie\tcase of twelve\t120\t17,90\nRoux\tFleurie\tmagnum\t21,10\t")
