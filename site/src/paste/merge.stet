@@ -2,9 +2,9 @@
 // lock, and a wine keeps its id, so it keeps its place on its ladders.
 import ../rules/pricing { Book }
 import ../rules/recipe { Recipe, still_charges }
-import ../rules/wine { Cost, Format, Wine, name_key }
+import ../rules/wine { Cost, Wine, name_key }
 import ./entries { Entry, Problem, Row }
-import ./sheet { is_year }
+import ./matching { Key, entry_key, places_for, wine_key }
 
 pub data Choices {
   // A newer vintage takes the place of the older, unless the list has both.
@@ -21,26 +21,6 @@ pub type Outcome =
 
 // There's an outcome for each row.
 pub data Merged { wines: List<Wine>, outcomes: List<Outcome> }
-
-data Key { grower: Text, name: Text, format: Format }
-
-fn key_of(grower: Str, name: Str, format: Format) -> Key {
-  // The vintage goes last, wherever in the name a list puts it.
-  key = name_key(name)
-  Key {
-    grower: name_key(grower),
-    name: key.words().list().sorted_by(word => is_year(word)).join(" "),
-    format,
-  }
-}
-
-fn entry_key(entry: Entry) -> Key { key_of(entry.grower, entry.name, entry.format) }
-
-// It's none for a wine that has no vintage.
-fn Key.without_vintage(self) -> Key? {
-  (name, some(year)) = @name.cut_last(' ') else return none
-  if is_year(year) { Key { ..self, name } } else { none }
-}
 
 // Whether it's still the same wine, with its id, grower, format, lock and minimum margin.
 spec fn is_kept(before: Wine, after: Wine) -> Bool {
@@ -79,9 +59,9 @@ pub fn merge(known: [Wine], pasted: [Row], choices: Choices = Choices {}) -> Mer
   claim result.wines.size >= known.size
   claim every at, wine in known { is_kept(wine, result.wines[at]) }
 
-  keys = known.map(wine => key_of(wine.grower, wine.name, wine.format))
+  keys = known.map(wine => wine_key(wine))
   rows = without_duplicates(with_growers(pasted, known, keys))
-  places = places_for(rows, keys, choices)
+  places = places_for(rows, keys, choices.replaces_vintages)
 
   var wines = copy known, outcomes = List<Outcome>()
   var next_id = (known.map(wine => wine.id).max() else 0) + 1
@@ -123,7 +103,7 @@ fn updated(wine: Wine, entry: Entry, keeps_shelf: Bool = false) -> Wine {
   claim result.id == wine.id and result.lock == wine.lock and result.min_margin == wine.min_margin
 
   var after = Wine { ..wine, cost: entry.cost else wine.cost }
-  if key_of(wine.grower, wine.name, wine.format) != entry_key(entry) { after.name = entry.name }
+  if wine_key(wine) != entry_key(entry) { after.name = entry.name }
   if entry.price is some(price) and not keeps_shelf {
     after.shelf = price
     after.pasted_shelf = price
@@ -195,41 +175,4 @@ fn is_dearer(cost: Cost?, rival: Cost?) -> Bool {
   ours = cost else return false
   theirs = rival else return true
   ours.amount * theirs.count > theirs.amount * ours.count
-}
-
-// Which known wine each key stands for.
-fn places_for(rows: [Row], keys: [Key], choices: Choices) -> Map<Key, Size> {
-  var places = Map<Key, Size>()
-  for at, key in keys { places[key] = at }
-  if not choices.replaces_vintages { return places }
-
-  entries = rows.filter_map(row => if row is :entry(entry) { some(entry) } else { none })
-  listed = Set.of(entries.map(entry => entry_key(entry)))
-  leaving = by_wine(keys.filter(key => not listed.has(key)))
-  arriving = by_wine(
-    entries
-      .filter(entry => entry.cost is not none)
-      .map(entry => entry_key(entry))
-      .filter(key => not places.has(key))
-  )
-
-  // With several vintages on either side, it's not plain which follows which.
-  for wine, newer in arriving {
-    older = leaving.get(wine) else continue
-    ([old_key], [new_key]) = (older, newer) else continue
-    if old_key.name < new_key.name and places.get(old_key) is some(at) { places[new_key] = at }
-  }
-
-  places
-}
-
-// Gathers the keys that differ only in their vintage.
-fn by_wine(keys: [Key]) -> Map<Key, List<Key>> {
-  var groups = Map<Key, List<Key>>()
-  for key in keys {
-    wine = key.without_vintage() else continue
-    groups.get_or_insert(wine, []).push(key)
-  }
-
-  groups
 }

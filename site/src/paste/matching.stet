@@ -1,0 +1,155 @@
+// Tells which known wine a pasted row is about.
+import ../rules/wine { Format, Wine, name_key }
+import ./entries { Entry, Row }
+import ./sheet { is_year }
+
+// Two wines are the same one if they have the same key.
+pub data Key { grower: Text, name: Text, format: Format }
+
+// The vintage goes last, wherever in the name a list puts it.
+fn dated_key(name: Str) -> Text {
+  key = name_key(name)
+  key.words().list().sorted_by(word => is_year(word)).join(" ")
+}
+
+pub fn wine_key(wine: Wine) -> Key {
+  Key { grower: name_key(wine.grower), name: dated_key(wine.name), format: wine.format }
+}
+
+pub fn entry_key(entry: Entry) -> Key {
+  Key { grower: name_key(entry.grower), name: dated_key(entry.name), format: entry.format }
+}
+
+// It's none for a wine that has no vintage.
+fn Key.without_vintage(self) -> Key? {
+  claim if result is some(wine) { wine.grower == @grower and wine.format == @format }
+
+  (name, some(year)) = @name.cut_last(' ') else return none
+  if is_year(year) { Key { ..self, name } } else { none }
+}
+
+pub spec fn lists(rows: [Row], key: Key) -> Bool {
+  any row in rows { row is :entry(entry) and entry_key(entry) == key }
+}
+
+// Whether some row has all that a new wine needs.
+pub spec fn offers(rows: [Row], key: Key) -> Bool {
+  any row in rows {
+    row is :entry(entry)
+      and entry_key(entry) == key
+      and entry.cost is not none
+      and not entry.grower.is_empty()
+  }
+}
+
+// Whether the list offers a later vintage of a known wine, and no longer has the earlier.
+pub spec fn succeeds_to(newer: Key, older: Key, rows: [Row], keys: [Key]) -> Bool {
+  offers(rows, newer)
+    and not keys.has(newer)
+    and not lists(rows, older)
+    and newer.grower == older.grower
+    and newer.format == older.format
+    and older.name < newer.name
+    and newer.without_vintage() is some(wine)
+    and older.without_vintage() == wine
+}
+
+// Each known key leads to a wine that has it. Any other key leads to the vintage before it, and no
+// two of those lead to the same wine.
+pub spec fn are_places(places: Map<Key, Size>, rows: [Row], keys: [Key]) -> Bool {
+  (every key in keys { places.has(key) })
+    and (every key, at in places {
+      at < keys.size and (keys[at] == key or succeeds_to(key, keys[at], rows, keys))
+    })
+    and (every key, at in places {
+      every other, other_at in places {
+        at != other_at or key == other or keys[at] == key or keys[at] == other
+      }
+    })
+}
+
+// Which known wine each key stands for.
+pub fn places_for(rows: [Row], keys: [Key], replaces_vintages: Bool) -> Map<Key, Size> {
+  claim are_places(result, rows, keys)
+  claim replaces_vintages or (every key, at in result { at < keys.size and keys[at] == key })
+
+  var places = own_places(keys)
+  if not replaces_vintages { return places }
+
+  listed = listed_keys(rows)
+  leaving = by_wine(keys.filter(key => not listed.has(key)))
+  arriving = by_wine(offered_keys(rows).filter(key => not places.has(key)))
+
+  // With several vintages on either side, it's not plain which follows which.
+  for wine, newer in arriving {
+    invariant every key in keys { places.has(key) }
+    invariant every key, at in places {
+      at < keys.size
+        and (keys[at] == key
+          or (succeeds_to(key, keys[at], rows, keys)
+            and key.without_vintage() is some(it)
+            and arriving.get(it) is some(group)
+            and group == [key]))
+    }
+
+    older = leaving.get(wine) else continue
+    ([old_key], [new_key]) = (older, newer) else continue
+    prove offers(rows, new_key) and not keys.has(new_key)
+    prove not lists(rows, old_key) and keys.has(old_key)
+    prove new_key.without_vintage() == wine and old_key.without_vintage() == wine
+    prove if old_key.name < new_key.name { succeeds_to(new_key, old_key, rows, keys) }
+    if old_key.name < new_key.name and places.get(old_key) is some(at) { places[new_key] = at }
+  }
+
+  places
+}
+
+fn own_places(keys: [Key]) -> Map<Key, Size> {
+  claim every key in keys { result.has(key) }
+  claim every key, at in result { at < keys.size and keys[at] == key }
+
+  var places = Map<Key, Size>()
+  for at, key in keys { places[key] = at }
+  places
+}
+
+fn listed_keys(rows: [Row]) -> Set<Key> {
+  claim every row in rows {
+    if row is :entry(entry) { result.has(entry_key(entry)) }
+  }
+
+  var listed = Set<Key>()
+  for row in rows {
+    if row is :entry(entry) { listed.add(entry_key(entry)) }
+  }
+
+  listed
+}
+
+fn offered_keys(rows: [Row]) -> List<Key> {
+  claim every key in result { offers(rows, key) }
+
+  var offered = List<Key>()
+  for row in rows {
+    if row is :entry(entry) and entry.cost is not none and not entry.grower.is_empty() {
+      offered.push(entry_key(entry))
+    }
+  }
+
+  offered
+}
+
+// Gathers the keys that differ only in their vintage.
+fn by_wine(keys: [Key]) -> Map<Key, List<Key>> {
+  claim every wine, group in result {
+    every key in group { keys.has(key) and key.without_vintage() == wine }
+  }
+
+  var groups = Map<Key, List<Key>>()
+  for key in keys {
+    wine = key.without_vintage() else continue
+    groups.get_or_insert(wine, []).push(key)
+  }
+
+  groups
+}
