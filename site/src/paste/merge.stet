@@ -2,9 +2,10 @@
 // lock, and a wine keeps its id, so it keeps its place on its ladders.
 import ../rules/pricing { Book }
 import ../rules/recipe { Recipe, still_charges }
-import ../rules/wine { Cost, Wine, name_key }
+import ../rules/wine { Wine, name_key }
 import ./entries { Entry, Problem, Row }
 import ./matching { Key, entry_key, places_for, wine_key }
+import ./repeats { without_duplicates }
 
 pub data Choices {
   // A newer vintage takes the place of the older, unless the list has both.
@@ -138,41 +139,4 @@ fn with_growers(rows: [Row], known: [Wine], keys: [Key]) -> List<Row> {
   }
 
   named
-}
-
-// A list may offer one wine both by the bottle and by the case. The dearer is kept, so that the
-// margin holds however it's bought.
-fn without_duplicates(all: [Row]) -> List<Row> {
-  var rows = copy all, kept = Map<Key, (Size, Entry)>(), repeats = List<(Size, Key)>()
-  for at, row in all {
-    :entry(entry) = row else continue
-    key = entry_key(entry)
-    (rival_at, rival) = copy (kept.get(key) else {
-      kept[key] = (at, entry)
-      continue
-    })
-
-    (winner_at, winner) = if is_dearer(entry.cost, rival.cost) {
-      (at, Entry { ..entry, price: entry.price else rival.price })
-    } else {
-      (rival_at, Entry { ..rival, price: rival.price else entry.price })
-    }
-
-    repeats.push((if winner_at == at { rival_at } else { at }, key))
-    rows[winner_at] = :entry(winner)
-    kept[key] = (winner_at, winner)
-  }
-
-  for (at, key) in repeats {
-    (winner_at, _) = kept.get(key) else panic("a repeated key has been kept")
-    rows[at] = :left_out(:duplicate(winner_at))
-  }
-
-  rows
-}
-
-fn is_dearer(cost: Cost?, rival: Cost?) -> Bool {
-  ours = cost else return false
-  theirs = rival else return true
-  ours.amount * theirs.count > theirs.amount * ours.count
 }

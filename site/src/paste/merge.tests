@@ -1,5 +1,6 @@
 import ../rules/money { Amount }
 import ../rules/samples { book_of }
+import ../rules/wine { Cost }
 import ./entries { Reading }
 import ./sheet { read_sheet }
 
