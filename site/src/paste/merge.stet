@@ -4,7 +4,8 @@ import ../rules/pricing { Book }
 import ../rules/recipe { Recipe, still_charges }
 import ../rules/wine { Wine, name_key }
 import ./entries { Entry, Problem, Row }
-import ./matching { Key, entry_key, places_for, wine_key }
+import ./growers { spellings_of, with_makers }
+import ./matching { entry_key, places_for, wine_key }
 import ./repeats { without_duplicates }
 
 pub data Choices {
@@ -61,7 +62,8 @@ pub fn merge(known: [Wine], pasted: [Row], choices: Choices = Choices {}) -> Mer
   claim every at, wine in known { is_kept(wine, result.wines[at]) }
 
   keys = known.map(wine => wine_key(wine))
-  rows = without_duplicates(with_growers(pasted, known, keys))
+  rows = without_duplicates(with_makers(pasted, known))
+  spellings = spellings_of(known, pasted)
   places = places_for(rows, keys, choices.replaces_vintages)
 
   var wines = copy known, outcomes = List<Outcome>()
@@ -76,7 +78,7 @@ pub fn merge(known: [Wine], pasted: [Row], choices: Choices = Choices {}) -> Mer
       } else if entry.cost is some(cost) and not entry.grower.is_empty() {
         wine = Wine {
           id: next_id,
-          grower: entry.grower,
+          grower: spellings.get(name_key(entry.grower)) else entry.grower,
           name: entry.name,
           format: entry.format,
           cost,
@@ -111,32 +113,4 @@ fn updated(wine: Wine, entry: Entry, keeps_shelf: Bool = false) -> Wine {
   }
 
   after
-}
-
-// Spells each grower as he was first spelled. A row that names none gets the grower of the one
-// known wine that has its name.
-fn with_growers(rows: [Row], known: [Wine], keys: [Key]) -> List<Row> {
-  var spellings = Map<Text, Text>(), makers = Map<Key, List<Text>>()
-  for at, wine in known {
-    spellings[keys[at].grower] = wine.grower
-    makers.get_or_insert(Key { ..keys[at], grower: "" }, []).push(wine.grower)
-  }
-
-  var named = copy rows
-  for edit row in named {
-    :entry(entry) = copy row else continue
-    growers: List<Text> = if entry.grower.is_empty() {
-      makers.get(entry_key(entry)) else [""]
-    } else {
-      [copy spellings.get_or_insert(name_key(entry.grower), entry.grower)]
-    }
-
-    row = if growers.size > 1 {
-      :left_out(:several_growers)
-    } else {
-      :entry(Entry { ..entry, grower: growers[0] })
-    }
-  }
-
-  named
 }

@@ -48,6 +48,11 @@ test "a list of shelf prices needs no growers, unless two make the same wine" {
     == :left_out(:several_growers)
 }
 
+test "a new grower is spelled as the list first spells him" {
+  merged = paste([], costs("Mas Roux;Morgon;6;54\nMAS ROUX;Morgon;6;60\nmas roux;Fleurie;6;66"))
+  expect merged.wines.map(wine => wine.grower) == ["Mas Roux", "Mas Roux"]
+}
+
 expect paste([], "Wine;Pack;Pack cost\nMorgon;6;58").outcomes == [:left_out(:no_grower)]
 
 test "a wine that's listed twice takes its dearer cost, and the price from either row" {

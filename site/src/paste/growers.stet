@@ -1,0 +1,109 @@
+// Finds the growers of a list that names none, and spells those of any other.
+import ../rules/wine { Wine, name_key }
+import ./entries { Entry, Row }
+import ./matching { Key, entry_key, wine_key }
+
+pub spec fn names_a_grower(rows: [Row]) -> Bool {
+  any row in rows { row is :entry(entry) and not entry.grower.is_empty() }
+}
+
+fn of_any_grower(key: Key) -> Key { Key { ..key, grower: "" } }
+
+// Whether the wine has the entry's name and format.
+pub spec fn is_namesake(wine: Wine, entry: Entry) -> Bool {
+  of_any_grower(wine_key(wine)) == of_any_grower(entry_key(entry))
+}
+
+// Whether `named` is the row with the grower of its namesakes, or is left out if they have several.
+pub spec fn has_its_maker(row: Row, named: Row, known: [Wine]) -> Bool {
+  :entry(entry) = row else return named == row
+  if every wine in known { not is_namesake(wine, entry) } { return named == row }
+  if named is :entry(found) {
+    return found == Entry { ..entry, grower: found.grower }
+      and (every wine in known {
+        if is_namesake(wine, entry) { wine.grower == found.grower }
+      })
+  }
+
+  named == Row.left_out(:several_growers)
+    and (any a in known {
+      any b in known {
+        is_namesake(a, entry) and is_namesake(b, entry) and a.grower != b.grower
+      }
+    })
+}
+
+// A list names the grower on all of its rows or on none. If on none, each row gets the grower of
+// the known wine that has its name.
+pub fn with_makers(rows: [Row], known: [Wine]) -> List<Row> {
+  claim result.size == rows.size
+  claim if names_a_grower(rows) {
+    result == rows
+  } else {
+    every at, row in rows { has_its_maker(row, result[at], known) }
+  }
+
+  if rows.any(row => row is :entry(entry) and not entry.grower.is_empty()) { return rows }
+  makers = makers_of(known)
+  rows.map(row => with_maker(row, makers))
+}
+
+type Maker = one(Text) | several
+
+spec fn are_makers(makers: Map<Key, Maker>, known: [Wine]) -> Bool {
+  (every wine in known {
+    makers.get(of_any_grower(wine_key(wine))) is some(maker)
+      and (if maker is :one(grower) { grower == wine.grower })
+  })
+    and (every key, maker in makers {
+      any a in known {
+        of_any_grower(wine_key(a)) == key
+          and (maker is :one(_)
+            or (any b in known { of_any_grower(wine_key(b)) == key and a.grower != b.grower }))
+      }
+    })
+}
+
+fn makers_of(known: [Wine]) -> Map<Key, Maker> {
+  claim are_makers(result, known)
+
+  var makers = Map<Key, Maker>()
+  for done, wine in known {
+    invariant are_makers(makers, known[..done])
+
+    key = of_any_grower(wine_key(wine))
+    ours = Maker.one(wine.grower)
+    makers[key] = if (makers.get(key) else ours) == ours { ours } else { :several }
+  }
+
+  makers
+}
+
+fn with_maker(row: Row, makers: Map<Key, Maker>) -> Row {
+  :entry(entry) = row else return row
+  maker = makers.get(of_any_grower(entry_key(entry))) else return row
+  match maker {
+    :one(grower) => :entry(Entry { ..entry, grower })
+    :several => :left_out(:several_growers)
+  }
+}
+
+// How each grower is spelled, by his key: as the known wines spell him, or else as the list first
+// does. Freight goes by that spelling.
+pub fn spellings_of(known: [Wine], rows: [Row]) -> Map<Text, Text> {
+  claim every key, spelling in result { name_key(spelling) == key }
+  claim every wine in known {
+    result.get(name_key(wine.grower)) is some(spelling)
+      and (any other in known { other.grower == spelling })
+  }
+
+  var spellings = Map<Text, Text>()
+  for wine in known { spellings[name_key(wine.grower)] = wine.grower }
+  for row in rows {
+    if row is :entry(entry) {
+      _ = spellings.get_or_insert(name_key(entry.grower), entry.grower)
+    }
+  }
+
+  spellings
+}
