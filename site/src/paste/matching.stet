@@ -32,13 +32,14 @@ pub spec fn lists(rows: [Row], key: Key) -> Bool {
   any row in rows { row is :entry(entry) and entry_key(entry) == key }
 }
 
-// Whether some row has all that a new wine needs.
+// Whether the entry has all that a new wine needs.
+pub spec fn is_offer(entry: Entry) -> Bool {
+  entry.cost is not none and not entry.grower.is_empty()
+}
+
 pub spec fn offers(rows: [Row], key: Key) -> Bool {
   any row in rows {
-    row is :entry(entry)
-      and entry_key(entry) == key
-      and entry.cost is not none
-      and not entry.grower.is_empty()
+    row is :entry(entry) and entry_key(entry) == key and is_offer(entry)
   }
 }
 

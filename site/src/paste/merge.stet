@@ -4,9 +4,9 @@ import ../rules/pricing { Book }
 import ../rules/recipe { Recipe, still_charges }
 import ../rules/wine { Wine, name_key }
 import ./entries { Entry, Problem, Row }
-import ./growers { spellings_of, with_makers }
-import ./matching { entry_key, places_for, wine_key }
-import ./repeats { without_duplicates }
+import ./growers { is_namesake, spellings_of, with_makers }
+import ./matching { Key, entry_key, is_offer, lists, places_for, wine_key }
+import ./repeats { covers, has_no_repeats, without_duplicates }
 
 pub data Choices {
   // A newer vintage takes the place of the older, unless the list has both.
@@ -57,35 +57,156 @@ pub fn with_list(book: Book, pasted: [Row], choices: Choices) -> Book {
   Book { cellar, recipe, threshold: book.threshold }
 }
 
+pub spec fn have_own_keys(wines: [Wine]) -> Bool {
+  every i, a in wines {
+    every j, b in wines { i == j or wine_key(a) != wine_key(b) }
+  }
+}
+
+// Whether it's the entry's wine, and has its cost and its price. The shelf may have been repriced
+// since, unless the list's prices are to be put back.
+pub spec fn has_taken(wine: Wine, entry: Entry, choices: Choices) -> Bool {
+  wine_key(wine) == entry_key(entry)
+    and wine.cost == (entry.cost else wine.cost)
+    and (if entry.price is some(price) {
+      wine.pasted_shelf == price and (wine.shelf == price or not choices.restores_prices)
+    })
+}
+
+// Whether each entry has been taken by a wine, unless there's none and the entry can't make one.
+pub spec fn have_taken(wines: [Wine], rows: [Row], choices: Choices) -> Bool {
+  every row in rows {
+    if row is :entry(entry) {
+      (any wine in wines { has_taken(wine, entry, choices) })
+        or (not is_offer(entry) and (every wine in wines { wine_key(wine) != entry_key(entry) }))
+    }
+  }
+}
+
+// Whether the row is about this wine. One that names no grower is about any that has its name.
+spec fn is_about(row: Row, wine: Wine) -> Bool {
+  row is :entry(entry)
+    and (wine_key(wine) == entry_key(entry)
+      or (entry.grower.is_empty() and is_namesake(wine, entry)))
+}
+
+// Whether the wine has the row's cost. If the row gives none, it has the cost that it had.
+spec fn has_cost_of(row: Row, wine: Wine, at: Int, known: [Wine]) -> Bool {
+  :entry(entry) = row else return false
+  if entry.cost is some(cost) {
+    wine.cost == cost
+  } else {
+    0 <= at < known.size and wine.cost == known[at].cost
+  }
+}
+
 pub fn merge(known: [Wine], pasted: [Row], choices: Choices = Choices {}) -> Merged {
   claim result.wines.size >= known.size
   claim every at, wine in known { is_kept(wine, result.wines[at]) }
+  claim if have_own_keys(known) { have_own_keys(result.wines) }
+
+  // A wine changes, or is added, only for a row that's about it.
+  claim every at, wine in result.wines {
+    (at < known.size and wine == known[at])
+      or (any row in pasted { is_about(row, wine) and has_cost_of(row, wine, at, known) })
+  }
+
+  // In a list that names its growers, each cost comes in, or gives way to a dearer one.
+  claim if every row in pasted {
+    if row is :entry(entry) { not entry.grower.is_empty() }
+  } {
+    every row in pasted {
+      if row is :entry(entry) and entry.cost is not none {
+        any wine in result.wines {
+          wine_key(wine) == entry_key(entry) and covers(wine.cost, entry.cost)
+        }
+      }
+    }
+  }
+
+  merge_rows(
+    known,
+    without_duplicates(with_makers(pasted, known)),
+    spellings_of(known, pasted),
+    choices,
+  )
+}
+
+// Whether each wine is as it was, or has the key and the cost of one of the first `count` rows.
+spec fn come_of(wines: [Wine], known: [Wine], rows: [Row], count: Int) -> Bool {
+  count <= rows.size
+    and (every at, wine in wines {
+      (at < known.size and wine == known[at])
+        or (any line in 0..count {
+          rows[line] is :entry(entry)
+            and wine_key(wine) == entry_key(entry)
+            and has_cost_of(rows[line], wine, at, known)
+        })
+    })
+}
+
+// Whether the wine at the row's place has taken it. If it has no place, a new wine has.
+spec fn is_placed(
+  row: Row,
+  wines: [Wine],
+  first_new: Size,
+  places: Map<Key, Size>,
+  choices: Choices,
+) -> Bool {
+  :entry(entry) = row else return true
+  if places.get(entry_key(entry)) is some(at) {
+    return at < wines.size and has_taken(wines[at], entry, choices)
+  }
+
+  not is_offer(entry) or (any at in first_new..wines.size { has_taken(wines[at], entry, choices) })
+}
+
+fn merge_rows(known: [Wine], rows: [Row], spellings: Map<Text, Text>, choices: Choices) -> Merged {
+  proved require has_no_repeats(rows)
+  proved require every key, spelling in spellings { name_key(spelling) == key }
+  claim result.wines.size >= known.size
+  claim every at, wine in known { is_kept(wine, result.wines[at]) }
+  claim have_taken(result.wines, rows, choices)
+  claim come_of(result.wines, known, rows, rows.size)
+  claim if have_own_keys(known) { have_own_keys(result.wines) }
 
   keys = known.map(wine => wine_key(wine))
-  rows = without_duplicates(with_makers(pasted, known))
-  spellings = spellings_of(known, pasted)
   places = places_for(rows, keys, choices.replaces_vintages)
+  prove every wine in known { places.has(wine_key(wine)) }
 
   var wines = copy known, outcomes = List<Outcome>()
   var next_id = (known.map(wine => wine.id).max() else 0) + 1
-  for row in rows {
+  for done, row in rows {
+    invariant wines.size >= known.size and outcomes.size == done
+    invariant every at, wine in known { is_kept(wine, wines[at]) }
+    invariant every line in 0..done { is_placed(rows[line], wines, known.size, places, choices) }
+    invariant come_of(wines, known, rows, done)
+    invariant if have_own_keys(known) { have_own_keys(wines) }
+
     match row {
       :left_out(problem) => outcomes.push(:left_out(problem))
       :entry(entry) => if places.get(entry_key(entry)) is some(at) {
-        is_stale = is_repeat(entry, known[at]) and known[at].shelf != entry.price
-        wines[at] = updated(known[at], entry, keeps_shelf: is_stale and not choices.restores_prices)
-        outcomes.push(:known(known[at], wines[at], is_stale))
-      } else if entry.cost is some(cost) and not entry.grower.is_empty() {
-        wine = Wine {
-          id: next_id,
-          grower: spellings.get(name_key(entry.grower)) else entry.grower,
-          name: entry.name,
-          format: entry.format,
-          cost,
+        prove at < known.size and keys[at] == wine_key(known[at])
+        prove every line in 0..done {
+          if rows[line] is :entry(other) { places.get(entry_key(other)) != at }
         }
 
-        wines.push(updated(wine, entry))
-        outcomes.push(:added(updated(wine, entry)))
+        prove if have_own_keys(known) {
+          every other, wine in wines { other == at or wine_key(wine) != entry_key(entry) }
+        }
+
+        wines[at] = updated(known[at], entry, choices)
+        outcomes.push(:known(known[at], wines[at], is_stale(entry, known[at])))
+      } else if entry.cost is some(cost) and not entry.grower.is_empty() {
+        prove every wine in wines { wine_key(wine) != entry_key(entry) }
+        grower = spellings.get(name_key(entry.grower)) else entry.grower
+        wine = updated(
+          Wine { id: next_id, grower, name: entry.name, format: entry.format, cost },
+          entry,
+          choices,
+        )
+        wines.push(wine)
+        outcomes.push(:added(wine))
         next_id += 1
       } else {
         outcomes.push(:left_out(if entry.cost is none { :unknown_wine } else { :no_grower }))
@@ -93,21 +214,35 @@ pub fn merge(known: [Wine], pasted: [Row], choices: Choices = Choices {}) -> Mer
     }
   }
 
+  prove every row in rows {
+    if row is :entry(entry) and not places.has(entry_key(entry)) and not is_offer(entry) {
+      every wine in wines { wine_key(wine) != entry_key(entry) }
+    }
+  }
+
   Merged { wines, outcomes }
 }
 
-fn is_repeat(entry: Entry, wine: Wine) -> Bool {
+fn is_stale(entry: Entry, wine: Wine) -> Bool {
   entry.price is not none
     and entry.price == wine.pasted_shelf
     and (entry.cost else wine.cost) == wine.cost
+    and wine.shelf != entry.price
 }
 
-fn updated(wine: Wine, entry: Entry, keeps_shelf: Bool = false) -> Wine {
-  claim result.id == wine.id and result.lock == wine.lock and result.min_margin == wine.min_margin
+fn updated(wine: Wine, entry: Entry, choices: Choices) -> Wine {
+  claim is_kept(wine, result)
+  claim if name_key(wine.grower) == name_key(entry.grower) and wine.format == entry.format {
+    has_taken(result, entry, choices)
+  }
+
+  claim result.cost == (entry.cost else wine.cost)
+  claim if wine_key(wine) == entry_key(entry) { result.name == wine.name }
+  claim if has_taken(wine, entry, choices) { result == wine }
 
   var after = Wine { ..wine, cost: entry.cost else wine.cost }
   if wine_key(wine) != entry_key(entry) { after.name = entry.name }
-  if entry.price is some(price) and not keeps_shelf {
+  if entry.price is some(price) and (choices.restores_prices or not is_stale(entry, wine)) {
     after.shelf = price
     after.pasted_shelf = price
   }

@@ -122,3 +122,22 @@ test "pasting the same list again changes nothing, before or after its prices ar
   shelved = book_of(merged.wines).shelved().cellar.wines
   expect merge(shelved, rows, choices).wines == shelved
 }
+
+test "the preview's outcomes are all that a paste does" (
+  earlier: List<DrawnRow>,
+  drawn: List<DrawnRow>,
+) {
+  known = merge([], earlier.map(row => row.row())).wines
+  merged = merge(known, drawn.map(row => row.row()))
+  var wines = copy known
+  for outcome in merged.outcomes {
+    match outcome {
+      :added(wine) => wines.push(wine)
+      :known(before, after, _) => wines[wines.find(before) else panic("it's a known wine")] = after
+      :left_out(_) => {}
+    }
+  }
+
+  expect wines == merged.wines
+  expect Set.of(wines.map(wine => wine.id)).size == wines.size
+}
