@@ -4,7 +4,7 @@ import ../rules/pricing { Book }
 import ../rules/recipe { Recipe, still_charges }
 import ../rules/wine { Wine, name_key }
 import ./entries { Entry, Problem, Row }
-import ./growers { is_namesake, spellings_of, with_makers }
+import ./growers { is_namesake, names_a_grower, spellings_of, with_makers }
 import ./matching { Key, entry_key, is_offer, lists, places_for, wine_key }
 import ./repeats { covers, has_no_repeats, without_duplicates }
 
@@ -42,6 +42,7 @@ pub fn with_list(book: Book, pasted: [Row], choices: Choices) -> Book {
   }
 
   claim result.cellar.ladders == book.cellar.ladders
+  claim if have_own_keys(book.cellar.wines) { have_own_keys(result.cellar.wines) }
 
   // The steps stay too, and no charge comes off a wine.
   claim identical(result.recipe, Recipe { ..book.recipe, steps: result.recipe.steps })
@@ -49,6 +50,16 @@ pub fn with_list(book: Book, pasted: [Row], choices: Choices) -> Book {
   claim result.recipe.steps.size == book.recipe.steps.size
   claim every at, step in book.recipe.steps {
     still_charges(step, result.recipe.steps[at], result.cellar.wines)
+  }
+
+  // These are for the proofs in promises.stet.
+  spec merged = merge(book.cellar.wines, pasted, choices).wines
+  claim merge(book.cellar.wines, pasted, choices) returns _
+  claim is_permutation(result.cellar.wines, merged)
+  claim every step in result.recipe.steps { step.is_spelled_as(result.cellar.wines) }
+  claim if merged == book.cellar.wines
+      and (every step in book.recipe.steps { step.is_spelled_as(book.cellar.wines) }) {
+    identical(result, book)
   }
 
   cellar = book.cellar.with_wines(merge(book.cellar.wines, pasted, choices).wines)
@@ -124,12 +135,21 @@ pub fn merge(known: [Wine], pasted: [Row], choices: Choices = Choices {}) -> Mer
     }
   }
 
-  merge_rows(
-    known,
-    without_duplicates(with_makers(pasted, known)),
-    spellings_of(known, pasted),
-    choices,
-  )
+  // These are for the proofs in promises.stet.
+  spec rows = without_duplicates(with_makers(pasted, known))
+  claim have_taken(result.wines, rows, choices)
+  claim if have_own_keys(known) and have_taken(known, rows, choices) { result.wines == known }
+  claim names_a_grower(pasted) or have_same_names(result.wines, known)
+
+  named = with_makers(pasted, known)
+  used = without_duplicates(named)
+  prove every row in used {
+    if not names_a_grower(pasted) and row is :entry(entry) and is_offer(entry) {
+      any wine in known { wine.grower == entry.grower and is_namesake(wine, entry) }
+    }
+  }
+
+  merge_rows(known, used, spellings_of(known, pasted), choices)
 }
 
 // Whether each wine is as it was, or has the key and the cost of one of the first `count` rows.
@@ -161,6 +181,18 @@ spec fn is_placed(
   not is_offer(entry) or (any at in first_new..wines.size { has_taken(wines[at], entry, choices) })
 }
 
+spec fn offer_nothing_new(rows: [Row], known: [Wine]) -> Bool {
+  every row in rows {
+    if row is :entry(entry) and is_offer(entry) {
+      any wine in known { wine.grower == entry.grower and is_namesake(wine, entry) }
+    }
+  }
+}
+
+pub spec fn have_same_names(wines: [Wine], known: [Wine]) -> Bool {
+  wines.size == known.size and (every at, wine in known { wines[at].name == wine.name })
+}
+
 fn merge_rows(known: [Wine], rows: [Row], spellings: Map<Text, Text>, choices: Choices) -> Merged {
   proved require has_no_repeats(rows)
   proved require every key, spelling in spellings { name_key(spelling) == key }
@@ -168,6 +200,8 @@ fn merge_rows(known: [Wine], rows: [Row], spellings: Map<Text, Text>, choices: C
   claim every at, wine in known { is_kept(wine, result.wines[at]) }
   claim have_taken(result.wines, rows, choices)
   claim come_of(result.wines, known, rows, rows.size)
+  claim if have_own_keys(known) and have_taken(known, rows, choices) { result.wines == known }
+  claim if offer_nothing_new(rows, known) { have_same_names(result.wines, known) }
   claim if have_own_keys(known) { have_own_keys(result.wines) }
 
   keys = known.map(wine => wine_key(wine))
@@ -182,6 +216,8 @@ fn merge_rows(known: [Wine], rows: [Row], spellings: Map<Text, Text>, choices: C
     invariant every line in 0..done { is_placed(rows[line], wines, known.size, places, choices) }
     invariant come_of(wines, known, rows, done)
     invariant if have_own_keys(known) { have_own_keys(wines) }
+    invariant if have_own_keys(known) and have_taken(known, rows, choices) { wines == known }
+    invariant if offer_nothing_new(rows, known) { have_same_names(wines, known) }
 
     match row {
       :left_out(problem) => outcomes.push(:left_out(problem))

@@ -141,3 +141,16 @@ test "the preview's outcomes are all that a paste does" (
   expect wines == merged.wines
   expect Set.of(wines.map(wine => wine.id)).size == wines.size
 }
+
+// The proofs leave these out, since only a backup that was edited by hand can have them.
+test "a cellar that has one wine twice keeps both, and a second paste changes neither" (
+  drawn: List<DrawnRow>,
+  choices: Choices,
+) {
+  twin = Wine { ..morgon, grower: "Roux" }
+  book = book_of([twin, Wine { ..twin, id: 8, grower: "ROUX", lock: none }], [[8, 7]])
+  rows = drawn.map(row => row.row())
+  once = with_list(book, rows, choices)
+  expect once.cellar.ladders == book.cellar.ladders and once.cellar.wine(7)?.lock == 1850
+  expect with_list(once, rows, choices) == once
+}

@@ -130,7 +130,9 @@ pub fn Cellar.wine(self, id: Int) -> read Wine? { @wines.first_where(wine => win
 pub fn Cellar.with_wines(self, wines: [Wine]) -> Cellar {
   claim is_permutation(result.wines, wines)
   claim if every wine in @wines { has_id(wines, wine.id) } { result.ladders == @ladders }
+  claim if wines == @wines { identical(result, self) }
 
+  if wines == @wines { return copy self }
   ids = Set.of(wines.map(wine => wine.id))
   ladders =
     @ladders.map(ladder => Ladder { ..ladder, rungs: ladder.rungs.filter(id => ids.has(id)) })

@@ -166,5 +166,13 @@ pub fn Pricing.moved(self) -> List<Line> {
 
 // The book once its new prices are on the shelves.
 pub fn Book.shelved(self) -> Book {
+  claim identical(result, Book { ..self, cellar: result.cellar })
+    and result.cellar.ladders == @cellar.ladders
+  claim result.cellar.wines.size == @cellar.wines.size
+  claim every at, wine in result.cellar.wines {
+    wine.shelf == @reprice().lines[at].price
+      and identical(Wine { ..wine, shelf: @cellar.wines[at].shelf }, @cellar.wines[at])
+  }
+
   Book { ..copy self, cellar: @cellar.with_shelf_prices(@reprice().lines.map(line => line.price)) }
 }

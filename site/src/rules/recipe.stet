@@ -168,12 +168,20 @@ pub spec fn still_charges(before: Step, after: Step, wines: [Wine]) -> Bool {
 // Whether the grower is spelled as some wine spells him, or has no wines.
 spec fn is_spelled_as(grower: Str, wines: [Wine]) -> Bool {
   (any wine in wines { wine.grower == grower })
-    or (every wine in wines { name_key(wine.grower) != name_key(grower) })
+    or (every wine in wines {
+      if name_key(wine.grower) returns ours and name_key(grower) returns theirs { ours != theirs }
+    })
 }
 
 pub spec fn Step.is_spelled_as(self, wines: [Wine]) -> Bool {
   :freight(freight) = self else return true
   every grower in freight.growers { is_spelled_as(grower, wines) }
+}
+
+pub proof fn spelling_goes_by_growers(step: Step, wines: [Wine], others: [Wine]) {
+  require step.is_spelled_as(wines) and others.size == wines.size
+  require every at, wine in wines { others[at].grower == wine.grower }
+  claim step.is_spelled_as(others)
 }
 
 // A grower whose wines were all removed may come back spelled another way, and still owes his
