@@ -97,7 +97,10 @@ table DrawnName | text: Str {
 data DrawnRow { is_roux: Bool, name: DrawnName, is_magnum: Bool, cost: Cost?, price: Amount? }
 
 fn DrawnRow.row(self) -> Row {
-  grower = if @is_roux { "Roux" } else { "Petit" }
+  @row_of(if @is_roux { "Roux" } else { "Petit" })
+}
+
+fn DrawnRow.row_of(self, grower: Str) -> Row {
   :entry(Entry {
     grower,
     name: @name.text,
@@ -153,4 +156,95 @@ test "a cellar that has one wine twice keeps both, and a second paste changes ne
   once = with_list(book, rows, choices)
   expect once.cellar.ladders == book.cellar.ladders and once.cellar.wine(7)?.lock == 1850
   expect with_list(once, rows, choices) == once
+}
+
+fn DrawnRow.is_same_wine(self, other: DrawnRow) -> Bool {
+  (@is_roux, @name, @is_magnum) == (other.is_roux, other.name, other.is_magnum)
+}
+
+fn DrawnRow.is_vintage_of(self, other: DrawnRow) -> Bool {
+  (@is_roux, @is_magnum) == (other.is_roux, other.is_magnum)
+    and @name != :undated
+    and other.name != :undated
+}
+
+fn once_each(rows: [DrawnRow]) -> List<DrawnRow> {
+  var distinct = List<DrawnRow>()
+  for row in rows {
+    if not distinct.any(other => other.is_same_wine(row)) { distinct.push(row) }
+  }
+
+  distinct
+}
+
+// A plain version of a paste, for what the proofs leave open: when a vintage takes over, and which
+// shelf price a wine ends with. Neither list repeats a wine.
+fn slow_paste(known: [DrawnRow], rows: [DrawnRow], replaces_vintages: Bool) -> List<DrawnRow> {
+  leaving = known.filter(wine => not rows.any(row => row.is_same_wine(wine)))
+  arriving =
+    rows.filter(row => row.cost is not none and not known.any(wine => wine.is_same_wine(row)))
+  var wines = copy known
+  for row in rows {
+    var place = known.find_where(wine => wine.is_same_wine(row))
+    if replaces_vintages
+        and arriving.filter(other => other.is_vintage_of(row)) == [row]
+        and leaving.filter(wine => wine.is_vintage_of(row)) is [older]
+        and Int(older.name) < Int(row.name) {
+      place = known.find(older)
+    }
+
+    if place is some(at) {
+      wines[at] = DrawnRow {
+        ..row,
+        cost: row.cost else known[at].cost,
+        price: row.price else known[at].price,
+      }
+    } else if row.cost is not none {
+      wines.push(row)
+    }
+  }
+
+  wines
+}
+
+fn entries_of(wines: [Wine]) -> List<Row> {
+  wines.map(wine => Row.entry(Entry {
+    grower: wine.grower,
+    name: wine.name,
+    format: wine.format,
+    cost: wine.cost,
+    price: wine.shelf.map(price => Amount(price)),
+  }))
+}
+
+test "a paste gives the wines that a slow version does" (
+  earlier: List<DrawnRow>,
+  drawn: List<DrawnRow>,
+  replaces_vintages: Bool,
+) {
+  (known, rows) = (once_each(earlier.filter(row => row.cost is not none)), once_each(drawn))
+  wines = merge([], known.map(row => row.row())).wines
+  merged = merge(wines, rows.map(row => row.row()), Choices { replaces_vintages })
+  expect entries_of(merged.wines)
+    == slow_paste(known, rows, replaces_vintages).map(row => row.row())
+}
+
+test "a row that names no grower goes to the one wine that has its name, or else to none" (
+  earlier: List<DrawnRow>,
+  drawn: List<DrawnRow>,
+) {
+  known = once_each(earlier.filter(row => row.cost is not none))
+  rows = once_each(drawn.map(row => DrawnRow { ..row, is_roux: true }))
+  meant = known.map(wine => {
+    if known.any(other => other.is_same_wine(DrawnRow { ..wine, is_roux: not wine.is_roux })) {
+      return wine
+    }
+
+    row = rows.first_where(it => it.is_same_wine(DrawnRow { ..wine, is_roux: true }))
+      else return wine
+    DrawnRow { ..wine, cost: row.cost else wine.cost, price: row.price else wine.price }
+  })
+
+  merged = merge(merge([], known.map(row => row.row())).wines, rows.map(row => row.row_of("")))
+  expect entries_of(merged.wines) == meant.map(row => row.row())
 }
