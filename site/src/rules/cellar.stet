@@ -130,6 +130,12 @@ pub fn Cellar.wine(self, id: Int) -> read Wine? { @wines.first_where(wine => win
 pub fn Cellar.with_wines(self, wines: [Wine]) -> Cellar {
   claim is_permutation(result.wines, wines)
   claim if every wine in @wines { has_id(wines, wine.id) } { result.ladders == @ladders }
+  claim result.ladders.size == @ladders.size
+  claim every at, ladder in @ladders {
+    result.ladders[at]
+      == Ladder { ..ladder, rungs: ladder.rungs.filter(id => wines.map(wine => wine.id).has(id)) }
+  }
+
   claim if wines == @wines { identical(result, self) }
 
   if wines == @wines { return copy self }
