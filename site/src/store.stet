@@ -107,9 +107,19 @@ pub fn load_example() { save(saved => saved = example_cellar()) }
 
 pub fn backup() -> Text { json.encode(@slot.value) }
 
+// Each new id is one more than the largest, so no book of the page's own comes near this.
+const max_id = 1_000_000_000_000
+
+fn has_room_for_ids(book: Book) -> Bool {
+  book.cellar.wines.all(wine => wine.id <= max_id)
+    and book.cellar.ladders.all(ladder => ladder.id <= max_id)
+    and not book.recipe.steps.any(step => step is :freight(freight) and freight.id > max_id)
+}
+
 // Returns false, and changes nothing, if the text isn't a backup or breaks one of the rules.
 pub fn restore(text: Str) -> Bool {
   restored = json.try_decode<Saved>(text) else return false
+  if not has_room_for_ids(restored.book) { return false }
   save(saved => saved = restored)
   true
 }

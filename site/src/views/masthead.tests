@@ -39,6 +39,18 @@ test "a backup that's damaged, or whose ladders go round in a circle, changes no
   expect tab.is_disabled("Undo")
 }
 
+test "a backup with an id that leaves no room for the next is refused" {
+  set_time_limit(120s)
+  good = each(`"id":18,"grower"`, `"id":4,"name":"Beaujolais"`, `"id":2,"name":"Gift cartons"`)
+  tab = open_page()
+  backup = download_backup(tab)
+  expect backup.contains(good)
+  (_, rest) = good.cut(',')
+  open_backup(tab, backup.replace(good, `"id":` + "{Int.max_value()},{rest else ""}"))
+  expect tab.has_text(css(".toasts"), "That file isn't a backup from Ardoise")
+  expect tab.is_disabled("Undo")
+}
+
 test "the example can be had again once the cellar is empty" {
   tab = open_page()
   tab.click("Backups")
