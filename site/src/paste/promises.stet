@@ -106,10 +106,6 @@ proof fn shelving_leaves_the_rest(wines: [Wine], shelved: [Wine], choices: Choic
   }
 
   claim have_own_keys(shelved) and are_as_left(shelved, wines, choices)
-
-  prove every at, wine in shelved {
-    wine_key(wine) == wine_key(wines[at]) and is_as_left(wine, wines[at], choices)
-  }
 }
 
 // Nor does it undo the prices that were shelved in between, unless that's asked for.

@@ -10,17 +10,6 @@ pub spec fn covers(cost: Cost?, other: Cost?) -> Bool {
   cost is some(ours) and ours.amount * theirs.count >= theirs.amount * ours.count
 }
 
-proof fn covering_carries(dearest: Cost?, middle: Cost?, cheapest: Cost?) {
-  require covers(dearest, middle) and covers(middle, cheapest)
-  claim covers(dearest, cheapest)
-
-  if dearest is some(a) and middle is some(b) and cheapest is some(c) {
-    prove a.amount * b.count * c.count >= b.amount * a.count * c.count
-    prove b.amount * c.count * a.count >= c.amount * b.count * a.count
-    prove (a.amount * c.count) * b.count >= (c.amount * a.count) * b.count
-  }
-}
-
 pub spec fn has_no_repeats(rows: [Row]) -> Bool {
   every at, row in rows {
     every other_at, other in rows {
@@ -108,12 +97,6 @@ fn dearer_of(first: Kept, second: Kept) -> Kept {
     (second, first)
   } else {
     (first, second)
-  }
-
-  prove every cost: Cost? {
-    if covers(first.entry.cost, cost) { covers(winner.entry.cost, cost) }
-  } by {
-    covering_carries(winner.entry.cost, first.entry.cost, cost)
   }
 
   Kept {

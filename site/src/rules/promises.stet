@@ -37,8 +37,6 @@ pub proof fn a_pack_pays_its_bills(price: Int, wine: Wine, recipe: Recipe) {
   spec parts = wine.cost.count * parts_in_cent
   spec cost = recipe.full_cost(wine)
   prove price * (whole - least) * parts >= cost * (whole + recipe.tax) * parts
-  prove (cost * parts) * (whole + recipe.tax)
-    >= bills_for(wine, recipe.steps) * (whole + recipe.tax)
 }
 
 proof fn shelf_price_is_ignored(recipe: Recipe, a: Wine, b: Wine) {

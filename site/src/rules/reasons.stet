@@ -66,6 +66,7 @@ pub fn foot_beneath(start: Size, plan: Plan) -> Size {
 
   var at = start
   while plan.lowest[at] > plan.limits[at].price {
+    // Each link that's followed down has no slack, so the wine that it reaches holds up the start.
     invariant at <= start and holds_up(at, start, plan)
 
     link = link_that_needs(plan.lowest[at], at, plan.lowest, plan.links)

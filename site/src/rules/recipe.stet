@@ -93,8 +93,7 @@ pub fn Recipe.trace(self, wine: Wine) -> List<Int> {
   claim result.size == @steps.size and @leads_through(wine, result)
 
   var price = wine.cost.per_bottle(), prices = List<Int>()
-  for done, step in @steps {
-    invariant prices.size == done and @leads_through(wine, prices)
+  for step in @steps {
     invariant price == (prices.last() else wine.cost.per_bottle())
 
     spec before = price

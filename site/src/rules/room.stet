@@ -172,7 +172,6 @@ pub fn highest_prices(lowest: [Int], limits: [Limit], links: [Link]) -> List<Int
   for at, limit in reverse limits {
     // The ceilings are found from the top down, so those above this wine are already right.
     invariant leaves_room(highest, lowest, limits, links, at)
-    invariant are_tight(highest, limits, links, at)
 
     highest[at] = if limit.is_locked {
       limit.price

@@ -116,6 +116,4 @@ pub proof fn moved_price_has_its_ending(book: Book, pricing: Pricing, at: Size) 
   run_reaches(book, pricing, plan, prices, at)
   prove room.fits_under_locks(at, book.targets(), plan.limits, plan.links)
   prove plan.aims[at] == book.recipe.target(book.cellar.wines[at])
-  prove plan.highest[at] is none
-  prove book.recipe.endings.is_preferred(plan.ideal(at, plan.span_after(prices[..at])))
 }
