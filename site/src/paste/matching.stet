@@ -28,7 +28,7 @@ fn Key.without_vintage(self) -> Key? {
   if is_year(year) { Key { ..self, name } } else { none }
 }
 
-pub spec fn lists(rows: [Row], key: Key) -> Bool {
+spec fn lists(rows: [Row], key: Key) -> Bool {
   any row in rows { row is :entry(entry) and entry_key(entry) == key }
 }
 
@@ -37,22 +37,26 @@ pub spec fn is_offer(entry: Entry) -> Bool {
   entry.cost is not none and not entry.grower.is_empty()
 }
 
-pub spec fn offers(rows: [Row], key: Key) -> Bool {
+spec fn offers(rows: [Row], key: Key) -> Bool {
   any row in rows {
     row is :entry(entry) and entry_key(entry) == key and is_offer(entry)
   }
 }
 
-// Whether the list offers a later vintage of a known wine, and no longer has the earlier.
-pub spec fn succeeds_to(newer: Key, older: Key, rows: [Row], keys: [Key]) -> Bool {
-  offers(rows, newer)
-    and not keys.has(newer)
-    and not lists(rows, older)
-    and newer.grower == older.grower
+pub spec fn is_later_vintage(newer: Key, older: Key) -> Bool {
+  newer.grower == older.grower
     and newer.format == older.format
     and older.name < newer.name
     and newer.without_vintage() is some(wine)
     and older.without_vintage() == wine
+}
+
+// Whether the list offers a later vintage of a known wine, and no longer has the earlier.
+spec fn succeeds_to(newer: Key, older: Key, rows: [Row], keys: [Key]) -> Bool {
+  is_later_vintage(newer, older)
+    and offers(rows, newer)
+    and not keys.has(newer)
+    and not lists(rows, older)
 }
 
 // Each known key leads to a wine that has it. Any other key leads to the vintage before it, and no

@@ -5,7 +5,7 @@ import ../rules/recipe { Recipe, still_charges }
 import ../rules/wine { Wine, name_key }
 import ./entries { Entry, Problem, Row }
 import ./growers { is_namesake, names_a_grower, spellings_of, with_makers }
-import ./matching { Key, entry_key, is_offer, lists, places_for, wine_key }
+import ./matching { Key, entry_key, is_later_vintage, is_offer, places_for, wine_key }
 import ./repeats { covers, has_no_repeats, without_duplicates }
 
 pub data Choices {
@@ -35,10 +35,18 @@ spec fn is_kept(before: Wine, after: Wine) -> Bool {
   }
 }
 
+// Whether it has the same name, or that of a later vintage if those may take over.
+spec fn is_still_named(before: Wine, after: Wine, choices: Choices) -> Bool {
+  after.name == before.name
+    or (choices.replaces_vintages and is_later_vintage(wine_key(after), wine_key(before)))
+}
+
 // The book once the list is in.
 pub fn with_list(book: Book, pasted: [Row], choices: Choices) -> Book {
   claim every before in book.cellar.wines {
-    any after in result.cellar.wines { is_kept(before, after) }
+    any after in result.cellar.wines {
+      is_kept(before, after) and is_still_named(before, after, choices)
+    }
   }
 
   claim result.cellar.ladders == book.cellar.ladders
@@ -68,6 +76,7 @@ pub fn with_list(book: Book, pasted: [Row], choices: Choices) -> Book {
   Book { cellar, recipe, threshold: book.threshold }
 }
 
+// Whether no wine is there twice.
 pub spec fn have_own_keys(wines: [Wine]) -> Bool {
   every i, a in wines {
     every j, b in wines { i == j or wine_key(a) != wine_key(b) }
@@ -114,6 +123,7 @@ spec fn has_cost_of(row: Row, wine: Wine, at: Int, known: [Wine]) -> Bool {
 pub fn merge(known: [Wine], pasted: [Row], choices: Choices = Choices {}) -> Merged {
   claim result.wines.size >= known.size
   claim every at, wine in known { is_kept(wine, result.wines[at]) }
+  claim every at, wine in known { is_still_named(wine, result.wines[at], choices) }
   claim if have_own_keys(known) { have_own_keys(result.wines) }
 
   // A wine changes, or is added, only for a row that's about it.
@@ -143,6 +153,8 @@ pub fn merge(known: [Wine], pasted: [Row], choices: Choices = Choices {}) -> Mer
 
   named = with_makers(pasted, known)
   used = without_duplicates(named)
+
+  // A list that names no grower only has the growers of known wines, so it can't add one.
   prove every row in used {
     if not names_a_grower(pasted) and row is :entry(entry) and is_offer(entry) {
       any wine in known { wine.grower == entry.grower and is_namesake(wine, entry) }
@@ -181,6 +193,7 @@ spec fn is_placed(
   not is_offer(entry) or (any at in first_new..wines.size { has_taken(wines[at], entry, choices) })
 }
 
+// Whether each row that could add a wine is about a known one.
 spec fn offer_nothing_new(rows: [Row], known: [Wine]) -> Bool {
   every row in rows {
     if row is :entry(entry) and is_offer(entry) {
@@ -198,6 +211,7 @@ fn merge_rows(known: [Wine], rows: [Row], spellings: Map<Text, Text>, choices: C
   proved require every key, spelling in spellings { name_key(spelling) == key }
   claim result.wines.size >= known.size
   claim every at, wine in known { is_kept(wine, result.wines[at]) }
+  claim every at, wine in known { is_still_named(wine, result.wines[at], choices) }
   claim have_taken(result.wines, rows, choices)
   claim come_of(result.wines, known, rows, rows.size)
   claim if have_own_keys(known) and have_taken(known, rows, choices) { result.wines == known }
@@ -213,6 +227,7 @@ fn merge_rows(known: [Wine], rows: [Row], spellings: Map<Text, Text>, choices: C
   for done, row in rows {
     invariant wines.size >= known.size and outcomes.size == done
     invariant every at, wine in known { is_kept(wine, wines[at]) }
+    invariant every at, wine in known { is_still_named(wine, wines[at], choices) }
     invariant every line in 0..done { is_placed(rows[line], wines, known.size, places, choices) }
     invariant come_of(wines, known, rows, done)
     invariant if have_own_keys(known) { have_own_keys(wines) }
@@ -223,6 +238,8 @@ fn merge_rows(known: [Wine], rows: [Row], spellings: Map<Text, Text>, choices: C
       :left_out(problem) => outcomes.push(:left_out(problem))
       :entry(entry) => if places.get(entry_key(entry)) is some(at) {
         prove at < known.size and keys[at] == wine_key(known[at])
+
+        // No earlier row has gone to this wine, and no other wine has this row's key.
         prove every line in 0..done {
           if rows[line] is :entry(other) { places.get(entry_key(other)) != at }
         }
@@ -250,6 +267,7 @@ fn merge_rows(known: [Wine], rows: [Row], spellings: Map<Text, Text>, choices: C
     }
   }
 
+  // A row that was left out still has no wine, since no other row has its key.
   prove every row in rows {
     if row is :entry(entry) and not places.has(entry_key(entry)) and not is_offer(entry) {
       every wine in wines { wine_key(wine) != entry_key(entry) }
