@@ -24,30 +24,70 @@ It opens on an example cellar, and every change to the cellar or its steps can b
 
 ## The rules that it keeps
 
-These are proved for every cellar and every arrangement of the steps, for any run that finishes.
-The main claims are in [pricing.stet](site/src/rules/pricing.stet) and
-[promises.stet](site/src/rules/promises.stet).
+What's in bold is proved for every cellar and every arrangement of the steps, for any run or paste
+that finishes. Each rule says where its proof stops.
+
+### Prices
+
+The main claims are in [pricing.stet](site/src/rules/pricing.stet),
+[promises.stet](site/src/rules/promises.stet) and
+[step_promises.stet](site/src/rules/step_promises.stet).
 
 - **No unlocked price is below its minimum margin,** after rounding and in whole cents. A locked wine
-  has exactly its locked price. A bottle's share of its case and of each freight charge is rounded
-  up, and its price before tax is rounded down, so rounding can't hide a shortfall. Which charges
-  apply to a wine, and adding them up, are only tested.
-- **Every ladder keeps its order and its gap, or the lock in its way is named.** No lock is named
-  while some choice of prices could keep every margin, lock and ladder. Ladders that contradict each
-  other are refused, which is checked on every change. That no others are refused is only tested.
+  has exactly its locked price.
+  - **A bottle's cost has every freight charge that's owed on it, and no other.** A charge is owed if
+    it names no growers, or names the wine's grower in the wine's own spelling.
+  - **Rounding can't hide a shortfall.** With nothing rounded, a pack's takings pay the tax, the
+    grower and every charge, and leave the minimum margin.
+- **Every ladder keeps its order and its gap, or the lock in its way is named.**
+  - **Each lock that's named is in the way.** It's at the top of a step that's broken, and no prices
+    could mend that step while keeping the margins, the locks and the steps that end at no lock. The
+    lowest price that's given for the wine beneath it is right, and so is the wine that it's put down to.
+  - Ladders that contradict each other are refused, which is checked on every change. That no others
+    are refused is only tested.
+- **A price follows the steps.** Each step works on what the one before it left, and the endings step
+  takes the closest ending, or the next one up if you chose that.
+  - **With no lock above it on its ladders, a wine gets the steps' price,** or if that's too low for its
+    margin or a wine beneath it, the first ending that isn't. It keeps today's price instead just when
+    that's high enough and the change would be trivial.
+  - **Such a price has its ending whenever it moves,** if the endings are the last step.
+  - **Under a lock, a wine still gets the steps' price,** or keeps today's for a trivial change, if that
+    price is high enough and the steps' prices keep their gaps all the way up to the lock. Which price
+    and ending it gets otherwise is only tested, though it keeps the rules above.
 - **Running the same costs again changes nothing.** Once the new prices are shelved, another run
-  moves none of them. That pasting the same list again leaves the wines as they were is only tested.
+  moves none of them.
 - **A run's labels are for just the wines whose price moved.**
 
-One rule about pasting is proved, in [entries.stet](site/src/paste/entries.stet): **a cost is divided
-by a pack's count only if it's given as the pack's cost,** and then it is whenever the count is known.
-Telling which column gives the pack's cost, by its heading or by your answer, is only tested. So are
-reading the count, and which format a cost goes to.
+### Pasting
 
-The rest is only tested: that a run finishes without a fault, that a price follows the steps and gets
-its ending when nothing is in the way, which changes are trivial, the reason that's given for a price,
-the rest of reading pasted lists, saving, and all that the page draws or exports. Nothing has been
-tried on a real printer, or with a screen reader.
+The main claims are in [entries.stet](site/src/paste/entries.stet),
+[merge.stet](site/src/paste/merge.stet) and [promises.stet](site/src/paste/promises.stet). They start
+from a list that's been split into cells, with a role for each column.
+
+- **A line's costs are those in its cells, and none goes missing unless the line has another or is
+  shown as left out.** The pack's cost is used if its count is known, then a bottle's, and last one
+  that doesn't say what it's for, which is only used for a single bottle. **A cost is divided by a
+  pack's count only if it's given as the pack's.** A format's column gives a wine of that format.
+  Reading an amount, a count or a line's own format is only tested, as is that a good line isn't left
+  out.
+- **A paste keeps every wine, with its lock, its own minimum and its ladders,** unless you have it clear
+  the example first. It renames a wine only to a later vintage, and takes no freight charge off one.
+  That a later vintage does take over, and that a new wine gets its grower's freight however the list
+  spells him, are only tested.
+- **In a list that names its growers, each cost that was read comes in, or gives way to a dearer one
+  for the same wine.** In any list, **a wine changes only for a row that's about it.** That the costs
+  come in from a list with no growers, and which shelf price a wine ends with, are only tested.
+- **Pasting the same list again, with the same choices, changes nothing.** That holds after its prices
+  are shelved too, unless you ask to go back to the list's. The proof is for a cellar that has no wine
+  twice, and **no paste puts one in twice.** Only a backup that was edited by hand can, and that case is
+  tested.
+
+### Only tested
+
+Besides those above, these are only tested: that a run or a paste finishes without a fault, the
+reason that's given for a price, splitting a list and guessing its columns, which spellings count as
+one name and which words as a vintage, the preview, saving and undo, and all that the page draws or
+exports. Nothing has been tried on a real printer, or with a screen reader.
 
 ## What was decided
 
@@ -57,6 +97,7 @@ The brief leaves these open.
   cost, wherever its step stands. Freight is per 75 cl, per case, or a percentage of the cost.
 - When rules disagree, locks come first, then the minimum margin, then ladders, then skipping a
   trivial change, and last the ending. So a small change is made if a margin or a ladder needs it.
+- A step that comes after the endings isn't rounded again, so it can leave a price with no ending.
 - A ladder lifts its upper wine. Under a lock it lowers the wines beneath, as far as their margins
   allow. If that leaves room for the order but not for the gap, the order is kept and the lock is
   still named. A lock that's below its minimum margin is flagged, and kept.
@@ -66,6 +107,8 @@ The brief leaves these open.
   turn that off. If its price doesn't move, it gets no label.
 - If a line is pasted again unchanged, its old shelf price doesn't replace the one that has been set
   since, unless you ask for that.
+- A line that has both a pack's cost and a bottle's takes the pack's if its count is known, even if
+  the bottle's is dearer. A bottle's is always used before one that doesn't say what it's for.
 - A line that's ambiguous, such as "1,234" or a case with no count, is left out with the reason. A cost
   that looks like a bottle's taken for a case's is marked to check.
 
@@ -104,7 +147,8 @@ What each column holds is guessed from its heading, and you can change any of th
 ## The code
 
 In site/src, rules/ works out the prices and paste/ reads lists, and neither knows about the page.
-store.stet has what's saved, and views/ draws it. Each file's tests are beside it.
+store.stet has what's saved, and views/ draws it. Each file's tests are beside it, and a file
+whose name ends in promises.stet has only proofs.
 
 The page uses Stet's data table, sortable lists, undo, dialogs, toasts, tabs, menus, tooltips,
 comboboxes, shortcuts, file button and icons. It leaves extra/panes, since the steps have one useful
