@@ -76,6 +76,13 @@ test "a newer vintage takes the place of the last, if that's the only way to rea
   expect names_after("Clos Aubépin;Morgon 2019;6;90") == [(7, "Morgon 2024"), (8, "Morgon 2019")]
 }
 
+test "a newer vintage leaves an old one alone, when the list still has the one between them" {
+  library = Wine { ..morgon, id: 3, name: "Morgon 2015", shelf: 6000, lock: 6000 }
+  merged = paste([library, morgon], costs("Clos Aubépin;Morgon 2024;6;54\n;Morgon 2025;6;60"))
+  expect merged.wines.map(wine => (wine.name, wine.lock))
+    == [("Morgon 2015", some(6000)), ("Morgon 2024", some(1850)), ("Morgon 2025", none)]
+}
+
 test "a list that comes again doesn't undo the repricing, unless that's asked for" {
   list = costs("Roux;Morgon;6;60;15")
   repriced = book_of(paste([], list).wines).shelved().cellar.wines
