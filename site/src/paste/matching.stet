@@ -51,9 +51,14 @@ pub spec fn is_later_vintage(newer: Key, older: Key) -> Bool {
     and older.without_vintage() == wine
 }
 
-// Whether the list offers a later vintage of a known wine, and no longer has the earlier.
+pub spec fn is_between(key: Key, older: Key, newer: Key) -> Bool {
+  is_later_vintage(key, older) and is_later_vintage(newer, key)
+}
+
+// Whether the list offers the next vintage of a known wine, and no longer has the earlier.
 spec fn succeeds_to(newer: Key, older: Key, rows: [Row], keys: [Key]) -> Bool {
   is_later_vintage(newer, older)
+    and (every key in keys { not is_between(key, older, newer) })
     and offers(rows, newer)
     and not keys.has(newer)
     and not lists(rows, older)

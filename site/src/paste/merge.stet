@@ -5,7 +5,7 @@ import ../rules/recipe { Recipe, still_charges }
 import ../rules/wine { Wine, name_key }
 import ./entries { Entry, Problem, Row }
 import ./growers { is_namesake, names_a_grower, spellings_of, with_makers }
-import ./matching { Key, entry_key, is_later_vintage, is_offer, places_for, wine_key }
+import ./matching { Key, entry_key, is_between, is_later_vintage, is_offer, places_for, wine_key }
 import ./repeats { covers, has_no_repeats, without_duplicates }
 
 pub data Choices {
@@ -35,17 +35,22 @@ spec fn is_kept(before: Wine, after: Wine) -> Bool {
   }
 }
 
-// Whether it has the same name, or that of a later vintage if those may take over.
-spec fn is_still_named(before: Wine, after: Wine, choices: Choices) -> Bool {
+// Whether it has the same name, or that of a later vintage if those may take over. It never jumps
+// over a vintage that's known.
+spec fn is_still_named(before: Wine, after: Wine, known: [Wine], choices: Choices) -> Bool {
   after.name == before.name
-    or (choices.replaces_vintages and is_later_vintage(wine_key(after), wine_key(before)))
+    or (choices.replaces_vintages
+      and is_later_vintage(wine_key(after), wine_key(before))
+      and (every wine in known {
+        not is_between(wine_key(wine), wine_key(before), wine_key(after))
+      }))
 }
 
 // The book once the list is in.
 pub fn with_list(book: Book, pasted: [Row], choices: Choices) -> Book {
   claim every before in book.cellar.wines {
     any after in result.cellar.wines {
-      is_kept(before, after) and is_still_named(before, after, choices)
+      is_kept(before, after) and is_still_named(before, after, book.cellar.wines, choices)
     }
   }
 
@@ -123,7 +128,7 @@ spec fn has_cost_of(row: Row, wine: Wine, at: Int, known: [Wine]) -> Bool {
 pub fn merge(known: [Wine], pasted: [Row], choices: Choices = Choices {}) -> Merged {
   claim result.wines.size >= known.size
   claim every at, wine in known { is_kept(wine, result.wines[at]) }
-  claim every at, wine in known { is_still_named(wine, result.wines[at], choices) }
+  claim every at, wine in known { is_still_named(wine, result.wines[at], known, choices) }
   claim if have_own_keys(known) { have_own_keys(result.wines) }
 
   // A wine changes, or is added, only for a row that's about it.
@@ -211,7 +216,7 @@ fn merge_rows(known: [Wine], rows: [Row], spellings: Map<Text, Text>, choices: C
   proved require every key, spelling in spellings { name_key(spelling) == key }
   claim result.wines.size >= known.size
   claim every at, wine in known { is_kept(wine, result.wines[at]) }
-  claim every at, wine in known { is_still_named(wine, result.wines[at], choices) }
+  claim every at, wine in known { is_still_named(wine, result.wines[at], known, choices) }
   claim have_taken(result.wines, rows, choices)
   claim come_of(result.wines, known, rows, rows.size)
   claim if have_own_keys(known) and have_taken(known, rows, choices) { result.wines == known }
@@ -227,7 +232,7 @@ fn merge_rows(known: [Wine], rows: [Row], spellings: Map<Text, Text>, choices: C
   for done, row in rows {
     invariant wines.size >= known.size and outcomes.size == done
     invariant every at, wine in known { is_kept(wine, wines[at]) }
-    invariant every at, wine in known { is_still_named(wine, wines[at], choices) }
+    invariant every at, wine in known { is_still_named(wine, wines[at], known, choices) }
     invariant every line in 0..done { is_placed(rows[line], wines, known.size, places, choices) }
     invariant come_of(wines, known, rows, done)
     invariant if have_own_keys(known) { have_own_keys(wines) }
