@@ -71,9 +71,9 @@ from a list that's been split into cells, with a role for each column.
   Reading an amount, a count or a line's own format is only tested, as is that a good line isn't left
   out.
 - **A paste keeps every wine, with its lock, its own minimum and its ladders,** unless you have it clear
-  the example first. It renames a wine only to a later vintage, and takes no freight charge off one.
-  That a later vintage does take over, and that a new wine gets its grower's freight however the list
-  spells him, are only tested.
+  the example first. **It renames a wine only to a later vintage, and never past one that you have.
+  It takes no freight charge off a wine.** That a later vintage does take over, and that a new wine
+  gets its grower's freight however the list spells him, are only tested.
 - **In a list that names its growers, each cost that was read comes in, or gives way to a dearer one
   for the same wine.** In any list, **a wine changes only for a row that's about it.** That the costs
   come in from a list with no growers, and which shelf price a wine ends with, are only tested.
@@ -104,7 +104,8 @@ The brief leaves these open.
 - A wine is known by its grower, name and format, whatever their case and accents, so a magnum is a
   wine of its own. One that's listed twice takes its dearer cost. A paste never removes a wine.
 - A newer vintage takes over the last one's price, lock and ladders, unless the list has both or you
-  turn that off. If its price doesn't move, it gets no label.
+  turn that off. It comes in as a new wine if the list brings several new vintages, or lacks several
+  of yours. If its price doesn't move, it gets no label.
 - If a line is pasted again unchanged, its old shelf price doesn't replace the one that has been set
   since, unless you ask for that.
 - A line that has both a pack's cost and a bottle's takes the pack's if its count is known, even if

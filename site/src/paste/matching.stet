@@ -87,7 +87,7 @@ pub fn places_for(rows: [Row], keys: [Key], replaces_vintages: Bool) -> Map<Key,
   if not replaces_vintages { return places }
 
   listed = listed_keys(rows)
-  leaving = by_wine(keys.filter(key => not listed.has(key)))
+  known = by_wine(keys)
   arriving = by_wine(offered_keys(rows).filter(key => not places.has(key)))
 
   // With several vintages on either side, it's not plain which follows which.
@@ -102,8 +102,9 @@ pub fn places_for(rows: [Row], keys: [Key], replaces_vintages: Bool) -> Map<Key,
             and group == [key]))
     }
 
-    older = leaving.get(wine) else continue
-    ([old_key], [new_key]) = (older, newer) else continue
+    vintages = known.get(wine) else continue
+    ([old_key], [new_key]) = (vintages.filter(key => not listed.has(key)), newer) else continue
+    if vintages.any(key => old_key.name < key.name < new_key.name) { continue }
     prove offers(rows, new_key) and not keys.has(new_key)
     prove not lists(rows, old_key) and keys.has(old_key)
     prove new_key.without_vintage() == wine and old_key.without_vintage() == wine
@@ -153,6 +154,10 @@ fn offered_keys(rows: [Row]) -> List<Key> {
 fn by_wine(keys: [Key]) -> Map<Key, List<Key>> {
   claim every wine, group in result {
     every key in group { keys.has(key) and key.without_vintage() == wine }
+  }
+
+  claim every key in keys {
+    if key.without_vintage() is some(wine) { result.get(wine) is some(group) and group.has(key) }
   }
 
   var groups = Map<Key, List<Key>>()

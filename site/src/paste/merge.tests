@@ -196,7 +196,10 @@ fn slow_paste(known: [DrawnRow], rows: [DrawnRow], replaces_vintages: Bool) -> L
     if replaces_vintages
         and arriving.filter(other => other.is_vintage_of(row)) == [row]
         and leaving.filter(wine => wine.is_vintage_of(row)) is [older]
-        and Int(older.name) < Int(row.name) {
+        and Int(older.name) < Int(row.name)
+        and not known.any(
+          wine => wine.is_vintage_of(row) and Int(older.name) < Int(wine.name) < Int(row.name)
+        ) {
       place = known.find(older)
     }
 
