@@ -59,6 +59,20 @@ test "once the prices are shelved, the same list moves nothing" {
   expect shown(tab, ".today") == ["15,00 €", "17,90 €"]
 }
 
+test "once the prices are shelved, her own list and then the grower's again move nothing" {
+  tab = open_page()
+  for is_again in [false, true] {
+    for list in ["Roux;Fleurie;6;60;17,90", "Roux;Fleurie;6;66"] {
+      paste_pack_costs(tab, list)
+      tab.click("Use 1 line")
+    }
+
+    if not is_again { mark_shelved(tab) }
+  }
+
+  expect shown(tab, ".amount, .was") == [] and tab.is_visible("No price moves")
+}
+
 test "shelving can be declined, or undone" {
   tab = open_page()
   open_labels(tab)
