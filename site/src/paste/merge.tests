@@ -133,6 +133,20 @@ test "pasting the same list again changes nothing, before or after its prices ar
   expect merge(shelved, rows, choices).wines == shelved
 }
 
+test "a list that comes again leaves the shelves alone, whatever costs have come in since" (
+  drawn: List<DrawnRow>,
+  since: List<DrawnRow>,
+) {
+  choices = Choices { replaces_vintages: false }
+  (rows, costs_only) =
+    (drawn.map(row => row.row()), since.map(row => DrawnRow { ..row, price: none }))
+  first = merge([], rows).wines
+  later = merge(first, costs_only.map(row => row.row()), choices).wines[..first.size]
+  shelved = book_of(later).shelved().cellar.wines
+  expect merge(shelved, rows, choices).wines.map(wine => wine.shelf)
+    == shelved.map(wine => wine.shelf)
+}
+
 test "the preview's outcomes are all that a paste does" (
   earlier: List<DrawnRow>,
   drawn: List<DrawnRow>,
