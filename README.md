@@ -107,7 +107,8 @@ The brief leaves these open.
   turn that off. It comes in as a new wine if the list brings several new vintages, or lacks several
   of yours. If its price doesn't move, it gets no label.
 - If a line is pasted again unchanged, its old shelf price doesn't replace the one that has been set
-  since, unless you ask for that.
+  since, unless you ask for that. Other costs may have come in between, but only the latest shelf
+  price that was pasted for a wine is remembered.
 - A line that has both a pack's cost and a bottle's takes the pack's if its count is known, even if
   the bottle's is dearer. A bottle's is always used before one that doesn't say what it's for.
 - A line that's ambiguous, such as "1,234" or a case with no count, is left out with the reason. A cost

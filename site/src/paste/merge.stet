@@ -32,6 +32,7 @@ spec fn is_kept(before: Wine, after: Wine) -> Bool {
     cost: after.cost,
     shelf: after.shelf,
     pasted_shelf: after.pasted_shelf,
+    pasted_cost: after.pasted_cost,
   }
 }
 
@@ -94,7 +95,9 @@ pub spec fn has_taken(wine: Wine, entry: Entry, choices: Choices) -> Bool {
   wine_key(wine) == entry_key(entry)
     and wine.cost == (entry.cost else wine.cost)
     and (if entry.price is some(price) {
-      wine.pasted_shelf == price and (wine.shelf == price or not choices.restores_prices)
+      wine.pasted_shelf == price
+        and (entry.cost is none or wine.pasted_cost == entry.cost)
+        and (wine.shelf == price or not choices.restores_prices)
     })
 }
 
@@ -285,7 +288,7 @@ fn merge_rows(known: [Wine], rows: [Row], spellings: Map<Text, Text>, choices: C
 fn is_stale(entry: Entry, wine: Wine) -> Bool {
   entry.price is not none
     and entry.price == wine.pasted_shelf
-    and (entry.cost else wine.cost) == wine.cost
+    and (entry.cost is none or entry.cost == wine.cost or entry.cost == wine.pasted_cost)
     and wine.shelf != entry.price
 }
 
@@ -301,9 +304,10 @@ fn updated(wine: Wine, entry: Entry, choices: Choices) -> Wine {
 
   var after = Wine { ..wine, cost: entry.cost else wine.cost }
   if wine_key(wine) != entry_key(entry) { after.name = entry.name }
-  if entry.price is some(price) and (choices.restores_prices or not is_stale(entry, wine)) {
-    after.shelf = price
+  if entry.price is some(price) {
+    if choices.restores_prices or not is_stale(entry, wine) { after.shelf = price }
     after.pasted_shelf = price
+    if entry.cost is not none { after.pasted_cost = entry.cost }
   }
 
   after

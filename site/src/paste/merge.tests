@@ -35,6 +35,7 @@ test "a known wine gets its new cost however it's spelled, and its magnum is ano
       cost: Cost { amount: 2200, count: 1 },
       shelf: 4100,
       pasted_shelf: 4100,
+      pasted_cost: Cost { amount: 2200, count: 1 },
     },
   ]
 }

@@ -28,9 +28,10 @@ pub data Wine {
   cost: Cost,
   // The price that's on the shelf today. A new wine has none.
   shelf: Price? = none,
-  // The shelf price that the latest pasted list gave, by which that list is known if it comes
-  // again.
+  // The latest shelf price that was pasted, and the latest cost that came with one. Their line is
+  // known by them if it comes again.
   pasted_shelf: Amount? = none,
+  pasted_cost: Cost? = none,
   // A price that was chosen by hand, and that no rule may move.
   lock: Amount? = none,
   // This takes the place of the shop's minimum margin.

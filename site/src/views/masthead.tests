@@ -1,5 +1,5 @@
 import test_tabs { BrowserTab, css }
-import ../helpers { enter, in_wine, open_page, paste_pack_costs, price_of }
+import ../helpers { enter, in_wine, open_page, paste_list, paste_pack_costs, price_of, shown }
 
 with test_tabs
 
@@ -26,6 +26,27 @@ test "a backup brings back the wines, steps and ladders of an emptied cellar" {
   open_backup(tab, backup)
   expect tab.value("Minimum margin") == "35"
   expect price_of(tab, "Vouvray Réserve 2022") == "18,90 €"
+}
+
+// This was written before a wine had a `pasted_cost`.
+const early_backup = [
+  `{"book":{"cellar":{"wines":[{"id":1,"grower":"Roux","name":"Wine 1","format":"bottle",`,
+  `"cost":{"amount":1000,"count":1},"shelf":1990,"pasted_shelf":1500},{"id":2,"grower":"Roux",`,
+  `"name":"Wine 2","format":"bottle","cost":{"amount":1200,"count":1},"lock":2500}],`,
+  `"ladders":[{"id":0,"name":"Ladder 0","gap":100,"rungs":[1,2]}]},"recipe":{"steps":["margin",`,
+  `"tax","endings"],"margins":{"first":4000,"later":[]},"tax":2000,"endings":{"styles":{"first":`,
+  `"fifty_or_ninety","later":[]},"direction":"nearest"},"min_margin":3000},`,
+  `"threshold":{"amount":50,"share":0}},"is_example":false}`,
+]
+
+test "an early backup opens as it was, and still knows the list that it came from" {
+  tab = open_page()
+  tab.click("Backups")
+  open_backup(tab, early_backup.join(""))
+  expect in_wine(tab, "Wine 2", ".price, .why") == "25,00 €|Locked"
+  expect shown(tab, ".figures dd")[6] == "1 of 1"
+  paste_list(tab, "Roux;Wine 1;bouteille;10,00;15,00")
+  expect shown(tab, ".note") == ["Unchanged Keeps the price that it's been given since."]
 }
 
 test "a backup that's damaged, or whose ladders go round in a circle, changes nothing" {

@@ -121,10 +121,13 @@ fn row_for(
   (wine, note) = match outcome {
     :left_out(problem) => return left_out_row(position, sheet, reading, offers, problem)
     :added(wine) => (wine, "")
-    :known(before, after, is_stale) => if is_stale and kind == :same {
-      (after, "Keeps the price that it's been given since.")
-    } else {
-      (after, changes(before, after).join(" "))
+    :known(before, after, is_stale) => {
+      var notes = changes(before, after)
+      if is_stale and before.shelf == after.shelf {
+        notes.push("Keeps the price that it's been given since.")
+      }
+
+      (after, notes.join(" "))
     }
   }
 
