@@ -67,6 +67,32 @@ test "a row that can't be trusted is left out, with the reason" {
   ]
 }
 
+fn used_rows(lines: [Str]) -> List<Row> { rows(lines.join("\n")).filter(row => row is :entry(_)) }
+
+const by_case = "Domaine;Vin;Colisage;Prix HT carton"
+const morgon = "Roux;Morgon;6;58,20"
+
+test "a second list isn't read by the first one's headings" {
+  second = ["Domaine;Vin;Colisage;Prix HT bouteille", "Petit;Meursault;6;38,00"]
+  expect used_rows([by_case, morgon, second[0], second[1]]) == [entry("Morgon", 5820, 6)]
+}
+
+test "headings that come again on a new page aren't a grower" {
+  expect used_rows([by_case, morgon, by_case, ";Fleurie;6;66"])
+    == [entry("Morgon", 5820, 6), entry("Fleurie", 6600, 6)]
+}
+
+test "a line under “MAGNUMS” isn't an ordinary bottle" {
+  expect used_rows([by_case, morgon, ";MAGNUMS", ";Morgon;3;64,50", ";Fleurie;3 magnums;72"])
+    == [entry("Morgon", 5820, 6), entry("Fleurie", 7200, 3, format: :magnum)]
+}
+
+test "neither a title nor a wine that's sold out is taken for the headings" {
+  expect used_rows(["Domaine Roux;Tarif 2027", by_case, morgon]) == [entry("Morgon", 5820, 6)]
+  expect used_rows(["Roux;Morgon;x1;9,70", "Domaine Roux;Cuvée Jeanne;bouteille;épuisé"])
+    == [entry("Morgon", 970, 1)]
+}
+
 fn question(roles: [Role]) -> Question? { Reading { roles }.question(read_sheet("")) }
 
 expect question([:grower, :price]) == :which_is_wine
