@@ -136,3 +136,47 @@ test "with no answer, a wine comes in at what its grower charges for it, or the 
 
   expect paste(lines).wines.map(wine => wine.cost) == if is_open { [] } else { meant }
 }
+
+// What may come between a list's wines. It may say whether the columns beneath are those at the
+// top, or whether the wines beneath are ordinary bottles.
+table Between | text: Str                                         | is_alike: Bool? | is_75: Bool? {
+  new_page    | "Domaine;Vin;Colisage;Prix HT carton"             | true            | none
+  whites      | ";Blancs;Colisage;Prix HT carton"                 | true            | none
+  reds        | ";Rouges"                                         | none            | none
+  sold_out    | "Domaine Roux;Cuvée Jeanne;carton de 6;épuisé"    | none            | none
+  on_request  | "Domaine Roux;Vin jaune;carton;tarif sur demande" | none            | none
+  by_bottle   | "Domaine;Vin;Colisage;Prix HT bouteille"          | false           | none
+  unsaid      | "Domaine;Vin;Colisage;Prix"                       | false           | none
+  swapped     | "Vin;Domaine;Colisage;Prix HT carton"             | false           | none
+  by_volume   | "Domaine;Vin;Contenance;Prix HT carton"           | false           | none
+  wider       | "Domaine;Vin;Colisage;Prix HT carton;Prix TTC"    | false           | none
+  magnums     | ";En magnum"                                      | none            | false
+  halves      | "Demi-bouteilles"                                 | none            | false
+  jeroboams   | ";Jéroboams;Colisage;Prix HT carton"              | true            | false
+  bottles     | "BOUTEILLES"                                      | none            | true
+}
+
+test "a wine comes in just when the first headings say what its line holds, and has its grower" (
+  has_title: Bool,
+  drawn: List<(Between?, Count, Charge)>,
+) {
+  var lines: List<List<Text>> = if has_title { [["Domaine Roux", "Tarif 2027"]] } else { [] }
+  lines.extend([["{Between.new_page.text}"], ["Domaine Roux;Morgon;6;58,20"]])
+  var meant: List<(Text, Cost)> = [("Morgon", Cost { amount: 5820, count: 6 })]
+  var is_alike = true, is_75 = true
+  for at, (between, count, amount) in drawn {
+    // The grower is only named again once some other list has come between.
+    grower = if is_alike { "" } else { "Domaine Roux" }
+    if between is some(it) {
+      lines.push(["{it.text}"])
+      (is_alike, is_75) = (it.is_alike else is_alike, it.is_75 else is_75)
+    }
+
+    lines.push([grower, "Cuvée {at}", "x{count}", figure(amount)])
+    if is_alike and is_75 { meant.push(("Cuvée {at}", Cost { amount, count })) }
+  }
+
+  wines = paste(lines).wines
+  expect wines.map(wine => (wine.name, wine.cost)) == meant
+  expect wines.all(wine => wine.grower == "Domaine Roux" and wine.format == :bottle)
+}
