@@ -139,6 +139,9 @@ What each column holds is guessed from its heading, and you can change any of th
     and that cost is used. Beside a column for another format, "Prix HT 75 cl" says that it's for
     a bottle.
   - A pack's count and format come from its line, even under a heading such as "carton de 6 x 75 cl".
+- **A paste is read by its first headings.** They may come again, as on a new page. Lines under other
+  headings are left out, to be pasted by themselves. So are lines under a title that's just a format,
+  such as "MAGNUMS", unless they give a format other than 75 cl or a title "Bouteilles" comes between.
 - **A column headed Couleur, Colour or Color is part of the wine's name,** unless the name already has
   that word, and "Mill." is a vintage. A wine that was saved without its colour or vintage isn't
   renamed, so such a list adds new wines beside it.

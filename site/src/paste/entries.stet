@@ -3,6 +3,7 @@ import ../rules/money { Amount, read_amount }
 import ../rules/wine { Cost, Count, Format, name_key }
 import ./packs { Pack, read_pack, split_format }
 import ./sheet { Role, Sheet }
+import ./standing { Standing, standings_in }
 
 // How the merchant says that a sheet is to be read. `grower` and `count` are for the rows that
 // don't give their own.
@@ -13,6 +14,8 @@ pub data Entry { grower: Text, name: Text, format: Format, cost: Cost?, price: A
 
 pub type Problem =
   | too_many_cells
+  | other_headings
+  | under_format(Format)
   | no_name
   | no_grower
   | no_figures
@@ -50,15 +53,35 @@ pub data Offer { line: Size, row: Row }
 pub fn Reading.offers_in(self, sheet: Sheet) -> List<Offer> {
   claim every line in 0..sheet.rows.size { result.any(offer => offer.line == line) }
 
+  standings = standings_in(sheet)
+  growers_heading = name_key(@cell(sheet.headings else [], :grower))
+
   // Spreadsheets often name a grower only on the first of his rows.
   var grower = copy @grower, offers = List<Offer>()
   for line, cells in sheet.rows {
-    named = @cell(cells, :grower)
-    if not named.is_empty() { grower = named }
-    offers.append(@rows_for(cells, grower).map(row => Offer { line, row }))
+    rows: List<Row> = match standings[line] {
+      :under_other_headings => {
+        grower = @grower
+        [:left_out(:other_headings)]
+      }
+      :format_title => [:left_out(:no_figures)]
+      :under(format) => {
+        named = @cell(cells, :grower)
+        if not named.is_empty() and name_key(named) != growers_heading { grower = named }
+        @rows_for(cells, grower).map(row => row.under(format))
+      }
+    }
+
+    offers.append(rows.map(row => Offer { line, row }))
   }
 
   offers
+}
+
+// Nothing says where the magnums end, so a line beneath them can't be taken for either format.
+fn Row.under(self, format: Format) -> Row {
+  is_doubtful = format != :bottle and self is :entry(entry) and entry.format == :bottle
+  if is_doubtful { :left_out(:under_format(format)) } else { self }
 }
 
 pub fn Reading.rows_of(self, sheet: Sheet) -> List<Row> {

@@ -44,8 +44,7 @@ const max_title_rows = 10
 
 pub fn read_sheet(text: Str) -> Sheet {
   rows = split_cells(text)
-  top = rows[..min(rows.size, max_title_rows + 1)]
-  at = top.find_where(row => are_headings(row))
+  at = find_headings(rows[..min(rows.size, max_title_rows + 1)])
     else return Sheet { titles: [], headings: none, rows, roles: roles_by_content(rows) }
 
   Sheet {
@@ -80,11 +79,47 @@ fn tabs_for_gaps(line: Str) -> Text {
   line.split_text("  ").filter(part => not part.is_blank()).join("\t")
 }
 
-fn are_headings(row: [Text]) -> Bool {
-  roles = roles_by_heading(row)
-  row.all(cell => read_amount(cell) is none)
-    and row.count(cell => not cell.is_empty()) > 1
-    and (roles.has(:wine) or roles.count(role => role != :ignored) > 1)
+// A title such as "Domaine Roux | Tarif 2027" looks like headings too, and so does a wine that has
+// no cost. So of the rows that might be, this takes the one that says most.
+fn find_headings(top: [List<Text>]) -> Size? {
+  var found: Size? = none, is_below_amount = false
+  for at, row in top {
+    if has_amount(row) {
+      if found is not none { break }
+      is_below_amount = true
+    } else if are_headings(row) {
+      is_likelier = match found {
+        none => names_money(row) or not is_below_amount
+        some(rival) => names_money(row) and weight_of(row) >= weight_of(top[rival])
+      }
+
+      if is_likelier { found = at }
+    }
+  }
+
+  found
+}
+
+fn weight_of(headings: [Text]) -> (Bool, Int) {
+  roles = roles_by_heading(headings)
+  (roles.has(:wine), roles.count(role => role != :ignored))
+}
+
+pub fn has_amount(row: [Text]) -> Bool { row.any(cell => read_amount(cell) is not none) }
+
+// "Tarif sur demande" stands for a wine's cost, and heads no column.
+pub fn names_money(row: [Text]) -> Bool {
+  row.any(cell => {
+    (key, role) = (name_key(cell), role_of(cell))
+    (role.is_cost() or role == :price or mentions(key, "prix price tarif cost €"))
+      and not mentions(key, "demande request")
+  })
+}
+
+// Whether a row that has no amount could be headings.
+pub fn are_headings(row: [Text]) -> Bool {
+  (has_wine, known) = weight_of(row)
+  row.count(cell => not cell.is_empty()) > 1 and (has_wine or known > 1)
 }
 
 fn roles_by_heading(headings: [Text]) -> List<Role> {
@@ -105,7 +140,7 @@ fn roles_by_heading(headings: [Text]) -> List<Role> {
 
 // A line's pack, cost and shelf price go to the format that the line gives. So a column that's
 // about some other format can't be any of those.
-fn role_of(heading: Str) -> Role {
+pub fn role_of(heading: Str) -> Role {
   key = name_key(heading.replace("/", " "))
     .replace("p u", "pu")
     .replace("h t", "ht")
@@ -166,7 +201,7 @@ fn without_counted(key: Str) -> Text {
   kept.join(" ")
 }
 
-fn mentions(key: Str, keywords: Str) -> Bool {
+pub fn mentions(key: Str, keywords: Str) -> Bool {
   keywords.words().any(keyword => key.words().any(word => word == keyword or word == "{keyword}s"))
 }
 
@@ -196,7 +231,9 @@ fn roles_by_content(rows: [List<Text>]) -> List<Role> {
 fn kind_of_column(rows: [List<Text>], column: Size) -> Kind {
   kinds = rows.map(row => kind_of(row.get(column) else "")).filter(kind => kind != :blank)
   if kinds.is_empty() { return :blank }
-  Kind.all.max_by(kind => kinds.count(other => other == kind)) else :blank
+
+  // Words lose a tie, since "épuisé" may stand among costs, but no cost stands among names.
+  Kind.all.max_by(kind => (kinds.count(other => other == kind), kind != :words)) else :blank
 }
 
 fn kind_of(cell: Str) -> Kind {

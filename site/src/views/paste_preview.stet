@@ -48,6 +48,8 @@ pub fn name_column(sheet: Sheet, column: Size) -> Text {
 fn explain(problem: Problem) -> Text {
   match problem {
     :too_many_cells => "It has more cells than there are headings."
+    :other_headings => "It belongs to a list with other headings. Paste that list by itself."
+    :under_format(format) => "A line above says that what follows is {format.volume}. Add the format to each wine that has it, and take that line out."
     :no_name => "It has no wine's name."
     :no_grower => "It has no grower. Give one above."
     :no_figures => "It has no cost or price."

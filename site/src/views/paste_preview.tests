@@ -55,6 +55,19 @@ test "a wine is never lost to a different one without a note that names the colu
   }
 }
 
+test "a line that the headings weren't meant for says what to do about it" {
+  rows = preview([
+    "Domaine;Vin;Colisage;Prix HT carton",
+    "Magnums",
+    "Roux;Morgon;3;64,50",
+    "Domaine;Vin;Colisage;Prix HT bouteille",
+  ])
+  expect rows[1..].map(row => row.note) == [
+    "A line above says that what follows is 1,5 L. Add the format to each wine that has it, and take that line out.",
+    "It belongs to a list with other headings. Paste that list by itself.",
+  ]
+}
+
 test "a note names every such column, by its number if it has no heading" {
   rows = preview([
     "Domaine;Vin;Parcelle;;Prix HT bouteille",

@@ -1,0 +1,60 @@
+// A paste may hold several lists, or one list in several parts. This finds what the lines above
+// each row say about it, so that it isn't read by headings that weren't meant for it.
+import ../rules/wine { Format, name_key }
+import ./packs { read_pack }
+import ./sheet { Sheet, are_headings, has_amount, mentions, names_money, role_of }
+
+// `format_title` is a row such as "MAGNUMS" itself, and `under` has the format that it named.
+pub type Standing = under(Format) | format_title | under_other_headings
+
+pub fn standings_in(sheet: Sheet) -> List<Standing> {
+  headings = sheet.headings else []
+  var format = (sheet.titles + [headings]).filter_map(format_named_by).last() else Format.bottle
+  var has_begun = false, is_alike = true, standings = List<Standing>()
+  for row in sheet.rows {
+    if has_amount(row) {
+      has_begun = true
+    } else if has_begun and names_money(row) and are_headings(row) {
+      // Any that come before the first wine are only a second row of the first headings.
+      is_alike = are_alike(headings, row)
+    }
+
+    named = format_named_by(row)
+    format = named else format
+    standings.push(
+      if not is_alike {
+        :under_other_headings
+      } else if named is none {
+        :under(format)
+      } else {
+        :format_title
+      }
+    )
+  }
+
+  standings
+}
+
+// A format may have a line to itself, or start a row of headings.
+fn format_named_by(row: List<Text>) -> Format? {
+  if has_amount(row) { return none }
+  cells = row.filter(cell => not cell.is_empty())
+  if cells.size > 1 and not names_money(row) { return none }
+  title = try cells.first()
+  format = (try read_pack(title)).format
+  if format != :bottle or mentions(name_key(title), "bouteille bottle cl") { format } else { none }
+}
+
+fn are_alike(first: [Text], later: [Text]) -> Bool {
+  for column in 0..max(first.size, later.size) {
+    (ours, theirs) = (first.get(column) else "", later.get(column) else "")
+    if name_key(ours) == name_key(theirs) { continue }
+
+    // The title of a part, such as "Blancs", may stand in place of "Vin".
+    role = role_of(ours)
+    is_title = role_of(theirs) == role or role_of(theirs) == :ignored
+    if role is not :wine | :grower or not is_title or names_money([theirs]) { return false }
+  }
+
+  true
+}
