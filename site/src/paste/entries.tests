@@ -93,6 +93,23 @@ test "neither a title nor a wine that's sold out is taken for the headings" {
     == [entry("Morgon", 970, 1)]
 }
 
+test "an empty cell among runs of spaces doesn't give its column the next cell" {
+  headings = "Domaine   Vin       Colisage   Prix HT carton   Prix actuel"
+  expect used_rows([headings, "Roux      Morgon    6                           18,50"])
+    == [:entry(Entry { grower: "Roux", name: "Morgon", format: :bottle, cost: none, price: 1850 })]
+  expect used_rows([headings, "Roux  Morgon  6  18,50"]) == []
+}
+
+test "ditto marks stand for the cell above, and don't run two lines together" {
+  expect used_rows([by_case, morgon, `";Fleurie;6;66`, `";Chénas;6;60`])
+    == [entry("Morgon", 5820, 6), entry("Fleurie", 6600, 6), entry("Chénas", 6000, 6)]
+}
+
+test "two spaces in a name don't keep out a list that has commas" {
+  expect used_rows(["Grower,Wine,Pack,Case price", "Roux,Morgon  2024,6,58.20"])
+    == [entry("Morgon 2024", 5820, 6)]
+}
+
 fn question(roles: [Role]) -> Question? { Reading { roles }.question(read_sheet("")) }
 
 expect question([:grower, :price]) == :which_is_wine
