@@ -180,3 +180,69 @@ test "a wine comes in just when the first headings say what its line holds, and 
   expect wines.map(wine => (wine.name, wine.cost)) == meant
   expect wines.all(wine => wine.grower == "Domaine Roux" and wine.format == :bottle)
 }
+
+type Layout = tabs | semicolons | commas | flush_left | flush_right | ragged
+
+fn laid_out(lines: [List<Text>], layout: Layout) -> Text {
+  widths =
+    List.filled_by(lines[0].size, at => lines.map(line => line[at].char_count()).max() else 0)
+  written = lines.map(cells => match layout {
+    :tabs => cells.join("\t")
+    :semicolons => cells.join(";")
+    :commas => cells.map(text => text.replace(",", ".")).join(",")
+    :flush_left => List.filled_by(cells.size, at => cells[at].pad_end(widths[at])).join("  ")
+    :flush_right => List.filled_by(cells.size, at => cells[at].pad_start(widths[at])).join("   ")
+    :ragged => cells.filter(text => not text.is_empty()).join("  ")
+  })
+
+  written.join("\n")
+}
+
+table Mention | text: Str {
+  named       | "Roux"
+  blank       | ""
+  ditto       | "\""
+  idem        | "idem"
+}
+
+data GappyLine { grower: Mention, bottle: Charge?, magnum: Charge?, shelf: Charge? }
+
+test "however a list is laid out, each figure stays in its column, or its line is left out" (
+  layout: Layout,
+  has_stray: Bool,
+  drawn: List<GappyLine>,
+) {
+  stray = if layout == :commas { "Côte;  du Py" } else { "Côte du Py, Morgon" }
+  var lines: List<List<Text>> = [
+    ["Domaine", "Vin", "Prix HT bouteille", "Prix HT magnum", "Prix actuel"],
+    ["Roux", if has_stray { stray } else { "Morgon" }, "9,70", "21,50", "18,50"],
+  ]
+
+  var meant: List<(Format, Int, Int?)> = [(:bottle, 970, 1850), (:magnum, 2150, none)]
+  var has_grower = true
+  for at, line in drawn {
+    cells: List<Text> = [
+      line.grower.text,
+      "Cuvée élevée {at}",
+      cell(line.bottle),
+      cell(line.magnum),
+      cell(line.shelf),
+    ]
+    lines.push(cells)
+
+    // With nothing lined up, a short line can't be read, and may have named another grower.
+    has_grower = if layout == :ragged and cells.has("") {
+      false
+    } else {
+      has_grower or line.grower == :named
+    }
+
+    if not has_grower { continue }
+    if line.bottle is some(cost) { meant.push((:bottle, cost, line.shelf.map(it => Int(it)))) }
+    if line.magnum is some(cost) { meant.push((:magnum, cost, none)) }
+  }
+
+  wines = paste([[laid_out(lines, layout)]]).wines
+  expect wines.map(wine => (wine.format, Int(wine.cost.amount), wine.shelf_price())) == meant
+  expect wines.all(wine => wine.grower == "Roux")
+}
