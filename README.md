@@ -139,6 +139,9 @@ What each column holds is guessed from its heading, and you can change any of th
     and that cost is used. Beside a column for another format, "Prix HT 75 cl" says that it's for
     a bottle.
   - A pack's count and format come from its line, even under a heading such as "carton de 6 x 75 cl".
+- **Cells may be set apart by tabs, semicolons, commas or runs of spaces.** With spaces, a line that
+  has an empty cell is read by where its cells stand, and is left out if the lines don't line up. A
+  "-" is an empty cell, and a ditto mark or "idem" is the cell above.
 - **A paste is read by its first headings.** They may come again, as on a new page. Lines under other
   headings are left out, to be pasted by themselves. So are lines under a title that's just a format,
   such as "MAGNUMS", unless they give a format other than 75 cl or a title "Bouteilles" comes between.

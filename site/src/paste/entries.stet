@@ -14,6 +14,7 @@ pub data Entry { grower: Text, name: Text, format: Format, cost: Cost?, price: A
 
 pub type Problem =
   | too_many_cells
+  | too_few_cells
   | other_headings
   | under_format(Format)
   | no_name
@@ -63,6 +64,10 @@ pub fn Reading.offers_in(self, sheet: Sheet) -> List<Offer> {
       :under_other_headings => {
         grower = @grower
         [:left_out(:other_headings)]
+      }
+      :too_short => {
+        grower = @grower
+        [:left_out(:too_few_cells)]
       }
       :format_title => [:left_out(:no_figures)]
       :under(format) => {

@@ -1,9 +1,8 @@
-// Splits pasted text into rows and cells, and guesses what each column holds. The guess is only a
-// start, which the merchant sees and can correct.
-import csv
-import unicode
+// Finds a pasted list's headings, and guesses what each column holds. The guess is only a start,
+// which the merchant sees and can correct.
 import ../rules/money { read_amount }
 import ../rules/wine { Format, name_key }
+import ./cells { split_cells }
 import ./packs { format_in_heading, read_pack }
 
 // A plain `cost` is one that nobody has said is a bottle's or the pack's. A role that has a
@@ -38,45 +37,37 @@ pub data Sheet {
   headings: List<Text>?,
   rows: List<List<Text>>,
   roles: List<Role>,
+  // In a row that has fewer, it isn't known which column each cell is in.
+  least_cells: Size,
 }
 
 const max_title_rows = 10
 
 pub fn read_sheet(text: Str) -> Sheet {
-  rows = split_cells(text)
-  at = find_headings(rows[..min(rows.size, max_title_rows + 1)])
-    else return Sheet { titles: [], headings: none, rows, roles: roles_by_content(rows) }
+  cells = split_cells(text)
+  at = find_headings(cells.rows[..min(cells.rows.size, max_title_rows + 1)])
+  headings = at.map(it => copy cells.rows[it])
+  width = headings?.size else cells.rows.map(row => row.size).max() else 0
 
-  Sheet {
-    titles: rows[..at],
-    headings: rows[at],
-    rows: rows[at + 1..],
-    roles: roles_by_heading(rows[at]),
-  }
+  var rows = cells.lined_up(at else 0, width)
+  if headings is not none { _ = rows.remove(0) }
+  least_cells = if cells.are_spaced() { width } else { 0 }
+  fill_dittos(edit rows, least_cells)
+
+  roles = headings.map(it => roles_by_heading(it)) else roles_by_content(rows)
+  Sheet { titles: cells.rows[..at else 0], headings, rows, roles, least_cells }
 }
 
-// A comma is the last choice of separator, since French amounts have one in them.
-fn split_cells(pasted: Str) -> List<List<Text>> {
-  var text = pasted.replace("\r\n", "\n").replace("\r", "\n")
-  if not text.has('\t') and not text.has(';') and text.contains("  ") {
-    text = text.lines().map(line => tabs_for_gaps(line)).join("\n")
+// A ditto mark is only filled from a wine whose cells are in their columns, and is otherwise empty.
+fn fill_dittos(edit rows: List<List<Text>>, least_cells: Size) {
+  for line in 0..rows.size {
+    for column in 0..rows[line].size {
+      if rows[line][column] is not "\"" | "»" | "idem" | "Idem" | "IDEM" { continue }
+      above = rows.get(line - 1) else []
+      is_wine = above.size >= least_cells and has_amount(above)
+      rows[line][column] = if is_wine { above.get(column) else "" } else { "" }
+    }
   }
-
-  separator: csv.Separator = if text.has('\t') { '\t' } else if text.has(';') { ';' } else { ',' }
-
-  // A stray quote makes the text invalid CSV, and is then taken to be part of a name.
-  rows = csv.rows(text, separator) catch _ {
-    text.lines().map(line => line.split(separator).list().map(cell => "{cell}"))
-  }
-
-  rows
-    .map(row => row.map(cell => unicode.words(cell).join(" ")))
-    .filter(row => row.any(cell => not cell.is_empty()))
-}
-
-// Text that's copied from a PDF has runs of spaces between its columns.
-fn tabs_for_gaps(line: Str) -> Text {
-  line.split_text("  ").filter(part => not part.is_blank()).join("\t")
 }
 
 // A title such as "Domaine Roux | Tarif 2027" looks like headings too, and so does a wine that has

@@ -5,7 +5,7 @@ import ./packs { read_pack }
 import ./sheet { Sheet, are_headings, has_amount, mentions, names_money, role_of }
 
 // `format_title` is a row such as "MAGNUMS" itself, and `under` has the format that it named.
-pub type Standing = under(Format) | format_title | under_other_headings
+pub type Standing = under(Format) | format_title | under_other_headings | too_short
 
 pub fn standings_in(sheet: Sheet) -> List<Standing> {
   headings = sheet.headings else []
@@ -24,10 +24,12 @@ pub fn standings_in(sheet: Sheet) -> List<Standing> {
     standings.push(
       if not is_alike {
         :under_other_headings
-      } else if named is none {
-        :under(format)
-      } else {
+      } else if named is not none {
         :format_title
+      } else if row.size < sheet.least_cells {
+        :too_short
+      } else {
+        :under(format)
       }
     )
   }

@@ -48,6 +48,7 @@ pub fn name_column(sheet: Sheet, column: Size) -> Text {
 fn explain(problem: Problem) -> Text {
   match problem {
     :too_many_cells => "It has more cells than there are headings."
+    :too_few_cells => "Its spaces don't show which column is empty. Type a “-” there."
     :other_headings => "It belongs to a list with other headings. Paste that list by itself."
     :under_format(format) => "A line above says that what follows is {format.volume}. Add the format to each wine that has it, and take that line out."
     :no_name => "It has no wine's name."
