@@ -110,6 +110,21 @@ test "two spaces in a name don't keep out a list that has commas" {
     == [entry("Morgon 2024", 5820, 6)]
 }
 
+test "a volume that no known bottle has isn't a count of bottles" {
+  headings = "Domaine;Vin;Contenance (L);Prix HT bouteille"
+  expect used_rows([headings, "Roux;Morgon;0,75;9,70", "Roux;Morgon;6;120"])
+    == [entry("Morgon", 970, 1)]
+}
+
+test "a format in a wine's name is read in its usual spellings" {
+  expect used_rows([by_case, "Roux;Morgon demi-bouteille;12;66", "Roux;Morgon magnums;3;64,50"])
+    == [entry("Morgon", 6600, 12, format: :half), entry("Morgon", 6450, 3, format: :magnum)]
+}
+
+test "half a dozen is six bottles, and not twelve halves" {
+  expect used_rows([by_case, "Roux;Morgon;demi-douzaine;58,20"]) == [entry("Morgon", 5820, 6)]
+}
+
 fn question(roles: [Role]) -> Question? { Reading { roles }.question(read_sheet("")) }
 
 expect question([:grower, :price]) == :which_is_wine
