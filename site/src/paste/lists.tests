@@ -246,3 +246,64 @@ test "however a list is laid out, each figure stays in its column, or its line i
   expect wines.map(wine => (wine.format, Int(wine.cost.amount), wine.shelf_price())) == meant
   expect wines.all(wine => wine.grower == "Roux")
 }
+
+type Place = name | format_column | liters | centiliters | format_in_liters
+
+// `format` is none if the line has to be left out.
+table Spelling     | place: Place      | text: Str            | format: Format? {
+  plural           | :name             | " Magnums"           | :magnum
+  short            | :name             | " (Mag.)"            | :magnum
+  joined           | :name             | "-Magnum"            | :magnum
+  slashed          | :name             | "/magnum"            | :magnum
+  double           | :name             | " double-magnum"     | :jeroboam
+  doubles          | :name             | " doubles magnums"   | :jeroboam
+  demi             | :name             | " demi-bouteille"    | :half
+  demi_apart       | :name             | " - Demi Bouteilles" | :half
+  half             | :name             | " (half bottle)"     | :half
+  fraction         | :name             | " 1/2 btl"           | :half
+  bare_fraction    | :name             | " ½"                 | :half
+  volume           | :name             | " 50 cl"             | :half_liter
+  unknown_volume   | :name             | " 6 L"               | none
+  demi_cell        | :format_column    | "Demi"               | :half
+  half_case        | :format_column    | "half case"          | none
+  demi_carton      | :format_column    | "1/2 carton"         | none
+  bottle_liters    | :liters           | "0,75"               | :bottle
+  three_liters     | :liters           | "3"                  | :jeroboam
+  six_liters       | :liters           | "6"                  | none
+  twelve_liters    | :liters           | "12"                 | none
+  half_centiliters | :centiliters      | "37,5"               | :half
+  fifty            | :centiliters      | "50"                 | :half_liter
+  quarter          | :centiliters      | "20"                 | none
+  one_liter        | :format_in_liters | "1"                  | :liter
+  jeroboam         | :format_in_liters | "3"                  | :jeroboam
+}
+
+test "wherever a line gives its format, the wine has that format and the line's count" (
+  spelling: Spelling,
+  count: Count?,
+  each_bottle: Charge,
+) {
+  name = each("Morgon 2024", "Vouvray Demi-Sec", "Vouvray 1/2 sec", "Cuvée 150")
+  heading = match spelling.place {
+    :name | :format_column => "Format"
+    :liters => "Contenance (L)"
+    :centiliters => "Volume cl"
+    :format_in_liters => "Format (L)"
+  }
+
+  (suffix, said) = if spelling.place == :name { (spelling.text, "") } else { ("", spelling.text) }
+  pack = count.map(it => if it > 1 { "carton de {it}" } else { "1" }) else ""
+  wines = paste([
+    ["Domaine", "Vin", heading, "Colisage", "Prix HT bouteille"],
+    ["Roux", "{name}{suffix}", said, pack, figure(each_bottle)],
+  ]).wines
+
+  cost = Cost { amount: each_bottle * (count else 1), count: count else 1 }
+  meant: List<(Text, Format, Cost)> = if spelling.format is some(format) {
+    [(name, format, cost)]
+  } else {
+    []
+  }
+
+  expect wines.map(wine => (wine.name, wine.format, wine.cost)) == meant
+}
