@@ -145,6 +145,9 @@ What each column holds is guessed from its heading, and you can change any of th
 - **A paste is read by its first headings.** They may come again, as on a new page. Lines under other
   headings are left out, to be pasted by themselves. So are lines under a title that's just a format,
   such as "MAGNUMS", unless they give a format other than 75 cl or a title "Bouteilles" comes between.
+- **A line's format may be in its name,** as in "magnum", "demi-bouteille" or "150 cl". "Demi" alone
+  isn't taken for one, nor is a name that a cuvée might have, such as "Mathusalem". A line that gives
+  a volume that no known bottle has is left out.
 - **A column headed Couleur, Colour or Color is part of the wine's name,** unless the name already has
   that word, and "Mill." is a vintage. A wine that was saved without its colour or vintage isn't
   renamed, so such a list adds new wines beside it.

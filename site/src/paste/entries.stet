@@ -24,6 +24,7 @@ pub type Problem =
   | bottle_or_pack
   | second_cost
   | bad_pack(Text)
+  | bad_volume(Text)
   | bad_amount(Text)
   | unknown_wine
   | several_growers
@@ -115,7 +116,7 @@ fn unread(cell: Str, role: Role) -> Text {
 }
 
 // The text of all the columns that have this role, such as an appellation and a cuvée.
-fn Reading.cell(self, cells: [Text], role: Role) -> Text {
+fn Reading.cell(self, cells: [Text], role: Role, between: Str = " ") -> Text {
   claim @roles.has(role) or result.is_empty()
 
   var parts = List<Text>()
@@ -123,7 +124,7 @@ fn Reading.cell(self, cells: [Text], role: Role) -> Text {
     if @roles.get(column) == role and cell is not "" | "-" | "–" { parts.push(cell) }
   }
 
-  parts.join(" ")
+  parts.join(between)
 }
 
 fn Reading.is_filled(self, cells: [Text], role: Role) -> Bool { not @cell(cells, role).is_empty() }
@@ -272,11 +273,18 @@ fn Reading.amount(self, cells: [Text], role: Role) -> Amount? {
 }
 
 fn Reading.pack(self, cells: [Text], format_in_name: Str) -> Pack {
-  // In a column of volumes, a bare 3 is liters and not bottles.
-  volume = @cell(cells, :volume)
-  unit = if volume is "1" | "3" { " L" } else { "" }
-  text = "{@cell(cells, :pack)} {volume}{unit} {format_in_name}"
-  read_pack(text) else fail Problem.bad_pack(text.words().list().join(" "))
+  // In a column of volumes, a small number is never a count of bottles.
+  volume = @cell(cells, :volume, between: "; ")
+  is_small = volume.to_int() is some(number) and number <= wine.max_count
+  if is_small and volume is not "1" | "3" { fail Problem.bad_volume(volume) }
+
+  parts: List<Text> = [
+    @cell(cells, :pack, between: "; "),
+    if is_small { "{volume} L" } else { volume },
+    format_in_name,
+  ]
+  text = parts.filter(part => not part.is_empty()).join("; ")
+  read_pack(text) else fail Problem.bad_pack(text)
 }
 
 // A line's costs, by what each is said to be for.

@@ -33,9 +33,11 @@ table milliliters_in(unit: Str) -> Int? {
 }
 
 // Returns none if the text has an unknown word, disagrees with itself, or is a case of who knows
-// how many.
+// how many. Semicolons set apart what comes from different cells.
 pub fn read_pack(text: Str) -> Pack? {
-  meanings = try meanings_in(text)
+  var meanings = List<Meaning>()
+  for cell in text.split(';') { meanings.append(try meanings_in(cell)) }
+
   var count: Count? = none, format: Format? = none
   for meaning in meanings {
     match meaning {
@@ -57,23 +59,39 @@ pub fn read_pack(text: Str) -> Pack? {
 }
 
 fn meanings_in(text: Str) -> List<Meaning>? {
-  words = words_of(text_search.fold(text).replace("double magnum", "jeroboam"))
+  words = folded_words(text)
   var meanings = List<Meaning>(), at = 0
   while at < words.size {
-    word = words[at]
+    (word, next) = (words[at], words.get(at + 1) else "")
     at += 1
-    if not word[0].is_digit() {
-      meanings.push(try meaning_of_word(word))
-    } else if milliliters_in(words.get(at) else "") is some(unit) {
+    if word[0].is_digit() and milliliters_in(next) is some(unit) {
       meanings.push(:volume(try format_of(word, unit)))
       at += 1
-    } else {
+    } else if meaning_of_pair(word, next) is some(meaning) {
+      meanings.push(meaning)
+      at += 1
+    } else if word[0].is_digit() {
       meanings.push(try meaning_of_number(word))
+    } else {
+      // Half a case isn't a case of halves, and doesn't say how many bottles it has.
+      if meaning_of_word(word) == :named(:half) and meaning_of_word(next) == :case { return none }
+      meanings.push(try meaning_of_word(word))
     }
   }
 
   meanings
 }
+
+fn meaning_of_pair(first: Str, second: Str) -> Meaning? {
+  match (meaning_of_word(first), meaning_of_word(second)) {
+    (some(:named(:half)), some(:bottle)) => :named(:half)
+    (some(:named(:half)), _) if second is "douzaine" | "dozen" => :count(6)
+    (_, some(:named(:magnum))) if is_double(first) => :named(:jeroboam)
+    else => none
+  }
+}
+
+fn is_double(word: Str) -> Bool { word is "double" | "doubles" | "dbl" | "dble" }
 
 fn meaning_of_word(word: Str) -> Meaning? {
   meaning_of(word) else try meaning_of(try word.strip_suffix("s"))
@@ -104,6 +122,8 @@ fn words_of(text: Str) -> List<Text> {
   spaced.words().list().map(word => word.strip_suffix(",") else word)
 }
 
+fn folded_words(text: Str) -> List<Text> { words_of(text_search.fold(text.replace("½", " demi "))) }
+
 // `one` is a single bottle. `unclear` is a format that isn't known, several formats, or a case of
 // another format than 75 cl.
 pub type Named = nothing | one(Format) | unclear
@@ -128,7 +148,7 @@ pub fn format_in_heading(heading: Str) -> Named {
     if unknown_formats.words().any(name => word == name or word == "{name}s") { return :unclear }
     match (if is_number { meaning_of_number(word) } else { meaning_of_word(word) }) else :filler {
       :named(:half) if next is "gros" | "palette" | "sec" => {}
-      :named(:magnum) if previous is "double" | "doubles" | "dbl" | "dble" => formats.add(:jeroboam)
+      :named(:magnum) if is_double(previous) => formats.add(:jeroboam)
       :named(format) => formats.add(format)
       // With no unit, 150 may as well be a number of bottles or of euros.
       :volume(format) => if format == :bottle { formats.add(format) } else { return :unclear }
@@ -155,26 +175,47 @@ fn heading_words(heading: Str) -> List<Text> {
   words_of(spaced.replace(" 1 or 2 or ", " ").replace(" 1 or 2 ", " demi "))
 }
 
-// Takes the format out of a name such as "Morgon 2024 (magnum)", and returns the two. "Demi" stays,
-// since it's more often the start of "demi-sec".
+// Takes the format out of a name such as "Morgon 2024 (magnum)", and returns the two.
 pub fn split_format(name: Str) -> (Text, Text) {
   var kept = List<Text>(), format = List<Text>()
   for word in name.words() {
-    key = wine.name_key(word)
-    if milliliters_in(key) is not none and kept.last() is some(last) and is_volume("{last} {key}") {
-      format.push("{last} {key}")
+    if kept.last() is some(last) and ends_format(last, word) {
+      format.push("{last} {word}")
       kept.pop()
-    } else if key is "magnum" | "jeroboam" | "clavelin" or is_volume(word) {
+    } else if is_volume(word) or is_format(word) {
       format.push(word)
+    } else if word.replace("/", "-").find_last('-') is some(at) and is_format(word[at + 1..]) {
+      kept.push(word[..at])
+      format.push(word[at + 1..])
     } else {
       kept.push(word)
     }
   }
 
+  if kept.last() is some(last) and wine.name_key(last.replace("½", "1/2")) == "1/2" {
+    format.push(last)
+    kept.pop()
+  }
+
   if format.is_empty() { return (kept.join(" "), "") }
-  if wine.name_key(kept.last() else "") == "double" { format.insert(0, kept.pop() else "") }
   if wine.name_key(kept.last() else "").is_empty() { kept.pop() }
   (kept.join(" "), format.join(" "))
+}
+
+// Whether the word makes a format with the one before it, as in "150 cl" or "double magnum".
+fn ends_format(previous: Str, word: Str) -> Bool {
+  [second] = folded_words(word) else return false
+  if milliliters_in(second) is not none { return is_volume("{previous} {second}") }
+  folded_words(previous) is [first] and meaning_of_pair(first, second) is some(:named(_))
+}
+
+// "Demi" alone is no format, since it's more often the start of "demi-sec".
+fn is_format(text: Str) -> Bool {
+  match folded_words(text) {
+    [word] => meaning_of_word(word) is some(:named(format)) and format != :half
+    [first, second] => meaning_of_pair(first, second) is some(:named(_))
+    else => false
+  }
 }
 
 // Whether the text ends in a number and a unit, whether or not any bottle holds that much.

@@ -166,7 +166,12 @@ fn role_by_words(key: Str) -> Role {
 
   if is_money { return :ignored }
   if mentions(key, "millesime vintage annee year") { return :vintage }
-  if mentions(key, "contenance volume cl") { return :volume }
+  is_in_liters = key.words().list().last() is some("l" | "litre" | "litres" | "liters")
+  if (mentions(key, "contenance volume cl") or (is_in_liters and mentions(key, "format size")))
+      and not is_for_case {
+    return :volume
+  }
+
   if is_for_case or mentions(key, "format conditionnement cond colisage size pcb") { return :pack }
   if mentions(key, "grower producer supplier vigneron producteur fournisseur domaine") {
     return :grower

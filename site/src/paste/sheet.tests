@@ -84,5 +84,7 @@ test "every format but the ordinary bottle has a column of its own" (format: For
     == if format == :bottle { none } else { some(format) }
 }
 
+expect roles("Vin;Contenance du carton;Format (L)") == [:wine, :pack, :volume]
+
 // A column that has the name and more is still the name's.
 expect roles("Vin et couleur;Cuvée / Mill.;Color;Mill") == [:wine, :wine, :colour, :vintage]

@@ -58,6 +58,7 @@ fn explain(problem: Problem) -> Text {
     :bottle_or_pack => "It doesn't say whether the cost is for a bottle or for the pack."
     :second_cost => "Its format has a cost column of its own, so its other cost isn't used."
     :bad_pack(text) => "“{text}” can't be read as a pack. Write it like “6 x 75 cl”."
+    :bad_volume(text) => "“{text}” isn't the volume of any bottle that this page knows."
     :bad_amount(text) => "“{text}” isn't an amount in euros and cents."
     :unknown_wine => "No wine has this name and format yet. Paste its cost first."
     :several_growers => "Several growers make it. Give its grower above."
