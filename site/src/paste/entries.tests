@@ -125,6 +125,22 @@ test "half a dozen is six bottles, and not twelve halves" {
   expect used_rows([by_case, "Roux;Morgon;demi-douzaine;58,20"]) == [entry("Morgon", 5820, 6)]
 }
 
+test "the cost of a case of six isn't shared among some other number of bottles" {
+  headings = "Domaine;Vin;Format;Prix HT carton de 6"
+  expect used_rows([headings, "Roux;Fleurie;12;66", "Roux;Chénas;Bouteille;60", morgon])
+    == [entry("Morgon", 5820, 6)]
+}
+
+test "the cost of “six bouteilles” isn't one bottle's" {
+  expect used_rows(["Domaine;Vin;Colisage;Prix HT les six bouteilles", morgon]) == []
+}
+
+test "a case's price with tax isn't a shelf price, and a number of cases isn't a pack" {
+  expect used_rows(["{by_case};Prix TTC carton", "Roux;Morgon;3;29,10;34,92"])
+    == [entry("Morgon", 2910, 3)]
+  expect used_rows(["Domaine;Vin;Nb de cartons;Prix HT carton", "Roux;Morgon;10;58,20"]) == []
+}
+
 fn question(roles: [Role]) -> Question? { Reading { roles }.question(read_sheet("")) }
 
 expect question([:grower, :price]) == :which_is_wine
