@@ -307,3 +307,44 @@ test "wherever a line gives its format, the wine has that format and the line's 
 
   expect wines.map(wine => (wine.name, wine.format, wine.cost)) == meant
 }
+
+// `counts` are those that the cost may be for, and any will do if there are none.
+table CaseHeading | text: Str                        | counts: [Int] | says_case: Bool {
+  plain           | "Prix HT carton"                 | []            | true
+  dated           | "Prix HT carton au 15 mars 2027" | []            | true
+  of_six          | "Prix HT carton de 6"            | [6]           | true
+  bracketed       | "Case price (12)"                | [12]          | true
+  spelled         | "Tarif caisse de douze"          | [12]          | true
+  either          | "Prix HT carton de 6 ou 12"      | [6, 12]       | true
+  volume          | "Prix HT 6 x 75 cl"              | [6]           | false
+  times           | "Prix HT x6 bouteilles"          | [6]           | false
+  in_words        | "Prix HT les six bouteilles"     | [6]           | false
+}
+
+table CaseColumn | text: Str {
+  with_tax       | "Prix TTC carton"
+  retail         | "Retail price, 6 bottles"
+  ordered        | "Nb de cartons"
+  stock          | "Stock (cases)"
+  pallet         | "Cartons par palette"
+}
+
+test "a case's cost is shared only among as many bottles as its heading says" (
+  heading: CaseHeading,
+  other: CaseColumn,
+  figure_beside: Count,
+) {
+  (pack, count) = each(("Bouteille", 1), ("3", 3), ("x6", 6), ("carton de 12", 12))
+  pasted = read_sheet(
+    "Domaine;Vin;Format;{heading.text};{other.text}\nRoux;Morgon;{pack};58,20;{figure_beside}"
+  )
+  expect pasted.roles[3] == if heading.says_case { :pack_cost } else { :cost }
+
+  // Where she's asked, she answers that it's the pack's.
+  var roles = copy pasted.roles
+  roles[3] = :pack_cost
+  wines = merge([], Reading { roles }.rows_of(pasted)).wines
+  is_agreed = heading.counts.is_empty() or heading.counts.has(count)
+  meant: List<(Int, Int?)> = if is_agreed { [(count, none)] } else { [] }
+  expect wines.map(wine => (Int(wine.cost.count), wine.shelf_price())) == meant
+}
