@@ -138,7 +138,9 @@ What each column holds is guessed from its heading, and you can change any of th
   - Such a line needs no answer if it also has a bottle's or a pack's cost in a column that does say,
     and that cost is used. Beside a column for another format, "Prix HT 75 cl" says that it's for
     a bottle.
-  - A pack's count and format come from its line, even under a heading such as "carton de 6 x 75 cl".
+- **A pack's count and format come from its line,** even under a heading such as "carton de 6 x 75 cl".
+  A line whose count isn't the heading's is left out. A case's price with tax starts as "Ignore", and
+  so does a number of cases.
 - **Cells may be set apart by tabs, semicolons, commas or runs of spaces.** With spaces, a line that
   has an empty cell is read by where its cells stand, and is left out if the lines don't line up. A
   "-" is an empty cell, and a ditto mark or "idem" is the cell above.

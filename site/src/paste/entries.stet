@@ -1,7 +1,7 @@
 // Turns each row of a sheet into wines' costs and prices, or into the reason that it can't be.
 import ../rules/money { Amount, read_amount }
 import ../rules/wine { Cost, Count, Format, name_key }
-import ./packs { Pack, read_pack, split_format }
+import ./packs { Pack, counts_in_heading, read_pack, split_format }
 import ./sheet { Role, Sheet }
 import ./standing { Standing, standings_in }
 
@@ -21,6 +21,7 @@ pub type Problem =
   | no_grower
   | no_figures
   | no_count
+  | other_count(Count)
   | bottle_or_pack
   | second_cost
   | bad_pack(Text)
@@ -56,7 +57,9 @@ pub fn Reading.offers_in(self, sheet: Sheet) -> List<Offer> {
   claim every line in 0..sheet.rows.size { result.any(offer => offer.line == line) }
 
   standings = standings_in(sheet)
-  growers_heading = name_key(@cell(sheet.headings else [], :grower))
+  headings = sheet.headings else []
+  growers_heading = name_key(@cell(headings, :grower))
+  pack_counts = counts_in_heading(@cell(headings, :pack_cost))
 
   // Spreadsheets often name a grower only on the first of his rows.
   var grower = copy @grower, offers = List<Offer>()
@@ -74,7 +77,7 @@ pub fn Reading.offers_in(self, sheet: Sheet) -> List<Offer> {
       :under(format) => {
         named = @cell(cells, :grower)
         if not named.is_empty() and name_key(named) != growers_heading { grower = named }
-        @rows_for(cells, grower).map(row => row.under(format))
+        @rows_for(cells, grower, pack_counts).map(row => row.under(format))
       }
     }
 
@@ -160,7 +163,7 @@ data Title { grower: Str, name: Text, format: Text }
 
 // The line's own wine, and then one for each cost that it has in a format's column. Each is read
 // by itself, so a magnum that's sold out doesn't keep its bottle out.
-fn Reading.rows_for(self, cells: [Text], grower: Str) -> List<Row> {
+fn Reading.rows_for(self, cells: [Text], grower: Str, pack_counts: [Int]) -> List<Row> {
   claim not result.is_empty()
 
   // No cost is made up, and none is dropped unless a row is shown as left out.
@@ -196,7 +199,7 @@ fn Reading.rows_for(self, cells: [Text], grower: Str) -> List<Row> {
   (name, format) = split_format(@cell(cells, :wine))
   title = Title { grower, name, format }
   by_format = @roles.filter(role => role.format is not none and @is_filled(cells, role))
-  if by_format.is_empty() { return [row_of(() => @own_entry(cells, title))] }
+  if by_format.is_empty() { return [row_of(() => @own_entry(cells, title, pack_counts))] }
 
   own_format = some(@pack(cells, title.format).format) catch _ { none }
   has_own_cost =
@@ -205,7 +208,7 @@ fn Reading.rows_for(self, cells: [Text], grower: Str) -> List<Row> {
   if by_format.any(role => role.format == own_format) {
     if has_own_cost { rows.push(:left_out(:second_cost)) }
   } else if has_own_cost or @is_filled(cells, :price) {
-    rows.push(row_of(() => @own_entry(cells, title)))
+    rows.push(row_of(() => @own_entry(cells, title, pack_counts)))
   }
 
   prove by_format == columns
@@ -227,7 +230,8 @@ fn row_of(read_entry: fn() -> Entry fails Problem) -> Row {
   Row.entry(read_entry()) catch problem { Row.left_out(problem) }
 }
 
-fn Reading.own_entry(self, cells: [Text], title: Title) -> Entry {
+// `pack_counts` are those that the heading of the pack's cost allows, if it names any.
+fn Reading.own_entry(self, cells: [Text], title: Title, pack_counts: [Int]) -> Entry {
   claim if succeeds { @is_own_cost(cells, result.cost) }
 
   quote = Quote {
@@ -241,7 +245,15 @@ fn Reading.own_entry(self, cells: [Text], title: Title) -> Entry {
 
   name = @name(cells, title)
   pack = @pack(cells, title.format)
-  cost = quote.cost(pack.count else @count)
+  count = pack.count else @count
+  if quote.pack is not none
+      and count is some(known)
+      and not pack_counts.is_empty()
+      and not pack_counts.has(known) {
+    fail Problem.other_count(known)
+  }
+
+  cost = quote.cost(count)
   Entry { grower: title.grower, name, format: pack.format, cost, price }
 }
 

@@ -130,7 +130,7 @@ test "with no answer, a wine comes in at what its grower charges for it, or the 
 
     charged = figure(if is_by_case { cost.amount } else { line.each_bottle })
     lines.push(["Roux", "Cuvée {at}", "x{line.count}", charged, other_cell])
-    meant.push(cost)
+    if heading != :counted_case or line.count == 6 { meant.push(cost) }
     if said is none and other_cell.is_empty() and line.count > 1 { is_open = true }
   }
 

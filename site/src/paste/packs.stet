@@ -168,6 +168,30 @@ pub fn format_in_heading(heading: Str) -> Named {
   }
 }
 
+// How many bottles a heading says that its figure is for, as "carton de 6 ou 12" does. A number
+// only counts beside a pack's words, since it may be part of a date.
+pub fn counts_in_heading(heading: Str) -> List<Int> {
+  words = heading_words(heading)
+  var counts = List<Int>()
+  for at, word in words {
+    count = read_pack(word)?.count else continue
+    (previous, next) = (words.get(at - 1) else "", words.get(at + 1) else "")
+    is_counted = if previous == "or" {
+      not counts.is_empty()
+    } else {
+      previous is "x" | "de" | "of" | "par"
+        or meaning_of_word(previous) == :case
+        or next == "x"
+        or meaning_of_word(next) == :bottle
+        or (next.is_empty() and count is 6 | 12)
+    }
+
+    if count > 1 and is_counted { counts.push(count) }
+  }
+
+  counts
+}
+
 // A slash is read as "or", unless it's in "1/2". That may also be the start of a date.
 fn heading_words(heading: Str) -> List<Text> {
   folded = text_search.fold(heading.replace("½", " demi ")).replace("l'", " ").replace("l’", " ")

@@ -3,7 +3,7 @@
 import ../rules/money { read_amount }
 import ../rules/wine { Format, name_key }
 import ./cells { split_cells }
-import ./packs { format_in_heading, read_pack }
+import ./packs { counts_in_heading, format_in_heading, read_pack }
 
 // A plain `cost` is one that nobody has said is a bottle's or the pack's. A role that has a
 // `format` is the cost of one bottle of it, whichever format the line itself gives.
@@ -151,20 +151,24 @@ pub fn role_of(heading: Str) -> Role {
 }
 
 fn role_by_words(key: Str) -> Role {
+  is_for_case = mentions(key, "case carton caisse colis pack")
+  is_for_bottle = mentions(without_counted(key), "bouteille bottle btl unitaire unit col pu")
   if mentions(key, "ttc shelf retail current today vente actuel pvc boutique") {
-    return if mentions(key, "ht cost cout achat conseille recommended") { :ignored } else { :price }
+    is_for_several = not is_for_bottle and (is_for_case or not counts_in_heading(key).is_empty())
+    is_hers = not mentions(key, "ht cost cout achat conseille recommended")
+    return if is_hers and not is_for_several { :price } else { :ignored }
   }
 
   is_money = mentions(key, "prix price €")
   is_cost = mentions(key, "cost cout tarif achat ht pa pu")
-  is_for_case = mentions(key, "case carton caisse colis pack")
-  is_for_bottle = mentions(without_counted(key), "bouteille bottle btl unitaire unit col pu")
   if is_cost or (is_money and is_for_case) {
     if is_for_case == is_for_bottle { return :cost }
     return if is_for_case { :pack_cost } else { :bottle_cost }
   }
 
-  if is_money { return :ignored }
+  // "Nb de cartons" counts cases, and not the bottles in one.
+  counts_cases = not is_for_bottle and mentions(key, "cases cartons caisses packs")
+  if is_money or counts_cases { return :ignored }
   if mentions(key, "millesime vintage annee year") { return :vintage }
   is_in_liters = key.words().list().last() is some("l" | "litre" | "litres" | "liters")
   if (mentions(key, "contenance volume cl") or (is_in_liters and mentions(key, "format size")))
@@ -188,10 +192,10 @@ fn role_by_words(key: Str) -> Role {
 
 // Drops the word after a pack's count, since "carton de 6 bouteilles" isn't about one bottle.
 fn without_counted(key: Str) -> Text {
-  var kept = List<Str>(), previous = 0
+  var kept = List<Str>(), previous = 1
   for word in key.words() {
-    if not 1 < previous <= wine.max_count { kept.push(word) }
-    previous = word.to_int() else 0
+    if previous == 1 { kept.push(word) }
+    previous = read_pack(word)?.count else 1
   }
 
   kept.join(" ")

@@ -86,5 +86,8 @@ test "every format but the ordinary bottle has a column of its own" (format: For
 
 expect roles("Vin;Contenance du carton;Format (L)") == [:wine, :pack, :volume]
 
+expect roles("Vin;Bouteilles par carton;Qté/carton;Prix TTC bouteille")
+  == [:wine, :pack, :pack, :price]
+
 // A column that has the name and more is still the name's.
 expect roles("Vin et couleur;Cuvée / Mill.;Color;Mill") == [:wine, :wine, :colour, :vintage]

@@ -55,6 +55,8 @@ fn explain(problem: Problem) -> Text {
     :no_grower => "It has no grower. Give one above."
     :no_figures => "It has no cost or price."
     :no_count => "It doesn't say how many bottles the cost is for."
+    :other_count(count) =>
+      "Its pack has {count.with_noun("bottle", "bottles")}, but the cost's heading gives another number. Mend one or the other."
     :bottle_or_pack => "It doesn't say whether the cost is for a bottle or for the pack."
     :second_cost => "Its format has a cost column of its own, so its other cost isn't used."
     :bad_pack(text) => "“{text}” can't be read as a pack. Write it like “6 x 75 cl”."
