@@ -141,6 +141,11 @@ test "a case's price with tax isn't a shelf price, and a number of cases isn't a
   expect used_rows(["Domaine;Vin;Nb de cartons;Prix HT carton", "Roux;Morgon;10;58,20"]) == []
 }
 
+test "a figure that says “TTC” isn't a cost, and one that says “HT” isn't a shelf price" {
+  headings = "{by_case};Prix actuel"
+  expect used_rows([headings, "Roux;Morgon;6;69,84 € TTC", "Roux;Fleurie;6;66;18,25 HT"]) == []
+}
+
 fn question(roles: [Role]) -> Question? { Reading { roles }.question(read_sheet("")) }
 
 expect question([:grower, :price]) == :which_is_wine
