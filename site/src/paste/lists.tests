@@ -348,3 +348,25 @@ test "a case's cost is shared only among as many bottles as its heading says" (
   meant: List<(Int, Int?)> = if is_agreed { [(count, none)] } else { [] }
   expect wines.map(wine => (Int(wine.cost.count), wine.shelf_price())) == meant
 }
+
+table Suffix | text: Str | suits_cost: Bool | suits_price: Bool {
+  bare       | ""        | true             | true
+  euros      | " €"      | true             | true
+  before_tax | " € HT"   | true             | false
+  with_tax   | "ttc"     | false            | true
+  percent    | " %"      | false            | false
+}
+
+test "a line comes in just when each of its figures is of its column's kind" (
+  on_cost: Suffix,
+  on_price: Suffix,
+  amount: Charge,
+) {
+  heading = each("Prix HT", "Prix HT carton", "Prix HT bouteille", "Prix HT magnum")
+  format = if heading == "Prix HT magnum" { "magnum" } else { "bouteille" }
+  wines = paste([
+    ["Domaine", "Vin", "Format", heading, "Prix actuel"],
+    ["Roux", "Morgon", format, "{figure(amount)}{on_cost.text}", "18,50{on_price.text}"],
+  ]).wines
+  expect wines.size == if on_cost.suits_cost and on_price.suits_price { 1 } else { 0 }
+}
