@@ -111,8 +111,9 @@ The brief leaves these open.
   price that was pasted for a wine is remembered.
 - A line that has both a pack's cost and a bottle's takes the pack's if its count is known, even if
   the bottle's is dearer. A bottle's is always used before one that doesn't say what it's for.
-- A line that's ambiguous, such as "1,234" or a case with no count, is left out with the reason. A cost
-  that looks like a bottle's taken for a case's is marked to check.
+- A line that's ambiguous, such as "1,234" or a case with no count, is left out with the reason. So is
+  one whose cost says "TTC", or whose shelf price says "HT". A cost that looks like a bottle's taken
+  for a case's is marked to check.
 
 ## How a list's columns are read
 

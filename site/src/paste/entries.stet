@@ -27,6 +27,7 @@ pub type Problem =
   | bad_pack(Text)
   | bad_volume(Text)
   | bad_amount(Text)
+  | wrong_tax(Text)
   | unknown_wine
   | several_growers
   // `of` is the place of the row that's used instead.
@@ -281,7 +282,13 @@ fn Reading.name(self, cells: [Text], title: Title) -> Text {
 fn Reading.amount(self, cells: [Text], role: Role) -> Amount? {
   text = @cell(cells, role)
   if text.is_empty() { return none }
-  read_amount(text) else fail Problem.bad_amount(text)
+  amount = read_amount(text) else fail Problem.bad_amount(text)
+  if text.has('%') { fail Problem.bad_amount(text) }
+  if text.lower_ascii().contains(if role == :price { "ht" } else { "ttc" }) {
+    fail Problem.wrong_tax(text)
+  }
+
+  amount
 }
 
 fn Reading.pack(self, cells: [Text], format_in_name: Str) -> Pack {

@@ -55,13 +55,13 @@ fn explain(problem: Problem) -> Text {
     :no_grower => "It has no grower. Give one above."
     :no_figures => "It has no cost or price."
     :no_count => "It doesn't say how many bottles the cost is for."
-    :other_count(count) =>
-      "Its pack has {count.with_noun("bottle", "bottles")}, but the cost's heading gives another number. Mend one or the other."
+    :other_count(count) => "Its pack has {count.with_noun("bottle", "bottles")}, but the cost's heading gives another number. Mend one or the other."
     :bottle_or_pack => "It doesn't say whether the cost is for a bottle or for the pack."
     :second_cost => "Its format has a cost column of its own, so its other cost isn't used."
     :bad_pack(text) => "“{text}” can't be read as a pack. Write it like “6 x 75 cl”."
     :bad_volume(text) => "“{text}” isn't the volume of any bottle that this page knows."
     :bad_amount(text) => "“{text}” isn't an amount in euros and cents."
+    :wrong_tax(text) => "“{text}” can't be used, since costs are before tax and prices include it."
     :unknown_wine => "No wine has this name and format yet. Paste its cost first."
     :several_growers => "Several growers make it. Give its grower above."
     :duplicate(_) => "It's on another line too, which is no cheaper, so that one is used."
