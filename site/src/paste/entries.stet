@@ -3,7 +3,7 @@ import ../rules/money { Amount, read_amount }
 import ../rules/wine { Cost, Count, Format, name_key }
 import ./packs { Pack, counts_in_heading, read_pack, split_format }
 import ./sheet { Role, Sheet }
-import ./standing { Standing, standings_in }
+import ./standing { standings_in }
 
 // How the merchant says that a sheet is to be read. `grower` and `count` are for the rows that
 // don't give their own.

@@ -370,3 +370,15 @@ test "a line comes in just when each of its figures is of its column's kind" (
   ]).wines
   expect wines.size == if on_cost.suits_cost and on_price.suits_price { 1 } else { 0 }
 }
+
+const scraps = `Vin|Prix HT carton de 6|Prix actuel|Format (L)|Morgon|Magnums|demi|½|é-|/|cl|6|9,70|"|idem|-|;|,| |   `
+
+test "no jumble of a list's parts makes the readers panic, or loses a line" (
+  drawn: List<List<u8>>,
+) {
+  parts = scraps.split('|').list()
+  text = drawn.map(line => line.map(at => parts[Int(at) % parts.size]).join("")).join("\n")
+  pasted = read_sheet(text)
+  offers = Reading { roles: pasted.roles, grower: "Roux" }.offers_in(pasted)
+  expect Set.of(offers.map(offer => offer.line)).size == pasted.rows.size
+}
