@@ -9,6 +9,30 @@ experimental, and it has only been tried in Chromium.
     stet prove
     stet release        # writes the site to site/dist
 
+## Questions for the owner
+
+The brief doesn't settle these, and each can give a wrong price or label.
+
+1. **Should a new vintage get a label when its price doesn't move?** It gets none, so the shelf goes
+   on showing the old year.
+2. **If a line's cost has changed but its shelf price is the one that was pasted last time, is that
+   price still today's?** It's believed, so correcting a cost after shelving brings the old price back
+   as today's. Ignoring it would be wrong if the shelf really has that price.
+3. **Should a line that's left out still keep its vintage in the cellar?** It doesn't, so 2025 takes
+   over from a 2024 whose line says "épuisé", and also from one whose line has a slip in it.
+4. **Should last year's list bring back a vintage that has been taken over?** It does, as a new wine.
+5. **Should the dearer cost win when a line has both a pack's and a bottle's?** The pack's does, so the
+   margin isn't kept on bottles that are bought singly. A wine that's on two lines takes the dearer,
+   but freight per case isn't counted in choosing it.
+6. **Should a wine keep its pack when a list gives only a bottle's cost?** It becomes a single bottle,
+   which then bears all of any freight per case.
+7. **Is "PVC" or "Prix public TTC" your shelf price?** It starts as that. In a grower's list it's his
+   advice, and replaces today's prices unless you set it to "Ignore".
+8. **Under "Prix HT carton", does a line that only says "Bouteille" or "Magnum" mean one bottle?** It's
+   read so, which makes the price far too high if the grower meant a case of them.
+9. **Should a name with "Mathusalem" or "Balthazar" be left out?** It's taken for a cuvée, and labeled
+   75 cl, unless the line gives its volume.
+
 ## Using it
 
 It opens on an example cellar, and every change to the cellar or its steps can be undone.
@@ -68,8 +92,8 @@ from a list that's been split into cells, with a role for each column.
   shown as left out.** The pack's cost is used if its count is known, then a bottle's, and last one
   that doesn't say what it's for, which is only used for a single bottle. **A cost is divided by a
   pack's count only if it's given as the pack's.** A format's column gives a wine of that format.
-  Reading an amount, a count or a line's own format is only tested, as is that a good line isn't left
-  out.
+  Reading an amount, a count or a line's own format is only tested, as is that the count agrees with
+  the heading's, and that a good line isn't left out.
 - **A paste keeps every wine, with its lock, its own minimum and its ladders,** unless you have it clear
   the example first. **It renames a wine only to a later vintage, and never past one that you have.
   It takes no freight charge off a wine.** That a later vintage does take over, and that a new wine
@@ -80,14 +104,15 @@ from a list that's been split into cells, with a role for each column.
 - **Pasting the same list again, with the same choices, changes nothing.** That holds after its prices
   are shelved too, unless you ask to go back to the list's. The proof is for a cellar that has no wine
   twice, and **no paste puts one in twice.** Only a backup that was edited by hand can, and that case is
-  tested.
+  tested. So is that the shelf prices stay when other costs have come in between.
 
 ### Only tested
 
 Besides those above, these are only tested: that a run or a paste finishes without a fault, the
-reason that's given for a price, splitting a list and guessing its columns, which spellings count as
-one name and which words as a vintage, the preview, saving and undo, and all that the page draws or
-exports. Nothing has been tried on a real printer, or with a screen reader.
+reason that's given for a price, splitting a list and guessing its columns, which lines its headings
+are meant for, which spellings count as one name and which words as a vintage, the preview, saving
+and undo, and all that the page draws or exports. Nothing has been tried on a real printer, or with
+a screen reader.
 
 ## What was decided
 
