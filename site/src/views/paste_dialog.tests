@@ -266,3 +266,41 @@ test "a repeat's note names the ignored column that tells the two apart" {
   tab.click("Use 2 lines")
   expect new_prices(tab) == ["Morgon Charmes at 19,50 €", "Morgon Corcelette at 21,50 €"]
 }
+
+const priced_headings = "Domaine;Vin;Colisage;Prix HT carton;Prix actuel"
+
+// Pastes a wine at 18,50 € and shelves it at 28,00 €, and then pastes it with its cost corrected.
+fn correct_a_cost(shelf_price: Str) -> BrowserTab {
+  tab = open_page()
+  paste_list(tab, "{priced_headings}\nRoux;Morgon 2024;6;85,20;18,50")
+  tab.click("Use 1 line")
+  expect shown(tab, ".price") == ["28,00 €"]
+  mark_shelved(tab)
+  tab.click(css("[role=tab]", showing: "Prices"))
+  paste_list(tab, "{priced_headings}\nRoux;Morgon 2024;6;55,20;{shelf_price}")
+  tab
+}
+
+test "correcting a cost after shelving keeps today's price, so the wine gets its label" {
+  tab = correct_a_cost("18,50")
+  tab.click("Use 1 line")
+  expect shown(tab, ".today, .price") == ["28,00 €", "18,50 €"]
+  open_labels(tab)
+  expect tab.count(css(".label")) == 1 and shown(tab, ".was") == ["Was 28,00 €"]
+}
+
+test "a corrected line's old shelf price comes back if she asks for it" {
+  tab = correct_a_cost("18,50")
+  tab.click("Go back to this list's shelf prices")
+  tab.click("Use 1 line")
+  expect shown(tab, ".today, .price") == ["18,50 €", "18,50 €"]
+  open_labels(tab)
+  expect tab.is_visible("No price moves") and tab.count(css(".label")) == 0
+}
+
+test "a corrected line's new shelf price is believed without asking" {
+  tab = correct_a_cost("19,90")
+  expect not tab.is_visible("Go back to this list's shelf prices")
+  tab.click("Use 1 line")
+  expect shown(tab, ".today") == ["19,90 €"]
+}
