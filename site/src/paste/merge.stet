@@ -47,11 +47,18 @@ spec fn is_still_named(before: Wine, after: Wine, known: [Wine], choices: Choice
       }))
 }
 
+// Whether today's price has stayed, or has become some other than the one that was last pasted.
+spec fn has_not_gone_back(before: Wine, after: Wine, choices: Choices) -> Bool {
+  after.shelf == before.shelf or after.shelf != before.pasted_shelf or choices.restores_prices
+}
+
 // The book once the list is in.
 pub fn with_list(book: Book, pasted: [Row], choices: Choices) -> Book {
   claim every before in book.cellar.wines {
     any after in result.cellar.wines {
-      is_kept(before, after) and is_still_named(before, after, book.cellar.wines, choices)
+      is_kept(before, after)
+        and is_still_named(before, after, book.cellar.wines, choices)
+        and has_not_gone_back(before, after, choices)
     }
   }
 
@@ -132,6 +139,7 @@ pub fn merge(known: [Wine], pasted: [Row], choices: Choices = Choices {}) -> Mer
   claim result.wines.size >= known.size
   claim every at, wine in known { is_kept(wine, result.wines[at]) }
   claim every at, wine in known { is_still_named(wine, result.wines[at], known, choices) }
+  claim every at, wine in known { has_not_gone_back(wine, result.wines[at], choices) }
   claim if have_own_keys(known) { have_own_keys(result.wines) }
 
   // A wine changes, or is added, only for a row that's about it.
@@ -220,6 +228,7 @@ fn merge_rows(known: [Wine], rows: [Row], spellings: Map<Text, Text>, choices: C
   claim result.wines.size >= known.size
   claim every at, wine in known { is_kept(wine, result.wines[at]) }
   claim every at, wine in known { is_still_named(wine, result.wines[at], known, choices) }
+  claim every at, wine in known { has_not_gone_back(wine, result.wines[at], choices) }
   claim have_taken(result.wines, rows, choices)
   claim come_of(result.wines, known, rows, rows.size)
   claim if have_own_keys(known) and have_taken(known, rows, choices) { result.wines == known }
@@ -236,6 +245,7 @@ fn merge_rows(known: [Wine], rows: [Row], spellings: Map<Text, Text>, choices: C
     invariant wines.size >= known.size and outcomes.size == done
     invariant every at, wine in known { is_kept(wine, wines[at]) }
     invariant every at, wine in known { is_still_named(wine, wines[at], known, choices) }
+    invariant every at, wine in known { has_not_gone_back(wine, wines[at], choices) }
     invariant every line in 0..done { is_placed(rows[line], wines, known.size, places, choices) }
     invariant come_of(wines, known, rows, done)
     invariant if have_own_keys(known) { have_own_keys(wines) }
@@ -293,7 +303,7 @@ fn is_stale(entry: Entry, wine: Wine) -> Bool {
 }
 
 fn updated(wine: Wine, entry: Entry, choices: Choices) -> Wine {
-  claim is_kept(wine, result)
+  claim is_kept(wine, result) and has_not_gone_back(wine, result, choices)
   claim if name_key(wine.grower) == name_key(entry.grower) and wine.format == entry.format {
     has_taken(result, entry, choices)
   }

@@ -148,6 +148,42 @@ test "a list that comes again leaves the shelves alone, whatever costs have come
     == shelved.map(wine => wine.shelf)
 }
 
+// There are only a few prices, so that they often come again.
+type FewPrices = Int where 1850 <= it <= 1852
+
+type ShelfEvent =
+  | set_by_hand(FewPrices)
+  | pasted(cost: Cost?, price: FewPrices?, is_next_vintage: Bool, restores_prices: Bool)
+
+test "a pasted shelf price is believed just when it's not the last one, or she asks for it" (
+  events: List<ShelfEvent>,
+) {
+  var wine = copy morgon, year = 2024, today = 1850, last_pasted: Int? = none
+  for event in events[..min(events.size, 50)] {
+    match event {
+      :set_by_hand(price) => (wine.shelf, today) = (price, price)
+      :pasted(cost, price, is_next_vintage, restores_prices) => {
+        if is_next_vintage and cost is not none { year += 1 }
+        entry = Entry {
+          grower: morgon.grower,
+          name: "Morgon {year}",
+          format: :bottle,
+          cost,
+          price: price.map(it => Amount(it)),
+        }
+
+        wine = merge([wine], [:entry(entry)], Choices { restores_prices }).wines[0]
+        if price is some(given) {
+          if restores_prices or last_pasted != given { today = given }
+          last_pasted = given
+        }
+      }
+    }
+
+    expect wine.shelf_price() == today
+  }
+}
+
 test "the preview's outcomes are all that a paste does" (
   earlier: List<DrawnRow>,
   drawn: List<DrawnRow>,
