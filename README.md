@@ -15,9 +15,6 @@ The brief doesn't settle these, and each can give a wrong price or label.
 
 1. **Should a new vintage get a label when its price doesn't move?** It gets none, so the shelf goes
    on showing the old year.
-2. **If a line's cost has changed but its shelf price is the one that was pasted last time, is that
-   price still today's?** It's believed, so correcting a cost after shelving brings the old price back
-   as today's. Ignoring it would be wrong if the shelf really has that price.
 3. **Should a line that's left out still keep its vintage in the cellar?** It doesn't, so 2025 takes
    over from a 2024 whose line says "épuisé", and also from one whose line has a slip in it.
 4. **Should last year's list bring back a vintage that has been taken over?** It does, as a new wine.
@@ -100,11 +97,12 @@ from a list that's been split into cells, with a role for each column.
   gets its grower's freight however the list spells him, are only tested.
 - **In a list that names its growers, each cost that was read comes in, or gives way to a dearer one
   for the same wine.** In any list, **a wine changes only for a row that's about it.** That the costs
-  come in from a list with no growers, and which shelf price a wine ends with, are only tested.
+  come in from a list with no growers, and that a new shelf price is believed, are only tested.
+- **A shelf price that you've set is never replaced by the one last pasted,** unless you ask.
 - **Pasting the same list again, with the same choices, changes nothing.** That holds after its prices
   are shelved too, unless you ask to go back to the list's. The proof is for a cellar that has no wine
   twice, and **no paste puts one in twice.** Only a backup that was edited by hand can, and that case is
-  tested. So is that the shelf prices stay when other costs have come in between.
+  tested.
 
 ### Only tested
 
@@ -131,9 +129,9 @@ The brief leaves these open.
 - A newer vintage takes over the last one's price, lock and ladders, unless the list has both or you
   turn that off. It comes in as a new wine if the list brings several new vintages, or lacks several
   of yours. If its price doesn't move, it gets no label.
-- If a line is pasted again unchanged, its old shelf price doesn't replace the one that has been set
-  since, unless you ask for that. Other costs may have come in between, but only the latest shelf
-  price that was pasted for a wine is remembered.
+- The shelf price that was last pasted for a wine doesn't replace one that has been set since,
+  whatever the line's cost or vintage, unless you tick "Go back to this list's shelf prices". Any
+  other is believed, since only the latest is remembered.
 - A line that has both a pack's cost and a bottle's takes the pack's if its count is known, even if
   the bottle's is dearer. A bottle's is always used before one that doesn't say what it's for.
 - A line that's ambiguous, such as "1,234" or a case with no count, is left out with the reason. So is

@@ -15,7 +15,8 @@ pub data Choices {
   restores_prices: Bool = false,
 }
 
-// `is_stale` says that the row is as it was last time, and the shelf has been repriced since.
+// `is_stale` says that the row has the shelf price that was last pasted, and the shelf has been
+// repriced since.
 pub type Outcome =
   | added(Wine)
   | known(before: Wine, after: Wine, is_stale: Bool)
@@ -32,7 +33,6 @@ spec fn is_kept(before: Wine, after: Wine) -> Bool {
     cost: after.cost,
     shelf: after.shelf,
     pasted_shelf: after.pasted_shelf,
-    pasted_cost: after.pasted_cost,
   }
 }
 
@@ -102,9 +102,7 @@ pub spec fn has_taken(wine: Wine, entry: Entry, choices: Choices) -> Bool {
   wine_key(wine) == entry_key(entry)
     and wine.cost == (entry.cost else wine.cost)
     and (if entry.price is some(price) {
-      wine.pasted_shelf == price
-        and (entry.cost is none or wine.pasted_cost == entry.cost)
-        and (wine.shelf == price or not choices.restores_prices)
+      wine.pasted_shelf == price and (wine.shelf == price or not choices.restores_prices)
     })
 }
 
@@ -296,10 +294,7 @@ fn merge_rows(known: [Wine], rows: [Row], spellings: Map<Text, Text>, choices: C
 }
 
 fn is_stale(entry: Entry, wine: Wine) -> Bool {
-  entry.price is not none
-    and entry.price == wine.pasted_shelf
-    and (entry.cost is none or entry.cost == wine.cost or entry.cost == wine.pasted_cost)
-    and wine.shelf != entry.price
+  entry.price is not none and entry.price == wine.pasted_shelf and wine.shelf != entry.price
 }
 
 fn updated(wine: Wine, entry: Entry, choices: Choices) -> Wine {
@@ -317,7 +312,6 @@ fn updated(wine: Wine, entry: Entry, choices: Choices) -> Wine {
   if entry.price is some(price) {
     if choices.restores_prices or not is_stale(entry, wine) { after.shelf = price }
     after.pasted_shelf = price
-    if entry.cost is not none { after.pasted_cost = entry.cost }
   }
 
   after

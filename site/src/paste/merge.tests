@@ -35,7 +35,6 @@ test "a known wine gets its new cost however it's spelled, and its magnum is ano
       cost: Cost { amount: 2200, count: 1 },
       shelf: 4100,
       pasted_shelf: 4100,
-      pasted_cost: Cost { amount: 2200, count: 1 },
     },
   ]
 }
@@ -91,8 +90,7 @@ test "a list that comes again doesn't undo the repricing, unless that's asked fo
   expect paste(repriced, list).outcomes == [:known(repriced[0], repriced[0], true)]
   expect paste(repriced, list, Choices { restores_prices: true }).wines[0].shelf == 1500
 
-  // With another cost it's another list, whose price is believed.
-  expect paste(repriced, costs("Roux;Morgon;6;61;15")).wines[0].shelf == 1500
+  expect paste(repriced, costs("Roux;Morgon;6;61;15")).wines[0].shelf == 1990
 }
 
 table DrawnName | text: Str {

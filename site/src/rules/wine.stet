@@ -1,4 +1,5 @@
 // One thing on the shelf. A magnum is a wine of its own, with its own price and label.
+import json { Json }
 import text_search
 import ./margin { Margin }
 import ./money { Amount, Price }
@@ -28,15 +29,15 @@ pub data Wine {
   cost: Cost,
   // The price that's on the shelf today. A new wine has none.
   shelf: Price? = none,
-  // The latest shelf price that was pasted, and the latest cost that came with one. Their line is
-  // known by them if it comes again.
+  // The latest shelf price that was pasted. If it comes again, it's no news about the shelf.
   pasted_shelf: Amount? = none,
-  pasted_cost: Cost? = none,
   // A price that was chosen by hand, and that no rule may move.
   lock: Amount? = none,
   // This takes the place of the shop's minimum margin.
   min_margin: Margin? = none,
 }
+
+pub Wine is Json { removed = ["pasted_cost"] }
 
 // One bottle's share of the case, rounded up to the cent.
 pub fn Cost.per_bottle(self) -> Int {

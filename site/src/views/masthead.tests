@@ -28,7 +28,7 @@ test "a backup brings back the wines, steps and ladders of an emptied cellar" {
   expect price_of(tab, "Vouvray Réserve 2022") == "18,90 €"
 }
 
-// This was written before a wine had a `pasted_cost`.
+// An early version of the page wrote this.
 const early_backup = [
   `{"book":{"cellar":{"wines":[{"id":1,"grower":"Roux","name":"Wine 1","format":"bottle",`,
   `"cost":{"amount":1000,"count":1},"shelf":1990,"pasted_shelf":1500},{"id":2,"grower":"Roux",`,
@@ -40,9 +40,11 @@ const early_backup = [
 ]
 
 test "an early backup opens as it was, and still knows the list that it came from" {
+  // A later one also saved the cost that came with a pasted price.
+  pasted = each("1500", `1500,"pasted_cost":{"amount":1000,"count":1}`)
   tab = open_page()
   tab.click("Backups")
-  open_backup(tab, early_backup.join(""))
+  open_backup(tab, early_backup.join("").replace("1500", pasted))
   expect in_wine(tab, "Wine 2", ".price, .why") == "25,00 €|Locked"
   expect shown(tab, ".figures dd")[6] == "1 of 1"
   paste_list(tab, "Roux;Wine 1;bouteille;10,00;15,00")
