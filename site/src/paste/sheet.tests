@@ -91,3 +91,6 @@ expect roles("Vin;Bouteilles par carton;Qté/carton;Prix TTC bouteille")
 
 // A column that has the name and more is still the name's.
 expect roles("Vin et couleur;Cuvée / Mill.;Color;Mill") == [:wine, :wine, :colour, :vintage]
+
+expect roles("Vin;Prix public TTC;Prix caveau TTC;Prix actuel TTC;PV TTC")
+  == [:wine, :ignored, :ignored, :price, :price]

@@ -304,3 +304,31 @@ test "a corrected line's new shelf price is believed without asking" {
   tab.click("Use 1 line")
   expect shown(tab, ".today") == ["19,90 €"]
 }
+
+// The example has this wine on the shelf at 18,50 €.
+fn paste_advice() -> BrowserTab {
+  tab = open_page()
+  paste_list(tab, "Domaine;Vin;Colisage;Prix HT carton;PVC\nClos Aubépin;Morgon 2024;6;63,00;21,50")
+  tab.click("Clear the example wines first")
+  tab
+}
+
+test "a grower's advice isn't taken for today's price, so the wine gets its label" {
+  tab = paste_advice()
+  expect tab.value("Column 5") == "ignored"
+  tab.click("Use 1 line")
+  tab.type("Find a wine", "Morgon 2024")
+  expect shown(tab, ".today, .price")[..2] == ["18,50 €", "21,50 €"]
+  open_labels(tab)
+  expect shown(tab, ".labels li").count(
+    label => label.contains("Morgon 2024")
+      and label.contains("21,50 €")
+      and label.contains("Was 18,50 €")
+  ) == 1
+}
+
+test "she can still take a grower's advice for today's price" {
+  tab = paste_advice()
+  tab.type("Column 5", "Today's shelf price")
+  expect in_wine(tab, "Morgon 2024", ".figure") == "10,50 €|21,50 €"
+}
