@@ -382,3 +382,43 @@ test "no jumble of a list's parts makes the readers panic, or loses a line" (
   offers = Reading { roles: pasted.roles, grower: "Roux" }.offers_in(pasted)
   expect Set.of(offers.map(offer => offer.line)).size == pasted.rows.size
 }
+
+table Advice  | text: Str {
+  pvc         | "PVC"
+  dotted      | "P.V.C."
+  ppc         | "ppc"
+  public      | "public"
+  cellar_door | "Caveau"
+  private     | "particulier"
+  plural      | "Particuliers"
+}
+
+table Wording | before: Str     | after: Str {
+  bare        | ""              | ""
+  with_tax    | "Prix "         | " TTC"
+  before_tax  | "Prix HT "      | ""
+  rate        | "Tarif "        | " 2027"
+  bracketed   | "Prix actuel (" | ")"
+  slashed     | "TTC/"          | "/bouteille"
+  starred     | "Prix TTC "     | "*"
+  by_case     | "Prix carton "  | ""
+  magnums     | "Prix HT "      | " magnum"
+}
+
+test "a column of a grower's prices to the public changes no wine" (
+  advice: Advice,
+  wording: Wording,
+  advised: Charge,
+  shelf: Charge?,
+) {
+  heading = "{wording.before}{advice.text}{wording.after}"
+  var lines: List<List<Text>> = [
+    ["Domaine", "Vin", "Colisage", "Prix HT carton", "Prix actuel"],
+    ["Roux", "Morgon", "6", "58,20", cell(shelf)],
+  ]
+
+  without = paste(lines).wines
+  lines[0].push(heading)
+  lines[1].push(figure(advised))
+  expect without.size == 1 and paste(lines).wines == without
+}
