@@ -23,8 +23,6 @@ The brief doesn't settle these, and each can give a wrong price or label.
    but freight per case isn't counted in choosing it.
 6. **Should a wine keep its pack when a list gives only a bottle's cost?** It becomes a single bottle,
    which then bears all of any freight per case.
-7. **Is "PVC" or "Prix public TTC" your shelf price?** It starts as that. In a grower's list it's his
-   advice, and replaces today's prices unless you set it to "Ignore".
 8. **Under "Prix HT carton", does a line that only says "Bouteille" or "Magnum" mean one bottle?** It's
    read so, which makes the price far too high if the grower meant a case of them.
 9. **Should a name with "Mathusalem" or "Balthazar" be left out?** It's taken for a cuvée, and labeled
@@ -142,6 +140,8 @@ The brief leaves these open.
 
 What each column holds is guessed from its heading, and you can change any of them.
 
+- **A heading with the word PVC, PPC, public, caveau or particulier** starts as "Ignore", since it's
+  the grower's advice or his own price to the public.
 - **A cost column that names a format other than 75 cl,** such as "Prix HT magnum" or "Prix HT 37,5 cl",
   gives the cost of one bottle of that format, and each filled cell is a wine of its own. The formats
   are 37,5 cl, 50 cl, 62 cl, 1 L, 1,5 L and 3 L.

@@ -150,6 +150,7 @@ table Between | text: Str                                         | is_alike: Bo
   swapped     | "Vin;Domaine;Colisage;Prix HT carton"             | false           | none
   by_volume   | "Domaine;Vin;Contenance;Prix HT carton"           | false           | none
   wider       | "Domaine;Vin;Colisage;Prix HT carton;Prix TTC"    | false           | none
+  advised     | "Domaine;Vin;Colisage;PVC"                        | false           | none
   magnums     | ";En magnum"                                      | none            | false
   halves      | "Demi-bouteilles"                                 | none            | false
   jeroboams   | ";Jéroboams;Colisage;Prix HT carton"              | true            | false

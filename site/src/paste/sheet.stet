@@ -1,5 +1,6 @@
 // Finds a pasted list's headings, and guesses what each column holds. The guess is only a start,
 // which the merchant sees and can correct.
+import unicode
 import ../rules/money { read_amount }
 import ../rules/wine { Format, name_key }
 import ./cells { split_cells }
@@ -54,7 +55,7 @@ pub fn read_sheet(text: Str) -> Sheet {
   least_cells = if cells.are_spaced() { width } else { 0 }
   fill_dittos(edit rows, least_cells)
 
-  roles = headings.map(it => roles_by_heading(it)) else roles_by_content(rows)
+  roles = headings.map(it => starting_roles(it)) else roles_by_content(rows)
   Sheet { titles: cells.rows[..at else 0], headings, rows, roles, least_cells }
 }
 
@@ -113,12 +114,37 @@ pub fn are_headings(row: [Text]) -> Bool {
   row.count(cell => not cell.is_empty()) > 1 and (has_wine or known > 1)
 }
 
+// A column of advice isn't read, but it still shows that its row is headings.
+fn starting_roles(headings: [Text]) -> List<Role> {
+  roles = roles_by_heading(headings)
+  List.filled_by(roles.size, at => if is_advice(headings[at]) { Role.ignored } else { roles[at] })
+}
+
+// What a grower advises, or charges the public himself, is neither her price nor her cost.
+fn is_advice(heading: Str) -> Bool {
+  key = " {letters_in(heading)} "
+  mentions(key, "pvc ppc public caveau particulier")
+    or key.contains(" p v c ")
+    or key.contains(" p p c ")
+}
+
+// The heading's key, with a space for each digit or sign, so that "PVC*" has the word "pvc".
+fn letters_in(heading: Str) -> Text {
+  var letters = ""
+  for character in name_key(heading).chars {
+    letters.push_char(if unicode.is_letter(character) { character } else { ' ' })
+  }
+
+  letters
+}
+
 fn roles_by_heading(headings: [Text]) -> List<Role> {
   roles = headings.map(heading => role_of(heading))
 
   // A column that's just called "Price" could be the grower's or the shop's. It's only guessed to
   // be the shop's if another column has the cost.
-  lacks_price = roles.any(role => role.is_cost()) and not roles.has(:price)
+  has_cost = headings.any(heading => role_of(heading).is_cost() and not is_advice(heading))
+  lacks_price = has_cost and not roles.has(:price)
 
   // Where each format has its column, "Prix HT 75 cl" is for one bottle, as the others are.
   has_formats = roles.any(role => role.format is not none)

@@ -94,3 +94,7 @@ expect roles("Vin et couleur;Cuvée / Mill.;Color;Mill") == [:wine, :wine, :colo
 
 expect roles("Vin;Prix public TTC;Prix caveau TTC;Prix actuel TTC;PV TTC")
   == [:wine, :ignored, :ignored, :price, :price]
+
+expect roles("Vin;Prix;Tarif particulier") == [:wine, :ignored, :ignored]
+expect roles("Domaine Roux;Tarif 2027\nVin;PVC") == [:wine, :ignored]
+expect roles("Vin;Prix TTC caveau*") == [:wine, :ignored]
