@@ -332,3 +332,27 @@ test "she can still take a grower's advice for today's price" {
   tab.type("Column 5", "Today's shelf price")
   expect in_wine(tab, "Morgon 2024", ".figure") == "10,50 €|21,50 €"
 }
+
+test "under “Prix HT carton”, a line that only says “Bouteille” has no count" {
+  tab = open_page()
+  paste_list(
+    tab,
+    "Domaine;Vin;Format;Prix HT carton\nRoux;Morgon 2024;Bouteille;58,20\nRoux;Morgon 2024;1 magnum;21,50",
+  )
+  expect shown(tab, ".note") == ["Left out It doesn't say how many bottles the cost is for.", "New"]
+  expect in_wine(tab, "Morgon 2024 · Magnum", "small, .figure")
+    == "Roux, 21,50 € / magnum|21,50 €|–"
+
+  tab.type("Pack, where the list gives none", "Case of 6")
+  expect shown(tab, ".preview .name small")
+    == ["Roux, 58,20 € / case of 6", "Roux, 21,50 € / magnum"]
+  expect shown(tab, ".preview .figure") == ["9,70 €", "–", "21,50 €", "–"]
+}
+
+test "under the example list's “Prix HT du colis”, “bouteille” is one bottle" {
+  tab = open_page()
+  tab.click("Paste costs")
+  tab.click("Try an example list")
+  expect in_wine(tab, "Riesling Grand Cru 2021", "small, .figure")
+    == "Domaine Weisskopf, 19,80 € / bottle|19,80 €|36,00 €"
+}
