@@ -423,3 +423,46 @@ test "a column of a grower's prices to the public changes no wine" (
   lines[1].push(figure(advised))
   expect without.size == 1 and paste(lines).wines == without
 }
+
+// What a line says of its pack, in its name and in a cell. `number` is any number of bottles.
+table Said     | suffix: Str       | text: Str     | format: Format | number: Count? {
+  nothing      | ""                | ""            | :bottle        | none
+  volume       | ""                | "150 cl"      | :magnum        | none
+  bottle       | ""                | "Bouteille"   | :bottle        | none
+  with_volume  | ""                | "btl 75 cl"   | :bottle        | none
+  magnum       | ""                | "Magnum"      | :magnum        | none
+  in_name      | " (magnum)"       | ""            | :magnum        | none
+  half_in_name | " demi-bouteille" | "37,5 cl"     | :half          | none
+  one          | ""                | "1"           | :bottle        | 1
+  single       | ""                | "Unité"       | :bottle        | 1
+  one_magnum   | ""                | "1 magnum"    | :magnum        | 1
+  named_three  | " magnum"         | "3"           | :magnum        | 3
+  case         | ""                | "carton de 6" | :bottle        | 6
+}
+
+fn Said.names_a_format(self) -> Bool { self is not :nothing | :volume }
+
+table PackHeading | text: Str            | says_case: Bool {
+  carton          | "Prix HT carton"     | true
+  slashed         | "Prix HT €/carton*"  | true
+  plural          | "Tarif CAISSES 2027" | true
+  english         | "Case price"         | true
+  parcel          | "Prix HT du colis"   | false
+  pack            | "Pack cost"          | false
+}
+
+test "a case's cost is only shared by a number of bottles that the line or the merchant gives" (
+  heading: PackHeading,
+  said: Said,
+  given: Count?,
+  amount: Charge,
+) {
+  pasted = read_sheet(
+    "Domaine;Vin;Format;{heading.text}\nRoux;Morgon{said.suffix};{said.text};{figure(amount)}"
+  )
+  reading = Reading { roles: [:grower, :wine, :pack, :pack_cost], count: given }
+  wines = merge([], reading.rows_of(pasted)).wines
+  unnumbered: Count? = if said.names_a_format() and not heading.says_case { 1 } else { given }
+  meant = (said.number else unnumbered).map(count => (said.format, Cost { amount, count }))
+  expect wines.first().map(wine => (wine.format, wine.cost)) == meant
+}
