@@ -23,8 +23,6 @@ The brief doesn't settle these, and each can give a wrong price or label.
    but freight per case isn't counted in choosing it.
 6. **Should a wine keep its pack when a list gives only a bottle's cost?** It becomes a single bottle,
    which then bears all of any freight per case.
-8. **Under "Prix HT carton", does a line that only says "Bouteille" or "Magnum" mean one bottle?** It's
-   read so, which makes the price far too high if the grower meant a case of them.
 9. **Should a name with "Mathusalem" or "Balthazar" be left out?** It's taken for a cuvée, and labeled
    75 cl, unless the line gives its volume.
 
@@ -165,6 +163,11 @@ What each column holds is guessed from its heading, and you can change any of th
 - **A pack's count and format come from its line,** even under a heading such as "carton de 6 x 75 cl".
   A line whose count isn't the heading's is left out. A case's price with tax starts as "Ignore", and
   so does a number of cases.
+  - Where the heading of the pack's cost says carton, caisse or case, a format alone gives no count,
+    whether it's "Bouteille", "75 cl" or a "magnum" in the name. The line takes the pack that you
+    give for the list, and without one its pack's cost isn't used. "1", "1 magnum" and "unité" are
+    counts.
+  - Under any other heading, such as "Prix HT du colis", "Bouteille" or "Magnum" is one bottle.
 - **Cells may be set apart by tabs, semicolons, commas or runs of spaces.** With spaces, a line that
   has an empty cell is read by where its cells stand, and is left out if the lines don't line up. A
   "-" is an empty cell, and a ditto mark or "idem" is the cell above.

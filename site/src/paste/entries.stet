@@ -2,7 +2,7 @@
 import ../rules/money { Amount, read_amount }
 import ../rules/wine { Cost, Count, Format, name_key }
 import ./packs { Pack, counts_in_heading, read_pack, split_format }
-import ./sheet { Role, Sheet }
+import ./sheet { Role, Sheet, names_a_case }
 import ./standing { standings_in }
 
 // How the merchant says that a sheet is to be read. `grower` and `count` are for the rows that
@@ -50,6 +50,13 @@ pub fn Reading.question(self, sheet: Sheet) -> Question? {
   if @rows_of(sheet).has(:left_out(:bottle_or_pack)) { :bottle_or_pack(column) } else { none }
 }
 
+// What the heading of the pack's cost says. `counts` are those that it allows, if it names any.
+data PackHeading { counts: List<Int>, is_case: Bool }
+
+fn PackHeading.of(heading: Str) -> PackHeading {
+  PackHeading { counts: counts_in_heading(heading), is_case: names_a_case(heading) }
+}
+
 // `line` is its place among the sheet's rows.
 pub data Offer { line: Size, row: Row }
 
@@ -60,7 +67,7 @@ pub fn Reading.offers_in(self, sheet: Sheet) -> List<Offer> {
   standings = standings_in(sheet)
   headings = sheet.headings else []
   growers_heading = name_key(@cell(headings, :grower))
-  pack_counts = counts_in_heading(@cell(headings, :pack_cost))
+  pack_heading = PackHeading.of(@cell(headings, :pack_cost))
 
   // Spreadsheets often name a grower only on the first of his rows.
   var grower = copy @grower, offers = List<Offer>()
@@ -78,7 +85,7 @@ pub fn Reading.offers_in(self, sheet: Sheet) -> List<Offer> {
       :under(format) => {
         named = @cell(cells, :grower)
         if not named.is_empty() and name_key(named) != growers_heading { grower = named }
-        @rows_for(cells, grower, pack_counts).map(row => row.under(format))
+        @rows_for(cells, grower, pack_heading).map(row => row.under(format))
       }
     }
 
@@ -164,7 +171,7 @@ data Title { grower: Str, name: Text, format: Text }
 
 // The line's own wine, and then one for each cost that it has in a format's column. Each is read
 // by itself, so a magnum that's sold out doesn't keep its bottle out.
-fn Reading.rows_for(self, cells: [Text], grower: Str, pack_counts: [Int]) -> List<Row> {
+fn Reading.rows_for(self, cells: [Text], grower: Str, heading: PackHeading) -> List<Row> {
   claim not result.is_empty()
 
   // No cost is made up, and none is dropped unless a row is shown as left out.
@@ -200,7 +207,7 @@ fn Reading.rows_for(self, cells: [Text], grower: Str, pack_counts: [Int]) -> Lis
   (name, format) = split_format(@cell(cells, :wine))
   title = Title { grower, name, format }
   by_format = @roles.filter(role => role.format is not none and @is_filled(cells, role))
-  if by_format.is_empty() { return [row_of(() => @own_entry(cells, title, pack_counts))] }
+  if by_format.is_empty() { return [row_of(() => @own_entry(cells, title, heading))] }
 
   own_format = some(@pack(cells, title.format).format) catch _ { none }
   has_own_cost =
@@ -209,7 +216,7 @@ fn Reading.rows_for(self, cells: [Text], grower: Str, pack_counts: [Int]) -> Lis
   if by_format.any(role => role.format == own_format) {
     if has_own_cost { rows.push(:left_out(:second_cost)) }
   } else if has_own_cost or @is_filled(cells, :price) {
-    rows.push(row_of(() => @own_entry(cells, title, pack_counts)))
+    rows.push(row_of(() => @own_entry(cells, title, heading)))
   }
 
   prove by_format == columns
@@ -221,7 +228,7 @@ fn Reading.rows_for(self, cells: [Text], grower: Str, pack_counts: [Int]) -> Lis
     }
 
     is_own = role.format == own_format
-    rows.push(row_of(() => @format_entry(cells, title, role, is_own)))
+    rows.push(row_of(() => @format_entry(cells, title, heading, role, is_own)))
   }
 
   rows
@@ -231,8 +238,7 @@ fn row_of(read_entry: fn() -> Entry fails Problem) -> Row {
   Row.entry(read_entry()) catch problem { Row.left_out(problem) }
 }
 
-// `pack_counts` are those that the heading of the pack's cost allows, if it names any.
-fn Reading.own_entry(self, cells: [Text], title: Title, pack_counts: [Int]) -> Entry {
+fn Reading.own_entry(self, cells: [Text], title: Title, heading: PackHeading) -> Entry {
   claim if succeeds { @is_own_cost(cells, result.cost) }
 
   quote = Quote {
@@ -246,11 +252,11 @@ fn Reading.own_entry(self, cells: [Text], title: Title, pack_counts: [Int]) -> E
 
   name = @name(cells, title)
   pack = @pack(cells, title.format)
-  count = pack.count else @count
+  count = @count_in(pack, heading)
   if quote.pack is not none
       and count is some(known)
-      and not pack_counts.is_empty()
-      and not pack_counts.has(known) {
+      and not heading.counts.is_empty()
+      and not heading.counts.has(known) {
     fail Problem.other_count(known)
   }
 
@@ -259,18 +265,30 @@ fn Reading.own_entry(self, cells: [Text], title: Title, pack_counts: [Int]) -> E
 }
 
 // It only gets the line's pack and shelf price if it has the line's own format.
-fn Reading.format_entry(self, cells: [Text], title: Title, role: Role, is_own: Bool) -> Entry {
+fn Reading.format_entry(
+  self,
+  cells: [Text],
+  title: Title,
+  heading: PackHeading,
+  role: Role,
+  is_own: Bool,
+) -> Entry {
   claim if succeeds and @is_filled(cells, role) { @is_from_column(cells, role, result) }
 
   format = role.format else panic("it's only called for a format's column")
   (count, price) = if is_own {
-    (@pack(cells, title.format).count else @count, @amount(cells, :price))
+    (@count_in(@pack(cells, title.format), heading), @amount(cells, :price))
   } else {
     (none, none)
   }
 
   cost = Quote { bottle: @amount(cells, role) }.cost(count)
   Entry { grower: title.grower, name: @name(cells, title), format, cost, price }
+}
+
+// "Magnum" alone is one magnum, unless the list's costs are for cases.
+fn Reading.count_in(self, pack: Pack, heading: PackHeading) -> Count? {
+  if pack.is_just_named and not heading.is_case { 1 } else { pack.count else @count }
 }
 
 fn Reading.name(self, cells: [Text], title: Title) -> Text {

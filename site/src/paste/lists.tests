@@ -335,7 +335,8 @@ test "a case's cost is shared only among as many bottles as its heading says" (
   other: CaseColumn,
   figure_beside: Count,
 ) {
-  (pack, count) = each(("Bouteille", 1), ("3", 3), ("x6", 6), ("carton de 12", 12))
+  (pack, count) =
+    each(("Bouteille", 1), ("1 bouteille", 1), ("3", 3), ("x6", 6), ("carton de 12", 12))
   pasted = read_sheet(
     "Domaine;Vin;Format;{heading.text};{other.text}\nRoux;Morgon;{pack};58,20;{figure_beside}"
   )
@@ -346,7 +347,8 @@ test "a case's cost is shared only among as many bottles as its heading says" (
   roles[3] = :pack_cost
   wines = merge([], Reading { roles }.rows_of(pasted)).wines
   is_agreed = heading.counts.is_empty() or heading.counts.has(count)
-  meant: List<(Int, Int?)> = if is_agreed { [(count, none)] } else { [] }
+  has_count = pack != "Bouteille" or not heading.says_case
+  meant: List<(Int, Int?)> = if is_agreed and has_count { [(count, none)] } else { [] }
   expect wines.map(wine => (Int(wine.cost.count), wine.shelf_price())) == meant
 }
 
@@ -364,7 +366,7 @@ test "a line comes in just when each of its figures is of its column's kind" (
   amount: Charge,
 ) {
   heading = each("Prix HT", "Prix HT carton", "Prix HT bouteille", "Prix HT magnum")
-  format = if heading == "Prix HT magnum" { "magnum" } else { "bouteille" }
+  format = if heading == "Prix HT magnum" { "1 magnum" } else { "1 bouteille" }
   wines = paste([
     ["Domaine", "Vin", "Format", heading, "Prix actuel"],
     ["Roux", "Morgon", format, "{figure(amount)}{on_cost.text}", "18,50{on_price.text}"],

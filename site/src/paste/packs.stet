@@ -5,8 +5,9 @@ import unicode
 import ../rules/money
 import ../rules/wine { Count, Format }
 
-// `count` is none if the text only gives a volume, or says nothing.
-pub data Pack { count: Count?, format: Format }
+// `count` is none if the text gives no number of bottles. `is_just_named` says that it then has a
+// word such as "bouteille" or "magnum", which may mean one of them or a case of them.
+pub data Pack { count: Count?, format: Format, is_just_named: Bool = false }
 
 type Meaning = count(Int) | named(Format) | volume(Format) | bottle | case | filler
 
@@ -54,8 +55,9 @@ pub fn read_pack(text: Str) -> Pack? {
   }
 
   if meanings.has(:case) and (count else 1) == 1 { return none }
-  if count is none and meanings.any(meaning => meaning is :bottle | :named(_)) { count = 1 }
-  Pack { count, format: format else :bottle }
+  if count is none and folded_words(text).any(word => word is "unite" | "single") { count = 1 }
+  is_just_named = count is none and meanings.any(meaning => meaning is :bottle | :named(_))
+  Pack { count, format: format else :bottle, is_just_named }
 }
 
 fn meanings_in(text: Str) -> List<Meaning>? {

@@ -18,14 +18,20 @@ test "a case of six is read in its usual spellings" {
 }
 
 expect read_pack("caisse de douze") == pack(12)
-expect read_pack("Bouteille") == pack(1)
-expect read_pack("Magnum") == pack(1, :magnum)
+expect read_pack("1 magnum") == pack(1, :magnum)
+expect read_pack("Unité") == pack(1)
+expect read_pack("6 unités") == pack(6)
 expect read_pack("3 magnums") == pack(3, :magnum)
 expect read_pack("6x1,5l") == pack(6, :magnum)
 expect read_pack("12 demi-bouteilles") == pack(12, :half)
-expect read_pack("1/2 bouteille") == pack(1, :half)
 expect read_pack("24 x 37,5 cl") == pack(24, :half)
-expect read_pack("Double magnum") == pack(1, :jeroboam)
+
+fn named(format: Format) -> Pack { Pack { count: none, format, is_just_named: true } }
+
+expect read_pack("Bouteille") == named(:bottle)
+expect read_pack("Magnum") == named(:magnum)
+expect read_pack("1/2 bouteille") == named(:half)
+expect read_pack("Double magnum") == named(:jeroboam)
 
 // A volume alone doesn't say whether the cost is for one bottle or for a case.
 expect read_pack("75 cl") == pack(none)

@@ -128,6 +128,9 @@ fn is_advice(heading: Str) -> Bool {
     or key.contains(" p p c ")
 }
 
+// A "colis" or a "pack" may well be one bottle, but these never are.
+pub fn names_a_case(heading: Str) -> Bool { mentions(letters_in(heading), "carton caisse case") }
+
 // The heading's key, with a space for each digit or sign, so that "PVC*" has the word "pvc".
 fn letters_in(heading: Str) -> Text {
   var letters = ""

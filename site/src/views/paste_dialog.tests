@@ -340,8 +340,7 @@ test "under “Prix HT carton”, a line that only says “Bouteille” has no c
     "Domaine;Vin;Format;Prix HT carton\nRoux;Morgon 2024;Bouteille;58,20\nRoux;Morgon 2024;1 magnum;21,50",
   )
   expect shown(tab, ".note") == ["Left out It doesn't say how many bottles the cost is for.", "New"]
-  expect in_wine(tab, "Morgon 2024 · Magnum", "small, .figure")
-    == "Roux, 21,50 € / magnum|21,50 €|–"
+  expect shown(tab, ".preview .name small").last() == "Roux, 21,50 € / magnum"
 
   tab.type("Pack, where the list gives none", "Case of 6")
   expect shown(tab, ".preview .name small")
