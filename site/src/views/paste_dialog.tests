@@ -305,11 +305,18 @@ test "a corrected line's new shelf price is believed without asking" {
   expect shown(tab, ".today") == ["19,90 €"]
 }
 
+fn paste_into_example(tab: BrowserTab, list: Str) {
+  paste_list(tab, list)
+  tab.click("Clear the example wines first")
+}
+
 // The example has this wine on the shelf at 18,50 €.
 fn paste_advice() -> BrowserTab {
   tab = open_page()
-  paste_list(tab, "Domaine;Vin;Colisage;Prix HT carton;PVC\nClos Aubépin;Morgon 2024;6;63,00;21,50")
-  tab.click("Clear the example wines first")
+  paste_into_example(
+    tab,
+    "Domaine;Vin;Colisage;Prix HT carton;PVC\nClos Aubépin;Morgon 2024;6;63,00;21,50",
+  )
   tab
 }
 
@@ -354,4 +361,29 @@ test "under the example list's “Prix HT du colis”, “bouteille” is one bo
   tab.click("Try an example list")
   expect in_wine(tab, "Riesling Grand Cru 2021", "small, .figure")
     == "Domaine Weisskopf, 19,80 € / bottle|19,80 €|36,00 €"
+}
+
+// The example has these at 126,00 € for three, and charges 3,60 € on each case.
+const champagne_magnums = "Domaine;Vin;Prix HT magnum\nChampagne Lenoir-Vasseur;Brut Tradition"
+
+test "magnums that she buys by three are unchanged by the same cost for each" {
+  tab = open_page()
+  paste_into_example(tab, "{champagne_magnums};42,00")
+  expect shown(tab, ".note") == ["Unchanged"]
+  tab.click("Use 1 line")
+  expect price_of(tab, "Brut Tradition · Magnum") == "76,00 €"
+}
+
+test "magnums that she buys by three still share their case's freight at a new cost" {
+  tab = open_page()
+  paste_into_example(tab, "{champagne_magnums};45,00")
+  tab.click("Use 1 line")
+  expect in_wine(tab, "Brut Tradition · Magnum", ".wine small, .cost, .price")
+    == "135,00 € / 3 × 1,5 L|47,10 €|81,00 €"
+}
+
+test "a line that says that its pack is one makes a wine a single bottle" {
+  tab = open_page()
+  paste_into_example(tab, "Domaine;Vin;Colisage;Prix HT bouteille\nClos Aubépin;Morgon 2024;1;9,70")
+  expect shown(tab, ".preview .name small") == ["Clos Aubépin, 9,70 € / bottle"]
 }
