@@ -468,3 +468,57 @@ test "a case's cost is only shared by a number of bottles that the line or the m
   meant = (said.number else unnumbered).map(count => (said.format, Cost { amount, count }))
   expect wines.first().map(wine => (wine.format, wine.cost)) == meant
 }
+
+table CostColumn | text: Str {
+  bottle         | "Prix HT bouteille"
+  unsaid         | "Prix HT"
+  magnum         | "Prix HT magnum"
+  parcel         | "Prix HT du colis"
+}
+
+test "a wine's pack only changes for a number of bottles, or for a cost that's the pack's" (
+  said: Said,
+  given: Count?,
+  had: Cost?,
+  amount: Charge,
+  is_next_vintage: Bool,
+) {
+  column = each(CostColumn.bottle, :unsaid, :magnum, :parcel)
+  format = if column == :magnum { Format.magnum } else { said.format }
+  known: List<Wine> = if had is some(cost) {
+    [Wine { id: 1, grower: "Roux", name: "Morgon 2024", format, cost }]
+  } else {
+    []
+  }
+
+  name = if is_next_vintage { "Morgon 2025" } else { "Morgon 2024" }
+  pasted = read_sheet(
+    "Domaine;Vin;Format;{column.text}\nRoux;{name}{said.suffix};{said.text};{figure(amount)}"
+  )
+  rows = Reading { roles: pasted.roles, count: given }.rows_of(pasted)
+
+  // What's said of one format is no number for another.
+  number: Count? = if format != said.format {
+    none
+  } else if said.names_a_format() {
+    said.number
+  } else {
+    given
+  }
+
+  is_one = number == 1 or (number is none and said.names_a_format())
+  count: Count = number else had?.count else 1
+  meant: Cost? = match column {
+    :parcel => if is_one {
+      Cost { amount, count: 1 }
+    } else {
+      number.map(it => Cost { amount, count: it })
+    }
+    :unsaid if not is_one => none
+    else => Cost { amount: amount * count, count }
+  }
+
+  wines = merge(known, rows).wines
+  expect wines.size <= 1 and wines.first()?.cost == if meant is none { had } else { meant }
+  expect merge(wines, rows).wines == wines
+}
