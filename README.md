@@ -21,8 +21,6 @@ The brief doesn't settle these, and each can give a wrong price or label.
 5. **Should the dearer cost win when a line has both a pack's and a bottle's?** The pack's does, so the
    margin isn't kept on bottles that are bought singly. A wine that's on two lines takes the dearer,
    but freight per case isn't counted in choosing it.
-6. **Should a wine keep its pack when a list gives only a bottle's cost?** It becomes a single bottle,
-   which then bears all of any freight per case.
 9. **Should a name with "Mathusalem" or "Balthazar" be left out?** It's taken for a cuvée, and labeled
    75 cl, unless the line gives its volume.
 
@@ -92,8 +90,9 @@ from a list that's been split into cells, with a role for each column.
   It takes no freight charge off a wine.** That a later vintage does take over, and that a new wine
   gets its grower's freight however the list spells him, are only tested.
 - **In a list that names its growers, each cost that was read comes in, or gives way to a dearer one
-  for the same wine.** In any list, **a wine changes only for a row that's about it.** That the costs
-  come in from a list with no growers, and that a new shelf price is believed, are only tested.
+  for the same wine.** In any list, **a wine changes only for a row that's about it, and keeps its
+  pack if that row gives none.** Telling which rows give none is only tested, as is that the costs
+  come in from a list with no growers, and that a new shelf price is believed.
 - **A shelf price that you've set is never replaced by the one last pasted,** unless you ask.
 - **Pasting the same list again, with the same choices, changes nothing.** That holds after its prices
   are shelved too, unless you ask to go back to the list's. The proof is for a cellar that has no wine
@@ -128,6 +127,10 @@ The brief leaves these open.
 - The shelf price that was last pasted for a wine doesn't replace one that has been set since,
   whatever the line's cost or vintage, unless you tick "Go back to this list's shelf prices". Any
   other is believed, since only the latest is remembered.
+- If a line's cost isn't given as a pack's, and no number of bottles is given, a wine that you have
+  keeps its pack, as does a vintage that takes over from it. A new wine is a single bottle. A format
+  alone isn't a number, but the pack that you give for the list is, on the lines that take it. No
+  pack can cost over a million euros, so a wine whose pack would becomes a single bottle.
 - A line that has both a pack's cost and a bottle's takes the pack's if its count is known, even if
   the bottle's is dearer. A bottle's is always used before one that doesn't say what it's for.
 - A line that's ambiguous, such as "1,234" or a case with no count, is left out with the reason. So is

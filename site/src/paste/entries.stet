@@ -10,7 +10,15 @@ import ./standing { standings_in }
 pub data Reading { roles: List<Role>, grower: Text = "", count: Count? = none }
 
 // It has a cost, a price or both. `grower` is empty if the whole list names none.
-pub data Entry { grower: Text, name: Text, format: Format, cost: Cost?, price: Amount? }
+pub data Entry {
+  grower: Text,
+  name: Text,
+  format: Format,
+  cost: Cost?,
+  price: Amount?,
+  // The cost is one bottle's, and nothing says how many bottles there are to a pack.
+  keeps_pack: Bool = false,
+} where not keeps_pack or cost?.count == 1
 
 pub type Problem =
   | too_many_cells
@@ -252,7 +260,8 @@ fn Reading.own_entry(self, cells: [Text], title: Title, heading: PackHeading) ->
 
   name = @name(cells, title)
   pack = @pack(cells, title.format)
-  count = @count_in(pack, heading)
+  number = @number_in(pack, heading)
+  count: Count? = if is_one_by_name(pack, heading) { 1 } else { number }
   if quote.pack is not none
       and count is some(known)
       and not heading.counts.is_empty()
@@ -261,7 +270,9 @@ fn Reading.own_entry(self, cells: [Text], title: Title, heading: PackHeading) ->
   }
 
   cost = quote.cost(count)
-  Entry { grower: title.grower, name, format: pack.format, cost, price }
+  is_packs = quote.pack is not none and count is not none
+  keeps_pack = cost is not none and not is_packs and number is none
+  Entry { grower: title.grower, name, format: pack.format, cost, price, keeps_pack }
 }
 
 // It only gets the line's pack and shelf price if it has the line's own format.
@@ -276,19 +287,25 @@ fn Reading.format_entry(
   claim if succeeds and @is_filled(cells, role) { @is_from_column(cells, role, result) }
 
   format = role.format else panic("it's only called for a format's column")
-  (count, price) = if is_own {
-    (@count_in(@pack(cells, title.format), heading), @amount(cells, :price))
+  (number, price) = if is_own {
+    (@number_in(@pack(cells, title.format), heading), @amount(cells, :price))
   } else {
     (none, none)
   }
 
-  cost = Quote { bottle: @amount(cells, role) }.cost(count)
-  Entry { grower: title.grower, name: @name(cells, title), format, cost, price }
+  cost = Quote { bottle: @amount(cells, role) }.cost(number)
+  keeps_pack = cost is not none and number is none
+  Entry { grower: title.grower, name: @name(cells, title), format, cost, price, keeps_pack }
 }
 
 // "Magnum" alone is one magnum, unless the list's costs are for cases.
-fn Reading.count_in(self, pack: Pack, heading: PackHeading) -> Count? {
-  if pack.is_just_named and not heading.is_case { 1 } else { pack.count else @count }
+fn is_one_by_name(pack: Pack, heading: PackHeading) -> Bool {
+  pack.is_just_named and not heading.is_case
+}
+
+// The number of bottles that the line gives, or that the merchant has given for it.
+fn Reading.number_in(self, pack: Pack, heading: PackHeading) -> Count? {
+  if is_one_by_name(pack, heading) { none } else { pack.count else @count }
 }
 
 fn Reading.name(self, cells: [Text], title: Title) -> Text {

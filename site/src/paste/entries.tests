@@ -16,6 +16,18 @@ fn entry(
   :entry(Entry { grower, name, format, cost: Cost { amount, count }, price })
 }
 
+// A cost for one bottle, on a line that gives no number of them.
+fn packless(name: Str, amount: Amount, format: Format = :bottle) -> Row {
+  :entry(Entry {
+    grower: "Roux",
+    name,
+    format,
+    cost: Cost { amount, count: 1 },
+    price: none,
+    keeps_pack: true,
+  })
+}
+
 test "a list may mix bottles, magnums and cases" {
   text = """
     Domaine;Vin;Millésime;Conditionnement;Prix HT colis;Prix actuel
@@ -35,7 +47,7 @@ test "a list may mix bottles, magnums and cases" {
 test "a cost per bottle is multiplied up to its case" {
   text = "Vin;Contenance;Colisage;Prix unitaire HT\nMorgon;75;6;9,70\nMorgon;3;;55"
   expect rows(text, grower: "Roux")
-    == [entry("Morgon", 5820, 6), entry("Morgon", 5500, 1, format: :jeroboam)]
+    == [entry("Morgon", 5820, 6), packless("Morgon", 5500, format: :jeroboam)]
 }
 
 test "a pack's cost needs a count, which the merchant can give for the whole list" {
@@ -113,7 +125,7 @@ test "two spaces in a name don't keep out a list that has commas" {
 test "a volume that no known bottle has isn't a count of bottles" {
   headings = "Domaine;Vin;Contenance (L);Prix HT bouteille"
   expect used_rows([headings, "Roux;Morgon;0,75;9,70", "Roux;Morgon;6;120"])
-    == [entry("Morgon", 970, 1)]
+    == [packless("Morgon", 970)]
 }
 
 test "a format in a wine's name is read in its usual spellings" {
@@ -164,7 +176,7 @@ fn with_magnums(line: Str, count: Count? = none) -> List<Row> {
 }
 
 test "a line's pack and shelf price stay with the format that it gives" {
-  magnum = entry("Morgon", 2150, 1, format: :magnum)
+  magnum = packless("Morgon", 2150, format: :magnum)
   expect with_magnums("Morgon;;9,70;21,50;18,50", count: 6)
     == [entry("Morgon", 5820, 6, price: 1850), magnum]
   expect with_magnums("Morgon;6;;21,50;18,50") == [
@@ -180,7 +192,7 @@ test "a line's pack and shelf price stay with the format that it gives" {
 }
 
 test "a format that can't be read doesn't keep out the line's other formats" {
-  magnum = entry("Morgon", 2150, 1, format: :magnum)
+  magnum = packless("Morgon", 2150, format: :magnum)
   sold_out = Row.left_out(:bad_amount("épuisé"))
   expect with_magnums("Morgon;6;9,70;épuisé") == [entry("Morgon", 5820, 6), sold_out]
   expect with_magnums("Morgon;6;épuisé;21,50") == [sold_out, magnum]
@@ -195,7 +207,7 @@ test "a cost that isn't said to be for a bottle or the pack is asked about, once
   expect reading.question(sheet) is none
   expect reading.rows_of(sheet) == [
     :left_out(:no_count),
-    entry("Morgon", 2200, 1, format: :magnum),
+    packless("Morgon", 2200, format: :magnum),
     :left_out(:bad_amount("épuisé")),
   ]
 
@@ -219,4 +231,4 @@ test with_colour {
 }
 
 expect rows("Couleur;Vin;Mill.;Prix HT magnum\nRouge;Sancerre;2025;30", grower: "Roux")
-  == [entry("Sancerre Rouge 2025", 3000, 1, format: :magnum)]
+  == [packless("Sancerre Rouge 2025", 3000, format: :magnum)]

@@ -1,8 +1,9 @@
 // Brings a pasted list into the wines that are already known. It never removes a wine, or touches a
 // lock, and a wine keeps its id, so it keeps its place on its ladders.
+import ../rules/money { Amount, max_amount }
 import ../rules/pricing { Book }
 import ../rules/recipe { Recipe, still_charges }
-import ../rules/wine { Wine, name_key }
+import ../rules/wine { Cost, Wine, name_key }
 import ./entries { Entry, Problem, Row }
 import ./growers { is_namesake, names_a_grower, spellings_of, with_makers }
 import ./matching { Key, entry_key, is_between, is_later_vintage, is_offer, places_for, wine_key }
@@ -100,7 +101,7 @@ pub spec fn have_own_keys(wines: [Wine]) -> Bool {
 // since, unless the list's prices are to be put back.
 pub spec fn has_taken(wine: Wine, entry: Entry, choices: Choices) -> Bool {
   wine_key(wine) == entry_key(entry)
-    and wine.cost == (entry.cost else wine.cost)
+    and wine.cost == cost_after(wine.cost, entry)
     and (if entry.price is some(price) {
       wine.pasted_shelf == price and (wine.shelf == price or not choices.restores_prices)
     })
@@ -123,13 +124,17 @@ spec fn is_about(row: Row, wine: Wine) -> Bool {
       or (entry.grower.is_empty() and is_namesake(wine, entry)))
 }
 
-// Whether the wine has the row's cost. If the row gives none, it has the cost that it had.
+// Whether the wine has the row's cost. If the row gives none, it has the cost that it had, and if
+// the row gives no pack, it has the pack that it had.
 spec fn has_cost_of(row: Row, wine: Wine, at: Int, known: [Wine]) -> Bool {
   :entry(entry) = row else return false
-  if entry.cost is some(cost) {
-    wine.cost == cost
+  if at < 0 or at >= known.size { return wine.cost == entry.cost }
+  had = known[at].cost
+  cost = entry.cost else return wine.cost == had
+  if entry.keeps_pack and cost.amount * had.count <= max_amount {
+    wine.cost.count == had.count and wine.cost.amount == cost.amount * had.count
   } else {
-    0 <= at < known.size and wine.cost == known[at].cost
+    wine.cost == cost
   }
 }
 
@@ -297,17 +302,25 @@ fn is_stale(entry: Entry, wine: Wine) -> Bool {
   entry.price is not none and entry.price == wine.pasted_shelf and wine.shelf != entry.price
 }
 
+// No pack can cost more than `max_amount`, so a bottle that's too dear for its pack stands alone.
+fn cost_after(had: Cost, entry: Entry) -> Cost {
+  cost = entry.cost else return had
+  if not entry.keeps_pack { return cost }
+  amount = Amount.of(cost.amount * had.count) else return cost
+  Cost { amount, count: had.count }
+}
+
 fn updated(wine: Wine, entry: Entry, choices: Choices) -> Wine {
   claim is_kept(wine, result) and has_not_gone_back(wine, result, choices)
   claim if name_key(wine.grower) == name_key(entry.grower) and wine.format == entry.format {
     has_taken(result, entry, choices)
   }
 
-  claim result.cost == (entry.cost else wine.cost)
+  claim result.cost == cost_after(wine.cost, entry)
   claim if wine_key(wine) == entry_key(entry) { result.name == wine.name }
   claim if has_taken(wine, entry, choices) { result == wine }
 
-  var after = Wine { ..wine, cost: entry.cost else wine.cost }
+  var after = Wine { ..wine, cost: cost_after(wine.cost, entry) }
   if wine_key(wine) != entry_key(entry) { after.name = entry.name }
   if entry.price is some(price) {
     if choices.restores_prices or not is_stale(entry, wine) { after.shelf = price }

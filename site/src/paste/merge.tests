@@ -62,6 +62,17 @@ test "a wine that's listed twice takes its dearer cost, and the price from eithe
   expect merged.outcomes.map(outcome => outcome == :left_out(:duplicate(1))) == [true, false, true]
 }
 
+test "a bottle that's too dear for a pack to hold comes in by itself" {
+  costs_after = ["166 666,66", "166 666,67"].map(
+    cost => paste(
+      [morgon],
+      "Grower;Wine;Bottle cost\nClos Aubépin;Morgon 2024;{cost}",
+    ).wines[0].cost
+  )
+  expect costs_after
+    == [Cost { amount: 99_999_996, count: 6 }, Cost { amount: 16_666_667, count: 1 }]
+}
+
 fn names_after(lines: Str, choices: Choices = Choices {}) -> List<(Int, Text)> {
   paste([morgon], costs(lines), choices).wines.map(wine => (wine.id, wine.name))
 }
@@ -100,7 +111,16 @@ table DrawnName | text: Str {
   undated       | "Crémant"
 }
 
-data DrawnRow { is_roux: Bool, name: DrawnName, is_magnum: Bool, cost: Cost?, price: Amount? }
+data DrawnRow {
+  is_roux: Bool,
+  name: DrawnName,
+  is_magnum: Bool,
+  cost: Cost?,
+  price: Amount?,
+  lacks_pack: Bool,
+}
+
+fn DrawnRow.keeps_pack(self) -> Bool { @lacks_pack and @cost?.count == 1 }
 
 fn DrawnRow.row(self) -> Row {
   @row_of(if @is_roux { "Roux" } else { "Petit" })
@@ -113,6 +133,7 @@ fn DrawnRow.row_of(self, grower: Str) -> Row {
     format: if @is_magnum { :magnum } else { :bottle },
     cost: @cost,
     price: @price,
+    keeps_pack: @keeps_pack(),
   })
 }
 
@@ -233,6 +254,19 @@ fn once_each(rows: [DrawnRow]) -> List<DrawnRow> {
   distinct
 }
 
+// The cost that a known wine gets from this row.
+fn DrawnRow.cost_over(self, wine: DrawnRow) -> Cost? {
+  (some(listed), some(had)) = (@cost, wine.cost) else return wine.cost
+  total = listed.amount * had.count
+  if @keeps_pack() and total <= max_amount {
+    Cost { amount: total, count: had.count }
+  } else {
+    listed
+  }
+}
+
+fn DrawnRow.as_wine(self) -> Row { DrawnRow { ..self, lacks_pack: false }.row() }
+
 // A plain version of a paste, for what the proofs leave open: when a vintage takes over, and which
 // shelf price a wine ends with. Neither list repeats a wine.
 fn slow_paste(known: [DrawnRow], rows: [DrawnRow], replaces_vintages: Bool) -> List<DrawnRow> {
@@ -255,7 +289,7 @@ fn slow_paste(known: [DrawnRow], rows: [DrawnRow], replaces_vintages: Bool) -> L
     if place is some(at) {
       wines[at] = DrawnRow {
         ..row,
-        cost: row.cost else known[at].cost,
+        cost: row.cost_over(known[at]),
         price: row.price else known[at].price,
       }
     } else if row.cost is not none {
@@ -285,7 +319,7 @@ test "a paste gives the wines that a slow version does" (
   wines = merge([], known.map(row => row.row())).wines
   merged = merge(wines, rows.map(row => row.row()), Choices { replaces_vintages })
   expect entries_of(merged.wines)
-    == slow_paste(known, rows, replaces_vintages).map(row => row.row())
+    == slow_paste(known, rows, replaces_vintages).map(row => row.as_wine())
 }
 
 test "a row that names no grower goes to the one wine that has its name, or else to none" (
@@ -301,9 +335,9 @@ test "a row that names no grower goes to the one wine that has its name, or else
 
     row = rows.first_where(it => it.is_same_wine(DrawnRow { ..wine, is_roux: true }))
       else return wine
-    DrawnRow { ..wine, cost: row.cost else wine.cost, price: row.price else wine.price }
+    DrawnRow { ..wine, cost: row.cost_over(wine), price: row.price else wine.price }
   })
 
   merged = merge(merge([], known.map(row => row.row())).wines, rows.map(row => row.row_of("")))
-  expect entries_of(merged.wines) == meant.map(row => row.row())
+  expect entries_of(merged.wines) == meant.map(row => row.as_wine())
 }
