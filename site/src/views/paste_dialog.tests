@@ -387,3 +387,42 @@ test "a line that says that its pack is one makes a wine a single bottle" {
   paste_into_example(tab, "Domaine;Vin;Colisage;Prix HT bouteille\nClos Aubépin;Morgon 2024;1;9,70")
   expect shown(tab, ".preview .name small") == ["Clos Aubépin, 9,70 € / bottle"]
 }
+
+const morgon_2023 = "Roux;Morgon 2023;6;55,20;18,50"
+const morgon_2024 = "Roux;Morgon 2024;6;63,00;"
+
+// Morgon 2024 takes over from the 2023 of her own list, and is shelved at 21,50 €.
+fn replace_a_vintage() -> BrowserTab {
+  tab = open_page()
+  for line in [morgon_2023, morgon_2024] {
+    paste_list(tab, "{priced_headings}\n{line}")
+    tab.click("Use 1 line")
+  }
+
+  mark_shelved(tab)
+  tab.click(css("[role=tab]", showing: "Prices"))
+  expect new_prices(tab) == ["Morgon 2024 at 21,50 €"]
+  tab
+}
+
+test "an old list doesn't bring back its vintage, unless vintages aren't to replace each other" {
+  tab = replace_a_vintage()
+  paste_list(tab, "{priced_headings}\n{morgon_2023}")
+  expect shown(tab, ".note") == [
+    "Left out You have Morgon 2024, which is later than any vintage of it in this list. To add this one too, turn off “A new vintage replaces the last”.",
+  ]
+  expect tab.is_disabled("Use 0 lines")
+
+  tab.click("A new vintage replaces the last")
+  expect shown(tab, ".note") == ["New"]
+  tab.click("Use 1 line")
+  expect new_prices(tab) == ["Morgon 2023 at 18,50 €", "Morgon 2024 at 21,50 €"]
+}
+
+test "an old vintage comes in from a list that has hers too" {
+  tab = replace_a_vintage()
+  paste_list(tab, "{priced_headings}\n{morgon_2023}\n{morgon_2024}")
+  expect shown(tab, ".note") == ["New", "Unchanged"]
+  tab.click("Use 2 lines")
+  expect new_prices(tab) == ["Morgon 2023 at 18,50 €", "Morgon 2024 at 21,50 €"]
+}
