@@ -55,6 +55,16 @@ pub spec fn is_between(key: Key, older: Key, newer: Key) -> Bool {
   is_later_vintage(key, older) and is_later_vintage(newer, key)
 }
 
+// Whether `mine` is a later vintage than this one, and than any other of the wine in the list.
+pub spec fn outdates(mine: Key, key: Key, rows: [Row]) -> Bool {
+  is_later_vintage(mine, key)
+    and (every row in rows {
+      if row is :entry(entry) and entry_key(entry).without_vintage() == key.without_vintage() {
+        is_later_vintage(mine, entry_key(entry))
+      }
+    })
+}
+
 // Whether the list offers the next vintage of a known wine, and no longer has the earlier.
 spec fn succeeds_to(newer: Key, older: Key, rows: [Row], keys: [Key]) -> Bool {
   is_later_vintage(newer, older)

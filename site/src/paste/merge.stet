@@ -6,7 +6,9 @@ import ../rules/recipe { Recipe, still_charges }
 import ../rules/wine { Cost, Wine, name_key }
 import ./entries { Entry, Problem, Row }
 import ./growers { is_namesake, names_a_grower, spellings_of, with_makers }
-import ./matching { Key, entry_key, is_between, is_later_vintage, is_offer, places_for, wine_key }
+import ./matching {
+  Key, entry_key, is_between, is_later_vintage, is_offer, outdates, places_for, wine_key,
+}
 import ./repeats { covers, has_no_repeats, without_duplicates }
 
 pub data Choices {
@@ -53,6 +55,13 @@ spec fn has_not_gone_back(before: Wine, after: Wine, choices: Choices) -> Bool {
   after.shelf == before.shelf or after.shelf != before.pasted_shelf or choices.restores_prices
 }
 
+// Whether it's a vintage that isn't known, of a wine whose list is older than one that is.
+spec fn is_outdated(key: Key, rows: [Row], known: [Wine], choices: Choices) -> Bool {
+  choices.replaces_vintages
+    and (every wine in known { wine_key(wine) != key })
+    and (any mine in known { outdates(wine_key(mine), key, rows) })
+}
+
 // The book once the list is in.
 pub fn with_list(book: Book, pasted: [Row], choices: Choices) -> Book {
   claim every before in book.cellar.wines {
@@ -61,6 +70,10 @@ pub fn with_list(book: Book, pasted: [Row], choices: Choices) -> Book {
         and is_still_named(before, after, book.cellar.wines, choices)
         and has_not_gone_back(before, after, choices)
     }
+  }
+
+  claim every wine in result.cellar.wines {
+    not is_outdated(wine_key(wine), pasted, book.cellar.wines, choices)
   }
 
   claim result.cellar.ladders == book.cellar.ladders
@@ -143,6 +156,7 @@ pub fn merge(known: [Wine], pasted: [Row], choices: Choices = Choices {}) -> Mer
   claim every at, wine in known { is_kept(wine, result.wines[at]) }
   claim every at, wine in known { is_still_named(wine, result.wines[at], known, choices) }
   claim every at, wine in known { has_not_gone_back(wine, result.wines[at], choices) }
+  claim every wine in result.wines { not is_outdated(wine_key(wine), pasted, known, choices) }
   claim if have_own_keys(known) { have_own_keys(result.wines) }
 
   // A wine changes, or is added, only for a row that's about it.

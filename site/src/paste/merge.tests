@@ -286,13 +286,18 @@ fn slow_paste(known: [DrawnRow], rows: [DrawnRow], replaces_vintages: Bool) -> L
       place = known.find(older)
     }
 
+    is_outdated = replaces_vintages
+      and known.any(
+        wine => wine.is_vintage_of(row)
+          and rows.all(other => not other.is_vintage_of(row) or Int(other.name) < Int(wine.name))
+      )
     if place is some(at) {
       wines[at] = DrawnRow {
         ..row,
         cost: row.cost_over(known[at]),
         price: row.price else known[at].price,
       }
-    } else if row.cost is not none {
+    } else if row.cost is not none and not is_outdated {
       wines.push(row)
     }
   }
