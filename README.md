@@ -17,7 +17,6 @@ The brief doesn't settle these, and each can give a wrong price or label.
    on showing the old year.
 3. **Should a line that's left out still keep its vintage in the cellar?** It doesn't, so 2025 takes
    over from a 2024 whose line says "épuisé", and also from one whose line has a slip in it.
-4. **Should last year's list bring back a vintage that has been taken over?** It does, as a new wine.
 5. **Should the dearer cost win when a line has both a pack's and a bottle's?** The pack's does, so the
    margin isn't kept on bottles that are bought singly. A wine that's on two lines takes the dearer,
    but freight per case isn't counted in choosing it.
@@ -89,8 +88,10 @@ from a list that's been split into cells, with a role for each column.
   the example first. **It renames a wine only to a later vintage, and never past one that you have.
   It takes no freight charge off a wine.** That a later vintage does take over, and that a new wine
   gets its grower's freight however the list spells him, are only tested.
-- **In a list that names its growers, each cost that was read comes in, or gives way to a dearer one
-  for the same wine.** In any list, **a wine changes only for a row that's about it, and keeps its
+- **With vintages replacing each other, no paste adds a vintage of a wine if you already have a later
+  one than any that was read from the list.** Which vintage the note names is only tested.
+- **In a list that names its growers, each other cost that was read comes in, or gives way to a dearer
+  one for the same wine.** In any list, **a wine changes only for a row that's about it, and keeps its
   pack if that row gives none.** Telling which rows give none is only tested, as is that the costs
   come in from a list with no growers, and that a new shelf price is believed.
 - **A shelf price that you've set is never replaced by the one last pasted,** unless you ask.
@@ -124,6 +125,10 @@ The brief leaves these open.
 - A newer vintage takes over the last one's price, lock and ladders, unless the list has both or you
   turn that off. It comes in as a new wine if the list brings several new vintages, or lacks several
   of yours. If its price doesn't move, it gets no label.
+- If you have a later vintage of a wine than any that a list gives, its lines for vintages that you
+  don't have are left out, and the note names yours. With "A new vintage replaces the last" turned
+  off, they come in as new wines. A line that can't be read gives no vintage, but one that only has a
+  shelf price does.
 - The shelf price that was last pasted for a wine doesn't replace one that has been set since,
   whatever the line's cost or vintage, unless you tick "Go back to this list's shelf prices". Any
   other is believed, since only the latest is remembered.

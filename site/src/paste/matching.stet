@@ -125,6 +125,34 @@ pub fn places_for(rows: [Row], keys: [Key], replaces_vintages: Bool) -> Map<Key,
   places
 }
 
+// For each listed vintage that isn't known, the place of the latest that is, if that outdates it.
+pub fn outdated_keys(rows: [Row], keys: [Key]) -> Map<Key, Size> {
+  claim every key, at in result {
+    not keys.has(key) and at < keys.size and outdates(keys[at], key, rows)
+  }
+
+  claim every row in rows {
+    if row is :entry(entry) and not keys.has(entry_key(entry)) {
+      result.has(entry_key(entry))
+        or (every mine in keys { not outdates(mine, entry_key(entry), rows) })
+    }
+  }
+
+  listed = listed_keys(rows).keys()
+  (ours, theirs, places) = (by_wine(keys), by_wine(listed), own_places(keys))
+  var outdated = Map<Key, Size>()
+  for key in listed {
+    wine = key.without_vintage() else continue
+    known = ours.get(wine) else continue
+    latest = known.max_by(it => it.name) else panic("no group is empty")
+    given = theirs.get(wine) else panic("each listed vintage is in a group")
+    if places.has(key) or given.any(it => it.name >= latest.name) { continue }
+    outdated[key] = places.get(latest) else panic("each known key has a place")
+  }
+
+  outdated
+}
+
 fn own_places(keys: [Key]) -> Map<Key, Size> {
   claim every key in keys { result.has(key) }
   claim every key, at in result { at < keys.size and keys[at] == key }
@@ -138,6 +166,8 @@ fn listed_keys(rows: [Row]) -> Set<Key> {
   claim every row in rows {
     if row is :entry(entry) { result.has(entry_key(entry)) }
   }
+
+  claim every key in result { lists(rows, key) }
 
   var listed = Set<Key>()
   for row in rows {

@@ -7,7 +7,8 @@ import ../rules/wine { Cost, Wine, name_key }
 import ./entries { Entry, Problem, Row }
 import ./growers { is_namesake, names_a_grower, spellings_of, with_makers }
 import ./matching {
-  Key, entry_key, is_between, is_later_vintage, is_offer, outdates, places_for, wine_key,
+  Key, entry_key, is_between, is_later_vintage, is_offer, outdated_keys, outdates, places_for,
+  wine_key,
 }
 import ./repeats { covers, has_no_repeats, without_duplicates }
 
@@ -120,12 +121,14 @@ pub spec fn has_taken(wine: Wine, entry: Entry, choices: Choices) -> Bool {
     })
 }
 
-// Whether each entry has been taken by a wine, unless there's none and the entry can't make one.
+// Whether each entry has been taken by a wine, unless there's none and the entry can't make one or
+// is outdated.
 pub spec fn have_taken(wines: [Wine], rows: [Row], choices: Choices) -> Bool {
   every row in rows {
     if row is :entry(entry) {
       (any wine in wines { has_taken(wine, entry, choices) })
         or (not is_offer(entry) and (every wine in wines { wine_key(wine) != entry_key(entry) }))
+        or is_outdated(entry_key(entry), rows, wines, choices)
     }
   }
 }
@@ -165,12 +168,15 @@ pub fn merge(known: [Wine], pasted: [Row], choices: Choices = Choices {}) -> Mer
       or (any row in pasted { is_about(row, wine) and has_cost_of(row, wine, at, known) })
   }
 
-  // In a list that names its growers, each cost comes in, or gives way to a dearer one.
+  // In a list that names its growers, each cost comes in, or gives way to a dearer one, unless its
+  // vintage is outdated.
   claim if every row in pasted {
     if row is :entry(entry) { not entry.grower.is_empty() }
   } {
     every row in pasted {
-      if row is :entry(entry) and entry.cost is not none {
+      if row is :entry(entry)
+          and entry.cost is not none
+          and not is_outdated(entry_key(entry), pasted, known, choices) {
         any wine in result.wines {
           wine_key(wine) == entry_key(entry) and covers(wine.cost, entry.cost)
         }
@@ -246,6 +252,7 @@ fn merge_rows(known: [Wine], rows: [Row], spellings: Map<Text, Text>, choices: C
   claim every at, wine in known { is_kept(wine, result.wines[at]) }
   claim every at, wine in known { is_still_named(wine, result.wines[at], known, choices) }
   claim every at, wine in known { has_not_gone_back(wine, result.wines[at], choices) }
+  claim every wine in result.wines { not is_outdated(wine_key(wine), rows, known, choices) }
   claim have_taken(result.wines, rows, choices)
   claim come_of(result.wines, known, rows, rows.size)
   claim if have_own_keys(known) and have_taken(known, rows, choices) { result.wines == known }
@@ -254,6 +261,7 @@ fn merge_rows(known: [Wine], rows: [Row], spellings: Map<Text, Text>, choices: C
 
   keys = known.map(wine => wine_key(wine))
   places = places_for(rows, keys, choices.replaces_vintages)
+  outdated = if choices.replaces_vintages { outdated_keys(rows, keys) } else { Map<Key, Size>() }
   prove every wine in known { places.has(wine_key(wine)) }
 
   var wines = copy known, outcomes = List<Outcome>()
@@ -263,11 +271,21 @@ fn merge_rows(known: [Wine], rows: [Row], spellings: Map<Text, Text>, choices: C
     invariant every at, wine in known { is_kept(wine, wines[at]) }
     invariant every at, wine in known { is_still_named(wine, wines[at], known, choices) }
     invariant every at, wine in known { has_not_gone_back(wine, wines[at], choices) }
-    invariant every line in 0..done { is_placed(rows[line], wines, known.size, places, choices) }
+    invariant every line in 0..done {
+      (rows[line] is :entry(entry) and outdated.has(entry_key(entry)))
+        or is_placed(rows[line], wines, known.size, places, choices)
+    }
+
+    invariant every wine in wines { not outdated.has(wine_key(wine)) }
     invariant come_of(wines, known, rows, done)
     invariant if have_own_keys(known) { have_own_keys(wines) }
     invariant if have_own_keys(known) and have_taken(known, rows, choices) { wines == known }
     invariant if offer_nothing_new(rows, known) { have_same_names(wines, known) }
+
+    if key_in(row, rows) is some(key) and outdated.get(key) is some(at) {
+      outcomes.push(:left_out(:outdated(known[at].name)))
+      continue
+    }
 
     match row {
       :left_out(problem) => outcomes.push(:left_out(problem))
@@ -310,6 +328,15 @@ fn merge_rows(known: [Wine], rows: [Row], spellings: Map<Text, Text>, choices: C
   }
 
   Merged { wines, outcomes }
+}
+
+// A repeat is about the same wine as the row that stands for it.
+fn key_in(row: Row, rows: [Row]) -> Key? {
+  match row {
+    :entry(entry) => entry_key(entry)
+    :left_out(:duplicate(of)) if rows.get(of) is some(:entry(entry)) => entry_key(entry)
+    :left_out(_) => none
+  }
 }
 
 fn is_stale(entry: Entry, wine: Wine) -> Bool {

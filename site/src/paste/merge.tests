@@ -84,7 +84,25 @@ test "a newer vintage takes the place of the last, if that's the only way to rea
     == [(7, "Morgon 2024"), (8, "Morgon 2025")]
   expect names_after("{newer}\n;Morgon 2024;6;54") == [(7, "Morgon 2024"), (8, "Morgon 2025")]
   expect names_after("{newer}\n;Morgon 2026;6;62").size == 3
-  expect names_after("Clos Aubépin;Morgon 2019;6;90") == [(7, "Morgon 2024"), (8, "Morgon 2019")]
+}
+
+test "an older vintage is left out if the list has none as late as hers, whose name is given" {
+  older = "Clos Aubépin;Morgon 2019;6;90"
+  both: List<(Int, Text)> = [(7, "Morgon 2024"), (8, "Morgon 2019")]
+  expect names_after(older) == [(7, "Morgon 2024")]
+  expect names_after(older, Choices { replaces_vintages: false }) == both
+  expect names_after("{older}\n;Morgon 2024;;;18,50") == both
+  expect names_after("{older}\n;Morgon 2024;6;épuisé") == [(7, "Morgon 2024")]
+  expect names_after("Clos Aubépin;Morgon 2019;3 magnums;90") == both
+
+  // A vintage that she has still gets its cost, and each line for another names her latest.
+  library = Wine { ..morgon, id: 3, name: "Morgon 2015" }
+  merged = paste(
+    [morgon, library],
+    costs("{older}\n;Morgon 2019;1;20\n;Morgon 2020;;;30\n;Morgon 2015;6;99"),
+  )
+  expect merged.outcomes[..3] == List.filled(3, Outcome.left_out(:outdated("Morgon 2024")))
+  expect merged.wines == [morgon, Wine { ..library, cost: Cost { amount: 9900, count: 6 } }]
 }
 
 test "a newer vintage leaves an old one alone, when the list still has the one between them" {

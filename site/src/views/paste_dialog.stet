@@ -155,8 +155,9 @@ view Columns() {
   </div>
 }
 
-fn is_new_vintage(outcome: Outcome) -> Bool {
-  outcome is :known(before, after, _) and before.name != after.name
+fn is_by_vintage(outcome: Outcome) -> Bool {
+  outcome is :left_out(:outdated(_))
+    or (outcome is :known(before, after, _) and before.name != after.name)
 }
 
 // Each option only shows when it would make a difference to this list.
@@ -181,7 +182,7 @@ view Options() {
         <input type="checkbox" checked={edit @wants_example_gone}/>"Clear the example wines first"
       </label>
     }
-    if not @choices.replaces_vintages or @outcomes.any(outcome => is_new_vintage(outcome)) {
+    if not @choices.replaces_vintages or @outcomes.any(outcome => is_by_vintage(outcome)) {
       <label>
         <input type="checkbox" checked={edit @choices.replaces_vintages}/>
         "A new vintage replaces the last"
