@@ -426,3 +426,19 @@ test "an old vintage comes in from a list that has hers too" {
   tab.click("Use 2 lines")
   expect new_prices(tab) == ["Morgon 2023 at 18,50 €", "Morgon 2024 at 21,50 €"]
 }
+
+test "a wine whose price is still to come doesn't lose the lines beneath it" {
+  list = """
+    Domaine;Vin;Colisage;Prix HT carton
+    Domaine Roux;Morgon 2024;carton de 6;58,20
+    Domaine Roux;Cuvée Marie;carton de 6;Prix à venir
+    Domaine Roux;Fleurie 2024;carton de 6;66,00
+    """
+  tab = open_page()
+  paste_list(tab, list)
+  expect shown(tab, ".note")
+    == ["Left out “Prix à venir” isn't an amount in euros and cents.", "New", "New"]
+  expect shown(tab, ".preview .name")[0]
+    == "Domaine Roux · Cuvée Marie · carton de 6 · Prix à venir"
+  expect shown(tab, ".preview .figure").filter(it => it.contains("€")) == ["9,70 €", "11,00 €"]
+}
