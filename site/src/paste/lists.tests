@@ -4,7 +4,7 @@ import ../rules/money { figure }
 import ../rules/wine { Cost, Count, Format, Wine }
 import ./entries { Reading }
 import ./merge { Merged, merge }
-import ./sheet { read_sheet }
+import ./sheet { Role, read_sheet }
 
 type Charge = Int where 100 <= it <= 100_000
 
@@ -521,4 +521,69 @@ test "a wine's pack only changes for a number of bottles, or for a cost that's t
   wines = merge(known, rows).wines
   expect wines.size <= 1 and wines.first()?.cost == if meant is none { had } else { meant }
   expect merge(wines, rows).wines == wines
+}
+
+table NoCost | text: Str {
+  sold_out   | "épuisé"
+  to_come    | "Prix à venir"
+  rate       | "Tarif NC"
+  before_tax | "Prix HT à confirmer"
+  english    | "Price TBC"
+  euros      | "? €"
+}
+
+table WinePack | text: Str {
+  case         | "carton de 6"
+  times        | "x12"
+  volumes      | "6 x 75 cl"
+  magnums      | "3 magnums"
+  one          | "1 bouteille"
+}
+
+data WaitingLine { pack: WinePack, no_cost: NoCost?, amount: Charge }
+
+// The wines of a list, whatever its headings, once she has said that its costs are the packs'.
+fn with_pack_costs(lines: [List<Text>]) -> List<Wine> {
+  pasted = read_sheet(lines.map(cells => cells.join(";")).join("\n"))
+  roles = pasted.roles.map(role => if role == :cost { Role.pack_cost } else { role })
+  merge([], Reading { roles }.rows_of(pasted)).wines
+}
+
+test "a line that has a count and words for its cost is left out alone, wherever it stands" (
+  drawn: List<WaitingLine>,
+  has_headings: Bool,
+  is_pack_first: Bool,
+) {
+  var lines: List<List<Text>> = if has_headings {
+    [["Domaine", "Vin", "Colisage", "Prix HT carton"]]
+  } else {
+    []
+  }
+
+  var others = copy lines
+  for at, line in drawn[..min(drawn.size, 8)] {
+    cells: List<Text> = [
+      "Domaine Roux",
+      "Cuvée n° {at}",
+      line.pack.text,
+      line.no_cost?.text else "{figure(line.amount)} €",
+    ]
+    lines.push(cells)
+    if line.no_cost is none { others.push(cells) }
+  }
+
+  // With no headings, a column is only known for the costs' if most of it is amounts.
+  for at in 0..lines.size - others.size {
+    cells: List<Text> = ["Domaine Roux", "Morgon n° {at}", "x6", "58,20"]
+    lines.push(cells)
+    others.push(cells)
+  }
+
+  if is_pack_first {
+    for edit cells in lines { cells.insert(0, cells.remove(2)) }
+  }
+
+  wines = with_pack_costs(lines)
+  expect wines == with_pack_costs(others)
+  expect wines.size == others.size - if has_headings { 1 } else { 0 }
 }
