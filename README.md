@@ -182,6 +182,10 @@ What each column holds is guessed from its heading, and you can change any of th
 - **A paste is read by its first headings.** They may come again, as on a new page. Lines under other
   headings are left out, to be pasted by themselves. So are lines under a title that's just a format,
   such as "MAGNUMS", unless they give a format other than 75 cl or a title "Bouteilles" comes between.
+  - A row that has a count of bottles in the pack's column is a wine, and never other headings, with or
+    without headings above it. If its cost is words, such as "Prix à venir", it alone is left out.
+  - So is one that has just "Bouteille" or "Magnum" there, unless it has no name, says "HT" or "TTC",
+    or has a cell that's only a word such as "Vin" or "Domaine".
 - **A line's format may be in its name,** as in "magnum", "demi-bouteille" or "150 cl". "Demi" alone
   isn't taken for one, nor is a name that a cuvée might have, such as "Mathusalem". A line that gives
   a volume that no known bottle has is left out.

@@ -74,7 +74,7 @@ pub data Offer { line: Size, row: Row }
 pub fn Reading.offers_in(self, sheet: Sheet) -> List<Offer> {
   claim every line in 0..sheet.rows.size { result.any(offer => offer.line == line) }
 
-  standings = standings_in(sheet)
+  standings = standings_in(sheet, @roles)
   headings = sheet.headings else []
   growers_heading = name_key(@cell(headings, :grower))
   pack_heading = PackHeading.of(@cell(headings, :pack_cost))

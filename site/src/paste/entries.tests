@@ -105,6 +105,31 @@ test "neither a title nor a wine that's sold out is taken for the headings" {
     == [entry("Morgon", 970, 1)]
 }
 
+const to_come = "Roux;Cuvée Marie;carton de 6;Prix à venir"
+
+test "a wine whose price is to come is a wine for the lines beneath it too" {
+  expect used_rows([by_case, to_come, "idem;Fleurie;idem;66"]) == [entry("Fleurie", 6600, 6)]
+  expect used_rows([by_case, to_come, "Domaine;Vin;Colisage;Prix HT bouteille", morgon]) == []
+}
+
+test "a count only makes a wine in the pack's column, which may be one that she chose" {
+  sheet = read_sheet("Domaine;Vin;Emballage;Prix HT carton\n{morgon}\n{to_come}\n{morgon}")
+  expect Reading { roles: sheet.roles }.rows_of(sheet)[2] == :left_out(:other_headings)
+  expect Reading { roles: [:grower, :wine, :pack, :pack_cost] }.rows_of(sheet)[1..]
+    == [:left_out(:bad_amount("Prix à venir")), entry("Morgon", 5820, 6)]
+}
+
+test "the first headings may have a count, and may come again after other ones" {
+  counted = "Domaine;Vin;Carton de 6;Prix HT carton"
+  expect used_rows([
+    counted,
+    morgon,
+    "Domaine;Vin;Colisage;Prix HT bouteille",
+    counted,
+    "Roux;Fleurie;6;66",
+  ]) == [entry("Morgon", 5820, 6), entry("Fleurie", 6600, 6)]
+}
+
 test "an empty cell among runs of spaces doesn't give its column the next cell" {
   headings = "Domaine   Vin       Colisage   Prix HT carton   Prix actuel"
   expect used_rows([headings, "Roux      Morgon    6                           18,50"])

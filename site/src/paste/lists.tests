@@ -145,6 +145,11 @@ table Between | text: Str                                         | is_alike: Bo
   reds        | ";Rouges"                                         | none            | none
   sold_out    | "Domaine Roux;Cuvée Jeanne;carton de 6;épuisé"    | none            | none
   on_request  | "Domaine Roux;Vin jaune;carton;tarif sur demande" | none            | none
+  to_come     | "Domaine Roux;Cuvée Marie;x6;Prix à venir"        | none            | none
+  one_to_come | "Domaine Roux;Cuvée Marie;Magnum;Prix à venir"    | none            | none
+  prices_soon | "Domaine;Vin;Colisage;Prix à venir"               | false           | none
+  by_format   | "Domaine;Vin;Bouteille;Prix"                      | false           | none
+  reds_format | ";Rouges du domaine;Bouteille;Prix HT"            | false           | none
   by_bottle   | "Domaine;Vin;Colisage;Prix HT bouteille"          | false           | none
   unsaid      | "Domaine;Vin;Colisage;Prix"                       | false           | none
   swapped     | "Vin;Domaine;Colisage;Prix HT carton"             | false           | none

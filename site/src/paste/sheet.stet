@@ -4,7 +4,7 @@ import unicode
 import ../rules/money { read_amount }
 import ../rules/wine { Format, name_key }
 import ./cells { split_cells }
-import ./packs { counts_in_heading, format_in_heading, read_pack }
+import ./packs { Pack, counts_in_heading, format_in_heading, read_pack }
 
 // A plain `cost` is one that nobody has said is a bottle's or the pack's. A role that has a
 // `format` is the cost of one bottle of it, whichever format the line itself gives.
@@ -46,7 +46,7 @@ const max_title_rows = 10
 
 pub fn read_sheet(text: Str) -> Sheet {
   cells = split_cells(text)
-  at = find_headings(cells.rows[..min(cells.rows.size, max_title_rows + 1)])
+  at = find_headings(cells.rows)
   headings = at.map(it => copy cells.rows[it])
   width = headings?.size else cells.rows.map(row => row.size).max() else 0
 
@@ -65,32 +65,43 @@ fn fill_dittos(edit rows: List<List<Text>>, least_cells: Size) {
     for column in 0..rows[line].size {
       if rows[line][column] is not "\"" | "»" | "idem" | "Idem" | "IDEM" { continue }
       above = rows.get(line - 1) else []
-      is_wine = above.size >= least_cells and has_amount(above)
-      rows[line][column] = if is_wine { above.get(column) else "" } else { "" }
+      has_figure = has_amount(above) or above.any(cell => read_pack(cell)?.count is not none)
+      rows[line][column] = if above.size >= least_cells and has_figure {
+        above.get(column) else ""
+      } else {
+        ""
+      }
     }
   }
 }
 
 // A title such as "Domaine Roux | Tarif 2027" looks like headings too, and so does a wine that has
 // no cost. So of the rows that might be, this takes the one that says most.
-fn find_headings(top: [List<Text>]) -> Size? {
-  var found: Size? = none, is_below_amount = false
+fn find_headings(rows: [List<Text>]) -> Size? {
+  top = first_few(rows)
+  var found: Size? = none, is_below_wine = false
+
+  // Until there are headings, it's the rows with amounts that show which column is the pack's.
+  var roles = roles_by_content(first_few(rows.filter(row => has_amount(row))))
   for at, row in top {
-    if has_amount(row) {
+    // The first headings may themselves have a count, as in "Vin | Carton de 6 | Prix HT".
+    if has_amount(row) or (is_wine(row, roles) and not has_bare_heading(row)) {
       if found is not none { break }
-      is_below_amount = true
+      is_below_wine = true
     } else if are_headings(row) {
       is_likelier = match found {
-        none => names_money(row) or not is_below_amount
+        none => names_money(row) or not is_below_wine
         some(rival) => names_money(row) and weight_of(row) >= weight_of(top[rival])
       }
 
-      if is_likelier { found = at }
+      if is_likelier { (found, roles) = (at, roles_by_heading(row)) }
     }
   }
 
   found
 }
+
+fn first_few(rows: [List<Text>]) -> [List<Text>] { rows[..min(rows.size, max_title_rows + 1)] }
 
 fn weight_of(headings: [Text]) -> (Bool, Int) {
   roles = roles_by_heading(headings)
@@ -98,6 +109,33 @@ fn weight_of(headings: [Text]) -> (Bool, Int) {
 }
 
 pub fn has_amount(row: [Text]) -> Bool { row.any(cell => read_amount(cell) is not none) }
+
+// A wine's cost may be words such as "Prix à venir", and then its pack tells it from headings.
+pub fn is_wine(row: [Text], roles: [Role]) -> Bool {
+  if has_amount(row) { return true }
+  var packs = List<Pack>(), has_name = false
+  for column, cell in row {
+    if roles.get(column) is some(:pack | :volume) and read_pack(cell) is some(pack) {
+      packs.push(pack)
+    }
+
+    if roles.get(column) == :wine and not cell.is_empty() { has_name = true }
+  }
+
+  // A pack that has a line to itself is a title.
+  if packs.any(pack => pack.count is not none) { return row.count(cell => not cell.is_empty()) > 1 }
+
+  // "Bouteille" could also head a column, so the rest of the row has to look like a wine's.
+  packs.any(pack => pack.is_just_named)
+    and has_name
+    and not has_bare_heading(row)
+    and not row.any(cell => mentions(name_key(cell), "ht ttc"))
+}
+
+// No wine is called just "Vin", and no grower just "Domaine".
+fn has_bare_heading(row: [Text]) -> Bool {
+  row.any(cell => not name_key(cell).has(' ') and role_of(cell) is :wine | :grower)
+}
 
 // "Tarif sur demande" stands for a wine's cost, and heads no column.
 pub fn names_money(row: [Text]) -> Bool {
@@ -270,7 +308,9 @@ fn kind_of(cell: Str) -> Kind {
   if is_year(cell) { return :year }
   if cell is "1" | "3" | "6" | "12" { return :pack }
   if read_amount(cell) is not none { return :amount }
-  if read_pack(cell) is none { :words } else { :pack }
+
+  // The reader of packs passes over signs, but "?" stands for a cost that isn't known yet.
+  if read_pack(cell) is none or cell.starts_with("?") { :words } else { :pack }
 }
 
 pub fn is_year(word: Str) -> Bool { word.size == 4 and 1900 <= (word.to_int() else 0) < 2100 }

@@ -98,3 +98,5 @@ expect roles("Vin;Prix public TTC;Prix caveau TTC;Prix actuel TTC;PV TTC")
 expect roles("Vin;Prix;Tarif particulier") == [:wine, :ignored, :ignored]
 expect roles("Domaine Roux;Tarif 2027\nVin;PVC") == [:wine, :ignored]
 expect roles("Vin;Prix TTC caveau*") == [:wine, :ignored]
+
+expect roles("Roux;Marie;x6;? €\nRoux;Morgon;x6;58,20") == [:grower, :wine, :pack, :cost]

@@ -2,24 +2,26 @@
 // each row say about it, so that it isn't read by headings that weren't meant for it.
 import ../rules/wine { Format, name_key }
 import ./packs { read_pack }
-import ./sheet { Sheet, are_headings, has_amount, mentions, names_money, role_of }
+import ./sheet { Role, Sheet, are_headings, has_amount, is_wine, mentions, names_money, role_of }
 
 // `format_title` is a row such as "MAGNUMS" itself, and `under` has the format that it named.
 pub type Standing = under(Format) | format_title | under_other_headings | too_short
 
-pub fn standings_in(sheet: Sheet) -> List<Standing> {
+pub fn standings_in(sheet: Sheet, roles: [Role]) -> List<Standing> {
   headings = sheet.headings else []
   var format = (sheet.titles + [headings]).filter_map(format_named_by).last() else Format.bottle
   var has_begun = false, is_alike = true, standings = List<Standing>()
   for row in sheet.rows {
-    if has_amount(row) {
+    // The first headings may have a count, and are still headings when they come again.
+    is_a_wine = is_wine(row, roles) and row != headings
+    if is_a_wine {
       has_begun = true
     } else if has_begun and names_money(row) and are_headings(row) {
       // Any that come before the first wine are only a second row of the first headings.
       is_alike = are_alike(headings, row)
     }
 
-    named = format_named_by(row)
+    named = if is_a_wine { none } else { format_named_by(row) }
     format = named else format
     standings.push(
       if not is_alike {
