@@ -17,9 +17,6 @@ The brief doesn't settle these, and each can give a wrong price or label.
    on showing the old year.
 3. **Should a line that's left out still keep its vintage in the cellar?** It doesn't, so 2025 takes
    over from a 2024 whose line says "épuisé", and also from one whose line has a slip in it.
-5. **Should the dearer cost win when a line has both a pack's and a bottle's?** The pack's does, so the
-   margin isn't kept on bottles that are bought singly. A wine that's on two lines takes the dearer,
-   but freight per case isn't counted in choosing it.
 9. **Should a name with "Mathusalem" or "Balthazar" be left out?** It's taken for a cuvée, and labeled
    75 cl, unless the line gives its volume.
 
@@ -136,8 +133,10 @@ The brief leaves these open.
   keeps its pack, as does a vintage that takes over from it. A new wine is a single bottle. A format
   alone isn't a number, but the pack that you give for the list is, on the lines that take it. No
   pack can cost over a million euros, so a wine whose pack would becomes a single bottle.
-- A line that has both a pack's cost and a bottle's takes the pack's if its count is known, even if
-  the bottle's is dearer. A bottle's is always used before one that doesn't say what it's for.
+- A line that has both a pack's cost and a bottle's takes the pack's if its count is known, since
+  cases are discounted. If per bottle the cheaper is under three quarters of the dearer, the line is
+  marked "To check" with both figures, each time that it's pasted. A bottle's cost is always used
+  before one that doesn't say what it's for.
 - A line that's ambiguous, such as "1,234" or a case with no count, is left out with the reason. So is
   one whose cost says "TTC", or whose shelf price says "HT". A cost that looks like a bottle's taken
   for a case's is marked to check.

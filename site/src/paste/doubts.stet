@@ -1,6 +1,7 @@
 // No margin is safe if the cost behind it is wrong, and the likeliest mistake is a bottle's cost
 // that's read as a case's, or the other way round. These are the signs of one.
 import ../rules/wine { Wine }
+import ./entries { Row }
 import ./merge { Outcome }
 
 // Hardly any bottle leaves its grower for less than this.
@@ -22,6 +23,21 @@ pub fn doubt_about(outcome: Outcome) -> Doubt? {
       }
     }
   }
+}
+
+// What a bottle costs by the pack, and by itself.
+pub data TwoCosts { by_pack: Int, by_bottle: Int }
+
+// A case is discounted, but seldom by more than a quarter. It's none unless the line's two costs are
+// further apart than that.
+pub fn clash_in(row: Row) -> TwoCosts? {
+  :entry(entry) = row else return none
+  (cost, by_bottle) = (try entry.cost, try entry.unused_cost)
+
+  // These are compared for the whole pack, so that nothing is rounded.
+  bought_singly = by_bottle * cost.count
+  if min(cost.amount, bought_singly) * 4 >= max(cost.amount, bought_singly) * 3 { return none }
+  TwoCosts { by_pack: cost.per_bottle(), by_bottle }
 }
 
 // A shelf price is usually two or three times the cost. One that barely covers the tax may be the

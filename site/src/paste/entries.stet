@@ -18,6 +18,8 @@ pub data Entry {
   price: Amount?,
   // The cost is one bottle's, and nothing says how many bottles there are to a pack.
   keeps_pack: Bool = false,
+  // A bottle's cost that the line also gives, though it's the pack's that is used.
+  unused_cost: Amount? = none,
 } where not keeps_pack or cost?.count == 1
 
 pub type Problem =
@@ -272,9 +274,10 @@ fn Reading.own_entry(self, cells: [Text], title: Title, heading: PackHeading) ->
   }
 
   cost = quote.cost(count)
-  is_packs = quote.pack is not none and count is not none
-  keeps_pack = cost is not none and not is_packs and number is none
-  Entry { grower: title.grower, name, format: pack.format, cost, price, keeps_pack }
+  is_by_pack = quote.pack is not none and count is not none
+  keeps_pack = cost is not none and not is_by_pack and number is none
+  unused_cost = if is_by_pack { quote.bottle } else { none }
+  Entry { grower: title.grower, name, format: pack.format, cost, price, keeps_pack, unused_cost }
 }
 
 // It only gets the line's pack and shelf price if it has the line's own format.

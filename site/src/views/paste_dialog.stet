@@ -45,7 +45,8 @@ fn set_text(typed: Str) {
 }
 
 fn tally() -> Text {
-  counts = Kind.all.map(kind => (kind, @outcomes.count(outcome => kind_of(outcome) == kind)))
+  kinds = List.filled_by(@outcomes.size, at => kind_of(@offers[at], @outcomes[at]))
+  counts = Kind.all.map(kind => (kind, kinds.count(other => other == kind)))
   counts
     .filter(((_, lines)) => lines > 0)
     .map(((kind, lines)) => "{lines} {kind.label.lower_ascii()}")

@@ -442,3 +442,25 @@ test "a wine whose price is still to come doesn't lose the lines beneath it" {
     == "Domaine Roux · Cuvée Marie · carton de 6 · Prix à venir"
   expect shown(tab, ".preview .figure").filter(it => it.contains("€")) == ["9,70 €", "11,00 €"]
 }
+
+test "a pack's cost wins over a bottle's, and is marked to check if they're far apart" {
+  list = """
+    Domaine;Vin;Colisage;Prix HT bouteille;Prix HT carton
+    Roux;Morgon 2024;6;11,00;33,00
+    Roux;Fleurie 2024;6;12,00;54,00
+    Roux;Chénas 2024;6;11,00;132,00
+    """
+  tab = open_page()
+  paste_list(tab, list)
+  expect shown(tab, ".tally") == ["2 to check, 1 new"]
+  expect shown(tab, ".preview .figure").filter(it => it != "–") == ["5,50 €", "22,00 €", "9,00 €"]
+  expect shown(tab, ".note") == [
+    "To check A bottle costs 5,50 € by the pack, and 11,00 € by itself. The pack's cost is used.",
+    "To check A bottle costs 22,00 € by the pack, and 11,00 € by itself. The pack's cost is used.",
+    "New",
+  ]
+
+  tab.click("Use 3 lines")
+  paste_list(tab, list)
+  expect shown(tab, ".tally") == ["2 to check, 1 unchanged"]
+}

@@ -1,7 +1,7 @@
 // What each pasted row would do, shown before any of it is done.
 import fields
 import extra/data_table { column }
-import ../paste/doubts { Doubt, doubt_about }
+import ../paste/doubts { Doubt, clash_in, doubt_about }
 import ../paste/entries { Offer, Problem, Reading }
 import ../paste/merge { Outcome }
 import ../paste/sheet { Sheet }
@@ -17,8 +17,8 @@ pub table Kind | label: Str {
   same         | "Unchanged"
 }
 
-pub fn kind_of(outcome: Outcome) -> Kind {
-  if doubt_about(outcome) is not none { return :doubtful }
+pub fn kind_of(offer: Offer, outcome: Outcome) -> Kind {
+  if not warnings(offer, outcome).is_empty() { return :doubtful }
   match outcome {
     :left_out(_) => :left_out
     :added(_) => :added
@@ -81,6 +81,18 @@ table question(doubt: Doubt) -> Str {
   :far_from_price => "This cost and this shelf price don't seem to go together."
 }
 
+fn warnings(offer: Offer, outcome: Outcome) -> List<Text> {
+  var notes = List<Text>()
+  if outcome is not :left_out(_) and clash_in(offer.row) is some(costs) {
+    notes.push(
+      "A bottle costs {euros(costs.by_pack)} by the pack, and {euros(costs.by_bottle)} by itself. The pack's cost is used."
+    )
+  }
+
+  if doubt_about(outcome) is some(doubt) { notes.push(question(doubt)) }
+  notes
+}
+
 pub data Row {
   position: Int,
   kind: Kind,
@@ -124,28 +136,28 @@ fn row_for(
   offers: [Offer],
   outcome: Outcome,
 ) -> Row {
-  kind = kind_of(outcome)
-  (wine, note) = match outcome {
+  var notes = warnings(offers[position], outcome)
+  wine = match outcome {
     :left_out(problem) => return left_out_row(position, sheet, reading, offers, problem)
-    :added(wine) => (wine, "")
+    :added(added) => added
     :known(before, after, is_stale) => {
-      var notes = changes(before, after)
+      notes.append(changes(before, after))
       if is_stale and before.shelf == after.shelf {
         notes.push("Keeps the price that it's been given since.")
       }
 
-      (after, notes.join(" "))
+      after
     }
   }
 
   Row {
     position,
-    kind,
+    kind: kind_of(offers[position], outcome),
     name: wine.title(),
     detail: "{wine.grower}, {euros(wine.cost.amount)} / {describe_pack(wine.cost.count, wine.format)}",
     cost: euros(wine.cost.per_bottle()),
     price: wine.shelf.map(price => euros(price)) else "–",
-    note: doubt_about(outcome).map(doubt => "{question(doubt)} {note}") else note,
+    note: notes.join(" "),
   }
 }
 

@@ -1,5 +1,7 @@
 import ../paste/merge { merge }
 import ../paste/sheet { read_sheet }
+import ../rules/money { figure }
+import ../rules/wine { Count }
 
 fn preview(lines: [Text]) -> List<Row> {
   sheet = read_sheet(lines.join("\n"))
@@ -80,4 +82,33 @@ test "a note names every such column, by its number if it has no heading" {
     "It's on another line too, which is no cheaper, so that one is used.",
     "",
   ]
+}
+
+const two_costs = "Domaine;Vin;Colisage;Prix HT bouteille;Prix HT carton;Prix actuel"
+
+// It's dear enough that no other doubt comes of it.
+type Quarter = Int where 100 <= it <= 10_000
+
+test "a line is to check as soon as either of its costs is a cent under three quarters of the other" (
+  quarter: Quarter,
+  count: Count,
+) {
+  (each_bottle, each_in_pack, further) = each((4, 3, -1), (3, 4, 1))
+  (bottle, pack) = (each_bottle * quarter, each_in_pack * quarter * count)
+  kinds = [pack - further, pack, pack + further].map(
+    amount => preview([two_costs, "Roux;Morgon;x{count};{figure(bottle)};{figure(amount)}"])[0].kind
+  )
+  expect kinds == [Kind.added, :added, :doubtful]
+}
+
+test "two costs are only to check on a line that's used for its pack's, and hide no other doubt" {
+  rows = preview([
+    two_costs,
+    "Roux;Morgon;6;11,00;33,00",
+    "Roux;Morgon;6;11,00;66,00",
+    "Roux;Fleurie;75 cl;11,00;66,00",
+    "Roux;Chénas;6;11,00;33,00;45,00",
+  ])
+  expect rows.map(row => row.kind) == [:left_out, :added, :added, :doubtful]
+  expect rows[3].note.contains("by the pack") and rows[3].note.contains("don't seem to go together")
 }
