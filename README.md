@@ -9,17 +9,6 @@ experimental, and it has only been tried in Chromium.
     stet prove
     stet release        # writes the site to site/dist
 
-## Questions for the owner
-
-The brief doesn't settle these, and each can give a wrong price or label.
-
-1. **Should a new vintage get a label when its price doesn't move?** It gets none, so the shelf goes
-   on showing the old year.
-3. **Should a line that's left out still keep its vintage in the cellar?** It doesn't, so 2025 takes
-   over from a 2024 whose line says "épuisé", and also from one whose line has a slip in it.
-9. **Should a name with "Mathusalem" or "Balthazar" be left out?** It's taken for a cuvée, and labeled
-   75 cl, unless the line gives its volume.
-
 ## Using it
 
 It opens on an example cellar, and every change to the cellar or its steps can be undone.
@@ -118,10 +107,12 @@ The brief leaves these open.
   allow. If that leaves room for the order but not for the gap, the order is kept and the lock is
   still named. A lock that's below its minimum margin is flagged, and kept.
 - A wine is known by its grower, name and format, whatever their case and accents, so a magnum is a
-  wine of its own. One that's listed twice takes its dearer cost. A paste never removes a wine.
+  wine of its own. One that's listed twice takes its dearer cost, not counting freight. A paste never
+  removes a wine, or repairs one that was saved wrongly.
 - A newer vintage takes over the last one's price, lock and ladders, unless the list has both or you
   turn that off. It comes in as a new wine if the list brings several new vintages, or lacks several
-  of yours. If its price doesn't move, it gets no label.
+  of yours. If its price doesn't move, it gets no label. A line that's left out keeps no vintage, so
+  2025 takes over from a 2024 whose line says "épuisé".
 - If you have a later vintage of a wine than any that a list gives, its lines for vintages that you
   don't have are left out, and the note names yours. With "A new vintage replaces the last" turned
   off, they come in as new wines. A line that can't be read gives no vintage, but one that only has a
@@ -186,7 +177,7 @@ What each column holds is guessed from its heading, and you can change any of th
   - So is one that has just "Bouteille" or "Magnum" there, unless it has no name, says "HT" or "TTC",
     or has a cell that's only a word such as "Vin" or "Domaine".
 - **A line's format may be in its name,** as in "magnum", "demi-bouteille" or "150 cl". "Demi" alone
-  isn't taken for one, nor is a name that a cuvée might have, such as "Mathusalem". A line that gives
+  isn't taken for one, and a name such as "Mathusalem" is a cuvée's. A line that gives
   a volume that no known bottle has is left out.
 - **A column headed Couleur, Colour or Color is part of the wine's name,** unless the name already has
   that word, and "Mill." is a vintage. A wine that was saved without its colour or vintage isn't
