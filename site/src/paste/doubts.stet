@@ -28,8 +28,8 @@ pub fn doubt_about(outcome: Outcome) -> Doubt? {
 // What a bottle costs by the pack, and by itself.
 pub data TwoCosts { by_pack: Int, by_bottle: Int }
 
-// A case is discounted, but seldom by more than a quarter. It's none unless the line's two costs are
-// further apart than that.
+// A case is discounted, but seldom by more than a quarter. It's none unless the line's two costs
+// are further apart than that.
 pub fn clash_in(row: Row) -> TwoCosts? {
   :entry(entry) = row else return none
   (cost, by_bottle) = (try entry.cost, try entry.unused_cost)

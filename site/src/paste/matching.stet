@@ -28,7 +28,7 @@ fn Key.without_vintage(self) -> Key? {
   if is_year(year) { Key { ..self, name } } else { none }
 }
 
-spec fn lists(rows: [Row], key: Key) -> Bool {
+pub spec fn lists(rows: [Row], key: Key) -> Bool {
   any row in rows { row is :entry(entry) and entry_key(entry) == key }
 }
 
@@ -141,12 +141,33 @@ pub fn outdated_keys(rows: [Row], keys: [Key]) -> Map<Key, Size> {
   listed = listed_keys(rows).keys()
   (ours, theirs, places) = (by_wine(keys), by_wine(listed), own_places(keys))
   var outdated = Map<Key, Size>()
-  for key in listed {
+  for done, key in listed {
+    invariant every other, at in outdated {
+      not keys.has(other) and at < keys.size and outdates(keys[at], other, rows)
+    }
+
+    invariant every other in listed[..done] {
+      keys.has(other)
+        or outdated.has(other)
+        or (every mine in keys { not outdates(mine, other, rows) })
+    }
+
     wine = key.without_vintage() else continue
     known = ours.get(wine) else continue
     latest = known.max_by(it => it.name) else panic("no group is empty")
     given = theirs.get(wine) else panic("each listed vintage is in a group")
+    prove every mine in keys {
+      if outdates(mine, key, rows) { mine.name <= latest.name }
+    }
+
+    prove every mine in keys {
+      if outdates(mine, key, rows) {
+        every it in given { it.name < mine.name }
+      }
+    }
+
     if places.has(key) or given.any(it => it.name >= latest.name) { continue }
+    prove outdates(latest, key, rows)
     outdated[key] = places.get(latest) else panic("each known key has a place")
   }
 

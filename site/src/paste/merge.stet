@@ -7,10 +7,10 @@ import ../rules/wine { Cost, Wine, name_key }
 import ./entries { Entry, Problem, Row }
 import ./growers { is_namesake, names_a_grower, spellings_of, with_makers }
 import ./matching {
-  Key, entry_key, is_between, is_later_vintage, is_offer, outdated_keys, outdates, places_for,
-  wine_key,
+  Key, entry_key, is_between, is_later_vintage, is_offer, outdates, places_for, wine_key,
 }
-import ./repeats { covers, has_no_repeats, without_duplicates }
+import ./outdated { are_current, are_listed_in, is_outdated, without_outdated }
+import ./repeats { comes_from, covers, has_no_repeats, without_duplicates }
 
 pub data Choices {
   // A newer vintage takes the place of the older, unless the list has both.
@@ -56,11 +56,9 @@ spec fn has_not_gone_back(before: Wine, after: Wine, choices: Choices) -> Bool {
   after.shelf == before.shelf or after.shelf != before.pasted_shelf or choices.restores_prices
 }
 
-// Whether it's a vintage that isn't known, of a wine whose list is older than one that is.
-spec fn is_outdated(key: Key, rows: [Row], known: [Wine], choices: Choices) -> Bool {
-  choices.replaces_vintages
-    and (every wine in known { wine_key(wine) != key })
-    and (any mine in known { outdates(wine_key(mine), key, rows) })
+// Whether the choices keep this vintage out.
+spec fn is_barred(key: Key, rows: [Row], known: [Wine], choices: Choices) -> Bool {
+  choices.replaces_vintages and is_outdated(key, rows, known)
 }
 
 // The book once the list is in.
@@ -74,7 +72,7 @@ pub fn with_list(book: Book, pasted: [Row], choices: Choices) -> Book {
   }
 
   claim every wine in result.cellar.wines {
-    not is_outdated(wine_key(wine), pasted, book.cellar.wines, choices)
+    not is_barred(wine_key(wine), pasted, book.cellar.wines, choices)
   }
 
   claim result.cellar.ladders == book.cellar.ladders
@@ -121,14 +119,24 @@ pub spec fn has_taken(wine: Wine, entry: Entry, choices: Choices) -> Bool {
     })
 }
 
-// Whether each entry has been taken by a wine, unless there's none and the entry can't make one or
-// is outdated.
-pub spec fn have_taken(wines: [Wine], rows: [Row], choices: Choices) -> Bool {
+// Whether a wine has taken the entry, unless there's none and the entry can't make one.
+spec fn is_taken(entry: Entry, wines: [Wine], choices: Choices) -> Bool {
+  (any wine in wines { has_taken(wine, entry, choices) })
+    or (not is_offer(entry) and (every wine in wines { wine_key(wine) != entry_key(entry) }))
+}
+
+spec fn have_taken(wines: [Wine], rows: [Row], choices: Choices) -> Bool {
+  every row in rows {
+    if row is :entry(entry) { is_taken(entry, wines, choices) }
+  }
+}
+
+// Whether the wines have taken all that they may from the rows.
+pub spec fn are_up_to_date(wines: [Wine], rows: [Row], choices: Choices) -> Bool {
+  opaque
   every row in rows {
     if row is :entry(entry) {
-      (any wine in wines { has_taken(wine, entry, choices) })
-        or (not is_offer(entry) and (every wine in wines { wine_key(wine) != entry_key(entry) }))
-        or is_outdated(entry_key(entry), rows, wines, choices)
+      is_taken(entry, wines, choices) or is_barred(entry_key(entry), rows, wines, choices)
     }
   }
 }
@@ -154,12 +162,18 @@ spec fn has_cost_of(row: Row, wine: Wine, at: Int, known: [Wine]) -> Bool {
   }
 }
 
+spec fn all_name_growers(rows: [Row]) -> Bool {
+  every row in rows {
+    if row is :entry(entry) { not entry.grower.is_empty() }
+  }
+}
+
 pub fn merge(known: [Wine], pasted: [Row], choices: Choices = Choices {}) -> Merged {
   claim result.wines.size >= known.size
   claim every at, wine in known { is_kept(wine, result.wines[at]) }
   claim every at, wine in known { is_still_named(wine, result.wines[at], known, choices) }
   claim every at, wine in known { has_not_gone_back(wine, result.wines[at], choices) }
-  claim every wine in result.wines { not is_outdated(wine_key(wine), pasted, known, choices) }
+  claim every wine in result.wines { not is_barred(wine_key(wine), pasted, known, choices) }
   claim if have_own_keys(known) { have_own_keys(result.wines) }
 
   // A wine changes, or is added, only for a row that's about it.
@@ -170,13 +184,11 @@ pub fn merge(known: [Wine], pasted: [Row], choices: Choices = Choices {}) -> Mer
 
   // In a list that names its growers, each cost comes in, or gives way to a dearer one, unless its
   // vintage is outdated.
-  claim if every row in pasted {
-    if row is :entry(entry) { not entry.grower.is_empty() }
-  } {
+  claim if all_name_growers(pasted) {
     every row in pasted {
       if row is :entry(entry)
           and entry.cost is not none
-          and not is_outdated(entry_key(entry), pasted, known, choices) {
+          and not is_barred(entry_key(entry), pasted, known, choices) {
         any wine in result.wines {
           wine_key(wine) == entry_key(entry) and covers(wine.cost, entry.cost)
         }
@@ -186,21 +198,98 @@ pub fn merge(known: [Wine], pasted: [Row], choices: Choices = Choices {}) -> Mer
 
   // These are for the proofs in promises.stet.
   spec rows = without_duplicates(with_makers(pasted, known))
-  claim have_taken(result.wines, rows, choices)
-  claim if have_own_keys(known) and have_taken(known, rows, choices) { result.wines == known }
+  claim are_up_to_date(result.wines, rows, choices)
+  claim if have_own_keys(known) and are_up_to_date(known, rows, choices) { result.wines == known }
   claim names_a_grower(pasted) or have_same_names(result.wines, known)
 
   named = with_makers(pasted, known)
-  used = without_duplicates(named)
+  distinct = without_duplicates(named)
 
   // A list that names no grower only has the growers of known wines, so it can't add one.
-  prove every row in used {
+  prove every row in distinct {
     if not names_a_grower(pasted) and row is :entry(entry) and is_offer(entry) {
       any wine in known { wine.grower == entry.grower and is_namesake(wine, entry) }
     }
   }
 
-  merge_rows(known, used, spellings_of(known, pasted), choices)
+  prove are_listed_in(named, distinct) and are_listed_in(distinct, named)
+  proof outdated.same_keys_outdate_the_same(named, distinct, known)
+  merge_distinct(known, distinct, spellings_of(known, pasted), choices)
+}
+
+// Whether the wine has the entry's key, and any cost that the entry's covers.
+spec fn pays_for(wine: Wine, entry: Entry) -> Bool {
+  wine_key(wine) == entry_key(entry)
+    and (every cost: Cost? {
+      if covers(entry.cost, cost) { covers(wine.cost, cost) }
+    })
+}
+
+fn merge_distinct(
+  known: [Wine],
+  rows: [Row],
+  spellings: Map<Text, Text>,
+  choices: Choices,
+) -> Merged {
+  proved require has_no_repeats(rows)
+  proved require every key, spelling in spellings { name_key(spelling) == key }
+  claim result.wines.size >= known.size
+  claim every at, wine in known { is_kept(wine, result.wines[at]) }
+  claim every at, wine in known { is_still_named(wine, result.wines[at], known, choices) }
+  claim every at, wine in known { has_not_gone_back(wine, result.wines[at], choices) }
+  claim every wine in result.wines { not is_barred(wine_key(wine), rows, known, choices) }
+  claim are_up_to_date(result.wines, rows, choices)
+  claim come_of(result.wines, known, rows, rows.size)
+  claim if have_own_keys(known) and are_up_to_date(known, rows, choices) { result.wines == known }
+  claim if offer_nothing_new(rows, known) { have_same_names(result.wines, known) }
+  claim if have_own_keys(known) { have_own_keys(result.wines) }
+  claim every row in rows {
+    if row is :entry(entry)
+        and is_offer(entry)
+        and not is_barred(entry_key(entry), rows, known, choices) {
+      any wine in result.wines { pays_for(wine, entry) }
+    }
+  }
+
+  used = without_outdated(rows, known, choices.replaces_vintages)
+  prove every at, row in used {
+    if row is :entry(_) { rows[at] == row }
+  }
+
+  merged = merge_rows(known, used, spellings, choices)
+  proof outdated_rows_stay_out(merged.wines, known, rows, used, choices)
+  merged
+}
+
+// No row can add an outdated vintage, or take over from the one that outdates it.
+proof fn outdated_rows_stay_out(
+  wines: [Wine],
+  known: [Wine],
+  rows: [Row],
+  used: [Row],
+  choices: Choices,
+) {
+  require are_current(used, rows, known, choices.replaces_vintages)
+  require have_taken(wines, used, choices) and come_of(wines, known, used, used.size)
+  require wines.size >= known.size
+  require every at, wine in known {
+    is_kept(wine, wines[at]) and is_still_named(wine, wines[at], known, choices)
+  }
+
+  claim every wine in wines { not is_barred(wine_key(wine), rows, known, choices) }
+  claim are_up_to_date(wines, rows, choices)
+  claim if are_up_to_date(known, rows, choices) { have_taken(known, used, choices) }
+
+  prove every wine in wines { not is_barred(wine_key(wine), rows, known, choices) }
+  prove every key: Key {
+    every at, mine in known {
+      if outdates(wine_key(mine), key, rows) { wine_key(wines[at]) == wine_key(mine) }
+    }
+  }
+
+  prove every key: Key {
+    if is_barred(key, rows, known, choices) { is_barred(key, rows, wines, choices) }
+  }
 }
 
 // Whether each wine is as it was, or has the key and the cost of one of the first `count` rows.
@@ -252,7 +341,6 @@ fn merge_rows(known: [Wine], rows: [Row], spellings: Map<Text, Text>, choices: C
   claim every at, wine in known { is_kept(wine, result.wines[at]) }
   claim every at, wine in known { is_still_named(wine, result.wines[at], known, choices) }
   claim every at, wine in known { has_not_gone_back(wine, result.wines[at], choices) }
-  claim every wine in result.wines { not is_outdated(wine_key(wine), rows, known, choices) }
   claim have_taken(result.wines, rows, choices)
   claim come_of(result.wines, known, rows, rows.size)
   claim if have_own_keys(known) and have_taken(known, rows, choices) { result.wines == known }
@@ -261,7 +349,6 @@ fn merge_rows(known: [Wine], rows: [Row], spellings: Map<Text, Text>, choices: C
 
   keys = known.map(wine => wine_key(wine))
   places = places_for(rows, keys, choices.replaces_vintages)
-  outdated = if choices.replaces_vintages { outdated_keys(rows, keys) } else { Map<Key, Size>() }
   prove every wine in known { places.has(wine_key(wine)) }
 
   var wines = copy known, outcomes = List<Outcome>()
@@ -271,21 +358,11 @@ fn merge_rows(known: [Wine], rows: [Row], spellings: Map<Text, Text>, choices: C
     invariant every at, wine in known { is_kept(wine, wines[at]) }
     invariant every at, wine in known { is_still_named(wine, wines[at], known, choices) }
     invariant every at, wine in known { has_not_gone_back(wine, wines[at], choices) }
-    invariant every line in 0..done {
-      (rows[line] is :entry(entry) and outdated.has(entry_key(entry)))
-        or is_placed(rows[line], wines, known.size, places, choices)
-    }
-
-    invariant every wine in wines { not outdated.has(wine_key(wine)) }
+    invariant every line in 0..done { is_placed(rows[line], wines, known.size, places, choices) }
     invariant come_of(wines, known, rows, done)
     invariant if have_own_keys(known) { have_own_keys(wines) }
     invariant if have_own_keys(known) and have_taken(known, rows, choices) { wines == known }
     invariant if offer_nothing_new(rows, known) { have_same_names(wines, known) }
-
-    if key_in(row, rows) is some(key) and outdated.get(key) is some(at) {
-      outcomes.push(:left_out(:outdated(known[at].name)))
-      continue
-    }
 
     match row {
       :left_out(problem) => outcomes.push(:left_out(problem))
@@ -328,15 +405,6 @@ fn merge_rows(known: [Wine], rows: [Row], spellings: Map<Text, Text>, choices: C
   }
 
   Merged { wines, outcomes }
-}
-
-// A repeat is about the same wine as the row that stands for it.
-fn key_in(row: Row, rows: [Row]) -> Key? {
-  match row {
-    :entry(entry) => entry_key(entry)
-    :left_out(:duplicate(of)) if rows.get(of) is some(:entry(entry)) => entry_key(entry)
-    :left_out(_) => none
-  }
 }
 
 fn is_stale(entry: Entry, wine: Wine) -> Bool {

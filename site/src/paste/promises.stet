@@ -6,7 +6,7 @@ import ../rules/wine { Wine }
 import ./entries { Row }
 import ./growers { has_its_maker, names_a_grower, with_makers }
 import ./matching { wine_key }
-import ./merge { Choices, Merged, have_own_keys, have_taken, merge, with_list }
+import ./merge { Choices, Merged, are_up_to_date, have_own_keys, merge, with_list }
 import ./repeats { without_duplicates }
 
 // Whether the wine is as a paste left it, though its shelf may have been repriced.
@@ -45,8 +45,8 @@ proof fn same_names_give_same_maker(
 }
 
 proof fn taken_rows_stay_taken(rows: [Row], pasted: [Wine], later: [Wine], choices: Choices) {
-  require have_taken(pasted, rows, choices) and are_as_left(later, pasted, choices)
-  claim have_taken(later, rows, choices)
+  require are_up_to_date(pasted, rows, choices) and are_as_left(later, pasted, choices)
+  claim are_up_to_date(later, rows, choices)
 }
 
 proof fn second_merge_changes_nothing(

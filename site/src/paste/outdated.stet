@@ -1,0 +1,71 @@
+// Last year's list mustn't bring back a vintage that a later one has taken over from.
+import ../rules/wine { Wine }
+import ./entries { Row }
+import ./matching { Key, entry_key, lists, outdated_keys, outdates, wine_key }
+
+// Whether it's a vintage that isn't known, of a wine that's known in a later one than any listed.
+pub spec fn is_outdated(key: Key, rows: [Row], known: [Wine]) -> Bool {
+  opaque
+  (every wine in known { wine_key(wine) != key })
+    and (any mine in known { outdates(wine_key(mine), key, rows) })
+}
+
+// Whether `current` has just those entries that may come in, each in its place.
+pub spec fn are_current(
+  current: [Row],
+  rows: [Row],
+  known: [Wine],
+  replaces_vintages: Bool,
+) -> Bool {
+  current.size == rows.size
+    and (every at, row in rows {
+      if row is :entry(entry)
+          and not (replaces_vintages and is_outdated(entry_key(entry), rows, known)) {
+        current[at] == row
+      } else {
+        current[at] is :left_out(_)
+      }
+    })
+}
+
+pub fn without_outdated(rows: [Row], known: [Wine], replaces_vintages: Bool) -> List<Row> {
+  claim are_current(result, rows, known, replaces_vintages)
+
+  if not replaces_vintages { return rows }
+  keys = known.map(wine => wine_key(wine))
+  outdated = outdated_keys(rows, keys)
+  prove every at, wine in known { keys[at] == wine_key(wine) }
+  prove every row in rows {
+    if row is :entry(entry) {
+      outdated.has(entry_key(entry)) == is_outdated(entry_key(entry), rows, known)
+    }
+  }
+
+  rows.map(row => {
+    key = key_in(row, rows) else return row
+    mine = outdated.get(key) else return row
+    Row.left_out(:outdated(known[mine].name))
+  })
+}
+
+// A repeat is about the same wine as the row that stands for it.
+fn key_in(row: Row, rows: [Row]) -> Key? {
+  match row {
+    :entry(entry) => entry_key(entry)
+    :left_out(:duplicate(of)) if rows.get(of) is some(:entry(entry)) => entry_key(entry)
+    :left_out(_) => none
+  }
+}
+
+pub spec fn are_listed_in(rows: [Row], others: [Row]) -> Bool {
+  every row in rows {
+    if row is :entry(entry) { lists(others, entry_key(entry)) }
+  }
+}
+
+pub proof fn same_keys_outdate_the_same(rows: [Row], others: [Row], known: [Wine]) {
+  require are_listed_in(rows, others) and are_listed_in(others, rows)
+  claim every key: Key {
+    is_outdated(key, rows, known) == is_outdated(key, others, known)
+  }
+}
