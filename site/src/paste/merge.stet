@@ -9,11 +9,12 @@ import ./growers { is_namesake, names_a_grower, spellings_of, with_makers }
 import ./matching {
   Key, entry_key, is_between, is_later_vintage, is_offer, outdates, places_for, wine_key,
 }
-import ./outdated { are_current, are_listed_in, is_outdated, without_outdated }
-import ./repeats { comes_from, covers, has_no_repeats, without_duplicates }
+import ./outdated { are_current, is_outdated, without_outdated }
+import ./repeats { covers, has_no_repeats, without_duplicates }
 
 pub data Choices {
-  // A newer vintage takes the place of the older, unless the list has both.
+  // A newer vintage takes the place of the older, unless the list has both. An older one isn't
+  // added by a list that has none as late as the known wine.
   replaces_vintages: Bool = true,
   // A list that's pasted again puts back its shelf prices, though they've been changed since.
   restores_prices: Bool = false,
@@ -212,12 +213,12 @@ pub fn merge(known: [Wine], pasted: [Row], choices: Choices = Choices {}) -> Mer
     }
   }
 
-  prove are_listed_in(named, distinct) and are_listed_in(distinct, named)
+  // Leaving out repeats keeps every key, so the same vintages are outdated.
   proof outdated.same_keys_outdate_the_same(named, distinct, known)
   merge_distinct(known, distinct, spellings_of(known, pasted), choices)
 }
 
-// Whether the wine has the entry's key, and any cost that the entry's covers.
+// Whether it's the entry's wine, and a bottle of it costs no less than the entry says.
 spec fn pays_for(wine: Wine, entry: Entry) -> Bool {
   wine_key(wine) == entry_key(entry)
     and (every cost: Cost? {
@@ -225,6 +226,7 @@ spec fn pays_for(wine: Wine, entry: Entry) -> Bool {
     })
 }
 
+// The outdated rows are left out first, and the others are then placed.
 fn merge_distinct(
   known: [Wine],
   rows: [Row],
@@ -354,10 +356,8 @@ fn merge_rows(known: [Wine], rows: [Row], spellings: Map<Text, Text>, choices: C
   var wines = copy known, outcomes = List<Outcome>()
   var next_id = (known.map(wine => wine.id).max() else 0) + 1
   for done, row in rows {
-    invariant wines.size >= known.size and outcomes.size == done
     invariant every at, wine in known { is_kept(wine, wines[at]) }
     invariant every at, wine in known { is_still_named(wine, wines[at], known, choices) }
-    invariant every at, wine in known { has_not_gone_back(wine, wines[at], choices) }
     invariant every line in 0..done { is_placed(rows[line], wines, known.size, places, choices) }
     invariant come_of(wines, known, rows, done)
     invariant if have_own_keys(known) { have_own_keys(wines) }

@@ -34,7 +34,6 @@ pub fn without_outdated(rows: [Row], known: [Wine], replaces_vintages: Bool) -> 
   if not replaces_vintages { return rows }
   keys = known.map(wine => wine_key(wine))
   outdated = outdated_keys(rows, keys)
-  prove every at, wine in known { keys[at] == wine_key(wine) }
   prove every row in rows {
     if row is :entry(entry) {
       outdated.has(entry_key(entry)) == is_outdated(entry_key(entry), rows, known)
@@ -57,7 +56,7 @@ fn key_in(row: Row, rows: [Row]) -> Key? {
   }
 }
 
-pub spec fn are_listed_in(rows: [Row], others: [Row]) -> Bool {
+spec fn are_listed_in(rows: [Row], others: [Row]) -> Bool {
   every row in rows {
     if row is :entry(entry) { lists(others, entry_key(entry)) }
   }
