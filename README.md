@@ -78,9 +78,10 @@ from a list that's been split into cells, with a role for each column.
   one than any that was read from the list.** Which vintage the note names is only tested.
 - **In a list that names its growers, each other cost that was read comes in, or gives way to a dearer
   one for the same wine.** In any list, **a wine changes only for a row that's about it, and keeps its
-  pack if that row gives none.** Telling which rows give none is only tested, as is that the costs
-  come in from a list with no growers, and that a new shelf price is believed.
-- **A shelf price that you've set is never replaced by the one last pasted,** unless you ask.
+  pack if that row gives none,** up to a million euros a pack. Telling which rows give none is only
+  tested, as is that the costs come in from a list with no growers.
+- **A shelf price that you've set is never replaced by the one last pasted,** unless you ask. That any
+  other pasted price is believed is only tested.
 - **Pasting the same list again, with the same choices, changes nothing.** That holds after its prices
   are shelved too, unless you ask to go back to the list's. The proof is for a cellar that has no wine
   twice, and **no paste puts one in twice.** Only a backup that was edited by hand can, and that case is
@@ -172,13 +173,14 @@ What each column holds is guessed from its heading, and you can change any of th
 - **A paste is read by its first headings.** They may come again, as on a new page. Lines under other
   headings are left out, to be pasted by themselves. So are lines under a title that's just a format,
   such as "MAGNUMS", unless they give a format other than 75 cl or a title "Bouteilles" comes between.
-  - A row that has a count of bottles in the pack's column is a wine, and never other headings, with or
-    without headings above it. If its cost is words, such as "Prix à venir", it alone is left out.
-  - So is one that has just "Bouteille" or "Magnum" there, unless it has no name, says "HT" or "TTC",
-    or has a cell that's only a word such as "Vin" or "Domaine".
+  - A row that has a count of bottles in the pack's column is a wine, and never other headings. If its
+    cost is words, such as "Prix à venir", it alone is left out. The first headings may still have a
+    count there, if one of them is only a word such as "Vin" or "Domaine".
+  - A row with a name, and just "Bouteille" or "Magnum" in that column, is a wine too, unless it has
+    such a heading, or says "HT" or "TTC".
 - **A line's format may be in its name,** as in "magnum", "demi-bouteille" or "150 cl". "Demi" alone
-  isn't taken for one, and a name such as "Mathusalem" is a cuvée's. A line that gives
-  a volume that no known bottle has is left out.
+  isn't taken for one, and a name such as "Mathusalem" is a cuvée's. A line that gives a volume that
+  no known bottle has is left out.
 - **A column headed Couleur, Colour or Color is part of the wine's name,** unless the name already has
   that word, and "Mill." is a vintage. A wine that was saved without its colour or vintage isn't
   renamed, so such a list adds new wines beside it.
