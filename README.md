@@ -133,6 +133,42 @@ The brief leaves these open.
   one whose cost says "TTC", or whose shelf price says "HT". A cost that looks like a bottle's taken
   for a case's is marked to check.
 
+## Links and merges
+
+- **A grower that you don't have can be linked to one of yours,** once for all his lines.
+- **A line that's none of your wines, in any vintage, can be linked to one of the same grower and
+  format.** It's then read as your name with its own vintage. If your wine has no vintage, the line's
+  is dropped, and a line with no vintage can only be linked to such a wine.
+  - A name with a vintage and the same name without one count as two, like a Champagne's "Brut" and
+    "Brut 2018". So "Cornas 2022" can be linked to your "Cornas", and each needs its own link.
+  - A list that names no growers uses no links, until you give its grower.
+- **A link is suggested if two names fit,** which is when they're the same without their vintage and
+  the words Domaine, Dom, Château, Ch and Cuvée, reading St, Ste, VV and GC as Saint, Sainte, Vieilles
+  Vignes and Grand Cru. If no wine fits, the line is tried without its Rouge, Blanc or Rosé.
+  - Nothing is suggested if several of your names fit, or if another name in the list fits the same
+    wine. That may be your own spelling, a linked line, or a line whose cost is "épuisé". Vintages of
+    one name count once. Two spellings of one grower are both suggested.
+  - A line with a suggestion is "To check", and is treated as if there were none until you accept.
+    "Accept all" links the growers first, and then takes what's suggested for their wines.
+- **Links are saved and undone with the paste,** go into backups, and serve later vintages. Only those
+  that the list uses are saved. Unlinking a remembered one in the preview forgets it once the list is
+  used, and a wine's sheet can forget its own and its grower's.
+  - A link goes when you no longer have its grower, or its wine in any vintage.
+  - A name that you have, in any vintage, wins over a link, which waits until that name is gone.
+- **A wine can be merged into another of the same format,** from its sheet.
+  - The one that stays keeps its grower and name. Of two different vintages it takes the later, with
+    that one's cost. Otherwise it takes the other's cost only if that's dearer per bottle.
+  - It takes the other's shelf price, lock and own minimum where it has none, and all its ladder
+    places and links. The other's grower and name become a link to it, which says nothing about that
+    grower's other wines. A link from a name with no vintage is dropped if the wine that stays has one.
+  - It remembers the last pasted price of the wine whose shelf price it has, or else the other's.
+  - It's refused, with the reason, if they're locked at different prices, share a ladder, would make
+    ladders contradict each other, or would become a third wine that you have.
+- **With "Add wines that I don't have" off,** lines that would be new are left out, and can still be
+  linked. A vintage that takes over isn't new. The choice is on again for the next list.
+- **The preview names your wines that get no cost,** for each of your growers who has a cost in the
+  list, even one that isn't used. A line that can't be read gives no cost.
+
 ## How a list's columns are read
 
 What each column holds is guessed from its heading, and you can change any of them.
@@ -183,10 +219,19 @@ What each column holds is guessed from its heading, and you can change any of th
   no known bottle has is left out.
 - **A column headed Couleur, Colour or Color is part of the wine's name,** unless the name already has
   that word, and "Mill." is a vintage. A wine that was saved without its colour or vintage isn't
-  renamed, so such a list adds new wines beside it.
+  renamed, so such a list adds new wines beside it, unless you link them.
 - **If a line is left out as a repeat, and differs from the one that's used in an ignored column,** its
   note names that column. Set it to "Wine" to make it part of the name. The same goes for a vintage
   that isn't a four-digit year. Only the lines of one list are compared.
+
+### Limits
+
+- A second list whose headings have a count in the pack's column, such as "Carton de 6", isn't
+  noticed, so its lines are read by the first list's headings. Paste it by itself.
+- A "Prix à venir" line with no count, whose pack is empty or just "75 cl", can be taken for other
+  headings. The lines beneath it are then shown as left out. Take that line out.
+- In a list with "Prix HT carton", choosing "Case of 6" also applies to a "Magnum" line, even one that
+  only has a bottle's cost. Write "1 magnum" for a single one.
 
 ## The code
 
