@@ -45,3 +45,27 @@ pub fn mark_shelved(tab: BrowserTab) {
   tab.click("Mark as shelved")
   tab.click("Put them on the shelves")
 }
+
+// Replaces the example with six wines of her own, whose prices don't move.
+pub fn open_her_cellar() -> BrowserTab {
+  tab = open_page()
+  paste_list(tab, her_wines)
+  tab.click("Use 6 lines")
+  tab
+}
+
+const her_wines = """
+  Domaine;Vin;Colisage;Prix HT carton;Prix actuel
+  Domaine Roux;Morgon 2024;6;58,20;19,50
+  Domaine Roux;Morgon Vieilles Vignes 2023;6;72,00;23,90
+  Domaine Roux;Chénas 2023;6;60,00;20,50
+  Domaine Faure;Saint-Joseph 2023;6;90,00;28,00
+  Domaine Faure;Saint-Joseph Blanc 2023;6;96,00;30,00
+  Domaine Faure;Cornas;6;156,00;48,00
+  """
+
+// Pastes lines that give a bottle's cost, and keeps the example if it's there.
+pub fn paste_bottle_costs(tab: BrowserTab, lines: [Str]) {
+  paste_list(tab, "Domaine;Vin;Colisage;Prix HT bouteille\n{lines.join("\n")}")
+  if tab.is_visible("Clear the example wines first") { tab.click("Clear the example wines first") }
+}

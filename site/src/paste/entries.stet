@@ -40,6 +40,8 @@ pub type Problem =
   | wrong_tax(Text)
   | unknown_wine
   | several_growers
+  // It would be a new wine, and she has asked for none.
+  | not_stocked
   // It has the name of the known vintage that's later than any in the list.
   | outdated(by: Text)
   // `of` is the place of the row that's used instead.

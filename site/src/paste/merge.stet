@@ -18,6 +18,8 @@ pub data Choices {
   replaces_vintages: Bool = true,
   // A list that's pasted again puts back its shelf prices, though they've been changed since.
   restores_prices: Bool = false,
+  // Without this, a row that would be a new wine is left out.
+  adds_wines: Bool = true,
 }
 
 // `is_stale` says that the row has the shelf price that was last pasted, and the shelf has been
@@ -380,7 +382,7 @@ fn merge_rows(known: [Wine], rows: [Row], spellings: Map<Text, Text>, choices: C
 
         wines[at] = updated(known[at], entry, choices)
         outcomes.push(:known(known[at], wines[at], is_stale(entry, known[at])))
-      } else if entry.cost is some(cost) and not entry.grower.is_empty() {
+      } else if entry.cost is some(cost) and not entry.grower.is_empty() and choices.adds_wines {
         prove every wine in wines { wine_key(wine) != entry_key(entry) }
         grower = spellings.get(name_key(entry.grower)) else entry.grower
         wine = updated(
@@ -392,7 +394,7 @@ fn merge_rows(known: [Wine], rows: [Row], spellings: Map<Text, Text>, choices: C
         outcomes.push(:added(wine))
         next_id += 1
       } else {
-        outcomes.push(:left_out(if entry.cost is none { :unknown_wine } else { :no_grower }))
+        outcomes.push(:left_out(why_not_added(entry)))
       }
     }
   }
@@ -404,7 +406,21 @@ fn merge_rows(known: [Wine], rows: [Row], spellings: Map<Text, Text>, choices: C
     }
   }
 
-  Merged { wines, outcomes }
+  Merged { wines, outcomes: with_unstocked_repeats(outcomes) }
+}
+
+fn why_not_added(entry: Entry) -> Problem {
+  if entry.cost is none { return :unknown_wine }
+  if entry.grower.is_empty() { :no_grower } else { :not_stocked }
+}
+
+// A repeat mustn't say that another row is used, if that one is left out for being new.
+fn with_unstocked_repeats(outcomes: [Outcome]) -> List<Outcome> {
+  unstocked = Outcome.left_out(:not_stocked)
+  outcomes.map(outcome => match outcome {
+    :left_out(:duplicate(of)) if outcomes.get(of) == unstocked => unstocked
+    else => outcome
+  })
 }
 
 fn is_stale(entry: Entry, wine: Wine) -> Bool {

@@ -86,6 +86,15 @@ test "a newer vintage takes the place of the last, if that's the only way to rea
   expect names_after("{newer}\n;Morgon 2026;6;62").size == 3
 }
 
+test "with new wines turned off, a vintage still takes over, and a new wine's repeat isn't misled" {
+  choices = Choices { adds_wines: false }
+  newer = "Clos Aubépin;Morgon 2025;6;60"
+  expect names_after(newer, choices) == [(7, "Morgon 2025")]
+  expect names_after("{newer}\n;Morgon 2024;6;54", choices) == [(7, "Morgon 2024")]
+  expect paste([morgon], costs("Roux;Fleurie;6;60\nRoux;Fleurie;12;110"), choices).outcomes
+    == List.filled(2, Outcome.left_out(:not_stocked))
+}
+
 test "an older vintage is left out if the list has none as late as hers, whose name is given" {
   older = "Clos Aubépin;Morgon 2019;6;90"
   both: List<(Int, Text)> = [(7, "Morgon 2024"), (8, "Morgon 2019")]
@@ -159,8 +168,9 @@ test "pasting the same list again changes nothing, before or after its prices ar
   earlier: List<DrawnRow>,
   drawn: List<DrawnRow>,
   replaces_vintages: Bool,
+  adds_wines: Bool,
 ) {
-  (rows, choices) = (drawn.map(row => row.row()), Choices { replaces_vintages })
+  (rows, choices) = (drawn.map(row => row.row()), Choices { replaces_vintages, adds_wines })
   known = merge([], earlier.map(row => row.row())).wines
   merged = merge(known, rows, choices)
   expect merged.outcomes.size == rows.size
@@ -287,7 +297,12 @@ fn DrawnRow.as_wine(self) -> Row { DrawnRow { ..self, lacks_pack: false }.row() 
 
 // A plain version of a paste, for what the proofs leave open: when a vintage takes over, and which
 // shelf price a wine ends with. Neither list repeats a wine.
-fn slow_paste(known: [DrawnRow], rows: [DrawnRow], replaces_vintages: Bool) -> List<DrawnRow> {
+fn slow_paste(
+  known: [DrawnRow],
+  rows: [DrawnRow],
+  replaces_vintages: Bool,
+  adds_wines: Bool,
+) -> List<DrawnRow> {
   leaving = known.filter(wine => not rows.any(row => row.is_same_wine(wine)))
   arriving =
     rows.filter(row => row.cost is not none and not known.any(wine => wine.is_same_wine(row)))
@@ -315,7 +330,7 @@ fn slow_paste(known: [DrawnRow], rows: [DrawnRow], replaces_vintages: Bool) -> L
         cost: row.cost_over(known[at]),
         price: row.price else known[at].price,
       }
-    } else if row.cost is not none and not is_outdated {
+    } else if row.cost is not none and not is_outdated and adds_wines {
       wines.push(row)
     }
   }
@@ -337,12 +352,13 @@ test "a paste gives the wines that a slow version does" (
   earlier: List<DrawnRow>,
   drawn: List<DrawnRow>,
   replaces_vintages: Bool,
+  adds_wines: Bool,
 ) {
   (known, rows) = (once_each(earlier.filter(row => row.cost is not none)), once_each(drawn))
   wines = merge([], known.map(row => row.row())).wines
-  merged = merge(wines, rows.map(row => row.row()), Choices { replaces_vintages })
+  merged = merge(wines, rows.map(row => row.row()), Choices { replaces_vintages, adds_wines })
   expect entries_of(merged.wines)
-    == slow_paste(known, rows, replaces_vintages).map(row => row.as_wine())
+    == slow_paste(known, rows, replaces_vintages, adds_wines).map(row => row.as_wine())
 }
 
 test "a row that names no grower goes to the one wine that has its name, or else to none" (

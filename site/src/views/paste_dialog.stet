@@ -183,6 +183,11 @@ view Options() {
         <input type="checkbox" checked={edit @wants_example_gone}/>"Clear the example wines first"
       </label>
     }
+    if not @choices.adds_wines or @outcomes.any(outcome => outcome is :added(_)) {
+      <label>
+        <input type="checkbox" checked={edit @choices.adds_wines}/>"Add wines that I don't have"
+      </label>
+    }
     if not @choices.replaces_vintages or @outcomes.any(outcome => is_by_vintage(outcome)) {
       <label>
         <input type="checkbox" checked={edit @choices.replaces_vintages}/>

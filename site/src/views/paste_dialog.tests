@@ -1,6 +1,7 @@
 import test_tabs { BrowserTab, css }
 import ../helpers {
-  in_wine, mark_shelved, open_labels, open_page, paste_list, paste_pack_costs, price_of, shown,
+  in_wine, mark_shelved, open_her_cellar, open_labels, open_page, paste_bottle_costs, paste_list,
+  paste_pack_costs, price_of, shown,
 }
 
 with test_tabs
@@ -463,4 +464,18 @@ test "a pack's cost wins over a bottle's, and is marked to check if they're far 
   tab.click("Use 3 lines")
   paste_list(tab, list)
   expect shown(tab, ".tally") == ["2 to check, 1 unchanged"]
+}
+
+test "she can leave out the wines that she doesn't stock, for one list" {
+  list = ["Domaine Roux;Morgon 2025;6;10,50", "Domaine Roux;Fleurie 2025;6;11,00"]
+  tab = open_her_cellar()
+  paste_bottle_costs(tab, list)
+  expect shown(tab, ".tally") == ["1 new, 1 changed"]
+  tab.click("Add wines that I don't have")
+  expect shown(tab, ".note")[0] == "Left out You don't have this wine, so it isn't added."
+  tab.click("Use 1 line")
+  expect tab.count(css(".price")) == 6 and price_of(tab, "Morgon 2025") == "21,50 €"
+
+  paste_bottle_costs(tab, list)
+  expect tab.is_checked("Add wines that I don't have")
 }

@@ -64,6 +64,7 @@ fn explain(problem: Problem) -> Text {
     :wrong_tax(text) => "“{text}” can't be used, since costs are before tax and prices include it."
     :unknown_wine => "No wine has this name and format yet. Paste its cost first."
     :several_growers => "Several growers make it. Give its grower above."
+    :not_stocked => "You don't have this wine, so it isn't added."
     :outdated(mine) => "You have {mine}, which is later than any vintage of it in this list. To add this one too, turn off “A new vintage replaces the last”."
     :duplicate(_) => "It's on another line too, which is no cheaper, so that one is used."
   }
