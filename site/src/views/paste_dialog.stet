@@ -8,9 +8,11 @@ import ../example
 import ../paste/corrections { Corrections }
 import ../paste/entries { Offer, Question, Reading }
 import ../paste/merge { Choices, Outcome, merge }
+import ../paste/missing { missing_from }
 import ../paste/sheet { Role, read_sheet }
 import ../rules/wine { Count, Wine }
 import ../store
+import ./missing_wines { MissingWines }
 import ./paste_preview { Kind, Preview, kind_of, name_column }
 
 var is_open = false
@@ -107,6 +109,7 @@ pub view PasteDialog() {
             }
           </div>
         } else {
+          <MissingWines wines={missing_from(@rows, @outcomes, @known)}/>
           <Preview sheet={@pasted} reading={@reading} offers={@offers} outcomes={@outcomes}/>
         }
       }

@@ -479,3 +479,14 @@ test "she can leave out the wines that she doesn't stock, for one list" {
   paste_bottle_costs(tab, list)
   expect tab.is_checked("Add wines that I don't have")
 }
+
+test "the preview names her wines that their grower's list has no cost for, which stay as they are" {
+  tab = open_her_cellar()
+  paste_bottle_costs(tab, ["Domaine Roux;Morgon 2025;6;10,50", "Petit;Fleurie 2025;6;11,00"])
+  expect shown(tab, ".missing li") == ["Domaine Roux: Morgon Vieilles Vignes 2023, Chénas 2023"]
+  tab.click("Use 2 lines")
+  expect in_wine(tab, "Chénas 2023", ".cost, .price") == "10,45 €|20,50 €"
+
+  paste_bottle_costs(tab, ["Petit;Fleurie 2025;6;11,00"])
+  expect tab.count(css(".missing")) == 0
+}
