@@ -7,7 +7,7 @@ import ./sheet { is_year }
 pub data Key { grower: Text, name: Text, format: Format }
 
 // The vintage goes last, wherever in the name a list puts it.
-fn dated_key(name: Str) -> Text {
+pub fn dated_key(name: Str) -> Text {
   key = name_key(name)
   key.words().list().sorted_by(word => is_year(word)).join(" ")
 }
@@ -21,7 +21,7 @@ pub fn entry_key(entry: Entry) -> Key {
 }
 
 // It's none for a wine that has no vintage.
-fn Key.without_vintage(self) -> Key? {
+pub fn Key.without_vintage(self) -> Key? {
   claim if result is some(wine) { wine.grower == @grower and wine.format == @format }
 
   (name, some(year)) = @name.cut_last(' ') else return none
