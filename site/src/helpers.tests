@@ -69,3 +69,8 @@ pub fn paste_bottle_costs(tab: BrowserTab, lines: [Str]) {
   paste_list(tab, "Domaine;Vin;Colisage;Prix HT bouteille\n{lines.join("\n")}")
   if tab.is_visible("Clear the example wines first") { tab.click("Clear the example wines first") }
 }
+
+pub fn pick(tab: BrowserTab, field: Str, option: Str) {
+  tab.click(field)
+  tab.click(css("[role=option]", text: option))
+}

@@ -4,13 +4,15 @@ import storage
 import extra/undo
 import ./example
 import ./paste/entries { Row }
-import ./paste/merge { Choices, with_list }
+import ./paste/link_changes { LinkChanges }
+import ./paste/links { NameLink, leading_to, with_linked_list }
+import ./paste/merge { Choices }
 import ./rules/cellar { Cellar, Ladder }
 import ./rules/pricing { Book, Line }
 import ./rules/summary { summarize }
 import ./rules/wine { Wine, name_key }
 
-pub data Saved { book: Book, is_example: Bool = false }
+pub data Saved { book: Book, is_example: Bool = false, links: List<NameLink> = [] }
 pub Saved is Json
 
 fn example_cellar() -> Saved { Saved { book: example.book(), is_example: true } }
@@ -21,6 +23,7 @@ var history = undo.History<Saved>.new(max_steps: 100)
 live slot = storage.slot("ardoise", example_cellar(), on.outside_change: @history.clear())
 
 pub live book = @slot.value.book
+pub live links = @slot.value.links
 pub live is_example = @slot.value.is_example
 pub live is_unreadable = @slot.is_unreadable
 pub live pricing = @book.reprice()
@@ -37,10 +40,15 @@ fn in_reading_order(lines: [Line]) -> List<Line> {
   lines.sorted_by(line => (name_key(line.wine.grower), line.cost))
 }
 
-// Saves a change, as one step that can be undone.
+// Saves a change, as one step that can be undone. Links go with what they led to.
 fn save<R: Owned>(make_change: pure fn(edit Saved) -> R) -> R {
   before = copy @slot.value
-  outcome = @slot.change(saved => make_change(edit saved))
+  outcome = @slot.change(saved => {
+    made = make_change(edit saved)
+    saved.links = leading_to(saved.book.cellar.wines, saved.links)
+    made
+  })
+
   if @slot.value != before { @history.record(before) }
   outcome
 }
@@ -86,11 +94,12 @@ fn Saved.clear(edit self) {
 pub fn clear_cellar() { save(saved => saved.clear()) }
 
 // The cellar stops being an example once it has the merchant's own wines in it.
-pub fn add_list(rows: [Row], choices: Choices, clears_first: Bool, is_example_list: Bool) {
+pub fn add_list(rows: [Row], link_changes: LinkChanges, choices: Choices, clears_first: Bool, is_example_list: Bool) {
   save(saved => {
     if clears_first and saved.is_example { saved.clear() }
     if not is_example_list { saved.is_example = false }
-    saved.book = with_list(saved.book, rows, choices)
+    saved.links = link_changes.applied_to(saved.links, rows, saved.book.cellar.wines)
+    saved.book = with_linked_list(saved.book, saved.links, rows, choices)
   })
 }
 

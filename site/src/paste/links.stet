@@ -1,7 +1,9 @@
 // A link says that a list's name for a grower or a wine means one of hers. Rows are respelled by
 // the links before anything else sees them, so the rest of a paste knows nothing about links.
+import ../rules/pricing { Book }
 import ../rules/wine { Wine, name_key }
 import ./entries { Entry, Row }
+import ./merge { Choices, with_list }
 import ./names { Cuvee, Name, entry_name, wine_name }
 
 // A wine's link serves every vintage, whichever ones its two names were spelled with.
@@ -98,4 +100,9 @@ pub fn Glossary.respelled(self, rows: [Row]) -> List<Row> {
     name = @her_name(entry_name(entry))
     Row.entry(Entry { ..entry, grower: name.grower, name: name.wine })
   })
+}
+
+// The book once the list is in, with its names read by the links.
+pub fn with_linked_list(book: Book, links: [NameLink], pasted: [Row], choices: Choices) -> Book {
+  with_list(book, Glossary(links, book.cellar.wines).respelled(pasted), choices)
 }

@@ -5,13 +5,17 @@ import unicode
 import widgets/dialog
 import widgets/toasts
 import ../example
+import ../paste/catalog { Catalog }
 import ../paste/corrections { Corrections }
 import ../paste/entries { Offer, Question, Reading }
+import ../paste/link_changes { LinkChanges }
+import ../paste/links { Glossary }
 import ../paste/merge { Choices, Outcome, merge }
 import ../paste/missing { missing_from }
 import ../paste/sheet { Role, read_sheet }
 import ../rules/wine { Count, Wine }
 import ../store
+import ./link_choices { GrowerLinks }
 import ./missing_wines { MissingWines }
 import ./paste_preview { Kind, Preview, kind_of, name_column }
 
@@ -21,6 +25,7 @@ var grower = ""
 var count: Count? = none
 var choices = Choices {}
 var corrections = Corrections()
+var link_changes = LinkChanges()
 var wants_example_gone = true
 
 live pasted = read_sheet(@text)
@@ -34,7 +39,10 @@ live is_example_list = @text == example.list
 live offers_clearing = store.is_example and not @is_example_list
 live clears_example = @offers_clearing and @wants_example_gone
 live known: List<Wine> = if @clears_example { [] } else { store.book.cellar.wines }
-live outcomes = merge(@known, @rows, @choices).outcomes
+live catalog = Catalog(@known)
+live glossary = Glossary(@link_changes.applied_to(store.links, @rows, @known), @known)
+live respelled = @glossary.respelled(@rows)
+live outcomes = merge(@known, @respelled, @choices).outcomes
 live usable = @outcomes.count(outcome => outcome is not :left_out(_))
 
 pub fn open() { @is_open = true }
@@ -57,9 +65,10 @@ fn tally() -> Text {
 
 fn bring_in() {
   toasts.show("The list is in: {tally()}.", kind: :success)
-  store.add_list(copy @rows, copy @choices, @clears_example, @is_example_list)
+  store.add_list(copy @rows, copy @link_changes, copy @choices, @clears_example, @is_example_list)
   (@is_open, @text, @grower, @count, @choices, @corrections) =
     (false, "", "", none, Choices {}, Corrections())
+  @link_changes = LinkChanges()
 }
 
 pub view PasteDialog() {
@@ -109,7 +118,14 @@ pub view PasteDialog() {
             }
           </div>
         } else {
-          <MissingWines wines={missing_from(@rows, @outcomes, @known)}/>
+          <GrowerLinks
+            strangers={@catalog.strangers_in(@rows)}
+            catalog={@catalog}
+            glossary={@glossary}
+            on.link={@link_changes.link([value])}
+            on.unlink={@link_changes.unlink([value])}
+          />
+          <MissingWines wines={missing_from(@respelled, @outcomes, @known)}/>
           <Preview sheet={@pasted} reading={@reading} offers={@offers} outcomes={@outcomes}/>
         }
       }

@@ -1,0 +1,54 @@
+// Where she says that a list's grower or wine is one of hers, or takes that back.
+import extra/data_table/pagination { Pagination }
+import ../paste/catalog { Catalog }
+import ../paste/links { Glossary, NameLink }
+import ./picker { Picker }
+
+const growers_to_a_page = 5
+
+pub view GrowerLinks(
+  strangers: [Text],
+  catalog: Catalog,
+  glossary: Glossary,
+  on.link: NameLink,
+  on.unlink: NameLink,
+) {
+  var wanted_page = 1
+  live hers = catalog.growers.values().sorted()
+  live page_count = Size(strangers.size.ceil_div(growers_to_a_page))
+  live page = Size(min(@wanted_page, @page_count))
+
+  if strangers.is_empty() or @hers.is_empty() { return }
+  <section aria-label="The list's growers">
+    <ul>
+      for grower in strangers.chunks(growers_to_a_page).list()[@page - 1] {
+        <li class="choice grower-link">
+          if glossary.grower_link(grower) is some(link) and link is :grower(_, to) {
+            <span class="said">"“{grower}” is read as {to}."</span>
+            <Unlink name={grower} on.click={on.unlink(link)}/>
+          } else {
+            <span class="said">"“{grower}” isn't one of your growers."</span>
+            <Picker
+              label="Link {grower} to one of my growers"
+              placeholder="Link to one of my growers…"
+              labels={@hers}
+              on.pick={on.link(:grower(grower, @hers[value]))}
+            />
+          }
+        </li>
+      }
+    </ul>
+    if @page_count > 1 {
+      <Pagination
+        label="Pages of growers"
+        page={@page}
+        page_count={@page_count}
+        on.change={@wanted_page = value}
+      />
+    }
+  </section>
+}
+
+view Unlink(name: Str, ...button) {
+  <button class="small" aria-label="Unlink {name}" ...>"Unlink"</button>
+}
