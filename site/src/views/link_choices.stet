@@ -2,6 +2,7 @@
 import extra/data_table/pagination { Pagination }
 import ../paste/catalog { Catalog }
 import ../paste/links { Glossary, NameLink }
+import ../paste/names { Name }
 import ./picker { Picker }
 
 const growers_to_a_page = 5
@@ -47,6 +48,33 @@ pub view GrowerLinks(
       />
     }
   </section>
+}
+
+pub view WineLink(
+  listed: Name,
+  catalog: Catalog,
+  glossary: Glossary,
+  on.link: NameLink,
+  on.unlink: NameLink,
+) {
+  live name = glossary.with_her_grower(listed)
+  live choices = catalog.choices_for(@name)
+
+  if glossary.wine_link(@name) is some(link) {
+    <div class="choice wine-link">
+      <span class="said">"“{listed.wine}” is read as {glossary.her_name(listed).wine}."</span>
+      <Unlink name={listed.wine} on.click={on.unlink(link)}/>
+    </div>
+  } else if not @choices.is_empty() {
+    <div class="choice wine-link">
+      <Picker
+        label="Link {listed.wine} to one of my wines"
+        placeholder="Link to one of my wines…"
+        labels={@choices.map(hers => hers.wine)}
+        on.pick={on.link(:wine(@name, @choices[value]))}
+      />
+    </div>
+  }
 }
 
 view Unlink(name: Str, ...button) {

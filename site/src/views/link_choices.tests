@@ -1,5 +1,5 @@
 import test_tabs { css }
-import ../helpers { in_wine, open_her_cellar, open_page, paste_bottle_costs, pick, shown }
+import ../helpers { in_wine, open_her_cellar, open_page, paste_bottle_costs, pick, price_of, shown }
 
 with test_tabs
 
@@ -44,4 +44,67 @@ test "a list of many growers has them in pages" {
   pick(tab, "Link Mas 6 to one of my growers", "Domaine Roux")
   expect shown(tab, ".grower-link .said")
     == ["“Mas 5” isn't one of your growers.", "“Mas 6” is read as Domaine Roux."]
+}
+
+test "two lines that she links to one wine are repeats, and the dearer is used" {
+  tab = open_her_cellar()
+  paste_bottle_costs(tab, [
+    "Domaine Roux;Chénas Rouge 2023;6;10,00",
+    "Domaine Roux;Chénas Rosé 2023;6;11,50",
+  ])
+  expect shown(tab, ".note") == ["New", "New"] and tab.count(css(".said")) == 0
+  pick(tab, "Link Chénas Rouge 2023 to one of my wines", "Chénas 2023")
+  expect shown(tab, ".tally") == ["1 new, 1 unchanged"]
+  pick(tab, "Link Chénas Rosé 2023 to one of my wines", "Chénas 2023")
+  expect shown(tab, ".note, .said") == [
+    "Left out It's on another line too, which is no cheaper, so that one is used.",
+    "“Chénas Rouge 2023” is read as Chénas 2023.",
+    "Changed A bottle used to cost 10,00 €.",
+    "“Chénas Rosé 2023” is read as Chénas 2023.",
+  ]
+
+  tab.click("Use 1 line")
+  expect tab.count(css(".price")) == 6 and price_of(tab, "Chénas 2023") == "22,90 €"
+}
+
+test "a magnum, or a line with no vintage, can't be linked to her bottle of Morgon 2024" {
+  tab = open_her_cellar()
+  paste_bottle_costs(tab, [
+    "Domaine Roux;Morgon Rouge 2024;1 magnum;21,50",
+    "Domaine Roux;Morgon Rouge;6;9,70",
+  ])
+  expect shown(tab, ".note") == ["New", "New"] and tab.count(css(".wine-link")) == 0
+}
+
+test "a linked wine keeps its lock and ladder, and a linked grower's new wine pays his freight" {
+  tab = open_page()
+  paste_bottle_costs(tab, ["Lenoir;Brut Rés.;6;21,00", "Lenoir;Blanc de Blancs;6;24,00"])
+  expect shown(tab, ".said, .note") == ["“Lenoir” isn't one of your growers.", "New", "New"]
+  pick(tab, "Link Lenoir to one of my growers", "Champagne Lenoir-Vasseur")
+  pick(tab, "Link Brut Rés. to one of my wines", "Brut Réserve")
+  expect shown(tab, ".missing li")
+    == ["Champagne Lenoir-Vasseur: Brut Tradition, Brut Tradition · Magnum"]
+
+  tab.click("Use 2 lines")
+  expect in_wine(tab, "Brut Réserve", ".cost, .price") == "22,05 €|34,00 €"
+  expect in_wine(tab, "Blanc de Blancs", ".cost, .price") == "25,05 €|46,00 €"
+  tab.click("Ladders")
+  expect shown(tab, "[aria-label=Champagne] .blocking strong") == ["34,00 €"]
+}
+
+test "she can change her mind about a remembered link, which is forgotten once the list is used" {
+  list = ["Domaine Roux;Les Charmes 2024;6;9,70"]
+  tab = open_her_cellar()
+  paste_bottle_costs(tab, list)
+  pick(tab, "Link Les Charmes 2024 to one of my wines", "Morgon 2024")
+  tab.click("Use 1 line")
+
+  paste_bottle_costs(tab, list)
+  tab.click("Unlink Les Charmes 2024")
+  expect shown(tab, ".note") == ["New"]
+  pick(tab, "Link Les Charmes 2024 to one of my wines", "Chénas 2023")
+  tab.click("Use 1 line")
+
+  paste_bottle_costs(tab, list)
+  expect shown(tab, ".note, .said") == ["Unchanged", "“Les Charmes 2024” is read as Chénas 2024."]
 }

@@ -12,10 +12,11 @@ import ../paste/link_changes { LinkChanges }
 import ../paste/links { Glossary }
 import ../paste/merge { Choices, Outcome, merge }
 import ../paste/missing { missing_from }
+import ../paste/names { entry_name }
 import ../paste/sheet { Role, read_sheet }
 import ../rules/wine { Count, Wine }
 import ../store
-import ./link_choices { GrowerLinks }
+import ./link_choices { GrowerLinks, WineLink }
 import ./missing_wines { MissingWines }
 import ./paste_preview { Kind, Preview, kind_of, name_column }
 
@@ -118,15 +119,7 @@ pub view PasteDialog() {
             }
           </div>
         } else {
-          <GrowerLinks
-            strangers={@catalog.strangers_in(@rows)}
-            catalog={@catalog}
-            glossary={@glossary}
-            on.link={@link_changes.link([value])}
-            on.unlink={@link_changes.unlink([value])}
-          />
-          <MissingWines wines={missing_from(@respelled, @outcomes, @known)}/>
-          <Preview sheet={@pasted} reading={@reading} offers={@offers} outcomes={@outcomes}/>
+          <Lines/>
         }
       }
     </div>
@@ -137,6 +130,30 @@ pub view PasteDialog() {
       </button>
     </footer>
   </dialog.Dialog>
+}
+
+view Lines() {
+  <GrowerLinks
+    strangers={@catalog.strangers_in(@rows)}
+    catalog={@catalog}
+    glossary={@glossary}
+    on.link={@link_changes.link([value])}
+    on.unlink={@link_changes.unlink([value])}
+  />
+  <MissingWines wines={missing_from(@respelled, @outcomes, @known)}/>
+  <Preview sheet={@pasted} reading={@reading} offers={@offers} outcomes={@outcomes}>
+    view link(at) {
+      if @rows.get(at) is some(:entry(entry)) {
+        <WineLink
+          listed={entry_name(entry)}
+          catalog={@catalog}
+          glossary={@glossary}
+          on.link={@link_changes.link([value])}
+          on.unlink={@link_changes.unlink([value])}
+        />
+      }
+    }
+  </Preview>
 }
 
 fn ask(question: Question) -> Text {

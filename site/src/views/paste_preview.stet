@@ -162,7 +162,8 @@ fn row_for(
   }
 }
 
-pub view Preview(sheet: Sheet, reading: Reading, offers: [Offer], outcomes: [Outcome]) {
+// `link` draws what can be said about the name on one of the offers, given its place.
+pub view Preview(sheet: Sheet, reading: Reading, offers: [Offer], outcomes: [Outcome], link: view(Int)) {
   live rows = List
     .filled_by(outcomes.size, at => row_for(at, sheet, reading, offers, outcomes[at]))
     .sorted_by(row => Int(row.kind))
@@ -177,9 +178,12 @@ pub view Preview(sheet: Sheet, reading: Reading, offers: [Offer], outcomes: [Out
     view cell(row, field) {
       match field {
         "name" => <span class="name">{row.name}<small>{row.detail}</small></span>
-        "note" => <span class="note">
-          <span class="why" data-kind={row.kind}>{row.kind.label}</span>" {row.note}"
-        </span>
+        "note" => <div class="happens">
+          <span class="note">
+            <span class="why" data-kind={row.kind}>{row.kind.label}</span>" {row.note}"
+          </span>
+          link(row.position)
+        </div>
         else => <span class="figure">{@table.cell_text(row, field)}</span>
       }
     }
