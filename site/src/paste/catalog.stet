@@ -8,7 +8,7 @@ import ./names { Cuvee, Name, cuvee_of, wine_name }
 pub type Range = Map<Cuvee, Name>
 
 // `growers` has her spelling of each, by his key.
-pub type Catalog { pub readonly growers: Map<Text, Text>, ranges: Map<(Text, Format), Range> }
+pub type Catalog { pub readonly growers: Map<Text, Text>, pub readonly ranges: Map<(Text, Format), Range> }
 
 pub fn Catalog.new(wines: [Wine]) -> Catalog {
   var growers = Map<Text, Text>(), ranges = Map<(Text, Format), Range>()
@@ -22,7 +22,7 @@ pub fn Catalog.new(wines: [Wine]) -> Catalog {
 }
 
 // Her wines that have this one's grower and format.
-pub fn Catalog.range_for(self, cuvee: Cuvee) -> read Range? {
+fn Catalog.range_for(self, cuvee: Cuvee) -> read Range? {
   @ranges.get((cuvee.undated.grower, cuvee.undated.format))
 }
 

@@ -1,6 +1,7 @@
 // Turns each row of a sheet into wines' costs and prices, or into the reason that it can't be.
 import ../rules/money { Amount, read_amount }
 import ../rules/wine { Cost, Count, Format, name_key }
+import ./names { Name }
 import ./packs { Pack, counts_in_heading, read_pack, split_format }
 import ./sheet { Role, Sheet, names_a_case }
 import ./standing { standings_in }
@@ -71,8 +72,9 @@ fn PackHeading.of(heading: Str) -> PackHeading {
   PackHeading { counts: counts_in_heading(heading), is_case: names_a_case(heading) }
 }
 
-// `line` is its place among the sheet's rows.
-pub data Offer { line: Size, row: Row }
+// `line` is its place among the sheet's rows. `unread` is the wine that the line names, if the row
+// is left out.
+pub data Offer { line: Size, row: Row, unread: Name? = none }
 
 // There's a result for each of the sheet's rows, so none is dropped unseen.
 pub fn Reading.offers_in(self, sheet: Sheet) -> List<Offer> {
@@ -103,10 +105,25 @@ pub fn Reading.offers_in(self, sheet: Sheet) -> List<Offer> {
       }
     }
 
-    offers.append(rows.map(row => Offer { line, row }))
+    offers.append(rows.map(row => {
+      is_unread = row is :left_out(_) and standings[line] is :under(_)
+      Offer { line, row, unread: if is_unread { @name_on(cells, grower) } else { none } }
+    }))
   }
 
   offers
+}
+
+// A name that has a line to itself is only a title.
+fn Reading.name_on(self, cells: [Text], grower: Str) -> Name? {
+  if cells.count(cell => not cell.is_empty()) < 2 { return none }
+  (written, format_in_name) = split_format(@cell(cells, :wine))
+  name = @name(cells, Title { grower, name: written, format: format_in_name }) catch _ {
+    return none
+  }
+
+  pack = @pack(cells, format_in_name) catch _ { return none }
+  Name { grower, wine: name, format: pack.format }
 }
 
 // Nothing says where the magnums end, so a line beneath them can't be taken for either format.
