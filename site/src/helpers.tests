@@ -74,3 +74,5 @@ pub fn pick(tab: BrowserTab, field: Str, option: Str) {
   tab.click(field)
   tab.click(css("[role=option]", text: option))
 }
+
+pub const roux_list = ["Dom. Roux;Morgon 2025;6;10,50", "Dom. Roux;Morgon VV 2024;6;12,00"]

@@ -94,7 +94,13 @@ fn Saved.clear(edit self) {
 pub fn clear_cellar() { save(saved => saved.clear()) }
 
 // The cellar stops being an example once it has the merchant's own wines in it.
-pub fn add_list(rows: [Row], link_changes: LinkChanges, choices: Choices, clears_first: Bool, is_example_list: Bool) {
+pub fn add_list(
+  rows: [Row],
+  link_changes: LinkChanges,
+  choices: Choices,
+  clears_first: Bool,
+  is_example_list: Bool,
+) {
   save(saved => {
     if clears_first and saved.is_example { saved.clear() }
     if not is_example_list { saved.is_example = false }

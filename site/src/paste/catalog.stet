@@ -8,7 +8,10 @@ import ./names { Cuvee, Name, cuvee_of, wine_name }
 pub type Range = Map<Cuvee, Name>
 
 // `growers` has her spelling of each, by his key.
-pub type Catalog { pub readonly growers: Map<Text, Text>, pub readonly ranges: Map<(Text, Format), Range> }
+pub type Catalog {
+  pub readonly growers: Map<Text, Text>,
+  pub readonly ranges: Map<(Text, Format), Range>,
+}
 
 pub fn Catalog.new(wines: [Wine]) -> Catalog {
   var growers = Map<Text, Text>(), ranges = Map<(Text, Format), Range>()

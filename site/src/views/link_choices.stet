@@ -3,12 +3,14 @@ import extra/data_table/pagination { Pagination }
 import ../paste/catalog { Catalog }
 import ../paste/links { Glossary, NameLink }
 import ../paste/names { Name }
+import ../rules/wine { name_key }
 import ./picker { Picker }
 
 const growers_to_a_page = 5
 
 pub view GrowerLinks(
   strangers: [Text],
+  suggested: [NameLink],
   catalog: Catalog,
   glossary: Glossary,
   on.link: NameLink,
@@ -16,6 +18,8 @@ pub view GrowerLinks(
 ) {
   var wanted_page = 1
   live hers = catalog.growers.values().sorted()
+  live suggestions =
+    Map.of(suggested.filter(link => link is :grower(_, _)), link => (link.source(), link))
   live page_count = Size(strangers.size.ceil_div(growers_to_a_page))
   live page = Size(min(@wanted_page, @page_count))
 
@@ -29,6 +33,9 @@ pub view GrowerLinks(
             <Unlink name={grower} on.click={on.unlink(link)}/>
           } else {
             <span class="said">"“{grower}” isn't one of your growers."</span>
+            if @suggestions.get(:grower(name_key(grower))) is some(link) {
+              <Suggestion name={grower} link={link} on.click={on.link(link)}/>
+            }
             <Picker
               label="Link {grower} to one of my growers"
               placeholder="Link to one of my growers…"
@@ -52,6 +59,7 @@ pub view GrowerLinks(
 
 pub view WineLink(
   listed: Name,
+  suggestion: NameLink?,
   catalog: Catalog,
   glossary: Glossary,
   on.link: NameLink,
@@ -67,6 +75,9 @@ pub view WineLink(
     </div>
   } else if not @choices.is_empty() {
     <div class="choice wine-link">
+      if suggestion is some(link) {
+        <Suggestion name={listed.wine} link={link} on.click={on.link(link)}/>
+      }
       <Picker
         label="Link {listed.wine} to one of my wines"
         placeholder="Link to one of my wines…"
@@ -75,6 +86,17 @@ pub view WineLink(
       />
     </div>
   }
+}
+
+view Suggestion(name: Str, link: NameLink, ...button) {
+  hers = match link {
+    :grower(_, to) => to
+    :wine(_, to) => to.wine
+  }
+
+  <button class="small suggestion" aria-label="Link to {hers}, for {name}" ...>
+    "Link to {hers}"
+  </button>
 }
 
 view Unlink(name: Str, ...button) {

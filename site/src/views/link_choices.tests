@@ -1,5 +1,8 @@
 import test_tabs { css }
-import ../helpers { in_wine, open_her_cellar, open_page, paste_bottle_costs, pick, price_of, shown }
+import ../helpers {
+  in_wine, open_her_cellar, open_labels, open_page, paste_bottle_costs, pick, price_of, roux_list,
+  shown,
+}
 
 with test_tabs
 
@@ -18,7 +21,7 @@ test "a grower is linked once for all his lines, and that's saved and undone wit
   if is_undone { tab.click("Undo") }
   tab.reload()
   paste_bottle_costs(tab, ["Roux;Chénas 2023;6;10,00"])
-  expect shown(tab, ".tally") == [if is_undone { "1 new" } else { "1 unchanged" }]
+  expect shown(tab, ".tally") == [if is_undone { "1 to check" } else { "1 unchanged" }]
   expect tab.is_visible("“Roux” is read as Domaine Roux.") == not is_undone
 }
 
@@ -107,4 +110,62 @@ test "she can change her mind about a remembered link, which is forgotten once t
 
   paste_bottle_costs(tab, list)
   expect shown(tab, ".note, .said") == ["Unchanged", "“Les Charmes 2024” is read as Chénas 2024."]
+}
+
+test "a suggestion that she doesn't accept links nothing" {
+  tab = open_her_cellar()
+  paste_bottle_costs(tab, roux_list)
+  expect shown(tab, ".suggestion, .note") == ["Link to Domaine Roux", "To check", "To check"]
+  tab.click("Use 2 lines")
+  expect tab.has_text(css(".toasts"), "The list is in: 2 new.")
+  expect tab.count(css(".price")) == 8
+  expect (tab.stored(:local, "ardoise") else "").contains(`"links":[]`)
+}
+
+test "one click accepts a grower's suggestion and those that follow from it" {
+  tab = open_her_cellar()
+  paste_bottle_costs(tab, roux_list)
+  if each(true, false) {
+    tab.click("Accept all suggestions")
+  } else {
+    tab.click("Link to Domaine Roux, for Dom. Roux")
+    tab.click("Link to Morgon Vieilles Vignes 2023, for Morgon VV 2024")
+  }
+
+  expect shown(tab, ".missing li, .tally") == ["Domaine Roux: Chénas 2023", "2 changed"]
+  tab.click("Use 2 lines")
+  expect tab.count(css(".price")) == 6
+  expect in_wine(tab, "Morgon Vieilles Vignes 2024", ".today, .price") == "23,90 €|23,90 €"
+  open_labels(tab)
+  expect shown(tab, ".label") == ["Domaine Roux Morgon 2025 75 cl 28,67 €/L 21,50 €"]
+  expect tab.has_text(css("main"), "Was 19,50\u{a0}€")
+}
+
+test "suggestions see through colours and St, and leave a new wine for her to add or not" {
+  tab = open_her_cellar()
+  paste_bottle_costs(tab, [
+    "Domaine Faure;St Joseph Rouge 2024;6;17,50",
+    "Domaine Faure;St Joseph Blanc 2024;6;16,00",
+    "Domaine Faure;Cornas Rouge 2022;6;30,00",
+    "Domaine Faure;St Péray Blanc 2025;6;13,00",
+  ])
+  adds_wines = each(true, false)
+  if not adds_wines {
+    tab.click("Add wines that I don't have")
+    expect shown(tab, ".note")[1]
+      == "To check Left out as it stands. You don't have this wine, so it isn't added."
+    expect tab.is_disabled("Use 0 lines") and tab.count(css(".wine-link .picker")) == 4
+  }
+
+  expect shown(tab, ".suggestion")
+    == ["Link to Saint-Joseph 2023", "Link to Saint-Joseph Blanc 2023", "Link to Cornas"]
+  tab.click("Accept all suggestions")
+  tab.click(if adds_wines { "Use 4 lines" } else { "Use 3 lines" })
+  expect ["Saint-Joseph 2024", "Saint-Joseph Blanc 2024", "Cornas"].map(
+    name => in_wine(tab, name, ".today, .price")
+  ) == ["28,00 €|33,00 €", "30,00 €|30,00 €", "48,00 €|53,00 €"]
+  expect tab.count(css(".price")) == if adds_wines { 7 } else { 6 }
+  if adds_wines {
+    expect in_wine(tab, "St Péray Blanc 2025", ".today, .price") == "–|26,00 €"
+  }
 }

@@ -14,6 +14,7 @@ import ../paste/merge { Choices, Outcome, merge }
 import ../paste/missing { missing_from }
 import ../paste/names { entry_name }
 import ../paste/sheet { Role, read_sheet }
+import ../paste/suggestions { all_suggested, suggestions_for }
 import ../rules/wine { Count, Wine }
 import ../store
 import ./link_choices { GrowerLinks, WineLink }
@@ -41,7 +42,9 @@ live offers_clearing = store.is_example and not @is_example_list
 live clears_example = @offers_clearing and @wants_example_gone
 live known: List<Wine> = if @clears_example { [] } else { store.book.cellar.wines }
 live catalog = Catalog(@known)
-live glossary = Glossary(@link_changes.applied_to(store.links, @rows, @known), @known)
+live links = @link_changes.applied_to(store.links, @rows, @known)
+live glossary = Glossary(@links, @known)
+live suggestions = suggestions_for(@offers, @glossary, @catalog)
 live respelled = @glossary.respelled(@rows)
 live outcomes = merge(@known, @respelled, @choices).outcomes
 live usable = @outcomes.count(outcome => outcome is not :left_out(_))
@@ -55,8 +58,12 @@ fn set_text(typed: Str) {
   @corrections.follow(@pasted)
 }
 
-fn tally() -> Text {
-  kinds = List.filled_by(@outcomes.size, at => kind_of(@offers[at], @outcomes[at]))
+// Once the list is used, a suggestion that she passed over is no longer anything to check.
+fn tally(is_used: Bool = false) -> Text {
+  kinds = List.filled_by(
+    @outcomes.size,
+    at => kind_of(@offers[at], @outcomes[at], not is_used and @suggestions[at] is not none),
+  )
   counts = Kind.all.map(kind => (kind, kinds.count(other => other == kind)))
   counts
     .filter(((_, lines)) => lines > 0)
@@ -65,7 +72,7 @@ fn tally() -> Text {
 }
 
 fn bring_in() {
-  toasts.show("The list is in: {tally()}.", kind: :success)
+  toasts.show("The list is in: {tally(is_used: true)}.", kind: :success)
   store.add_list(copy @rows, copy @link_changes, copy @choices, @clears_example, @is_example_list)
   (@is_open, @text, @grower, @count, @choices, @corrections) =
     (false, "", "", none, Choices {}, Corrections())
@@ -133,19 +140,39 @@ pub view PasteDialog() {
 }
 
 view Lines() {
+  live suggested = @suggestions.filter_map(link => link)
+
+  if not @suggested.is_empty() {
+    <div class="alert warning question">
+      <p role="status">
+        "{@suggested.size.with_noun("line has", "lines have")} a name that looks like one of yours."
+      </p>
+      <button on.click={@link_changes.link(all_suggested(@offers, @links, @known))}>
+        "Accept all suggestions"
+      </button>
+    </div>
+  }
   <GrowerLinks
     strangers={@catalog.strangers_in(@rows)}
+    suggested={@suggested}
     catalog={@catalog}
     glossary={@glossary}
     on.link={@link_changes.link([value])}
     on.unlink={@link_changes.unlink([value])}
   />
   <MissingWines wines={missing_from(@respelled, @outcomes, @known)}/>
-  <Preview sheet={@pasted} reading={@reading} offers={@offers} outcomes={@outcomes}>
+  <Preview
+    sheet={@pasted}
+    reading={@reading}
+    offers={@offers}
+    outcomes={@outcomes}
+    suggestions={@suggestions}
+  >
     view link(at) {
       if @rows.get(at) is some(:entry(entry)) {
         <WineLink
           listed={entry_name(entry)}
+          suggestion={@suggestions[at]}
           catalog={@catalog}
           glossary={@glossary}
           on.link={@link_changes.link([value])}

@@ -3,6 +3,7 @@ import fields
 import extra/data_table { column }
 import ../paste/doubts { Doubt, clash_in, doubt_about }
 import ../paste/entries { Offer, Problem, Reading }
+import ../paste/links { NameLink }
 import ../paste/merge { Outcome }
 import ../paste/sheet { Sheet }
 import ../rules/money { euros }
@@ -17,8 +18,8 @@ pub table Kind | label: Str {
   same         | "Unchanged"
 }
 
-pub fn kind_of(offer: Offer, outcome: Outcome) -> Kind {
-  if not warnings(offer, outcome).is_empty() { return :doubtful }
+pub fn kind_of(offer: Offer, outcome: Outcome, has_suggestion: Bool) -> Kind {
+  if has_suggestion or not warnings(offer, outcome).is_empty() { return :doubtful }
   match outcome {
     :left_out(_) => :left_out
     :added(_) => :added
@@ -136,10 +137,19 @@ fn row_for(
   reading: Reading,
   offers: [Offer],
   outcome: Outcome,
+  has_suggestion: Bool = false,
 ) -> Row {
+  kind = kind_of(offers[position], outcome, has_suggestion)
   var notes = warnings(offers[position], outcome)
   wine = match outcome {
-    :left_out(problem) => return left_out_row(position, sheet, reading, offers, problem)
+    :left_out(problem) => {
+      row = left_out_row(position, sheet, reading, offers, problem)
+      return if has_suggestion {
+        Row { ..row, kind, note: "Left out as it stands. {row.note}" }
+      } else {
+        row
+      }
+    }
     :added(added) => added
     :known(before, after, is_stale) => {
       notes.append(changes(before, after))
@@ -153,7 +163,7 @@ fn row_for(
 
   Row {
     position,
-    kind: kind_of(offers[position], outcome),
+    kind,
     name: wine.title(),
     detail: "{wine.grower}, {euros(wine.cost.amount)} / {describe_pack(wine.cost.count, wine.format)}",
     cost: euros(wine.cost.per_bottle()),
@@ -163,9 +173,19 @@ fn row_for(
 }
 
 // `link` draws what can be said about the name on one of the offers, given its place.
-pub view Preview(sheet: Sheet, reading: Reading, offers: [Offer], outcomes: [Outcome], link: view(Int)) {
+pub view Preview(
+  sheet: Sheet,
+  reading: Reading,
+  offers: [Offer],
+  outcomes: [Outcome],
+  suggestions: [NameLink?],
+  link: view(Int),
+) {
   live rows = List
-    .filled_by(outcomes.size, at => row_for(at, sheet, reading, offers, outcomes[at]))
+    .filled_by(
+      outcomes.size,
+      at => row_for(at, sheet, reading, offers, outcomes[at], suggestions[at] is not none),
+    )
     .sorted_by(row => Int(row.kind))
   live table = data_table.table(@rows, row => "{row.position}", [
     column("name", "Wine", sortable: false, cell_class: "wrap"),
