@@ -76,3 +76,14 @@ pub fn pick(tab: BrowserTab, field: Str, option: Str) {
 }
 
 pub const roux_list = ["Dom. Roux;Morgon 2025;6;10,50", "Dom. Roux;Morgon VV 2024;6;12,00"]
+
+pub fn download_backup(tab: BrowserTab) -> Text {
+  tab.click("Backups")
+  tab.click("Download a backup")
+  tab.downloads()[0].text()
+}
+
+pub fn open_backup(tab: BrowserTab, text: Str) {
+  tab.add_file("backup.json", "application/json", text.bytes)
+  tab.type(css("input[type=file]"), "backup.json")
+}

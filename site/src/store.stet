@@ -71,6 +71,8 @@ pub fn remove_wine(id: Int) {
   )
 }
 
+pub fn forget_link(link: NameLink) { save(saved => saved.links.retain(other => other != link)) }
+
 // Returns false, and changes nothing, if the ladders would contradict each other.
 pub fn change_ladders(make_change: pure fn(edit List<Ladder>)) -> Bool {
   change(book => {

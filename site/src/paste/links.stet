@@ -26,6 +26,12 @@ pub fn NameLink.target(self) -> Subject {
   }
 }
 
+// Whether it leads to this wine, or to its grower.
+pub fn NameLink.serves(self, wine: Wine) -> Bool {
+  cuvee = wine_name(wine).cuvee()
+  [Subject.cuvee(cuvee), :grower(cuvee.undated.grower)].has(@target())
+}
+
 // A line that has no vintage couldn't say which of hers it is.
 pub fn can_link(from: Cuvee, to: Cuvee) -> Bool {
   from != to

@@ -1,18 +1,10 @@
-import test_tabs { BrowserTab, css }
-import ../helpers { enter, in_wine, open_page, paste_list, paste_pack_costs, price_of, shown }
+import test_tabs { css }
+import ../helpers {
+  download_backup, enter, in_wine, open_backup, open_page, paste_list, paste_pack_costs, price_of,
+  shown,
+}
 
 with test_tabs
-
-fn download_backup(tab: BrowserTab) -> Text {
-  tab.click("Backups")
-  tab.click("Download a backup")
-  tab.downloads()[0].text()
-}
-
-fn open_backup(tab: BrowserTab, text: Str) {
-  tab.add_file("backup.json", "application/json", text.bytes)
-  tab.type(css("input[type=file]"), "backup.json")
-}
 
 test "a backup brings back the wines, steps and ladders of an emptied cellar" {
   tab = open_page()

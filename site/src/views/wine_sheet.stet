@@ -10,6 +10,7 @@ import ../rules/pricing { Line }
 import ../rules/wine { Wine, describe_pack }
 import ../store
 import ./number_field { NumberField }
+import ./wine_links { WineLinks }
 import ./wording
 
 var open_id: Int? = none
@@ -34,6 +35,7 @@ pub view WineSheet() {
     <Verdict line={line}/>
     <Workings line={line}/>
     <Settings line={line}/>
+    <WineLinks wine={line.wine}/>
     <button class="ghost remove" on.click={remove(line.wine)}>
       <Icon name={icons.trash}/>"Remove this wine"
     </button>
