@@ -105,7 +105,7 @@ fn dearer_of(first: Kept, second: Kept) -> Kept {
   }
 }
 
-fn is_dearer(cost: Cost?, rival: Cost?) -> Bool {
+pub fn is_dearer(cost: Cost?, rival: Cost?) -> Bool {
   ours = cost else return false
   theirs = rival else return true
   ours.amount * theirs.count > theirs.amount * ours.count

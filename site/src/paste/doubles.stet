@@ -1,0 +1,91 @@
+// A wine that came in under another spelling is a double. This merges it into the one that stays.
+import ../rules/cellar { Cellar, Ladder }
+import ../rules/money { Amount }
+import ../rules/wine { Wine }
+import ./links { NameLink, leading_to }
+import ./matching { wine_key }
+import ./names { Name, wine_name }
+import ./repeats { is_dearer }
+
+pub type Refusal =
+  | not_two_wines
+  | other_format
+  | locks_differ(double: Amount, kept: Amount)
+  | share_ladder(name: Text)
+  | ladders_contradict
+  | third_wine(Wine)
+
+// `wine` is the one that stays, as it now is.
+pub data United { wine: Wine, cellar: Cellar, links: List<NameLink> }
+
+pub fn merge_double(cellar: Cellar, links: [NameLink], double_id: Int, kept_id: Int) -> United {
+  double = cellar.wine(double_id) else fail Refusal.not_two_wines
+  kept = cellar.wine(kept_id) else fail Refusal.not_two_wines
+  if double_id == kept_id { fail Refusal.not_two_wines }
+  if double.format != kept.format { fail Refusal.other_format }
+  if double.lock is some(theirs) and kept.lock is some(ours) and theirs != ours {
+    fail Refusal.locks_differ(theirs, ours)
+  }
+
+  if cellar.ladders.first_where(it => it.rungs.has(double_id) and it.rungs.has(kept_id))
+      is some(shared) {
+    fail Refusal.share_ladder(shared.name)
+  }
+
+  wine = combined(double, kept)
+  key = wine_key(wine)
+  others = cellar.wines.filter(other => other.id != double_id and other.id != kept_id)
+  if others.first_where(other => wine_key(other) == key) is some(third) {
+    fail Refusal.third_wine(third)
+  }
+
+  ladders = cellar.ladders.map(ladder => Ladder {
+    ..ladder,
+    rungs: ladder.rungs.map(id => if id == double_id { kept_id } else { id }),
+  })
+
+  merged = Cellar.of(others + [wine], ladders) else fail Refusal.ladders_contradict
+  United {
+    wine,
+    links: leading_to(merged.wines, handed_over(links, wine_name(double), wine_name(wine))),
+    cellar: merged,
+  }
+}
+
+fn combined(double: Wine, kept: Wine) -> Wine {
+  var wine = Wine {
+    ..kept,
+    shelf: kept.shelf else double.shelf,
+    // Remembering the double's pasted price keeps its list from replacing hers, if it comes again.
+    pasted_shelf: if kept.shelf is none {
+      double.pasted_shelf else kept.pasted_shelf
+    } else {
+      kept.pasted_shelf else double.pasted_shelf
+    },
+    lock: kept.lock else double.lock,
+    min_margin: kept.min_margin else double.min_margin,
+  }
+
+  (theirs, ours) = (wine_name(double), wine_name(kept))
+  if theirs.vintage() is some(year) and ours.vintage() is some(own_year) and year != own_year {
+    if year > own_year {
+      (wine.name, wine.cost) = (ours.with_vintage_of(theirs).wine, double.cost)
+    }
+  } else if is_dearer(double.cost, kept.cost) {
+    wine.cost = double.cost
+  }
+
+  wine
+}
+
+// The double's links lead to the wine that stays, as does its own name.
+fn handed_over(links: [NameLink], double: Name, kept: Name) -> List<NameLink> {
+  own = NameLink.wine(double, kept)
+  source = own.source()
+  moved = links.filter(link => link.source() != source).map(link => match link {
+    :wine(from, _) if link.target() == source => NameLink.wine(from, kept)
+    else => link
+  })
+
+  moved + [own]
+}
