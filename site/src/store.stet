@@ -3,6 +3,7 @@ import json { Json }
 import storage
 import extra/undo
 import ./example
+import ./paste/doubles { merge_double }
 import ./paste/entries { Row }
 import ./paste/link_changes { LinkChanges }
 import ./paste/links { NameLink, leading_to, with_linked_list }
@@ -69,6 +70,19 @@ pub fn remove_wine(id: Int) {
   change(
     book => book.cellar = book.cellar.with_wines(book.cellar.wines.filter(wine => wine.id != id))
   )
+}
+
+// Returns false if it's refused.
+fn Saved.merge_wines(edit self, double_id: Int, kept_id: Int) -> Bool {
+  claim result or identical(self, old self)
+
+  united = merge_double(@book.cellar, @links, double_id, kept_id) catch _ { return false }
+  (@book.cellar, @links) = (united.cellar, united.links)
+  true
+}
+
+pub fn merge_wines(double_id: Int, kept_id: Int) -> Bool {
+  save(saved => saved.merge_wines(double_id, kept_id))
 }
 
 pub fn forget_link(link: NameLink) { save(saved => saved.links.retain(other => other != link)) }

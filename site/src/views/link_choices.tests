@@ -138,7 +138,7 @@ test "one click accepts a grower's suggestion and those that follow from it" {
   expect in_wine(tab, "Morgon Vieilles Vignes 2024", ".today, .price") == "23,90 €|23,90 €"
   open_labels(tab)
   expect shown(tab, ".label") == ["Domaine Roux Morgon 2025 75 cl 28,67 €/L 21,50 €"]
-  expect tab.has_text(css("main"), "Was 19,50\u{a0}€")
+  expect shown(tab, ".was") == ["Was 19,50 €"]
 }
 
 test "suggestions see through colours and St, and leave a new wine for her to add or not" {

@@ -11,6 +11,7 @@ import ../rules/wine { Wine, describe_pack }
 import ../store
 import ./number_field { NumberField }
 import ./wine_links { WineLinks }
+import ./wine_merge { WineMerge }
 import ./wording
 
 var open_id: Int? = none
@@ -36,6 +37,7 @@ pub view WineSheet() {
     <Workings line={line}/>
     <Settings line={line}/>
     <WineLinks wine={line.wine}/>
+    <WineMerge key={line.wine.id} double={line.wine} on.merged={@open_id = none}/>
     <button class="ghost remove" on.click={remove(line.wine)}>
       <Icon name={icons.trash}/>"Remove this wine"
     </button>

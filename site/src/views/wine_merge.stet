@@ -1,0 +1,103 @@
+// Where a wine is merged into another, once she has seen what would come of it.
+import widgets/toasts
+import ../paste/doubles { Refusal, United, merge_double }
+import ../rules/money { euros, percent }
+import ../rules/pricing { Book }
+import ../rules/wine { Wine, describe_pack }
+import ../store
+import ./picker { Picker }
+import ./wine_links { name_linked }
+
+type Prospect = united(United) | refused(Refusal)
+
+fn explain(refusal: Refusal) -> Text {
+  reason = match refusal {
+    :not_two_wines => "one of them is gone"
+    :other_format => "their formats differ"
+    :locks_differ(double, kept) =>
+      "they're locked at different prices, {euros(double)} and {euros(kept)}"
+    :share_ladder(name) => "they're both on the ladder “{name}”"
+    :ladders_contradict => "your ladders would contradict each other"
+    :third_wine(wine) => "they would become {describe(wine)}, which you already have"
+  }
+
+  "They can't be merged, since {reason}."
+}
+
+fn describe(wine: Wine) -> Text { "{wine.title()} ({wine.grower})" }
+
+pub view WineMerge(double: Wine, on.merged) {
+  var kept_id: Int? = none
+  live others = store.lines
+    .map(line => line.wine)
+    .filter(wine => wine.format == double.format and wine.id != double.id)
+
+  fn merge_into(kept: Wine) {
+    done = "Merged {describe(double)} into {describe(kept)}. Undo brings it back."
+    if store.merge_wines(double.id, kept.id) {
+      toasts.show(done, kind: :success)
+      on.merged()
+    }
+  }
+
+  if @others.is_empty() { return }
+  <section class="merge">
+    <h3>"Is it a double?"</h3>
+    <Picker
+      label="Merge into another wine"
+      placeholder="Merge into another wine…"
+      labels={@others.map(wine => describe(wine))}
+      on.pick={@kept_id = @others[value].id}
+    />
+    if @others.first_where(wine => wine.id == @kept_id) is some(kept) {
+      prospect = Prospect.united(
+        merge_double(store.book.cellar, store.links, double.id, kept.id)
+      ) catch refusal {
+        Prospect.refused(refusal)
+      }
+      <p>"Into {describe(kept)}:"</p>
+      match prospect {
+        :refused(refusal) => <p class="alert danger" role="alert">{explain(refusal)}</p>
+        :united(united) => <MergedWine united={united}/>
+      }
+      <div class="row">
+        <button class="primary" disabled={prospect is :refused(_)} on.click={merge_into(kept)}>
+          "Merge"
+        </button>
+        <button on.click={@kept_id = none}>"Cancel"</button>
+      </div>
+    }
+  </section>
+}
+
+view MergedWine(united: United) {
+  wine = united.wine
+  line = Book { ..store.book, cellar: united.cellar }.reprice().lines
+      .first_where(it => it.wine.id == wine.id)
+    else panic("the wine that stays is in the cellar")
+  places = united.cellar.ladders.filter_map(
+    ladder => "{ladder.name}, {(try ladder.rungs.find(wine.id)) + 1} of {ladder.rungs.size}"
+  )
+  links = united.links.filter(link => link.serves(wine)).map(link => name_linked(link))
+
+  <dl aria-label="The merged wine">
+    <Fact label="It becomes" text={describe(wine)}/>
+    <Fact
+      label="Cost"
+      text="{euros(wine.cost.amount)} / {describe_pack(wine.cost.count, wine.format)}"
+    />
+    <Fact label="Today" text={wine.shelf.map(price => euros(price)) else ""}/>
+    <Fact label="New price" text={euros(line.price)}/>
+    <Fact label="Lock" text={wine.lock.map(price => euros(price)) else ""}/>
+    <Fact label="Own minimum" text={wine.min_margin.map(rate => percent(rate)) else ""}/>
+    <Fact label="Ladder places" text={places.join("; ")}/>
+    <Fact label="Linked names" text={links.join("; ")}/>
+  </dl>
+}
+
+view Fact(label: Str, text: Str) {
+  <dt>{label}</dt>
+  <dd>
+    {if text.is_empty() { "–" } else { text }}
+  </dd>
+}
