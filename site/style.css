@@ -63,6 +63,9 @@ small { color: var(--muted-foreground) }
   .prices table { min-width: 0 !important }
 }
 
+/* On a phone a pasted line is a card, and its note and choices have a whole row of that. */
+.preview td:has(.happens) { grid-column: 1 / -1; flex-basis: 100% }
+
 /* A sentence about a section, with that section's buttons. */
 .toolbar { display: flex; flex-wrap: wrap; align-items: center; gap: .5rem }
 .toolbar > p { flex: 1 1 16rem; margin: 0; color: var(--muted-foreground) }

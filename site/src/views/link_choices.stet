@@ -73,6 +73,8 @@ pub view WineLink(
       <span class="said">"“{listed.wine}” is read as {glossary.her_name(listed).wine}."</span>
       <Unlink name={listed.wine} on.click={on.unlink(link)}/>
     </div>
+  } else if suggestion is some(:grower(from, to)) {
+    <div class="choice wine-link">"“{from}” may be your {to}. Link him above."</div>
   } else if not @choices.is_empty() {
     <div class="choice wine-link">
       if suggestion is some(link) {

@@ -169,3 +169,14 @@ test "suggestions see through colours and St, and leave a new wine for her to ad
     expect in_wine(tab, "St Péray Blanc 2025", ".today, .price") == "–|26,00 €"
   }
 }
+
+test "on a phone, the notes and the choices have the preview's whole width" {
+  tab = open_her_cellar()
+  tab.resize(360, 740)
+  paste_bottle_costs(tab, [roux_list[0], "Domaine Faure;St Joseph Rouge 2024;6;17,50"])
+  expect shown(tab, ".wine-link")[0] == "“Dom. Roux” may be your Domaine Roux. Link him above."
+  whole = tab.bounding_box("The list").width
+  boxes = tab.bounding_boxes(css(".happens, .choice"))
+  expect boxes.size == 5 and boxes.all(box => (box.width - whole).abs() < 2.0)
+  expect not tab.overflows_horizontally(css(".paste .body"))
+}

@@ -32,6 +32,14 @@ pub view WineMerge(double: Wine, on.merged) {
     .map(line => line.wine)
     .filter(wine => wine.format == double.format and wine.id != double.id)
 
+  // It's at the foot of a sheet that may be taller than the window.
+  task show_prospect {
+    run while @kept_id is not none
+    restart on @kept_id
+
+    Window.scroll_into_view("merge")
+  }
+
   fn merge_into(kept: Wine) {
     done = "Merged {describe(double)} into {describe(kept)}. Undo brings it back."
     if store.merge_wines(double.id, kept.id) {
@@ -41,7 +49,7 @@ pub view WineMerge(double: Wine, on.merged) {
   }
 
   if @others.is_empty() { return }
-  <section class="merge">
+  <section id="merge" class="merge">
     <h3>"Is it a double?"</h3>
     <Picker
       label="Merge into another wine"

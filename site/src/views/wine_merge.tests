@@ -1,4 +1,4 @@
-import test_tabs { BrowserTab, css, in_row }
+import test_tabs { BrowserTab, css, in_row, wait }
 import ../helpers { in_wine, open_page, paste_bottle_costs, pick, shown }
 
 with test_tabs
@@ -108,4 +108,14 @@ test "a wine is only offered those of its format" {
   tab.click("Morgon 2024 · Magnum")
   tab.click("Merge into another wine")
   expect shown(tab, "[role=option]") == ["Brut Tradition · Magnum (Champagne Lenoir-Vasseur)"]
+}
+
+test "on a phone, the result and its buttons come into view" {
+  tab = open_page()
+  tab.click("Collioure 2023")
+  tab.resize(360, 740)
+  pick(tab, "Merge into another wine", "Brut Tradition (Champagne Lenoir-Vasseur)")
+  wait(1s)
+  box = tab.bounding_box("Merge")
+  expect box.y + box.height <= 741.0 and not tab.overflows_horizontally(css(".sheet"))
 }
