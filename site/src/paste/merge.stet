@@ -7,7 +7,8 @@ import ../rules/wine { Cost, Wine, name_key }
 import ./entries { Entry, Problem, Row }
 import ./growers { is_namesake, names_a_grower, spellings_of, with_makers }
 import ./matching {
-  Key, entry_key, is_between, is_later_vintage, is_offer, outdates, places_for, wine_key,
+  Key, are_earned, are_places, entry_key, is_between, is_known, is_later_vintage, is_new, is_offer,
+  lists, offers, outdates, places_for, succeeds_to, wine_key,
 }
 import ./outdated { are_current, is_outdated, without_outdated }
 import ./repeats { covers, has_no_repeats, without_duplicates }
@@ -64,6 +65,19 @@ spec fn is_barred(key: Key, rows: [Row], known: [Wine], choices: Choices) -> Boo
   choices.replaces_vintages and is_outdated(key, rows, known)
 }
 
+// Whether no name is made up, and no wine is added if she has asked for none.
+pub spec fn are_known_or_offered(
+  wines: [Wine],
+  known: [Wine],
+  rows: [Row],
+  choices: Choices,
+) -> Bool {
+  (choices.adds_wines or wines.size == known.size)
+    and (every wine in wines {
+      is_known(wine_key(wine), known) or offers(rows, wine_key(wine))
+    })
+}
+
 // The book once the list is in.
 pub fn with_list(book: Book, pasted: [Row], choices: Choices) -> Book {
   claim every before in book.cellar.wines {
@@ -78,6 +92,7 @@ pub fn with_list(book: Book, pasted: [Row], choices: Choices) -> Book {
     not is_barred(wine_key(wine), pasted, book.cellar.wines, choices)
   }
 
+  claim are_known_or_offered(result.cellar.wines, book.cellar.wines, pasted, choices)
   claim result.cellar.ladders == book.cellar.ladders
   claim if have_own_keys(book.cellar.wines) { have_own_keys(result.cellar.wines) }
 
@@ -128,10 +143,17 @@ spec fn is_taken(entry: Entry, wines: [Wine], choices: Choices) -> Bool {
     or (not is_offer(entry) and (every wine in wines { wine_key(wine) != entry_key(entry) }))
 }
 
-spec fn have_taken(wines: [Wine], rows: [Row], choices: Choices) -> Bool {
+spec fn have_taken(wines: [Wine], rows: [Row], places: Map<Key, Size>, choices: Choices) -> Bool {
   every row in rows {
-    if row is :entry(entry) { is_taken(entry, wines, choices) }
+    if row is :entry(entry) and (choices.adds_wines or places.has(entry_key(entry))) {
+      is_taken(entry, wines, choices)
+    }
   }
+}
+
+// Whether it would be a new wine, and she has asked for none.
+spec fn is_unwanted(key: Key, rows: [Row], wines: [Wine], choices: Choices) -> Bool {
+  not choices.adds_wines and is_new(key, rows, wines, choices.replaces_vintages)
 }
 
 // Whether the wines have taken all that they may from the rows.
@@ -139,7 +161,9 @@ pub spec fn are_up_to_date(wines: [Wine], rows: [Row], choices: Choices) -> Bool
   opaque
   every row in rows {
     if row is :entry(entry) {
-      is_taken(entry, wines, choices) or is_barred(entry_key(entry), rows, wines, choices)
+      is_taken(entry, wines, choices)
+        or is_barred(entry_key(entry), rows, wines, choices)
+        or is_unwanted(entry_key(entry), rows, wines, choices)
     }
   }
 }
@@ -179,6 +203,8 @@ pub fn merge(known: [Wine], pasted: [Row], choices: Choices = Choices {}) -> Mer
   claim every wine in result.wines { not is_barred(wine_key(wine), pasted, known, choices) }
   claim if have_own_keys(known) { have_own_keys(result.wines) }
 
+  claim are_known_or_offered(result.wines, known, pasted, choices)
+
   // A wine changes, or is added, only for a row that's about it.
   claim every at, wine in result.wines {
     (at < known.size and wine == known[at])
@@ -186,11 +212,12 @@ pub fn merge(known: [Wine], pasted: [Row], choices: Choices = Choices {}) -> Mer
   }
 
   // In a list that names its growers, each cost comes in, or gives way to a dearer one, unless its
-  // vintage is outdated.
+  // vintage is outdated. If no wines are added, that goes for the wines that she has.
   claim if all_name_growers(pasted) {
     every row in pasted {
       if row is :entry(entry)
           and entry.cost is not none
+          and (choices.adds_wines or is_known(entry_key(entry), known))
           and not is_barred(entry_key(entry), pasted, known, choices) {
         any wine in result.wines {
           wine_key(wine) == entry_key(entry) and covers(wine.cost, entry.cost)
@@ -201,7 +228,10 @@ pub fn merge(known: [Wine], pasted: [Row], choices: Choices = Choices {}) -> Mer
 
   // These are for the proofs in promises.stet.
   spec rows = without_duplicates(with_makers(pasted, known))
-  claim are_up_to_date(result.wines, rows, choices)
+  claim if choices.adds_wines or have_own_keys(known) {
+    are_up_to_date(result.wines, rows, choices)
+  }
+
   claim if have_own_keys(known) and are_up_to_date(known, rows, choices) { result.wines == known }
   claim names_a_grower(pasted) or have_same_names(result.wines, known)
 
@@ -242,7 +272,11 @@ fn merge_distinct(
   claim every at, wine in known { is_still_named(wine, result.wines[at], known, choices) }
   claim every at, wine in known { has_not_gone_back(wine, result.wines[at], choices) }
   claim every wine in result.wines { not is_barred(wine_key(wine), rows, known, choices) }
-  claim are_up_to_date(result.wines, rows, choices)
+  claim if choices.adds_wines or have_own_keys(known) {
+    are_up_to_date(result.wines, rows, choices)
+  }
+
+  claim are_known_or_offered(result.wines, known, rows, choices)
   claim come_of(result.wines, known, rows, rows.size)
   claim if have_own_keys(known) and are_up_to_date(known, rows, choices) { result.wines == known }
   claim if offer_nothing_new(rows, known) { have_same_names(result.wines, known) }
@@ -250,6 +284,7 @@ fn merge_distinct(
   claim every row in rows {
     if row is :entry(entry)
         and is_offer(entry)
+        and (choices.adds_wines or is_known(entry_key(entry), known))
         and not is_barred(entry_key(entry), rows, known, choices) {
       any wine in result.wines { pays_for(wine, entry) }
     }
@@ -260,8 +295,25 @@ fn merge_distinct(
     if row is :entry(_) { rows[at] == row }
   }
 
-  merged = merge_rows(known, used, spellings, choices)
+  places = places_for(used, known, choices.replaces_vintages)
+  merged = merge_rows(known, used, places, spellings, choices)
   proof outdated_rows_stay_out(merged.wines, known, rows, used, choices)
+  proof unwanted_rows_stay_out(merged.wines, known, rows, used, places, choices)
+  prove every row in used {
+    if row is :entry(entry)
+        and is_offer(entry)
+        and (choices.adds_wines or is_known(entry_key(entry), known)) {
+      any wine in merged.wines { has_taken(wine, entry, choices) }
+    }
+  }
+
+  prove every wine in merged.wines {
+    every entry: Entry {
+      if has_taken(wine, entry, choices) { pays_for(wine, entry) }
+    }
+  }
+
+  proof settled_rows_are_up_to_date(merged.wines, known, rows, used, places, choices)
   merged
 }
 
@@ -274,15 +326,16 @@ proof fn outdated_rows_stay_out(
   choices: Choices,
 ) {
   require are_current(used, rows, known, choices.replaces_vintages)
-  require have_taken(wines, used, choices) and come_of(wines, known, used, used.size)
+  require come_of(wines, known, used, used.size)
   require wines.size >= known.size
   require every at, wine in known {
     is_kept(wine, wines[at]) and is_still_named(wine, wines[at], known, choices)
   }
 
   claim every wine in wines { not is_barred(wine_key(wine), rows, known, choices) }
-  claim are_up_to_date(wines, rows, choices)
-  claim if are_up_to_date(known, rows, choices) { have_taken(known, used, choices) }
+  claim every key: Key {
+    if is_barred(key, rows, known, choices) { is_barred(key, rows, wines, choices) }
+  }
 
   prove every wine in wines { not is_barred(wine_key(wine), rows, known, choices) }
   prove every key: Key {
@@ -290,9 +343,130 @@ proof fn outdated_rows_stay_out(
       if outdates(wine_key(mine), key, rows) { wine_key(wines[at]) == wine_key(mine) }
     }
   }
+}
+
+// Whether each known wine has its own key, or one whose place it is.
+spec fn are_in_place(wines: [Wine], known: [Wine], places: Map<Key, Size>) -> Bool {
+  wines.size >= known.size
+    and (every at, wine in known {
+      wine_key(wines[at]) == wine_key(wine) or places.get(wine_key(wines[at])) == at
+    })
+}
+
+spec fn placed_are_wanted(
+  places: Map<Key, Size>,
+  used: [Row],
+  rows: [Row],
+  wines: [Wine],
+  choices: Choices,
+) -> Bool {
+  opaque
+  every key, _ in places {
+    not (lists(used, key) and is_unwanted(key, rows, wines, choices))
+  }
+}
+
+spec fn unplaced_are_unwanted(
+  places: Map<Key, Size>,
+  used: [Row],
+  rows: [Row],
+  wines: [Wine],
+  choices: Choices,
+) -> Bool {
+  opaque
+  every key: Key {
+    if lists(used, key) and not choices.adds_wines {
+      places.has(key) or is_unwanted(key, rows, wines, choices)
+    }
+  }
+}
+
+// The rows that are unwanted are those with no place, and they're still unwanted afterwards.
+proof fn unwanted_rows_stay_out(
+  wines: [Wine],
+  known: [Wine],
+  rows: [Row],
+  used: [Row],
+  places: Map<Key, Size>,
+  choices: Choices,
+) {
+  require are_current(used, rows, known, choices.replaces_vintages)
+  require every wine in known { wine_key(wine) returns _ }
+  require wines.size >= known.size
+  require every at in 0..known.size { wine_key(wines[at]) returns _ }
+  require every row in used {
+    if row is :entry(entry) { entry_key(entry) returns _ }
+  }
+
+  require are_earned(places, used, known, choices.replaces_vintages)
+  require if have_own_keys(known) {
+    every key: Key {
+      places.has(key) or is_new(key, used, known, choices.replaces_vintages)
+    }
+  }
+
+  require are_in_place(wines, known, places) and (choices.adds_wines or wines.size == known.size)
+  claim placed_are_wanted(places, used, rows, known, choices)
+  claim if have_own_keys(known) or choices.adds_wines {
+    unplaced_are_unwanted(places, used, rows, wines, choices)
+  }
+
+  if choices.adds_wines { return }
+  replaces = choices.replaces_vintages
+  prove every key, _ in places { not is_new(key, used, known, replaces) }
+  prove every at, wine in known {
+    wine_key(wines[at]) == wine_key(wine)
+      or (replaces and succeeds_to(wine_key(wines[at]), wine_key(wine), used, known))
+  }
 
   prove every key: Key {
+    if lists(used, key) and is_new(key, rows, known, replaces) {
+      is_new(key, used, known, replaces)
+    }
+  } by {
+    outdated.current_row_is_as_new(key, used, rows, known, known, replaces)
+  }
+
+  prove every key: Key {
+    if lists(used, key) and is_new(key, used, known, replaces) {
+      is_new(key, rows, wines, replaces)
+    }
+  } by {
+    matching.new_key_stays_new(key, used, known, wines, replaces)
+    outdated.current_row_is_as_new(key, used, rows, known, wines, replaces)
+  }
+}
+
+proof fn settled_rows_are_up_to_date(
+  wines: [Wine],
+  known: [Wine],
+  rows: [Row],
+  used: [Row],
+  places: Map<Key, Size>,
+  choices: Choices,
+) {
+  require are_current(used, rows, known, choices.replaces_vintages)
+  require have_taken(wines, used, places, choices)
+  require every row in used {
+    if row is :entry(entry) { entry_key(entry) returns _ }
+  }
+
+  require every key: Key {
     if is_barred(key, rows, known, choices) { is_barred(key, rows, wines, choices) }
+  }
+
+  require placed_are_wanted(places, used, rows, known, choices)
+  claim if are_up_to_date(known, rows, choices) { have_taken(known, used, places, choices) }
+  claim if unplaced_are_unwanted(places, used, rows, wines, choices) {
+    are_up_to_date(wines, rows, choices)
+  }
+
+  prove every at, row in used {
+    if row is :entry(entry) {
+      rows[at] == row
+        and lists(used, entry_key(entry))
+        and not is_barred(entry_key(entry), rows, known, choices)
+    }
   }
 }
 
@@ -322,7 +496,9 @@ spec fn is_placed(
     return at < wines.size and has_taken(wines[at], entry, choices)
   }
 
-  not is_offer(entry) or (any at in first_new..wines.size { has_taken(wines[at], entry, choices) })
+  not is_offer(entry)
+    or not choices.adds_wines
+    or (any at in first_new..wines.size { has_taken(wines[at], entry, choices) })
 }
 
 // Whether each row that could add a wine is about a known one.
@@ -338,22 +514,58 @@ pub spec fn have_same_names(wines: [Wine], known: [Wine]) -> Bool {
   wines.size == known.size and (every at, wine in known { wines[at].name == wine.name })
 }
 
-fn merge_rows(known: [Wine], rows: [Row], spellings: Map<Text, Text>, choices: Choices) -> Merged {
+proof fn row_has_its_own_place(
+  known: [Wine],
+  rows: [Row],
+  places: Map<Key, Size>,
+  done: Size,
+  entry: Entry,
+  at: Size,
+  choices: Choices,
+) {
+  require every wine in known { wine_key(wine) returns _ }
+  require are_places(places, rows, known, choices.replaces_vintages) and has_no_repeats(rows)
+  require done < rows.size and rows[done] == Row.entry(entry)
+  require entry_key(entry) returns _ and places.get(entry_key(entry)) == at
+  claim at < known.size
+    and name_key(known[at].grower) == name_key(entry.grower)
+    and known[at].format == entry.format
+  claim if offer_nothing_new(rows, known) { wine_key(known[at]) == entry_key(entry) }
+  claim every line in 0..done {
+    if rows[line] is :entry(other) { places.get(entry_key(other)) != at }
+  }
+}
+
+fn merge_rows(
+  known: [Wine],
+  rows: [Row],
+  places: Map<Key, Size>,
+  spellings: Map<Text, Text>,
+  choices: Choices,
+) -> Merged {
+  proved require every wine in known { wine_key(wine) returns _ }
+  proved require are_places(places, rows, known, choices.replaces_vintages)
   proved require has_no_repeats(rows)
   proved require every key, spelling in spellings { name_key(spelling) == key }
   claim result.wines.size >= known.size
   claim every at, wine in known { is_kept(wine, result.wines[at]) }
   claim every at, wine in known { is_still_named(wine, result.wines[at], known, choices) }
   claim every at, wine in known { has_not_gone_back(wine, result.wines[at], choices) }
-  claim have_taken(result.wines, rows, choices)
+  claim have_taken(result.wines, rows, places, choices)
+  claim every at in 0..known.size { wine_key(result.wines[at]) returns _ }
+  claim every row in rows {
+    if row is :entry(entry) { entry_key(entry) returns _ }
+  }
+
+  claim are_in_place(result.wines, known, places)
+  claim are_known_or_offered(result.wines, known, rows, choices)
   claim come_of(result.wines, known, rows, rows.size)
-  claim if have_own_keys(known) and have_taken(known, rows, choices) { result.wines == known }
+  claim if have_own_keys(known) and have_taken(known, rows, places, choices) {
+    result.wines == known
+  }
+
   claim if offer_nothing_new(rows, known) { have_same_names(result.wines, known) }
   claim if have_own_keys(known) { have_own_keys(result.wines) }
-
-  keys = known.map(wine => wine_key(wine))
-  places = places_for(rows, keys, choices.replaces_vintages)
-  prove every wine in known { places.has(wine_key(wine)) }
 
   var wines = copy known, outcomes = List<Outcome>()
   var next_id = (known.map(wine => wine.id).max() else 0) + 1
@@ -361,26 +573,35 @@ fn merge_rows(known: [Wine], rows: [Row], spellings: Map<Text, Text>, choices: C
     invariant every at, wine in known { is_kept(wine, wines[at]) }
     invariant every at, wine in known { is_still_named(wine, wines[at], known, choices) }
     invariant every line in 0..done { is_placed(rows[line], wines, known.size, places, choices) }
+    invariant are_in_place(wines, known, places)
+    invariant are_known_or_offered(wines, known, rows, choices)
+    invariant every at in 0..known.size { wine_key(wines[at]) returns _ }
+    invariant every line in 0..done {
+      if rows[line] is :entry(it) { entry_key(it) returns _ }
+    }
+
     invariant come_of(wines, known, rows, done)
     invariant if have_own_keys(known) { have_own_keys(wines) }
-    invariant if have_own_keys(known) and have_taken(known, rows, choices) { wines == known }
+    invariant if have_own_keys(known) and have_taken(known, rows, places, choices) {
+      wines == known
+    }
+
     invariant if offer_nothing_new(rows, known) { have_same_names(wines, known) }
 
     match row {
       :left_out(problem) => outcomes.push(:left_out(problem))
       :entry(entry) => if places.get(entry_key(entry)) is some(at) {
-        prove at < known.size and keys[at] == wine_key(known[at])
-
         // No earlier row has gone to this wine, and no other wine has this row's key.
-        prove every line in 0..done {
-          if rows[line] is :entry(other) { places.get(entry_key(other)) != at }
-        }
-
+        proof row_has_its_own_place(known, rows, places, done, entry, at, choices)
         prove if have_own_keys(known) {
           every other, wine in wines { other == at or wine_key(wine) != entry_key(entry) }
         }
 
         wines[at] = updated(known[at], entry, choices)
+        prove wine_key(wines[at]) returns _
+        prove wine_key(wines[at]) == entry_key(entry)
+        prove has_taken(wines[at], entry, choices)
+        prove is_still_named(known[at], wines[at], known, choices)
         outcomes.push(:known(known[at], wines[at], is_stale(entry, known[at])))
       } else if entry.cost is some(cost) and not entry.grower.is_empty() and choices.adds_wines {
         prove every wine in wines { wine_key(wine) != entry_key(entry) }
@@ -390,6 +611,7 @@ fn merge_rows(known: [Wine], rows: [Row], spellings: Map<Text, Text>, choices: C
           entry,
           choices,
         )
+        prove wine_key(wine) == entry_key(entry)
         wines.push(wine)
         outcomes.push(:added(wine))
         next_id += 1
@@ -441,6 +663,7 @@ fn updated(wine: Wine, entry: Entry, choices: Choices) -> Wine {
     has_taken(result, entry, choices)
   }
 
+  claim if wine_key(wine) returns _ and entry_key(entry) returns _ { wine_key(result) returns _ }
   claim result.cost == cost_after(wine.cost, entry)
   claim if wine_key(wine) == entry_key(entry) { result.name == wine.name }
   claim if has_taken(wine, entry, choices) { result == wine }

@@ -1,7 +1,7 @@
 // Last year's list mustn't bring back a vintage that a later one has taken over from.
 import ../rules/wine { Wine }
 import ./entries { Row }
-import ./matching { Key, entry_key, lists, outdated_keys, outdates, wine_key }
+import ./matching { Key, entry_key, is_known, is_new, lists, outdated_keys, outdates, wine_key }
 
 // Whether it's a vintage that isn't known, of a wine that's known in a later one than any listed.
 pub spec fn is_outdated(key: Key, rows: [Row], known: [Wine]) -> Bool {
@@ -67,4 +67,28 @@ pub proof fn same_keys_outdate_the_same(rows: [Row], others: [Row], known: [Wine
   claim every key: Key {
     is_outdated(key, rows, known) == is_outdated(key, others, known)
   }
+}
+
+// A wine's unknown vintages are all outdated or none is, so leaving them out makes no other row
+// new.
+pub proof fn current_row_is_as_new(
+  key: Key,
+  current: [Row],
+  rows: [Row],
+  known: [Wine],
+  wines: [Wine],
+  replaces_vintages: Bool,
+) {
+  require are_current(current, rows, known, replaces_vintages)
+  require lists(current, key) and not is_known(key, known)
+  claim is_new(key, current, wines, replaces_vintages)
+    == is_new(key, rows, wines, replaces_vintages)
+
+  prove every at, row in rows {
+    if row is :entry(entry) and entry_key(entry).without_vintage() == key.without_vintage() {
+      current[at] == row
+    }
+  }
+
+  matching.newness_goes_by_vintages(key, current, wines, rows, wines, replaces_vintages)
 }

@@ -5,7 +5,7 @@ import ../rules/recipe
 import ../rules/wine { Wine }
 import ./entries { Row }
 import ./growers { has_its_maker, names_a_grower, with_makers }
-import ./matching { wine_key }
+import ./matching { Key, is_known, is_new, wine_key }
 import ./merge { Choices, Merged, are_up_to_date, have_own_keys, merge, with_list }
 import ./repeats { without_duplicates }
 
@@ -47,6 +47,14 @@ proof fn same_names_give_same_maker(
 proof fn taken_rows_stay_taken(rows: [Row], pasted: [Wine], later: [Wine], choices: Choices) {
   require are_up_to_date(pasted, rows, choices) and are_as_left(later, pasted, choices)
   claim are_up_to_date(later, rows, choices)
+
+  replaces = choices.replaces_vintages
+  prove every key: Key { is_known(key, pasted) == is_known(key, later) }
+  prove every key: Key {
+    is_new(key, rows, pasted, replaces) == is_new(key, rows, later, replaces)
+  } by {
+    matching.newness_goes_by_vintages(key, rows, pasted, rows, later, replaces)
+  }
 }
 
 proof fn second_merge_changes_nothing(
@@ -59,7 +67,7 @@ proof fn second_merge_changes_nothing(
 ) {
   require identical(merge(known, pasted, choices), first)
     and identical(merge(later, pasted, choices), second)
-  require have_own_keys(later) and are_as_left(later, first.wines, choices)
+  require have_own_keys(known) and have_own_keys(later) and are_as_left(later, first.wines, choices)
   claim second.wines == later
 
   // Both pastes use the same rows, since a list that names no grower adds and renames no wine.
