@@ -5,7 +5,7 @@ import ../rules/wine { Wine }
 import ./links { NameLink, leading_to }
 import ./matching { wine_key }
 import ./names { Name, wine_name }
-import ./repeats { is_dearer }
+import ./repeats { covers, is_dearer }
 
 pub type Refusal =
   | not_two_wines
@@ -18,7 +18,45 @@ pub type Refusal =
 // `wine` is the one that stays, as it now is.
 pub data United { wine: Wine, cellar: Cellar, links: List<NameLink> }
 
+spec fn keeps_places(before: Ladder, after: Ladder, double_id: Int, kept_id: Int) -> Bool {
+  after == Ladder { ..before, rungs: after.rungs }
+    and after.rungs.size == before.rungs.size
+    and (every at, id in before.rungs {
+      after.rungs[at] == if id == double_id { kept_id } else { id }
+    })
+}
+
 pub fn merge_double(cellar: Cellar, links: [NameLink], double_id: Int, kept_id: Int) -> United {
+  // Neither wine's lock is lost, and no other wine changes.
+  claim if succeeds {
+    result.wine.id == kept_id
+      and result.cellar.wines.has(result.wine)
+      and (every wine in cellar.wines {
+        if wine.id == double_id or wine.id == kept_id {
+          wine.format == result.wine.format and (wine.lock is none or wine.lock == result.wine.lock)
+        } else {
+          result.cellar.wines.has(wine)
+        }
+      })
+  }
+
+  // The double is gone, and the wine that stays isn't one that she had besides.
+  claim if succeeds {
+    every wine in result.cellar.wines {
+      wine.id != double_id
+        and (wine == result.wine
+          or (cellar.wines.has(wine) and wine_key(wine) != wine_key(result.wine)))
+    }
+  }
+
+  // Each place on a ladder has the wine that it had, or the one that took the double's place.
+  claim if succeeds {
+    result.cellar.ladders.size == cellar.ladders.size
+      and (every at, ladder in cellar.ladders {
+        keeps_places(ladder, result.cellar.ladders[at], double_id, kept_id)
+      })
+  }
+
   double = cellar.wine(double_id) else fail Refusal.not_two_wines
   kept = cellar.wine(kept_id) else fail Refusal.not_two_wines
   if double_id == kept_id { fail Refusal.not_two_wines }
@@ -53,6 +91,13 @@ pub fn merge_double(cellar: Cellar, links: [NameLink], double_id: Int, kept_id: 
 }
 
 fn combined(double: Wine, kept: Wine) -> Wine {
+  claim (result.id, result.grower, result.format) == (kept.id, kept.grower, kept.format)
+  claim result.lock == (kept.lock else double.lock)
+
+  // A bottle only gets cheaper than it was for either if their vintages differ.
+  claim (covers(result.cost, kept.cost) and covers(result.cost, double.cost))
+    or (wine_name(double).vintage() is some(a) and wine_name(kept).vintage() is some(b) and a != b)
+
   var wine = Wine {
     ..kept,
     shelf: kept.shelf else double.shelf,

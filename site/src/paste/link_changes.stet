@@ -1,7 +1,7 @@
 // What she has said about links in the preview. None of it is saved until the list is used.
 import ../rules/wine { Wine, name_key }
 import ./entries { Row }
-import ./links { Glossary, NameLink, Subject, leading_to }
+import ./links { Glossary, NameLink, Subject, leading_to, leads_somewhere }
 import ./names { entry_name }
 
 // `made` takes the place of each remembered link that leads from one of `changed`.
@@ -28,6 +28,11 @@ pub fn LinkChanges.applied_to(
   rows: [Row],
   wines: [Wine],
 ) -> List<NameLink> {
+  // Nothing is linked without her say.
+  claim every link in result {
+    (remembered.has(link) or @made.has(link)) and leads_somewhere(link, wines)
+  }
+
   if @changed.size == 0 { return leading_to(wines, remembered) }
   listed = subjects_in(rows, Glossary(@applied_for(@changed, remembered), wines))
   leading_to(wines, @applied_for(listed, remembered))

@@ -26,9 +26,16 @@ pub fn cuvee_of(key: Key) -> Cuvee {
   Cuvee { undated, has_vintage: true }
 }
 
-pub fn Name.cuvee(self) -> Cuvee { cuvee_of(@key()) }
+pub fn Name.cuvee(self) -> Cuvee {
+  claim result == cuvee_of(@key())
+  claim result.undated.grower == name_key(@grower) and result.undated.format == @format
+
+  cuvee_of(@key())
+}
 
 pub fn Name.vintage(self) -> Text? {
+  claim (result is none) == not @cuvee().has_vintage
+
   key = @key()
   if key.without_vintage() is none { none } else { key.name.last_bytes(4) }
 }
