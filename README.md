@@ -14,11 +14,12 @@ experimental, and it has only been tried in Chromium.
 It opens on an example cellar, and every change to the cellar or its steps can be undone.
 
 1. **Paste** costs, current prices or both, with French or English headings or none. A list may mix
-   bottles, magnums and cases. You see what each line would do before you use it.
+   bottles, magnums and cases. You see what each line would do before you use it, and can link a
+   grower's spellings to your own.
 2. **Arrange the steps** for freight, margin, tax and price endings. Under them are the minimum
    margin, and the size of change that's too small to make.
 3. **Build ladders** of wines that have to climb in price. Open a wine to see its workings, lock its
-   price or give it its own minimum.
+   price, give it its own minimum or merge it into another.
 4. **Print** the new list, and labels for the prices that moved. Then mark them as shelved, which
    makes them today's prices.
 
@@ -62,7 +63,8 @@ The main claims are in [pricing.stet](site/src/rules/pricing.stet),
 
 The main claims are in [entries.stet](site/src/paste/entries.stet),
 [merge.stet](site/src/paste/merge.stet) and [promises.stet](site/src/paste/promises.stet). They start
-from a list that's been split into cells, with a role for each column.
+from a list that's been split into cells, with a role for each column, and take a linked line by your
+name for it.
 
 - **A line's costs are those in its cells, and none goes missing unless the line has another or is
   shown as left out.** The pack's cost is used if its count is known, then a bottle's, and last one
@@ -77,7 +79,8 @@ from a list that's been split into cells, with a role for each column.
 - **With vintages replacing each other, no paste adds a vintage of a wine if you already have a later
   one than any that was read from the list.** Which vintage the note names is only tested.
 - **In a list that names its growers, each other cost that was read comes in, or gives way to a dearer
-  one for the same wine.** In any list, **a wine changes only for a row that's about it, and keeps its
+  one for the same wine.** With "Add wines that I don't have" off, that's proved for the wines that you
+  have, and **no wine is added.** In any list, **a wine changes only for a row that's about it, and keeps its
   pack if that row gives none,** up to a million euros a pack. Telling which rows give none is only
   tested, as is that the costs come in from a list with no growers.
 - **A shelf price that you've set is never replaced by the one last pasted,** unless you ask. That any
@@ -87,11 +90,28 @@ from a list that's been split into cells, with a role for each column.
   twice, and **no paste puts one in twice.** Only a backup that was edited by hand can, and that case is
   tested.
 
+### Linking and merging
+
+The main claims are in [links.stet](site/src/paste/links.stet) and
+[doubles.stet](site/src/paste/doubles.stet).
+
+- **A link changes only a line's grower and name. A linked wine becomes the one that its link leads
+  to, in the line's vintage if yours has one.**
+  The line is then pasted by the same code as any other, so it does what it would if spelled your way.
+- **Only a link that was remembered, or made in the preview, is used or saved. None is used for a name
+  that you have.** That the preview only makes one at your click is only tested.
+- That a second paste changes nothing is proved for the lines as the links spell them. That the links
+  spell them the same way the second time is only tested, on drawn cellars, links and lists.
+- **A merge loses neither wine's lock nor any place on a ladder, changes no other wine, and never makes
+  a wine that you have besides. A refused one changes nothing.** Which merges are refused and why, and
+  the name, cost, shelf price, own minimum and links that the wine ends with, are only tested.
+
 ### Only tested
 
 Besides those above, these are only tested: that a run or a paste finishes without a fault, the
 reason that's given for a price, splitting a list and guessing its columns, which lines its headings
-are meant for, which spellings count as one name and which words as a vintage, the preview, saving
+are meant for, which spellings count as one name and which words as a vintage, what's suggested,
+which wines are named as getting no cost, the preview, saving
 and undo, and all that the page draws or exports. Nothing has been tried on a real printer, or with
 a screen reader.
 
@@ -243,3 +263,4 @@ The page uses Stet's data table, sortable lists, undo, dialogs, toasts, tabs, me
 comboboxes, shortcuts, file button and icons. It leaves extra/panes, since the steps have one useful
 width and fold away in a narrow window. It leaves the data table's editable grid, since a new price
 is worked out and not typed. The printed list and the labels are set as documents, and not as tables.
+A list's growers are sentences too, with the data table's page buttons.
