@@ -33,7 +33,11 @@ view Page() {
   <div class="app" on.keydown={hear(event)}>
     <Masthead/>
     <Sidebar/>
-    <main>
+    <main
+      on.pointerdown={overview.hold_still()}
+      on.pointerup={overview.release()}
+      on.pointerleave={overview.release()}
+    >
       <Notices/>
       if store.lines.is_empty() {
         <EmptyCellar/>

@@ -88,3 +88,13 @@ test "the table sets the moved prices in bold, and filters by reason" {
   tab.click(css("label, [role=menuitemcheckbox]", showing: "Lowered"))
   expect shown(tab, ".wine button") == ["Chablis 2024"]
 }
+
+test "a click lands though the field that it leaves blocks a ladder" {
+  tab = open_page()
+  tab.click("Add freight")
+  tab.type("Charge", "7")
+  before = tab.bounding_box("Ladders").y
+  tab.click("Ladders")
+  expect tab.is_visible("New ladder") and tab.count(css(".conflict")) == 2
+  expect tab.bounding_box("Ladders").y > before
+}

@@ -7,6 +7,15 @@ import ../store
 import ./wine_sheet
 import ./wording
 
+// A press saves the field that it leaves, which may block a ladder or free one. The notices wait for
+// the release, or they would push the button out from under it.
+var held: List<Conflict>? = none
+live conflicts = @held else store.pricing.conflicts
+
+pub fn hold_still() { @held = store.pricing.conflicts }
+
+pub fn release() { @held = none }
+
 pub view Overview() {
   live lines = store.pricing.lines
   live tax = store.book.recipe.tax
@@ -47,7 +56,7 @@ pub view Overview() {
       </dd>
     </div>
   </dl>
-  for conflict in store.pricing.conflicts key (conflict.ladder, conflict.lock.id) {
+  for conflict in @conflicts key (conflict.ladder, conflict.lock.id) {
     <ConflictNotice conflict={conflict}/>
   }
 }
