@@ -7,8 +7,8 @@ import ../store
 import ./wine_sheet
 import ./wording
 
-// A press saves the field that it leaves, which may block a ladder or free one. The notices wait for
-// the release, or they would push the button out from under it.
+// A press saves the field that it leaves, which may block a ladder or free one. The notices wait
+// for the release, or they would push the button out from under it.
 var held: List<Conflict>? = none
 live conflicts = @held else store.pricing.conflicts
 
