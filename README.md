@@ -17,7 +17,7 @@ It opens on an example cellar, and every change to the cellar or its steps can b
    bottles, magnums and cases. You see what each line would do before you use it, and can link a
    grower's spellings to your own.
 2. **Arrange the steps** for freight, margin, tax and price endings. Under them are the minimum
-   margin, and the size of change that's too small to make.
+   margin, the size of change that's too small to make, and how far a price may rise.
 3. **Build ladders** of wines that have to climb in price. Open a wine to see its workings, lock its
    price, give it its own minimum or merge it into another.
 4. **Print** the new list, and labels for the prices that moved. Then mark them as shelved, which
@@ -123,6 +123,7 @@ The brief leaves these open.
   cost, wherever its step stands. Freight is per 75 cl, per case, or a percentage of the cost.
 - When rules disagree, locks come first, then the minimum margin, then ladders, then skipping a
   trivial change, and last the ending. So a small change is made if a margin or a ladder needs it.
+  The limit on rises gives way to all of these.
 - A step that comes after the endings isn't rounded again, so it can leave a price with no ending.
 - A ladder lifts its upper wine. Under a lock it lowers the wines beneath, as far as their margins
   allow. If that leaves room for the order but not for the gap, the order is kept and the lock is
@@ -152,6 +153,32 @@ The brief leaves these open.
 - A line that's ambiguous, such as "1,234" or a case with no count, is left out with the reason. So is
   one whose cost says "TTC", or whose shelf price says "HT". A cost that looks like a bottle's taken
   for a case's is marked to check.
+
+## The limit on rises
+
+- **"Raise by at most" is a percentage of today's price,** from 0 to 100, and empty means no limit. A
+  wine's limit is today's price plus that, rounded down to the cent. A price may be exactly at it.
+- **A wine that would go above its limit is "Capped"** at the highest ending that's within it,
+  whichever way you round. It keeps today's price if that ending is no higher, or the rise to it is
+  trivial. Its sheet gives the price that it would have with the field empty.
+- **Cuts, locked prices and wines with no price today aren't limited.** A wine that's "Held" without
+  the limit is still "Held", unless a wine beneath it is now too close.
+
+Your brief has three promises that a limit could break. Each is kept, and the limit gives way:
+
+- **The minimum margin.** If today's price is under it, a capped wine takes its ending even for a
+  trivial rise. If no ending within the limit keeps the margin, the wine goes above its limit, to the
+  first ending that does, and never above what it would have had. It then says "Margin floor", and its
+  sheet names the limit.
+- **The ladders.** In the same way, a wine goes above its limit to keep its gap over the wine
+  beneath, and says "Lifted". The limit never lowers the wine beneath. A wine above a capped one only
+  has to clear the capped price.
+- **Running the same costs again changes nothing.** So once a capped price is shelved, it doesn't
+  climb by another step. The wine stays "Capped" at that price, through reloads, backups and pastes of
+  the same cost, even for a new vintage.
+  - It can rise again, from today's price, once its cost per bottle changes, or today's price, or the
+    price that the steps and ladders ask for. So it can if you raise the limit or empty the field.
+  - A merged wine remembers this if the wine whose shelf price it has did.
 
 ## Links and merges
 
