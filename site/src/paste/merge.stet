@@ -99,6 +99,7 @@ pub fn with_list(book: Book, pasted: [Row], choices: Choices) -> Book {
   // The steps stay too, and no charge comes off a wine.
   claim identical(result.recipe, Recipe { ..book.recipe, steps: result.recipe.steps })
     and result.threshold == book.threshold
+    and result.max_rise == book.max_rise
   claim result.recipe.steps.size == book.recipe.steps.size
   claim every at, step in book.recipe.steps {
     still_charges(step, result.recipe.steps[at], result.cellar.wines)
@@ -117,7 +118,7 @@ pub fn with_list(book: Book, pasted: [Row], choices: Choices) -> Book {
   cellar = book.cellar.with_wines(merge(book.cellar.wines, pasted, choices).wines)
   var recipe = copy book.recipe
   recipe.respell_growers(cellar.wines)
-  Book { cellar, recipe, threshold: book.threshold }
+  Book { ..copy book, cellar, recipe }
 }
 
 // Whether no wine is there twice.

@@ -1,14 +1,16 @@
 // A whole run, from the merchant's book to her new prices. The claims here are the page's promises.
+import ./caps { Cap, limit_on }
 import ./cellar { Cellar, Ladder }
 import ./margin { keeps_margin }
+import ./money { Rate }
 import ./reasons { Reason }
 import ./recipe { Recipe }
 import ./room { Limit, Link }
 import ./settle { Plan, Threshold }
 import ./wine { Wine }
 
-// Everything that the merchant has entered.
-pub data Book { cellar: Cellar, recipe: Recipe, threshold: Threshold }
+// Everything that the merchant has entered. `max_rise` is a share of today's price.
+pub data Book { cellar: Cellar, recipe: Recipe, threshold: Threshold, max_rise: Rate? = none }
 
 // One wine's new price. `cost` is a bottle's, with its freight.
 pub data Line { wine: Wine, price: Int, cost: Int, floor: Int, reason: Reason }
@@ -32,6 +34,20 @@ pub fn Book.targets(self) -> List<Int> { @cellar.wines.map(wine => @recipe.targe
 
 pub fn Book.plan(self) -> Plan {
   Plan(@limits(), @cellar.links, @targets(), @recipe.endings, @threshold)
+}
+
+// A wine has no cap if it's locked or has no price today.
+pub fn Book.caps(self, plan: Plan) -> List<Cap?> {
+  proved require plan.limits.size == @cellar.wines.size
+
+  wines = @cellar.wines
+  no_caps = List<Cap?>.filled(wines.size, none)
+  max_rise = @max_rise else return no_caps
+  uncapped = plan.settle(@shelf_prices(), no_caps)
+  List.filled_by(wines.size, at => {
+    if wines[at].lock is not none { return none }
+    some(Cap { limit: limit_on(try wines[at].shelf, max_rise), uncapped: uncapped[at] })
+  })
 }
 
 // A locked wine has its locked price, and any other keeps its minimum margin.
@@ -101,7 +117,7 @@ pub fn Book.reprice(self) -> Pricing {
   claim every conflict in result.conflicts { result.bears_out(conflict, @cellar.ladders) }
 
   // These are for the proofs in promises.stet.
-  claim @plan().leads_to(@shelf_prices(), result.lines.map(line => line.price))
+  claim @plan().leads_to(@shelf_prices(), @caps(@plan()), result.lines.map(line => line.price))
   claim result.conflicts.is_empty() == (every link in @cellar.links { link.holds(@plan().lowest) })
   claim every conflict in result.conflicts {
     any link in @cellar.links { conflict.is_about(link, @plan(), @cellar.wines) }
@@ -109,13 +125,14 @@ pub fn Book.reprice(self) -> Pricing {
 
   wines = @cellar.wines
   plan = @plan()
-  prices = plan.settle(@shelf_prices())
+  caps = @caps(plan)
+  prices = plan.settle(@shelf_prices(), caps)
   lines = List.filled_by(wines.size, at => Line {
     wine: wines[at],
     price: prices[at],
     cost: @recipe.landed_cost(wines[at]),
     floor: @recipe.floor(wines[at]),
-    reason: reasons.reason_for(at, @recipe.target(wines[at]), prices, plan, wines),
+    reason: reasons.reason_for(at, @recipe.target(wines[at]), caps[at], prices, plan, wines),
   })
 
   Pricing { lines, conflicts: conflicts_in(plan, wines) }

@@ -69,7 +69,14 @@ pub proof fn second_run_changes_nothing(book: Book, shelved: Book, again: Pricin
 
   first = book.reprice().lines.map(line => line.price)
   second = again.lines.map(line => line.price)
-  settle.chosen_prices_stay(book.plan(), book.shelf_prices(), first, shelved.shelf_prices(), second)
+  settle.chosen_prices_stay(
+    book.plan(),
+    book.shelf_prices(),
+    first,
+    shelved.shelf_prices(),
+    second,
+    book.caps(book.plan()),
+  )
 }
 
 // No lock is named while there's some choice of prices that keeps every margin, lock and ladder.

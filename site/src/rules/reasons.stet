@@ -1,17 +1,45 @@
 // Why a price came out as it did. This only explains prices, and never changes one.
+import ./caps { Cap }
 import ./room { Link }
 import ./settle { Plan }
 import ./wine { Wine }
 
-// `held` has the price that the wine would have moved to. `above` has the wine that lifted it, and
-// `under` has the locked one that brought it down.
-pub type Reason = steps | locked | held(Int) | floor | above(Wine) | under(Wine)
+// `held` and `capped` have the price that the wine would have moved to. `above` has the wine that
+// lifted it, and `under` has the locked one that brought it down. A wine that's `past_limit` was
+// taken there by the `lower` wine, or else by its floor.
+pub type Reason =
+  | steps
+  | locked
+  | held(Int)
+  | floor
+  | above(Wine)
+  | under(Wine)
+  | capped(Int)
+  | past_limit(limit: Int, lower: Wine?)
 
-pub fn reason_for(at: Size, target: Int, prices: [Int], plan: Plan, wines: [Wine]) -> Reason {
+pub fn reason_for(
+  at: Size,
+  target: Int,
+  cap: Cap?,
+  prices: [Int],
+  plan: Plan,
+  wines: [Wine],
+) -> Reason {
   if plan.limits[at].is_locked { return :locked }
   span = plan.span_after(prices[..at])
   ideal = plan.ideal(at, span)
-  if prices[at] != ideal { return :held(ideal) }
+  price = prices[at]
+  if cap is some(own) and ideal > own.limit {
+    if price > own.limit {
+      link = link_that_needs(span.low, at, prices, plan.links)
+      return :past_limit(own.limit, link.map(it => wines[it.lower]))
+    }
+
+    is_held = wines[at].shelf == price and plan.threshold.is_trivial(price, ideal)
+    if not is_held { return :capped(own.uncapped) }
+  }
+
+  if price != ideal { return :held(ideal) }
   if ideal == target { return :steps }
   if ideal < target { return :under(wines[lock_above(at, plan)]) }
 

@@ -1,5 +1,7 @@
 // Chooses each price within the room that's left for it. The floors, locks and ladders always win.
-// After them comes leaving a price as it is, and then a preferred ending near the target.
+// After them comes leaving a price as it is, and then a preferred ending near the target, or under
+// the wine's cap.
+import ./caps { Cap }
 import ./endings { Endings }
 import ./freight { Cents }
 import ./money { Rate, whole }
@@ -126,9 +128,17 @@ pub fn Plan.ideal(self, at: Size, span: Span) -> Int {
   neat.first_where(price => span.has(price)) else span.low
 }
 
+// The price for a wine whose ideal is above its limit. It's above the limit too if nothing within
+// that is high enough for the wine's floor and ladders.
+pub fn Plan.capped(self, today: Int, limit: Int, span: Span, ideal: Int) -> Int {
+  ending = @endings.at_or_below(limit) else today
+  if span.has(today) and (ending <= today or @threshold.is_trivial(today, ending)) { return today }
+  if ending >= span.low { ending } else { min(@endings.at_or_above(span.low), ideal) }
+}
+
 // Today's price stays if the rules allow it and the change would be trivial. This also says that
 // the two calls return, so that a proof about a run can use their claims.
-pub spec fn Plan.is_choice(self, chosen: [Int], today: Int?, price: Int) -> Bool {
+pub spec fn Plan.is_choice(self, chosen: [Int], today: Int?, cap: Cap?, price: Int) -> Bool {
   if not (@span_after(chosen) returns _) { return false }
   span = @span_after(chosen)
   if not (@ideal(chosen.size, span) returns _) { return false }
@@ -137,19 +147,22 @@ pub spec fn Plan.is_choice(self, chosen: [Int], today: Int?, price: Int) -> Bool
   change = max(ideal - old_price, old_price - ideal)
   is_small = change < @threshold.amount or change * whole < @threshold.share * old_price
   is_allowed = span.low <= old_price <= (span.high else old_price)
-  price == if is_small and is_allowed { old_price } else { ideal }
+  if is_small and is_allowed { return price == old_price }
+  limit = cap?.limit else ideal
+  if ideal <= limit { return price == ideal }
+  @capped(old_price, limit, span, ideal) returns _
+    and price == @capped(old_price, limit, span, ideal)
 }
 
-fn Plan.choose_after(self, chosen: [Int], today: Int?) -> Int {
-  claim @is_choice(chosen, today, result)
+fn Plan.choose_after(self, chosen: [Int], today: Int?, cap: Cap?) -> Int {
+  claim @is_choice(chosen, today, cap, result)
 
   span = @span_after(chosen)
   ideal = @ideal(chosen.size, span)
-  if today is some(price) and span.has(price) and @threshold.is_trivial(price, ideal) {
-    return price
-  }
-
-  ideal
+  price = today else return ideal
+  if span.has(price) and @threshold.is_trivial(price, ideal) { return price }
+  limit = cap?.limit else return ideal
+  if ideal <= limit { ideal } else { @capped(price, limit, span, ideal) }
 }
 
 // Whether the prices that have been chosen so far keep the rules, and leave room for the rest.
@@ -162,13 +175,14 @@ spec fn Plan.is_sound(self, chosen: [Int]) -> Bool {
 }
 
 // Whether `prices` are what a run chooses, starting from `today`.
-pub spec fn Plan.leads_to(self, today: [Int?], prices: [Int]) -> Bool {
+pub spec fn Plan.leads_to(self, today: [Int?], caps: [Cap?], prices: [Int]) -> Bool {
   prices.size == today.size
-    and (every at, price in prices { @is_choice(prices[..at], today[at], price) })
+    and caps.size == today.size
+    and (every at, price in prices { @is_choice(prices[..at], today[at], caps[at], price) })
 }
 
-pub fn Plan.settle(self, today: [Int?]) -> List<Int> {
-  proved require today.size == @limits.size
+pub fn Plan.settle(self, today: [Int?], caps: [Cap?]) -> List<Int> {
+  proved require today.size == @limits.size and caps.size == today.size
   claim room.is_allowed(result, @limits, @links)
 
   // A link is broken only if the lowest prices break it too.
@@ -177,13 +191,13 @@ pub fn Plan.settle(self, today: [Int?]) -> List<Int> {
     if @lowest[link.lower] < @lowest[link.upper] { result[link.lower] < result[link.upper] }
   }
 
-  claim @leads_to(today, result)
+  claim @leads_to(today, caps, result)
 
   var chosen = List<Int>()
   for at, price_today in today {
     invariant chosen.size == at and @is_sound(chosen)
 
-    price = @choose_after(chosen, price_today)
+    price = @choose_after(chosen, price_today, caps[at])
     chosen.push(price)
   }
 
@@ -197,8 +211,10 @@ pub proof fn chosen_prices_stay(
   first: [Int],
   after: [Int?],
   second: [Int],
+  caps: [Cap?],
 ) {
-  require plan.leads_to(before, first) and plan.leads_to(after, second)
+  require plan.leads_to(before, caps, first) and plan.leads_to(after, caps, second)
+  require every cap in caps { cap is none }
   require after.size == first.size and (every at, price in first { after[at] == price })
   claim second == first
 

@@ -9,7 +9,7 @@ fn locked(price: Int) -> Limit { Limit { price, is_locked: true } }
 fn on_ladder(limits: [Limit], targets: [Int], today: [Int?] = [none, none, none]) -> List<Int> {
   links = List.filled_by(limits.size - 1, at => Link { lower: at, upper: at + 1, gap: 1 })
   plan = Plan(limits, links, targets, shop_endings, Threshold { amount: 50, share: 0 })
-  plan.settle(today[..limits.size])
+  plan.settle(today[..limits.size], List<Cap?>.filled(limits.size, none))
 }
 
 test "a target under its floor goes up to the next ending" {

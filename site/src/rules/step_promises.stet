@@ -46,7 +46,12 @@ proof fn run_reaches(book: Book, pricing: Pricing, plan: Plan, prices: [Int], at
     and identical(book.plan(), plan)
     and is_unlocked(book, at)
   require prices == pricing.lines.map(line => line.price) and at < prices.size
-  claim plan.is_choice(prices[..at], book.cellar.wines[at].shelf_price(), prices[at])
+  claim plan.is_choice(
+    prices[..at],
+    book.cellar.wines[at].shelf_price(),
+    book.caps(plan)[at],
+    prices[at],
+  )
   claim every price: Int {
     is_high_enough(book, pricing, at, price) == (price >= plan.span_after(prices[..at]).low)
   }

@@ -7,6 +7,7 @@ import ../rules/wine { Wine }
 pub table Status | label: Str {
   steps          | "By the steps"
   held           | "Held"
+  capped         | "Capped"
   floor          | "Margin floor"
   lifted         | "Lifted"
   lowered        | "Lowered"
@@ -18,8 +19,9 @@ pub fn status_of(line: Line) -> Status {
   match line.reason {
     :steps => :steps
     :held(_) => :held
-    :floor => :floor
-    :above(_) => :lifted
+    :capped(_) => :capped
+    :floor | :past_limit(_, none) => :floor
+    :above(_) | :past_limit(_, some(_)) => :lifted
     :under(_) => :lowered
     :locked => if line.price < line.floor { :thin } else { :locked }
   }
@@ -29,6 +31,10 @@ pub fn explain(line: Line) -> Text {
   match line.reason {
     :steps => "This is the price that your steps ask for."
     :held(ideal) => "Left as it is, since a move to {euros(ideal)} is too small for a new label."
+    :capped(uncapped) =>
+      "Capped by your limit on rises. Without it, the price would be {euros(uncapped)}."
+    :past_limit(limit, none) => "Above its limit of {euros(limit)}, since no ending within that keeps the minimum margin, which needs {euros(line.floor)}."
+    :past_limit(limit, some(lower)) => "Above its limit of {euros(limit)}, since no ending within that keeps its gap over {lower.title()} on its ladder."
     :floor => "Raised, since the minimum margin needs at least {euros(line.floor)}."
     :above(lower) => "Lifted, to stay above {lower.title()} on its ladder."
     :under(upper) => "Lowered, to stay under {upper.title()}, which is locked."

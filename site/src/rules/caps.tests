@@ -1,0 +1,120 @@
+import ./money { Amount }
+import ./pricing { Book, Line }
+import ./reasons { Reason }
+import ./samples { DrawnBook, book_of, bottle }
+import ./wine { Wine }
+
+// The steps ask for twice the cost, and the floor is twelve sevenths of it.
+fn priced(id: Int, cost: Amount, today: Price) -> Wine { Wine { ..bottle(id, cost), shelf: today } }
+
+fn limited(max_rise: Rate, wines: [Wine], rungs: [List<Int>] = []) -> Book {
+  Book { ..book_of(wines, rungs), max_rise }
+}
+
+fn outcomes(book: Book) -> List<(Int, Reason)> {
+  book.reprice().lines.sorted_by(line => line.wine.id).map(line => (line.price, line.reason))
+}
+
+fn outcome(cost: Amount, today: Price, max_rise: Rate) -> (Int, Reason) {
+  outcomes(limited(max_rise, [priced(1, cost, today)]))[0]
+}
+
+test outcome {
+  1075, 1950, 1026 => (2150, :steps)
+  1075, 1950, 1025 => (2090, :capped(2150))
+  1075, 1950, 500  => (1950, :capped(2150))
+  1075, 1960, 100  => (1960, :capped(2150))
+  1075, 2110, 0    => (2110, :held(2150))
+  1075, 2500, 0    => (2150, :steps)
+}
+
+test "a price is capped downwards, though she always rounds up" {
+  var book = limited(1025, [priced(1, 1075, 1950)])
+  book.recipe.endings.direction = :up
+
+  // The steps come to 21,51 € before the ending.
+  expect outcomes(book) == [(2090, :capped(2190))]
+}
+
+test "a wine keeps today's price if no ending at all is within its limit" {
+  expect outcome(10, 20, 1000) == (20, :held(50))
+  var book = limited(1000, [priced(1, 10, 20)])
+  book.threshold.amount = 0
+  expect outcomes(book) == [(20, :capped(50))]
+}
+
+test "a lock and a new wine have no limit" {
+  wines = [Wine { ..priced(1, 1075, 1950), lock: 2400 }, bottle(2, 1075)]
+  expect outcomes(limited(0, wines)) == [(2400, :locked), (2150, :steps)]
+}
+
+test "the minimum margin outranks the limit, by as little as the endings allow" {
+  // The floor is 19,72 €, so a trivial rise is made, and a limit beneath 19,90 € is passed.
+  expect outcome(1150, 1950, 500) == (1990, :capped(2290))
+  expect outcome(1150, 1950, 200) == (1990, :past_limit(1989, none))
+  expect outcome(1150, 1500, 1000) == (1990, :past_limit(1650, none))
+}
+
+test "a ladder outranks the limit, and the wine beneath isn't lowered" {
+  wines = [priced(1, 1075, 2150), priced(2, 1250, 2200)]
+  expect outcomes(limited(0, wines, [[1, 2]]))
+    == [(2150, :steps), (2250, :past_limit(2200, wines[0]))]
+}
+
+test "a wine above a capped one only has to clear the capped price" {
+  wines = [priced(1, 1075, 1950), bottle(2, 1000)]
+  expect outcomes(limited(1000, wines, [[1, 2]]))
+    == [(2090, :capped(2150)), (2190, :above(wines[0]))]
+}
+
+test "a wine that passes its limit still fits under a lock" {
+  wines = [priced(1, 1150, 1500), Wine { ..bottle(2, 900), lock: 2085 }]
+  expect outcomes(limited(0, wines, [[1, 2]]))[0] == (1980, :past_limit(1500, none))
+}
+
+type DrawnRise = Int where 0 <= it <= 3000
+
+// The least that keeps the wine's margin, and its gap over the new price of each wine beneath it.
+fn least_for(line: Line, book: Book, lines: [Line]) -> Int {
+  var least = line.floor
+  for ladder in book.cellar.ladders {
+    rung = ladder.rungs.find(line.wine.id) else continue
+    if rung == 0 { continue }
+    lower = lines.first_where(it => it.wine.id == ladder.rungs[rung - 1]) else panic("no line")
+    least = max(least, lower.price + ladder.gap)
+  }
+
+  least
+}
+
+test "a limit only lowers prices, and each that it caps or lets pass is as the ticket says" (
+  drawn: DrawnBook,
+  max_rise: DrawnRise,
+) {
+  book = Book { ..drawn.book(), max_rise }
+  (free, pricing) = (drawn.book().reprice(), book.reprice())
+  expect pricing.conflicts == free.conflicts
+  for at, line in pricing.lines {
+    uncapped = free.lines[at].price
+    expect line.price <= uncapped
+    if line.wine.lock is not none { continue }
+    least = least_for(line, book, pricing.lines)
+    expect line.price >= least
+    today = line.wine.shelf_price() else continue
+    limit = today * (10_000 + max_rise) / 10_000
+    var ending = 0
+    for price in 1..=limit {
+      if book.recipe.endings.is_preferred(price) { ending = price }
+    }
+
+    is_worth_a_label = ending > today and not book.threshold.is_trivial(today, ending)
+    expect (line.price > limit) == (line.reason is :past_limit(_, _))
+    if line.reason is :capped(would_be) {
+      expect would_be == uncapped and today <= line.price <= limit < uncapped
+      expect line.price == if is_worth_a_label or today < least { ending } else { today }
+    } else if line.price > limit {
+      expect max(today, ending) < least
+      expect line.price <= book.recipe.endings.at_or_above(least)
+    }
+  }
+}
