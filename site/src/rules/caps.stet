@@ -2,7 +2,11 @@
 import ./money { Price, Rate, whole }
 
 // What the limit means for one wine. `uncapped` is the price that it would have if no wine had one.
-pub data Cap { limit: Int, uncapped: Int }
+// If it would be held there, `spared` is the price that it would be spared from moving to.
+pub data Cap { limit: Int, uncapped: Int, spared: Int? }
+
+// Whether today's price stays, so long as it's high enough.
+pub fn Cap.holds_still(self) -> Bool { @spared is not none }
 
 // Today's price plus the rise, rounded down to the cent.
 pub fn limit_on(today: Price, max_rise: Rate) -> Int {

@@ -118,3 +118,19 @@ test "a limit only lowers prices, and each that it caps or lets pass is as the t
     }
   }
 }
+
+test "a held wine stays held, though the wine that lifts it is capped" {
+  wines = [priced(1, 1075, 1950), priced(2, 1000, 2290)]
+  expect outcomes(book_of(wines, [[1, 2]])) == [(2150, :steps), (2290, :held(2250))]
+  expect outcomes(limited(1000, wines, [[1, 2]])) == [(2090, :capped(2150)), (2290, :held(2250))]
+}
+
+test "a wine that's held without the limit is held with it" (
+  drawn: DrawnBook,
+  max_rise: DrawnRise,
+) {
+  lines = Book { ..drawn.book(), max_rise }.reprice().lines
+  for at, free in drawn.book().reprice().lines {
+    if free.reason is :held(_) { expect lines[at] == free }
+  }
+}

@@ -46,7 +46,13 @@ pub fn Book.caps(self, plan: Plan) -> List<Cap?> {
   uncapped = plan.settle(@shelf_prices(), no_caps)
   List.filled_by(wines.size, at => {
     if wines[at].lock is not none { return none }
-    some(Cap { limit: limit_on(try wines[at].shelf, max_rise), uncapped: uncapped[at] })
+    today = try wines[at].shelf
+    ideal = plan.ideal(at, plan.span_after(uncapped[..at]))
+    some(Cap {
+      limit: limit_on(today, max_rise),
+      uncapped: uncapped[at],
+      spared: if uncapped[at] == ideal { none } else { ideal },
+    })
   })
 }
 

@@ -29,13 +29,15 @@ pub fn reason_for(
   span = plan.span_after(prices[..at])
   ideal = plan.ideal(at, span)
   price = prices[at]
+  has_stayed = wines[at].shelf == price
+  if has_stayed and cap?.spared is some(spared) { return :held(spared) }
   if cap is some(own) and ideal > own.limit {
     if price > own.limit {
       link = link_that_needs(span.low, at, prices, plan.links)
       return :past_limit(own.limit, link.map(it => wines[it.lower]))
     }
 
-    is_held = wines[at].shelf == price and plan.threshold.is_trivial(price, ideal)
+    is_held = has_stayed and plan.threshold.is_trivial(price, ideal)
     if not is_held { return :capped(own.uncapped) }
   }
 

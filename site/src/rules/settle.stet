@@ -147,7 +147,8 @@ pub spec fn Plan.is_choice(self, chosen: [Int], today: Int?, cap: Cap?, price: I
   change = max(ideal - old_price, old_price - ideal)
   is_small = change < @threshold.amount or change * whole < @threshold.share * old_price
   is_allowed = span.low <= old_price <= (span.high else old_price)
-  if is_small and is_allowed { return price == old_price }
+  is_still = cap is some(own) and own.holds_still()
+  if (is_small or is_still) and is_allowed { return price == old_price }
   limit = cap?.limit else ideal
   if ideal <= limit { return price == ideal }
   @capped(old_price, limit, span, ideal) returns _
@@ -161,8 +162,9 @@ fn Plan.choose_after(self, chosen: [Int], today: Int?, cap: Cap?) -> Int {
   ideal = @ideal(chosen.size, span)
   price = today else return ideal
   if span.has(price) and @threshold.is_trivial(price, ideal) { return price }
-  limit = cap?.limit else return ideal
-  if ideal <= limit { ideal } else { @capped(price, limit, span, ideal) }
+  own = cap else return ideal
+  if span.has(price) and own.holds_still() { return price }
+  if ideal <= own.limit { ideal } else { @capped(price, own.limit, span, ideal) }
 }
 
 // Whether the prices that have been chosen so far keep the rules, and leave room for the rest.
