@@ -107,6 +107,7 @@ fn combined(double: Wine, kept: Wine) -> Wine {
     } else {
       kept.pasted_shelf else double.pasted_shelf
     },
+    restraint: if kept.shelf is none { double.restraint } else { kept.restraint },
     lock: kept.lock else double.lock,
     min_margin: kept.min_margin else double.min_margin,
   }

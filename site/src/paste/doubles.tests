@@ -1,5 +1,5 @@
 import ../rules/samples { book_of, bottle }
-import ../rules/wine { Cost }
+import ../rules/wine { Cost, Restraint }
 import ./links { roux, wines_named }
 import ./names { named }
 
@@ -30,6 +30,14 @@ test "the one that stays takes only the settings that it lacks" {
   expect combined(double, bottle(2, 900)) == Wine { ..double, id: 2, name: "Wine 2" }
   kept = Wine { ..bottle(2, 900), shelf: 1900, min_margin: 0 }
   expect combined(double, kept) == Wine { ..kept, lock: 1500, pasted_shelf: 1400 }
+}
+
+test "a restraint goes with the shelf price that it's about" {
+  restraint = Restraint { price: 1500, due: 1790, cost: 900, max_rise: 1000 }
+  restrained = Wine { ..bottle(1, 900), shelf: 1500, restraint }
+  expect combined(restrained, bottle(2, 900)).restraint == restraint
+  expect combined(bottle(2, 900), restrained).restraint == restraint
+  expect combined(restrained, Wine { ..bottle(2, 900), shelf: 1600 }).restraint is none
 }
 
 fn links_after(double: Name, kept: Name, links: [NameLink] = []) -> List<NameLink> {

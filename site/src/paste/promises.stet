@@ -11,7 +11,7 @@ import ./repeats { without_duplicates }
 
 // Whether the wine is as a paste left it, though its shelf may have been repriced.
 spec fn is_as_left(later: Wine, pasted: Wine, choices: Choices) -> Bool {
-  later == Wine { ..pasted, shelf: later.shelf }
+  later == Wine { ..pasted, shelf: later.shelf, restraint: later.restraint }
     and (later.shelf == pasted.shelf or not choices.restores_prices)
 }
 
@@ -109,9 +109,7 @@ pub proof fn second_paste_changes_nothing(
 
 proof fn shelving_leaves_the_rest(wines: [Wine], shelved: [Wine], choices: Choices) {
   require shelved.size == wines.size and not choices.restores_prices and have_own_keys(wines)
-  require every at, wine in shelved {
-    identical(Wine { ..wine, shelf: wines[at].shelf }, wines[at])
-  }
+  require every at, wine in shelved { wine.is_reshelved(wines[at]) }
 
   claim have_own_keys(shelved) and are_as_left(shelved, wines, choices)
 }

@@ -134,3 +134,68 @@ test "a wine that's held without the limit is held with it" (
     if free.reason is :held(_) { expect lines[at] == free }
   }
 }
+
+// It has gone from 19,50 € to 20,90 €, where 21,50 € was due.
+fn after_one_rise() -> Book { limited(1000, [priced(1, 1075, 1950)]).shelved() }
+
+fn with_change(book: Book, change: pure fn(edit Wine)) -> Book {
+  var wines = copy book.cellar.wines
+  change(edit wines[0])
+  Book { ..copy book, cellar: book.cellar.with_wines(wines) }
+}
+
+test "a capped price doesn't climb again once it's shelved, even under a lower limit" {
+  book = Book { ..after_one_rise(), max_rise: each(1000, 500) }
+  expect outcomes(book) == [(2090, :still_capped(2150))]
+  expect outcomes(book.shelved()) == [(2090, :still_capped(2150))]
+}
+
+test "a price that had to pass its limit doesn't climb again either" {
+  expect outcomes(limited(1000, [priced(1, 1150, 1500)]).shelved()) == [(1990, :still_capped(2290))]
+}
+
+test "a shelved price rises again with its cost, its shelf, its steps or her limit" {
+  book = after_one_rise()
+  expect outcomes(with_change(book, wine => wine.cost.amount = 1076)) == [(2150, :steps)]
+  expect outcomes(with_change(book, wine => wine.cost.amount = 1200)) == [(2290, :capped(2390))]
+  expect outcomes(with_change(book, wine => wine.shelf = 2050)) == [(2150, :steps)]
+  expect outcomes(Book { ..book, max_rise: 1001 }) == [(2150, :steps)]
+  expect outcomes(Book { ..book, max_rise: none }) == [(2150, :steps)]
+  var steeper = copy book
+  steeper.recipe.margins.first = 5000
+  expect outcomes(steeper) == [(2290, :capped(2590))]
+}
+
+test "a shelved price gives way to a higher minimum margin" {
+  // The floor goes to 21,16 €.
+  book = with_change(after_one_rise(), wine => wine.min_margin = 3900)
+  expect outcomes(book) == [(2150, :steps)]
+}
+
+test "a wine that got no rise can have one when smaller changes are allowed" {
+  var book = limited(500, [priced(1, 1075, 1950)]).shelved()
+  book.threshold.amount = 0
+  expect outcomes(book) == [(1990, :capped(2150))]
+}
+
+test "a wine that was held above a capped one isn't cut by the next run" {
+  book = limited(1026, [priced(1, 1095, 1950), priced(2, 1000, 2320)], [[1, 2]])
+  expect outcomes(book) == [(2150, :capped(2190)), (2320, :held(2290))]
+  expect outcomes(book.shelved()) == [(2150, :held(2190)), (2320, :still_held)]
+}
+
+test "a second run under a limit moves nothing" (drawn: DrawnBook, max_rise: DrawnRise) {
+  shelved = Book { ..drawn.book(), max_rise }.shelved()
+  expect shelved.reprice().moved().is_empty()
+  expect shelved.shelved() == shelved
+}
+
+test "with no limit, what was shelved under one is like any other price" (
+  drawn: DrawnBook,
+  max_rise: DrawnRise,
+) {
+  book = Book { ..Book { ..drawn.book(), max_rise }.shelved(), max_rise: none }
+  wines = book.cellar.wines.map(wine => Wine { ..wine, restraint: none })
+  forgetful = Book { ..book, cellar: book.cellar.with_wines(wines) }
+  expect book.shelved() == forgetful.shelved()
+}

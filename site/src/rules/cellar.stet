@@ -2,7 +2,7 @@
 // contradict each other, so only a lock can ever stand in a ladder's way.
 import ./money { Amount, Price }
 import ./room { Link }
-import ./wine { Wine }
+import ./wine { Restraint, Wine }
 
 // `rungs` are wines' ids, cheapest first. Each has to cost at least `gap` more than the one before.
 pub data Ladder { key id: Int, name: Text, gap: Amount, rungs: List<Int> = [] }
@@ -145,15 +145,20 @@ pub fn Cellar.with_wines(self, wines: [Wine]) -> Cellar {
   Cellar.of(wines, ladders) else panic("two wines share an id")
 }
 
-// Puts a price on the shelf for each wine, and changes nothing else.
-pub fn Cellar.with_shelf_prices(self, prices: [Int]) -> Cellar {
-  require prices.size == @wines.size
+// Puts a price on the shelf for each wine, with its restraint, and changes nothing else.
+pub fn Cellar.with_shelf_prices(self, prices: [Int], restraints: [Restraint?]) -> Cellar {
+  require prices.size == @wines.size and restraints.size == @wines.size
   claim result.links == @links and result.ladders == @ladders and result.wines.size == @wines.size
   claim every at, wine in result.wines {
-    wine.shelf == prices[at] and identical(Wine { ..wine, shelf: @wines[at].shelf }, @wines[at])
+    wine.shelf == prices[at] and wine.restraint == restraints[at] and wine.is_reshelved(@wines[at])
   }
 
-  wines = List.filled_by(@wines.size, at => Wine { ..@wines[at], shelf: Price(prices[at]) })
+  wines = List.filled_by(@wines.size, at => Wine {
+    ..@wines[at],
+    shelf: Price(prices[at]),
+    restraint: restraints[at],
+  })
+
   Cellar { ..copy self, wines }
 }
 

@@ -1,13 +1,13 @@
 // A whole run, from the merchant's book to her new prices. The claims here are the page's promises.
-import ./caps { Cap, limit_on }
+import ./caps { Cap, declined_by, limit_on }
 import ./cellar { Cellar, Ladder }
 import ./margin { keeps_margin }
-import ./money { Rate }
+import ./money { Price, Rate }
 import ./reasons { Reason }
 import ./recipe { Recipe }
 import ./room { Limit, Link }
 import ./settle { Plan, Threshold }
-import ./wine { Wine }
+import ./wine { Restraint, Wine }
 
 // Everything that the merchant has entered. `max_rise` is a share of today's price.
 pub data Book { cellar: Cellar, recipe: Recipe, threshold: Threshold, max_rise: Rate? = none }
@@ -52,6 +52,7 @@ pub fn Book.caps(self, plan: Plan) -> List<Cap?> {
       limit: limit_on(today, max_rise),
       uncapped: uncapped[at],
       spared: if uncapped[at] == ideal { none } else { ideal },
+      declined: declined_by(wines[at], max_rise),
     })
   })
 }
@@ -193,9 +194,22 @@ pub fn Book.shelved(self) -> Book {
     and result.cellar.ladders == @cellar.ladders
   claim result.cellar.wines.size == @cellar.wines.size
   claim every at, wine in result.cellar.wines {
-    wine.shelf == @reprice().lines[at].price
-      and identical(Wine { ..wine, shelf: @cellar.wines[at].shelf }, @cellar.wines[at])
+    wine.shelf == @reprice().lines[at].price and wine.is_reshelved(@cellar.wines[at])
   }
 
-  Book { ..copy self, cellar: @cellar.with_shelf_prices(@reprice().lines.map(line => line.price)) }
+  plan = @plan()
+  prices = @reprice().lines.map(line => line.price)
+  restraints = List.filled_by(prices.size, at => @restraint_on(at, prices, plan))
+  Book { ..copy self, cellar: @cellar.with_shelf_prices(prices, restraints) }
+}
+
+// A shelved price is the next run's starting point, so a capped one would climb again on the same
+// cost. This is what the wine has to remember to prevent that, if anything.
+pub fn Book.restraint_on(self, at: Size, prices: [Int], plan: Plan) -> Restraint? {
+  max_rise = try @max_rise
+  price = Price(prices[at])
+  fresh_cap = Cap { limit: limit_on(price, max_rise), uncapped: price }
+  if plan.choose_after(prices[..at], price, fresh_cap) == price { return none }
+  due = plan.ideal(at, plan.span_after(prices[..at]))
+  Restraint { price, due, cost: @cellar.wines[at].cost.per_bottle(), max_rise }
 }

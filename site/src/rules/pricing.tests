@@ -121,7 +121,7 @@ test "a price leaves its target only for a reason that's true" (drawn: DrawnBook
       :floor => target < line.floor and line.price <= book.recipe.endings.at_or_above(line.floor)
       :above(lower) => target < line.price and pricing.line(lower.id).price < line.price
       :under(upper) => line.price < target and line.price < (upper.lock else 0)
-      :capped(_) | :past_limit(_, _) => false
+      :capped(_) | :still_capped(_) | :still_held | :past_limit(_, _) => false
     }
   }
 }

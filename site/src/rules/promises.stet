@@ -40,7 +40,7 @@ pub proof fn a_pack_pays_its_bills(price: Int, wine: Wine, recipe: Recipe) {
 }
 
 proof fn shelf_price_is_ignored(recipe: Recipe, a: Wine, b: Wine) {
-  require identical(Wine { ..a, shelf: b.shelf }, b)
+  require a.is_reshelved(b)
   claim if recipe.floor(a) returns x {
     if recipe.floor(b) returns y { x == y }
   }

@@ -6,7 +6,8 @@ import ./wine { Wine }
 
 // `held` and `capped` have the price that the wine would have moved to. `above` has the wine that
 // lifted it, and `under` has the locked one that brought it down. A wine that's `past_limit` was
-// taken there by the `lower` wine, or else by its floor.
+// taken there by the `lower` wine, or else by its floor. One that's `still_capped` or `still_held`
+// only stays because its price was shelved for the same cost.
 pub type Reason =
   | steps
   | locked
@@ -15,6 +16,8 @@ pub type Reason =
   | above(Wine)
   | under(Wine)
   | capped(Int)
+  | still_capped(Int)
+  | still_held
   | past_limit(limit: Int, lower: Wine?)
 
 pub fn reason_for(
@@ -29,16 +32,18 @@ pub fn reason_for(
   span = plan.span_after(prices[..at])
   ideal = plan.ideal(at, span)
   price = prices[at]
-  has_stayed = wines[at].shelf == price
-  if has_stayed and cap?.spared is some(spared) { return :held(spared) }
-  if cap is some(own) and ideal > own.limit {
+  if cap is some(own) {
     if price > own.limit {
       link = link_that_needs(span.low, at, prices, plan.links)
       return :past_limit(own.limit, link.map(it => wines[it.lower]))
     }
 
-    is_held = has_stayed and plan.threshold.is_trivial(price, ideal)
-    if not is_held { return :capped(own.uncapped) }
+    has_stayed = wines[at].shelf == price
+    if has_stayed and own.spared is some(spared) { return :held(spared) }
+    if price != ideal and not (has_stayed and plan.threshold.is_trivial(price, ideal)) {
+      if not has_stayed or own.declined != ideal { return :capped(own.uncapped) }
+      return if price < ideal { :still_capped(own.uncapped) } else { :still_held }
+    }
   }
 
   if price != ideal { return :held(ideal) }

@@ -147,7 +147,7 @@ pub spec fn Plan.is_choice(self, chosen: [Int], today: Int?, cap: Cap?, price: I
   change = max(ideal - old_price, old_price - ideal)
   is_small = change < @threshold.amount or change * whole < @threshold.share * old_price
   is_allowed = span.low <= old_price <= (span.high else old_price)
-  is_still = cap is some(own) and own.holds_still()
+  is_still = cap is some(own) and own.holds_still(ideal)
   if (is_small or is_still) and is_allowed { return price == old_price }
   limit = cap?.limit else ideal
   if ideal <= limit { return price == ideal }
@@ -155,7 +155,7 @@ pub spec fn Plan.is_choice(self, chosen: [Int], today: Int?, cap: Cap?, price: I
     and price == @capped(old_price, limit, span, ideal)
 }
 
-fn Plan.choose_after(self, chosen: [Int], today: Int?, cap: Cap?) -> Int {
+pub fn Plan.choose_after(self, chosen: [Int], today: Int?, cap: Cap?) -> Int {
   claim @is_choice(chosen, today, cap, result)
 
   span = @span_after(chosen)
@@ -163,7 +163,7 @@ fn Plan.choose_after(self, chosen: [Int], today: Int?, cap: Cap?) -> Int {
   price = today else return ideal
   if span.has(price) and @threshold.is_trivial(price, ideal) { return price }
   own = cap else return ideal
-  if span.has(price) and own.holds_still() { return price }
+  if span.has(price) and own.holds_still(ideal) { return price }
   if ideal <= own.limit { ideal } else { @capped(price, own.limit, span, ideal) }
 }
 

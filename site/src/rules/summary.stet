@@ -15,7 +15,7 @@ pub fn summarize(pricing: Pricing) -> Summary {
     cuts: lines.count(line => (change_of(line) else 0) < 0),
     new: lines.count(line => change_of(line) is none),
     unchanged: lines.count(line => change_of(line) == 0),
-    held: lines.count(line => line.reason is :held(_)),
+    held: lines.count(line => line.reason is :held(_) | :still_held),
   }
 }
 

@@ -2,7 +2,7 @@
 import json { Json }
 import text_search
 import ./margin { Margin }
-import ./money { Amount, Price }
+import ./money { Amount, Price, Rate }
 
 pub table Format | label: Str   | volume: Str | milliliters: Int {
   half           | "Half"       | "37,5 cl"   | 375
@@ -21,6 +21,10 @@ pub type Count = Int where 1 <= it <= max_count
 // What the grower charges before tax, for `count` bottles.
 pub data Cost { amount: Amount, count: Count }
 
+// A price that was shelved under a limit on rises, in place of the one that was `due`, and that the
+// next run would move if it were forgotten. `cost` is what the grower then charged for a bottle.
+pub data Restraint { price: Price, due: Int, cost: Int, max_rise: Rate }
+
 pub data Wine {
   key id: Int,
   grower: Text,
@@ -35,6 +39,7 @@ pub data Wine {
   lock: Amount? = none,
   // This takes the place of the shop's minimum margin.
   min_margin: Margin? = none,
+  restraint: Restraint? = none,
 }
 
 pub Wine is Json { removed = ["pasted_cost"] }
@@ -47,6 +52,11 @@ pub fn Cost.per_bottle(self) -> Int {
 }
 
 pub fn Wine.shelf_price(self) -> Int? { @shelf.map(price => Int(price)) }
+
+// Whether it's the other wine, apart from what shelving a price changes.
+pub spec fn Wine.is_reshelved(self, other: Wine) -> Bool {
+  identical(Wine { ..self, shelf: other.shelf, restraint: other.restraint }, other)
+}
 
 // The name, with the format if that isn't an ordinary bottle.
 pub fn Wine.title(self) -> Text {
