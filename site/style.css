@@ -29,6 +29,7 @@ small { color: var(--muted-foreground) }
   white-space: nowrap;
 }
 
+.why[data-status=capped] { --tone: var(--green) }
 .why[data-status=floor] { --tone: var(--gold) }
 .why:is([data-status=lifted], [data-status=lowered]) { --tone: var(--blue) }
 .why[data-status=locked] { --tone: var(--foreground) }

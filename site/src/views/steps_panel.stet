@@ -196,5 +196,17 @@ view Limits() {
         on.enter={store.change(book => book.threshold.share = Rate(value))}
       />
     </label>
+    <label>
+      <span>"Raise by at most"<small>"Of today's price"</small></span>
+      <NumberField
+        label="Raise by at most"
+        number={store.book.max_rise.map(rate => Int(rate))}
+        unit={:percent}
+        high={whole}
+        blank="none"
+        on.enter={store.change(book => book.max_rise = Rate(value))}
+        on.clear={store.change(book => book.max_rise = none)}
+      />
+    </label>
   </section>
 }
