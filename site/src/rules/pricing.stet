@@ -2,7 +2,7 @@
 import ./caps { Cap, declined_by, limit_on }
 import ./cellar { Cellar, Ladder }
 import ./margin { keeps_margin }
-import ./money { Price, Rate }
+import ./money { Price, Rate, whole }
 import ./reasons { Reason }
 import ./recipe { Recipe }
 import ./room { Limit, Link }
@@ -37,8 +37,17 @@ pub fn Book.plan(self) -> Plan {
 }
 
 // A wine has no cap if it's locked or has no price today.
+pub spec fn Book.is_cap_of(self, wine: Wine, cap: Cap?) -> Bool {
+  (some(max_rise), some(today), none) = (@max_rise, wine.shelf, wine.lock) else return cap is none
+  cap is some(own)
+    and own.limit == today + today * max_rise / whole
+    and own.declined == declined_by(wine, max_rise)
+}
+
 pub fn Book.caps(self, plan: Plan) -> List<Cap?> {
   proved require plan.limits.size == @cellar.wines.size
+  claim result.size == @cellar.wines.size
+  claim every at, cap in result { @is_cap_of(@cellar.wines[at], cap) }
 
   wines = @cellar.wines
   no_caps = List<Cap?>.filled(wines.size, none)
@@ -125,6 +134,17 @@ pub fn Book.reprice(self) -> Pricing {
 
   // These are for the proofs in promises.stet.
   claim @plan().leads_to(@shelf_prices(), @caps(@plan()), result.lines.map(line => line.price))
+  claim every at, line in result.lines {
+    line.reason == reasons.reason_for(
+      at,
+      @recipe.target(line.wine),
+      @caps(@plan())[at],
+      result.lines.map(it => it.price),
+      @plan(),
+      @cellar.wines,
+    )
+  }
+
   claim result.conflicts.is_empty() == (every link in @cellar.links { link.holds(@plan().lowest) })
   claim every conflict in result.conflicts {
     any link in @cellar.links { conflict.is_about(link, @plan(), @cellar.wines) }
@@ -195,6 +215,11 @@ pub fn Book.shelved(self) -> Book {
   claim result.cellar.wines.size == @cellar.wines.size
   claim every at, wine in result.cellar.wines {
     wine.shelf == @reprice().lines[at].price and wine.is_reshelved(@cellar.wines[at])
+  }
+
+  // This is for the proofs in promises.stet.
+  claim every at, wine in result.cellar.wines {
+    wine.restraint == @restraint_on(at, @reprice().lines.map(line => line.price), @plan())
   }
 
   plan = @plan()

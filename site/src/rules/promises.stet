@@ -69,13 +69,16 @@ pub proof fn second_run_changes_nothing(book: Book, shelved: Book, again: Pricin
 
   first = book.reprice().lines.map(line => line.price)
   second = again.lines.map(line => line.price)
+  plan = book.plan()
+  (caps, later_caps) = (book.caps(plan), shelved.caps(plan))
   settle.chosen_prices_stay(
-    book.plan(),
+    plan,
     book.shelf_prices(),
+    caps,
     first,
     shelved.shelf_prices(),
+    later_caps,
     second,
-    book.caps(book.plan()),
   )
 }
 

@@ -131,9 +131,9 @@ pub fn Plan.ideal(self, at: Size, span: Span) -> Int {
 // The price for a wine whose ideal is above its limit. It's above the limit too if nothing within
 // that is high enough for the wine's floor and ladders.
 pub fn Plan.capped(self, today: Int, limit: Int, span: Span, ideal: Int) -> Int {
-  ending = @endings.at_or_below(limit) else today
+  ending = @endings.at_or_below(limit) else 0
   if span.has(today) and (ending <= today or @threshold.is_trivial(today, ending)) { return today }
-  if ending >= span.low { ending } else { min(@endings.at_or_above(span.low), ideal) }
+  if ending > 0 and span.has(ending) { ending } else { min(@endings.at_or_above(span.low), ideal) }
 }
 
 // Today's price stays if the rules allow it and the change would be trivial. This also says that
@@ -180,7 +180,9 @@ spec fn Plan.is_sound(self, chosen: [Int]) -> Bool {
 pub spec fn Plan.leads_to(self, today: [Int?], caps: [Cap?], prices: [Int]) -> Bool {
   prices.size == today.size
     and caps.size == today.size
-    and (every at, price in prices { @is_choice(prices[..at], today[at], caps[at], price) })
+    and (every at, price in prices {
+      @is_choice(prices[..at], today[at], caps[at], price) and @span_after(prices[..at]).has(price)
+    })
 }
 
 pub fn Plan.settle(self, today: [Int?], caps: [Cap?]) -> List<Int> {
@@ -206,18 +208,32 @@ pub fn Plan.settle(self, today: [Int?], caps: [Cap?]) -> List<Int> {
   chosen
 }
 
+// Whether a price that's been shelved is safe from its new cap, after the same `chosen` ones.
+pub spec fn Plan.is_at_rest(self, chosen: [Int], price: Int, cap: Cap) -> Bool {
+  cap.declined == @ideal(chosen.size, @span_after(chosen))
+    or @is_choice(chosen, price, Cap { limit: cap.limit, uncapped: price }, price)
+}
+
 // A run that starts from the prices that another run chose ends with the same ones.
 pub proof fn chosen_prices_stay(
   plan: Plan,
   before: [Int?],
+  caps_before: [Cap?],
   first: [Int],
   after: [Int?],
+  caps_after: [Cap?],
   second: [Int],
-  caps: [Cap?],
 ) {
-  require plan.leads_to(before, caps, first) and plan.leads_to(after, caps, second)
-  require every cap in caps { cap is none }
+  require plan.leads_to(before, caps_before, first) and plan.leads_to(after, caps_after, second)
   require after.size == first.size and (every at, price in first { after[at] == price })
+  require every at, price in first {
+    if caps_after[at] is some(cap) {
+      plan.is_at_rest(first[..at], price, cap)
+    } else {
+      caps_before[at] is none
+    }
+  }
+
   claim second == first
 
   // Each wine is chosen after the same prices as before, so it gets the same price again.

@@ -5,14 +5,15 @@ import ./pricing { Book, Pricing, is_safe }
 import ./recipe
 import ./room
 import ./settle { Plan }
+import ./wine { Wine }
 
-spec fn is_unlocked(book: Book, at: Int) -> Bool {
+pub spec fn is_unlocked(book: Book, at: Int) -> Bool {
   0 <= at < book.cellar.wines.size and book.cellar.wines[at].lock is none
 }
 
 // Whether this price would keep the wine's minimum margin, and its gap over the new price of each
 // wine that's just beneath it.
-spec fn is_high_enough(book: Book, pricing: Pricing, at: Int, price: Int) -> Bool {
+pub spec fn is_high_enough(book: Book, pricing: Pricing, at: Int, price: Int) -> Bool {
   0 <= at < book.cellar.wines.size
     and pricing.lines.size == book.cellar.wines.size
     and is_safe(price, book.cellar.wines[at], book.recipe)
@@ -22,7 +23,7 @@ spec fn is_high_enough(book: Book, pricing: Pricing, at: Int, price: Int) -> Boo
 }
 
 // The price that the steps ask for, or if that's too low, the first ending that isn't.
-spec fn is_due(book: Book, pricing: Pricing, at: Int, due: Int) -> Bool {
+pub spec fn is_due(book: Book, pricing: Pricing, at: Int, due: Int) -> Bool {
   if not 0 <= at < book.cellar.wines.size { return false }
   target = book.recipe.target(book.cellar.wines[at])
   if is_high_enough(book, pricing, at, target) { return due == target }
@@ -35,13 +36,28 @@ spec fn is_due(book: Book, pricing: Pricing, at: Int, due: Int) -> Bool {
     })
 }
 
-spec fn is_small_change(book: Book, today: Int, price: Int) -> Bool {
+pub spec fn is_small_change(book: Book, today: Int, price: Int) -> Bool {
   change = max(price - today, today - price)
   change < book.threshold.amount or change * whole < book.threshold.share * today
 }
 
+// Whether the price is no more than today's plus her percentage. Any price is, if either is
+// missing.
+pub spec fn is_within_limit(book: Book, wine: Wine, price: Int) -> Bool {
+  (some(max_rise), some(today)) = (book.max_rise, wine.shelf) else return true
+  (price - today) * whole <= max_rise * today
+}
+
+// Whether she has a limit, and the wine is held without it or was shelved in place of this price.
+pub spec fn is_held_still(book: Book, at: Int, due: Int) -> Bool {
+  book.max_rise is not none
+    and 0 <= at < book.cellar.wines.size
+    and book.caps(book.plan())[at] is some(cap)
+    and cap.holds_still(due)
+}
+
 // What a run has worked out when it comes to the wine.
-proof fn run_reaches(book: Book, pricing: Pricing, plan: Plan, prices: [Int], at: Size) {
+pub proof fn run_reaches(book: Book, pricing: Pricing, plan: Plan, prices: [Int], at: Size) {
   require identical(book.reprice(), pricing)
     and identical(book.plan(), plan)
     and is_unlocked(book, at)
@@ -59,17 +75,43 @@ proof fn run_reaches(book: Book, pricing: Pricing, plan: Plan, prices: [Int], at
   room.nothing_is_lower(plan.lowest, prices, plan.limits, plan.links)
 }
 
-// With no lock above it, a wine gets just the price that's due. It keeps today's instead if, and
-// only if, that's high enough and the change would be trivial.
+pub proof fn ideal_is_due(
+  book: Book,
+  pricing: Pricing,
+  plan: Plan,
+  prices: [Int],
+  at: Size,
+  due: Int,
+) {
+  require identical(book.reprice(), pricing)
+    and identical(book.plan(), plan)
+    and is_unlocked(book, at)
+  require prices == pricing.lines.map(line => line.price) and at < prices.size
+  require not room.reaches_lock(at, book.limits(), book.cellar.links)
+  require is_due(book, pricing, at, due)
+  claim plan.highest[at] is none and plan.ideal(at, plan.span_after(prices[..at])) == due
+
+  run_reaches(book, pricing, plan, prices, at)
+  prove room.fits_under_locks(at, book.targets(), plan.limits, plan.links)
+  prove plan.aims[at] == book.recipe.target(book.cellar.wines[at])
+  prove plan.highest[at] is none
+}
+
+// With no lock above it, a wine gets just the price that's due, if that's within its limit. It
+// keeps today's instead if, and only if, that's high enough, and the change would be trivial or
+// it's held still.
 pub proof fn price_follows_the_steps(book: Book, pricing: Pricing, at: Size, due: Int) {
   require identical(book.reprice(), pricing) and is_unlocked(book, at) and at < pricing.lines.size
   require not room.reaches_lock(at, book.limits(), book.cellar.links)
   require is_due(book, pricing, at, due)
 
   spec line = pricing.lines[at]
+
+  require is_within_limit(book, line.wine, due)
+
   claim line.price
     == if line.wine.shelf is some(today)
-        and is_small_change(book, today, due)
+        and (is_small_change(book, today, due) or is_held_still(book, at, due))
         and is_high_enough(book, pricing, at, today) {
           today
         } else {
@@ -79,11 +121,7 @@ pub proof fn price_follows_the_steps(book: Book, pricing: Pricing, at: Size, due
   plan = book.plan()
   prices = pricing.lines.map(it => it.price)
   run_reaches(book, pricing, plan, prices, at)
-  prove room.fits_under_locks(at, book.targets(), plan.limits, plan.links)
-  prove plan.aims[at] == book.recipe.target(book.cellar.wines[at])
-  prove plan.highest[at] is none
-  span = plan.span_after(prices[..at])
-  prove plan.ideal(at, span) == due
+  ideal_is_due(book, pricing, plan, prices, at, due)
 }
 
 // A lock above changes nothing either, if the steps' own prices fit under it.
@@ -94,10 +132,11 @@ pub proof fn price_that_fits_is_left_alone(book: Book, pricing: Pricing, at: Siz
   spec line = pricing.lines[at]
   spec target = book.recipe.target(book.cellar.wines[at])
 
-  require is_high_enough(book, pricing, at, target)
+  require is_high_enough(book, pricing, at, target) and is_within_limit(book, line.wine, target)
 
   claim line.price == target
-    or (line.wine.shelf == line.price and is_small_change(book, line.price, target))
+    or (line.wine.shelf == line.price
+      and (is_small_change(book, line.price, target) or is_held_still(book, at, target)))
 
   plan = book.plan()
   prices = pricing.lines.map(it => it.price)
