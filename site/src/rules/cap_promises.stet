@@ -1,6 +1,8 @@
 // The promises about the limit on rises. This file is only proofs, and none of it is in the page.
+import ./caps { Cap }
 import ./pricing { Book, Pricing }
 import ./room
+import ./settle { Plan, Span }
 import ./step_promises {
   ideal_is_due, is_due, is_held_still, is_high_enough, is_small_change, is_unlocked,
   is_within_limit, run_reaches,
@@ -76,4 +78,55 @@ pub proof fn capped_price_is_the_highest_ending(
   prices = pricing.lines.map(it => it.price)
   run_reaches(book, pricing, plan, prices, at)
   ideal_is_due(book, pricing, plan, prices, at, due)
+}
+
+proof fn run_has_one_outcome(plan: Plan, today: [Int?], caps: [Cap?], a: [Int], b: [Int]) {
+  require plan.leads_to(today, caps, a) and plan.leads_to(today, caps, b)
+  claim a == b
+
+  prove every count in 0..a.size + 1 { a[..count] == b[..count] }
+}
+
+// `free` is the run with the field empty.
+proof fn caps_recall_the_free_run(book: Book, pricing: Pricing, free: Pricing) {
+  require identical(book.reprice(), pricing) and book.max_rise is not none
+  require identical(Book { ..book, max_rise: none }.reprice(), free)
+
+  spec prices = free.lines.map(it => it.price)
+  spec no_caps = List<Cap?>.filled(book.cellar.wines.size, none)
+  claim book.plan().leads_to(book.shelf_prices(), no_caps, prices)
+  claim book.plan().recalls(book.caps(book.plan()), prices)
+
+  plan = book.plan()
+  unlimited = Book { ..book, max_rise: none }
+  prove identical(unlimited.plan(), plan)
+  prove identical(unlimited.caps(plan), no_caps)
+  run_has_one_outcome(
+    plan,
+    book.shelf_prices(),
+    no_caps,
+    prices,
+    plan.settle(book.shelf_prices(), no_caps),
+  )
+}
+
+// A wine that's held with the field empty is held with a limit too, if no wine beneath it is in the
+// way. A capped one gives the price that it has with the field empty.
+pub proof fn free_run_is_respected(book: Book, pricing: Pricing, free: Pricing, at: Size) {
+  require identical(book.reprice(), pricing) and is_unlocked(book, at) and at < pricing.lines.size
+  require identical(Book { ..book, max_rise: none }.reprice(), free) and book.max_rise is not none
+
+  spec line = pricing.lines[at]
+  spec free_line = free.lines[at]
+  claim if free_line.reason is :held(_) and is_high_enough(book, pricing, at, free_line.price) {
+    line.price == free_line.price and line.reason == free_line.reason
+  }
+
+  claim if line.reason is :capped(price) | :still_capped(price) { price == free_line.price }
+
+  unlimited = Book { ..book, max_rise: none }
+  prove identical(unlimited.plan(), book.plan())
+  caps_recall_the_free_run(book, pricing, free)
+  run_reaches(book, pricing, book.plan(), pricing.lines.map(it => it.price), at)
+  run_reaches(unlimited, free, book.plan(), free.lines.map(it => it.price), at)
 }

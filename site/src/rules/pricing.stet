@@ -49,6 +49,9 @@ pub fn Book.caps(self, plan: Plan) -> List<Cap?> {
   claim result.size == @cellar.wines.size
   claim every at, cap in result { @is_cap_of(@cellar.wines[at], cap) }
 
+  spec uncapped_run = plan.settle(@shelf_prices(), List<Cap?>.filled(@cellar.wines.size, none))
+  claim if @max_rise is not none { plan.recalls(result, uncapped_run) }
+
   wines = @cellar.wines
   no_caps = List<Cap?>.filled(wines.size, none)
   max_rise = @max_rise else return no_caps

@@ -239,3 +239,15 @@ pub proof fn chosen_prices_stay(
   // Each wine is chosen after the same prices as before, so it gets the same price again.
   prove every count in 0..first.size + 1 { second[..count] == first[..count] }
 }
+
+// Whether each cap has the price that its wine got in this run, and what it was spared there.
+pub spec fn Plan.recalls(self, caps: [Cap?], prices: [Int]) -> Bool {
+  caps.size == prices.size
+    and (every at, cap in caps {
+      if cap is some(own) {
+        ideal = @ideal(at, @span_after(prices[..at]))
+        own.uncapped == prices[at]
+          and own.spared == if prices[at] == ideal { none } else { some(ideal) }
+      }
+    })
+}
