@@ -130,3 +130,68 @@ pub proof fn free_run_is_respected(book: Book, pricing: Pricing, free: Pricing, 
   run_reaches(book, pricing, book.plan(), pricing.lines.map(it => it.price), at)
   run_reaches(unlimited, free, book.plan(), free.lines.map(it => it.price), at)
 }
+
+proof fn ideal_climbs_with_low(plan: Plan, at: Size, lower: Span, higher: Span) {
+  require lower.high == higher.high and lower.low <= higher.low and higher.has(higher.low)
+  require plan.ideal(at, lower) returns _ and plan.ideal(at, higher) returns _
+  claim plan.ideal(at, lower) <= plan.ideal(at, higher)
+}
+
+proof fn caps_raise_nothing(
+  plan: Plan,
+  today: [Int?],
+  caps: [Cap?],
+  prices: [Int],
+  no_caps: [Cap?],
+  free: [Int],
+  count: Size,
+) {
+  require plan.leads_to(today, caps, prices) and plan.leads_to(today, no_caps, free)
+  require (every cap in no_caps { cap is none }) and plan.recalls(caps, free)
+  require count <= prices.size
+  require every at, cap in caps {
+    if cap is some(own) {
+      today[at] is some(price) and price <= own.limit and price <= (own.declined else price)
+    }
+  }
+
+  decreases count
+  claim every at in 0..count { prices[at] <= free[at] }
+
+  if count > 0 {
+    at = count - 1
+    caps_raise_nothing(plan, today, caps, prices, no_caps, free, at)
+    prove plan.is_choice(prices[..at], today[at], caps[at], prices[at])
+    prove plan.is_choice(free[..at], today[at], none, free[at])
+    (span, free_span) = (plan.span_after(prices[..at]), plan.span_after(free[..at]))
+    prove span.low <= free_span.low
+    ideal_climbs_with_low(plan, at, span, free_span)
+    prove prices[at] <= free[at]
+  }
+}
+
+// A limit makes no price higher than it is with the field empty, unless a wine was shelved above
+// the price that was due, and is kept there.
+pub proof fn limit_raises_no_price(book: Book, pricing: Pricing, free: Pricing) {
+  require identical(book.reprice(), pricing) and book.max_rise is not none
+  require identical(Book { ..book, max_rise: none }.reprice(), free)
+  require every wine in book.cellar.wines {
+    if wine.restraint is some(restraint) { restraint.price <= restraint.due }
+  }
+
+  claim every at, line in pricing.lines { line.price <= free.lines[at].price }
+
+  plan = book.plan()
+  prices = pricing.lines.map(it => it.price)
+  no_caps = List<Cap?>.filled(prices.size, none)
+  caps_recall_the_free_run(book, pricing, free)
+  caps_raise_nothing(
+    plan,
+    book.shelf_prices(),
+    book.caps(plan),
+    prices,
+    no_caps,
+    free.lines.map(it => it.price),
+    prices.size,
+  )
+}
