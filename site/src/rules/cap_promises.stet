@@ -98,9 +98,6 @@ proof fn caps_recall_the_free_run(book: Book, pricing: Pricing, free: Pricing) {
   claim book.plan().recalls(book.caps(book.plan()), prices)
 
   plan = book.plan()
-  unlimited = Book { ..book, max_rise: none }
-  prove identical(unlimited.plan(), plan)
-  prove identical(unlimited.caps(plan), no_caps)
   run_has_one_outcome(
     plan,
     book.shelf_prices(),
@@ -125,7 +122,6 @@ pub proof fn free_run_is_respected(book: Book, pricing: Pricing, free: Pricing, 
   claim if line.reason is :capped(price) | :still_capped(price) { price == free_line.price }
 
   unlimited = Book { ..book, max_rise: none }
-  prove identical(unlimited.plan(), book.plan())
   caps_recall_the_free_run(book, pricing, free)
   run_reaches(book, pricing, book.plan(), pricing.lines.map(it => it.price), at)
   run_reaches(unlimited, free, book.plan(), free.lines.map(it => it.price), at)
@@ -162,11 +158,11 @@ proof fn caps_raise_nothing(
     at = count - 1
     caps_raise_nothing(plan, today, caps, prices, no_caps, free, at)
     prove plan.is_choice(prices[..at], today[at], caps[at], prices[at])
-    prove plan.is_choice(free[..at], today[at], none, free[at])
     (span, free_span) = (plan.span_after(prices[..at]), plan.span_after(free[..at]))
+
+    // No wine beneath is dearer than it was without caps, so this one is lifted no higher.
     prove span.low <= free_span.low
     ideal_climbs_with_low(plan, at, span, free_span)
-    prove prices[at] <= free[at]
   }
 }
 

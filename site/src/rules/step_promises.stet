@@ -159,5 +159,4 @@ pub proof fn moved_price_has_its_ending(book: Book, pricing: Pricing, at: Size) 
   prices = pricing.lines.map(it => it.price)
   run_reaches(book, pricing, plan, prices, at)
   prove room.fits_under_locks(at, book.targets(), plan.limits, plan.links)
-  prove plan.aims[at] == book.recipe.target(book.cellar.wines[at])
 }
