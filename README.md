@@ -47,7 +47,9 @@ The main claims are in [pricing.stet](site/src/rules/pricing.stet),
   - Ladders that contradict each other are refused, which is checked on every change. That no others
     are refused is only tested.
 - **A price follows the steps.** Each step works on what the one before it left, and the endings step
-  takes the closest ending, or the next one up if you chose that.
+  takes the closest ending, or the next one up if you chose that. The first and third points here are
+  for a price that's within its limit, as every price is while "Raise by at most" is empty. With a
+  limit, a wine also keeps today's price if it's held without one, or was shelved under one for this cost.
   - **With no lock above it on its ladders, a wine gets the steps' price,** or if that's too low for its
     margin or a wine beneath it, the first ending that isn't. It keeps today's price instead just when
     that's high enough and the change would be trivial.
@@ -56,8 +58,27 @@ The main claims are in [pricing.stet](site/src/rules/pricing.stet),
     price is high enough and the steps' prices keep their gaps all the way up to the lock. Which price
     and ending it gets otherwise is only tested, though it keeps the rules above.
 - **Running the same costs again changes nothing.** Once the new prices are shelved, another run
-  moves none of them.
+  moves none of them, with a limit on rises or without.
 - **A run's labels are for just the wines whose price moved.**
+
+### Rises
+
+The claims are in [cap_promises.stet](site/src/rules/cap_promises.stet). The rules above for margins,
+ladders and locks hold under any limit.
+
+- **A capped wine is never above its limit, or below today's price.** It's never a locked or a new one.
+  **The price that it would have had is its price with the field empty.**
+- **With no lock above it, a wine that would go above its limit takes the highest ending within it,** if
+  that's high enough for its margin and ladders. **It keeps today's price instead if that's high
+  enough, and the ending is no higher or the rise to it is trivial.** Under a lock, which ending a
+  capped wine takes is only tested.
+- **An unlocked wine only goes above its limit if today's price, and every ending beneath its new one,
+  is too low for its margin or a wine beneath it.**
+- **A limit makes no price higher than it is with the field empty,** unless a wine was held above the
+  price that was due when you shelved, and is being kept there.
+- **A wine that's held with the field empty is held with a limit,** if its price still clears the wines
+  beneath it. Only a wine that's kept as in the last point can get in its way.
+- When a shelved wine may rise again is only tested.
 
 ### Pasting
 
@@ -109,11 +130,10 @@ The main claims are in [links.stet](site/src/paste/links.stet) and
 ### Only tested
 
 Besides those above, these are only tested: that a run or a paste finishes without a fault, the
-reason that's given for a price, splitting a list and guessing its columns, which lines its headings
-are meant for, which spellings count as one name and which words as a vintage, what's suggested,
-which wines are named as getting no cost, the preview, saving
-and undo, and all that the page draws or exports. Nothing has been tried on a real printer, or with
-a screen reader.
+other reasons that are given for a price, splitting a list and guessing its columns, which lines its
+headings are meant for, which spellings count as one name and which words as a vintage, what's
+suggested, which wines are named as getting no cost, the preview, saving and undo, and all that the
+page draws or exports. Nothing has been tried on a real printer, or with a screen reader.
 
 ## What was decided
 
@@ -162,7 +182,7 @@ The brief leaves these open.
   whichever way you round. It keeps today's price if that ending is no higher, or the rise to it is
   trivial. Its sheet gives the price that it would have with the field empty.
 - **Cuts, locked prices and wines with no price today aren't limited.** A wine that's "Held" without
-  the limit is still "Held", unless a wine beneath it is now too close.
+  the limit is still "Held", even if the wine that lifts it is capped.
 
 Your brief has three promises that a limit could break. Each is kept, and the limit gives way:
 
@@ -177,7 +197,9 @@ Your brief has three promises that a limit could break. Each is kept, and the li
   climb by another step. The wine stays "Capped" at that price, through reloads, backups and pastes of
   the same cost, even for a new vintage.
   - It can rise again, from today's price, once its cost per bottle changes, or today's price, or the
-    price that the steps and ladders ask for. So it can if you raise the limit or empty the field.
+    price that the steps and ladders ask for. It also can if you raise the limit or empty the field,
+    so do that to finish a rise in a year when the cost doesn't move.
+  - A wine that was "Held" above a capped one stays where it is in the same way.
   - A merged wine remembers this if the wine whose shelf price it has did.
 
 ## Links and merges
