@@ -70,8 +70,9 @@ ladders and locks hold under any limit.
   **The price that it would have had is its price with the field empty.**
 - **With no lock above it, a wine that would go above its limit takes the highest ending within it,** if
   that's high enough for its margin and ladders. **It keeps today's price instead if that's high
-  enough, and the ending is no higher or the rise to it is trivial.** Under a lock, which ending a
-  capped wine takes is only tested.
+  enough, and the ending is no higher, the rise to it is trivial, or the wine is held or already
+  shelved for this cost.** Which price a capped wine takes is only tested under a lock, or if no ending
+  at all is within its limit.
 - **An unlocked wine only goes above its limit if today's price, and every ending beneath its new one,
   is too low for its margin or a wine beneath it.**
 - **A limit makes no price higher than it is with the field empty,** unless a wine was held above the
