@@ -1,0 +1,97 @@
+# Reviews
+
+## 9 January 2027, at fc2878b
+
+I read the rules, the paste code and the views, and drove the page in Chromium. I tried limits with
+ladders, locks, links and merges; shelving and then changing a cost, a lock or a setting; some fifty
+lists with ordinary headings; two tabs, full storage, and a backup restored, undone and cut short; a
+phone's width; and 5,000 wines, which took 11 s from paste to reload. Drawn cellars were shelved
+several times over, and given a lower limit. No proved claim failed. I didn't try printing.
+
+Unless it says otherwise, each case starts from the example's steps and this paste, with no limit.
+A "/" starts a new line.
+
+`Domaine;Vin;Colisage;Prix HT carton;Prix actuel` / `Roux;Morgon 2025;6;63,00;19,50` /
+`Roux;Fleurie 2025;6;67,20;20,00` / `Roux;Gamay 2025;12;69,60;11,50`
+
+### Bugs, worst first
+
+In 1 to 5 the preview only says "Changed", and nothing is marked to check. She could correct the
+column by hand, but nothing tells her to.
+
+1. **A number of cases is taken for the bottles in one, and the wine is sold at a loss.**
+   - Input: `Domaine;Vin;Nb colis;Prix HT carton` / `Roux;Morgon 2025;10;63,00`.
+   - Right: the column is ignored, and the line is left out until she gives a pack. README says that
+     a number of cases starts as "Ignore".
+   - Seen: the cost becomes 63,00 for a "case of 10", and Morgon gets a label at 12,90. That's 10,75
+     before tax, for a bottle that costs her 10,95. "Nombre de colis", "Quantité (carton)" and
+     "Stock (colis)" are read as the pack too.
+2. **A half bottle's cost replaces the bottle's, which is sold at a loss.**
+   - Input: `Domaine;Vin;Cont.;Colisage;Prix HT bouteille` / `Roux;Fleurie 2025;37,5 cl;12;6,20`.
+   - Right: a new half bottle, or a warning, since the line says 37,5 cl and each format is a wine of
+     its own. Her 75 cl Fleurie stays at 22,50.
+   - Seen: the 75 cl Fleurie gets a label at 12,90, which is 10,75 before tax on a cost of 11,65. A
+     column of formats is also passed over under "Vol.", "Taille", "Centilisation" and "Bouteille".
+3. **A column that isn't her shelf price replaces today's prices.** Labels go missing, and the limit
+   on rises is worked out from the wrong figure.
+   - Input, at a limit of 5 %: `Domaine;Vin;Colisage;Prix HT carton;Stock actuel` /
+     `Roux;Morgon 2025;6;63,00;48`.
+   - Right: a count of stock is no price, so Morgon stays "Capped" at 19,50.
+   - Seen: today's price becomes 48,00, and Morgon gets a label at 21,50, which is 10 % up.
+   - `Domaine;Vin;Unité de vente;Prix HT bouteille` / `Roux;Gamay 2025;12;5,80` puts Gamay on the new
+     list at 12,00, "Held" and with no label, while its shelf says 11,50.
+   - `Domaine;Vin;Colisage;Prix HT carton;Prix de vente recommandé` / `Roux;Morgon 2025;6;63,00;21,50`
+     lists Morgon at 21,50 with no label, while its shelf says 19,50.
+   - "Current stock", "Stock boutique", "Ventes 2026", "Tarif actuel" (the grower's old tariff),
+     "Prix de vente suggéré TTC" and "Suggested retail price" are read as today's price too.
+4. **A case's price with tax is taken for its cost, unless the heading says "TTC".**
+   - Input: `Domaine;Vin;Colisage;Prix HT bouteille;Prix carton TVA incluse` /
+     `Roux;Morgon 2025;6;10,50;75,60`.
+   - Right: the cost stays 10,50 and the new price 21,50. README says that a case's price with tax
+     starts as "Ignore", and that headings may be French or English.
+   - Seen: the cost becomes 12,60, so tax is charged twice, and Morgon goes to 25,00.
+     `Grower;Wine;Pack;Bottle price ex VAT;Case price inc VAT` / `Roux;Fleurie 2025;6;11.20;80.64`
+     likewise takes Fleurie to 27,00, in place of 22,50.
+5. **A selling price before tax is taken for today's price, unless the heading says "HT".**
+   - Input: `Domaine;Vin;Colisage;Prix HT carton;Prix de vente hors taxes` /
+     `Roux;Morgon 2025;6;63,00;16,25`.
+   - Right: it's ignored, as "Prix de vente HT" is, and today's price stays 19,50.
+   - Seen: today's price becomes 16,25.
+6. **A shelved capped price climbs again on the same cost.** README lists what lets it rise again: a
+   change in its cost, today's price or the price that's due, or a higher or empty limit. None of
+   those differs in either case here, so each should stay where it was shelved.
+   - At 10 %, mark the prices as shelved, with Morgon at 20,90. Click "Lock at today's price" on it.
+     Paste `Domaine;Vin;Colisage;Prix HT carton` / `Faure;Cornas;6;156,00`, and mark that as shelved.
+     Unlock Morgon. It goes to 21,50, the jump from 19,50 that the limit was to prevent.
+   - At 4 %, mark the prices as shelved, with Fleurie gone from 20,00 to 20,50. Set "Skip changes
+     under" to 0,30 € and 1 %. Fleurie goes to 20,90, which is 4,5 % in all.
+
+### For the owner to decide
+
+README allows each of these, but they could hurt.
+
+- **Should pasting the new prices count as shelving them?** At 10 %, download the new list and paste
+  it back, or paste the same costs with 20,90 as Morgon's current price, without "Mark as shelved".
+  Morgon goes on to 21,50. The brief says that running the same costs again changes nothing, and with
+  a limit that only holds if she uses the button.
+- **Should a cheaper cost raise a price?** Shelve at 10 %, and paste Fleurie at 66,90 a case, down from
+  67,20. It rises from 21,90 to 22,50. Yet Morgon 2026 at just the cost of 2025 stays "Capped" at 20,90,
+  until she raises or empties the limit.
+- **Should a limit on rises cause a cut?** Add `Roux;Morgon VV 2025;6;63,60;22,50`, on a ladder 1,00
+  above Morgon. With no limit it stays at 22,50. At 10 % it's cut to 21,90, and at 0 % to 21,50.
+- **Should one wine's rise push another past its limit?** Take only `Roux;Chénas 2024;6;75,00;22,90`
+  and `Roux;Chénas VV 2024;6;78,00;23,90`, on a ladder with a gap of 1,00. At 7 % they go to 24,50 and
+  26,00, which is 8,8 % up. 23,90 and 25,00 would keep both limits, both margins and the gap.
+- **Should a second cost on a line be dropped in silence?**
+  `Domaine;Vin;Colisage;Prix HT carton 2026;Tarif 2027` / `Roux;Morgon 2025;6;63,00;72,00` says
+  "Unchanged", and Morgon is priced on last year's cost.
+- **Should a new vintage get a label if its price doesn't move?** Gamay 2026 at 69,60 gets none, so the
+  shelf still says 2025.
+- **Should a line that's "To check" be used with the rest?** Each of these is marked, and comes in
+  with one click on "Use":
+  - A grower's "Prix TTC" of 12,60 becomes Morgon's price today. At 10 %, its label then says 18,90,
+    a cut from 19,50.
+  - Under the title "NOS MAGNUMS", a magnum at 20,00 replaces the bottle's cost, and the bottle goes
+    to 37,00.
+  - Beneath a list of bottles' costs, a second list headed `Vin;Domaine;Carton de 6;Prix HT carton`
+    is read by the first headings, and Fleurie's case at 67,20 takes it to 116,00.
