@@ -25,8 +25,13 @@ It opens on an example cellar, and every change to the cellar or its steps can b
 
 ## The rules that it keeps
 
-What's in bold is proved for every cellar and every arrangement of the steps, for any run or paste
-that finishes. Each rule says where its proof stops.
+In this section, what's in bold is proved for every cellar and every arrangement of the steps, for any
+run or paste that finishes. Each rule says where its proof stops. Bold in later sections is only for
+emphasis.
+
+The proofs take a wine's cost and today's price as the page has them. Guessing what a pasted column
+holds is only tested, and a wrong guess can give a price that loses money, so check the columns before
+you use a list. [REVIEWS.md](REVIEWS.md) has headings that are known to be misread.
 
 ### Prices
 
@@ -47,9 +52,8 @@ The main claims are in [pricing.stet](site/src/rules/pricing.stet),
   - Ladders that contradict each other are refused, which is checked on every change. That no others
     are refused is only tested.
 - **A price follows the steps.** Each step works on what the one before it left, and the endings step
-  takes the closest ending, or the next one up if you chose that. The first and third points here are
-  for a price that's within its limit, as every price is while "Raise by at most" is empty. With a
-  limit, a wine also keeps today's price if it's held without one, or was shelved under one for this cost.
+  takes the closest ending, or the next one up if you chose that. "Raise by at most" can cap the price
+  that these points give, or keep today's in its place, as "Rises" says below.
   - **With no lock above it on its ladders, a wine gets the steps' price,** or if that's too low for its
     margin or a wine beneath it, the first ending that isn't. It keeps today's price instead just when
     that's high enough and the change would be trivial.
@@ -57,8 +61,9 @@ The main claims are in [pricing.stet](site/src/rules/pricing.stet),
   - **Under a lock, a wine still gets the steps' price,** or keeps today's for a trivial change, if that
     price is high enough and the steps' prices keep their gaps all the way up to the lock. Which price
     and ending it gets otherwise is only tested, though it keeps the rules above.
-- **Running the same costs again changes nothing.** Once the new prices are shelved, another run
-  moves none of them, with a limit on rises or without.
+- **Running the same costs again changes nothing.** Once you click "Mark as shelved", another run with
+  nothing changed moves no price, with a limit on rises or without. If you paste or type the new prices
+  as today's instead, a capped one can rise again.
 - **A run's labels are for just the wines whose price moved.**
 
 ### Rises
@@ -69,17 +74,19 @@ ladders and locks hold under any limit.
 - **A capped wine is never above its limit, or below today's price.** It's never a locked or a new one.
   **The price that it would have had is its price with the field empty.**
 - **With no lock above it, a wine that would go above its limit takes the highest ending within it,** if
-  that's high enough for its margin and ladders. **It keeps today's price instead if that's high
-  enough, and the ending is no higher, the rise to it is trivial, or the wine is held or already
-  shelved for this cost.** Which price a capped wine takes is only tested under a lock, or if no ending
-  at all is within its limit.
+  that's high enough for its margin and ladders. **If today's price is high enough too, it keeps that
+  instead when the ending is no higher, the rise to it is trivial, the wine is held, or the page
+  remembers that it has had its rise.** Under a lock, or if no ending at all is within the limit, which
+  price it takes is only tested.
 - **An unlocked wine only goes above its limit if today's price, and every ending beneath its new one,
   is too low for its margin or a wine beneath it.**
-- **A limit makes no price higher than it is with the field empty,** unless a wine was held above the
-  price that was due when you shelved, and is being kept there.
+- **A limit makes no price higher than it is with the field empty,** unless your last shelving kept
+  some wine from being cut. The proof leaves out such a cellar.
 - **A wine that's held with the field empty is held with a limit,** if its price still clears the wines
-  beneath it. Only a wine that's kept as in the last point can get in its way.
-- When a shelved wine may rise again is only tested.
+  beneath it.
+- How long the page remembers that a shelved wine has had its rise is only tested. So once you change
+  anything, it isn't proved that the wine won't rise again on the same cost, and REVIEWS.md has two
+  cases where it does.
 
 ### Pasting
 
@@ -92,8 +99,9 @@ name for it.
   shown as left out.** The pack's cost is used if its count is known, then a bottle's, and last one
   that doesn't say what it's for, which is only used for a single bottle. **A cost is divided by a
   pack's count only if it's given as the pack's.** A format's column gives a wine of that format.
-  Reading an amount, a count or a line's own format is only tested, as is that the count agrees with
-  the heading's, and that a good line isn't left out.
+  Finding a column's cell is only tested, as is reading an amount, a count, and a line's grower, name,
+  format and shelf price. So is that the count agrees with the heading's, and that a good line isn't
+  left out.
 - **A paste keeps every wine, with its lock, its own minimum and its ladders,** unless you have it clear
   the example first. **It renames a wine only to a later vintage, and never past one that you have.
   It takes no freight charge off a wine.** That a later vintage does take over, and that a new wine
@@ -106,7 +114,8 @@ name for it.
   pack if that row gives none,** up to a million euros a pack. Telling which rows give none is only
   tested, as is that the costs come in from a list with no growers.
 - **A shelf price that you've set is never replaced by the one last pasted,** unless you ask. That any
-  other pasted price is believed is only tested.
+  other pasted price is believed, and that a line with no shelf price leaves today's alone, are only
+  tested.
 - **Pasting the same list again, with the same choices, changes nothing.** That holds after its prices
   are shelved too, unless you ask to go back to the list's. The proof is for a cellar that has no wine
   twice, and **no paste puts one in twice.** Only a backup that was edited by hand can, and that case is
