@@ -64,6 +64,23 @@ const her_wines = """
   Domaine Faure;Cornas;6;156,00;48,00
   """
 
+// Replaces the example with three wines. With no limit, Morgon goes to 21,50 € and Fleurie to
+// 22,50 €, and Gamay is held.
+pub fn open_roux_cellar(max_rise: Str = "") -> BrowserTab {
+  tab = open_page()
+  paste_list(tab, roux_wines)
+  tab.click("Use 3 lines")
+  if not max_rise.is_empty() { enter(tab, "Raise by at most", max_rise) }
+  tab
+}
+
+const roux_wines = """
+  Domaine;Vin;Colisage;Prix HT carton;Prix actuel
+  Roux;Morgon 2025;6;63,00;19,50
+  Roux;Fleurie 2025;6;67,20;20,00
+  Roux;Gamay 2025;12;69,60;11,50
+  """
+
 // Pastes lines that give a bottle's cost, and keeps the example if it's there.
 pub fn paste_bottle_costs(tab: BrowserTab, lines: [Str]) {
   paste_list(tab, "Domaine;Vin;Colisage;Prix HT bouteille\n{lines.join("\n")}")

@@ -1,0 +1,40 @@
+// Lists that are easy to misread, each pasted over wines that she already has.
+import test_tabs { css }
+import ../helpers { in_wine, open_roux_cellar, paste_list, shown }
+
+with test_tabs
+
+const no_grower = "Left out It has no grower. Give one above."
+
+test "a cost with no grower waits for one, and never reaches another grower's wine" {
+  tab = open_roux_cellar()
+  paste_list(tab, "Vin;Colisage;Prix HT carton\nFAURE;;\nMorgon 2025;6;39,00")
+  expect shown(tab, ".note") == ["Left out It has no cost or price.", no_grower]
+  expect tab.is_disabled("Use 0 lines")
+
+  tab.type(
+    "The list",
+    "Domaine Faure - Tarif 2027\nVin;Colisage;Prix HT carton\nMorgon 2025;6;39,00",
+  )
+  expect shown(tab, ".note") == [no_grower] and tab.is_disabled("Use 0 lines")
+  expect tab.count(css(".missing")) == 0
+  tab.type("Grower, where the list names none", "Faure")
+  expect shown(tab, ".note") == ["New"]
+  tab.click("Use 1 line")
+  expect shown(tab, ".wine button, .price") == [
+    "Morgon 2025", "13,50 €",
+    "Gamay 2025", "11,50 €",
+    "Morgon 2025", "21,50 €",
+    "Fleurie 2025", "22,50 €",
+  ]
+}
+
+test "a shelf price needs no grower, unless its line has a cost too" {
+  tab = open_roux_cellar()
+  paste_list(tab, "Vin;Prix HT magnum;Prix actuel\nMorgon 2025;21,50;19,90")
+  expect shown(tab, ".note") == [no_grower, no_grower]
+
+  tab.type("The list", "Vin;Prix actuel\nMorgon 2025;19,90")
+  tab.click("Use 1 line")
+  expect in_wine(tab, "Morgon 2025", ".today") == "19,90 €"
+}
