@@ -78,6 +78,13 @@ pub spec fn are_known_or_offered(
     })
 }
 
+// Whether some row gives a cost for this wine, and says that it's this grower's.
+spec fn is_quoted_by_name(wine: Wine, rows: [Row]) -> Bool {
+  any row in rows {
+    row is :entry(entry) and entry.cost is not none and entry_key(entry) == wine_key(wine)
+  }
+}
+
 // The book once the list is in.
 pub fn with_list(book: Book, pasted: [Row], choices: Choices) -> Book {
   claim every before in book.cellar.wines {
@@ -90,6 +97,12 @@ pub fn with_list(book: Book, pasted: [Row], choices: Choices) -> Book {
 
   claim every wine in result.cellar.wines {
     not is_barred(wine_key(wine), pasted, book.cellar.wines, choices)
+  }
+
+  // A cost only reaches a wine whose grower is named beside it.
+  claim every after in result.cellar.wines {
+    is_quoted_by_name(after, pasted)
+      or (any before in book.cellar.wines { before.id == after.id and before.cost == after.cost })
   }
 
   claim are_known_or_offered(result.cellar.wines, book.cellar.wines, pasted, choices)
@@ -210,6 +223,10 @@ pub fn merge(known: [Wine], pasted: [Row], choices: Choices = Choices {}) -> Mer
   claim every at, wine in result.wines {
     (at < known.size and wine == known[at])
       or (any row in pasted { is_about(row, wine) and has_cost_of(row, wine, at, known) })
+  }
+
+  claim every at, wine in result.wines {
+    (at < known.size and wine.cost == known[at].cost) or is_quoted_by_name(wine, pasted)
   }
 
   // In a list that names its growers, each cost comes in, or gives way to a dearer one, unless its
