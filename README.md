@@ -108,11 +108,16 @@ name for it.
   gets its grower's freight however the list spells him, are only tested.
 - **With vintages replacing each other, no paste adds a vintage of a wine if you already have a later
   one than any that was read from the list.** Which vintage the note names is only tested.
+- **A cost only reaches a wine whose grower is named for its line,** by the list, by a link or by you.
+  A line that has a cost and no grower is left out until you give the grower. One that only has a
+  shelf price finds its wine by name. Which grower a line has is only tested: it's the one in its
+  grower's cell, or else the last one above it, or else the one that you give. A title isn't read as a
+  grower, so growers that are given only as titles are pasted one at a time.
 - **In a list that names its growers, each other cost that was read comes in, or gives way to a dearer
   one for the same wine.** With "Add wines that I don't have" off, that's proved for the wines that you
   have, and **no wine is added.** In any list, **a wine changes only for a row that's about it, and keeps its
   pack if that row gives none,** up to a million euros a pack. Telling which rows give none is only
-  tested, as is that the costs come in from a list with no growers.
+  tested.
 - **A shelf price that you've set is never replaced by the one last pasted,** unless you ask. That any
   other pasted price is believed, and that a line with no shelf price leaves today's alone, are only
   tested.

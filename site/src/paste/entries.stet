@@ -246,6 +246,9 @@ fn Reading.rows_for(self, cells: [Text], grower: Str, heading: PackHeading) -> L
   var rows = List<Row>()
   if by_format.any(role => role.format == own_format) {
     if has_own_cost { rows.push(:left_out(:second_cost)) }
+  } else if grower.is_empty() and not has_own_cost {
+    // The line's other costs wait for a grower, so its shelf price waits with them.
+    if @is_filled(cells, :price) { rows.push(:left_out(:no_grower)) }
   } else if has_own_cost or @is_filled(cells, :price) {
     rows.push(row_of(() => @own_entry(cells, title, heading)))
   }

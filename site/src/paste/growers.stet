@@ -14,9 +14,11 @@ pub spec fn is_namesake(wine: Wine, entry: Entry) -> Bool {
   of_any_grower(wine_key(wine)) == of_any_grower(entry_key(entry))
 }
 
-// Whether `named` is the row with the grower of its namesakes, or is left out if they have several.
+// Whether `named` is the row with the grower of its namesakes, or is left out if they have several
+// or it has a cost.
 pub spec fn has_its_maker(row: Row, named: Row, known: [Wine]) -> Bool {
   :entry(entry) = row else return named == row
+  if entry.cost is not none { return named == Row.left_out(:no_grower) }
   if every wine in known { not is_namesake(wine, entry) } { return named == row }
   if named is :entry(found) {
     return found == Entry { ..entry, grower: found.grower }
@@ -33,8 +35,8 @@ pub spec fn has_its_maker(row: Row, named: Row, known: [Wine]) -> Bool {
     })
 }
 
-// A list names the grower on all of its rows or on none. If on none, each row gets the grower of
-// the known wine that has its name.
+// A list names the grower on all of its rows or on none. If on none, a shelf price gets the grower
+// of the known wine that has its name. A cost doesn't, since it may be some other grower's.
 pub fn with_makers(rows: [Row], known: [Wine]) -> List<Row> {
   claim result.size == rows.size
   claim if names_a_grower(rows) {
@@ -81,6 +83,7 @@ fn makers_of(known: [Wine]) -> Map<Key, Maker> {
 
 fn with_maker(row: Row, makers: Map<Key, Maker>) -> Row {
   :entry(entry) = row else return row
+  if entry.cost is not none { return :left_out(:no_grower) }
   maker = makers.get(of_any_grower(entry_key(entry))) else return row
   match maker {
     :one(grower) => :entry(Entry { ..entry, grower })

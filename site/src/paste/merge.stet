@@ -182,11 +182,11 @@ pub spec fn are_up_to_date(wines: [Wine], rows: [Row], choices: Choices) -> Bool
   }
 }
 
-// Whether the row is about this wine. One that names no grower is about any that has its name.
+// Whether the row is about this wine. A shelf price with no grower is about any that has its name.
 spec fn is_about(row: Row, wine: Wine) -> Bool {
   row is :entry(entry)
     and (wine_key(wine) == entry_key(entry)
-      or (entry.grower.is_empty() and is_namesake(wine, entry)))
+      or (entry.grower.is_empty() and entry.cost is none and is_namesake(wine, entry)))
 }
 
 // Whether the wine has the row's cost. If the row gives none, it has the cost that it had, and if
@@ -256,10 +256,23 @@ pub fn merge(known: [Wine], pasted: [Row], choices: Choices = Choices {}) -> Mer
   named = with_makers(pasted, known)
   distinct = without_duplicates(named)
 
-  // A list that names no grower only has the growers of known wines, so it can't add one.
+  // A list that names no grower is left with no costs, so it can't add a wine.
   prove every row in distinct {
-    if not names_a_grower(pasted) and row is :entry(entry) and is_offer(entry) {
-      any wine in known { wine.grower == entry.grower and is_namesake(wine, entry) }
+    if not names_a_grower(pasted) and row is :entry(entry) { entry.cost is none }
+  }
+
+  // Each row that's used is the one that was pasted, and only a shelf price has gained a grower.
+  prove every at, row in distinct {
+    if row is :entry(entry) {
+      pasted[at] is :entry(own)
+        and entry == Entry { ..own, grower: entry.grower, price: entry.price }
+        and (entry.grower == own.grower or (own.grower.is_empty() and own.cost is none))
+    }
+  }
+
+  prove every at, row in distinct {
+    every wine: Wine {
+      if row is :entry(entry) and wine_key(wine) == entry_key(entry) { is_about(pasted[at], wine) }
     }
   }
 
@@ -297,7 +310,7 @@ fn merge_distinct(
   claim are_known_or_offered(result.wines, known, rows, choices)
   claim come_of(result.wines, known, rows, rows.size)
   claim if have_own_keys(known) and are_up_to_date(known, rows, choices) { result.wines == known }
-  claim if offer_nothing_new(rows, known) { have_same_names(result.wines, known) }
+  claim if offer_nothing(rows) { have_same_names(result.wines, known) }
   claim if have_own_keys(known) { have_own_keys(result.wines) }
   claim every row in rows {
     if row is :entry(entry)
@@ -519,12 +532,10 @@ spec fn is_placed(
     or (any at in first_new..wines.size { has_taken(wines[at], entry, choices) })
 }
 
-// Whether each row that could add a wine is about a known one.
-spec fn offer_nothing_new(rows: [Row], known: [Wine]) -> Bool {
+// Whether no row could add a wine, or take over from one.
+spec fn offer_nothing(rows: [Row]) -> Bool {
   every row in rows {
-    if row is :entry(entry) and is_offer(entry) {
-      any wine in known { wine.grower == entry.grower and is_namesake(wine, entry) }
-    }
+    if row is :entry(entry) { not is_offer(entry) }
   }
 }
 
@@ -548,7 +559,7 @@ proof fn row_has_its_own_place(
   claim at < known.size
     and name_key(known[at].grower) == name_key(entry.grower)
     and known[at].format == entry.format
-  claim if offer_nothing_new(rows, known) { wine_key(known[at]) == entry_key(entry) }
+  claim if offer_nothing(rows) { wine_key(known[at]) == entry_key(entry) }
   claim every line in 0..done {
     if rows[line] is :entry(other) { places.get(entry_key(other)) != at }
   }
@@ -582,7 +593,7 @@ fn merge_rows(
     result.wines == known
   }
 
-  claim if offer_nothing_new(rows, known) { have_same_names(result.wines, known) }
+  claim if offer_nothing(rows) { have_same_names(result.wines, known) }
   claim if have_own_keys(known) { have_own_keys(result.wines) }
 
   var wines = copy known, outcomes = List<Outcome>()
@@ -604,7 +615,7 @@ fn merge_rows(
       wines == known
     }
 
-    invariant if offer_nothing_new(rows, known) { have_same_names(wines, known) }
+    invariant if offer_nothing(rows) { have_same_names(wines, known) }
 
     match row {
       :left_out(problem) => outcomes.push(:left_out(problem))

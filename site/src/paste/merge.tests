@@ -361,7 +361,7 @@ test "a paste gives the wines that a slow version does" (
     == slow_paste(known, rows, replaces_vintages, adds_wines).map(row => row.as_wine())
 }
 
-test "a row that names no grower goes to the one wine that has its name, or else to none" (
+test "with no grower, a shelf price goes to the one wine that has its name, and a cost to none" (
   earlier: List<DrawnRow>,
   drawn: List<DrawnRow>,
 ) {
@@ -374,7 +374,7 @@ test "a row that names no grower goes to the one wine that has its name, or else
 
     row = rows.first_where(it => it.is_same_wine(DrawnRow { ..wine, is_roux: true }))
       else return wine
-    DrawnRow { ..wine, cost: row.cost_over(wine), price: row.price else wine.price }
+    if row.cost is none { DrawnRow { ..wine, price: row.price else wine.price } } else { wine }
   })
 
   merged = merge(merge([], known.map(row => row.row())).wines, rows.map(row => row.row_of("")))

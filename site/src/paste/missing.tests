@@ -22,7 +22,6 @@ const others: List<Text> = [
 test "a wine that gets a cost isn't missing, even if it's the same cost or a later vintage's" {
   expect of_aubepin("Morgon 2024;9,70") == others
   expect of_aubepin("Morgon 2025;10,50") == others
-  expect missing("Wine;Bottle cost\nMorgon 2024;9,70") == others
 }
 
 test "a wine is missing if its line only has a shelf price, or can't be read" {
@@ -34,4 +33,5 @@ test "a grower counts if he has any cost in the list, used or not" {
   expect of_aubepin("Fleurie 2024;11").size == 4
   expect of_aubepin("Morgon 2019;9").size == 4
   expect of_aubepin("Morgon 2024;;19").is_empty()
+  expect missing("Wine;Bottle cost\nMorgon 2024;9,70").is_empty()
 }
