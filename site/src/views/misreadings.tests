@@ -1,6 +1,6 @@
 // Lists that are easy to misread, each pasted over wines that she already has.
 import test_tabs { css }
-import ../helpers { in_wine, open_roux_cellar, paste_list, shown }
+import ../helpers { in_wine, open_roux_cellar, paste_list, price_of, shown }
 
 with test_tabs
 
@@ -37,4 +37,31 @@ test "a shelf price needs no grower, unless its line has a cost too" {
   tab.type("The list", "Vin;Prix actuel\nMorgon 2025;19,90")
   tab.click("Use 1 line")
   expect in_wine(tab, "Morgon 2025", ".today") == "19,90 €"
+}
+
+test "a column of volumes gives a line its format, though its heading isn't known" {
+  tab = open_roux_cellar()
+  paste_list(tab, "Domaine;Vin;Vol.;Colisage;Prix HT bouteille\nRoux;Fleurie 2025;13,5;6;11,20")
+  expect tab.value("Column 3") == "ignored" and shown(tab, ".note") == ["Unchanged"]
+  for heading in ["Vol.", "Taille", "Cont."] {
+    tab.type(
+      "The list",
+      "Domaine;Vin;{heading};Colisage;Prix HT bouteille\nRoux;Fleurie 2025;37,5 cl;12;6,20",
+    )
+    expect tab.value("Column 3") == "volume"
+    expect shown(tab, ".preview .name small, .note") == ["Roux, 74,40 € / 12 × 37,5 cl", "New"]
+  }
+
+  tab.click("Use 1 line")
+  expect price_of(tab, "Fleurie 2025 · Half") == "12,50 €"
+  expect price_of(tab, "Fleurie 2025") == "22,50 €"
+}
+
+test "“Prix HT Mg” is a magnum's cost" {
+  tab = open_roux_cellar()
+  paste_list(tab, "Domaine;Vin;Colisage;Prix HT Mg\nRoux;Fleurie 2025;6;21,50")
+  expect shown(tab, ".note") == ["New"]
+  tab.click("Use 1 line")
+  expect price_of(tab, "Fleurie 2025 · Magnum") == "41,00 €"
+  expect price_of(tab, "Fleurie 2025") == "22,50 €"
 }
