@@ -20,6 +20,7 @@ fn cell(charge: Charge?) -> Text { charge.map(cents => figure(cents)) else "" }
 table Heading    | text: Str                   | format: Format? {
   magnum         | "Prix HT magnum"            | :magnum
   magnums        | "Tarif Magnums 2027"        | :magnum
+  short          | "P.U. HT/MG."               | :magnum
   centiliters    | "P.U. H.T. 150cl"           | :magnum
   liters         | "Cost per bottle (1.5 L)"   | :magnum
   half           | "Prix HT demi-bouteille"    | :half
@@ -31,6 +32,7 @@ table Heading    | text: Str                   | format: Format? {
   jeroboam       | "Prix HT jéroboam"          | :jeroboam
   double_magnum  | "Prix HT double-magnum"     | :jeroboam
   case           | "Prix HT carton magnum"     | none
+  short_case     | "Prix HT carton Mg"         | none
   counted        | "Prix HT 6 x 1,5 L"         | none
   two_formats    | "Prix HT magnum / jéroboam" | none
   unknown_volume | "Prix HT 70 cl"             | none
@@ -312,6 +314,40 @@ test "wherever a line gives its format, the wine has that format and the line's 
   }
 
   expect wines.map(wine => (wine.name, wine.format, wine.cost)) == meant
+}
+
+// `format` is none if the line has to be left out, once its column is known for one of volumes.
+table VolumeCell | text: Str   | is_volume: Bool? | format: Format? {
+  half           | "37,5 cl"   | true             | :half
+  joined         | "75CL"      | true             | :bottle
+  dotted         | "75 cl."    | true             | :bottle
+  liters         | "1.5 L"     | true             | :magnum
+  in_full        | "3 litres"  | true             | :jeroboam
+  milliliters    | "500 ml"    | true             | :half_liter
+  unknown        | "70 cl"     | true             | none
+  empty          | ""          | none             | :bottle
+  dash           | "-"         | none             | :bottle
+  named          | "Magnum"    | false            | :magnum
+  counted        | "6 x 50 cl" | false            | :half_liter
+  alcohol        | "13,5"      | false            | none
+  by_the_liter   | "3 €/L"     | false            | none
+  sugar          | "1,5 g/L"   | false            | none
+}
+
+test "a column that's mostly volumes gives each line's format, whatever it's called" (
+  drawn: [VolumeCell; 4],
+  has_own_column: Bool,
+) {
+  heading = each("Cont.", "Vol.", "Taille", "Centilisation", "Bouteille", "")
+  var lines: List<List<Text>> = [
+    ["Domaine", "Vin", heading, if has_own_column { "Contenance" } else { "Note" }, "P.U. HT"],
+  ]
+  for at, it in drawn { lines.push(["Roux", "Cuvée {at}", it.text, "", "9,70"]) }
+
+  is_read = not has_own_column
+    and drawn.count(it => it.is_volume == true) > drawn.count(it => it.is_volume == false)
+  meant = if is_read { drawn.filter_map(it => it.format) } else { List.filled(4, Format.bottle) }
+  expect paste(lines).wines.map(wine => wine.format) == meant
 }
 
 // `counts` are those that the cost may be for, and any will do if there are none.
