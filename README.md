@@ -259,9 +259,12 @@ What each column holds is guessed from its heading, and you can change any of th
 
 - **A heading with the word PVC, PPC, public, caveau or particulier** starts as "Ignore", since it's
   the grower's advice or his own price to the public.
-- **A cost column that names a format other than 75 cl,** such as "Prix HT magnum" or "Prix HT 37,5 cl",
-  gives the cost of one bottle of that format, and each filled cell is a wine of its own. The formats
-  are 37,5 cl, 50 cl, 62 cl, 1 L, 1,5 L and 3 L.
+- **A column that would start as "Ignore" starts as "Bottle volume"** if more than half of its filled
+  cells are just a volume with its unit, such as "37,5 cl", and no other column has that role. Of two
+  such columns, the first is taken.
+- **A cost column that names a format other than 75 cl,** such as "Prix HT magnum", "Prix HT Mg" or
+  "Prix HT 37,5 cl", gives the cost of one bottle of that format, and each filled cell is a wine of its
+  own. The formats are 37,5 cl, 50 cl, 62 cl, 1 L, 1,5 L and 3 L. "Mg" is only read in a heading.
   - The line's pack, shelf price and other costs stay with the format that the line gives, or 75 cl
     if it gives none. If that format has its own column filled too, that cost is used, and the line's
     other cost is shown as left out.

@@ -3,7 +3,7 @@ import ../rules/money { Amount, read_amount }
 import ../rules/wine { Cost, Count, Format, name_key }
 import ./names { Name }
 import ./packs { Pack, counts_in_heading, read_pack, split_format }
-import ./sheet { Role, Sheet, names_a_case }
+import ./sheet { Role, Sheet, is_empty_cell, names_a_case }
 import ./standing { standings_in }
 
 // How the merchant says that a sheet is to be read. `grower` and `count` are for the rows that
@@ -163,7 +163,7 @@ fn Reading.cell(self, cells: [Text], role: Role, between: Str = " ") -> Text {
 
   var parts = List<Text>()
   for column, cell in cells {
-    if @roles.get(column) == role and cell is not "" | "-" | "–" { parts.push(cell) }
+    if @roles.get(column) == role and not is_empty_cell(cell) { parts.push(cell) }
   }
 
   parts.join(between)

@@ -330,7 +330,7 @@ table VolumeCell | text: Str   | is_volume: Bool? | format: Format? {
   named          | "Magnum"    | false            | :magnum
   counted        | "6 x 50 cl" | false            | :half_liter
   alcohol        | "13,5"      | false            | none
-  by_the_liter   | "3 €/L"     | false            | none
+  by_the_liter   | "12,90 €/L" | false            | none
   sugar          | "1,5 g/L"   | false            | none
 }
 

@@ -194,11 +194,13 @@ pub fn counts_in_heading(heading: Str) -> List<Int> {
   counts
 }
 
-// A slash is read as "or", unless it's in "1/2". That may also be the start of a date.
+// A slash is read as "or", unless it's in "1/2". That may also be the start of a date. "Mg" is only
+// a magnum here, since in a wine's name it may be someone's initials.
 fn heading_words(heading: Str) -> List<Text> {
   folded = text_search.fold(heading.replace("½", " demi ")).replace("l'", " ").replace("l’", " ")
   spaced = " {words_of(folded.replace("/", " or ")).join(" ")} ".replace(" ou ", " or ")
   words_of(spaced.replace(" 1 or 2 or ", " ").replace(" 1 or 2 ", " demi "))
+    .map(word => if word is "mg" | "mgs" { "magnum" } else { word })
 }
 
 // Takes the format out of a name such as "Morgon 2024 (magnum)", and returns the two.
@@ -248,4 +250,11 @@ fn is_format(text: Str) -> Bool {
 fn is_volume(text: Str) -> Bool {
   [.., number, unit] = words_of(text.lower_ascii()) else return false
   number[0].is_digit() and milliliters_in(unit) is not none
+}
+
+// Whether the cell has a volume and nothing else, unlike "6 x 75 cl" or "12 €/L".
+pub fn is_just_a_volume(cell: Str) -> Bool {
+  text = (cell.strip_suffix(".") else cell).lower_ascii()
+  [number, unit] = words_of(text) else return false
+  is_volume(text) and text.replace(" ", "") == "{number}{unit}"
 }

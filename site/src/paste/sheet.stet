@@ -4,7 +4,7 @@ import unicode
 import ../rules/money { read_amount }
 import ../rules/wine { Format, name_key }
 import ./cells { split_cells }
-import ./packs { Pack, counts_in_heading, format_in_heading, read_pack }
+import ./packs { Pack, counts_in_heading, format_in_heading, is_just_a_volume, read_pack }
 
 // A plain `cost` is one that nobody has said is a bottle's or the pack's. A role that has a
 // `format` is the cost of one bottle of it, whichever format the line itself gives.
@@ -55,9 +55,28 @@ pub fn read_sheet(text: Str) -> Sheet {
   least_cells = if cells.are_spaced() { width } else { 0 }
   fill_dittos(edit rows, least_cells)
 
-  roles = headings.map(it => starting_roles(it)) else roles_by_content(rows)
+  var roles = headings.map(it => starting_roles(it)) else roles_by_content(rows)
+  if column_of_volumes(rows.filter(row => headings != row), roles) is some(column) {
+    roles[column] = :volume
+  }
+
   Sheet { titles: cells.rows[..at else 0], headings, rows, roles, least_cells }
 }
+
+// If the volumes were passed over, a half bottle's cost would replace the bottle's. So they're
+// known by their cells, where no heading names them.
+fn column_of_volumes(rows: [List<Text>], roles: [Role]) -> Size? {
+  if roles.has(:volume) { return none }
+  for column, role in roles {
+    if role != :ignored { continue }
+    cells = rows.filter_map(row => row.get(column)).filter(cell => not is_empty_cell(cell))
+    if cells.count(cell => is_just_a_volume(cell)) * 2 > cells.size { return column }
+  }
+
+  none
+}
+
+pub fn is_empty_cell(cell: Str) -> Bool { cell is "" | "-" | "–" }
 
 // A ditto mark is only filled from a wine whose cells are in their columns, and is otherwise empty.
 fn fill_dittos(edit rows: List<List<Text>>, least_cells: Size) {

@@ -100,3 +100,8 @@ expect roles("Domaine Roux;Tarif 2027\nVin;PVC") == [:wine, :ignored]
 expect roles("Vin;Prix TTC caveau*") == [:wine, :ignored]
 
 expect roles("Roux;Marie;x6;? €\nRoux;Morgon;x6;58,20") == [:grower, :wine, :pack, :cost]
+
+expect roles("Vin;Cont.;Taille;Prix HT\nMorgon;75 cl;75 cl;9,70")
+  == [:wine, :volume, :ignored, :cost]
+
+expect roles("Vin;Cont.;Prix HT\nMorgon;75 cl;9,70\nVin;Cont.;Prix HT") == [:wine, :volume, :cost]
