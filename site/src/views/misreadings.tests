@@ -65,3 +65,27 @@ test "“Prix HT Mg” is a magnum's cost" {
   expect price_of(tab, "Fleurie 2025 · Magnum") == "41,00 €"
   expect price_of(tab, "Fleurie 2025") == "22,50 €"
 }
+
+fn far_note(cost: Str, replaced: Str) -> Text {
+  "To check A bottle would cost {cost} € in place of {replaced} €. Are the format, the pack and the cost's column right?"
+}
+
+test "a cost that's far from the one that it replaces is marked, and can still be used" {
+  tab = open_roux_cellar()
+  paste_list(tab, "Domaine;Vin;Prix d'achat HT;Marge HT bouteille\nRoux;Morgon 2025;10,50;5,75")
+  expect shown(tab, ".note") == [far_note("5,75", "10,50")]
+
+  cases: List<(Text, Text)> = [
+    ("2025;8,40", "Changed A bottle used to cost 11,20 €."),
+    ("2026;14,93", "Changed Replaces Fleurie 2025. A bottle used to cost 11,20 €."),
+    ("2026;14,94", "{far_note("14,94", "11,20")} Replaces Fleurie 2025."),
+    ("2025;8,39", far_note("8,39", "11,20")),
+  ]
+  for (line, note) in cases {
+    tab.type("The list", "Domaine;Vin;Prix HT bouteille\nRoux;Fleurie {line}")
+    expect shown(tab, ".note") == [note]
+  }
+
+  tab.click("Use 1 line")
+  expect in_wine(tab, "Fleurie 2025", ".wine small") == "50,34 € / case of 6"
+}
