@@ -203,6 +203,16 @@ spec fn has_cost_of(row: Row, wine: Wine, at: Int, known: [Wine]) -> Bool {
   }
 }
 
+spec fn are_shown(wines: [Wine], known: [Wine], outcomes: [Outcome]) -> Bool {
+  wines.size >= known.size
+    and (every at, wine in known {
+      wines[at] == wine
+        or (any outcome in outcomes {
+          outcome is :known(before, after, _) and before == wine and after == wines[at]
+        })
+    })
+}
+
 spec fn all_name_growers(rows: [Row]) -> Bool {
   every row in rows {
     if row is :entry(entry) { not entry.grower.is_empty() }
@@ -228,6 +238,9 @@ pub fn merge(known: [Wine], pasted: [Row], choices: Choices = Choices {}) -> Mer
   claim every at, wine in result.wines {
     (at < known.size and wine.cost == known[at].cost) or is_quoted_by_name(wine, pasted)
   }
+
+  // No wine changes unless the preview is given it, as it was and as it will be.
+  claim are_shown(result.wines, known, result.outcomes)
 
   // In a list that names its growers, each cost comes in, or gives way to a dearer one, unless its
   // vintage is outdated. If no wines are added, that goes for the wines that she has.
@@ -309,6 +322,7 @@ fn merge_distinct(
 
   claim are_known_or_offered(result.wines, known, rows, choices)
   claim come_of(result.wines, known, rows, rows.size)
+  claim are_shown(result.wines, known, result.outcomes)
   claim if have_own_keys(known) and are_up_to_date(known, rows, choices) { result.wines == known }
   claim if offer_nothing(rows) { have_same_names(result.wines, known) }
   claim if have_own_keys(known) { have_own_keys(result.wines) }
@@ -589,6 +603,7 @@ fn merge_rows(
   claim are_in_place(result.wines, known, places)
   claim are_known_or_offered(result.wines, known, rows, choices)
   claim come_of(result.wines, known, rows, rows.size)
+  claim are_shown(result.wines, known, result.outcomes)
   claim if have_own_keys(known) and have_taken(known, rows, places, choices) {
     result.wines == known
   }
@@ -610,6 +625,7 @@ fn merge_rows(
     }
 
     invariant come_of(wines, known, rows, done)
+    invariant are_shown(wines, known, outcomes)
     invariant if have_own_keys(known) { have_own_keys(wines) }
     invariant if have_own_keys(known) and have_taken(known, rows, places, choices) {
       wines == known

@@ -7,7 +7,7 @@ import ../paste/links { NameLink }
 import ../paste/merge { Outcome }
 import ../paste/sheet { Sheet }
 import ../rules/money { euros }
-import ../rules/wine { Wine, describe_pack }
+import ../rules/wine { Cost, Wine, describe_pack }
 
 // The rows that need a look come first.
 pub table Kind | label: Str {
@@ -18,7 +18,18 @@ pub table Kind | label: Str {
   same         | "Unchanged"
 }
 
+// Whether a bottle costs under three quarters as much by the one as by the other, with no rounding.
+spec fn is_far_under(cheaper: Cost, dearer: Cost) -> Bool {
+  4 * cheaper.amount * dearer.count < 3 * dearer.amount * cheaper.count
+}
+
 pub fn kind_of(offer: Offer, outcome: Outcome, has_suggestion: Bool) -> Kind {
+  // No line takes a wine's cost far up or down without being marked.
+  claim if outcome is :known(before, after, _)
+      and (is_far_under(before.cost, after.cost) or is_far_under(after.cost, before.cost)) {
+    result == :doubtful
+  }
+
   if has_suggestion or not warnings(offer, outcome).is_empty() { return :doubtful }
   match outcome {
     :left_out(_) => :left_out
