@@ -118,6 +118,10 @@ name for it.
   have, and **no wine is added.** In any list, **a wine changes only for a row that's about it, and keeps its
   pack if that row gives none,** up to a million euros a pack. Telling which rows give none is only
   tested.
+- **A line is marked "To check" if, per bottle, the cheaper of its cost and the one that it replaces is
+  under three quarters of the dearer,** with nothing rounded. **The preview is given every wine that a
+  paste changes.** That it draws the mark, with a note that gives both costs, is only tested. A marked
+  line is still used with the rest.
 - **A shelf price that you've set is never replaced by the one last pasted,** unless you ask. That any
   other pasted price is believed, and that a line with no shelf price leaves today's alone, are only
   tested.

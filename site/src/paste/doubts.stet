@@ -1,13 +1,13 @@
-// No margin is safe if the cost behind it is wrong, and the likeliest mistake is a bottle's cost
-// that's read as a case's, or the other way round. These are the signs of one.
-import ../rules/wine { Wine }
+// No margin is safe if the cost behind it is wrong, and no page can know every list's layout. These
+// are the signs of a cost that's been read for the wrong pack or format, or from the wrong column.
+import ../rules/wine { Cost, Wine }
 import ./entries { Row }
 import ./merge { Outcome }
 
 // Hardly any bottle leaves its grower for less than this.
 const least_likely_cost = 200
 
-pub type Doubt = cost_jumped | very_cheap | far_from_price
+pub type Doubt = very_cheap | far_from_price
 
 pub fn doubt_about(outcome: Outcome) -> Doubt? {
   match outcome {
@@ -15,14 +15,15 @@ pub fn doubt_about(outcome: Outcome) -> Doubt? {
     :added(wine) => doubt_about_wine(wine)
     :known(before, after, _) => {
       if before.cost == after.cost and before.shelf == after.shelf { return none }
-      (earlier, cost) = (before.cost.per_bottle(), after.cost.per_bottle())
-      if cost >= 2 * earlier or earlier >= 2 * cost {
-        :cost_jumped
-      } else {
-        doubt_about_wine(after)
-      }
+      doubt_about_wine(after)
     }
   }
+}
+
+// Whether a bottle costs under three quarters as much by one as by the other. Nothing is rounded.
+pub fn are_far_apart(cost: Cost, other: Cost) -> Bool {
+  (ours, theirs) = (cost.amount * other.count, other.amount * cost.count)
+  min(ours, theirs) * 4 < max(ours, theirs) * 3
 }
 
 // What a bottle costs by the pack, and by itself.
@@ -33,10 +34,7 @@ pub data TwoCosts { by_pack: Int, by_bottle: Int }
 pub fn clash_in(row: Row) -> TwoCosts? {
   :entry(entry) = row else return none
   (cost, by_bottle) = (try entry.cost, try entry.unused_cost)
-
-  // These are compared for the whole pack, so that nothing is rounded.
-  bought_singly = by_bottle * cost.count
-  if min(cost.amount, bought_singly) * 4 >= max(cost.amount, bought_singly) * 3 { return none }
+  if not are_far_apart(cost, Cost { amount: by_bottle, count: 1 }) { return none }
   TwoCosts { by_pack: cost.per_bottle(), by_bottle }
 }
 

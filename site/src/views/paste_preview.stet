@@ -1,7 +1,7 @@
 // What each pasted row would do, shown before any of it is done.
 import fields
 import extra/data_table { column }
-import ../paste/doubts { Doubt, clash_in, doubt_about }
+import ../paste/doubts { Doubt, are_far_apart, clash_in, doubt_about }
 import ../paste/entries { Offer, Problem, Reading }
 import ../paste/links { NameLink }
 import ../paste/merge { Outcome }
@@ -41,7 +41,9 @@ pub fn kind_of(offer: Offer, outcome: Outcome, has_suggestion: Bool) -> Kind {
 fn changes(before: Wine, after: Wine) -> List<Text> {
   var notes = List<Text>()
   if before.name != after.name { notes.push("Replaces {before.name}.") }
-  if before.cost != after.cost {
+
+  // A cost that has moved further is given in its warning.
+  if before.cost != after.cost and not are_far_apart(before.cost, after.cost) {
     notes.push("A bottle used to cost {euros(before.cost.per_bottle())}.")
   }
 
@@ -89,7 +91,6 @@ fn explain_lookalike(columns: [Text]) -> Text {
 }
 
 table question(doubt: Doubt) -> Str {
-  :cost_jumped    => "Is this cost for a bottle or for the pack?"
   :very_cheap     => "That's very cheap. Is the cost per bottle?"
   :far_from_price => "This cost and this shelf price don't seem to go together."
 }
@@ -99,6 +100,12 @@ fn warnings(offer: Offer, outcome: Outcome) -> List<Text> {
   if outcome is not :left_out(_) and clash_in(offer.row) is some(costs) {
     notes.push(
       "A bottle costs {euros(costs.by_pack)} by the pack, and {euros(costs.by_bottle)} by itself. The pack's cost is used."
+    )
+  }
+
+  if outcome is :known(before, after, _) and are_far_apart(before.cost, after.cost) {
+    notes.push(
+      "A bottle would cost {euros(after.cost.per_bottle())} in place of {euros(before.cost.per_bottle())}. Are the format, the pack and the cost's column right?"
     )
   }
 
