@@ -89,3 +89,25 @@ test "a cost that's far from the one that it replaces is marked, and can still b
   tab.click("Use 1 line")
   expect in_wine(tab, "Fleurie 2025", ".wine small") == "50,34 € / case of 6"
 }
+
+fn with_count_under(heading: Str) -> Text {
+  "Domaine;Vin;{heading};Prix HT carton\nRoux;Morgon 2025;10;63,00"
+}
+
+test "a number of cases isn't taken for the bottles in one" {
+  tab = open_roux_cellar()
+  paste_list(tab, with_count_under("Carton"))
+  for heading in ["Carton", "Qté/carton", "Nb par colis", "Nb bouteilles carton"] {
+    tab.type("The list", with_count_under(heading))
+    expect tab.value("Column 3") == "pack"
+  }
+
+  for heading in ["Nombre de colis", "Quantité (carton)", "Stock (colis)", "Nb colis"] {
+    tab.type("The list", with_count_under(heading))
+    expect tab.value("Column 3") == "ignored"
+    expect shown(tab, ".note") == ["Left out It doesn't say how many bottles the cost is for."]
+  }
+
+  tab.type("Pack, where the list gives none", "Case of 6")
+  expect shown(tab, ".note") == ["Unchanged"]
+}
