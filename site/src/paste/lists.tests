@@ -393,6 +393,45 @@ test "a case's cost is shared only among as many bottles as its heading says" (
   expect wines.map(wine => (Int(wine.cost.count), wine.shelf_price())) == meant
 }
 
+table Tally  | text: Str {
+  short      | "Nb"
+  dotted     | "NB."
+  longer     | "Nbre"
+  number     | "Nombre"
+  quantity   | "Quantité"
+  quantities | "Qtés"
+  stock      | "stock"
+}
+
+// How a heading joins its number to its word for a case, and whether it then counts the bottles.
+table Joint     | before: Str         | after: Str  | counts_bottles: Bool {
+  bare          | " "                 | ""          | false
+  of            | " de "              | ""          | false
+  bracketed     | " ("                | ")"         | false
+  colon         | " : "               | ""          | false
+  ordered       | " "                 | " commandé" | false
+  by_pack       | " conditionnement " | "*"         | false
+  per           | " par "             | ""          | true
+  slashed       | "/"                 | ""          | true
+  bottles       | " bouteilles "      | ""          | true
+  short_bottles | " de btl. "         | ""          | true
+  necks         | " cols "            | ""          | true
+  units         | " "                 | " (unités)" | true
+}
+
+test "a case's cost is shared by a number of bottles, and never by a number of cases" (
+  tally: Tally,
+  joint: Joint,
+  number: Count,
+) {
+  heading = "{tally.text}{joint.before}{each("colis", "Carton", "caisse", "pack")}{joint.after}"
+  wines = paste([
+    ["Domaine", "Vin", heading, "Prix HT carton"],
+    ["Roux", "Morgon", "{number}", "63,00"],
+  ]).wines
+  expect wines.first()?.cost.count == if joint.counts_bottles { some(number) } else { none }
+}
+
 table Suffix | text: Str | suits_cost: Bool | suits_price: Bool {
   bare       | ""        | true             | true
   euros      | " €"      | true             | true
