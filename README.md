@@ -287,8 +287,10 @@ What each column holds is guessed from its heading, and you can change any of th
     and that cost is used. Beside a column for another format, "Prix HT 75 cl" says that it's for
     a bottle.
 - **A pack's count and format come from its line,** even under a heading such as "carton de 6 x 75 cl".
-  A line whose count isn't the heading's is left out. A case's price with tax starts as "Ignore", and
-  so does a number of cases.
+  A line whose count isn't the heading's is left out. A case's price that says "TTC" starts as "Ignore".
+  - A number of cases starts as "Ignore" too. That's a heading with Nb, Nbr, Nbre, Nombre, Qté, Quantité
+    or Stock and a word for a case, such as colis or carton, unless it also has "par", "/" or a word for
+    bottles. It's also one that says cartons, caisses, cases or packs, and has no word for bottles.
   - Where the heading of the pack's cost says carton, caisse or case, a format alone gives no count,
     whether it's "Bouteille", "75 cl" or a "magnum" in the name. The line takes the pack that you
     give for the list, and without one its pack's cost isn't used. "1", "1 magnum" and "unité" are

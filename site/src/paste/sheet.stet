@@ -171,10 +171,14 @@ pub fn are_headings(row: [Text]) -> Bool {
   row.count(cell => not cell.is_empty()) > 1 and (has_wine or known > 1)
 }
 
-// A column of advice isn't read, but it still shows that its row is headings.
+// A column that starts as ignored here still shows that its row is headings.
 fn starting_roles(headings: [Text]) -> List<Role> {
   roles = roles_by_heading(headings)
-  List.filled_by(roles.size, at => if is_advice(headings[at]) { Role.ignored } else { roles[at] })
+  List.filled_by(roles.size, at => match roles[at] {
+    _ if is_advice(headings[at]) => Role.ignored
+    :pack if is_number_of_cases(headings[at]) => :ignored
+    else => roles[at]
+  })
 }
 
 // What a grower advises, or charges the public himself, is neither her price nor her cost.
@@ -183,6 +187,15 @@ fn is_advice(heading: Str) -> Bool {
   mentions(key, "pvc ppc public caveau particulier")
     or key.contains(" p v c ")
     or key.contains(" p p c ")
+}
+
+// "Nb colis" is a number of cases, but "Nb par colis" and "Qté/carton" are the bottles in one.
+fn is_number_of_cases(heading: Str) -> Bool {
+  key = letters_in(heading)
+  mentions(key, "nb nbr nbre nombre qte quantite stock")
+    and mentions(key, "colis carton ctn crt caisse cb cbo case box pack owc")
+    and not heading.has('/')
+    and not mentions(key, "par bouteille bout btle btl bt blle bottle col flacon unite unit")
 }
 
 // A "colis" or a "pack" may well be one bottle, but these never are.
