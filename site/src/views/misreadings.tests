@@ -111,3 +111,40 @@ test "a number of cases isn't taken for the bottles in one" {
   tab.type("Pack, where the list gives none", "Case of 6")
   expect shown(tab, ".note") == ["Unchanged"]
 }
+
+fn with_last_column(heading: Str) -> Text {
+  "Domaine;Vin;Colisage;Prix HT carton;{heading}\nRoux;Morgon 2025;6;63,00;48"
+}
+
+test "another figure isn't taken for today's price, so her limit holds" {
+  tab = open_roux_cellar(max_rise: "5")
+  paste_list(tab, with_last_column("Prix de vente"))
+  for heading in ["Prix de vente", "Prix actuel TTC (€)", "PV TTC"] {
+    tab.type("The list", with_last_column(heading))
+    expect tab.value("Column 5") == "price"
+  }
+
+  for heading in [
+    "Unité de vente",
+    "Prix de vente recommandé",
+    "Prix de vente hors taxes",
+    "Tarif actuel",
+    "Prix TTC",
+    "Stock actuel",
+  ] {
+    tab.type("The list", with_last_column(heading))
+    expect tab.value("Column 5") == "ignored" and shown(tab, ".note") == ["Unchanged"]
+  }
+
+  tab.click("Use 1 line")
+  expect in_wine(tab, "Morgon 2025", ".today, .price, .why") == "19,50 €|19,50 €|Capped"
+}
+
+test "with no headings, a case's cost isn't taken for today's price" {
+  tab = open_roux_cellar(max_rise: "5")
+  paste_list(tab, "Roux;Morgon 2025;6;10,50;63,00\nRoux;Fleurie 2025;6;11,20;67,20")
+  tab.click("A bottle")
+  expect tab.value("Column 5") == "ignored" and shown(tab, ".note") == ["Unchanged", "Unchanged"]
+  tab.click("Use 2 lines")
+  expect shown(tab, ".price") == ["11,50 €", "19,50 €", "20,90 €"]
+}
