@@ -506,6 +506,51 @@ test "a column of a grower's prices to the public changes no wine" (
   expect without.size == 1 and paste(lines).wines == without
 }
 
+const heading_words = "prix de vente actuel pv current shelf price ttc bouteille stock unité tarif recommandé conseillé hors taxes ht retail today boutique ancien 2026 carton magnum ½"
+
+const her_headings: List<Text> = [
+  "prix actuel",
+  "prix de vente",
+  "prix de vente actuel",
+  "pv",
+  "current price",
+  "shelf price",
+]
+
+table Sign  | before: Str | after: Str {
+  bare      | " "         | ""
+  slashed   | "/"         | ""
+  bracketed | " ("        | ")"
+  euros     | " € "       | ""
+  starred   | " - "       | "*"
+}
+
+// A heading is drawn from nothing, or from one of hers, with other words put in anywhere.
+test "a column sets today's price just when it has one of her own headings" (
+  additions: [(u8, u8)?; 3],
+  sign: Sign,
+  is_upper: Bool,
+  has_cost: Bool,
+) {
+  start = each(0..her_headings.size + 1)
+  vocabulary = heading_words.words().list()
+  var words: List<Text> = (her_headings.get(start) else "").words().list().map(word => "{word}")
+  for (place, word) in additions.filter_map(it => it) {
+    words.insert(Int(place) % (words.size + 1), vocabulary[Int(word) % vocabulary.size])
+  }
+
+  written = "{words.join(sign.before)}{sign.after}"
+  heading = if is_upper { written.upper_ascii() } else { written }
+  roles = read_sheet("Vin;{if has_cost { "Prix HT" } else { "Note" }};{heading}").roles
+  rest = words.filter(word => word is not "ttc" | "bouteille").join(" ")
+  expect (roles[2] == :price) == her_headings.has(rest)
+}
+
+test "no column of a list with no headings sets today's price" (drawn: List<[Charge?; 3]>) {
+  lines = drawn.map(figures => "Roux;Morgon;x6;{figures.map(it => cell(it)).join(";")}")
+  expect not read_sheet(lines.join("\n")).roles.has(:price)
+}
+
 // What a line says of its pack, in its name and in a cell. `number` is any number of bottles.
 table Said     | suffix: Str       | text: Str     | format: Format | number: Count? {
   nothing      | ""                | ""            | :bottle        | none
