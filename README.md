@@ -261,6 +261,10 @@ Your brief has three promises that a limit could break. Each is kept, and the li
 
 What each column holds is guessed from its heading, and you can change any of them.
 
+- **Only these headings start as today's shelf price:** Prix actuel, Prix de vente, Prix de vente actuel,
+  PV, Current price and Shelf price, with or without "TTC", "bouteille" and signs. Any other that looks
+  like a selling price starts as "Ignore", as does each amount after the first in a list with no
+  headings.
 - **A heading with the word PVC, PPC, public, caveau or particulier** starts as "Ignore", since it's
   the grower's advice or his own price to the public.
 - **A column that would start as "Ignore" starts as "Bottle volume"** if more than half of its filled

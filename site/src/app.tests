@@ -67,6 +67,7 @@ test "a cellar of 1,500 wines is priced, down to its last label" {
     List.filled_by(1500, i => "Domaine {i % 150};Cuvée {i};carton de 6;{60 + i % 2 * 60};20,50")
   tab = open_page()
   paste_pack_costs(tab, rows.join("\n"))
+  tab.type("Column 5", "Today's shelf price")
   tab.click("Use 1,500 lines")
 
   // A case at 60 € stays at 20,50 €. One at 120 € is 20,45 € a bottle, which the steps take to 37

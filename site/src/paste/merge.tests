@@ -18,7 +18,7 @@ fn paste(known: [Wine], text: Str, choices: Choices = Choices {}) -> Merged {
   merge(known, Reading { roles: pasted.roles }.rows_of(pasted), choices)
 }
 
-fn costs(lines: Str) -> Text { "Grower;Wine;Pack;Pack cost;Shelf\n{lines}" }
+fn costs(lines: Str) -> Text { "Grower;Wine;Pack;Pack cost;Shelf price\n{lines}" }
 
 test "a known wine gets its new cost however it's spelled, and its magnum is another wine" {
   merged = paste(

@@ -10,7 +10,7 @@ fn missing(text: Str) -> List<Text> {
 }
 
 fn of_aubepin(lines: Str) -> List<Text> {
-  missing("Grower;Wine;Bottle cost;Shelf\nCLOS AUBEPIN;{lines}")
+  missing("Grower;Wine;Bottle cost;Shelf price\nCLOS AUBEPIN;{lines}")
 }
 
 const others: List<Text> = [

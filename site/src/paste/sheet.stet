@@ -176,6 +176,7 @@ fn starting_roles(headings: [Text]) -> List<Role> {
   roles = roles_by_heading(headings)
   List.filled_by(roles.size, at => match roles[at] {
     _ if is_advice(headings[at]) => Role.ignored
+    :price if not is_her_shelf_price(headings[at]) => :ignored
     :pack if is_number_of_cases(headings[at]) => :ignored
     else => roles[at]
   })
@@ -187,6 +188,14 @@ fn is_advice(heading: Str) -> Bool {
   mentions(key, "pvc ppc public caveau particulier")
     or key.contains(" p v c ")
     or key.contains(" p p c ")
+}
+
+// Many headings look like a selling price, and a wrong one would defeat the limit on rises. So only
+// these are believed.
+fn is_her_shelf_price(heading: Str) -> Bool {
+  words = letters_in(heading).replace(" ", "").replace("ttc", "").replace("bouteille", "")
+  words is "prixactuel" | "prixdevente" | "prixdeventeactuel" | "pv" | "currentprice" | "shelfprice"
+    and not heading.bytes.any(byte => byte.is_digit())
 }
 
 // "Nb colis" is a number of cases, but "Nb par colis" and "Qté/carton" are the bottles in one.
@@ -214,8 +223,7 @@ fn letters_in(heading: Str) -> Text {
 fn roles_by_heading(headings: [Text]) -> List<Role> {
   roles = headings.map(heading => role_of(heading))
 
-  // A column that's just called "Price" could be the grower's or the shop's. It's only guessed to
-  // be the shop's if another column has the cost.
+  // A column that's just called "Price" only counts as a selling price if another has the cost.
   has_cost = headings.any(heading => role_of(heading).is_cost() and not is_advice(heading))
   lacks_price = has_cost and not roles.has(:price)
 
@@ -235,7 +243,7 @@ pub fn role_of(heading: Str) -> Role {
     .replace("p u", "pu")
     .replace("h t", "ht")
     .replace("t t c", "ttc")
-  role = role_by_words(key)
+  role = if is_her_shelf_price(heading) { Role.price } else { role_by_words(key) }
   named = format_in_heading(heading)
   if named is :nothing | :one(:bottle) { return role }
   if role.is_cost() and named is :one(format) {
@@ -306,7 +314,8 @@ pub fn mentions(key: Str, keywords: Str) -> Bool {
 
 type Kind = blank | words | year | pack | amount
 
-// With no headings, the grower is taken to come before the wine, and the cost before the price.
+// With no headings, the grower is taken to come before the wine, and the first amount to be the
+// cost. Nothing says what a later one is.
 fn roles_by_content(rows: [List<Text>]) -> List<Role> {
   kinds =
     List.filled_by(rows.map(row => row.size).max() else 0, column => kind_of_column(rows, column))
@@ -321,7 +330,6 @@ fn roles_by_content(rows: [List<Text>]) -> List<Role> {
       :year => :vintage
       :pack => :pack
       :amount if rank == 0 and kinds.has(:pack) => :cost
-      :amount if rank == 1 and kinds.has(:pack) => :price
       else => :ignored
     }
   })

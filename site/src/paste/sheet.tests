@@ -34,7 +34,7 @@ test "headings are found under a title" {
 expect roles("Réf;Domaine;Appellation;Cuvée;Millésime;Contenance;Colisage;P.U. H.T.;Prix de vente")
   == [:ignored, :grower, :wine, :wine, :vintage, :volume, :pack, :bottle_cost, :price]
 
-expect roles("Grower,Wine,Pack,Case price,Price") == [:grower, :wine, :pack, :pack_cost, :price]
+expect roles("Grower,Wine,Pack,Case price,Price") == [:grower, :wine, :pack, :pack_cost, :ignored]
 expect roles("Vin;Prix HT/bouteille;Prix carton") == [:wine, :bottle_cost, :pack_cost]
 
 // These could be a cost or a shelf price, so the merchant has to say.
@@ -43,7 +43,7 @@ expect roles("Vin;Prix de vente HT;Prix conseillé TTC") == [:wine, :ignored, :i
 expect roles("Morgon;18,50") == [:wine, :ignored]
 
 expect roles("Roux;Morgon;2024;carton de 6;58,20;18,50\nRoux;Fleurie;;magnum;22;")
-  == [:grower, :wine, :vintage, :pack, :cost, :price]
+  == [:grower, :wine, :vintage, :pack, :cost, :ignored]
 
 test "no text makes the reader panic" (text: Text) { _ = read_sheet(text) }
 
@@ -87,7 +87,7 @@ test "every format but the ordinary bottle has a column of its own" (format: For
 expect roles("Vin;Contenance du carton;Format (L)") == [:wine, :pack, :volume]
 
 expect roles("Vin;Bouteilles par carton;Qté/carton;Prix TTC bouteille")
-  == [:wine, :pack, :pack, :price]
+  == [:wine, :pack, :pack, :ignored]
 
 // A column that has the name and more is still the name's.
 expect roles("Vin et couleur;Cuvée / Mill.;Color;Mill") == [:wine, :wine, :colour, :vintage]
@@ -97,6 +97,8 @@ expect roles("Vin;Prix public TTC;Prix caveau TTC;Prix actuel TTC;PV TTC")
 
 expect roles("Vin;Prix;Tarif particulier") == [:wine, :ignored, :ignored]
 expect roles("Domaine Roux;Tarif 2027\nVin;PVC") == [:wine, :ignored]
+expect roles("Domaine Roux;Tarif 2027\nVin;P.V. T.T.C.") == [:wine, :price]
+expect roles("Domaine Roux;Tarif 2027\nVin;Prix TTC") == [:wine, :ignored]
 expect roles("Vin;Prix TTC caveau*") == [:wine, :ignored]
 
 expect roles("Roux;Marie;x6;? €\nRoux;Morgon;x6;58,20") == [:grower, :wine, :pack, :cost]

@@ -39,8 +39,10 @@ test "a printout has the labels and nothing else" {
   expect tab.count(css(".label")) == 10
 }
 
+const headings = "Domaine;Vin;Colisage;Prix HT;Prix actuel"
+
 test "once the prices are shelved, the same list moves nothing" {
-  list = "Roux;Fleurie;12;120;17,90\nRoux;Chénas;6;51;15"
+  list = "{headings}\nRoux;Fleurie;12;120;17,90\nRoux;Chénas;6;51;15"
   tab = open_page()
   paste_pack_costs(tab, list)
   tab.click("Use 2 lines")
@@ -62,7 +64,7 @@ test "once the prices are shelved, the same list moves nothing" {
 test "once the prices are shelved, her own list and then the grower's again move nothing" {
   tab = open_page()
   for is_again in [false, true] {
-    for list in ["Roux;Fleurie;6;60;17,90", "Roux;Fleurie;6;66"] {
+    for list in ["{headings}\nRoux;Fleurie;6;60;17,90", "Roux;Fleurie;6;66"] {
       paste_pack_costs(tab, list)
       tab.click("Use 1 line")
     }

@@ -40,6 +40,7 @@ test "an early backup opens as it was, and still knows the list that it came fro
   expect in_wine(tab, "Wine 2", ".price, .why") == "25,00 €|Locked"
   expect shown(tab, ".figures dd")[6] == "1 of 1"
   paste_list(tab, "Roux;Wine 1;bouteille;10,00;15,00")
+  tab.type("Column 5", "Today's shelf price")
   expect shown(tab, ".note") == ["Unchanged Keeps the price that it's been given since."]
 }
 

@@ -36,6 +36,7 @@ test "a locked wine's new vintage keeps its lock and its ladder, through a reloa
 test "her own list replaces the example, and one Undo brings that back" {
   tab = open_page()
   paste_pack_costs(tab, "Roux\tFleurie\tcase of twelve\t120\t17,90\nRoux\tFleurie\tmagnum\t21,10\t")
+  tab.type("Column 5", "Today's shelf price")
   tab.click("Use 2 lines")
 
   // With carriage they cost 10,45 € and 22,00 €, which the steps take to 20,24 € and 40,01 €.
