@@ -1,7 +1,7 @@
 import test_tabs { BrowserTab, css }
 import ../helpers {
   download_backup, enter, in_wine, mark_shelved, open_backup, open_labels, open_page,
-  paste_bottle_costs, paste_list, price_of, shown,
+  open_roux_cellar, paste_bottle_costs, paste_list, price_of, shown,
 }
 
 with test_tabs
@@ -246,6 +246,60 @@ test "shelved prices stay capped on the same costs, and rise again on a new one"
   paste_bottle_costs(tab, ["Roux;Morgon 2026;6;12,00", "Roux;Fleurie 2026;6;11,20"])
   tab.click("Use 2 lines")
   expect outcomes(tab, ["Morgon 2026", "Fleurie 2026"]) == ["22,90 €|Capped", "21,90 €|Capped"]
+}
+
+fn shelve_and_return(tab: BrowserTab) {
+  mark_shelved(tab)
+  tab.click(css("[role=tab]", showing: "Prices"))
+}
+
+fn paste_case_cost(tab: BrowserTab, line: Str) {
+  paste_list(tab, "Domaine;Vin;Colisage;Prix HT carton\n{line}")
+  tab.click("Use 1 line")
+}
+
+fn click_in_sheet(tab: BrowserTab, wine: Str, button: Str) {
+  tab.click(wine)
+  tab.click(button)
+  tab.click("Close")
+}
+
+test "a shelved price stays capped, though it was locked at a later shelving" {
+  tab = open_roux_cellar(max_rise: "10")
+  shelve_and_return(tab)
+  click_in_sheet(tab, "Morgon 2025", "Lock at today's price")
+  paste_case_cost(tab, "Faure;Cornas;6;156,00")
+  shelve_and_return(tab)
+  click_in_sheet(tab, "Morgon 2025", "Unlock")
+  expect outcomes(tab, ["Morgon 2025"]) == ["20,90 €|Capped"]
+  open_labels(tab)
+  expect tab.is_visible("No price moves")
+}
+
+test "a shelved price stays capped, though smaller changes are allowed" {
+  tab = open_roux_cellar(max_rise: "4")
+  shelve_and_return(tab)
+  enter(tab, "Skip changes under, in euros", "0,30")
+  enter(tab, "Skip changes under, in percent", "1")
+  expect outcomes(tab, ["Fleurie 2025", "Morgon 2025", "Gamay 2025"])
+    == ["20,50 €|Capped", "19,50 €|Capped", "11,90 €"]
+}
+
+test "a shelved price stays capped on a cheaper cost, until it's due a cut or the limit is emptied" {
+  tab = open_roux_cellar(max_rise: "10")
+  shelve_and_return(tab)
+  paste_case_cost(tab, "Roux;Fleurie 2025;6;66,90")
+  expect outcomes(tab, ["Fleurie 2025"]) == ["21,90 €|Capped"]
+  tab.reload()
+  expect outcomes(tab, ["Fleurie 2025"]) == ["21,90 €|Capped"]
+  enter(tab, max_rise, "")
+  expect outcomes(tab, ["Fleurie 2025"]) == ["22,50 €"]
+
+  enter(tab, max_rise, "10")
+  paste_case_cost(tab, "Roux;Fleurie 2025;6;67,80")
+  expect outcomes(tab, ["Fleurie 2025"]) == ["22,90 €"]
+  paste_case_cost(tab, "Roux;Fleurie 2025;6;60,00")
+  expect outcomes(tab, ["Fleurie 2025"]) == ["20,50 €"]
 }
 
 test "a wine that passes its limit for its margin or its ladder says so" {
