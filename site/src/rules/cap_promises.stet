@@ -1,5 +1,6 @@
 // The promises about the limit on rises. This file is only proofs, and none of it is in the page.
 import ./caps { Cap }
+import ./money { Rate }
 import ./pricing { Book, Pricing }
 import ./room
 import ./settle { Plan, Span }
@@ -7,6 +8,7 @@ import ./step_promises {
   ideal_is_due, is_due, is_held_still, is_high_enough, is_small_change, is_unlocked,
   is_within_limit, run_reaches,
 }
+import ./wine { Restraint, Wine }
 
 // A wine that says "Capped" is never above its limit, or below today's price.
 pub proof fn capped_price_is_in_bounds(book: Book, pricing: Pricing, at: Size) {
@@ -190,4 +192,81 @@ pub proof fn limit_raises_no_price(book: Book, pricing: Pricing, free: Pricing) 
     free.lines.map(it => it.price),
     prices.size,
   )
+}
+
+// The price that the steps and ladders ask for. With no lock above the wine, `ideal_is_due` shows
+// that it's the one that's due.
+spec fn asked_for(book: Book, pricing: Pricing, at: Size) -> Int {
+  book.plan().ideal(at, book.plan().span_after(pricing.lines.map(it => it.price)[..at]))
+}
+
+// Whether the wine still knows of a shelving at which it was capped. The next three proofs follow
+// that from the shelving, through any later ones, to each run. A paste keeps it by `is_kept`.
+spec fn remembers(wine: Wine, shelving: Restraint) -> Bool {
+  wine.shelf == shelving.price
+    and shelving.price < shelving.due
+    and wine.restraint is some(own)
+    and own.price == shelving.price
+    and own.due >= shelving.due
+    and own.cost >= shelving.cost
+    and own.max_rise >= shelving.max_rise
+}
+
+pub proof fn capped_shelving_is_remembered(
+  book: Book,
+  pricing: Pricing,
+  shelved: Book,
+  at: Size,
+  shelving: Restraint,
+) {
+  require identical(book.reprice(), pricing) and at < pricing.lines.size
+  require identical(book.shelved(), shelved)
+
+  spec line = pricing.lines[at]
+
+  require line.reason is :capped(_) | :still_capped(_)
+  require shelving.price == line.price and shelving.due == asked_for(book, pricing, at)
+  require shelving.cost == line.wine.cost.per_bottle() and book.max_rise == shelving.max_rise
+
+  claim remembers(shelved.cellar.wines[at], shelving)
+
+  run_reaches(book, pricing, book.plan(), pricing.lines.map(it => it.price), at)
+}
+
+// Whatever else has changed, a lock included, a shelving that leaves the price alone forgets
+// nothing. A lower limit becomes the one that she would have to raise.
+pub proof fn later_shelving_forgets_nothing(
+  book: Book,
+  shelved: Book,
+  at: Size,
+  shelving: Restraint,
+  max_rise: Rate,
+) {
+  require identical(book.shelved(), shelved) and at < book.cellar.wines.size
+  require remembers(book.cellar.wines[at], shelving)
+  require book.max_rise == max_rise and max_rise <= shelving.max_rise
+  require shelved.cellar.wines[at].shelf == shelving.price
+
+  claim remembers(shelved.cellar.wines[at], Restraint { ..shelving, max_rise })
+}
+
+// A wine that was shelved as capped only rises for one of these reasons.
+pub proof fn remembered_price_rises_for_a_reason(
+  book: Book,
+  pricing: Pricing,
+  at: Size,
+  shelving: Restraint,
+) {
+  require identical(book.reprice(), pricing) and is_unlocked(book, at) and at < pricing.lines.size
+
+  spec line = pricing.lines[at]
+
+  require remembers(line.wine, shelving) and line.price > shelving.price
+
+  claim (if book.max_rise is some(max_rise) { max_rise > shelving.max_rise })
+    or not is_high_enough(book, pricing, at, shelving.price)
+    or line.wine.cost.per_bottle() > shelving.cost
+    or asked_for(book, pricing, at) > shelving.due
+
+  run_reaches(book, pricing, book.plan(), pricing.lines.map(it => it.price), at)
 }

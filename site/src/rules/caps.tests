@@ -1,7 +1,7 @@
 import ./money { Amount }
 import ./pricing { Book, Line }
 import ./reasons { Reason }
-import ./samples { DrawnBook, book_of, bottle }
+import ./samples { DrawnBook, Gap, Near, book_of, bottle }
 import ./wine { Wine }
 
 // The steps ask for twice the cost, and the floor is twelve sevenths of it.
@@ -138,9 +138,9 @@ test "a wine that's held without the limit is held with it" (
 // It has gone from 19,50 € to 20,90 €, where 21,50 € was due.
 fn after_one_rise() -> Book { limited(1000, [priced(1, 1075, 1950)]).shelved() }
 
-fn with_change(book: Book, change: pure fn(edit Wine)) -> Book {
+fn with_change(book: Book, change: pure fn(edit Wine), at: Size = 0) -> Book {
   var wines = copy book.cellar.wines
-  change(edit wines[0])
+  change(edit wines[at])
   Book { ..copy book, cellar: book.cellar.with_wines(wines) }
 }
 
@@ -198,4 +198,81 @@ test "with no limit, what was shelved under one is like any other price" (
   wines = book.cellar.wines.map(wine => Wine { ..wine, restraint: none })
   forgetful = Book { ..book, cellar: book.cellar.with_wines(wines) }
   expect book.shelved() == forgetful.shelved()
+}
+
+type Place = Int where 0 <= it <= 5
+type Nudge = Int where -40 <= it <= 20
+
+type Event =
+  | cost(Place, Nudge)
+  | lock(Place)
+  | today(Place, Near)
+  | threshold(Gap)
+  | margin(Nudge)
+  | limit(DrawnRise?)
+
+fn Event.applied_to(self, book: Book) -> Book {
+  var later = copy book
+  match self {
+    :cost(at, cents) =>
+      later = with_change(book, wine => wine.cost.amount += cents * wine.cost.count, at: at)
+    :lock(at) => later = with_change(
+      book,
+      wine => wine.lock = if wine.lock is none { wine.shelf.map(it => Amount(it)) } else { none },
+      at: at,
+    )
+    :today(at, price) => later = with_change(book, wine => wine.shelf = price, at: at)
+    :threshold(amount) => later.threshold.amount = amount
+    :margin(nudge) => later.recipe.margins.first += nudge * 5
+    :limit(max_rise) => later.max_rise = max_rise.map(it => Rate(it))
+  }
+
+  later
+}
+
+// What she saw as she shelved a wine that was capped.
+data Seen { at: Size, price: Int, cost: Int, asked: Int }
+
+fn seen_in(book: Book, lines: [Line], at: Size) -> Seen {
+  plan = book.plan()
+  asked = plan.ideal(at, plan.span_after(lines[..at].map(line => line.price)))
+  Seen { at, price: lines[at].price, cost: lines[at].wine.cost.per_bottle(), asked }
+}
+
+test "whatever she does next, a wine that was shelved as capped only rises for a reason" (
+  drawn: DrawnBook,
+  max_rise: DrawnRise,
+  events: [(Bool, Event); 10],
+) {
+  var book = Book { ..drawn.book(), max_rise: max_rise / 3 }, shelvings = List<Seen>()
+  var lines = book.reprice().lines
+  for step, (shelves_first, event) in events {
+    if shelves_first or step == 0 {
+      for at, line in lines {
+        if line.reason is :capped(_) | :still_capped(_) { shelvings.push(seen_in(book, lines, at)) }
+      }
+
+      book = book.shelved()
+      expect book.reprice().moved().is_empty()
+      shelvings.retain(seen => lines[seen.at].price == seen.price)
+    }
+
+    later = event.applied_to(book)
+    if (later.max_rise else Int.max_value()) > (book.max_rise else 0) { shelvings.clear() }
+    shelvings.retain(seen => later.cellar.wines[seen.at].shelf_price() == seen.price)
+    (book, lines) = (later, later.reprice().lines)
+    for seen in shelvings {
+      now = seen_in(book, lines, seen.at)
+      expect now.price <= seen.price
+        or seen.price < least_for(lines[seen.at], book, lines)
+        or now.cost > seen.cost
+        or now.asked > seen.asked
+    }
+
+    // Cuts are still made, unless a wine was shelved as held above a capped one.
+    if lines.any(line => line.reason == :still_held) { continue }
+    for at, free in Book { ..book, max_rise: none }.reprice().lines {
+      expect lines[at].price <= free.price
+    }
+  }
 }
