@@ -76,7 +76,7 @@ ladders and locks hold under any limit.
 - **With no lock above it, a wine that would go above its limit takes the highest ending within it,** if
   that's high enough for its margin and ladders. **If today's price is high enough too, it keeps that
   instead when the ending is no higher, the rise to it is trivial, the wine is held, or the page
-  remembers that it has had its rise.** Under a lock, or if no ending at all is within the limit, which
+  remembers shelving it in place of that rise.** Under a lock, or if no ending at all is within the limit, which
   price it takes is only tested.
 - **An unlocked wine only goes above its limit if today's price, and every ending beneath its new one,
   is too low for its margin or a wine beneath it.**
@@ -84,9 +84,11 @@ ladders and locks hold under any limit.
   some wine from being cut. The proof leaves out such a cellar.
 - **A wine that's held with the field empty is held with a limit,** if its price still clears the wines
   beneath it.
-- How long the page remembers that a shelved wine has had its rise is only tested. So once you change
-  anything, it isn't proved that the wine won't rise again on the same cost, and REVIEWS.md has two
-  cases where it does.
+- **A wine that you shelve as "Capped" only rises again if** today's price changes, you raise or empty
+  the limit, its minimum margin, a ladder or its own lock needs that, or its cost per bottle or the
+  price that the steps and ladders ask for is higher than at that shelving. **No paste, and no later
+  shelving that leaves its price alone, makes it forget.** That the wine's sheet, a merge, a reload and a
+  backup keep that memory is only tested, as is that the wine does rise for one of those reasons.
 
 ### Pasting
 
@@ -213,12 +215,15 @@ Your brief has three promises that a limit could break. Each is kept, and the li
   beneath, and says "Lifted". The limit never lowers the wine beneath. A wine above a capped one only
   has to clear the capped price.
 - **Running the same costs again changes nothing.** So once a capped price is shelved, it doesn't
-  climb by another step. The wine stays "Capped" at that price, through reloads, backups and pastes of
-  the same cost, even for a new vintage.
-  - It can rise again, from today's price, once its cost per bottle changes, or today's price, or the
-    price that the steps and ladders ask for. It also can if you raise the limit or empty the field,
-    so do that to finish a rise in a year when the cost doesn't move.
-  - A wine that was "Held" above a capped one stays where it is in the same way.
+  climb by another step. The wine stays "Capped" at that price, through reloads, backups, locks, a
+  lower "Skip changes under" and pastes of the same cost or a lower one, even for a new vintage. So
+  does one that had to go above its limit. Cuts are still made.
+  - It can rise again, from today's price, for the reasons under "Rises". So raise the limit or empty
+    the field to finish a rise in a year when the cost doesn't move.
+  - If it's shelved as "Capped" several times at one price, it's the highest of those costs and
+    asked-for prices that has to be passed, and the last of those limits.
+  - A wine that was "Held" above a capped one isn't cut by the next run either. It is once its cost, or
+    the price that's asked for, changes.
   - A merged wine remembers this if the wine whose shelf price it has did.
 
 ## Links and merges

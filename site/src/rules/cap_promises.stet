@@ -149,7 +149,9 @@ proof fn caps_raise_nothing(
   require count <= prices.size
   require every at, cap in caps {
     if cap is some(own) {
-      today[at] is some(price) and price <= own.limit and price <= (own.declined else price)
+      today[at] is some(price)
+        and price <= own.limit
+        and (if own.declined is some(declined) { declined.today == price and declined.cut is none })
     }
   }
 
@@ -174,7 +176,9 @@ pub proof fn limit_raises_no_price(book: Book, pricing: Pricing, free: Pricing) 
   require identical(book.reprice(), pricing) and book.max_rise is not none
   require identical(Book { ..book, max_rise: none }.reprice(), free)
   require every wine in book.cellar.wines {
-    if wine.restraint is some(restraint) { restraint.price <= restraint.due }
+    if wine.restraint is some(restraint) {
+      restraint.price <= restraint.due and restraint.cut is none
+    }
   }
 
   claim every at, line in pricing.lines { line.price <= free.lines[at].price }

@@ -172,16 +172,45 @@ test "a shelved price gives way to a higher minimum margin" {
   expect outcomes(book) == [(2150, :steps)]
 }
 
-test "a wine that got no rise can have one when smaller changes are allowed" {
+test "a wine that was shelved as capped with no rise gets none when smaller changes are allowed" {
   var book = limited(500, [priced(1, 1075, 1950)]).shelved()
   book.threshold.amount = 0
-  expect outcomes(book) == [(1990, :capped(2150))]
+  expect outcomes(book) == [(1950, :still_capped(2150))]
+}
+
+test "a cost may fall, be shelved and come back, and the price stays capped until it's dearer" {
+  // At 10,45 € the steps ask for just the 20,90 € that's on the shelf.
+  fallen = each(1074, 1045)
+  book = with_change(after_one_rise(), wine => wine.cost.amount = fallen).shelved()
+  expect outcomes(with_change(book, wine => wine.cost.amount = 1075))
+    == [(2090, :still_capped(2150))]
+  expect outcomes(with_change(book, wine => wine.cost.amount = 1076)) == [(2150, :steps)]
+}
+
+test "a cost or a limit that rises under a lock lets the price rise once it's unlocked" {
+  locked = with_change(after_one_rise(), wine => wine.lock = 2090)
+  book =
+    each(Book { ..locked, max_rise: 1001 }, with_change(locked, wine => wine.cost.amount = 1076))
+  expect outcomes(with_change(book.shelved(), wine => wine.lock = none)) == [(2150, :steps)]
 }
 
 test "a wine that was held above a capped one isn't cut by the next run" {
   book = limited(1026, [priced(1, 1095, 1950), priced(2, 1000, 2320)], [[1, 2]])
   expect outcomes(book) == [(2150, :capped(2190)), (2320, :held(2290))]
   expect outcomes(book.shelved()) == [(2150, :held(2190)), (2320, :still_held)]
+}
+
+test "a capped wine that's later held above another is kept from both its cut and its rise" {
+  // The upper wine is shelved at 23,20 €, where 25,90 € was due.
+  var book = limited(0, [priced(1, 975, 1950), priced(2, 1300, 2320)], [[1, 2]]).shelved()
+  book = with_change(book, wine => wine.cost.amount = 1095)
+  book = with_change(book, wine => wine.cost.amount = 1000, at: 1).shelved()
+  expect outcomes(book) == [(1950, :still_capped(2190)), (2320, :held(2290))]
+  book = with_change(book, wine => wine.lock = 1950)
+  expect outcomes(book)[1] == (2320, :still_held)
+  expect outcomes(with_change(book, wine => wine.cost.amount = 999, at: 1))[1].0 == 2050
+  expect outcomes(with_change(book, wine => wine.cost.amount = 1300, at: 1))[1]
+    == (2320, :still_capped(2590))
 }
 
 test "a second run under a limit moves nothing" (drawn: DrawnBook, max_rise: DrawnRise) {

@@ -1,5 +1,5 @@
 // A whole run, from the merchant's book to her new prices. The claims here are the page's promises.
-import ./caps { Cap, declined_by, limit_on }
+import ./caps { Cap, declined_by, limit_on, standing_restraint }
 import ./cellar { Cellar, Ladder }
 import ./margin { keeps_margin }
 import ./money { Price, Rate, whole }
@@ -7,7 +7,7 @@ import ./reasons { Reason }
 import ./recipe { Recipe }
 import ./room { Limit, Link }
 import ./settle { Plan, Threshold }
-import ./wine { Restraint, Wine }
+import ./wine { Cut, Restraint, Wine }
 
 // Everything that the merchant has entered. `max_rise` is a share of today's price.
 pub data Book { cellar: Cellar, recipe: Recipe, threshold: Threshold, max_rise: Rate? = none }
@@ -222,22 +222,39 @@ pub fn Book.shelved(self) -> Book {
 
   // This is for the proofs in promises.stet.
   claim every at, wine in result.cellar.wines {
-    wine.restraint == @restraint_on(at, @reprice().lines.map(line => line.price), @plan())
+    wine.restraint == @restraint_on(
+      at,
+      @reprice().lines[at].reason,
+      @reprice().lines.map(line => line.price),
+      @plan(),
+    )
   }
 
   plan = @plan()
-  prices = @reprice().lines.map(line => line.price)
-  restraints = List.filled_by(prices.size, at => @restraint_on(at, prices, plan))
+  lines = @reprice().lines
+  prices = lines.map(line => line.price)
+  restraints = List.filled_by(prices.size, at => @restraint_on(at, lines[at].reason, prices, plan))
   Book { ..copy self, cellar: @cellar.with_shelf_prices(prices, restraints) }
 }
 
 // A shelved price is the next run's starting point, so a capped one would climb again on the same
 // cost. This is what the wine has to remember to prevent that, if anything.
-pub fn Book.restraint_on(self, at: Size, prices: [Int], plan: Plan) -> Restraint? {
+pub fn Book.restraint_on(self, at: Size, reason: Reason, prices: [Int], plan: Plan) -> Restraint? {
   max_rise = try @max_rise
-  price = Price(prices[at])
+  (wine, price) = (@cellar.wines[at], Price(prices[at]))
+  (due, cost) = (plan.ideal(at, plan.span_after(prices[..at])), wine.cost.per_bottle())
   fresh_cap = Cap { limit: limit_on(price, max_rise), uncapped: price }
-  if plan.choose_after(prices[..at], price, fresh_cap) == price { return none }
-  due = plan.ideal(at, plan.span_after(prices[..at]))
-  Restraint { price, due, cost: @cellar.wines[at].cost.per_bottle(), max_rise }
+  would_move = plan.choose_after(prices[..at], price, fresh_cap) != price
+
+  // A rise that was declined stays so for as long as the price does, even under a lock.
+  earlier: Restraint? = match standing_restraint(wine, max_rise) {
+    some(it) if it.price == price and it.due > price => Restraint { ..it, cut: none }
+    else => none
+  }
+
+  is_limited = reason is :capped(_) | :still_capped(_) | :past_limit(_, _)
+  if not would_move and not (is_limited and due > price) { return earlier }
+  kept = earlier else return Restraint { price, due, cost, max_rise }
+  if due < price { return Restraint { ..kept, cut: Cut { due, cost } } }
+  Restraint { price, due: max(due, kept.due), cost: max(cost, kept.cost), max_rise }
 }

@@ -71,6 +71,10 @@ pub proof fn second_run_changes_nothing(book: Book, shelved: Book, again: Pricin
   second = again.lines.map(line => line.price)
   plan = book.plan()
   (caps, later_caps) = (book.caps(plan), shelved.caps(plan))
+  prove every at, price in first {
+    if later_caps[at] is some(cap) { plan.is_at_rest(first[..at], price, cap) }
+  }
+
   settle.chosen_prices_stay(
     plan,
     book.shelf_prices(),

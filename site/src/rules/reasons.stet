@@ -7,7 +7,7 @@ import ./wine { Wine }
 // `held` and `capped` have the price that the wine would have moved to. `above` has the wine that
 // lifted it, and `under` has the locked one that brought it down. A wine that's `past_limit` was
 // taken there by the `lower` wine, or else by its floor. One that's `still_capped` or `still_held`
-// only stays because its price was shelved for the same cost.
+// stays because its price was shelved in place of the one that's due.
 pub type Reason =
   | steps
   | locked
@@ -41,7 +41,7 @@ pub fn reason_for(
     has_stayed = wines[at].shelf == price
     if has_stayed and own.spared is some(spared) { return :held(spared) }
     if price != ideal and not (has_stayed and plan.threshold.is_trivial(price, ideal)) {
-      if not has_stayed or own.declined != ideal { return :capped(own.uncapped) }
+      if not has_stayed or not own.declines(ideal) { return :capped(own.uncapped) }
       return if price < ideal { :still_capped(own.uncapped) } else { :still_held }
     }
   }

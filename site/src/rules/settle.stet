@@ -210,7 +210,7 @@ pub fn Plan.settle(self, today: [Int?], caps: [Cap?]) -> List<Int> {
 
 // Whether a price that's been shelved is safe from its new cap, after the same `chosen` ones.
 pub spec fn Plan.is_at_rest(self, chosen: [Int], price: Int, cap: Cap) -> Bool {
-  cap.declined == @ideal(chosen.size, @span_after(chosen))
+  cap.declines(@ideal(chosen.size, @span_after(chosen)))
     or @is_choice(chosen, price, Cap { limit: cap.limit, uncapped: price }, price)
 }
 

@@ -21,9 +21,12 @@ pub type Count = Int where 1 <= it <= max_count
 // What the grower charges before tax, for `count` bottles.
 pub data Cost { amount: Amount, count: Count }
 
-// A price that was shelved under a limit on rises, in place of the one that was `due`, and that the
-// next run would move if it were forgotten. `cost` is what the grower then charged for a bottle.
-pub data Restraint { price: Price, due: Int, cost: Int, max_rise: Rate }
+// A price that was shelved under a limit on rises, in place of the one that was `due`. `cost` is
+// what the grower then charged for a bottle. If it has been kept from rising at several shelvings,
+// these are the highest of them, and `cut` is any that the last shelving kept it from as well.
+pub data Restraint { price: Price, due: Int, cost: Int, max_rise: Rate, cut: Cut? = none }
+
+pub data Cut { due: Int, cost: Int }
 
 pub data Wine {
   key id: Int,

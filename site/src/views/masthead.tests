@@ -44,6 +44,23 @@ test "an early backup opens as it was, and still knows the list that it came fro
   expect shown(tab, ".note") == ["Unchanged Keeps the price that it's been given since."]
 }
 
+test "an earlier backup's capped price stays capped on a cheaper cost" {
+  tab = open_page()
+  tab.click("Backups")
+  open_backup(
+    tab,
+    early_backup.join("")
+      .replace(
+        `"shelf":1990`,
+        `"shelf":1890,"restraint":{"price":1890,"due":1990,"cost":1000,"max_rise":1000}`,
+      )
+      .replace(`"share":0}`, `"share":0},"max_rise":1000`),
+  )
+  paste_list(tab, "Roux;Wine 1;bouteille;9,95")
+  tab.click("Use 1 line")
+  expect in_wine(tab, "Wine 1", ".cost, .price, .why") == "9,95 €|18,90 €|Capped"
+}
+
 test "a backup that's damaged, or whose ladders go round in a circle, changes nothing" {
   set_time_limit(120s)
   (good, bad) = each(("[16,17]", "[16,17,16]"), (`"tax":2000`, `"tax":-1`), ("\{", ""))

@@ -238,7 +238,7 @@ test "shelved prices stay capped on the same costs, and rise again on a new one"
   expect risers(tab) == at_ten_percent
   tab.click("Morgon 2025")
   expect shown(tab, ".explanation") == [
-    "Capped, since it has had its rise for this cost. Without your limit, the price would be 21,50 €.",
+    "Capped, since it was shelved at this price, and its cost is no higher. Without your limit, the price would be 21,50 €.",
   ]
   tab.click("Close")
 

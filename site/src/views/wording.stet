@@ -33,7 +33,7 @@ pub fn explain(line: Line) -> Text {
     :held(ideal) => "Left as it is, since a move to {euros(ideal)} is too small for a new label."
     :capped(uncapped) =>
       "Capped by your limit on rises. Without it, the price would be {euros(uncapped)}."
-    :still_capped(uncapped) => "Capped, since it has had its rise for this cost. Without your limit, the price would be {euros(uncapped)}."
+    :still_capped(uncapped) => "Capped, since it was shelved at this price, and its cost is no higher. Without your limit, the price would be {euros(uncapped)}."
     :still_held => "Left as it is, since it was held at this cost when the prices were shelved."
     :past_limit(limit, none) => "Above its limit of {euros(limit)}, since no ending within that keeps the minimum margin, which needs {euros(line.floor)}."
     :past_limit(limit, some(lower)) => "Above its limit of {euros(limit)}, since no ending within that keeps its gap over {lower.title()} on its ladder."
