@@ -30,8 +30,9 @@ run or paste that finishes. Each rule says where its proof stops. Bold in later 
 emphasis.
 
 The proofs take a wine's cost and today's price as the page has them. Guessing what a pasted column
-holds is only tested, and a wrong guess can give a price that loses money, so check the columns before
-you use a list. [REVIEWS.md](REVIEWS.md) has headings that are known to be misread.
+holds is only tested, and a misread list can give a price that loses money. So before you use one,
+check its columns and the cost and format that each line gets. [Limits](#limits) has the layouts that
+are known to be misread.
 
 ### Prices
 
@@ -49,8 +50,8 @@ The main claims are in [pricing.stet](site/src/rules/pricing.stet),
   - **Each lock that's named is in the way.** It's at the top of a step that's broken, and no prices
     could mend that step while keeping the margins, the locks and the steps that end at no lock. The
     lowest price that's given for the wine beneath it is right, and so is the wine that it's put down to.
-  - Ladders that contradict each other are refused, which is checked on every change. That no others
-    are refused is only tested.
+  - Ladders that contradict each other are refused, which is checked on every change. That no other
+    set of ladders is refused is only tested, and adding a wine to one can be: see "Limits".
 - **A price follows the steps.** Each step works on what the one before it left, and the endings step
   takes the closest ending, or the next one up if you chose that. "Raise by at most" can cap the price
   that these points give, or keep today's in its place, as "Rises" says below.
@@ -76,8 +77,8 @@ ladders and locks hold under any limit.
 - **With no lock above it, a wine that would go above its limit takes the highest ending within it,** if
   that's high enough for its margin and ladders. **If today's price is high enough too, it keeps that
   instead when the ending is no higher, the rise to it is trivial, the wine is held, or the page
-  remembers shelving it in place of that rise.** Under a lock, or if no ending at all is within the limit, which
-  price it takes is only tested.
+  remembers shelving it in place of that rise.** Under a lock, or if no ending at all is within the
+  limit, which price it takes is only tested.
 - **An unlocked wine only goes above its limit if today's price, and every ending beneath its new one,
   is too low for its margin or a wine beneath it.**
 - **A limit makes no price higher than it is with the field empty,** unless your last shelving kept
@@ -86,9 +87,9 @@ ladders and locks hold under any limit.
   beneath it.
 - **A wine that you shelve as "Capped" only rises again if** today's price changes, you raise or empty
   the limit, its minimum margin, a ladder or its own lock needs that, or its cost per bottle or the
-  price that the steps and ladders ask for is higher than at that shelving. **No paste, and no later
-  shelving that leaves its price alone, makes it forget.** That the wine's sheet, a merge, a reload and a
-  backup keep that memory is only tested, as is that the wine does rise for one of those reasons.
+  price that the steps and ladders ask for is higher than at that shelving. **No paste or later
+  shelving makes it forget, so long as today's price stays and the limit is no higher.** That a reload
+  and a backup keep that memory is only tested, as is that the wine does rise for one of those reasons.
 
 ### Pasting
 
@@ -192,8 +193,9 @@ The brief leaves these open.
   marked "To check" with both figures, each time that it's pasted. A bottle's cost is always used
   before one that doesn't say what it's for.
 - A line that's ambiguous, such as "1,234" or a case with no count, is left out with the reason. So is
-  one whose cost says "TTC", or whose shelf price says "HT". A cost that looks like a bottle's taken
-  for a case's is marked to check.
+  one whose cost says "TTC", or whose shelf price says "HT". A new or changed line is marked
+  "To check" if a bottle costs under 2 €, or its shelf price is under 1,25 times that cost or over six
+  times it.
 
 ## The limit on rises
 
@@ -307,9 +309,9 @@ What each column holds is guessed from its heading, and you can change any of th
   - Under any other heading, such as "Prix HT du colis", "Bouteille" or "Magnum" is one bottle.
 - **Cells may be set apart by tabs, semicolons, commas or runs of spaces.** With spaces, a line that
   has an empty cell is read by where its cells stand, and is left out if the lines don't line up. A
-  "-" is an empty cell, and a ditto mark or "idem" is the cell above.
+  "-" is an empty cell, and a ditto mark or "idem" is the cell above, except as "Limits" says.
 - **A paste is read by its first headings.** They may come again, as on a new page. Lines under other
-  headings are left out, to be pasted by themselves. So are lines under a title that's just a format,
+  headings are left out, to be pasted by themselves. So are lines under a row that's just a format,
   such as "MAGNUMS", unless they give a format other than 75 cl or a title "Bouteilles" comes between.
   - A row that has a count of bottles in the pack's column is a wine, and never other headings. If its
     cost is words, such as "Prix à venir", it alone is left out. The first headings may still have a
@@ -326,14 +328,45 @@ What each column holds is guessed from its heading, and you can change any of th
   note names that column. Set it to "Wine" to make it part of the name. The same goes for a vintage
   that isn't a four-digit year. Only the lines of one list are compared.
 
-### Limits
+## Limits
 
+These lists give a wine the wrong cost. The line is marked "To check" if that's far enough from the
+cost that it replaces, so a smaller mistake, or one in a new wine, may have no mark.
+
+- A price with tax is taken for a cost if its heading says "TVA incluse" or "inc VAT", and not "TTC".
+  Set it to "Ignore".
+- "Marge HT bouteille" is taken for the cost, ahead of "Prix d'achat HT". Set it to "Ignore".
+- A second row of headings, such as "37,5 cl;75 cl;150 cl" or "TTC", is passed over, and the wines
+  beneath it are still used. Make the two rows one.
+- A ditto mark is read as an empty cell after a line that has no figure or after repeated headings, and
+  a curly one isn't known. In the format's column that means 75 cl, as does a merged cell. Write the
+  format on each line.
+- Two ditto marks on one line can move its later cells a column to the left. Write "idem" instead.
+- A format's title isn't noticed if its row has the grower's name too, or more words, as in
+  "NOS MAGNUMS". Give each line its format.
+- In a "Format" column that's in liters, 3 is read as a case of three bottles. Head it "Format (L)".
+- Volumes with no unit are passed over under a heading such as "Cont.". Set it to "Bottle volume".
+- A number of cases is taken for the pack if its heading also has "par", "/" or a word for bottles, as
+  "Nb colis (6 bouteilles)" does. Set it to "Ignore".
+
+These are its other known limits.
+
+- "Cuvée Magnum Opus" is read as a magnum of "Cuvée Opus".
+- A 3 L bag-in-box is labelled "Jeroboam".
+- A page's footer, such as "Domaine Roux;Tarif 2027;Page 1", can be taken for other headings, which
+  leaves out the lines beneath it. Take it out.
+- A title that stands in the grower's column, such as "CRUS", becomes the grower of the lines beneath
+  it that name none.
 - A second list whose headings have a count in the pack's column, such as "Carton de 6", isn't
   noticed, so its lines are read by the first list's headings. Paste it by itself.
 - A "Prix à venir" line with no count, whose pack is empty or just "75 cl", can be taken for other
   headings. The lines beneath it are then shown as left out. Take that line out.
 - In a list with "Prix HT carton", choosing "Case of 6" also applies to a "Magnum" line, even one that
   only has a bottle's cost. Write "1 magnum" for a single one.
+- A wine that's locked low can be refused a place on a second ladder, though one would fit. Unlock it
+  while you add it.
+- Earlier versions only remembered a capped price if the next run would have moved it. Any other that
+  they shelved can still rise, until it's shelved as "Capped" again.
 
 ## The code
 

@@ -1,5 +1,10 @@
 # Reviews
 
+Each review is as it was written. Since then, bugs 1, 2, 3, 5 and 6 of the first have been fixed, and
+bug 6 of the second. A cost with no grower is now left out, and a cheaper cost no longer raises a capped
+price. The owner has kept the page as it is on the other questions. "Limits" in [README.md](README.md)
+has the bugs that remain.
+
 ## 9 January 2027, at fc2878b
 
 I read the rules, the paste code and the views, and drove the page in Chromium. I tried limits with
