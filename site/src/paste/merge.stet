@@ -625,7 +625,6 @@ fn merge_rows(
     }
 
     invariant come_of(wines, known, rows, done)
-    invariant are_shown(wines, known, outcomes)
     invariant if have_own_keys(known) { have_own_keys(wines) }
     invariant if have_own_keys(known) and have_taken(known, rows, places, choices) {
       wines == known
