@@ -38,6 +38,7 @@ test "a restraint goes with the shelf price that it's about" {
   expect combined(restrained, bottle(2, 900)).restraint == restraint
   expect combined(bottle(2, 900), restrained).restraint == restraint
   expect combined(restrained, Wine { ..bottle(2, 900), shelf: 1600 }).restraint is none
+  expect combined(restrained, Wine { ..bottle(2, 900), shelf: 1500 }).restraint == restraint
 }
 
 fn links_after(double: Name, kept: Name, links: [NameLink] = []) -> List<NameLink> {
