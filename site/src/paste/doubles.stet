@@ -98,6 +98,15 @@ fn combined(double: Wine, kept: Wine) -> Wine {
   claim (covers(result.cost, kept.cost) and covers(result.cost, double.cost))
     or (wine_name(double).vintage() is some(a) and wine_name(kept).vintage() is some(b) and a != b)
 
+  // If either was shelved under a limit at the price that stays, it's remembered for that cost.
+  claim every either in [double, kept] {
+    if either.restraint is some(theirs)
+        and either.shelf == theirs.price
+        and result.shelf == theirs.price {
+      result.restraint is some(ours) and ours.price == theirs.price and ours.cost >= theirs.cost
+    }
+  }
+
   var wine = Wine {
     ..kept,
     shelf: kept.shelf else double.shelf,
