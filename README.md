@@ -226,7 +226,8 @@ Your brief has three promises that a limit could break. Each is kept, and the li
     asked-for prices that has to be passed, and the last of those limits.
   - A wine that was "Held" above a capped one isn't cut by the next run either. It is once its cost, or
     the price that's asked for, changes.
-  - A merged wine remembers this if the wine whose shelf price it has did.
+  - A merged wine remembers this if either wine did, at the shelf price that it has. If both did, it
+    remembers the one with the dearer cost.
 
 ## Links and merges
 

@@ -107,16 +107,18 @@ fn combined(double: Wine, kept: Wine) -> Wine {
     }
   }
 
+  shelf = kept.shelf else double.shelf
+  restraints = [kept, double].filter_map(it => it.restraint).filter(it => shelf == it.price)
   var wine = Wine {
     ..kept,
-    shelf: kept.shelf else double.shelf,
+    shelf,
     // Remembering the double's pasted price keeps its list from replacing hers, if it comes again.
     pasted_shelf: if kept.shelf is none {
       double.pasted_shelf else kept.pasted_shelf
     } else {
       kept.pasted_shelf else double.pasted_shelf
     },
-    restraint: if kept.shelf is none { double.restraint } else { kept.restraint },
+    restraint: restraints.max_by(it => it.cost),
     lock: kept.lock else double.lock,
     min_margin: kept.min_margin else double.min_margin,
   }
