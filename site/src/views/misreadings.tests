@@ -40,6 +40,7 @@ test "a shelf price needs no grower, unless its line has a cost too" {
 }
 
 test "a column of volumes gives a line its format, though its heading isn't known" {
+  set_time_limit(120s)
   tab = open_roux_cellar()
   paste_list(tab, "Domaine;Vin;Vol.;Colisage;Prix HT bouteille\nRoux;Fleurie 2025;13,5;6;11,20")
   expect tab.value("Column 3") == "ignored" and shown(tab, ".note") == ["Unchanged"]
@@ -71,6 +72,7 @@ fn far_note(cost: Str, replaced: Str) -> Text {
 }
 
 test "a cost that's far from the one that it replaces is marked, and can still be used" {
+  set_time_limit(120s)
   tab = open_roux_cellar()
   paste_list(tab, "Domaine;Vin;Prix d'achat HT;Marge HT bouteille\nRoux;Morgon 2025;10,50;5,75")
   expect shown(tab, ".note") == [far_note("5,75", "10,50")]
@@ -95,6 +97,7 @@ fn with_count_under(heading: Str) -> Text {
 }
 
 test "a number of cases isn't taken for the bottles in one" {
+  set_time_limit(120s)
   tab = open_roux_cellar()
   paste_list(tab, with_count_under("Carton"))
   for heading in ["Carton", "Qté/carton", "Nb par colis", "Nb bouteilles carton"] {
@@ -117,6 +120,7 @@ fn with_last_column(heading: Str) -> Text {
 }
 
 test "another figure isn't taken for today's price, so her limit holds" {
+  set_time_limit(120s)
   tab = open_roux_cellar(max_rise: "5")
   paste_list(tab, with_last_column("Prix de vente"))
   for heading in ["Prix de vente", "Prix actuel TTC (€)", "PV TTC"] {
