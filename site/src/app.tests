@@ -1,5 +1,5 @@
 import test_tabs { css }
-import ./helpers { in_wine, open_page, paste_pack_costs, shown }
+import ./helpers { in_wine, open_page, paste_and_answer, shown }
 
 with test_tabs
 
@@ -66,7 +66,7 @@ test "a cellar of 1,500 wines is priced, down to its last label" {
   rows =
     List.filled_by(1500, i => "Domaine {i % 150};Cuvée {i};carton de 6;{60 + i % 2 * 60};20,50")
   tab = open_page()
-  paste_pack_costs(tab, rows.join("\n"))
+  paste_and_answer(tab, rows.join("\n"))
   tab.type("Column 5", "Today's shelf price")
   tab.click("Use 1,500 lines")
 

@@ -27,34 +27,53 @@ pub fn open_page() -> BrowserTab {
   tab
 }
 
+// Opens the dialog and pastes the list, but doesn't use it.
 pub fn paste_list(tab: BrowserTab, list: Str) {
   tab.click("Paste costs")
   tab.paste("The list", list)
 }
 
 // Pastes a list that doesn't say what its costs are for, and answers that they're the packs'.
-pub fn paste_pack_costs(tab: BrowserTab, list: Str) {
+pub fn paste_and_answer(tab: BrowserTab, list: Str) {
   paste_list(tab, list)
   tab.click("The pack")
 }
 
-pub fn open_labels(tab: BrowserTab) { tab.click(css("[role=tab]", showing: "Labels")) }
+// A list replaces the example, unless this is done before it's used.
+pub fn keep_example(tab: BrowserTab) { tab.click("Clear the example wines first") }
 
-pub fn mark_shelved(tab: BrowserTab) {
-  open_labels(tab)
-  tab.click("Mark as shelved")
-  tab.click("Put them on the shelves")
+// Pastes a list that has headings, and uses every line beneath them.
+pub fn use_list(tab: BrowserTab, list: Str, keeps_example: Bool = false) {
+  paste_list(tab, list)
+  if keeps_example { keep_example(tab) }
+  tab.click("Use {(list.lines().size - 1).with_noun("line", "lines")}")
 }
 
-// Replaces the example with six wines of her own, whose prices don't move.
-pub fn open_her_cellar() -> BrowserTab {
+// Opens the page, with the list's wines in place of the example's.
+pub fn open_cellar(list: Str, max_rise: Str = "") -> BrowserTab {
   tab = open_page()
-  paste_list(tab, her_wines)
-  tab.click("Use 6 lines")
+  use_list(tab, list)
+  if not max_rise.is_empty() { enter(tab, "Raise by at most", max_rise) }
   tab
 }
 
-const her_wines = """
+// These two put headings over lines such as "Roux;Morgon 2025;6;10,50".
+pub fn by_bottle(lines: [Str]) -> Text {
+  "Domaine;Vin;Colisage;Prix HT bouteille\n{lines.join("\n")}"
+}
+
+pub fn by_case(lines: [Str]) -> Text { "Domaine;Vin;Colisage;Prix HT carton\n{lines.join("\n")}" }
+
+// With no limit, Morgon goes to 21,50 € and Fleurie to 22,50 €, and Gamay is held.
+pub const roux_wines = """
+  Domaine;Vin;Colisage;Prix HT carton;Prix actuel
+  Roux;Morgon 2025;6;63,00;19,50
+  Roux;Fleurie 2025;6;67,20;20,00
+  Roux;Gamay 2025;12;69,60;11,50
+  """
+
+// Two growers' wines, whose prices don't move.
+pub const her_wines = """
   Domaine;Vin;Colisage;Prix HT carton;Prix actuel
   Domaine Roux;Morgon 2024;6;58,20;19,50
   Domaine Roux;Morgon Vieilles Vignes 2023;6;72,00;23,90
@@ -64,35 +83,21 @@ const her_wines = """
   Domaine Faure;Cornas;6;156,00;48,00
   """
 
-// Replaces the example with three wines. With no limit, Morgon goes to 21,50 € and Fleurie to
-// 22,50 €, and Gamay is held.
-pub fn open_roux_cellar(max_rise: Str = "") -> BrowserTab {
-  tab = open_page()
-  paste_list(tab, roux_wines)
-  tab.click("Use 3 lines")
-  if not max_rise.is_empty() { enter(tab, "Raise by at most", max_rise) }
-  tab
-}
+// Two of `her_wines` at a bottle's cost, as their grower spells them.
+pub const roux_list = ["Dom. Roux;Morgon 2025;6;10,50", "Dom. Roux;Morgon VV 2024;6;12,00"]
 
-const roux_wines = """
-  Domaine;Vin;Colisage;Prix HT carton;Prix actuel
-  Roux;Morgon 2025;6;63,00;19,50
-  Roux;Fleurie 2025;6;67,20;20,00
-  Roux;Gamay 2025;12;69,60;11,50
-  """
+pub fn open_labels(tab: BrowserTab) { tab.click(css("[role=tab]", showing: "Labels")) }
 
-// Pastes lines that give a bottle's cost, and keeps the example if it's there.
-pub fn paste_bottle_costs(tab: BrowserTab, lines: [Str]) {
-  paste_list(tab, "Domaine;Vin;Colisage;Prix HT bouteille\n{lines.join("\n")}")
-  if tab.is_visible("Clear the example wines first") { tab.click("Clear the example wines first") }
+pub fn mark_shelved(tab: BrowserTab) {
+  open_labels(tab)
+  tab.click("Mark as shelved")
+  tab.click("Put them on the shelves")
 }
 
 pub fn pick(tab: BrowserTab, field: Str, option: Str) {
   tab.click(field)
   tab.click(css("[role=option]", text: option))
 }
-
-pub const roux_list = ["Dom. Roux;Morgon 2025;6;10,50", "Dom. Roux;Morgon VV 2024;6;12,00"]
 
 pub fn download_backup(tab: BrowserTab) -> Text {
   tab.click("Backups")

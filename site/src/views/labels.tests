@@ -1,5 +1,5 @@
 import test_tabs { css }
-import ../helpers { enter, mark_shelved, open_labels, open_page, paste_pack_costs, price_of, shown }
+import ../helpers { enter, mark_shelved, open_labels, open_page, paste_and_answer, shown }
 
 with test_tabs
 
@@ -44,18 +44,18 @@ const headings = "Domaine;Vin;Colisage;Prix HT;Prix actuel"
 test "once the prices are shelved, the same list moves nothing" {
   list = "{headings}\nRoux;Fleurie;12;120;17,90\nRoux;Chénas;6;51;15"
   tab = open_page()
-  paste_pack_costs(tab, list)
+  paste_and_answer(tab, list)
   tab.click("Use 2 lines")
   mark_shelved(tab)
   expect tab.is_visible("No price moves")
 
-  paste_pack_costs(tab, list)
+  paste_and_answer(tab, list)
   expect shown(tab, ".tally") == ["2 unchanged"]
   tab.click("Use 2 lines")
   tab.reload()
   expect shown(tab, ".today, .price") == ["17,50 €", "17,50 €", "20,50 €", "20,50 €"]
 
-  paste_pack_costs(tab, list)
+  paste_and_answer(tab, list)
   tab.click("Go back to this list's shelf prices")
   tab.click("Use 2 lines")
   expect shown(tab, ".today") == ["15,00 €", "17,90 €"]
@@ -65,7 +65,7 @@ test "once the prices are shelved, her own list and then the grower's again move
   tab = open_page()
   for is_again in [false, true] {
     for list in ["{headings}\nRoux;Fleurie;6;60;17,90", "Roux;Fleurie;6;66"] {
-      paste_pack_costs(tab, list)
+      paste_and_answer(tab, list)
       tab.click("Use 1 line")
     }
 

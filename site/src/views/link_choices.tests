@@ -1,14 +1,14 @@
 import test_tabs { css }
 import ../helpers {
-  in_wine, open_her_cellar, open_labels, open_page, paste_bottle_costs, pick, price_of, roux_list,
-  shown,
+  by_bottle, her_wines, in_wine, keep_example, open_cellar, open_labels, open_page, paste_list,
+  pick, price_of, roux_list, shown,
 }
 
 with test_tabs
 
 test "a grower is linked once for all his lines, and that's saved and undone with the paste" {
-  tab = open_her_cellar()
-  paste_bottle_costs(tab, ["Roux;Morgon 2025;6;10,50", "ROUX;Fleurie 2025;6;11,00"])
+  tab = open_cellar(her_wines)
+  paste_list(tab, by_bottle(["Roux;Morgon 2025;6;10,50", "ROUX;Fleurie 2025;6;11,00"]))
   pick(tab, "Link Roux to one of my growers", "Domaine Faure")
   tab.click("Unlink Roux")
   expect shown(tab, ".grower-link .said") == ["“Roux” isn't one of your growers."]
@@ -20,14 +20,15 @@ test "a grower is linked once for all his lines, and that's saved and undone wit
   is_undone = each(false, true)
   if is_undone { tab.click("Undo") }
   tab.reload()
-  paste_bottle_costs(tab, ["Roux;Chénas 2023;6;10,00"])
+  paste_list(tab, by_bottle(["Roux;Chénas 2023;6;10,00"]))
   expect shown(tab, ".tally") == [if is_undone { "1 to check" } else { "1 unchanged" }]
   expect tab.is_visible("“Roux” is read as Domaine Roux.") == not is_undone
 }
 
 test "a link isn't saved if its grower is gone from the list, or the example that it led to is" {
   tab = open_page()
-  paste_bottle_costs(tab, ["Lenoir;Brut;6;21,00", "Champagne Lenoir-Vasseur;Rosé;6;22,00"])
+  paste_list(tab, by_bottle(["Lenoir;Brut;6;21,00", "Champagne Lenoir-Vasseur;Rosé;6;22,00"]))
+  keep_example(tab)
   pick(tab, "Link Lenoir to one of my growers", "Champagne Lenoir-Vasseur")
   if each(false, true) {
     tab.click("Clear the example wines first")
@@ -41,8 +42,8 @@ test "a link isn't saved if its grower is gone from the list, or the example tha
 
 test "a list of many growers has them in pages" {
   lines = List.filled_by(7, at => "Mas {at};Rouge;6;9,00")
-  tab = open_her_cellar()
-  paste_bottle_costs(tab, [lines.join("\n")])
+  tab = open_cellar(her_wines)
+  paste_list(tab, by_bottle([lines.join("\n")]))
   tab.click(css("[aria-label='Pages of growers'] button", text: "2"))
   pick(tab, "Link Mas 6 to one of my growers", "Domaine Roux")
   expect shown(tab, ".grower-link .said")
@@ -50,11 +51,11 @@ test "a list of many growers has them in pages" {
 }
 
 test "two lines that she links to one wine are repeats, and the dearer is used" {
-  tab = open_her_cellar()
-  paste_bottle_costs(tab, [
+  tab = open_cellar(her_wines)
+  paste_list(tab, by_bottle([
     "Domaine Roux;Chénas Rouge 2023;6;10,00",
     "Domaine Roux;Chénas Rosé 2023;6;11,50",
-  ])
+  ]))
   expect shown(tab, ".note") == ["New", "New"] and tab.count(css(".said")) == 0
   pick(tab, "Link Chénas Rouge 2023 to one of my wines", "Chénas 2023")
   expect shown(tab, ".tally") == ["1 new, 1 unchanged"]
@@ -71,17 +72,18 @@ test "two lines that she links to one wine are repeats, and the dearer is used" 
 }
 
 test "a magnum, or a line with no vintage, can't be linked to her bottle of Morgon 2024" {
-  tab = open_her_cellar()
-  paste_bottle_costs(tab, [
+  tab = open_cellar(her_wines)
+  paste_list(tab, by_bottle([
     "Domaine Roux;Morgon Rouge 2024;1 magnum;21,50",
     "Domaine Roux;Morgon Rouge;6;9,70",
-  ])
+  ]))
   expect shown(tab, ".note") == ["New", "New"] and tab.count(css(".wine-link")) == 0
 }
 
 test "a linked wine keeps its lock and ladder, and a linked grower's new wine pays his freight" {
   tab = open_page()
-  paste_bottle_costs(tab, ["Lenoir;Brut Rés.;6;21,00", "Lenoir;Blanc de Blancs;6;24,00"])
+  paste_list(tab, by_bottle(["Lenoir;Brut Rés.;6;21,00", "Lenoir;Blanc de Blancs;6;24,00"]))
+  keep_example(tab)
   expect shown(tab, ".said, .note") == ["“Lenoir” isn't one of your growers.", "New", "New"]
   pick(tab, "Link Lenoir to one of my growers", "Champagne Lenoir-Vasseur")
   pick(tab, "Link Brut Rés. to one of my wines", "Brut Réserve")
@@ -97,24 +99,24 @@ test "a linked wine keeps its lock and ladder, and a linked grower's new wine pa
 
 test "she can change her mind about a remembered link, which is forgotten once the list is used" {
   list = ["Domaine Roux;Les Charmes 2024;6;9,70"]
-  tab = open_her_cellar()
-  paste_bottle_costs(tab, list)
+  tab = open_cellar(her_wines)
+  paste_list(tab, by_bottle(list))
   pick(tab, "Link Les Charmes 2024 to one of my wines", "Morgon 2024")
   tab.click("Use 1 line")
 
-  paste_bottle_costs(tab, list)
+  paste_list(tab, by_bottle(list))
   tab.click("Unlink Les Charmes 2024")
   expect shown(tab, ".note") == ["New"]
   pick(tab, "Link Les Charmes 2024 to one of my wines", "Chénas 2023")
   tab.click("Use 1 line")
 
-  paste_bottle_costs(tab, list)
+  paste_list(tab, by_bottle(list))
   expect shown(tab, ".note, .said") == ["Unchanged", "“Les Charmes 2024” is read as Chénas 2024."]
 }
 
 test "a suggestion that she doesn't accept links nothing" {
-  tab = open_her_cellar()
-  paste_bottle_costs(tab, roux_list)
+  tab = open_cellar(her_wines)
+  paste_list(tab, by_bottle(roux_list))
   expect shown(tab, ".suggestion, .note") == ["Link to Domaine Roux", "To check", "To check"]
   tab.click("Use 2 lines")
   expect tab.has_text(css(".toasts"), "The list is in: 2 new.")
@@ -123,8 +125,8 @@ test "a suggestion that she doesn't accept links nothing" {
 }
 
 test "one click accepts a grower's suggestion and those that follow from it" {
-  tab = open_her_cellar()
-  paste_bottle_costs(tab, roux_list)
+  tab = open_cellar(her_wines)
+  paste_list(tab, by_bottle(roux_list))
   if each(true, false) {
     tab.click("Accept all suggestions")
   } else {
@@ -142,13 +144,13 @@ test "one click accepts a grower's suggestion and those that follow from it" {
 }
 
 test "suggestions see through colours and St, and leave a new wine for her to add or not" {
-  tab = open_her_cellar()
-  paste_bottle_costs(tab, [
+  tab = open_cellar(her_wines)
+  paste_list(tab, by_bottle([
     "Domaine Faure;St Joseph Rouge 2024;6;17,50",
     "Domaine Faure;St Joseph Blanc 2024;6;16,00",
     "Domaine Faure;Cornas Rouge 2022;6;30,00",
     "Domaine Faure;St Péray Blanc 2025;6;13,00",
-  ])
+  ]))
   adds_wines = each(true, false)
   if not adds_wines {
     tab.click("Add wines that I don't have")
@@ -171,9 +173,9 @@ test "suggestions see through colours and St, and leave a new wine for her to ad
 }
 
 test "on a phone, the notes and the choices have the preview's whole width" {
-  tab = open_her_cellar()
+  tab = open_cellar(her_wines)
   tab.resize(360, 740)
-  paste_bottle_costs(tab, [roux_list[0], "Domaine Faure;St Joseph Rouge 2024;6;17,50"])
+  paste_list(tab, by_bottle([roux_list[0], "Domaine Faure;St Joseph Rouge 2024;6;17,50"]))
   expect shown(tab, ".wine-link")[0] == "“Dom. Roux” may be your Domaine Roux. Link him above."
   whole = tab.bounding_box("The list").width
   boxes = tab.bounding_boxes(css(".happens, .choice"))

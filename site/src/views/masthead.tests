@@ -1,7 +1,7 @@
 import test_tabs { css }
 import ../helpers {
-  download_backup, enter, in_wine, open_backup, open_page, paste_list, paste_pack_costs, price_of,
-  shown,
+  download_backup, enter, in_wine, keep_example, open_backup, open_page, paste_and_answer,
+  paste_list, price_of, shown,
 }
 
 with test_tabs
@@ -95,12 +95,12 @@ test "the example can be had again once the cellar is empty" {
 
 test "her own freight outlasts an emptied cellar, and finds its grower again" {
   tab = open_page()
-  paste_pack_costs(tab, "Roux;Fleurie;12;120")
-  tab.click("Clear the example wines first")
+  paste_and_answer(tab, "Roux;Fleurie;12;120")
+  keep_example(tab)
   tab.click("Use 1 line")
   tab.click("Backups")
   tab.click("Remove all wines")
-  paste_pack_costs(tab, "CHAMPAGNE LENOIR VASSEUR;Brut;6;120")
+  paste_and_answer(tab, "CHAMPAGNE LENOIR VASSEUR;Brut;6;120")
   tab.click("Use 1 line")
 
   // That's 20 € for the wine, 0,45 € of carriage and 0,60 € for its carton.

@@ -1,13 +1,13 @@
 // Lists that are easy to misread, each pasted over wines that she already has.
 import test_tabs { css }
-import ../helpers { in_wine, open_roux_cellar, paste_list, price_of, shown }
+import ../helpers { in_wine, open_cellar, paste_list, price_of, roux_wines, shown }
 
 with test_tabs
 
 const no_grower = "Left out It has no grower. Give one above."
 
 test "a cost with no grower waits for one, and never reaches another grower's wine" {
-  tab = open_roux_cellar()
+  tab = open_cellar(roux_wines)
   paste_list(tab, "Vin;Colisage;Prix HT carton\nFAURE;;\nMorgon 2025;6;39,00")
   expect shown(tab, ".note") == ["Left out It has no cost or price.", no_grower]
   expect tab.is_disabled("Use 0 lines")
@@ -30,7 +30,7 @@ test "a cost with no grower waits for one, and never reaches another grower's wi
 }
 
 test "a shelf price needs no grower, unless its line has a cost too" {
-  tab = open_roux_cellar()
+  tab = open_cellar(roux_wines)
   paste_list(tab, "Vin;Prix HT magnum;Prix actuel\nMorgon 2025;21,50;19,90")
   expect shown(tab, ".note") == [no_grower, no_grower]
 
@@ -41,7 +41,7 @@ test "a shelf price needs no grower, unless its line has a cost too" {
 
 test "a column of volumes gives a line its format, though its heading isn't known" {
   set_time_limit(120s)
-  tab = open_roux_cellar()
+  tab = open_cellar(roux_wines)
   paste_list(tab, "Domaine;Vin;Vol.;Colisage;Prix HT bouteille\nRoux;Fleurie 2025;13,5;6;11,20")
   expect tab.value("Column 3") == "ignored" and shown(tab, ".note") == ["Unchanged"]
   for heading in ["Vol.", "Taille", "Cont."] {
@@ -59,7 +59,7 @@ test "a column of volumes gives a line its format, though its heading isn't know
 }
 
 test "“Prix HT Mg” is a magnum's cost" {
-  tab = open_roux_cellar()
+  tab = open_cellar(roux_wines)
   paste_list(tab, "Domaine;Vin;Colisage;Prix HT Mg\nRoux;Fleurie 2025;6;21,50")
   expect shown(tab, ".note") == ["New"]
   tab.click("Use 1 line")
@@ -73,7 +73,7 @@ fn far_note(cost: Str, replaced: Str) -> Text {
 
 test "a cost that's far from the one that it replaces is marked, and can still be used" {
   set_time_limit(120s)
-  tab = open_roux_cellar()
+  tab = open_cellar(roux_wines)
   paste_list(tab, "Domaine;Vin;Prix d'achat HT;Marge HT bouteille\nRoux;Morgon 2025;10,50;5,75")
   expect shown(tab, ".note") == [far_note("5,75", "10,50")]
 
@@ -98,7 +98,7 @@ fn with_count_under(heading: Str) -> Text {
 
 test "a number of cases isn't taken for the bottles in one" {
   set_time_limit(120s)
-  tab = open_roux_cellar()
+  tab = open_cellar(roux_wines)
   paste_list(tab, with_count_under("Carton"))
   for heading in ["Carton", "Qté/carton", "Nb par colis", "Nb bouteilles carton"] {
     tab.type("The list", with_count_under(heading))
@@ -121,7 +121,7 @@ fn with_last_column(heading: Str) -> Text {
 
 test "another figure isn't taken for today's price, so her limit holds" {
   set_time_limit(120s)
-  tab = open_roux_cellar(max_rise: "5")
+  tab = open_cellar(roux_wines, max_rise: "5")
   paste_list(tab, with_last_column("Prix de vente"))
   for heading in ["Prix de vente", "Prix actuel TTC (€)", "PV TTC"] {
     tab.type("The list", with_last_column(heading))
@@ -145,7 +145,7 @@ test "another figure isn't taken for today's price, so her limit holds" {
 }
 
 test "with no headings, a case's cost isn't taken for today's price" {
-  tab = open_roux_cellar(max_rise: "5")
+  tab = open_cellar(roux_wines, max_rise: "5")
   paste_list(tab, "Roux;Morgon 2025;6;10,50;63,00\nRoux;Fleurie 2025;6;11,20;67,20")
   tab.click("A bottle")
   expect tab.value("Column 5") == "ignored" and shown(tab, ".note") == ["Unchanged", "Unchanged"]

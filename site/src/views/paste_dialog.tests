@@ -1,7 +1,7 @@
 import test_tabs { BrowserTab, css }
 import ../helpers {
-  in_wine, mark_shelved, open_her_cellar, open_labels, open_page, paste_bottle_costs, paste_list,
-  paste_pack_costs, price_of, shown,
+  by_bottle, her_wines, in_wine, keep_example, mark_shelved, open_cellar, open_labels, open_page,
+  paste_and_answer, paste_list, price_of, shown,
 }
 
 with test_tabs
@@ -24,8 +24,8 @@ test "the example list is previewed, and its new vintage keeps its place on the 
 
 test "a locked wine's new vintage keeps its lock and its ladder, through a reload" {
   tab = open_page()
-  paste_pack_costs(tab, "Domaine Anne Delorge;Chablis Vieilles Vignes 2024;6;90")
-  tab.click("Clear the example wines first")
+  paste_and_answer(tab, "Domaine Anne Delorge;Chablis Vieilles Vignes 2024;6;90")
+  keep_example(tab)
   tab.click("Use 1 line")
   tab.reload()
   expect tab.count(css(".price")) == 18
@@ -35,7 +35,7 @@ test "a locked wine's new vintage keeps its lock and its ladder, through a reloa
 
 test "her own list replaces the example, and one Undo brings that back" {
   tab = open_page()
-  paste_pack_costs(tab, "Roux\tFleurie\tcase of twelve\t120\t17,90\nRoux\tFleurie\tmagnum\t21,10\t")
+  paste_and_answer(tab, "Roux\tFleurie\tcase of twelve\t120\t17,90\nRoux\tFleurie\tmagnum\t21,10\t")
   tab.type("Column 5", "Today's shelf price")
   tab.click("Use 2 lines")
 
@@ -49,7 +49,7 @@ test "her own list replaces the example, and one Undo brings that back" {
 
 test "a second list adds to her own wines, and never clears them" {
   tab = open_page()
-  paste_pack_costs(tab, "Roux;Fleurie;12;120")
+  paste_and_answer(tab, "Roux;Fleurie;12;120")
   tab.click("Use 1 line")
   tab.click("Paste costs")
   expect tab.value("The list") == ""
@@ -74,7 +74,7 @@ test "a list that leaves things unsaid is asked about, and not guessed at" {
   tab.press("escape")
   tab.click("Paste costs")
   tab.type("The list", "Tarif 2027\nVin;Prix\nFleurie;132")
-  tab.click("Clear the example wines first")
+  keep_example(tab)
   tab.click("Use 1 line")
   expect in_wine(tab, "Fleurie", ".cost") == "11,45 €"
   expect price_of(tab, "Collioure 2023") == "24,50 €"
@@ -82,7 +82,7 @@ test "a list that leaves things unsaid is asked about, and not guessed at" {
 
 test "costs per bottle that are read as costs per case are questioned" {
   tab = open_page()
-  paste_pack_costs(tab, "Domaine;Vin;Colisage;Prix HT\nRoux;Fleurie;6;9,70")
+  paste_and_answer(tab, "Domaine;Vin;Colisage;Prix HT\nRoux;Fleurie;6;9,70")
   expect shown(tab, ".note") == ["To check That's very cheap. Is the cost per bottle?"]
   tab.type("Column 4", "Cost per bottle")
   expect shown(tab, ".tally") == ["1 new"]
@@ -307,18 +307,11 @@ test "a corrected line's new shelf price is believed without asking" {
   expect shown(tab, ".today") == ["19,90 €"]
 }
 
-fn paste_into_example(tab: BrowserTab, list: Str) {
-  paste_list(tab, list)
-  tab.click("Clear the example wines first")
-}
-
 // The example has this wine on the shelf at 18,50 €.
 fn paste_advice() -> BrowserTab {
   tab = open_page()
-  paste_into_example(
-    tab,
-    "Domaine;Vin;Colisage;Prix HT carton;PVC\nClos Aubépin;Morgon 2024;6;63,00;21,50",
-  )
+  paste_list(tab, "Domaine;Vin;Colisage;Prix HT carton;PVC\nClos Aubépin;Morgon 2024;6;63,00;21,50")
+  keep_example(tab)
   tab
 }
 
@@ -370,7 +363,8 @@ const champagne_magnums = "Domaine;Vin;Prix HT magnum\nChampagne Lenoir-Vasseur;
 
 test "magnums that she buys by three are unchanged by the same cost for each" {
   tab = open_page()
-  paste_into_example(tab, "{champagne_magnums};42,00")
+  paste_list(tab, "{champagne_magnums};42,00")
+  keep_example(tab)
   expect shown(tab, ".note") == ["Unchanged"]
   tab.click("Use 1 line")
   expect price_of(tab, "Brut Tradition · Magnum") == "76,00 €"
@@ -378,7 +372,8 @@ test "magnums that she buys by three are unchanged by the same cost for each" {
 
 test "magnums that she buys by three still share their case's freight at a new cost" {
   tab = open_page()
-  paste_into_example(tab, "{champagne_magnums};45,00")
+  paste_list(tab, "{champagne_magnums};45,00")
+  keep_example(tab)
   tab.click("Use 1 line")
   expect in_wine(tab, "Brut Tradition · Magnum", ".wine small, .cost, .price")
     == "135,00 € / 3 × 1,5 L|47,10 €|81,00 €"
@@ -386,7 +381,8 @@ test "magnums that she buys by three still share their case's freight at a new c
 
 test "a line that says that its pack is one makes a wine a single bottle" {
   tab = open_page()
-  paste_into_example(tab, "Domaine;Vin;Colisage;Prix HT bouteille\nClos Aubépin;Morgon 2024;1;9,70")
+  paste_list(tab, "Domaine;Vin;Colisage;Prix HT bouteille\nClos Aubépin;Morgon 2024;1;9,70")
+  keep_example(tab)
   expect shown(tab, ".preview .name small") == ["Clos Aubépin, 9,70 € / bottle"]
 }
 
@@ -469,25 +465,25 @@ test "a pack's cost wins over a bottle's, and is marked to check if they're far 
 
 test "she can leave out the wines that she doesn't stock, for one list" {
   list = ["Domaine Roux;Morgon 2025;6;10,50", "Domaine Roux;Fleurie 2025;6;11,00"]
-  tab = open_her_cellar()
-  paste_bottle_costs(tab, list)
+  tab = open_cellar(her_wines)
+  paste_list(tab, by_bottle(list))
   expect shown(tab, ".tally") == ["1 new, 1 changed"]
   tab.click("Add wines that I don't have")
   expect shown(tab, ".note")[0] == "Left out You don't have this wine, so it isn't added."
   tab.click("Use 1 line")
   expect tab.count(css(".price")) == 6 and price_of(tab, "Morgon 2025") == "21,50 €"
 
-  paste_bottle_costs(tab, list)
+  paste_list(tab, by_bottle(list))
   expect tab.is_checked("Add wines that I don't have")
 }
 
 test "the preview names her wines that their grower's list has no cost for, which stay as they are" {
-  tab = open_her_cellar()
-  paste_bottle_costs(tab, ["Domaine Roux;Morgon 2025;6;10,50", "Petit;Fleurie 2025;6;11,00"])
+  tab = open_cellar(her_wines)
+  paste_list(tab, by_bottle(["Domaine Roux;Morgon 2025;6;10,50", "Petit;Fleurie 2025;6;11,00"]))
   expect shown(tab, ".missing li") == ["Domaine Roux: Morgon Vieilles Vignes 2023, Chénas 2023"]
   tab.click("Use 2 lines")
   expect in_wine(tab, "Chénas 2023", ".cost, .price") == "10,45 €|20,50 €"
 
-  paste_bottle_costs(tab, ["Petit;Fleurie 2025;6;11,00"])
+  paste_list(tab, by_bottle(["Petit;Fleurie 2025;6;11,00"]))
   expect tab.count(css(".missing")) == 0
 }

@@ -1,7 +1,7 @@
 import test_tabs { BrowserTab, css }
 import ../helpers {
-  download_backup, enter, in_wine, mark_shelved, open_backup, open_labels, open_page,
-  open_roux_cellar, paste_bottle_costs, paste_list, price_of, shown,
+  by_bottle, by_case, download_backup, enter, in_wine, mark_shelved, open_backup, open_cellar,
+  open_labels, open_page, price_of, roux_wines, shown, use_list,
 }
 
 with test_tabs
@@ -115,14 +115,6 @@ const spring_list = """
   Roux;Juliénas 2025;6;78,00;
   """
 
-fn open_limited(typed: Str) -> BrowserTab {
-  tab = open_page()
-  paste_list(tab, spring_list)
-  tab.click("Use 6 lines")
-  enter(tab, max_rise, typed)
-  tab
-}
-
 fn outcomes(tab: BrowserTab, wines: [Str]) -> List<Text> {
   wines.map(wine => in_wine(tab, wine, ".price, .why"))
 }
@@ -135,7 +127,7 @@ const at_ten_percent: List<Text> = ["20,90 €|Capped", "21,90 €|Capped", "26,
 
 test "a rise is capped at the highest ending within its limit, and no other price changes" {
   set_time_limit(120s)
-  tab = open_limited("")
+  tab = open_cellar(spring_list)
   cases: List<(Text, List<Text>)> = [
     ("", ["21,50 €", "22,50 €", "26,00 €"]),
     ("10", at_ten_percent),
@@ -156,7 +148,7 @@ test "a rise is capped at the highest ending within its limit, and no other pric
 }
 
 test "a capped price is the one in the figures, the filter, the sheet, the label and the list" {
-  tab = open_limited("10")
+  tab = open_cellar(spring_list, max_rise: "10")
 
   // Before tax the six prices come to 99,31 €, and the wines cost 62,40 €.
   expect shown(tab, ".figures dd")[..5]
@@ -181,7 +173,7 @@ test "a capped price is the one in the figures, the filter, the sheet, the label
 }
 
 test "a wine that's capped at today's price gets no label, and a lock isn't limited" {
-  tab = open_limited("5")
+  tab = open_cellar(spring_list, max_rise: "5")
   expect shown(tab, ".figures dd")[..3] == ["4 of 6", "2 up, 1 down, 1 new", "1 held"]
   open_labels(tab)
   expect shown(tab, ".label .name")
@@ -195,7 +187,7 @@ test "a wine that's capped at today's price gets no label, and a lock isn't limi
 }
 
 test "the limit turns down what isn't a percentage, and emptying it can be undone" {
-  tab = open_limited("10")
+  tab = open_cellar(spring_list, max_rise: "10")
   for typed in ["101", "-5", "abc", "100,01", "7,555"] {
     enter(tab, max_rise, typed)
     expect tab.value(max_rise) == "10"
@@ -212,10 +204,9 @@ test "the limit turns down what isn't a percentage, and emptying it can be undon
 }
 
 test "the limit outlasts a reload and a paste, and goes into a backup" {
-  tab = open_limited("10")
+  tab = open_cellar(spring_list, max_rise: "10")
   tab.reload()
-  paste_list(tab, spring_list)
-  tab.click("Use 6 lines")
+  use_list(tab, spring_list)
   expect tab.value(max_rise) == "10" and risers(tab) == at_ten_percent
   backup = download_backup(tab)
   tab.press("escape")
@@ -227,11 +218,10 @@ test "the limit outlasts a reload and a paste, and goes into a backup" {
 }
 
 test "shelved prices stay capped on the same costs, and rise again on a new one" {
-  tab = open_limited("10")
+  tab = open_cellar(spring_list, max_rise: "10")
   mark_shelved(tab)
   tab.reload()
-  paste_list(tab, spring_list)
-  tab.click("Use 6 lines")
+  use_list(tab, spring_list)
   open_labels(tab)
   expect tab.is_visible("No price moves")
   tab.click(css("[role=tab]", showing: "Prices"))
@@ -243,19 +233,13 @@ test "shelved prices stay capped on the same costs, and rise again on a new one"
   tab.click("Close")
 
   // Morgon's limit is now 22,99 €, and the steps ask for 23,90 €.
-  paste_bottle_costs(tab, ["Roux;Morgon 2026;6;12,00", "Roux;Fleurie 2026;6;11,20"])
-  tab.click("Use 2 lines")
+  use_list(tab, by_bottle(["Roux;Morgon 2026;6;12,00", "Roux;Fleurie 2026;6;11,20"]))
   expect outcomes(tab, ["Morgon 2026", "Fleurie 2026"]) == ["22,90 €|Capped", "21,90 €|Capped"]
 }
 
 fn shelve_and_return(tab: BrowserTab) {
   mark_shelved(tab)
   tab.click(css("[role=tab]", showing: "Prices"))
-}
-
-fn paste_case_cost(tab: BrowserTab, line: Str) {
-  paste_list(tab, "Domaine;Vin;Colisage;Prix HT carton\n{line}")
-  tab.click("Use 1 line")
 }
 
 fn click_in_sheet(tab: BrowserTab, wine: Str, button: Str) {
@@ -265,10 +249,10 @@ fn click_in_sheet(tab: BrowserTab, wine: Str, button: Str) {
 }
 
 test "a shelved price stays capped, though it was locked at a later shelving" {
-  tab = open_roux_cellar(max_rise: "10")
+  tab = open_cellar(roux_wines, max_rise: "10")
   shelve_and_return(tab)
   click_in_sheet(tab, "Morgon 2025", "Lock at today's price")
-  paste_case_cost(tab, "Faure;Cornas;6;156,00")
+  use_list(tab, by_case(["Faure;Cornas;6;156,00"]))
   shelve_and_return(tab)
   click_in_sheet(tab, "Morgon 2025", "Unlock")
   expect outcomes(tab, ["Morgon 2025"]) == ["20,90 €|Capped"]
@@ -277,7 +261,7 @@ test "a shelved price stays capped, though it was locked at a later shelving" {
 }
 
 test "a shelved price stays capped, though smaller changes are allowed" {
-  tab = open_roux_cellar(max_rise: "4")
+  tab = open_cellar(roux_wines, max_rise: "4")
   shelve_and_return(tab)
   enter(tab, "Skip changes under, in euros", "0,30")
   enter(tab, "Skip changes under, in percent", "1")
@@ -286,9 +270,9 @@ test "a shelved price stays capped, though smaller changes are allowed" {
 }
 
 test "a shelved price stays capped on a cheaper cost, until it's due a cut or the limit is emptied" {
-  tab = open_roux_cellar(max_rise: "10")
+  tab = open_cellar(roux_wines, max_rise: "10")
   shelve_and_return(tab)
-  paste_case_cost(tab, "Roux;Fleurie 2025;6;66,90")
+  use_list(tab, by_case(["Roux;Fleurie 2025;6;66,90"]))
   expect outcomes(tab, ["Fleurie 2025"]) == ["21,90 €|Capped"]
   tab.reload()
   expect outcomes(tab, ["Fleurie 2025"]) == ["21,90 €|Capped"]
@@ -296,9 +280,9 @@ test "a shelved price stays capped on a cheaper cost, until it's due a cut or th
   expect outcomes(tab, ["Fleurie 2025"]) == ["22,50 €"]
 
   enter(tab, max_rise, "10")
-  paste_case_cost(tab, "Roux;Fleurie 2025;6;67,80")
+  use_list(tab, by_case(["Roux;Fleurie 2025;6;67,80"]))
   expect outcomes(tab, ["Fleurie 2025"]) == ["22,90 €"]
-  paste_case_cost(tab, "Roux;Fleurie 2025;6;60,00")
+  use_list(tab, by_case(["Roux;Fleurie 2025;6;60,00"]))
   expect outcomes(tab, ["Fleurie 2025"]) == ["20,50 €"]
 }
 

@@ -1,14 +1,14 @@
 import test_tabs { BrowserTab, css }
 import ../helpers {
-  download_backup, enter, open_backup, open_her_cellar, open_page, paste_bottle_costs, price_of,
-  roux_list, shown,
+  by_bottle, download_backup, enter, her_wines, open_backup, open_cellar, open_page, paste_list,
+  price_of, roux_list, shown,
 }
 
 with test_tabs
 
 fn open_linked() -> BrowserTab {
-  tab = open_her_cellar()
-  paste_bottle_costs(tab, roux_list)
+  tab = open_cellar(her_wines)
+  paste_list(tab, by_bottle(roux_list))
   tab.click("Accept all suggestions")
   tab.click("Use 2 lines")
   tab
@@ -35,7 +35,7 @@ test "links outlast a reload and go into a backup, and serve other vintages unti
     tab.reload()
   }
 
-  paste_bottle_costs(tab, roux_list)
+  paste_list(tab, by_bottle(roux_list))
   expect shown(tab, ".note, .suggestion, .question") == ["Unchanged", "Unchanged"]
   headings = "Domaine;Vin;Colisage;Prix HT bouteille"
   tab.type("The list", "{headings}\nDom. Roux;Morgon VV 2022;6;11,00")
@@ -47,7 +47,7 @@ test "links outlast a reload and go into a backup, and serve other vintages unti
   tab.click("Morgon Vieilles Vignes 2025")
   tab.click("Forget Morgon VV")
   tab.click("Close")
-  paste_bottle_costs(tab, ["Dom. Roux;Morgon VV 2025;6;13,00"])
+  paste_list(tab, by_bottle(["Dom. Roux;Morgon VV 2025;6;13,00"]))
   expect shown(tab, ".note, .suggestion") == ["To check", "Link to Morgon Vieilles Vignes 2025"]
 }
 
@@ -74,11 +74,11 @@ test "a link goes with the last wine that it leads to" {
 }
 
 test "a cellar or a backup from before there were links opens with the same prices, and none" {
-  tab = open_her_cellar()
+  tab = open_cellar(her_wines)
   prices = shown(tab, ".wine button, .today, .price")
   earlier = saved(tab).replace(`,"links":[]`, "")
   expect not earlier.contains("links")
-  paste_bottle_costs(tab, roux_list)
+  paste_list(tab, by_bottle(roux_list))
   tab.click("Accept all suggestions")
   tab.click("Use 2 lines")
 

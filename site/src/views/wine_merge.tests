@@ -1,14 +1,7 @@
 import test_tabs { BrowserTab, css, in_row, wait }
-import ../helpers { in_wine, open_page, paste_bottle_costs, pick, shown }
+import ../helpers { by_bottle, in_wine, open_page, paste_list, pick, shown, use_list }
 
 with test_tabs
-
-fn open_with(line: Str) -> BrowserTab {
-  tab = open_page()
-  paste_bottle_costs(tab, [line])
-  tab.click(css(".paste footer button"))
-  tab
-}
 
 fn propose(tab: BrowserTab, double: Str, kept: Str) {
   tab.click(double)
@@ -18,7 +11,8 @@ fn propose(tab: BrowserTab, double: Str, kept: Str) {
 const chablis = "Delorge;Chablis VV 2024;6;15,00"
 
 test "a double gives its later vintage and cost to her wine, and its line is then unchanged" {
-  tab = open_with(chablis)
+  tab = open_page()
+  use_list(tab, by_bottle([chablis]), keeps_example: true)
   propose(tab, "Chablis VV 2024", "Chablis Vieilles Vignes 2023 (Domaine Anne Delorge)")
   expect shown(tab, ".merge dd") == [
     "Chablis Vieilles Vignes 2024 (Domaine Anne Delorge)",
@@ -35,7 +29,7 @@ test "a double gives its later vintage and cost to her wine, and its line is the
   expect in_wine(tab, "Chablis Vieilles Vignes 2024", "small, .price, .why")
     == "90,00 € / case of 6|27,50 €|Locked"
 
-  paste_bottle_costs(tab, [chablis])
+  paste_list(tab, by_bottle([chablis]))
   expect shown(tab, ".note") == ["Unchanged"]
   tab.click("Close")
   tab.click("Undo")
@@ -45,7 +39,8 @@ test "a double gives its later vintage and cost to her wine, and its line is the
 }
 
 test "merged the other way, the new wine takes the price, the lock and the place on the ladder" {
-  tab = open_with(chablis)
+  tab = open_page()
+  use_list(tab, by_bottle([chablis]), keeps_example: true)
   propose(tab, "Chablis Vieilles Vignes 2023", "Chablis VV 2024 (Delorge)")
   tab.click("Merge")
   expect in_wine(tab, "Chablis VV 2024", "small, .today, .price, .why")
@@ -59,7 +54,8 @@ test "of one vintage, the cost that's dearer for a bottle is kept" {
     ("12,50", "150,00\u{a0}€ / case of 12", "150,00 € / case of 12"),
     ("12,00", "144,00\u{a0}€ / case of 12", "72,60 € / case of 6"),
   )
-  tab = open_with("Tramontane;Collioure 2023;12;{listed}")
+  tab = open_page()
+  use_list(tab, by_bottle(["Tramontane;Collioure 2023;12;{listed}"]), keeps_example: true)
   propose(tab, in_row(double, "Collioure 2023"), "Collioure 2023 (Mas de la Tramontane)")
   tab.click("Merge")
   expect in_wine(tab, "Collioure 2023", "small") == kept
@@ -93,9 +89,13 @@ test "a merge that would make ladders contradict each other is refused" {
 }
 
 test "a merge that would make a wine that she already has is refused" {
-  tab = open_with(
-    "Clos Aubépin;Morgon 2024;6;9,70\nClos Aubépin;Morgon 2025;6;10,50\nAubépin;Morgon 2025;6;10,50"
-  )
+  tab = open_page()
+  list = by_bottle([
+    "Clos Aubépin;Morgon 2024;6;9,70",
+    "Clos Aubépin;Morgon 2025;6;10,50",
+    "Aubépin;Morgon 2025;6;10,50",
+  ])
+  use_list(tab, list, keeps_example: true)
 
   // Folding her own grower's wines away leaves just one Morgon 2025 to click.
   tab.click(css(".table-group button", showing: "Clos Aubépin"))
