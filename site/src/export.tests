@@ -1,6 +1,4 @@
-import ./paste/entries { Reading }
-import ./paste/merge { merge }
-import ./paste/sheet { read_sheet }
+import ./paste/fixtures { paste }
 import ./rules/samples { book_of, bottle }
 import ./rules/wine { Wine }
 
@@ -25,7 +23,6 @@ test "the file can be pasted back as today's prices" {
     Wine { ..bottle(1, 750), name: "Côte; \"Py\"" },
     Wine { ..bottle(2, 60_000), format: :magnum },
   ])
-  pasted = read_sheet(to_csv(book.reprice().lines))
-  merged = merge(book.cellar.wines, Reading { roles: pasted.roles }.rows_of(pasted))
-  expect merged.wines.map(wine => wine.shelf) == [1490, 119_990]
+  wines = paste(book.cellar.wines, to_csv(book.reprice().lines)).wines
+  expect wines.map(wine => wine.shelf) == [1490, 119_990]
 }

@@ -1,5 +1,4 @@
-import ./links { roux, wines_named }
-import ./names { named }
+import ./fixtures { named, roux, wines_named }
 
 fn choices(name: Name) -> List<Text> {
   hers = [

@@ -1,7 +1,6 @@
-import ../rules/samples { book_of, bottle }
+import ../rules/samples { DrawnBook, book_of, bottle }
 import ../rules/wine { Cost, Restraint }
-import ./links { roux, wines_named }
-import ./names { named }
+import ./fixtures { named, roux, wines_named }
 
 // The one that stays costs 10,00 €.
 fn name_and_cost(double: Str, cost: Amount, kept: Str) -> (Text, Int) {
@@ -71,7 +70,7 @@ fn climbs_to(from: Int, to: Int, ladders: [Ladder]) -> Bool {
 type DrawnId = Int where 0 <= it < 6
 
 test "a merge is refused just when the locks differ, or the ladders lead from one to the other" (
-  drawn: samples.DrawnBook,
+  drawn: DrawnBook,
   double: DrawnId,
   kept: DrawnId,
 ) {

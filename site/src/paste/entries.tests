@@ -1,9 +1,5 @@
+import ./fixtures { rows_in }
 import ./sheet { read_sheet }
-
-fn rows(text: Str, grower: Str = "", count: Count? = none) -> List<Row> {
-  pasted = read_sheet(text)
-  Reading { roles: pasted.roles, grower, count }.rows_of(pasted)
-}
 
 fn entry(
   name: Str,
@@ -36,7 +32,7 @@ test "a list may mix bottles, magnums and cases" {
     ;Fleurie 2023;2023;12 x 75 cl;1 120;
     Petit;Crémant;NV;bouteille;7,1;14€90
     """
-  expect rows(text) == [
+  expect rows_in(text) == [
     entry("Morgon 2024", 5820, 6, price: 1850),
     entry("Morgon 2024", 6450, 3, format: :magnum),
     entry("Fleurie 2023", 112_000, 12),
@@ -46,14 +42,14 @@ test "a list may mix bottles, magnums and cases" {
 
 test "a cost per bottle is multiplied up to its case" {
   text = "Vin;Contenance;Colisage;Prix unitaire HT\nMorgon;75;6;9,70\nMorgon;3;;55"
-  expect rows(text, grower: "Roux")
+  expect rows_in(text, grower: "Roux")
     == [entry("Morgon", 5820, 6), packless("Morgon", 5500, format: :jeroboam)]
 }
 
 test "a pack's cost needs a count, which the merchant can give for the whole list" {
   text = "Wine;Size;Pack cost\nMorgon;75 cl;58,20\nMorgon;magnum;22"
-  expect rows(text, grower: "Roux")[0] == :left_out(:no_count)
-  expect rows(text, grower: "Roux", count: 6)
+  expect rows_in(text, grower: "Roux")[0] == :left_out(:no_count)
+  expect rows_in(text, grower: "Roux", count: 6)
     == [entry("Morgon", 5820, 6), entry("Morgon", 2200, 1, format: :magnum)]
 }
 
@@ -68,7 +64,7 @@ test "a row that can't be trusted is left out, with the reason" {
     Roux,Morgon,6,0
     Roux,Whites
     """
-  expect rows(text) == [
+  expect rows_in(text) == [
     :left_out(:no_grower),
     :left_out(:too_many_cells),
     :left_out(:no_name),
@@ -79,7 +75,9 @@ test "a row that can't be trusted is left out, with the reason" {
   ]
 }
 
-fn used_rows(lines: [Str]) -> List<Row> { rows(lines.join("\n")).filter(row => row is :entry(_)) }
+fn used_rows(lines: [Str]) -> List<Row> {
+  rows_in(lines.join("\n")).filter(row => row is :entry(_))
+}
 
 const by_case = "Domaine;Vin;Colisage;Prix HT carton"
 const morgon = "Roux;Morgon;6;58,20"
@@ -193,7 +191,7 @@ expect question([:wine, :magnum_cost]) is none
 expect question([:wine, :magnum_cost, :magnum_cost]) == :twice(:magnum_cost)
 
 fn with_magnums(line: Str, count: Count? = none) -> List<Row> {
-  rows(
+  rows_in(
     "Vin;Format;Prix HT bouteille;Prix HT magnum;Prix actuel\n{line}",
     grower: "Roux",
     count: count,
@@ -243,8 +241,10 @@ test "a cost that isn't said to be for a bottle or the pack is asked about, once
 test "a bottle's cost is used before one that doesn't say what it's for, whatever the pack" (
   count: Count,
 ) {
-  expect rows("Vin;Colisage;Prix HT;Prix HT bouteille\nMorgon;x{count};8,10;9,70", grower: "Roux")
-    == [entry("Morgon", 970 * count, count)]
+  expect rows_in(
+    "Vin;Colisage;Prix HT;Prix HT bouteille\nMorgon;x{count};8,10;9,70",
+    grower: "Roux",
+  ) == [entry("Morgon", 970 * count, count)]
 }
 
 test with_colour {
@@ -255,5 +255,5 @@ test with_colour {
   "Sancerre", ""                 => "Sancerre"
 }
 
-expect rows("Couleur;Vin;Mill.;Prix HT magnum\nRouge;Sancerre;2025;30", grower: "Roux")
+expect rows_in("Couleur;Vin;Mill.;Prix HT magnum\nRouge;Sancerre;2025;30", grower: "Roux")
   == [packless("Sancerre Rouge 2025", 3000, format: :magnum)]

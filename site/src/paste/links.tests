@@ -1,17 +1,6 @@
-import ../rules/samples { book_of, bottle }
+import ../rules/samples { book_of }
 import ../rules/wine { Cost }
-import ./names { named }
-
-pub fn wines_named(names: [Name]) -> List<Wine> {
-  List.filled_by(names.size, id => Wine {
-    ..bottle(id, 1000),
-    grower: names[id].grower,
-    name: names[id].wine,
-    format: names[id].format,
-  })
-}
-
-pub fn roux(wine: Str) -> Name { named("Domaine Roux", wine) }
+import ./fixtures { named, roux, wines_named }
 
 fn hers() -> List<Name> { [roux("Morgon Vieilles Vignes 2023"), roux("Cornas")] }
 

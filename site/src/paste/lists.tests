@@ -3,15 +3,16 @@
 import ../rules/money { figure }
 import ../rules/wine { Cost, Count, Format, Wine }
 import ./entries { Reading }
-import ./merge { Merged, merge }
+import ./merge { merge }
+import ./fixtures { offers_in, paste, rows_in }
 import ./sheet { Role, read_sheet }
 
 type Charge = Int where 100 <= it <= 100_000
 
-fn paste(lines: [List<Text>], known: [Wine] = []) -> Merged {
-  pasted = read_sheet(lines.map(cells => cells.join(";")).join("\n"))
-  reading = Reading { roles: pasted.roles }
-  merge(known, if reading.question(pasted) is none { reading.rows_of(pasted) } else { [] })
+fn written(lines: [List<Text>]) -> Text { lines.map(cells => cells.join(";")).join("\n") }
+
+fn wines_from(lines: [List<Text>], known: [Wine] = []) -> List<Wine> {
+  paste(known, written(lines)).wines
 }
 
 fn cell(charge: Charge?) -> Text { charge.map(cents => figure(cents)) else "" }
@@ -77,9 +78,9 @@ test "each cost goes to the format that it was given for, and to no other" (
     }
   }
 
-  wines = paste(lines).wines
+  wines = wines_from(lines)
   expect wines.map(wine => (wine.name, wine.format, wine.cost, wine.shelf_price())) == meant
-  expect paste(lines, known: wines).wines == wines
+  expect wines_from(lines, known: wines) == wines
 }
 
 // `is_by_case` is none for a heading that growers write for either.
@@ -136,7 +137,7 @@ test "with no answer, a wine comes in at what its grower charges for it, or the 
     if said is none and other_cell.is_empty() and line.count > 1 { is_open = true }
   }
 
-  expect paste(lines).wines.map(wine => wine.cost) == if is_open { [] } else { meant }
+  expect wines_from(lines).map(wine => wine.cost) == if is_open { [] } else { meant }
 }
 
 // What may come between a list's wines. It may say whether the columns beneath are those at the
@@ -184,7 +185,7 @@ test "a wine comes in just when the first headings say what its line holds, and 
     if is_alike and is_75 { meant.push(("Cuvée {at}", Cost { amount, count })) }
   }
 
-  wines = paste(lines).wines
+  wines = wines_from(lines)
   expect wines.map(wine => (wine.name, wine.cost)) == meant
   expect wines.all(wine => wine.grower == "Domaine Roux" and wine.format == :bottle)
 }
@@ -194,7 +195,7 @@ type Layout = tabs | semicolons | commas | flush_left | flush_right | ragged
 fn laid_out(lines: [List<Text>], layout: Layout) -> Text {
   widths =
     List.filled_by(lines[0].size, at => lines.map(line => line[at].char_count()).max() else 0)
-  written = lines.map(cells => match layout {
+  laid = lines.map(cells => match layout {
     :tabs => cells.join("\t")
     :semicolons => cells.join(";")
     :commas => cells.map(text => text.replace(",", ".")).join(",")
@@ -203,7 +204,7 @@ fn laid_out(lines: [List<Text>], layout: Layout) -> Text {
     :ragged => cells.filter(text => not text.is_empty()).join("  ")
   })
 
-  written.join("\n")
+  laid.join("\n")
 }
 
 table Mention | text: Str {
@@ -250,7 +251,7 @@ test "however a list is laid out, each figure stays in its column, or its line i
     if line.magnum is some(cost) { meant.push((:magnum, cost, none)) }
   }
 
-  wines = paste([[laid_out(lines, layout)]]).wines
+  wines = paste([], laid_out(lines, layout)).wines
   expect wines.map(wine => (wine.format, Int(wine.cost.amount), wine.shelf_price())) == meant
   expect wines.all(wine => wine.grower == "Roux")
 }
@@ -301,10 +302,10 @@ test "wherever a line gives its format, the wine has that format and the line's 
 
   (suffix, said) = if spelling.place == :name { (spelling.text, "") } else { ("", spelling.text) }
   pack = count.map(it => if it > 1 { "carton de {it}" } else { "1" }) else ""
-  wines = paste([
+  wines = wines_from([
     ["Domaine", "Vin", heading, "Colisage", "Prix HT bouteille"],
     ["Roux", "{name}{suffix}", said, pack, figure(each_bottle)],
-  ]).wines
+  ])
 
   cost = Cost { amount: each_bottle * (count else 1), count: count else 1 }
   meant: List<(Text, Format, Cost)> = if spelling.format is some(format) {
@@ -347,7 +348,7 @@ test "a column that's mostly volumes gives each line's format, whatever it's cal
   is_read = not has_own_column
     and drawn.count(it => it.is_volume == true) > drawn.count(it => it.is_volume == false)
   meant = if is_read { drawn.filter_map(it => it.format) } else { List.filled(4, Format.bottle) }
-  expect paste(lines).wines.map(wine => wine.format) == meant
+  expect wines_from(lines).map(wine => wine.format) == meant
 }
 
 // `counts` are those that the cost may be for, and any will do if there are none.
@@ -425,10 +426,10 @@ test "a case's cost is shared by a number of bottles, and never by a number of c
   number: Count,
 ) {
   heading = "{tally.text}{joint.before}{each("colis", "Carton", "caisse", "pack")}{joint.after}"
-  wines = paste([
+  wines = wines_from([
     ["Domaine", "Vin", heading, "Prix HT carton"],
     ["Roux", "Morgon", "{number}", "63,00"],
-  ]).wines
+  ])
   expect wines.first()?.cost.count == if joint.counts_bottles { some(number) } else { none }
 }
 
@@ -447,10 +448,10 @@ test "a line comes in just when each of its figures is of its column's kind" (
 ) {
   heading = each("Prix HT", "Prix HT carton", "Prix HT bouteille", "Prix HT magnum")
   format = if heading == "Prix HT magnum" { "1 magnum" } else { "1 bouteille" }
-  wines = paste([
+  wines = wines_from([
     ["Domaine", "Vin", "Format", heading, "Prix actuel"],
     ["Roux", "Morgon", format, "{figure(amount)}{on_cost.text}", "18,50{on_price.text}"],
-  ]).wines
+  ])
   expect wines.size == if on_cost.suits_cost and on_price.suits_price { 1 } else { 0 }
 }
 
@@ -461,9 +462,8 @@ test "no jumble of a list's parts makes the readers panic, or loses a line" (
 ) {
   parts = scraps.split('|').list()
   text = drawn.map(line => line.map(at => parts[Int(at) % parts.size]).join("")).join("\n")
-  pasted = read_sheet(text)
-  offers = Reading { roles: pasted.roles, grower: "Roux" }.offers_in(pasted)
-  expect Set.of(offers.map(offer => offer.line)).size == pasted.rows.size
+  offers = offers_in(text, grower: "Roux")
+  expect Set.of(offers.map(offer => offer.line)).size == read_sheet(text).rows.size
 }
 
 table Advice  | text: Str {
@@ -500,10 +500,10 @@ test "a column of a grower's prices to the public changes no wine" (
     ["Roux", "Morgon", "6", "58,20", cell(shelf)],
   ]
 
-  without = paste(lines).wines
+  without = wines_from(lines)
   lines[0].push(heading)
   lines[1].push(figure(advised))
-  expect without.size == 1 and paste(lines).wines == without
+  expect without.size == 1 and wines_from(lines) == without
 }
 
 const heading_words = "prix de vente actuel pv current shelf price ttc bouteille stock unité tarif recommandé conseillé hors taxes ht retail today boutique ancien 2026 carton magnum ½"
@@ -539,8 +539,8 @@ test "a column sets today's price just when it has one of her own headings" (
     words.insert(Int(place) % (words.size + 1), vocabulary[Int(word) % vocabulary.size])
   }
 
-  written = "{words.join(sign.before)}{sign.after}"
-  heading = if is_upper { written.upper_ascii() } else { written }
+  spelled = "{words.join(sign.before)}{sign.after}"
+  heading = if is_upper { spelled.upper_ascii() } else { spelled }
   roles = read_sheet("Vin;{if has_cost { "Prix HT" } else { "Note" }};{heading}").roles
   rest = words.filter(word => word is not "ttc" | "bouteille").join(" ")
   expect (roles[2] == :price) == her_headings.has(rest)
@@ -617,10 +617,10 @@ test "a wine's pack only changes for a number of bottles, or for a cost that's t
   }
 
   name = if is_next_vintage { "Morgon 2025" } else { "Morgon 2024" }
-  pasted = read_sheet(
-    "Domaine;Vin;Format;{column.text}\nRoux;{name}{said.suffix};{said.text};{figure(amount)}"
+  rows = rows_in(
+    "Domaine;Vin;Format;{column.text}\nRoux;{name}{said.suffix};{said.text};{figure(amount)}",
+    count: given,
   )
-  rows = Reading { roles: pasted.roles, count: given }.rows_of(pasted)
 
   // What's said of one format is no number for another.
   number: Count? = if format != said.format {
@@ -669,7 +669,7 @@ data WaitingLine { pack: WinePack, no_cost: NoCost?, amount: Charge }
 
 // The wines of a list, whatever its headings, once she has said that its costs are the packs'.
 fn with_pack_costs(lines: [List<Text>]) -> List<Wine> {
-  pasted = read_sheet(lines.map(cells => cells.join(";")).join("\n"))
+  pasted = read_sheet(written(lines))
   roles = pasted.roles.map(role => if role == :cost { Role.pack_cost } else { role })
   merge([], Reading { roles }.rows_of(pasted)).wines
 }

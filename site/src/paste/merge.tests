@@ -1,8 +1,7 @@
 import ../rules/money { Amount }
 import ../rules/samples { book_of }
 import ../rules/wine { Cost }
-import ./entries { Reading }
-import ./sheet { read_sheet }
+import ./fixtures { paste }
 
 const morgon = Wine {
   id: 7,
@@ -11,11 +10,6 @@ const morgon = Wine {
   cost: Cost { amount: 5400, count: 6 },
   shelf: 1850,
   lock: 1850,
-}
-
-fn paste(known: [Wine], text: Str, choices: Choices = Choices {}) -> Merged {
-  pasted = read_sheet(text)
-  merge(known, Reading { roles: pasted.roles }.rows_of(pasted), choices)
 }
 
 fn costs(lines: Str) -> Text { "Grower;Wine;Pack;Pack cost;Shelf price\n{lines}" }

@@ -1,12 +1,9 @@
 import ../example
-import ./entries { Reading }
-import ./merge { merge }
-import ./sheet { read_sheet }
+import ./fixtures { paste, rows_in }
 
-fn missing(text: Str) -> List<Text> {
-  (pasted, known) = (read_sheet(text), example.book().cellar.wines.sorted_by(wine => wine.id))
-  rows = Reading { roles: pasted.roles }.rows_of(pasted)
-  missing_from(rows, merge(known, rows).outcomes, known).map(wine => wine.title())
+fn missing(list: Str) -> List<Text> {
+  known = example.book().cellar.wines.sorted_by(wine => wine.id)
+  missing_from(rows_in(list), paste(known, list).outcomes, known).map(wine => wine.title())
 }
 
 fn of_aubepin(lines: Str) -> List<Text> {

@@ -1,4 +1,4 @@
-pub fn named(grower: Str, wine: Str) -> Name { Name { grower, wine, format: :bottle } }
+import ./fixtures { named }
 
 fn in_2025(wine: Str) -> Text {
   named("Roux", wine).with_vintage_of(named("Petit", "2025 Fleurie")).wine

@@ -1,11 +1,7 @@
-import ./entries { Reading }
-import ./links { roux, wines_named }
-import ./names { named }
-import ./sheet { read_sheet }
+import ./fixtures { named, offers_in, roux, wines_named }
 
 fn offers_of(lines: Str) -> List<Offer> {
-  pasted = read_sheet("Domaine;Vin;Colisage;Prix HT bouteille\n{lines}")
-  Reading { roles: pasted.roles }.offers_in(pasted)
+  offers_in("Domaine;Vin;Colisage;Prix HT bouteille\n{lines}")
 }
 
 fn target_of(link: NameLink?) -> Text {

@@ -1,13 +1,12 @@
-import ../paste/merge { merge }
+import ../paste/fixtures { offers_in, paste }
 import ../paste/sheet { read_sheet }
 import ../rules/money { figure }
 import ../rules/wine { Count }
 
 fn preview(lines: [Text]) -> List<Row> {
-  sheet = read_sheet(lines.join("\n"))
+  list = lines.join("\n")
+  (sheet, offers, outcomes) = (read_sheet(list), offers_in(list), paste([], list).outcomes)
   reading = Reading { roles: sheet.roles }
-  offers = reading.offers_in(sheet)
-  outcomes = merge([], offers.map(offer => offer.row)).outcomes
   List.filled_by(outcomes.size, at => row_for(at, sheet, reading, offers, outcomes[at]))
 }
 
