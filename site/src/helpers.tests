@@ -13,6 +13,11 @@ fn plain(texts: [Text]) -> List<Text> { texts.map(text => text.replace("\u{a0}",
 
 pub fn price_of(tab: BrowserTab, name: Str) -> Text { in_wine(tab, name, ".price") }
 
+// Each wine of the price table, with its new price.
+pub fn new_prices(tab: BrowserTab) -> List<Text> {
+  shown(tab, ".wine button, .price").chunks(2).map(pair => pair.join(" at "))
+}
+
 // Fills in a field that saves when Enter is pressed.
 pub fn enter(tab: BrowserTab, field: Str, text: Str) {
   tab.type(field, text)
@@ -94,9 +99,26 @@ pub fn mark_shelved(tab: BrowserTab) {
   tab.click("Put them on the shelves")
 }
 
+pub fn shelve_and_return(tab: BrowserTab) {
+  mark_shelved(tab)
+  tab.click(css("[role=tab]", showing: "Prices"))
+}
+
 pub fn pick(tab: BrowserTab, field: Str, option: Str) {
   tab.click(field)
   tab.click(css("[role=option]", text: option))
+}
+
+// What the wine's sheet lists under "Linked names".
+pub fn links_on(tab: BrowserTab, wine: Str) -> List<Text> {
+  tab.click(wine)
+  links = shown(tab, ".links li > span")
+  tab.click("Close")
+  links
+}
+
+pub fn saved(tab: BrowserTab) -> Text {
+  tab.stored(:local, "ardoise") else panic("nothing is saved")
 }
 
 pub fn download_backup(tab: BrowserTab) -> Text {

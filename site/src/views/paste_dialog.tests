@@ -1,7 +1,8 @@
+// The dialog itself: what it asks, the choices that it offers, and what becomes of the example.
 import test_tabs { BrowserTab, css }
 import ../helpers {
-  by_bottle, her_wines, in_wine, keep_example, mark_shelved, open_cellar, open_labels, open_page,
-  paste_and_answer, paste_list, price_of, shown,
+  by_bottle, her_wines, in_wine, keep_example, new_prices, open_cellar, open_page, paste_and_answer,
+  paste_list, price_of, shown,
 }
 
 with test_tabs
@@ -20,17 +21,6 @@ test "the example list is previewed, and its new vintage keeps its place on the 
   expect tab.count(css(".price")) == 21
   tab.click("Ladders")
   expect shown(tab, "[aria-label=Beaujolais] .rung strong") == ["12,90 €", "21,50 €", "28,00 €"]
-}
-
-test "a locked wine's new vintage keeps its lock and its ladder, through a reload" {
-  tab = open_page()
-  paste_and_answer(tab, "Domaine Anne Delorge;Chablis Vieilles Vignes 2024;6;90")
-  keep_example(tab)
-  tab.click("Use 1 line")
-  tab.reload()
-  expect tab.count(css(".price")) == 18
-  expect in_wine(tab, "Chablis Vieilles Vignes 2024", ".cost, .price") == "15,45 €|27,50 €"
-  expect in_wine(tab, "Chablis 2024", ".price, .why") == "25,00 €|Lowered"
 }
 
 test "her own list replaces the example, and one Undo brings that back" {
@@ -78,74 +68,6 @@ test "a list that leaves things unsaid is asked about, and not guessed at" {
   tab.click("Use 1 line")
   expect in_wine(tab, "Fleurie", ".cost") == "11,45 €"
   expect price_of(tab, "Collioure 2023") == "24,50 €"
-}
-
-test "costs per bottle that are read as costs per case are questioned" {
-  tab = open_page()
-  paste_and_answer(tab, "Domaine;Vin;Colisage;Prix HT\nRoux;Fleurie;6;9,70")
-  expect shown(tab, ".note") == ["To check That's very cheap. Is the cost per bottle?"]
-  tab.type("Column 4", "Cost per bottle")
-  expect shown(tab, ".tally") == ["1 new"]
-  expect in_wine(tab, "Fleurie", "small, .figure") == "Roux, 58,20 € / case of 6|9,70 €|–"
-}
-
-// Each wine of the price table, with its new price.
-fn new_prices(tab: BrowserTab) -> List<Text> {
-  shown(tab, ".wine button, .price").chunks(2).map(pair => pair.join(" at "))
-}
-
-const magnum_headings = "Domaine;Vin;Colisage;Prix HT bouteille;Prix HT magnum"
-
-test "each cost in a column of magnums is a wine of its own" {
-  tab = open_page()
-  paste_list(
-    tab,
-    "{magnum_headings}\nRoux;Morgon 2024;6;9,70;21,50\nRoux;Fleurie 2024;6;11,00;\nRoux;Chénas 2024;6;;21,50",
-  )
-  expect shown(tab, ".tally") == ["4 new"]
-  expect shown(tab, ".preview .name small") == [
-    "Roux, 58,20 € / case of 6",
-    "Roux, 21,50 € / magnum",
-    "Roux, 66,00 € / case of 6",
-    "Roux, 21,50 € / magnum",
-  ]
-
-  tab.click("Use 4 lines")
-  expect new_prices(tab) == [
-    "Morgon 2024 at 19,50 €",
-    "Fleurie 2024 at 21,90 €",
-    "Morgon 2024 · Magnum at 41,00 €",
-    "Chénas 2024 · Magnum at 41,00 €",
-  ]
-  expect shown(tab, ".cost") == ["10,15 €", "11,45 €", "22,40 €", "22,40 €"]
-}
-
-test "a line's shelf price stays with its bottle, and the same list again changes neither wine" {
-  list = "{magnum_headings};Prix actuel TTC\nRoux;Morgon 2024;6;9,70;21,50;18,50"
-  tab = open_page()
-  paste_list(tab, list)
-  expect shown(tab, ".tally") == ["2 new"]
-  tab.click("Use 2 lines")
-  expect shown(tab, ".today, .price") == ["18,50 €", "19,50 €", "–", "41,00 €"]
-
-  mark_shelved(tab)
-  paste_list(tab, list)
-  expect shown(tab, ".tally") == ["2 unchanged"]
-  tab.click("Use 2 lines")
-  expect tab.is_visible("No price moves") and tab.count(css(".label")) == 0
-}
-
-test "a format's column can be chosen by hand, and the preview says which format is left out" {
-  tab = open_page()
-  paste_list(
-    tab,
-    "Domaine;Vin;Colisage;Prix HT bouteille;Prix HT carton magnum\nRoux;Morgon;6;9,70;21,50\nRoux;Morgon;6;;22,50",
-  )
-  expect shown(tab, ".tally") == ["1 left out, 1 new"]
-  tab.type("Column 5", "Cost per magnum")
-  expect shown(tab, ".tally") == ["1 left out, 2 new"]
-  expect shown(tab, ".preview .name small")
-    == ["Magnum", "Roux, 58,20 € / case of 6", "Roux, 22,50 € / magnum"]
 }
 
 const meursault = "Domaine;Vin;Colisage;Prix HT\nRoux;Meursault 2023;6;38,00"
@@ -216,251 +138,6 @@ test "her answer outlasts a mend that changes how many columns there are" {
   tab.type("The list", "Roux;Fleurie;6;66,00\nRoux;Morgon;magnum;21,50")
   expect shown(tab, ".preview .name small")
     == ["Roux, 66,00 € / case of 6", "Roux, 21,50 € / magnum"]
-}
-
-test "white, red and rosé are three wines, whether or not the name has the colour" {
-  white = each("Sancerre", "Sancerre Blanc")
-  list = """
-    Domaine;Appellation;Couleur;Millésime;Colisage;Prix HT carton;Prix actuel TTC
-    Roux;{white};Blanc;2025;6;72,00;23,90
-    Roux;Sancerre;Rouge;2025;6;84,00;28,00
-    Roux;Sancerre;Rosé;2025;6;66,00;21,90
-    """
-  tab = open_page()
-  paste_list(tab, list)
-  expect shown(tab, ".tally") == ["3 new"]
-  tab.click("Use 3 lines")
-  expect new_prices(tab) == [
-    "Sancerre Rosé 2025 at 21,90 €",
-    "Sancerre Blanc 2025 at 23,90 €",
-    "Sancerre Rouge 2025 at 28,00 €",
-  ]
-  open_labels(tab)
-  expect tab.is_visible("No price moves") and tab.count(css(".label")) == 0
-}
-
-test "two vintages under “Mill.” are two wines" {
-  tab = open_page()
-  paste_list(
-    tab,
-    "Domaine;Vin;Mill.;Colisage;Prix HT carton\nRoux;Morgon;2023;6;64,20\nRoux;Morgon;2024;6;58,20",
-  )
-  expect shown(tab, ".tally") == ["2 new"]
-  tab.click("Use 2 lines")
-  expect new_prices(tab) == ["Morgon 2024 at 19,50 €", "Morgon 2023 at 21,50 €"]
-}
-
-test "a repeat's note names the ignored column that tells the two apart" {
-  list = "Domaine;Vin;Parcelle;Colisage;Prix HT carton\nRoux;Morgon;Charmes;6;58,20\nRoux;Morgon;Corcelette;6;64,20"
-  tab = open_page()
-  paste_list(tab, list)
-  expect shown(tab, ".preview .name")[0] == "Roux · Morgon · Charmes · 6 · 58,20"
-  expect shown(tab, ".note") == [
-    "Left out Another line has the same name and is no cheaper, so that one is used. They differ in “Parcelle”, which can be made part of the name: set it to “Wine” above.",
-    "New",
-  ]
-  tab.click("Use 1 line")
-  expect new_prices(tab) == ["Morgon at 21,50 €"]
-
-  tab.click("Undo")
-  paste_list(tab, list)
-  tab.type("Column 3", "Wine")
-  tab.click("Use 2 lines")
-  expect new_prices(tab) == ["Morgon Charmes at 19,50 €", "Morgon Corcelette at 21,50 €"]
-}
-
-const priced_headings = "Domaine;Vin;Colisage;Prix HT carton;Prix actuel"
-
-// Pastes a wine at 18,50 € and shelves it at 28,00 €, and then pastes it with its cost corrected.
-fn correct_a_cost(shelf_price: Str) -> BrowserTab {
-  tab = open_page()
-  paste_list(tab, "{priced_headings}\nRoux;Morgon 2024;6;85,20;18,50")
-  tab.click("Use 1 line")
-  expect shown(tab, ".price") == ["28,00 €"]
-  mark_shelved(tab)
-  tab.click(css("[role=tab]", showing: "Prices"))
-  paste_list(tab, "{priced_headings}\nRoux;Morgon 2024;6;55,20;{shelf_price}")
-  tab
-}
-
-test "correcting a cost after shelving keeps today's price, so the wine gets its label" {
-  tab = correct_a_cost("18,50")
-  tab.click("Use 1 line")
-  expect shown(tab, ".today, .price") == ["28,00 €", "18,50 €"]
-  open_labels(tab)
-  expect tab.count(css(".label")) == 1 and shown(tab, ".was") == ["Was 28,00 €"]
-}
-
-test "a corrected line's old shelf price comes back if she asks for it" {
-  tab = correct_a_cost("18,50")
-  tab.click("Go back to this list's shelf prices")
-  tab.click("Use 1 line")
-  expect shown(tab, ".today, .price") == ["18,50 €", "18,50 €"]
-  open_labels(tab)
-  expect tab.is_visible("No price moves") and tab.count(css(".label")) == 0
-}
-
-test "a corrected line's new shelf price is believed without asking" {
-  tab = correct_a_cost("19,90")
-  expect not tab.is_visible("Go back to this list's shelf prices")
-  tab.click("Use 1 line")
-  expect shown(tab, ".today") == ["19,90 €"]
-}
-
-// The example has this wine on the shelf at 18,50 €.
-fn paste_advice() -> BrowserTab {
-  tab = open_page()
-  paste_list(tab, "Domaine;Vin;Colisage;Prix HT carton;PVC\nClos Aubépin;Morgon 2024;6;63,00;21,50")
-  keep_example(tab)
-  tab
-}
-
-test "a grower's advice isn't taken for today's price, so the wine gets its label" {
-  tab = paste_advice()
-  expect tab.value("Column 5") == "ignored"
-  tab.click("Use 1 line")
-  tab.type("Find a wine", "Morgon 2024")
-  expect shown(tab, ".today, .price")[..2] == ["18,50 €", "21,50 €"]
-  open_labels(tab)
-  expect shown(tab, ".labels li").count(
-    label => label.contains("Morgon 2024")
-      and label.contains("21,50 €")
-      and label.contains("Was 18,50 €")
-  ) == 1
-}
-
-test "she can still take a grower's advice for today's price" {
-  tab = paste_advice()
-  tab.type("Column 5", "Today's shelf price")
-  expect in_wine(tab, "Morgon 2024", ".figure") == "10,50 €|21,50 €"
-}
-
-test "under “Prix HT carton”, a line that only says “Bouteille” has no count" {
-  tab = open_page()
-  paste_list(
-    tab,
-    "Domaine;Vin;Format;Prix HT carton\nRoux;Morgon 2024;Bouteille;58,20\nRoux;Morgon 2024;1 magnum;21,50",
-  )
-  expect shown(tab, ".note") == ["Left out It doesn't say how many bottles the cost is for.", "New"]
-  expect shown(tab, ".preview .name small").last() == "Roux, 21,50 € / magnum"
-
-  tab.type("Pack, where the list gives none", "Case of 6")
-  expect shown(tab, ".preview .name small")
-    == ["Roux, 58,20 € / case of 6", "Roux, 21,50 € / magnum"]
-  expect shown(tab, ".preview .figure") == ["9,70 €", "–", "21,50 €", "–"]
-}
-
-test "under the example list's “Prix HT du colis”, “bouteille” is one bottle" {
-  tab = open_page()
-  tab.click("Paste costs")
-  tab.click("Try an example list")
-  expect in_wine(tab, "Riesling Grand Cru 2021", "small, .figure")
-    == "Domaine Weisskopf, 19,80 € / bottle|19,80 €|36,00 €"
-}
-
-// The example has these at 126,00 € for three, and charges 3,60 € on each case.
-const champagne_magnums = "Domaine;Vin;Prix HT magnum\nChampagne Lenoir-Vasseur;Brut Tradition"
-
-test "magnums that she buys by three are unchanged by the same cost for each" {
-  tab = open_page()
-  paste_list(tab, "{champagne_magnums};42,00")
-  keep_example(tab)
-  expect shown(tab, ".note") == ["Unchanged"]
-  tab.click("Use 1 line")
-  expect price_of(tab, "Brut Tradition · Magnum") == "76,00 €"
-}
-
-test "magnums that she buys by three still share their case's freight at a new cost" {
-  tab = open_page()
-  paste_list(tab, "{champagne_magnums};45,00")
-  keep_example(tab)
-  tab.click("Use 1 line")
-  expect in_wine(tab, "Brut Tradition · Magnum", ".wine small, .cost, .price")
-    == "135,00 € / 3 × 1,5 L|47,10 €|81,00 €"
-}
-
-test "a line that says that its pack is one makes a wine a single bottle" {
-  tab = open_page()
-  paste_list(tab, "Domaine;Vin;Colisage;Prix HT bouteille\nClos Aubépin;Morgon 2024;1;9,70")
-  keep_example(tab)
-  expect shown(tab, ".preview .name small") == ["Clos Aubépin, 9,70 € / bottle"]
-}
-
-const morgon_2023 = "Roux;Morgon 2023;6;55,20;18,50"
-const morgon_2024 = "Roux;Morgon 2024;6;63,00;"
-
-// Morgon 2024 takes over from the 2023 of her own list, and is shelved at 21,50 €.
-fn replace_a_vintage() -> BrowserTab {
-  tab = open_page()
-  for line in [morgon_2023, morgon_2024] {
-    paste_list(tab, "{priced_headings}\n{line}")
-    tab.click("Use 1 line")
-  }
-
-  mark_shelved(tab)
-  tab.click(css("[role=tab]", showing: "Prices"))
-  expect new_prices(tab) == ["Morgon 2024 at 21,50 €"]
-  tab
-}
-
-test "an old list doesn't bring back its vintage, unless vintages aren't to replace each other" {
-  tab = replace_a_vintage()
-  paste_list(tab, "{priced_headings}\n{morgon_2023}")
-  expect shown(tab, ".note") == [
-    "Left out You have Morgon 2024, which is later than any vintage of it in this list. To add this one too, turn off “A new vintage replaces the last”.",
-  ]
-  expect tab.is_disabled("Use 0 lines")
-
-  tab.click("A new vintage replaces the last")
-  expect shown(tab, ".note") == ["New"]
-  tab.click("Use 1 line")
-  expect new_prices(tab) == ["Morgon 2023 at 18,50 €", "Morgon 2024 at 21,50 €"]
-}
-
-test "an old vintage comes in from a list that has hers too" {
-  tab = replace_a_vintage()
-  paste_list(tab, "{priced_headings}\n{morgon_2023}\n{morgon_2024}")
-  expect shown(tab, ".note") == ["New", "Unchanged"]
-  tab.click("Use 2 lines")
-  expect new_prices(tab) == ["Morgon 2023 at 18,50 €", "Morgon 2024 at 21,50 €"]
-}
-
-test "a wine whose price is still to come doesn't lose the lines beneath it" {
-  list = """
-    Domaine;Vin;Colisage;Prix HT carton
-    Domaine Roux;Morgon 2024;carton de 6;58,20
-    Domaine Roux;Cuvée Marie;carton de 6;Prix à venir
-    Domaine Roux;Fleurie 2024;carton de 6;66,00
-    """
-  tab = open_page()
-  paste_list(tab, list)
-  expect shown(tab, ".note")
-    == ["Left out “Prix à venir” isn't an amount in euros and cents.", "New", "New"]
-  expect shown(tab, ".preview .name")[0]
-    == "Domaine Roux · Cuvée Marie · carton de 6 · Prix à venir"
-  expect shown(tab, ".preview .figure").filter(it => it.contains("€")) == ["9,70 €", "11,00 €"]
-}
-
-test "a pack's cost wins over a bottle's, and is marked to check if they're far apart" {
-  list = """
-    Domaine;Vin;Colisage;Prix HT bouteille;Prix HT carton
-    Roux;Morgon 2024;6;11,00;33,00
-    Roux;Fleurie 2024;6;12,00;54,00
-    Roux;Chénas 2024;6;11,00;132,00
-    """
-  tab = open_page()
-  paste_list(tab, list)
-  expect shown(tab, ".tally") == ["2 to check, 1 new"]
-  expect shown(tab, ".preview .figure").filter(it => it != "–") == ["5,50 €", "22,00 €", "9,00 €"]
-  expect shown(tab, ".note") == [
-    "To check A bottle costs 5,50 € by the pack, and 11,00 € by itself. The pack's cost is used.",
-    "To check A bottle costs 22,00 € by the pack, and 11,00 € by itself. The pack's cost is used.",
-    "New",
-  ]
-
-  tab.click("Use 3 lines")
-  paste_list(tab, list)
-  expect shown(tab, ".tally") == ["2 to check, 1 unchanged"]
 }
 
 test "she can leave out the wines that she doesn't stock, for one list" {

@@ -1,3 +1,7 @@
+import test_tabs
+import ../helpers {
+  in_wine, new_prices, open_cellar, open_page, paste_and_answer, paste_list, roux_wines, shown,
+}
 import ../paste/fixtures { offers_in, paste }
 import ../paste/sheet { read_sheet }
 import ../rules/money { figure }
@@ -110,4 +114,81 @@ test "two costs are only to check on a line that's used for its pack's, and hide
   ])
   expect rows.map(row => row.kind) == [:left_out, :added, :added, :doubtful]
   expect rows[3].note.contains("by the pack") and rows[3].note.contains("don't seem to go together")
+}
+
+test "a repeat's note names the ignored column that tells the two apart" with test_tabs {
+  list = "Domaine;Vin;Parcelle;Colisage;Prix HT carton\nRoux;Morgon;Charmes;6;58,20\nRoux;Morgon;Corcelette;6;64,20"
+  tab = open_page()
+  paste_list(tab, list)
+  expect shown(tab, ".preview .name")[0] == "Roux · Morgon · Charmes · 6 · 58,20"
+  expect shown(tab, ".note") == [
+    "Left out Another line has the same name and is no cheaper, so that one is used. They differ in “Parcelle”, which can be made part of the name: set it to “Wine” above.",
+    "New",
+  ]
+  tab.click("Use 1 line")
+  expect new_prices(tab) == ["Morgon at 21,50 €"]
+
+  tab.click("Undo")
+  paste_list(tab, list)
+  tab.type("Column 3", "Wine")
+  tab.click("Use 2 lines")
+  expect new_prices(tab) == ["Morgon Charmes at 19,50 €", "Morgon Corcelette at 21,50 €"]
+}
+
+test "costs per bottle that are read as costs per case are questioned" with test_tabs {
+  tab = open_page()
+  paste_and_answer(tab, "Domaine;Vin;Colisage;Prix HT\nRoux;Fleurie;6;9,70")
+  expect shown(tab, ".note") == ["To check That's very cheap. Is the cost per bottle?"]
+  tab.type("Column 4", "Cost per bottle")
+  expect shown(tab, ".tally") == ["1 new"]
+  expect in_wine(tab, "Fleurie", "small, .figure") == "Roux, 58,20 € / case of 6|9,70 €|–"
+}
+
+test "a pack's cost wins over a bottle's, and is marked to check if they're far apart"
+    with test_tabs {
+  list = """
+    Domaine;Vin;Colisage;Prix HT bouteille;Prix HT carton
+    Roux;Morgon 2024;6;11,00;33,00
+    Roux;Fleurie 2024;6;12,00;54,00
+    Roux;Chénas 2024;6;11,00;132,00
+    """
+  tab = open_page()
+  paste_list(tab, list)
+  expect shown(tab, ".tally") == ["2 to check, 1 new"]
+  expect shown(tab, ".preview .figure").filter(it => it != "–") == ["5,50 €", "22,00 €", "9,00 €"]
+  expect shown(tab, ".note") == [
+    "To check A bottle costs 5,50 € by the pack, and 11,00 € by itself. The pack's cost is used.",
+    "To check A bottle costs 22,00 € by the pack, and 11,00 € by itself. The pack's cost is used.",
+    "New",
+  ]
+
+  tab.click("Use 3 lines")
+  paste_list(tab, list)
+  expect shown(tab, ".tally") == ["2 to check, 1 unchanged"]
+}
+
+fn far_note(cost: Str, replaced: Str) -> Text {
+  "To check A bottle would cost {cost} € in place of {replaced} €. Are the format, the pack and the cost's column right?"
+}
+
+test "a cost that's far from the one that it replaces is marked, and can still be used"
+    with test_tabs {
+  set_time_limit(120s)
+  tab = open_cellar(roux_wines)
+  paste_list(tab, "Domaine;Vin;Prix d'achat HT;Marge HT bouteille\nRoux;Morgon 2025;10,50;5,75")
+  expect shown(tab, ".note") == [far_note("5,75", "10,50")]
+
+  cases: List<(Text, Text)> = [
+    ("2025;8,40", "Changed A bottle used to cost 11,20 €."),
+    ("2026;14,93", "Changed Replaces Fleurie 2025. A bottle used to cost 11,20 €."),
+    ("2026;14,94", "{far_note("14,94", "11,20")} Replaces Fleurie 2025."),
+    ("2025;8,39", far_note("8,39", "11,20")),
+  ]
+  for (line, note) in cases {
+    tab.type("The list", "Domaine;Vin;Prix HT bouteille\nRoux;Fleurie {line}")
+    expect shown(tab, ".note") == [note]
+  }
+
+  tab.click("Use 1 line")
+  expect in_wine(tab, "Fleurie 2025", ".wine small") == "50,34 € / case of 6"
 }
