@@ -249,3 +249,23 @@ test "she can still take a grower's advice for today's price" {
   tab.type("Column 5", "Today's shelf price")
   expect in_wine(tab, "Morgon 2024", ".figure") == "10,50 €|21,50 €"
 }
+
+fn with_cost_under(heading: Str, cost: Str) -> Text {
+  "Domaine;Vin;Colisage;{heading}\nRoux;Morgon 2025;6;{cost}"
+}
+
+test "only some words for a bottle or a case say what a cost is for" {
+  set_time_limit(120s)
+  tab = open_cellar(roux_wines)
+  tab.click("Paste costs")
+  for (word, cost) in [("btl", "10,50"), ("col", "10,50"), ("pack", "63,00")] {
+    tab.type("The list", with_cost_under("Prix HT {word}", cost))
+    expect shown(tab, ".question p, .note") == ["Unchanged"]
+  }
+
+  for word in ["bt", "flacon", "ctn", "box"] {
+    tab.type("The list", with_cost_under("Prix HT {word}", "10,50"))
+    expect shown(tab, ".question p, .note")
+      == ["Is “Prix HT {word}” the cost of a bottle, or of the whole pack?"]
+  }
+}

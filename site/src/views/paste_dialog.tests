@@ -2,7 +2,7 @@
 import test_tabs { BrowserTab, css }
 import ../helpers {
   by_bottle, her_wines, in_wine, keep_example, new_prices, open_cellar, open_page, paste_and_answer,
-  paste_list, price_of, shown,
+  paste_list, price_of, roux_wines, shown,
 }
 
 with test_tabs
@@ -68,6 +68,17 @@ test "a list that leaves things unsaid is asked about, and not guessed at" {
   tab.click("Use 1 line")
   expect in_wine(tab, "Fleurie", ".cost") == "11,45 €"
   expect price_of(tab, "Collioure 2023") == "24,50 €"
+}
+
+test "nothing can be used while two columns have the pack's cost" {
+  tab = open_cellar(roux_wines)
+  paste_list(
+    tab,
+    "Domaine;Vin;Colisage;Prix HT carton;Tarif carton\nRoux;Morgon 2025;6;63,00;66,00",
+  )
+  expect shown(tab, ".question p, .note")
+    == ["Only one column can be “Cost of the pack”. Set the others to “Ignore”."]
+  expect tab.is_disabled("Use 0 lines")
 }
 
 const meursault = "Domaine;Vin;Colisage;Prix HT\nRoux;Meursault 2023;6;38,00"

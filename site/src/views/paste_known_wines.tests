@@ -2,8 +2,8 @@
 // shelf prices.
 import test_tabs { BrowserTab, css }
 import ../helpers {
-  in_wine, keep_example, new_prices, open_cellar, open_labels, open_page, paste_and_answer,
-  paste_list, price_of, roux_wines, shelve_and_return, shown,
+  by_case, in_wine, keep_example, new_prices, open_cellar, open_labels, open_page, paste_and_answer,
+  paste_list, price_of, roux_wines, shelve_and_return, shown, use_list,
 }
 
 with test_tabs
@@ -41,6 +41,20 @@ test "a shelf price needs no grower, unless its line has a cost too" {
   tab.type("The list", "Vin;Prix actuel\nMorgon 2025;19,90")
   tab.click("Use 1 line")
   expect in_wine(tab, "Morgon 2025", ".today") == "19,90 €"
+}
+
+test "a shelf price with no grower goes to the one wine that has its name" {
+  tab = open_cellar(roux_wines)
+  use_list(tab, by_case(["Faure;Morgon 2025;6;39,00"]))
+  paste_list(tab, "Vin;Prix actuel\nMorgon 2025;19,90\nGamay 2025;11,90\nChénas 2025;20,50")
+  expect shown(tab, ".preview .name, .note") == [
+    "Morgon 2025 · 19,90",
+    "Left out Several growers make it. Give its grower above.",
+    "Chénas 2025 · 20,50",
+    "Left out No wine has this name and format yet. Paste its cost first.",
+    "Gamay 2025 Roux, 69,60 € / case of 12",
+    "Changed Its price was 11,50 €.",
+  ]
 }
 
 const priced_headings = "Domaine;Vin;Colisage;Prix HT carton;Prix actuel"

@@ -192,3 +192,20 @@ test "a cost that's far from the one that it replaces is marked, and can still b
   tab.click("Use 1 line")
   expect in_wine(tab, "Fleurie 2025", ".wine small") == "50,34 € / case of 6"
 }
+
+test "a line that has several warnings gives each, and says nothing more of its cost"
+    with test_tabs {
+  tab = open_cellar(roux_wines)
+  paste_list(
+    tab,
+    "Domaine;Vin;Colisage;Prix HT bouteille;Prix HT carton\nRoux;Morgon 2025;6;10,50;10,50",
+  )
+  parts = [
+    "To check",
+    "A bottle costs 1,75 € by the pack, and 10,50 € by itself. The pack's cost is used.",
+    "A bottle would cost 1,75 € in place of 10,50 €.",
+    "Are the format, the pack and the cost's column right?",
+    "That's very cheap. Is the cost per bottle?",
+  ]
+  expect shown(tab, ".note") == [parts.join(" ")]
+}

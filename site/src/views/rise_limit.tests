@@ -2,7 +2,7 @@
 import test_tabs { BrowserTab, css }
 import ../helpers {
   by_bottle, by_case, download_backup, enter, in_wine, mark_shelved, open_backup, open_cellar,
-  open_labels, open_page, price_of, roux_wines, shelve_and_return, shown, use_list,
+  open_labels, open_page, pick, price_of, roux_wines, shelve_and_return, shown, use_list,
 }
 
 with test_tabs
@@ -183,6 +183,59 @@ test "a shelved price stays capped on a cheaper cost, until it's due a cut or th
   expect outcomes(tab, ["Fleurie 2025"]) == ["22,90 €"]
   use_list(tab, by_case(["Roux;Fleurie 2025;6;60,00"]))
   expect outcomes(tab, ["Fleurie 2025"]) == ["20,50 €"]
+}
+
+test "a shelved price comes back with the limit that it was shelved under" {
+  tab = open_cellar(roux_wines, max_rise: "10")
+  shelve_and_return(tab)
+  wines = ["Morgon 2025", "Fleurie 2025"]
+  enter(tab, max_rise, "12")
+  expect outcomes(tab, wines) == ["21,50 €", "22,50 €"]
+  enter(tab, max_rise, "10")
+  expect outcomes(tab, wines) == ["20,90 €|Capped", "21,90 €|Capped"]
+}
+
+test "a shelved price stays capped through a merge, unless that brings a dearer cost" {
+  set_time_limit(120s)
+  (cost, outcome) = each(("66,90", "21,90 €|Capped"), ("67,80", "22,90 €"))
+  tab = open_cellar(roux_wines, max_rise: "10")
+  shelve_and_return(tab)
+  use_list(tab, by_case(["Roux;Fleurie Tradition 2026;6;{cost}"]))
+  tab.click("Fleurie Tradition 2026")
+  pick(tab, "Merge into another wine", "Fleurie 2025 (Roux)")
+  tab.click("Merge")
+  expect in_wine(tab, "Fleurie 2026", ".wine small, .price, .why")
+    == "{cost} € / case of 6|{outcome}"
+}
+
+const neighbors = """
+  Domaine;Vin;Colisage;Prix HT carton;Prix actuel
+  Roux;Morgon 2025;6;65,40;19,50
+  Roux;Chénas 2025;6;66,00;23,20
+  """
+
+test "a wine that was shelved as held above a capped one is only cut once its cost changes" {
+  set_time_limit(120s)
+  tab = open_cellar(roux_wines, max_rise: "10,26")
+  use_list(tab, neighbors)
+  tab.click("Ladders")
+  tab.click("New ladder")
+  tab.click("Empty ladder")
+  pick(tab, "Add a wine to New ladder", "Morgon 2025 Roux")
+  pick(tab, "Add a wine to New ladder", "Chénas 2025 Roux")
+  expect shown(tab, ".rung :is(.why, strong)") == ["Capped", "21,50 €", "Held", "23,20 €"]
+
+  shelve_and_return(tab)
+  tab.reload()
+  tab.click("Chénas 2025")
+  expect shown(tab, ".headline > *, .explanation") == [
+    "23,20 €",
+    "Held",
+    "Left as it is, since it was held at this cost when the prices were shelved.",
+  ]
+  tab.click("Close")
+  use_list(tab, by_case(["Roux;Chénas 2025;6;65,94"]))
+  expect outcomes(tab, ["Chénas 2025"]) == ["22,50 €|Lifted"]
 }
 
 test "a wine that passes its limit for its margin or its ladder says so" {

@@ -1,5 +1,5 @@
 import test_tabs { BrowserTab, css }
-import ../helpers { enter, in_wine, open_page, price_of, shown }
+import ../helpers { enter, in_wine, open_cellar, open_page, price_of, roux_wines, shown }
 
 with test_tabs
 
@@ -32,6 +32,18 @@ test "freight that's moved past the margin isn't marked up" {
   move(tab, 5, "up")
   expect shown(tab, ".caution").last() == "The steps after this one will spoil the endings."
   expect price_of(tab, "Brut Tradition") == "36,00 €"
+}
+
+test "freight that's moved past the tax is still part of the landed cost" {
+  tab = open_cellar(roux_wines)
+  move(tab, 1, "down")
+  move(tab, 2, "down")
+  expect shown(tab, ".step strong") == ["Margin", "Tax", "Carriage", "Price endings"]
+  expect shown(tab, ".caution") == ["Added after tax, so the tax on it comes out of your margin."]
+  tab.click("Morgon 2025")
+  expect shown(tab, ".workings li > :last-child")
+    == ["10,50 €", "16,94 €", "20,33 €", "20,78 €", "20,90 €"]
+  expect shown(tab, ".legend dd")[0] == "10,95 €"
 }
 
 test "new freight can be named, charged, kept to one grower and removed" {
