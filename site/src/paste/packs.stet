@@ -4,6 +4,7 @@ import text_search
 import unicode
 import ../rules/money
 import ../rules/wine { Count, Format }
+import ./words { BottleWord, bottle_word, case_word }
 
 // `count` is none if the text gives no number of bottles. `is_just_named` says that it then has a
 // word such as "bouteille" or "magnum", which may mean one of them or a case of them.
@@ -11,6 +12,7 @@ pub data Pack { count: Count?, format: Format, is_just_named: Bool = false }
 
 type Meaning = count(Int) | named(Format) | volume(Format) | bottle | case | filler
 
+// The words for a case or a bottle are in words.stet.
 table meaning_of(word: Str) -> Meaning? {
   "trois" or "three"                           => :count(3)
   "six"                                        => :count(6)
@@ -19,9 +21,6 @@ table meaning_of(word: Str) -> Meaning? {
   "clavelin"                                   => :named(:clavelin)
   "magnum" or "mag"                            => :named(:magnum)
   "jeroboam"                                   => :named(:jeroboam)
-  "bouteille" or "bottle" or "btl" or "bt" or "blle" or "unite" or "single" => :bottle
-  "carton" or "ctn" or "crt" or "caisse" or "cb" or "cbo" or "colis" => :case
-  "case" or "box" or "pack" or "owc"           => :case
   "x" or "de" or "en" or "par" or "la" or "le" or "bois" or "of" or "per" or "a" => :filler
   else                                         => none
 }
@@ -55,7 +54,10 @@ pub fn read_pack(text: Str) -> Pack? {
   }
 
   if meanings.has(:case) and (count else 1) == 1 { return none }
-  if count is none and folded_words(text).any(word => word is "unite" | "single") { count = 1 }
+  if count is none and folded_words(text).any(word => BottleWord.from_name(word)?.is_one == true) {
+    count = 1
+  }
+
   is_just_named = count is none and meanings.any(meaning => meaning is :bottle | :named(_))
   Pack { count, format: format else :bottle, is_just_named }
 }
@@ -96,6 +98,8 @@ fn meaning_of_pair(first: Str, second: Str) -> Meaning? {
 fn is_double(word: Str) -> Bool { word is "double" | "doubles" | "dbl" | "dble" }
 
 fn meaning_of_word(word: Str) -> Meaning? {
+  if case_word(word) is not none { return :case }
+  if bottle_word(word)?.in_pack == true { return :bottle }
   meaning_of(word) else try meaning_of(try word.strip_suffix("s"))
 }
 

@@ -5,6 +5,7 @@ import ../rules/money { read_amount }
 import ../rules/wine { Format, name_key }
 import ./cells { split_cells }
 import ./packs { Pack, counts_in_heading, format_in_heading, is_just_a_volume, read_pack }
+import ./words { case_word, mentions, mentions_bottle, mentions_case }
 
 // A plain `cost` is one that nobody has said is a bottle's or the pack's. A role that has a
 // `format` is the cost of one bottle of it, whichever format the line itself gives.
@@ -202,13 +203,16 @@ fn is_her_shelf_price(heading: Str) -> Bool {
 fn is_number_of_cases(heading: Str) -> Bool {
   key = letters_in(heading)
   mentions(key, "nb nbr nbre nombre qte quantite stock")
-    and mentions(key, "colis carton ctn crt caisse cb cbo case box pack owc")
+    and mentions_case(key, _ => true)
     and not heading.has('/')
-    and not mentions(key, "par bouteille bout btle btl bt blle bottle col flacon unite unit")
+    and not mentions(key, "par")
+    and not mentions_bottle(key, word => word.counts_bottles)
 }
 
-// A "colis" or a "pack" may well be one bottle, but these never are.
-pub fn names_a_case(heading: Str) -> Bool { mentions(letters_in(heading), "carton caisse case") }
+// Whether the heading's pack has to be more than one bottle.
+pub fn names_a_case(heading: Str) -> Bool {
+  mentions_case(letters_in(heading), word => word.has_several)
+}
 
 // The heading's key, with a space for each digit or sign, so that "PVC*" has the word "pvc".
 fn letters_in(heading: Str) -> Text {
@@ -253,13 +257,13 @@ pub fn role_of(heading: Str) -> Role {
   // "Colisage magnum" counts the magnums, but "Format (bouteille/magnum)" is the line's own.
   is_other_pack = role == :pack
     and not mentions(key, "format size")
-    and (named is :one(_) or mentions(key, "case carton caisse colis"))
+    and (named is :one(_) or mentions_case(key, word => word.holds_format))
   if role.is_cost() or role == :price or is_other_pack { :ignored } else { role }
 }
 
 fn role_by_words(key: Str) -> Role {
-  is_for_case = mentions(key, "case carton caisse colis pack")
-  is_for_bottle = mentions(without_counted(key), "bouteille bottle btl unitaire unit col pu")
+  is_for_case = mentions_case(key, word => word.heads_pack)
+  is_for_bottle = mentions_bottle(without_counted(key), word => word.heads_bottle)
   if mentions(key, "ttc shelf retail current today vente actuel pvc boutique") {
     is_for_several = not is_for_bottle and (is_for_case or not counts_in_heading(key).is_empty())
     is_hers = not mentions(key, "ht cost cout achat conseille recommended")
@@ -274,7 +278,9 @@ fn role_by_words(key: Str) -> Role {
   }
 
   // "Nb de cartons" counts cases, and not the bottles in one.
-  counts_cases = not is_for_bottle and mentions(key, "cases cartons caisses packs")
+  counts_cases = not is_for_bottle
+    and key.words()
+      .any(word => word.strip_suffix("s") is some(one) and case_word(one)?.counts_cases == true)
   if is_money or counts_cases { return :ignored }
   if mentions(key, "millesime vintage annee year") { return :vintage }
   is_in_liters = key.words().list().last() is some("l" | "litre" | "litres" | "liters")
@@ -306,10 +312,6 @@ fn without_counted(key: Str) -> Text {
   }
 
   kept.join(" ")
-}
-
-pub fn mentions(key: Str, keywords: Str) -> Bool {
-  keywords.words().any(keyword => key.words().any(word => word == keyword or word == "{keyword}s"))
 }
 
 type Kind = blank | words | year | pack | amount

@@ -2,7 +2,8 @@
 // each row say about it, so that it isn't read by headings that weren't meant for it.
 import ../rules/wine { Format, name_key }
 import ./packs { read_pack }
-import ./sheet { Role, Sheet, are_headings, has_amount, is_wine, mentions, names_money, role_of }
+import ./sheet { Role, Sheet, are_headings, has_amount, is_wine, names_money, role_of }
+import ./words { mentions, mentions_bottle }
 
 // `format_title` is a row such as "MAGNUMS" itself, and `under` has the format that it named.
 pub type Standing = under(Format) | format_title | under_other_headings | too_short
@@ -46,7 +47,11 @@ fn format_named_by(row: List<Text>) -> Format? {
   if cells.size > 1 and not names_money(row) { return none }
   title = try cells.first()
   format = (try read_pack(title)).format
-  if format != :bottle or mentions(name_key(title), "bouteille bottle cl") { format } else { none }
+  if format != :bottle { return format }
+
+  // Any pack is 75 cl unless it says otherwise, so a title has to say that it is.
+  key = name_key(title)
+  if mentions(key, "cl") or mentions_bottle(key, word => word.is_title) { format } else { none }
 }
 
 fn are_alike(first: [Text], later: [Text]) -> Bool {
