@@ -21,6 +21,8 @@ pub fn split_cells(pasted: Str) -> Cells {
   Cells { rows: pieces.map(row => texts_of(row)), pieces }
 }
 
+pub fn is_empty_cell(cell: Str) -> Bool { cell is "" | "-" | "–" }
+
 fn tidy(cell: Str) -> Text { unicode.words(cell).join(" ") }
 
 fn texts_of(row: [Piece]) -> List<Text> { row.map(piece => piece.text) }

@@ -1,7 +1,8 @@
 // The merchant's own roles for a list's columns. They last while she mends the list, but what she
 // says of its costs never passes to another, since two growers can mean two things by one heading.
 import unicode
-import ./sheet { Role, Sheet }
+import ./roles { Role }
+import ./sheet { Sheet }
 
 // A column, with what the list says of it. A correction holds for as long as that's the same.
 data Column { at: Size, heading: Text?, guessed: Role }

@@ -1,10 +1,14 @@
 // Turns each row of a sheet into wines' costs and prices, or into the reason that it can't be.
 import ../rules/money { Amount, read_amount }
 import ../rules/wine { Cost, Count, Format, name_key }
+import ./cells { is_empty_cell }
+import ./headings { names_a_case }
 import ./names { Name }
 import ./packs { Pack, counts_in_heading, read_pack, split_format }
-import ./sheet { Role, Sheet, is_empty_cell, names_a_case }
+import ./roles { Role }
+import ./sheet { Sheet }
 import ./standing { standings_in }
+import ./words { is_year }
 
 // How the merchant says that a sheet is to be read. `grower` and `count` are for the rows that
 // don't give their own.
@@ -150,11 +154,7 @@ pub fn Reading.unread_differences(self, line: [Text], other: [Text]) -> List<Siz
 
 // A vintage that isn't a year, such as "24" or "NV", is passed over as an ignored cell is.
 fn unread(cell: Str, role: Role) -> Text {
-  if role == :ignored or (role == :vintage and not sheet.is_year(cell)) {
-    name_key(cell)
-  } else {
-    ""
-  }
+  if role == :ignored or (role == :vintage and not is_year(cell)) { name_key(cell) } else { "" }
 }
 
 // The text of all the columns that have this role, such as an appellation and a cuvée.
@@ -417,13 +417,9 @@ fn Quote.cost(self, count: Count?) -> Cost? {
 fn with_colour(name: Str, colour: Str) -> Text {
   if colour.is_empty() or " {name_key(name)} ".contains(" {name_key(colour)} ") { return name }
   (start, last) = name.cut_last(' ')
-  if last is some(year) and sheet.is_year(year) {
-    "{start} {colour} {year}"
-  } else {
-    "{name} {colour}"
-  }
+  if last is some(year) and is_year(year) { "{start} {colour} {year}" } else { "{name} {colour}" }
 }
 
 fn with_vintage(name: Str, vintage: Str) -> Text {
-  if sheet.is_year(vintage) and not name.contains(vintage) { "{name} {vintage}" } else { name }
+  if is_year(vintage) and not name.contains(vintage) { "{name} {vintage}" } else { name }
 }

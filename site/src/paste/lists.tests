@@ -5,7 +5,8 @@ import ../rules/wine { Cost, Count, Format, Wine }
 import ./entries { Reading }
 import ./merge { merge }
 import ./fixtures { offers_in, paste, rows_in }
-import ./sheet { Role, read_sheet }
+import ./roles { Role }
+import ./sheet { read_sheet }
 
 type Charge = Int where 100 <= it <= 100_000
 

@@ -3,7 +3,7 @@ import ../rules/wine { Format, Wine, name_key }
 import ./entries { Entry, Row }
 import ./merge { have_own_keys }
 import ./repeats { has_no_repeats }
-import ./sheet { is_year }
+import ./words { is_year }
 
 // Two wines are the same one if they have the same key.
 pub data Key { grower: Text, name: Text, format: Format }

@@ -1,20 +1,22 @@
 // A paste may hold several lists, or one list in several parts. This finds what the lines above
 // each row say about it, so that it isn't read by headings that weren't meant for it.
 import ../rules/wine { Format, name_key }
+import ./headings { are_headings, names_money, topic_of }
 import ./packs { read_pack }
-import ./sheet { Role, Sheet, are_headings, has_amount, is_wine, names_money, role_of }
+import ./roles { Role }
+import ./sheet { Sheet, clue_in_role, has_amount, is_wine }
 import ./words { mentions, mentions_bottle }
 
 // `format_title` is a row such as "MAGNUMS" itself, and `under` has the format that it named.
 pub type Standing = under(Format) | format_title | under_other_headings | too_short
 
 pub fn standings_in(sheet: Sheet, roles: [Role]) -> List<Standing> {
-  headings = sheet.headings else []
+  (headings, clues) = (sheet.headings else [], roles.map(clue_in_role))
   var format = (sheet.titles + [headings]).filter_map(format_named_by).last() else Format.bottle
   var has_begun = false, is_alike = true, standings = List<Standing>()
   for row in sheet.rows {
     // The first headings may have a count, and are still headings when they come again.
-    is_a_wine = is_wine(row, roles) and row != headings
+    is_a_wine = is_wine(row, clues) and row != headings
     if is_a_wine {
       has_begun = true
     } else if has_begun and names_money(row) and are_headings(row) {
@@ -60,9 +62,9 @@ fn are_alike(first: [Text], later: [Text]) -> Bool {
     if name_key(ours) == name_key(theirs) { continue }
 
     // The title of a part, such as "Blancs", may stand in place of "Vin".
-    role = role_of(ours)
-    is_title = role_of(theirs) == role or role_of(theirs) == :ignored
-    if role is not :wine | :grower or not is_title or names_money([theirs]) { return false }
+    topic = topic_of(ours)
+    is_title = [topic, :other].has(topic_of(theirs))
+    if topic is not :wine | :grower or not is_title or names_money([theirs]) { return false }
   }
 
   true

@@ -1,7 +1,8 @@
-// Every word that lists use for a case or a bottle. A word isn't believed everywhere, since taking
-// a case for a bottle gives the wrong cost, while a word that isn't believed only leads to a
-// question or a line that's left out. So each has a row here, and each place that reads them has a
-// column.
+// Every word that lists use for a case or a bottle, and how words are looked for.
+//
+// A word isn't believed everywhere. Taking a case for a bottle gives a wine the wrong cost, while a
+// word that isn't believed mostly leads to a question. So each word has a row here, and each place
+// that reads them has a column.
 
 // Any of these is a case in a line's pack, as in "ctn de 6", and after "Nb" in a heading.
 //
@@ -68,3 +69,5 @@ pub fn mentions(key: Str, keywords: Str) -> Bool {
   keywords.words()
     .any(keyword => key.words().any(word => word.strip_prefix(keyword) is some("" | "s")))
 }
+
+pub fn is_year(word: Str) -> Bool { word.size == 4 and 1900 <= (word.to_int() else 0) < 2100 }

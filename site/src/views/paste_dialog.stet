@@ -13,7 +13,8 @@ import ../paste/links { Glossary }
 import ../paste/merge { Choices, Outcome, merge }
 import ../paste/missing { missing_from }
 import ../paste/names { entry_name }
-import ../paste/sheet { Role, read_sheet }
+import ../paste/roles { Role }
+import ../paste/sheet { read_sheet }
 import ../paste/suggestions { all_suggested, suggestions_for }
 import ../rules/wine { Count, Wine }
 import ../store
