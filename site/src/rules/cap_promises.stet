@@ -53,7 +53,7 @@ pub proof fn capped_price_is_the_highest_ending(
   ending: Int,
 ) {
   require identical(book.reprice(), pricing) and is_unlocked(book, at) and at < pricing.lines.size
-  require not room.reaches_lock(at, book.limits(), book.cellar.links)
+  require not room.reaches_lock(at, book.footings(), book.cellar.pairs)
 
   spec line = pricing.lines[at]
   spec today = line.wine.shelf_price() else 0

@@ -1,30 +1,30 @@
 // The wines, and the ladders between them. Ladders may share wines, but no Cellar has ladders that
 // contradict each other, so only a lock can ever stand in a ladder's way.
 import ./money { Amount, Price }
-import ./room { Link }
+import ./room { RungPair }
 import ./wine { Restraint, Wine }
 
 // `rungs` are wines' ids, cheapest first. Each has to cost at least `gap` more than the one before.
 pub data Ladder { key id: Int, name: Text, gap: Amount, rungs: List<Int> = [] }
 
-spec fn joins(link: Link, wines: [Wine], ladder: Ladder, rung: Int) -> Bool {
-  link.upper < wines.size
-    and wines[link.lower].id == ladder.rungs[rung - 1]
-    and wines[link.upper].id == ladder.rungs[rung]
-    and link.gap == ladder.gap
-    and link.ladder == ladder.id
+spec fn joins(pair: RungPair, wines: [Wine], ladder: Ladder, rung: Int) -> Bool {
+  pair.upper < wines.size
+    and wines[pair.lower].id == ladder.rungs[rung - 1]
+    and wines[pair.upper].id == ladder.rungs[rung]
+    and pair.gap == ladder.gap
+    and pair.ladder == ladder.id
 }
 
-// Each step of each ladder has a link, and there are no other links.
-pub spec fn are_links(links: [Link], wines: [Wine], ladders: [Ladder]) -> Bool {
+// Each rung of each ladder is paired with the one beneath it, and there are no other pairs.
+pub spec fn are_pairs(pairs: [RungPair], wines: [Wine], ladders: [Ladder]) -> Bool {
   (every ladder in ladders {
     every rung in 1..ladder.rungs.size {
-      any link in links { joins(link, wines, ladder, rung) }
+      any pair in pairs { joins(pair, wines, ladder, rung) }
     }
   })
-    and (every link in links {
+    and (every pair in pairs {
       any ladder in ladders {
-        any rung in 1..ladder.rungs.size { joins(link, wines, ladder, rung) }
+        any rung in 1..ladder.rungs.size { joins(pair, wines, ladder, rung) }
       }
     })
 }
@@ -49,10 +49,10 @@ spec fn rungs_are_wines(ladders: [Ladder], wines: [Wine]) -> Bool {
 pub type Cellar {
   pub readonly wines: List<Wine> = [],
   pub readonly ladders: List<Ladder> = [],
-  pub readonly links: List<Link> = [],
+  pub readonly pairs: List<RungPair> = [],
 }
   claim have_own_ids(@wines) and rungs_are_wines(@ladders, @wines)
-  claim are_links(@links, @wines, @ladders)
+  claim are_pairs(@pairs, @wines, @ladders)
 
 pub fn Cellar.empty() -> Cellar { Cellar {} }
 
@@ -66,12 +66,12 @@ pub fn Cellar.of(wines: [Wine], ladders: [Ladder]) -> Cellar? {
   if Set.of(ladders.map(ladder => ladder.id)).size < ladders.size { return none }
   heights = heights_of(ladders)
   sorted = wines.sorted_by(wine => (heights.get(wine.id) else 0, wine.id))
-  links = try links_of(sorted, ladders)
-  Cellar { wines: sorted, ladders, links }
+  pairs = try pairs_of(sorted, ladders)
+  Cellar { wines: sorted, ladders, pairs }
 }
 
 // How many rungs are beneath each wine, by the longest way down. In a circle that never settles, so
-// this gives up, and `links_of` refuses the order that comes of it.
+// this gives up, and `pairs_of` refuses the order that comes of it.
 fn heights_of(ladders: [Ladder]) -> Map<Int, Int> {
   var heights = Map<Int, Int>()
   for _ in 0..ladders.sum(ladder => ladder.rungs.size) {
@@ -105,23 +105,23 @@ fn positions_of(wines: [Wine]) -> Map<Int, Size>? {
   positions
 }
 
-fn links_of(wines: [Wine], ladders: [Ladder]) -> List<Link>? {
-  claim if result is some(links) { have_own_ids(wines) and are_links(links, wines, ladders) }
+fn pairs_of(wines: [Wine], ladders: [Ladder]) -> List<RungPair>? {
+  claim if result is some(pairs) { have_own_ids(wines) and are_pairs(pairs, wines, ladders) }
   claim if result is not none { rungs_are_wines(ladders, wines) }
 
   positions = try positions_of(wines)
-  var links = List<Link>()
+  var pairs = List<RungPair>()
   for ladder in ladders {
     if ladder.rungs.any(id => not positions.has(id)) { return none }
     for rung in 1..ladder.rungs.size {
       lower = try positions.get(ladder.rungs[rung - 1])
       upper = try positions.get(ladder.rungs[rung])
       if lower >= upper { return none }
-      links.push(Link { lower, upper, gap: ladder.gap, ladder: ladder.id })
+      pairs.push(RungPair { lower, upper, gap: ladder.gap, ladder: ladder.id })
     }
   }
 
-  links
+  pairs
 }
 
 pub fn Cellar.wine(self, id: Int) -> read Wine? { @wines.first_where(wine => wine.id == id) }
@@ -148,7 +148,7 @@ pub fn Cellar.with_wines(self, wines: [Wine]) -> Cellar {
 // Puts a price on the shelf for each wine, with its restraint, and changes nothing else.
 pub fn Cellar.with_shelf_prices(self, prices: [Int], restraints: [Restraint?]) -> Cellar {
   require prices.size == @wines.size and restraints.size == @wines.size
-  claim result.links == @links and result.ladders == @ladders and result.wines.size == @wines.size
+  claim result.pairs == @pairs and result.ladders == @ladders and result.wines.size == @wines.size
   claim every at, wine in result.wines {
     wine.shelf == prices[at] and wine.restraint == restraints[at] and wine.is_reshelved(@wines[at])
   }
@@ -162,7 +162,7 @@ pub fn Cellar.with_shelf_prices(self, prices: [Int], restraints: [Restraint?]) -
   Cellar { ..copy self, wines }
 }
 
-// A cellar is saved without its links, and is checked again as it's loaded.
+// A cellar is saved without its pairs, and is checked again as it's loaded.
 pub data Contents { wines: List<Wine>, ladders: List<Ladder> }
 
 pub Cellar is StandIn {

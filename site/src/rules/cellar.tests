@@ -16,7 +16,7 @@ fn ladders(rungs: [List<Int>]) -> List<Ladder> {
 test "wines are put in an order that climbs every ladder" {
   cellar = Cellar.of(wines(5), ladders([[1, 0], [3, 2, 1], [3, 0]])) else panic("there's no circle")
   expect cellar.wines.map(wine => wine.id) == [3, 4, 2, 1, 0]
-  expect cellar.links.map(link => (link.lower, link.upper)) == [(3, 4), (0, 2), (2, 3), (0, 4)]
+  expect cellar.pairs.map(pair => (pair.lower, pair.upper)) == [(3, 4), (0, 2), (2, 3), (0, 4)]
 }
 
 expect Cellar.of(wines(3), ladders([[0, 1], [1, 2], [2, 0]])) is none

@@ -5,7 +5,7 @@ import ./margin { keeps_margin }
 import ./money { Price, Rate, whole }
 import ./reasons { Reason }
 import ./recipe { Recipe }
-import ./room { Limit, Link }
+import ./room { Footing, RungPair }
 import ./settle { Plan, Threshold }
 import ./wine { Cut, Restraint, Wine }
 
@@ -21,19 +21,19 @@ pub data Conflict { ladder: Int, lock: Wine, lower: Wine, lowest: Int, foot: Win
 
 pub data Pricing { lines: List<Line>, conflicts: List<Conflict> }
 
-fn limit_for(wine: Wine, recipe: Recipe) -> Limit {
-  price = wine.lock else return Limit { price: recipe.floor(wine), is_locked: false }
-  Limit { price, is_locked: true }
+fn footing_of(wine: Wine, recipe: Recipe) -> Footing {
+  price = wine.lock else return Footing { price: recipe.floor(wine), is_locked: false }
+  Footing { price, is_locked: true }
 }
 
 pub fn Book.shelf_prices(self) -> List<Int?> { @cellar.wines.map(wine => wine.shelf_price()) }
 
-pub fn Book.limits(self) -> List<Limit> { @cellar.wines.map(wine => limit_for(wine, @recipe)) }
+pub fn Book.footings(self) -> List<Footing> { @cellar.wines.map(wine => footing_of(wine, @recipe)) }
 
 pub fn Book.targets(self) -> List<Int> { @cellar.wines.map(wine => @recipe.target(wine)) }
 
 pub fn Book.plan(self) -> Plan {
-  Plan(@limits(), @cellar.links, @targets(), @recipe.endings, @threshold)
+  Plan(@footings(), @cellar.pairs, @targets(), @recipe.endings, @threshold)
 }
 
 // A wine has no cap if it's locked or has no price today.
@@ -45,7 +45,7 @@ pub spec fn Book.is_cap_of(self, wine: Wine, cap: Cap?) -> Bool {
 }
 
 pub fn Book.caps(self, plan: Plan) -> List<Cap?> {
-  proved require plan.limits.size == @cellar.wines.size
+  proved require plan.footings.size == @cellar.wines.size
   claim result.size == @cellar.wines.size
   claim every at, cap in result { @is_cap_of(@cellar.wines[at], cap) }
 
@@ -75,14 +75,15 @@ pub spec fn is_safe(price: Int, wine: Wine, recipe: Recipe) -> Bool {
   keeps_margin(price, recipe.full_cost(wine), wine.min_margin else recipe.min_margin, recipe.tax)
 }
 
-spec fn is_step(ladder: Ladder, rung: Int, lower: Wine, upper: Wine) -> Bool {
+spec fn are_rungs(ladder: Ladder, rung: Int, lower: Wine, upper: Wine) -> Bool {
   lower.id == ladder.rungs[rung - 1] and upper.id == ladder.rungs[rung]
 }
 
 spec fn Pricing.keeps_or_names_lock(self, ladder: Ladder, rung: Int) -> Bool {
   every lower in @lines {
     every upper in @lines {
-      if is_step(ladder, rung, lower.wine, upper.wine) and upper.price < lower.price + ladder.gap {
+      if are_rungs(ladder, rung, lower.wine, upper.wine)
+          and upper.price < lower.price + ladder.gap {
         upper.wine.lock is not none
           and (any conflict in @conflicts {
             conflict.ladder == ladder.id and conflict.lock == upper.wine
@@ -98,7 +99,7 @@ spec fn Pricing.bears_out(self, conflict: Conflict, ladders: [Ladder]) -> Bool {
   any ladder in ladders {
     ladder.id == conflict.ladder
       and (any rung in 1..ladder.rungs.size {
-        is_step(ladder, rung, conflict.lower, conflict.lock)
+        are_rungs(ladder, rung, conflict.lower, conflict.lock)
       })
       and conflict.lock.lock is some(locked)
       and locked < conflict.lowest + ladder.gap
@@ -109,16 +110,16 @@ spec fn Pricing.bears_out(self, conflict: Conflict, ladders: [Ladder]) -> Bool {
   }
 }
 
-// Whether the conflict is about this link, which even the lowest prices break.
-pub spec fn Conflict.is_about(self, link: Link, plan: Plan, wines: [Wine]) -> Bool {
-  link.upper < wines.size
-    and wines.size == plan.limits.size
-    and not link.holds(plan.lowest)
-    and @ladder == link.ladder
-    and @lock == wines[link.upper]
-    and @lower == wines[link.lower]
-    and @lowest == plan.lowest[link.lower]
-    and (any at in 0..wines.size { @foot == wines[at] and reasons.is_foot(at, link.lower, plan) })
+// Whether the conflict is about this pair, which even the lowest prices break.
+pub spec fn Conflict.is_about(self, pair: RungPair, plan: Plan, wines: [Wine]) -> Bool {
+  pair.upper < wines.size
+    and wines.size == plan.footings.size
+    and not pair.holds(plan.lowest)
+    and @ladder == pair.ladder
+    and @lock == wines[pair.upper]
+    and @lower == wines[pair.lower]
+    and @lowest == plan.lowest[pair.lower]
+    and (any at in 0..wines.size { @foot == wines[at] and reasons.is_foot(at, pair.lower, plan) })
 }
 
 pub fn Book.reprice(self) -> Pricing {
@@ -148,9 +149,9 @@ pub fn Book.reprice(self) -> Pricing {
     )
   }
 
-  claim result.conflicts.is_empty() == (every link in @cellar.links { link.holds(@plan().lowest) })
+  claim result.conflicts.is_empty() == (every pair in @cellar.pairs { pair.holds(@plan().lowest) })
   claim every conflict in result.conflicts {
-    any link in @cellar.links { conflict.is_about(link, @plan(), @cellar.wines) }
+    any pair in @cellar.pairs { conflict.is_about(pair, @plan(), @cellar.wines) }
   }
 
   wines = @cellar.wines
@@ -169,33 +170,33 @@ pub fn Book.reprice(self) -> Pricing {
 }
 
 fn conflicts_in(plan: Plan, wines: [Wine]) -> List<Conflict> {
-  proved require wines.size == plan.limits.size
-  claim every link in plan.links {
-    link.holds(plan.lowest)
+  proved require wines.size == plan.footings.size
+  claim every pair in plan.pairs {
+    pair.holds(plan.lowest)
       or (any conflict in result {
-        conflict.ladder == link.ladder and conflict.lock == wines[link.upper]
+        conflict.ladder == pair.ladder and conflict.lock == wines[pair.upper]
       })
   }
 
   claim every conflict in result {
-    any link in plan.links { conflict.is_about(link, plan, wines) }
+    any pair in plan.pairs { conflict.is_about(pair, plan, wines) }
   }
 
   claim if result.is_empty() {
-    every link in plan.links { link.holds(plan.lowest) }
+    every pair in plan.pairs { pair.holds(plan.lowest) }
   } else {
-    any link in plan.links { not link.holds(plan.lowest) }
+    any pair in plan.pairs { not pair.holds(plan.lowest) }
   }
 
   var conflicts = List<Conflict>()
-  for link in plan.links {
-    if not link.is_blocked(plan.lowest) { continue }
+  for pair in plan.pairs {
+    if not pair.is_blocked(plan.lowest) { continue }
     conflicts.push(Conflict {
-      ladder: link.ladder,
-      lock: wines[link.upper],
-      lower: wines[link.lower],
-      lowest: plan.lowest[link.lower],
-      foot: wines[reasons.foot_beneath(link.lower, plan)],
+      ladder: pair.ladder,
+      lock: wines[pair.upper],
+      lower: wines[pair.lower],
+      lowest: plan.lowest[pair.lower],
+      foot: wines[reasons.foot_beneath(pair.lower, plan)],
     })
   }
 

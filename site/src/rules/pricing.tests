@@ -77,7 +77,7 @@ test "every unlocked price keeps its margin, worked out from the case with no ro
 
 // Raises prices from their floors until nothing changes, in no particular order.
 fn slow_lowest(book: Book) -> Map<Int, Int> {
-  var lowest = Map.of(book.cellar.wines, wine => (wine.id, limit_for(wine, book.recipe).price))
+  var lowest = Map.of(book.cellar.wines, wine => (wine.id, footing_of(wine, book.recipe).price))
   for _ in book.cellar.wines {
     for ladder in book.cellar.ladders {
       for rung in 1..ladder.rungs.size {

@@ -63,7 +63,7 @@ pub proof fn second_run_changes_nothing(book: Book, shelved: Book, again: Pricin
     shelf_price_is_ignored(book.recipe, wine, shelved.cellar.wines[at])
   }
 
-  prove identical(shelved.limits(), book.limits())
+  prove identical(shelved.footings(), book.footings())
   prove identical(shelved.targets(), book.targets())
   prove identical(shelved.plan(), book.plan())
 
@@ -90,11 +90,11 @@ pub proof fn second_run_changes_nothing(book: Book, shelved: Book, again: Pricin
 pub proof fn no_lock_is_named_in_vain(book: Book, pricing: Pricing, prices: [Int]) {
   require identical(book.reprice(), pricing) and prices.size == book.cellar.wines.size
   require every at, wine in book.cellar.wines { is_safe(prices[at], wine, book.recipe) }
-  require every link in book.cellar.links { link.holds(prices) }
+  require every pair in book.cellar.pairs { pair.holds(prices) }
   claim pricing.conflicts.is_empty()
 
   plan = book.plan()
-  room.nothing_is_lower(plan.lowest, prices, plan.limits, plan.links)
+  room.nothing_is_lower(plan.lowest, prices, plan.footings, plan.pairs)
 }
 
 // No lock is named that isn't in the way, whatever other locks are. Take any prices that keep every
@@ -105,20 +105,20 @@ pub proof fn each_named_lock_is_in_the_way(book: Book, pricing: Pricing, prices:
 
   require identical(book.reprice(), pricing) and prices.size == wines.size
   require every at, wine in wines { is_safe(prices[at], wine, book.recipe) }
-  require every link in book.cellar.links {
-    wines[link.upper].lock is not none or link.holds(prices)
+  require every pair in book.cellar.pairs {
+    wines[pair.upper].lock is not none or pair.holds(prices)
   }
 
   claim every conflict in pricing.conflicts {
-    any link in book.cellar.links {
-      link.ladder == conflict.ladder
-        and wines[link.upper] == conflict.lock
-        and wines[link.lower] == conflict.lower
-        and prices[link.lower] >= conflict.lowest
-        and not link.holds(prices)
+    any pair in book.cellar.pairs {
+      pair.ladder == conflict.ladder
+        and wines[pair.upper] == conflict.lock
+        and wines[pair.lower] == conflict.lower
+        and prices[pair.lower] >= conflict.lowest
+        and not pair.holds(prices)
     }
   }
 
   plan = book.plan()
-  room.nothing_is_lower(plan.lowest, prices, plan.limits, plan.links)
+  room.nothing_is_lower(plan.lowest, prices, plan.footings, plan.pairs)
 }

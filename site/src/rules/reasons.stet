@@ -1,6 +1,6 @@
 // Why a price came out as it did. This only explains prices, and never changes one.
 import ./caps { Cap }
-import ./room { Link }
+import ./room { RungPair }
 import ./settle { Plan }
 import ./wine { Wine }
 
@@ -28,14 +28,14 @@ pub fn reason_for(
   plan: Plan,
   wines: [Wine],
 ) -> Reason {
-  if plan.limits[at].is_locked { return :locked }
+  if plan.footings[at].is_locked { return :locked }
   span = plan.span_after(prices[..at])
   ideal = plan.ideal(at, span)
   price = prices[at]
   if cap is some(own) {
     if price > own.limit {
-      link = link_that_needs(span.low, at, prices, plan.links)
-      return :past_limit(own.limit, link.map(it => wines[it.lower]))
+      pair = pair_that_needs(span.low, at, prices, plan.pairs)
+      return :past_limit(own.limit, pair.map(it => wines[it.lower]))
     }
 
     has_stayed = wines[at].shelf == price
@@ -50,24 +50,24 @@ pub fn reason_for(
   if ideal == target { return :steps }
   if ideal < target { return :under(wines[lock_above(at, plan)]) }
 
-  link = link_that_needs(span.low, at, prices, plan.links) else return :floor
-  :above(wines[link.lower])
+  pair = pair_that_needs(span.low, at, prices, plan.pairs) else return :floor
+  :above(wines[pair.lower])
 }
 
-fn link_that_needs(price: Int, at: Size, prices: [Int], links: [Link]) -> Link? {
-  links.first_where(link => link.upper == at and prices[link.lower] + link.gap == price)
+fn pair_that_needs(price: Int, at: Size, prices: [Int], pairs: [RungPair]) -> RungPair? {
+  pairs.first_where(pair => pair.upper == at and prices[pair.lower] + pair.gap == price)
 }
 
-fn ceiling_from(link: Link, plan: Plan) -> Int? {
-  (try plan.highest[link.upper]) - (try link.gap_to_keep(plan.lowest))
+fn ceiling_from(pair: RungPair, plan: Plan) -> Int? {
+  (try plan.highest[pair.upper]) - (try pair.gap_to_keep(plan.lowest))
 }
 
-// Climbs by the tightest link each time, until it comes to a lock.
+// Climbs by the tightest pair each time, until it comes to a lock.
 fn lock_above(start: Size, plan: Plan) -> Size {
   var at = start
-  while not plan.limits[at].is_locked {
-    tightest = plan.links.first_where(
-      link => link.lower == at and ceiling_from(link, plan) == plan.highest[at]
+  while not plan.footings[at].is_locked {
+    tightest = plan.pairs.first_where(
+      pair => pair.lower == at and ceiling_from(pair, plan) == plan.highest[at]
     )
     at = (tightest else panic("only a lock brings a price down")).upper
   }
@@ -75,23 +75,23 @@ fn lock_above(start: Size, plan: Plan) -> Size {
   at
 }
 
-// Whether links with no slack in them climb from one wine's lowest price to the other's.
+// Whether pairs with no slack in them climb from one wine's lowest price to the other's.
 spec fn holds_up(foot: Int, top: Int, plan: Plan) -> Bool {
   decreases max(top - foot, 0)
 
   foot == top
-    or (any link in plan.links {
-      link.lower == foot
-        and link.upper <= top
-        and plan.lowest[link.upper] == plan.lowest[link.lower] + link.gap
-        and holds_up(link.upper, top, plan)
+    or (any pair in plan.pairs {
+      pair.lower == foot
+        and pair.upper <= top
+        and plan.lowest[pair.upper] == plan.lowest[pair.lower] + pair.gap
+        and holds_up(pair.upper, top, plan)
     })
 }
 
 // The foot stands on its own lock or floor, and holds the top up.
 pub spec fn is_foot(foot: Int, top: Int, plan: Plan) -> Bool {
-  0 <= foot < plan.limits.size
-    and plan.lowest[foot] == plan.limits[foot].price
+  0 <= foot < plan.footings.size
+    and plan.lowest[foot] == plan.footings[foot].price
     and holds_up(foot, top, plan)
 }
 
@@ -100,12 +100,12 @@ pub fn foot_beneath(start: Size, plan: Plan) -> Size {
   claim is_foot(result, start, plan)
 
   var at = start
-  while plan.lowest[at] > plan.limits[at].price {
-    // Each link that's followed down has no slack, so the wine that it reaches holds up the start.
+  while plan.lowest[at] > plan.footings[at].price {
+    // Each pair that's followed down has no slack, so the wine that it reaches holds up the start.
     invariant at <= start and holds_up(at, start, plan)
 
-    link = link_that_needs(plan.lowest[at], at, plan.lowest, plan.links)
-    at = (link else panic("only a link lifts a price off its floor")).lower
+    pair = pair_that_needs(plan.lowest[at], at, plan.lowest, plan.pairs)
+    at = (pair else panic("only a pair lifts a price off its floor")).lower
   }
 
   at

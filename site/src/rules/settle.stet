@@ -5,7 +5,7 @@ import ./caps { Cap }
 import ./endings { Endings }
 import ./freight { Cents }
 import ./money { Rate, whole }
-import ./room { Limit, Link }
+import ./room { Footing, RungPair }
 
 // Where there's no room for a preferred ending, a multiple of this is the next best thing.
 const ten_cents = 10
@@ -20,46 +20,51 @@ pub fn Threshold.is_trivial(self, today: Int, price: Int) -> Bool {
 
 // All that decides the prices, apart from what's on the shelves today.
 pub type Plan {
-  pub readonly limits: List<Limit>,
-  pub readonly links: List<Link>,
+  pub readonly footings: List<Footing>,
+  pub readonly pairs: List<RungPair>,
   pub readonly lowest: List<Int>,
   pub readonly highest: List<Int?>,
   pub readonly aims: List<Int>,
   pub readonly endings: Endings,
   pub readonly threshold: Threshold,
 }
-  claim room.is_lowest(@lowest, @limits, @links)
-  claim room.leaves_room(@highest, @lowest, @limits, @links, 0)
+  claim room.is_lowest(@lowest, @footings, @pairs)
+  claim room.leaves_room(@highest, @lowest, @footings, @pairs, 0)
 
 pub fn Plan.new(
-  limits: [Limit],
-  links: [Link],
+  footings: [Footing],
+  pairs: [RungPair],
   targets: [Int],
   endings: Endings,
   threshold: Threshold,
 ) -> Plan {
-  proved require room.links_fit(links, limits.size)
-  proved require targets.size == limits.size
-  claim result.limits == limits and result.links == links
+  proved require room.pairs_fit(pairs, footings.size)
+  proved require targets.size == footings.size
+  claim result.footings == footings and result.pairs == pairs
   claim identical(result.endings, endings) and result.threshold == threshold
-  claim room.spares(result.highest, targets, limits, links, 0)
-  claim keep_targets(result.aims, targets, limits, links)
+  claim room.spares(result.highest, targets, footings, pairs, 0)
+  claim keep_targets(result.aims, targets, footings, pairs)
 
-  lowest = room.lowest_prices(limits, links)
-  highest = room.highest_prices(lowest, limits, links)
-  proof room.tight_ceilings_spare(highest, targets, limits, links, 0)
-  aims = aims_under_locks(targets, lowest, limits, links, endings)
-  Plan { limits, links, lowest, highest, aims, endings: copy endings, threshold }
+  lowest = room.lowest_prices(footings, pairs)
+  highest = room.highest_prices(lowest, footings, pairs)
+  proof room.tight_ceilings_spare(highest, targets, footings, pairs, 0)
+  aims = aims_under_locks(targets, lowest, footings, pairs, endings)
+  Plan { footings, pairs, lowest, highest, aims, endings: copy endings, threshold }
 }
 
 // Whether no aim is above its target, and one is below only if a lock leaves it no room.
-pub spec fn keep_targets(aims: [Int], targets: [Int], limits: [Limit], links: [Link]) -> Bool {
-  aims.size == limits.size
-    and targets.size == limits.size
+pub spec fn keep_targets(
+  aims: [Int],
+  targets: [Int],
+  footings: [Footing],
+  pairs: [RungPair],
+) -> Bool {
+  aims.size == footings.size
+    and targets.size == footings.size
     and (every at, aim in aims {
       aim == targets[at]
         or (aim < targets[at]
-          and (limits[at].is_locked or not room.fits_under_locks(at, targets, limits, links)))
+          and (footings[at].is_locked or not room.fits_under_locks(at, targets, footings, pairs)))
     })
 }
 
@@ -68,22 +73,22 @@ pub spec fn keep_targets(aims: [Int], targets: [Int], limits: [Limit], links: [L
 fn aims_under_locks(
   targets: [Int],
   lowest: [Int],
-  limits: [Limit],
-  links: [Link],
+  footings: [Footing],
+  pairs: [RungPair],
   endings: Endings,
 ) -> List<Int> {
-  proved require room.links_fit(links, limits.size) and lowest.size == limits.size
-  proved require targets.size == limits.size
-  claim keep_targets(result, targets, limits, links)
+  proved require room.pairs_fit(pairs, footings.size) and lowest.size == footings.size
+  proved require targets.size == footings.size
+  claim keep_targets(result, targets, footings, pairs)
 
-  var ceilings = List<Int?>.filled(limits.size, none)
-  for at, limit in reverse limits {
-    invariant room.spares(ceilings, targets, limits, links, at)
+  var ceilings = List<Int?>.filled(footings.size, none)
+  for at, footing in reverse footings {
+    invariant room.spares(ceilings, targets, footings, pairs, at)
     invariant every below in 0..at { ceilings[below] is none }
 
-    if limit.is_locked {
-      ceilings[at] = limit.price
-    } else if room.highest_under(ceilings, at, lowest, links) is some(ceiling) {
+    if footing.is_locked {
+      ceilings[at] = footing.price
+    } else if room.highest_under(ceilings, at, lowest, pairs) is some(ceiling) {
       neat = [endings.at_or_below(ceiling) else 0, ceiling.floor_div(ten_cents) * ten_cents]
       aim = neat.first_where(price => price >= lowest[at]) else ceiling
 
@@ -92,7 +97,7 @@ fn aims_under_locks(
     }
   }
 
-  List.filled_by(limits.size, at => min(targets[at], ceilings[at] else targets[at]))
+  List.filled_by(footings.size, at => min(targets[at], ceilings[at] else targets[at]))
 }
 
 // The prices that one wine may have, once those beneath it are chosen.
@@ -103,10 +108,10 @@ pub fn Span.has(self, price: Int) -> Bool { @low <= price <= (@high else price) 
 // The span of the wine that comes after the `chosen` ones.
 pub fn Plan.span_after(self, chosen: [Int]) -> Span {
   at = chosen.size
-  low = if @limits[at].is_locked {
+  low = if @footings[at].is_locked {
     @lowest[at]
   } else {
-    room.lowest_after(chosen, @lowest[at], @links)
+    room.lowest_after(chosen, @lowest[at], @pairs)
   }
 
   Span { low, high: @highest[at] }
@@ -169,10 +174,10 @@ pub fn Plan.choose_after(self, chosen: [Int], today: Int?, cap: Cap?) -> Int {
 
 // Whether the prices that have been chosen so far keep the rules, and leave room for the rest.
 spec fn Plan.is_sound(self, chosen: [Int]) -> Bool {
-  chosen.size <= @limits.size
+  chosen.size <= @footings.size
     and (every at, price in chosen { @lowest[at] <= price <= (@highest[at] else price) })
-    and (every link in @links {
-      if link.upper < chosen.size and not @limits[link.upper].is_locked { link.holds(chosen) }
+    and (every pair in @pairs {
+      if pair.upper < chosen.size and not @footings[pair.upper].is_locked { pair.holds(chosen) }
     })
 }
 
@@ -186,13 +191,13 @@ pub spec fn Plan.leads_to(self, today: [Int?], caps: [Cap?], prices: [Int]) -> B
 }
 
 pub fn Plan.settle(self, today: [Int?], caps: [Cap?]) -> List<Int> {
-  proved require today.size == @limits.size and caps.size == today.size
-  claim room.is_allowed(result, @limits, @links)
+  proved require today.size == @footings.size and caps.size == today.size
+  claim room.is_allowed(result, @footings, @pairs)
 
-  // A link is broken only if the lowest prices break it too.
-  claim every link in @links { link.holds(result) == link.holds(@lowest) }
-  claim every link in @links {
-    if @lowest[link.lower] < @lowest[link.upper] { result[link.lower] < result[link.upper] }
+  // A pair is broken only if the lowest prices break it too.
+  claim every pair in @pairs { pair.holds(result) == pair.holds(@lowest) }
+  claim every pair in @pairs {
+    if @lowest[pair.lower] < @lowest[pair.upper] { result[pair.lower] < result[pair.upper] }
   }
 
   claim @leads_to(today, caps, result)

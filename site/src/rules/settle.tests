@@ -2,14 +2,14 @@ import ./bands { Bands }
 
 const shop_endings = Endings { styles: Bands { first: :fifty_or_ninety } }
 
-fn free(floor: Int) -> Limit { Limit { price: floor, is_locked: false } }
-fn locked(price: Int) -> Limit { Limit { price, is_locked: true } }
+fn free(floor: Int) -> Footing { Footing { price: floor, is_locked: false } }
+fn locked(price: Int) -> Footing { Footing { price, is_locked: true } }
 
 // Prices wines that are all on one ladder, where a change of less than 50 cents is trivial.
-fn on_ladder(limits: [Limit], targets: [Int], today: [Int?] = [none, none, none]) -> List<Int> {
-  links = List.filled_by(limits.size - 1, at => Link { lower: at, upper: at + 1, gap: 1 })
-  plan = Plan(limits, links, targets, shop_endings, Threshold { amount: 50, share: 0 })
-  plan.settle(today[..limits.size], List<Cap?>.filled(limits.size, none))
+fn on_ladder(footings: [Footing], targets: [Int], today: [Int?] = [none, none, none]) -> List<Int> {
+  pairs = List.filled_by(footings.size - 1, at => RungPair { lower: at, upper: at + 1, gap: 1 })
+  plan = Plan(footings, pairs, targets, shop_endings, Threshold { amount: 50, share: 0 })
+  plan.settle(today[..footings.size], List<Cap?>.filled(footings.size, none))
 }
 
 test "a target under its floor goes up to the next ending" {

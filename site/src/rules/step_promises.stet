@@ -17,8 +17,8 @@ pub spec fn is_high_enough(book: Book, pricing: Pricing, at: Int, price: Int) ->
   0 <= at < book.cellar.wines.size
     and pricing.lines.size == book.cellar.wines.size
     and is_safe(price, book.cellar.wines[at], book.recipe)
-    and (every link in book.cellar.links {
-      if link.upper == at { price >= pricing.lines[link.lower].price + link.gap }
+    and (every pair in book.cellar.pairs {
+      if pair.upper == at { price >= pricing.lines[pair.lower].price + pair.gap }
     })
 }
 
@@ -72,7 +72,7 @@ pub proof fn run_reaches(book: Book, pricing: Pricing, plan: Plan, prices: [Int]
     is_high_enough(book, pricing, at, price) == (price >= plan.span_after(prices[..at]).low)
   }
 
-  room.nothing_is_lower(plan.lowest, prices, plan.limits, plan.links)
+  room.nothing_is_lower(plan.lowest, prices, plan.footings, plan.pairs)
 }
 
 pub proof fn ideal_is_due(
@@ -87,12 +87,12 @@ pub proof fn ideal_is_due(
     and identical(book.plan(), plan)
     and is_unlocked(book, at)
   require prices == pricing.lines.map(line => line.price) and at < prices.size
-  require not room.reaches_lock(at, book.limits(), book.cellar.links)
+  require not room.reaches_lock(at, book.footings(), book.cellar.pairs)
   require is_due(book, pricing, at, due)
   claim plan.highest[at] is none and plan.ideal(at, plan.span_after(prices[..at])) == due
 
   run_reaches(book, pricing, plan, prices, at)
-  prove room.fits_under_locks(at, book.targets(), plan.limits, plan.links)
+  prove room.fits_under_locks(at, book.targets(), plan.footings, plan.pairs)
   prove plan.aims[at] == book.recipe.target(book.cellar.wines[at])
   prove plan.highest[at] is none
 }
@@ -102,7 +102,7 @@ pub proof fn ideal_is_due(
 // it's held still.
 pub proof fn price_follows_the_steps(book: Book, pricing: Pricing, at: Size, due: Int) {
   require identical(book.reprice(), pricing) and is_unlocked(book, at) and at < pricing.lines.size
-  require not room.reaches_lock(at, book.limits(), book.cellar.links)
+  require not room.reaches_lock(at, book.footings(), book.cellar.pairs)
   require is_due(book, pricing, at, due)
 
   spec line = pricing.lines[at]
@@ -127,7 +127,7 @@ pub proof fn price_follows_the_steps(book: Book, pricing: Pricing, at: Size, due
 // A lock above changes nothing either, if the steps' own prices fit under it.
 pub proof fn price_that_fits_is_left_alone(book: Book, pricing: Pricing, at: Size) {
   require identical(book.reprice(), pricing) and is_unlocked(book, at) and at < pricing.lines.size
-  require room.fits_under_locks(at, book.targets(), book.limits(), book.cellar.links)
+  require room.fits_under_locks(at, book.targets(), book.footings(), book.cellar.pairs)
 
   spec line = pricing.lines[at]
   spec target = book.recipe.target(book.cellar.wines[at])
@@ -149,7 +149,7 @@ pub proof fn price_that_fits_is_left_alone(book: Book, pricing: Pricing, at: Siz
 // If the endings are the last step, a price that moves has its ending, unless a lock is above it.
 pub proof fn moved_price_has_its_ending(book: Book, pricing: Pricing, at: Size) {
   require identical(book.reprice(), pricing) and is_unlocked(book, at) and at < pricing.lines.size
-  require not room.reaches_lock(at, book.limits(), book.cellar.links)
+  require not room.reaches_lock(at, book.footings(), book.cellar.pairs)
   require book.recipe.steps.last() == recipe.Step.endings
 
   spec line = pricing.lines[at]
@@ -158,5 +158,5 @@ pub proof fn moved_price_has_its_ending(book: Book, pricing: Pricing, at: Size) 
   plan = book.plan()
   prices = pricing.lines.map(it => it.price)
   run_reaches(book, pricing, plan, prices, at)
-  prove room.fits_under_locks(at, book.targets(), plan.limits, plan.links)
+  prove room.fits_under_locks(at, book.targets(), plan.footings, plan.pairs)
 }
