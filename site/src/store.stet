@@ -7,7 +7,7 @@ import ./paste/doubles { merge_double }
 import ./paste/entries { Row }
 import ./paste/link_changes { LinkChanges }
 import ./paste/links { NameLink, leading_to, with_linked_list }
-import ./paste/merge { Choices }
+import ./paste/pasting { Choices }
 import ./rules/cellar { Cellar, Ladder }
 import ./rules/pricing { Book, Line }
 import ./rules/summary { summarize }
@@ -76,8 +76,8 @@ pub fn remove_wine(id: Int) {
 fn Saved.merge_wines(edit self, double_id: Int, kept_id: Int) -> Bool {
   claim result or identical(self, old self)
 
-  united = merge_double(@book.cellar, @links, double_id, kept_id) catch _ { return false }
-  (@book.cellar, @links) = (united.cellar, united.links)
+  merged = merge_double(@book.cellar, @links, double_id, kept_id) catch _ { return false }
+  (@book.cellar, @links) = (merged.cellar, merged.links)
   true
 }
 

@@ -16,7 +16,7 @@ pub type Refusal =
   | third_wine(Wine)
 
 // `wine` is the one that stays, as it now is.
-pub data United { wine: Wine, cellar: Cellar, links: List<NameLink> }
+pub data Merged { wine: Wine, cellar: Cellar, links: List<NameLink> }
 
 spec fn keeps_places(before: Ladder, after: Ladder, double_id: Int, kept_id: Int) -> Bool {
   after == Ladder { ..before, rungs: after.rungs }
@@ -26,7 +26,7 @@ spec fn keeps_places(before: Ladder, after: Ladder, double_id: Int, kept_id: Int
     })
 }
 
-pub fn merge_double(cellar: Cellar, links: [NameLink], double_id: Int, kept_id: Int) -> United {
+pub fn merge_double(cellar: Cellar, links: [NameLink], double_id: Int, kept_id: Int) -> Merged {
   // Neither wine's lock is lost, and no other wine changes.
   claim if succeeds {
     result.wine.id == kept_id
@@ -82,11 +82,11 @@ pub fn merge_double(cellar: Cellar, links: [NameLink], double_id: Int, kept_id: 
     rungs: ladder.rungs.map(id => if id == double_id { kept_id } else { id }),
   })
 
-  merged = Cellar.of(others + [wine], ladders) else fail Refusal.ladders_contradict
-  United {
+  after = Cellar.of(others + [wine], ladders) else fail Refusal.ladders_contradict
+  Merged {
     wine,
-    links: leading_to(merged.wines, handed_over(links, wine_name(double), wine_name(wine))),
-    cellar: merged,
+    links: leading_to(after.wines, handed_over(links, wine_name(double), wine_name(wine))),
+    cellar: after,
   }
 }
 

@@ -2,7 +2,7 @@
 // are the signs of a cost that's been read for the wrong pack or format, or from the wrong column.
 import ../rules/wine { Cost, Wine }
 import ./entries { Row }
-import ./merge { Outcome }
+import ./pasting { Outcome }
 
 // Hardly any bottle leaves its grower for less than this.
 const least_likely_cost = 200

@@ -76,13 +76,13 @@ fn PackHeading.of(heading: Str) -> PackHeading {
   PackHeading { counts: counts_in_heading(heading), is_case: names_a_case(heading) }
 }
 
-// `line` is its place among the sheet's rows. `unread` is the wine that the line names, if the row
-// is left out.
-pub data Offer { line: Size, row: Row, unread: Name? = none }
+// A row, with the place among the sheet's rows of the `line` that it was read from. `unread` is the
+// wine that the line names, if the row is left out.
+pub data Item { line: Size, row: Row, unread: Name? = none }
 
 // There's a result for each of the sheet's rows, so none is dropped unseen.
-pub fn Reading.offers_in(self, sheet: Sheet) -> List<Offer> {
-  claim every line in 0..sheet.rows.size { result.any(offer => offer.line == line) }
+pub fn Reading.items_in(self, sheet: Sheet) -> List<Item> {
+  claim every line in 0..sheet.rows.size { result.any(item => item.line == line) }
 
   standings = standings_in(sheet, @roles)
   headings = sheet.headings else []
@@ -90,7 +90,7 @@ pub fn Reading.offers_in(self, sheet: Sheet) -> List<Offer> {
   pack_heading = PackHeading.of(@cell(headings, :pack_cost))
 
   // Spreadsheets often name a grower only on the first of his rows.
-  var grower = copy @grower, offers = List<Offer>()
+  var grower = copy @grower, items = List<Item>()
   for line, cells in sheet.rows {
     rows: List<Row> = match standings[line] {
       :under_other_headings => {
@@ -109,13 +109,13 @@ pub fn Reading.offers_in(self, sheet: Sheet) -> List<Offer> {
       }
     }
 
-    offers.append(rows.map(row => {
+    items.append(rows.map(row => {
       is_unread = row is :left_out(_) and standings[line] is :under(_)
-      Offer { line, row, unread: if is_unread { @name_on(cells, grower) } else { none } }
+      Item { line, row, unread: if is_unread { @name_on(cells, grower) } else { none } }
     }))
   }
 
-  offers
+  items
 }
 
 // A name that has a line to itself is only a title.
@@ -136,9 +136,7 @@ fn Row.under(self, format: Format) -> Row {
   if is_doubtful { :left_out(:under_format(format)) } else { self }
 }
 
-pub fn Reading.rows_of(self, sheet: Sheet) -> List<Row> {
-  @offers_in(sheet).map(offer => offer.row)
-}
+pub fn Reading.rows_of(self, sheet: Sheet) -> List<Row> { @items_in(sheet).map(item => item.row) }
 
 // The columns that would tell two lines apart, if they were part of the name.
 pub fn Reading.unread_differences(self, line: [Text], other: [Text]) -> List<Size> {

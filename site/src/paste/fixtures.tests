@@ -1,8 +1,8 @@
 // Names, wines and lists for the tests of pasting.
 import ../rules/samples { bottle }
 import ../rules/wine { Count, Wine }
-import ./entries { Offer, Reading, Row }
-import ./merge { Choices, Merged, merge }
+import ./entries { Item, Reading, Row }
+import ./pasting { Choices, Paste, paste_rows }
 import ./names { Name }
 import ./sheet { read_sheet }
 
@@ -20,18 +20,22 @@ pub fn wines_named(names: [Name]) -> List<Wine> {
 }
 
 // Reads a list with its columns as they're guessed. `grower` and `count` are what she gives for it.
-pub fn offers_in(list: Str, grower: Str = "", count: Count? = none) -> List<Offer> {
+pub fn items_in(list: Str, grower: Str = "", count: Count? = none) -> List<Item> {
   sheet = read_sheet(list)
-  Reading { roles: sheet.roles, grower, count }.offers_in(sheet)
+  Reading { roles: sheet.roles, grower, count }.items_in(sheet)
 }
 
 pub fn rows_in(list: Str, grower: Str = "", count: Count? = none) -> List<Row> {
-  offers_in(list, grower: grower, count: count).map(offer => offer.row)
+  items_in(list, grower: grower, count: count).map(item => item.row)
 }
 
 // As on the page, a list that raises a question does nothing.
-pub fn paste(known: [Wine], list: Str, choices: Choices = Choices {}) -> Merged {
+pub fn paste(known: [Wine], list: Str, choices: Choices = Choices {}) -> Paste {
   sheet = read_sheet(list)
   reading = Reading { roles: sheet.roles }
-  merge(known, if reading.question(sheet) is none { reading.rows_of(sheet) } else { [] }, choices)
+  paste_rows(
+    known,
+    if reading.question(sheet) is none { reading.rows_of(sheet) } else { [] },
+    choices,
+  )
 }

@@ -16,7 +16,7 @@ pub spec fn is_namesake(wine: Wine, entry: Entry) -> Bool {
 
 // Whether `named` is the row with the grower of its namesakes, or is left out if they have several
 // or it has a cost.
-pub spec fn has_its_maker(row: Row, named: Row, known: [Wine]) -> Bool {
+pub spec fn has_its_grower(row: Row, named: Row, known: [Wine]) -> Bool {
   :entry(entry) = row else return named == row
   if entry.cost is not none { return named == Row.left_out(:no_grower) }
   if every wine in known { not is_namesake(wine, entry) } { return named == row }
@@ -37,55 +37,56 @@ pub spec fn has_its_maker(row: Row, named: Row, known: [Wine]) -> Bool {
 
 // A list names the grower on all of its rows or on none. If on none, a shelf price gets the grower
 // of the known wine that has its name. A cost doesn't, since it may be some other grower's.
-pub fn with_makers(rows: [Row], known: [Wine]) -> List<Row> {
+pub fn with_growers(rows: [Row], known: [Wine]) -> List<Row> {
   claim result.size == rows.size
   claim if names_a_grower(rows) {
     result == rows
   } else {
-    every at, row in rows { has_its_maker(row, result[at], known) }
+    every at, row in rows { has_its_grower(row, result[at], known) }
   }
 
   if rows.any(row => row is :entry(entry) and not entry.grower.is_empty()) { return rows }
-  makers = makers_of(known)
-  rows.map(row => with_maker(row, makers))
+  by_wine = growers_by_wine(known)
+  rows.map(row => with_grower(row, by_wine))
 }
 
-type Maker = one(Text) | several
+// Who makes the wines that have one name and format.
+type Growers = one(Text) | several
 
-spec fn are_makers(makers: Map<Key, Maker>, known: [Wine]) -> Bool {
+spec fn are_growers_by_wine(by_wine: Map<Key, Growers>, known: [Wine]) -> Bool {
   (every wine in known {
-    makers.get(of_any_grower(wine_key(wine))) is some(maker)
-      and (if maker is :one(grower) { grower == wine.grower })
+    by_wine.get(of_any_grower(wine_key(wine))) is some(growers)
+      and (if growers is :one(grower) { grower == wine.grower })
   })
-    and (every key, maker in makers {
+    and (every key, growers in by_wine {
       any a in known {
         of_any_grower(wine_key(a)) == key
-          and (maker is :one(_)
+          and (growers is :one(_)
             or (any b in known { of_any_grower(wine_key(b)) == key and a.grower != b.grower }))
       }
     })
 }
 
-fn makers_of(known: [Wine]) -> Map<Key, Maker> {
-  claim are_makers(result, known)
+fn growers_by_wine(known: [Wine]) -> Map<Key, Growers> {
+  claim are_growers_by_wine(result, known)
 
-  var makers = Map<Key, Maker>()
+  var by_wine = Map<Key, Growers>()
   for done, wine in known {
-    invariant are_makers(makers, known[..done])
+    invariant are_growers_by_wine(by_wine, known[..done])
 
     key = of_any_grower(wine_key(wine))
-    ours = Maker.one(wine.grower)
-    makers[key] = if (makers.get(key) else ours) == ours { ours } else { :several }
+    ours = Growers.one(wine.grower)
+    by_wine[key] = if (by_wine.get(key) else ours) == ours { ours } else { :several }
   }
 
-  makers
+  by_wine
 }
 
-fn with_maker(row: Row, makers: Map<Key, Maker>) -> Row {
+fn with_grower(row: Row, by_wine: Map<Key, Growers>) -> Row {
   :entry(entry) = row else return row
   if entry.cost is not none { return :left_out(:no_grower) }
-  maker = makers.get(of_any_grower(entry_key(entry))) else return row
-  match maker {
+  growers = by_wine.get(of_any_grower(entry_key(entry))) else return row
+  match growers {
     :one(grower) => :entry(Entry { ..entry, grower })
     :several => :left_out(:several_growers)
   }

@@ -4,7 +4,7 @@ import ../rules/pricing { Book }
 import ../rules/wine { Wine, name_key }
 import ./entries { Entry, Row }
 import ./matching { entry_key, wine_key }
-import ./merge { Choices, with_list }
+import ./pasting { Choices, with_list }
 import ./names { Cuvee, Name, cuvee_of, entry_name }
 
 // A wine's link serves every vintage, whichever ones its two names were spelled with.

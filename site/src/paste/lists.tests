@@ -3,8 +3,8 @@
 import ../rules/money { figure }
 import ../rules/wine { Cost, Count, Format, Wine }
 import ./entries { Reading }
-import ./merge { merge }
-import ./fixtures { offers_in, paste, rows_in }
+import ./pasting { paste_rows }
+import ./fixtures { items_in, paste, rows_in }
 import ./roles { Role }
 import ./sheet { read_sheet }
 
@@ -388,7 +388,7 @@ test "a case's cost is shared only among as many bottles as its heading says" (
   // Where she's asked, she answers that it's the pack's.
   var roles = copy pasted.roles
   roles[3] = :pack_cost
-  wines = merge([], Reading { roles }.rows_of(pasted)).wines
+  wines = paste_rows([], Reading { roles }.rows_of(pasted)).wines
   is_agreed = heading.counts.is_empty() or heading.counts.has(count)
   has_count = pack != "Bouteille" or not heading.says_case
   meant: List<(Int, Int?)> = if is_agreed and has_count { [(count, none)] } else { [] }
@@ -463,8 +463,8 @@ test "no jumble of a list's parts makes the readers panic, or loses a line" (
 ) {
   parts = scraps.split('|').list()
   text = drawn.map(line => line.map(at => parts[Int(at) % parts.size]).join("")).join("\n")
-  offers = offers_in(text, grower: "Roux")
-  expect Set.of(offers.map(offer => offer.line)).size == read_sheet(text).rows.size
+  items = items_in(text, grower: "Roux")
+  expect Set.of(items.map(item => item.line)).size == read_sheet(text).rows.size
 }
 
 table Advice  | text: Str {
@@ -589,7 +589,7 @@ test "a case's cost is only shared by a number of bottles that the line or the m
     "Domaine;Vin;Format;{heading.text}\nRoux;Morgon{said.suffix};{said.text};{figure(amount)}"
   )
   reading = Reading { roles: [:grower, :wine, :pack, :pack_cost], count: given }
-  wines = merge([], reading.rows_of(pasted)).wines
+  wines = paste_rows([], reading.rows_of(pasted)).wines
   unnumbered: Count? = if said.names_a_format() and not heading.says_case { 1 } else { given }
   meant = (said.number else unnumbered).map(count => (said.format, Cost { amount, count }))
   expect wines.first().map(wine => (wine.format, wine.cost)) == meant
@@ -644,9 +644,9 @@ test "a wine's pack only changes for a number of bottles, or for a cost that's t
     else => Cost { amount: amount * count, count }
   }
 
-  wines = merge(known, rows).wines
+  wines = paste_rows(known, rows).wines
   expect wines.size <= 1 and wines.first()?.cost == if meant is none { had } else { meant }
-  expect merge(wines, rows).wines == wines
+  expect paste_rows(wines, rows).wines == wines
 }
 
 table NoCost | text: Str {
@@ -672,7 +672,7 @@ data WaitingLine { pack: WinePack, no_cost: NoCost?, amount: Charge }
 fn with_pack_costs(lines: [List<Text>]) -> List<Wine> {
   pasted = read_sheet(written(lines))
   roles = pasted.roles.map(role => if role == :cost { Role.pack_cost } else { role })
-  merge([], Reading { roles }.rows_of(pasted)).wines
+  paste_rows([], Reading { roles }.rows_of(pasted)).wines
 }
 
 test "a line that has a count and words for its cost is left out alone, wherever it stands" (

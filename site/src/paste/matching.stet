@@ -1,7 +1,7 @@
 // Tells which known wine a pasted row is about.
 import ../rules/wine { Format, Wine, name_key }
 import ./entries { Entry, Row }
-import ./merge { have_own_keys }
+import ./pasting { have_own_keys }
 import ./repeats { has_no_repeats }
 import ./words { is_year }
 

@@ -4,9 +4,9 @@ import ../rules/pricing { Book }
 import ../rules/recipe
 import ../rules/wine { Wine }
 import ./entries { Row }
-import ./growers { has_its_maker, names_a_grower, with_makers }
+import ./growers { has_its_grower, names_a_grower, with_growers }
 import ./matching { Key, is_known, is_new, wine_key }
-import ./merge { Choices, Merged, are_up_to_date, have_own_keys, merge, with_list }
+import ./pasting { Choices, Paste, are_up_to_date, have_own_keys, paste_rows, with_list }
 import ./repeats { without_duplicates }
 
 // Whether the wine is as a paste left it, though its shelf may have been repriced.
@@ -32,7 +32,7 @@ spec fn are_named_in(wines: [Wine], others: [Wine]) -> Bool {
   }
 }
 
-proof fn same_names_give_same_maker(
+proof fn same_names_give_same_grower(
   row: Row,
   first: Row,
   second: Row,
@@ -40,7 +40,7 @@ proof fn same_names_give_same_maker(
   later: [Wine],
 ) {
   require are_named_in(known, later) and are_named_in(later, known)
-  require has_its_maker(row, first, known) and has_its_maker(row, second, later)
+  require has_its_grower(row, first, known) and has_its_grower(row, second, later)
   claim first == second
 }
 
@@ -57,25 +57,25 @@ proof fn taken_rows_stay_taken(rows: [Row], pasted: [Wine], later: [Wine], choic
   }
 }
 
-proof fn second_merge_changes_nothing(
+proof fn same_rows_change_nothing(
   known: [Wine],
   pasted: [Row],
   choices: Choices,
-  first: Merged,
+  first: Paste,
   later: [Wine],
-  second: Merged,
+  second: Paste,
 ) {
-  require identical(merge(known, pasted, choices), first)
-    and identical(merge(later, pasted, choices), second)
+  require identical(paste_rows(known, pasted, choices), first)
+    and identical(paste_rows(later, pasted, choices), second)
   require have_own_keys(known) and have_own_keys(later) and are_as_left(later, first.wines, choices)
   claim second.wines == later
 
   // Both pastes use the same rows, since a list that names no grower adds and renames no wine.
-  (named, named_again) = (with_makers(pasted, known), with_makers(pasted, later))
+  (named, named_again) = (with_growers(pasted, known), with_growers(pasted, later))
   if not names_a_grower(pasted) {
     prove are_named_in(known, later) and are_named_in(later, known)
     prove every at, row in pasted { named[at] == named_again[at] } by {
-      same_names_give_same_maker(row, named[at], named_again[at], known, later)
+      same_names_give_same_grower(row, named[at], named_again[at], known, later)
     }
   }
 
@@ -97,13 +97,13 @@ pub proof fn second_paste_changes_nothing(
   claim identical(twice, once)
 
   (known, later) = (book.cellar.wines, once.cellar.wines)
-  second_merge_changes_nothing(
+  same_rows_change_nothing(
     known,
     pasted,
     choices,
-    merge(known, pasted, choices),
+    paste_rows(known, pasted, choices),
     later,
-    merge(later, pasted, choices),
+    paste_rows(later, pasted, choices),
   )
 }
 
@@ -134,9 +134,9 @@ pub proof fn paste_after_shelving_changes_nothing(
     recipe.spelling_goes_by_growers(step, once.cellar.wines, later)
   }
 
-  (first, second) = (merge(known, pasted, choices), merge(later, pasted, choices))
+  (first, second) = (paste_rows(known, pasted, choices), paste_rows(later, pasted, choices))
   shelving_leaves_the_rest(once.cellar.wines, later, choices)
   prove are_as_left(later, first.wines, choices)
-  second_merge_changes_nothing(known, pasted, choices, first, later, second)
+  same_rows_change_nothing(known, pasted, choices, first, later, second)
   prove second.wines == later
 }

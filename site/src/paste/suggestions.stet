@@ -1,7 +1,7 @@
 // Finds the links that she probably wants. They change nothing until she accepts them.
 import ../rules/wine { Wine, name_key }
 import ./catalog { Catalog }
-import ./entries { Offer }
+import ./entries { Item }
 import ./links { Glossary, NameLink, can_link }
 import ./matching { Key }
 import ./names { Cuvee, Name, entry_name }
@@ -60,13 +60,12 @@ fn Gists.fitting(self, listed: Key) -> List<(Cuvee, Name)> {
 // A line's name as the links read it, with her wines that it fits.
 data Listed { name: Name, cuvee: Cuvee, fits: List<(Cuvee, Name)> }
 
-// There's an answer for each offer.
-pub fn suggestions_for(offers: [Offer], glossary: Glossary, catalog: Catalog) -> List<NameLink?> {
+// There's an answer for each item.
+pub fn suggestions_for(items: [Item], glossary: Glossary, catalog: Catalog) -> List<NameLink?> {
   gists = Gists.of(catalog)
-  lines = offers.map(offer => {
-    name = glossary.her_name(
-      if offer.row is :entry(entry) { entry_name(entry) } else { try offer.unread }
-    )
+  lines = items.map(item => {
+    name =
+      glossary.her_name(if item.row is :entry(entry) { entry_name(entry) } else { try item.unread })
     if name.grower.is_empty() { return none }
     cuvee = name.cuvee()
     some(Listed { name, cuvee, fits: gists.fitting(cuvee.undated) })
@@ -78,8 +77,8 @@ pub fn suggestions_for(offers: [Offer], glossary: Glossary, catalog: Catalog) ->
     for (hers, _) in listed.fits { claimants.get_or_insert(hers, Set()).add(listed.cuvee) }
   }
 
-  List.filled_by(offers.size, at => {
-    if offers[at].row is :left_out(_) { none } else { suggestion(try lines[at], gists, claimants) }
+  List.filled_by(items.size, at => {
+    if items[at].row is :left_out(_) { none } else { suggestion(try lines[at], gists, claimants) }
   })
 }
 
@@ -96,11 +95,11 @@ fn suggestion(line: Listed, gists: Gists, claimants: Map<Cuvee, Set<Cuvee>>) -> 
 }
 
 // The growers are linked first, since that may bring a wine a suggestion, or a rival for one.
-pub fn all_suggested(offers: [Offer], links: [NameLink], wines: [Wine]) -> List<NameLink> {
+pub fn all_suggested(items: [Item], links: [NameLink], wines: [Wine]) -> List<NameLink> {
   catalog = Catalog(wines)
-  growers = once_each(suggestions_for(offers, Glossary(links, wines), catalog))
+  growers = once_each(suggestions_for(items, Glossary(links, wines), catalog))
     .filter(link => link is :grower(_, _))
-  growers + once_each(suggestions_for(offers, Glossary(links + growers, wines), catalog))
+  growers + once_each(suggestions_for(items, Glossary(links + growers, wines), catalog))
 }
 
 fn once_each(suggestions: [NameLink?]) -> List<NameLink> {

@@ -1,7 +1,7 @@
-import ./fixtures { named, offers_in, roux, wines_named }
+import ./fixtures { named, items_in, roux, wines_named }
 
-fn offers_of(lines: Str) -> List<Offer> {
-  offers_in("Domaine;Vin;Colisage;Prix HT bouteille\n{lines}")
+fn items_of(lines: Str) -> List<Item> {
+  items_in("Domaine;Vin;Colisage;Prix HT bouteille\n{lines}")
 }
 
 fn target_of(link: NameLink?) -> Text {
@@ -14,7 +14,7 @@ fn target_of(link: NameLink?) -> Text {
 
 fn suggested(hers: [Name], lines: Str, links: [NameLink] = []) -> Text {
   wines = wines_named(hers)
-  suggestions_for(offers_of(lines), Glossary(links, wines), Catalog(wines))
+  suggestions_for(items_of(lines), Glossary(links, wines), Catalog(wines))
     .map(link => target_of(link))
     .join("/")
 }
@@ -65,10 +65,10 @@ test "a grower is suggested if just one of hers fits, and he isn't hers himself"
 }
 
 test "accepting all takes a wine's suggestion only if it stands once the growers are linked" {
-  offers = offers_of(
+  items = items_of(
     "Domaine Roux;Chénas Rouge 2023;6;10\nDom. Roux;Chénas Rosé 2023;6;11\n;Morgon VV 2024;6;12"
   )
   wines = wines_named([roux("Chénas 2023"), roux("Morgon Vieilles Vignes 2023")])
-  expect all_suggested(offers, [], wines).map(link => target_of(link))
+  expect all_suggested(items, [], wines).map(link => target_of(link))
     == ["Domaine Roux", "Morgon Vieilles Vignes 2023"]
 }

@@ -7,10 +7,10 @@ import widgets/toasts
 import ../example
 import ../paste/catalog { Catalog }
 import ../paste/corrections { Corrections }
-import ../paste/entries { Offer, Question, Reading }
+import ../paste/entries { Item, Question, Reading }
 import ../paste/link_changes { LinkChanges }
 import ../paste/links { Glossary }
-import ../paste/merge { Choices, Outcome, merge }
+import ../paste/pasting { Choices, Outcome, paste_rows }
 import ../paste/missing { missing_from }
 import ../paste/names { entry_name }
 import ../paste/roles { Role }
@@ -36,8 +36,8 @@ live roles = @corrections.roles_for(@pasted)
 live reading = Reading { roles: @roles, grower: unicode.words(@grower).join(" "), count: @count }
 
 live question = @reading.question(@pasted)
-live offers: List<Offer> = if @question is none { @reading.offers_in(@pasted) } else { [] }
-live rows = @offers.map(offer => offer.row)
+live items: List<Item> = if @question is none { @reading.items_in(@pasted) } else { [] }
+live rows = @items.map(item => item.row)
 live is_example_list = @text == example.list
 live offers_clearing = store.is_example and not @is_example_list
 live clears_example = @offers_clearing and @wants_example_gone
@@ -45,9 +45,9 @@ live known: List<Wine> = if @clears_example { [] } else { store.book.cellar.wine
 live catalog = Catalog(@known)
 live links = @link_changes.applied_to(store.links, @rows, @known)
 live glossary = Glossary(@links, @known)
-live suggestions = suggestions_for(@offers, @glossary, @catalog)
+live suggestions = suggestions_for(@items, @glossary, @catalog)
 live respelled = @glossary.respelled(@rows)
-live outcomes = merge(@known, @respelled, @choices).outcomes
+live outcomes = paste_rows(@known, @respelled, @choices).outcomes
 live usable = @outcomes.count(outcome => outcome is not :left_out(_))
 
 pub fn open() { @is_open = true }
@@ -63,7 +63,7 @@ fn set_text(typed: Str) {
 fn tally(is_used: Bool = false) -> Text {
   kinds = List.filled_by(
     @outcomes.size,
-    at => kind_of(@offers[at], @outcomes[at], not is_used and @suggestions[at] is not none),
+    at => kind_of(@items[at], @outcomes[at], not is_used and @suggestions[at] is not none),
   )
   counts = Kind.all.map(kind => (kind, kinds.count(other => other == kind)))
   counts
@@ -148,7 +148,7 @@ view Lines() {
       <p role="status">
         "{@suggested.size.with_noun("line has", "lines have")} a name that looks like one of yours."
       </p>
-      <button on.click={@link_changes.link(all_suggested(@offers, @links, @known))}>
+      <button on.click={@link_changes.link(all_suggested(@items, @links, @known))}>
         "Accept all suggestions"
       </button>
     </div>
@@ -165,7 +165,7 @@ view Lines() {
   <Preview
     sheet={@pasted}
     reading={@reading}
-    offers={@offers}
+    items={@items}
     outcomes={@outcomes}
     suggestions={@suggestions}
   >

@@ -2,9 +2,9 @@
 import fields
 import extra/data_table { column }
 import ../paste/doubts { Doubt, are_far_apart, clash_in, doubt_about }
-import ../paste/entries { Offer, Problem, Reading }
+import ../paste/entries { Item, Problem, Reading }
 import ../paste/links { NameLink }
-import ../paste/merge { Outcome }
+import ../paste/pasting { Outcome }
 import ../paste/sheet { Sheet }
 import ../rules/money { euros }
 import ../rules/wine { Cost, Wine, describe_pack }
@@ -23,14 +23,14 @@ spec fn is_far_under(cheaper: Cost, dearer: Cost) -> Bool {
   4 * cheaper.amount * dearer.count < 3 * dearer.amount * cheaper.count
 }
 
-pub fn kind_of(offer: Offer, outcome: Outcome, has_suggestion: Bool) -> Kind {
+pub fn kind_of(item: Item, outcome: Outcome, has_suggestion: Bool) -> Kind {
   // No line takes a wine's cost far up or down without being marked.
   claim if outcome is :known(before, after, _)
       and (is_far_under(before.cost, after.cost) or is_far_under(after.cost, before.cost)) {
     result == :doubtful
   }
 
-  if has_suggestion or not warnings(offer, outcome).is_empty() { return :doubtful }
+  if has_suggestion or not warnings(item, outcome).is_empty() { return :doubtful }
   match outcome {
     :left_out(_) => :left_out
     :added(_) => :added
@@ -95,9 +95,9 @@ table question(doubt: Doubt) -> Str {
   :far_from_price => "This cost and this shelf price don't seem to go together."
 }
 
-fn warnings(offer: Offer, outcome: Outcome) -> List<Text> {
+fn warnings(item: Item, outcome: Outcome) -> List<Text> {
   var notes = List<Text>()
-  if outcome is not :left_out(_) and clash_in(offer.row) is some(costs) {
+  if outcome is not :left_out(_) and clash_in(item.row) is some(costs) {
     notes.push(
       "A bottle costs {euros(costs.by_pack)} by the pack, and {euros(costs.by_bottle)} by itself. The pack's cost is used."
     )
@@ -113,7 +113,7 @@ fn warnings(offer: Offer, outcome: Outcome) -> List<Text> {
   notes
 }
 
-pub data Row {
+pub data PreviewRow {
   position: Int,
   kind: Kind,
   name: Text,
@@ -123,24 +123,24 @@ pub data Row {
   note: Text = "",
 }
 
-pub Row is fields.Fields
+pub PreviewRow is fields.Fields
 
 fn left_out_row(
   position: Int,
   sheet: Sheet,
   reading: Reading,
-  offers: [Offer],
+  items: [Item],
   problem: Problem,
-) -> Row {
-  offer = offers[position]
-  cells = sheet.rows[offer.line]
+) -> PreviewRow {
+  item = items[position]
+  cells = sheet.rows[item.line]
   name = cells.filter(cell => not cell.is_empty()).join(" · ")
-  var row = Row { position, kind: :left_out, name, note: explain(problem) }
+  var row = PreviewRow { position, kind: :left_out, name, note: explain(problem) }
 
   // A line may have several formats, of which only this one is left out.
-  if offer.row is :entry(entry) and entry.format != :bottle { row.detail = entry.format.label }
+  if item.row is :entry(entry) and entry.format != :bottle { row.detail = entry.format.label }
   if problem is :duplicate(used) {
-    columns = reading.unread_differences(cells, sheet.rows[offers[used].line])
+    columns = reading.unread_differences(cells, sheet.rows[items[used].line])
     if not columns.is_empty() {
       row.note = explain_lookalike(columns.map(it => name_column(sheet, it)))
     }
@@ -153,17 +153,17 @@ fn row_for(
   position: Int,
   sheet: Sheet,
   reading: Reading,
-  offers: [Offer],
+  items: [Item],
   outcome: Outcome,
   has_suggestion: Bool = false,
-) -> Row {
-  kind = kind_of(offers[position], outcome, has_suggestion)
-  var notes = warnings(offers[position], outcome)
+) -> PreviewRow {
+  kind = kind_of(items[position], outcome, has_suggestion)
+  var notes = warnings(items[position], outcome)
   wine = match outcome {
     :left_out(problem) => {
-      row = left_out_row(position, sheet, reading, offers, problem)
+      row = left_out_row(position, sheet, reading, items, problem)
       return if has_suggestion {
-        Row { ..row, kind, note: "Left out as it stands. {row.note}" }
+        PreviewRow { ..row, kind, note: "Left out as it stands. {row.note}" }
       } else {
         row
       }
@@ -179,7 +179,7 @@ fn row_for(
     }
   }
 
-  Row {
+  PreviewRow {
     position,
     kind,
     name: wine.title(),
@@ -190,11 +190,11 @@ fn row_for(
   }
 }
 
-// `link` draws what can be said about the name on one of the offers, given its place.
+// `link` draws what can be said about the name on one of the items, given its place.
 pub view Preview(
   sheet: Sheet,
   reading: Reading,
-  offers: [Offer],
+  items: [Item],
   outcomes: [Outcome],
   suggestions: [NameLink?],
   link: view(Int),
@@ -202,7 +202,7 @@ pub view Preview(
   live rows = List
     .filled_by(
       outcomes.size,
-      at => row_for(at, sheet, reading, offers, outcomes[at], suggestions[at] is not none),
+      at => row_for(at, sheet, reading, items, outcomes[at], suggestions[at] is not none),
     )
     .sorted_by(row => Int(row.kind))
   live table = data_table.table(@rows, row => "{row.position}", [

@@ -2,16 +2,16 @@ import test_tabs
 import ../helpers {
   in_wine, new_prices, open_cellar, open_page, paste_and_answer, paste_list, roux_wines, shown,
 }
-import ../paste/fixtures { offers_in, paste }
+import ../paste/fixtures { items_in, paste }
 import ../paste/sheet { read_sheet }
 import ../rules/money { figure }
 import ../rules/wine { Count }
 
-fn preview(lines: [Text]) -> List<Row> {
+fn preview(lines: [Text]) -> List<PreviewRow> {
   list = lines.join("\n")
-  (sheet, offers, outcomes) = (read_sheet(list), offers_in(list), paste([], list).outcomes)
+  (sheet, items, outcomes) = (read_sheet(list), items_in(list), paste([], list).outcomes)
   reading = Reading { roles: sheet.roles }
-  List.filled_by(outcomes.size, at => row_for(at, sheet, reading, offers, outcomes[at]))
+  List.filled_by(outcomes.size, at => row_for(at, sheet, reading, items, outcomes[at]))
 }
 
 // A column that tells two wines apart, and whether the page is expected to read it by itself.

@@ -1,6 +1,6 @@
 // Where a wine is merged into another, once she has seen what would come of it.
 import widgets/toasts
-import ../paste/doubles { Refusal, United, merge_double }
+import ../paste/doubles { Refusal, Merged, merge_double }
 import ../rules/money { euros, percent }
 import ../rules/pricing { Book }
 import ../rules/wine { Wine, describe_pack }
@@ -8,7 +8,7 @@ import ../store
 import ./picker { Picker }
 import ./wine_links { name_linked }
 
-type Prospect = united(United) | refused(Refusal)
+type Prospect = merged(Merged) | refused(Refusal)
 
 fn explain(refusal: Refusal) -> Text {
   reason = match refusal {
@@ -58,7 +58,7 @@ pub view WineMerge(double: Wine, on.merged) {
       on.pick={@kept_id = @others[value].id}
     />
     if @others.first_where(wine => wine.id == @kept_id) is some(kept) {
-      prospect = Prospect.united(
+      prospect = Prospect.merged(
         merge_double(store.book.cellar, store.links, double.id, kept.id)
       ) catch refusal {
         Prospect.refused(refusal)
@@ -66,7 +66,7 @@ pub view WineMerge(double: Wine, on.merged) {
       <p>"Into {describe(kept)}:"</p>
       match prospect {
         :refused(refusal) => <p class="alert danger" role="alert">{explain(refusal)}</p>
-        :united(united) => <MergedWine united={united}/>
+        :merged(merged) => <MergedWine merged={merged}/>
       }
       <div class="row">
         <button class="primary" disabled={prospect is :refused(_)} on.click={merge_into(kept)}>
@@ -78,15 +78,15 @@ pub view WineMerge(double: Wine, on.merged) {
   </section>
 }
 
-view MergedWine(united: United) {
-  wine = united.wine
-  line = Book { ..store.book, cellar: united.cellar }.reprice().lines
+view MergedWine(merged: Merged) {
+  wine = merged.wine
+  line = Book { ..store.book, cellar: merged.cellar }.reprice().lines
       .first_where(it => it.wine.id == wine.id)
     else panic("the wine that stays is in the cellar")
-  places = united.cellar.ladders.filter_map(
+  places = merged.cellar.ladders.filter_map(
     ladder => "{ladder.name}, {(try ladder.rungs.find(wine.id)) + 1} of {ladder.rungs.size}"
   )
-  links = united.links.filter(link => link.serves(wine)).map(link => name_linked(link))
+  links = merged.links.filter(link => link.serves(wine)).map(link => name_linked(link))
 
   <dl aria-label="The merged wine">
     <Fact label="It becomes" text={describe(wine)}/>

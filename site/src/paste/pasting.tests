@@ -15,11 +15,11 @@ const morgon = Wine {
 fn costs(lines: Str) -> Text { "Grower;Wine;Pack;Pack cost;Shelf price\n{lines}" }
 
 test "a known wine gets its new cost however it's spelled, and its magnum is another wine" {
-  merged = paste(
+  after = paste(
     [morgon],
     costs("CLOS AUBEPIN;2024 morgon;12;116,40\nclos aubepin;Morgon 2024;magnum;22;41"),
   )
-  expect merged.wines == [
+  expect after.wines == [
     Wine { ..morgon, cost: Cost { amount: 11_640, count: 12 } },
     Wine {
       id: 8,
@@ -35,25 +35,25 @@ test "a known wine gets its new cost however it's spelled, and its magnum is ano
 
 test "a list of shelf prices needs no growers, unless two make the same wine" {
   prices = "Wine;Shelf price\nMorgon 2024;19\nFleurie;21"
-  merged = paste([morgon], prices)
-  expect merged.wines == [Wine { ..morgon, shelf: 1900, pasted_shelf: 1900 }]
-  expect merged.outcomes[1] == :left_out(:unknown_wine)
+  after = paste([morgon], prices)
+  expect after.wines == [Wine { ..morgon, shelf: 1900, pasted_shelf: 1900 }]
+  expect after.outcomes[1] == :left_out(:unknown_wine)
   expect paste([morgon, Wine { ..morgon, id: 8, grower: "Roux" }], prices).outcomes[0]
     == :left_out(:several_growers)
 }
 
 test "a new grower is spelled as the list first spells him" {
-  merged = paste([], costs("Mas Roux;Morgon;6;54\nMAS ROUX;Morgon;6;60\nmas roux;Fleurie;6;66"))
-  expect merged.wines.map(wine => wine.grower) == ["Mas Roux", "Mas Roux"]
+  after = paste([], costs("Mas Roux;Morgon;6;54\nMAS ROUX;Morgon;6;60\nmas roux;Fleurie;6;66"))
+  expect after.wines.map(wine => wine.grower) == ["Mas Roux", "Mas Roux"]
 }
 
 expect paste([], "Wine;Pack;Pack cost\nMorgon;6;58").outcomes == [:left_out(:no_grower)]
 
 test "a wine that's listed twice takes its dearer cost, and the price from either row" {
-  merged = paste([], costs("Roux;Morgon;12;108;19\nRoux;Morgon;bottle;9,50\nRoux;Morgon;6;56"))
-  expect merged.wines.map(wine => (wine.cost, wine.shelf))
+  after = paste([], costs("Roux;Morgon;12;108;19\nRoux;Morgon;bottle;9,50\nRoux;Morgon;6;56"))
+  expect after.wines.map(wine => (wine.cost, wine.shelf))
     == [(Cost { amount: 950, count: 1 }, 1900)]
-  expect merged.outcomes.map(outcome => outcome == :left_out(:duplicate(1))) == [true, false, true]
+  expect after.outcomes.map(outcome => outcome == :left_out(:duplicate(1))) == [true, false, true]
 }
 
 test "a bottle that's too dear for a pack to hold comes in by itself" {
@@ -100,18 +100,18 @@ test "an older vintage is left out if the list has none as late as hers, whose n
 
   // A vintage that she has still gets its cost, and each line for another names her latest.
   library = Wine { ..morgon, id: 3, name: "Morgon 2015" }
-  merged = paste(
+  after = paste(
     [morgon, library],
     costs("{older}\n;Morgon 2019;1;20\n;Morgon 2020;;;30\n;Morgon 2015;6;99"),
   )
-  expect merged.outcomes[..3] == List.filled(3, Outcome.left_out(:outdated("Morgon 2024")))
-  expect merged.wines == [morgon, Wine { ..library, cost: Cost { amount: 9900, count: 6 } }]
+  expect after.outcomes[..3] == List.filled(3, Outcome.left_out(:outdated("Morgon 2024")))
+  expect after.wines == [morgon, Wine { ..library, cost: Cost { amount: 9900, count: 6 } }]
 }
 
 test "a newer vintage leaves an old one alone, when the list still has the one between them" {
   library = Wine { ..morgon, id: 3, name: "Morgon 2015", shelf: 6000, lock: 6000 }
-  merged = paste([library, morgon], costs("Clos Aubépin;Morgon 2024;6;54\n;Morgon 2025;6;60"))
-  expect merged.wines.map(wine => (wine.name, wine.lock))
+  after = paste([library, morgon], costs("Clos Aubépin;Morgon 2024;6;54\n;Morgon 2025;6;60"))
+  expect after.wines.map(wine => (wine.name, wine.lock))
     == [("Morgon 2015", some(6000)), ("Morgon 2024", some(1850)), ("Morgon 2025", none)]
 }
 
@@ -165,14 +165,14 @@ test "pasting the same list again changes nothing, before or after its prices ar
   adds_wines: Bool,
 ) {
   (rows, choices) = (drawn.map(row => row.row()), Choices { replaces_vintages, adds_wines })
-  known = merge([], earlier.map(row => row.row())).wines
-  merged = merge(known, rows, choices)
-  expect merged.outcomes.size == rows.size
-  expect merged.wines[..known.size].map(wine => wine.id) == known.map(wine => wine.id)
-  expect merge(merged.wines, rows, choices).wines == merged.wines
+  known = paste_rows([], earlier.map(row => row.row())).wines
+  after = paste_rows(known, rows, choices)
+  expect after.outcomes.size == rows.size
+  expect after.wines[..known.size].map(wine => wine.id) == known.map(wine => wine.id)
+  expect paste_rows(after.wines, rows, choices).wines == after.wines
 
-  shelved = book_of(merged.wines).shelved().cellar.wines
-  expect merge(shelved, rows, choices).wines == shelved
+  shelved = book_of(after.wines).shelved().cellar.wines
+  expect paste_rows(shelved, rows, choices).wines == shelved
 }
 
 test "a list that comes again leaves the shelves alone, whatever costs have come in since" (
@@ -182,10 +182,10 @@ test "a list that comes again leaves the shelves alone, whatever costs have come
   choices = Choices { replaces_vintages: false }
   (rows, costs_only) =
     (drawn.map(row => row.row()), since.map(row => DrawnRow { ..row, price: none }))
-  first = merge([], rows).wines
-  later = merge(first, costs_only.map(row => row.row()), choices).wines[..first.size]
+  first = paste_rows([], rows).wines
+  later = paste_rows(first, costs_only.map(row => row.row()), choices).wines[..first.size]
   shelved = book_of(later).shelved().cellar.wines
-  expect merge(shelved, rows, choices).wines.map(wine => wine.shelf)
+  expect paste_rows(shelved, rows, choices).wines.map(wine => wine.shelf)
     == shelved.map(wine => wine.shelf)
 }
 
@@ -213,7 +213,7 @@ test "a pasted shelf price is believed just when it's not the last one, or she a
           price: price.map(it => Amount(it)),
         }
 
-        wine = merge([wine], [:entry(entry)], Choices { restores_prices }).wines[0]
+        wine = paste_rows([wine], [:entry(entry)], Choices { restores_prices }).wines[0]
         if price is some(given) {
           if restores_prices or last_pasted != given { today = given }
           last_pasted = given
@@ -229,18 +229,18 @@ test "the preview's outcomes are all that a paste does" (
   earlier: List<DrawnRow>,
   drawn: List<DrawnRow>,
 ) {
-  known = merge([], earlier.map(row => row.row())).wines
-  merged = merge(known, drawn.map(row => row.row()))
+  known = paste_rows([], earlier.map(row => row.row())).wines
+  after = paste_rows(known, drawn.map(row => row.row()))
   var wines = copy known
-  for outcome in merged.outcomes {
+  for outcome in after.outcomes {
     match outcome {
       :added(wine) => wines.push(wine)
-      :known(before, after, _) => wines[wines.find(before) else panic("it's a known wine")] = after
+      :known(before, wine, _) => wines[wines.find(before) else panic("it's a known wine")] = wine
       :left_out(_) => {}
     }
   }
 
-  expect wines == merged.wines
+  expect wines == after.wines
   expect Set.of(wines.map(wine => wine.id)).size == wines.size
 }
 
@@ -349,9 +349,9 @@ test "a paste gives the wines that a slow version does" (
   adds_wines: Bool,
 ) {
   (known, rows) = (once_each(earlier.filter(row => row.cost is not none)), once_each(drawn))
-  wines = merge([], known.map(row => row.row())).wines
-  merged = merge(wines, rows.map(row => row.row()), Choices { replaces_vintages, adds_wines })
-  expect entries_of(merged.wines)
+  wines = paste_rows([], known.map(row => row.row())).wines
+  after = paste_rows(wines, rows.map(row => row.row()), Choices { replaces_vintages, adds_wines })
+  expect entries_of(after.wines)
     == slow_paste(known, rows, replaces_vintages, adds_wines).map(row => row.as_wine())
 }
 
@@ -371,6 +371,7 @@ test "with no grower, a shelf price goes to the one wine that has its name, and 
     if row.cost is none { DrawnRow { ..wine, price: row.price else wine.price } } else { wine }
   })
 
-  merged = merge(merge([], known.map(row => row.row())).wines, rows.map(row => row.row_of("")))
-  expect entries_of(merged.wines) == meant.map(row => row.as_wine())
+  after =
+    paste_rows(paste_rows([], known.map(row => row.row())).wines, rows.map(row => row.row_of("")))
+  expect entries_of(after.wines) == meant.map(row => row.as_wine())
 }

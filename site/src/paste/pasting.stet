@@ -5,7 +5,7 @@ import ../rules/pricing { Book }
 import ../rules/recipe { Recipe, still_charges }
 import ../rules/wine { Cost, Wine, name_key }
 import ./entries { Entry, Problem, Row }
-import ./growers { is_namesake, names_a_grower, spellings_of, with_makers }
+import ./growers { is_namesake, names_a_grower, spellings_of, with_growers }
 import ./matching {
   Key, are_earned, are_places, entry_key, is_between, is_known, is_later_vintage, is_new, is_offer,
   lists, offers, outdates, places_for, succeeds_to, wine_key,
@@ -31,7 +31,7 @@ pub type Outcome =
   | left_out(Problem)
 
 // There's an outcome for each row.
-pub data Merged { wines: List<Wine>, outcomes: List<Outcome> }
+pub data Paste { wines: List<Wine>, outcomes: List<Outcome> }
 
 // Whether it's still the same wine, with its id, grower, format, lock and minimum margin.
 spec fn is_kept(before: Wine, after: Wine) -> Bool {
@@ -119,16 +119,16 @@ pub fn with_list(book: Book, pasted: [Row], choices: Choices) -> Book {
   }
 
   // These are for the proofs in promises.stet.
-  spec merged = merge(book.cellar.wines, pasted, choices).wines
-  claim merge(book.cellar.wines, pasted, choices) returns _
-  claim is_permutation(result.cellar.wines, merged)
+  spec done = paste_rows(book.cellar.wines, pasted, choices).wines
+  claim paste_rows(book.cellar.wines, pasted, choices) returns _
+  claim is_permutation(result.cellar.wines, done)
   claim every step in result.recipe.steps { step.is_spelled_as(result.cellar.wines) }
-  claim if merged == book.cellar.wines
+  claim if done == book.cellar.wines
       and (every step in book.recipe.steps { step.is_spelled_as(book.cellar.wines) }) {
     identical(result, book)
   }
 
-  cellar = book.cellar.with_wines(merge(book.cellar.wines, pasted, choices).wines)
+  cellar = book.cellar.with_wines(paste_rows(book.cellar.wines, pasted, choices).wines)
   var recipe = copy book.recipe
   recipe.respell_growers(cellar.wines)
   Book { ..copy book, cellar, recipe }
@@ -219,7 +219,7 @@ spec fn all_name_growers(rows: [Row]) -> Bool {
   }
 }
 
-pub fn merge(known: [Wine], pasted: [Row], choices: Choices = Choices {}) -> Merged {
+pub fn paste_rows(known: [Wine], pasted: [Row], choices: Choices = Choices {}) -> Paste {
   claim result.wines.size >= known.size
   claim every at, wine in known { is_kept(wine, result.wines[at]) }
   claim every at, wine in known { is_still_named(wine, result.wines[at], known, choices) }
@@ -258,7 +258,7 @@ pub fn merge(known: [Wine], pasted: [Row], choices: Choices = Choices {}) -> Mer
   }
 
   // These are for the proofs in promises.stet.
-  spec rows = without_duplicates(with_makers(pasted, known))
+  spec rows = without_duplicates(with_growers(pasted, known))
   claim if choices.adds_wines or have_own_keys(known) {
     are_up_to_date(result.wines, rows, choices)
   }
@@ -266,7 +266,7 @@ pub fn merge(known: [Wine], pasted: [Row], choices: Choices = Choices {}) -> Mer
   claim if have_own_keys(known) and are_up_to_date(known, rows, choices) { result.wines == known }
   claim names_a_grower(pasted) or have_same_names(result.wines, known)
 
-  named = with_makers(pasted, known)
+  named = with_growers(pasted, known)
   distinct = without_duplicates(named)
 
   // A list that names no grower is left with no costs, so it can't add a wine.
@@ -291,7 +291,7 @@ pub fn merge(known: [Wine], pasted: [Row], choices: Choices = Choices {}) -> Mer
 
   // Leaving out repeats keeps every key, so the same vintages are outdated.
   proof outdated.same_keys_outdate_the_same(named, distinct, known)
-  merge_distinct(known, distinct, spellings_of(known, pasted), choices)
+  paste_distinct(known, distinct, spellings_of(known, pasted), choices)
 }
 
 // Whether it's the entry's wine, and a bottle of it costs no less than the entry says.
@@ -303,12 +303,12 @@ spec fn pays_for(wine: Wine, entry: Entry) -> Bool {
 }
 
 // The outdated rows are left out first, and the others are then placed.
-fn merge_distinct(
+fn paste_distinct(
   known: [Wine],
   rows: [Row],
   spellings: Map<Text, Text>,
   choices: Choices,
-) -> Merged {
+) -> Paste {
   proved require has_no_repeats(rows)
   proved require every key, spelling in spellings { name_key(spelling) == key }
   claim result.wines.size >= known.size
@@ -341,25 +341,25 @@ fn merge_distinct(
   }
 
   places = places_for(used, known, choices.replaces_vintages)
-  merged = merge_rows(known, used, places, spellings, choices)
-  proof outdated_rows_stay_out(merged.wines, known, rows, used, choices)
-  proof unwanted_rows_stay_out(merged.wines, known, rows, used, places, choices)
+  done = place_rows(known, used, places, spellings, choices)
+  proof outdated_rows_stay_out(done.wines, known, rows, used, choices)
+  proof unwanted_rows_stay_out(done.wines, known, rows, used, places, choices)
   prove every row in used {
     if row is :entry(entry)
         and is_offer(entry)
         and (choices.adds_wines or is_known(entry_key(entry), known)) {
-      any wine in merged.wines { has_taken(wine, entry, choices) }
+      any wine in done.wines { has_taken(wine, entry, choices) }
     }
   }
 
-  prove every wine in merged.wines {
+  prove every wine in done.wines {
     every entry: Entry {
       if has_taken(wine, entry, choices) { pays_for(wine, entry) }
     }
   }
 
-  proof settled_rows_are_up_to_date(merged.wines, known, rows, used, places, choices)
-  merged
+  proof settled_rows_are_up_to_date(done.wines, known, rows, used, places, choices)
+  done
 }
 
 // No row can add an outdated vintage, or take over from the one that outdates it.
@@ -579,13 +579,13 @@ proof fn row_has_its_own_place(
   }
 }
 
-fn merge_rows(
+fn place_rows(
   known: [Wine],
   rows: [Row],
   places: Map<Key, Size>,
   spellings: Map<Text, Text>,
   choices: Choices,
-) -> Merged {
+) -> Paste {
   proved require every wine in known { wine_key(wine) returns _ }
   proved require are_places(places, rows, known, choices.replaces_vintages)
   proved require has_no_repeats(rows)
@@ -672,7 +672,7 @@ fn merge_rows(
     }
   }
 
-  Merged { wines, outcomes: with_unstocked_repeats(outcomes) }
+  Paste { wines, outcomes: with_unstocked_repeats(outcomes) }
 }
 
 fn why_not_added(entry: Entry) -> Problem {
