@@ -4,10 +4,10 @@ import storage
 import extra/undo
 import ./example
 import ./paste/doubles { merge_double }
-import ./paste/entries { Row }
 import ./paste/link_changes { LinkChanges }
 import ./paste/links { NameLink, leading_to, with_linked_list }
 import ./paste/pasting { Choices }
+import ./paste/rows { Row }
 import ./rules/cellar { Cellar, Ladder }
 import ./rules/pricing { Book, Line }
 import ./rules/summary { summarize }

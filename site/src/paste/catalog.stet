@@ -1,8 +1,8 @@
 // Her growers and her wines, as a list's names can be linked to them.
 import ../rules/wine { Format, Wine, name_key }
-import ./entries { Row }
 import ./links { can_link }
 import ./names { Cuvee, Name, cuvee_of, wine_name }
+import ./rows { Row }
 
 // One grower's cuvées in one format, each by the name of her latest vintage.
 pub type Range = Map<Cuvee, Name>

@@ -2,8 +2,8 @@
 import ../rules/cellar { Cellar, Ladder }
 import ../rules/money { Amount }
 import ../rules/wine { Wine }
+import ./keys { wine_key }
 import ./links { NameLink, leading_to }
-import ./matching { wine_key }
 import ./names { Name, wine_name }
 import ./repeats { covers, is_dearer }
 

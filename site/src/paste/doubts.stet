@@ -1,8 +1,8 @@
 // No margin is safe if the cost behind it is wrong, and no page can know every list's layout. These
 // are the signs of a cost that's been read for the wrong pack or format, or from the wrong column.
 import ../rules/wine { Cost, Wine }
-import ./entries { Row }
 import ./pasting { Outcome }
+import ./rows { Row }
 
 // Hardly any bottle leaves its grower for less than this.
 const least_likely_cost = 200

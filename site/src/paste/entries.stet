@@ -6,6 +6,7 @@ import ./headings { names_a_case }
 import ./names { Name }
 import ./packs { Pack, counts_in_heading, read_pack, split_format }
 import ./roles { Role }
+import ./rows { Entry, Problem, Row }
 import ./sheet { Sheet }
 import ./standing { standings_in }
 import ./words { is_year }
@@ -13,46 +14,6 @@ import ./words { is_year }
 // How the merchant says that a sheet is to be read. `grower` and `count` are for the rows that
 // don't give their own.
 pub data Reading { roles: List<Role>, grower: Text = "", count: Count? = none }
-
-// It has a cost, a price or both. `grower` is empty if the whole list names none.
-pub data Entry {
-  grower: Text,
-  name: Text,
-  format: Format,
-  cost: Cost?,
-  price: Amount?,
-  // The cost is one bottle's, and nothing says how many bottles there are to a pack.
-  keeps_pack: Bool = false,
-  // A bottle's cost that the line also gives, though it's the pack's that is used.
-  unused_cost: Amount? = none,
-} where not keeps_pack or cost?.count == 1
-
-pub type Problem =
-  | too_many_cells
-  | too_few_cells
-  | other_headings
-  | under_format(Format)
-  | no_name
-  | no_grower
-  | no_figures
-  | no_count
-  | other_count(Count)
-  | bottle_or_pack
-  | second_cost
-  | bad_pack(Text)
-  | bad_volume(Text)
-  | bad_amount(Text)
-  | wrong_tax(Text)
-  | unknown_wine
-  | several_growers
-  // It would be a new wine, and she has asked for none.
-  | not_stocked
-  // It has the name of the known vintage that's later than any in the list.
-  | outdated(by: Text)
-  // `of` is the place of the row that's used instead.
-  | duplicate(of: Size)
-
-pub type Row = entry(Entry) | left_out(Problem)
 
 // What has to be settled before any row can be read.
 pub type Question = which_is_wine | which_is_money | twice(Role) | bottle_or_pack(column: Size)
@@ -105,7 +66,7 @@ pub fn Reading.items_in(self, sheet: Sheet) -> List<Item> {
       :under(format) => {
         named = @cell(cells, :grower)
         if not named.is_empty() and name_key(named) != growers_heading { grower = named }
-        @rows_for(cells, grower, pack_heading).map(row => row.under(format))
+        @rows_for(cells, grower, pack_heading).map(row => under_title(row, format))
       }
     }
 
@@ -131,9 +92,9 @@ fn Reading.name_on(self, cells: [Text], grower: Str) -> Name? {
 }
 
 // Nothing says where the magnums end, so a line beneath them can't be taken for either format.
-fn Row.under(self, format: Format) -> Row {
-  is_doubtful = format != :bottle and self is :entry(entry) and entry.format == :bottle
-  if is_doubtful { :left_out(:under_format(format)) } else { self }
+fn under_title(row: Row, format: Format) -> Row {
+  is_doubtful = format != :bottle and row is :entry(entry) and entry.format == :bottle
+  if is_doubtful { :left_out(:under_format(format)) } else { row }
 }
 
 pub fn Reading.rows_of(self, sheet: Sheet) -> List<Row> { @items_in(sheet).map(item => item.row) }

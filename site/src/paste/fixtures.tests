@@ -1,9 +1,10 @@
 // Names, wines and lists for the tests of pasting.
 import ../rules/samples { bottle }
 import ../rules/wine { Count, Wine }
-import ./entries { Item, Reading, Row }
-import ./pasting { Choices, Paste, paste_rows }
+import ./entries { Item, Reading }
 import ./names { Name }
+import ./pasting { Choices, Paste, paste_rows }
+import ./rows { Row }
 import ./sheet { read_sheet }
 
 pub fn named(grower: Str, wine: Str) -> Name { Name { grower, wine, format: :bottle } }

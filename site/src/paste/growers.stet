@@ -1,7 +1,7 @@
 // Finds the growers of a list that names none, and spells those of any other.
 import ../rules/wine { Wine, name_key }
-import ./entries { Entry, Row }
-import ./matching { Key, entry_key, wine_key }
+import ./keys { Key, wine_key }
+import ./rows { Entry, Row, entry_key }
 
 pub spec fn names_a_grower(rows: [Row]) -> Bool {
   any row in rows { row is :entry(entry) and not entry.grower.is_empty() }

@@ -1,8 +1,7 @@
 // What she has said about links in the preview. None of it is saved until the list is used.
 import ../rules/wine { Wine, name_key }
-import ./entries { Row }
 import ./links { Glossary, NameLink, Subject, leading_to, leads_somewhere }
-import ./names { entry_name }
+import ./rows { Row, entry_name }
 
 // `made` takes the place of each remembered link that leads from one of `changed`.
 pub type LinkChanges { changed: Set<Subject>, pub readonly made: List<NameLink> }

@@ -2,10 +2,10 @@
 // the links before anything else sees them, so the rest of a paste knows nothing about links.
 import ../rules/pricing { Book }
 import ../rules/wine { Wine, name_key }
-import ./entries { Entry, Row }
-import ./matching { entry_key, wine_key }
+import ./keys { wine_key }
+import ./names { Cuvee, Name, cuvee_of }
 import ./pasting { Choices, with_list }
-import ./names { Cuvee, Name, cuvee_of, entry_name }
+import ./rows { Entry, Row, entry_key, entry_name }
 
 // A wine's link serves every vintage, whichever ones its two names were spelled with.
 pub type NameLink = grower(from: Text, to: Text) | wine(from: Name, to: Name)

@@ -1,7 +1,7 @@
 // A wine that its grower's list passes over keeps last year's cost, which is easy to overlook.
 import ../rules/wine { Wine, name_key }
-import ./entries { Row }
 import ./pasting { Outcome }
+import ./rows { Row }
 
 // The known wines that get no cost from the rows, of each grower who has one among them.
 pub fn missing_from(rows: [Row], outcomes: [Outcome], known: [Wine]) -> List<Wine> {

@@ -1,7 +1,6 @@
 // What a wine is called, by her or by a list, and what's left of that without its vintage.
 import ../rules/wine { Format, Wine, name_key }
-import ./entries { Entry }
-import ./matching { Key, dated_key }
+import ./keys { Key, key_of }
 
 // It's kept as it was spelled.
 pub data Name { grower: Text, wine: Text, format: Format }
@@ -10,13 +9,7 @@ pub fn wine_name(wine: Wine) -> Name {
   Name { grower: wine.grower, wine: wine.name, format: wine.format }
 }
 
-pub fn entry_name(entry: Entry) -> Name {
-  Name { grower: entry.grower, wine: entry.name, format: entry.format }
-}
-
-pub fn Name.key(self) -> Key {
-  Key { grower: name_key(@grower), name: dated_key(@wine), format: @format }
-}
+pub fn Name.key(self) -> Key { key_of(@grower, @wine, @format) }
 
 // One wine in all its vintages. "Brut" and "Brut 2018" are two cuvées.
 pub data Cuvee { undated: Key, has_vintage: Bool }

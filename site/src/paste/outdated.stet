@@ -1,7 +1,18 @@
 // Last year's list mustn't bring back a vintage that a later one has taken over from.
 import ../rules/wine { Wine }
-import ./entries { Row }
-import ./matching { Key, entry_key, is_known, is_new, lists, outdated_keys, outdates, wine_key }
+import ./keys { Key, by_wine, is_known, is_later_vintage, own_places, wine_key }
+import ./rows { Row, entry_key, listed_keys, lists }
+import ./vintages { is_new }
+
+// Whether `mine` is a later vintage than this one, and than any other of the wine in the list.
+pub spec fn outdates(mine: Key, key: Key, rows: [Row]) -> Bool {
+  is_later_vintage(mine, key)
+    and (every row in rows {
+      if row is :entry(entry) and entry_key(entry).without_vintage() == key.without_vintage() {
+        is_later_vintage(mine, entry_key(entry))
+      }
+    })
+}
 
 // Whether it's a vintage that isn't known, of a wine that's known in a later one than any listed.
 pub spec fn is_outdated(key: Key, rows: [Row], known: [Wine]) -> Bool {
@@ -47,6 +58,55 @@ pub fn without_outdated(rows: [Row], known: [Wine], replaces_vintages: Bool) -> 
   })
 }
 
+// For each listed vintage that isn't known, the place of the latest that is, if that outdates it.
+fn outdated_keys(rows: [Row], keys: [Key]) -> Map<Key, Size> {
+  claim every key, at in result {
+    not keys.has(key) and at < keys.size and outdates(keys[at], key, rows)
+  }
+
+  claim every row in rows {
+    if row is :entry(entry) and not keys.has(entry_key(entry)) {
+      result.has(entry_key(entry))
+        or (every mine in keys { not outdates(mine, entry_key(entry), rows) })
+    }
+  }
+
+  listed = listed_keys(rows).keys()
+  (ours, theirs, places) = (by_wine(keys), by_wine(listed), own_places(keys))
+  var outdated = Map<Key, Size>()
+  for done, key in listed {
+    invariant every other, at in outdated {
+      not keys.has(other) and at < keys.size and outdates(keys[at], other, rows)
+    }
+
+    invariant every other in listed[..done] {
+      keys.has(other)
+        or outdated.has(other)
+        or (every mine in keys { not outdates(mine, other, rows) })
+    }
+
+    wine = key.without_vintage() else continue
+    known = ours.get(wine) else continue
+    latest = known.max_by(it => it.name) else panic("no group is empty")
+    given = theirs.get(wine) else panic("each listed vintage is in a group")
+    prove every mine in keys {
+      if outdates(mine, key, rows) { mine.name <= latest.name }
+    }
+
+    prove every mine in keys {
+      if outdates(mine, key, rows) {
+        every it in given { it.name < mine.name }
+      }
+    }
+
+    if places.has(key) or given.any(it => it.name >= latest.name) { continue }
+    prove outdates(latest, key, rows)
+    outdated[key] = places.get(latest) else panic("each known key has a place")
+  }
+
+  outdated
+}
+
 // A repeat is about the same wine as the row that stands for it.
 fn key_in(row: Row, rows: [Row]) -> Key? {
   match row {
@@ -90,5 +150,5 @@ pub proof fn current_row_is_as_new(
     }
   }
 
-  matching.newness_goes_by_vintages(key, current, wines, rows, wines, replaces_vintages)
+  vintages.newness_goes_by_vintages(key, current, wines, rows, wines, replaces_vintages)
 }

@@ -4,14 +4,12 @@ import ../rules/money { Amount, max_amount }
 import ../rules/pricing { Book }
 import ../rules/recipe { Recipe, still_charges }
 import ../rules/wine { Cost, Wine, name_key }
-import ./entries { Entry, Problem, Row }
 import ./growers { is_namesake, names_a_grower, spellings_of, with_growers }
-import ./matching {
-  Key, are_earned, are_places, entry_key, is_between, is_known, is_later_vintage, is_new, is_offer,
-  lists, offers, outdates, places_for, succeeds_to, wine_key,
-}
-import ./outdated { are_current, is_outdated, without_outdated }
+import ./keys { Key, have_own_keys, is_between, is_known, is_later_vintage, wine_key }
+import ./outdated { are_current, is_outdated, outdates, without_outdated }
 import ./repeats { covers, has_no_repeats, without_duplicates }
+import ./rows { Entry, Problem, Row, entry_key, is_offer, lists, offers }
+import ./vintages { are_earned, are_places, is_new, places_for, succeeds_to }
 
 pub data Choices {
   // A newer vintage takes the place of the older, unless the list has both. An older one isn't
@@ -132,13 +130,6 @@ pub fn with_list(book: Book, pasted: [Row], choices: Choices) -> Book {
   var recipe = copy book.recipe
   recipe.respell_growers(cellar.wines)
   Book { ..copy book, cellar, recipe }
-}
-
-// Whether no wine is there twice.
-pub spec fn have_own_keys(wines: [Wine]) -> Bool {
-  every i, a in wines {
-    every j, b in wines { i == j or wine_key(a) != wine_key(b) }
-  }
 }
 
 // Whether it's the entry's wine, and has its cost and its price. The shelf may have been repriced
@@ -477,7 +468,7 @@ proof fn unwanted_rows_stay_out(
       is_new(key, rows, wines, replaces)
     }
   } by {
-    matching.new_key_stays_new(key, used, known, wines, replaces)
+    vintages.new_key_stays_new(key, used, known, wines, replaces)
     outdated.current_row_is_as_new(key, used, rows, known, wines, replaces)
   }
 }

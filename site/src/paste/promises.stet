@@ -1,13 +1,14 @@
 // The promises that compare one paste with another. This file is only proofs, and none of it is in
 // the page.
 import ../rules/pricing { Book }
-import ../rules/recipe
 import ../rules/wine { Wine }
-import ./entries { Row }
 import ./growers { has_its_grower, names_a_grower, with_growers }
-import ./matching { Key, is_known, is_new, wine_key }
-import ./pasting { Choices, Paste, are_up_to_date, have_own_keys, paste_rows, with_list }
+import ./keys { Key, have_own_keys, is_known, wine_key }
+import ./pasting { Choices, Paste, are_up_to_date, paste_rows, with_list }
 import ./repeats { without_duplicates }
+import ./rows { Row }
+import ./vintages { is_new }
+import ../rules/recipe
 
 // Whether the wine is as a paste left it, though its shelf may have been repriced.
 spec fn is_as_left(later: Wine, pasted: Wine, choices: Choices) -> Bool {
@@ -53,7 +54,7 @@ proof fn taken_rows_stay_taken(rows: [Row], pasted: [Wine], later: [Wine], choic
   prove every key: Key {
     is_new(key, rows, pasted, replaces) == is_new(key, rows, later, replaces)
   } by {
-    matching.newness_goes_by_vintages(key, rows, pasted, rows, later, replaces)
+    vintages.newness_goes_by_vintages(key, rows, pasted, rows, later, replaces)
   }
 }
 

@@ -1,8 +1,8 @@
 // A list may offer one wine both by the bottle and by the case. The dearer is kept, so that the
 // margin holds however it's bought.
 import ../rules/wine { Cost }
-import ./entries { Entry, Row }
-import ./matching { Key, entry_key }
+import ./keys { Key }
+import ./rows { Entry, Row, entry_key }
 
 // Whether a bottle costs at least as much by `cost` as by `other`, if there is another.
 pub spec fn covers(cost: Cost?, other: Cost?) -> Bool {

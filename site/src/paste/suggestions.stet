@@ -2,9 +2,10 @@
 import ../rules/wine { Wine, name_key }
 import ./catalog { Catalog }
 import ./entries { Item }
+import ./keys { Key }
 import ./links { Glossary, NameLink, can_link }
-import ./matching { Key }
-import ./names { Cuvee, Name, entry_name }
+import ./names { Cuvee, Name }
+import ./rows { entry_name }
 
 fn in_full(word: Str) -> Text? {
   match word {

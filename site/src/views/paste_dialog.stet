@@ -10,17 +10,17 @@ import ../paste/corrections { Corrections }
 import ../paste/entries { Item, Question, Reading }
 import ../paste/link_changes { LinkChanges }
 import ../paste/links { Glossary }
-import ../paste/pasting { Choices, Outcome, paste_rows }
 import ../paste/missing { missing_from }
-import ../paste/names { entry_name }
+import ../paste/pasting { Choices, Outcome, paste_rows }
 import ../paste/roles { Role }
+import ../paste/rows { entry_name }
 import ../paste/sheet { read_sheet }
 import ../paste/suggestions { all_suggested, suggestions_for }
 import ../rules/wine { Count, Wine }
-import ../store
 import ./link_choices { GrowerLinks, WineLink }
 import ./missing_wines { MissingWines }
 import ./paste_preview { Kind, Preview, kind_of, name_column }
+import ../store
 
 var is_open = false
 var text = ""

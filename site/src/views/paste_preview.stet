@@ -2,9 +2,10 @@
 import fields
 import extra/data_table { column }
 import ../paste/doubts { Doubt, are_far_apart, clash_in, doubt_about }
-import ../paste/entries { Item, Problem, Reading }
+import ../paste/entries { Item, Reading }
 import ../paste/links { NameLink }
 import ../paste/pasting { Outcome }
+import ../paste/rows { Problem }
 import ../paste/sheet { Sheet }
 import ../rules/money { euros }
 import ../rules/wine { Cost, Wine, describe_pack }

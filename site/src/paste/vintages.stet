@@ -1,75 +1,12 @@
-// Tells which known wine a pasted row is about.
-import ../rules/wine { Format, Wine, name_key }
-import ./entries { Entry, Row }
-import ./pasting { have_own_keys }
+// Finds the known wine that each row is about: the one that has its key, or else the vintage that
+// it takes over from.
+import ../rules/wine { Wine }
+import ./keys {
+  Key, are_distinct, by_wine, have_own_keys, is_between, is_known, is_later_vintage, own_places,
+  wine_key,
+}
 import ./repeats { has_no_repeats }
-import ./words { is_year }
-
-// Two wines are the same one if they have the same key.
-pub data Key { grower: Text, name: Text, format: Format }
-
-// The vintage goes last, wherever in the name a list puts it.
-pub fn dated_key(name: Str) -> Text {
-  key = name_key(name)
-  key.words().list().sorted_by(word => is_year(word)).join(" ")
-}
-
-pub fn wine_key(wine: Wine) -> Key {
-  Key { grower: name_key(wine.grower), name: dated_key(wine.name), format: wine.format }
-}
-
-pub fn entry_key(entry: Entry) -> Key {
-  Key { grower: name_key(entry.grower), name: dated_key(entry.name), format: entry.format }
-}
-
-// It's none for a wine that has no vintage.
-pub fn Key.without_vintage(self) -> Key? {
-  claim if result is some(wine) { wine.grower == @grower and wine.format == @format }
-
-  (name, some(year)) = @name.cut_last(' ') else return none
-  if is_year(year) { Key { ..self, name } } else { none }
-}
-
-pub spec fn lists(rows: [Row], key: Key) -> Bool {
-  any row in rows { row is :entry(entry) and entry_key(entry) == key }
-}
-
-// Whether the entry has all that a new wine needs.
-pub spec fn is_offer(entry: Entry) -> Bool {
-  entry.cost is not none and not entry.grower.is_empty()
-}
-
-pub spec fn offers(rows: [Row], key: Key) -> Bool {
-  any row in rows {
-    row is :entry(entry) and entry_key(entry) == key and is_offer(entry)
-  }
-}
-
-pub spec fn is_later_vintage(newer: Key, older: Key) -> Bool {
-  newer.grower == older.grower
-    and newer.format == older.format
-    and older.name < newer.name
-    and newer.without_vintage() is some(wine)
-    and older.without_vintage() == wine
-}
-
-pub spec fn is_between(key: Key, older: Key, newer: Key) -> Bool {
-  is_later_vintage(key, older) and is_later_vintage(newer, key)
-}
-
-// Whether `mine` is a later vintage than this one, and than any other of the wine in the list.
-pub spec fn outdates(mine: Key, key: Key, rows: [Row]) -> Bool {
-  is_later_vintage(mine, key)
-    and (every row in rows {
-      if row is :entry(entry) and entry_key(entry).without_vintage() == key.without_vintage() {
-        is_later_vintage(mine, entry_key(entry))
-      }
-    })
-}
-
-pub spec fn is_known(key: Key, known: [Wine]) -> Bool {
-  any wine in known { wine_key(wine) == key }
-}
+import ./rows { Row, entry_key, is_offer, listed_keys, lists, offers }
 
 // Whether the list offers the next vintage of a known wine, and no longer has the earlier.
 spec fn comes_next(newer: Key, older: Key, rows: [Row], known: [Wine]) -> Bool {
@@ -103,56 +40,6 @@ pub spec fn is_new(key: Key, rows: [Row], known: [Wine], replaces_vintages: Bool
   every wine in known {
     wine_key(wine) != key
       and not (replaces_vintages and succeeds_to(key, wine_key(wine), rows, known))
-  }
-}
-
-// A vintage only takes over if it's its wine's one new vintage, so it clears the way for no other.
-pub proof fn new_key_stays_new(
-  key: Key,
-  rows: [Row],
-  known: [Wine],
-  wines: [Wine],
-  replaces_vintages: Bool,
-) {
-  require is_new(key, rows, known, replaces_vintages) and wines.size == known.size
-  require every at, wine in known {
-    wine_key(wines[at]) == wine_key(wine)
-      or (replaces_vintages and succeeds_to(wine_key(wines[at]), wine_key(wine), rows, known))
-  }
-
-  claim is_new(key, rows, wines, replaces_vintages)
-
-  if offers(rows, key) {
-    newness_goes_by_vintages(key, rows, known, rows, wines, replaces_vintages)
-  }
-}
-
-// Whether a key is new only depends on which of its wine's vintages are known, listed and offered.
-pub proof fn newness_goes_by_vintages(
-  key: Key,
-  rows: [Row],
-  known: [Wine],
-  other_rows: [Row],
-  others: [Wine],
-  replaces_vintages: Bool,
-) {
-  require every it: Key {
-    if it.without_vintage() == key.without_vintage() {
-      is_known(it, known) == is_known(it, others)
-        and lists(rows, it) == lists(other_rows, it)
-        and offers(rows, it) == offers(other_rows, it)
-    }
-  }
-
-  claim is_new(key, rows, known, replaces_vintages)
-    == is_new(key, other_rows, others, replaces_vintages)
-
-  prove every older: Key {
-    comes_next(key, older, rows, known) == comes_next(key, older, other_rows, others)
-  }
-
-  prove every older: Key {
-    succeeds_to(key, older, rows, known) == succeeds_to(key, older, other_rows, others)
   }
 }
 
@@ -229,18 +116,6 @@ pub fn places_for(rows: [Row], known: [Wine], replaces_vintages: Bool) -> Map<Ke
   places
 }
 
-proof fn earned_places_are_apart(places: Map<Key, Size>, rows: [Row], known: [Wine]) {
-  require are_earned(places, rows, known, true)
-  require every wine in known { places.has(wine_key(wine)) }
-  claim are_places(places, rows, known, true)
-}
-
-spec fn are_distinct(keys: [Key]) -> Bool {
-  every i, a in keys {
-    every j, b in keys { i == j or a != b }
-  }
-}
-
 // `ours` has the known vintages of each wine, and `arriving` the others that are offered.
 data Vintages { ours: Map<Key, List<Key>>, arriving: Map<Key, List<Key>>, listed: Set<Key> }
 
@@ -282,12 +157,6 @@ spec fn Vintages.pair(self, newer: Key, older: Key) -> Bool {
     and (every key in known {
       @listed.has(key) == (key != older) and not (older.name < key.name < newer.name)
     })
-}
-
-proof fn pairs_succeed(vintages: Vintages, newer: Key, older: Key, rows: [Row], known: [Wine]) {
-  require vintages.are_of(rows, known)
-  claim if vintages.pair(newer, older) { succeeds_to(newer, older, rows, known) }
-  claim if succeeds_to(newer, older, rows, known) { vintages.pair(newer, older) }
 }
 
 spec fn Vintages.have_no_repeats(self) -> Bool {
@@ -374,79 +243,6 @@ fn only_unlisted(vintages: [Key], listed: Set<Key>) -> Key? {
   if vintages[at + 1..].all(key => listed.has(key)) { vintages[at] } else { none }
 }
 
-// For each listed vintage that isn't known, the place of the latest that is, if that outdates it.
-pub fn outdated_keys(rows: [Row], keys: [Key]) -> Map<Key, Size> {
-  claim every key, at in result {
-    not keys.has(key) and at < keys.size and outdates(keys[at], key, rows)
-  }
-
-  claim every row in rows {
-    if row is :entry(entry) and not keys.has(entry_key(entry)) {
-      result.has(entry_key(entry))
-        or (every mine in keys { not outdates(mine, entry_key(entry), rows) })
-    }
-  }
-
-  listed = listed_keys(rows).keys()
-  (ours, theirs, places) = (by_wine(keys), by_wine(listed), own_places(keys))
-  var outdated = Map<Key, Size>()
-  for done, key in listed {
-    invariant every other, at in outdated {
-      not keys.has(other) and at < keys.size and outdates(keys[at], other, rows)
-    }
-
-    invariant every other in listed[..done] {
-      keys.has(other)
-        or outdated.has(other)
-        or (every mine in keys { not outdates(mine, other, rows) })
-    }
-
-    wine = key.without_vintage() else continue
-    known = ours.get(wine) else continue
-    latest = known.max_by(it => it.name) else panic("no group is empty")
-    given = theirs.get(wine) else panic("each listed vintage is in a group")
-    prove every mine in keys {
-      if outdates(mine, key, rows) { mine.name <= latest.name }
-    }
-
-    prove every mine in keys {
-      if outdates(mine, key, rows) {
-        every it in given { it.name < mine.name }
-      }
-    }
-
-    if places.has(key) or given.any(it => it.name >= latest.name) { continue }
-    prove outdates(latest, key, rows)
-    outdated[key] = places.get(latest) else panic("each known key has a place")
-  }
-
-  outdated
-}
-
-fn own_places(keys: [Key]) -> Map<Key, Size> {
-  claim every key in keys { result.has(key) }
-  claim every key, at in result { at < keys.size and keys[at] == key }
-
-  var places = Map<Key, Size>()
-  for at, key in keys { places[key] = at }
-  places
-}
-
-fn listed_keys(rows: [Row]) -> Set<Key> {
-  claim every row in rows {
-    if row is :entry(entry) { result.has(entry_key(entry)) }
-  }
-
-  claim every key in result { lists(rows, key) }
-
-  var listed = Set<Key>()
-  for row in rows {
-    if row is :entry(entry) { listed.add(entry_key(entry)) }
-  }
-
-  listed
-}
-
 // The keys that are offered, and have no place.
 fn unknown_keys(rows: [Row], places: Map<Key, Size>) -> List<Key> {
   proved require has_no_repeats(rows)
@@ -475,30 +271,64 @@ fn unknown_keys(rows: [Row], places: Map<Key, Size>) -> List<Key> {
   offered
 }
 
-// Gathers the keys that differ only in their vintage.
-fn by_wine(keys: [Key]) -> Map<Key, List<Key>> {
-  claim every wine, group in result {
-    every key in group { keys.has(key) and key.without_vintage() == wine }
+// A vintage only takes over if it's its wine's one new vintage, so it clears the way for no other.
+pub proof fn new_key_stays_new(
+  key: Key,
+  rows: [Row],
+  known: [Wine],
+  wines: [Wine],
+  replaces_vintages: Bool,
+) {
+  require is_new(key, rows, known, replaces_vintages) and wines.size == known.size
+  require every at, wine in known {
+    wine_key(wines[at]) == wine_key(wine)
+      or (replaces_vintages and succeeds_to(wine_key(wines[at]), wine_key(wine), rows, known))
   }
 
-  claim every key in keys {
-    if key.without_vintage() is some(wine) { result.get(wine) is some(group) and group.has(key) }
-  }
+  claim is_new(key, rows, wines, replaces_vintages)
 
-  claim if are_distinct(keys) {
-    every _, group in result { are_distinct(group) }
+  if offers(rows, key) {
+    newness_goes_by_vintages(key, rows, known, rows, wines, replaces_vintages)
   }
+}
 
-  var groups = Map<Key, List<Key>>()
-  for done, key in keys {
-    invariant every it, group in groups {
-      (every other in group { keys[..done].has(other) and other.without_vintage() == it })
-        and (are_distinct(group) or not are_distinct(keys))
+// Whether a key is new only depends on which of its wine's vintages are known, listed and offered.
+pub proof fn newness_goes_by_vintages(
+  key: Key,
+  rows: [Row],
+  known: [Wine],
+  other_rows: [Row],
+  others: [Wine],
+  replaces_vintages: Bool,
+) {
+  require every it: Key {
+    if it.without_vintage() == key.without_vintage() {
+      is_known(it, known) == is_known(it, others)
+        and lists(rows, it) == lists(other_rows, it)
+        and offers(rows, it) == offers(other_rows, it)
     }
-
-    wine = key.without_vintage() else continue
-    groups.get_or_insert(wine, []).push(key)
   }
 
-  groups
+  claim is_new(key, rows, known, replaces_vintages)
+    == is_new(key, other_rows, others, replaces_vintages)
+
+  prove every older: Key {
+    comes_next(key, older, rows, known) == comes_next(key, older, other_rows, others)
+  }
+
+  prove every older: Key {
+    succeeds_to(key, older, rows, known) == succeeds_to(key, older, other_rows, others)
+  }
+}
+
+proof fn earned_places_are_apart(places: Map<Key, Size>, rows: [Row], known: [Wine]) {
+  require are_earned(places, rows, known, true)
+  require every wine in known { places.has(wine_key(wine)) }
+  claim are_places(places, rows, known, true)
+}
+
+proof fn pairs_succeed(vintages: Vintages, newer: Key, older: Key, rows: [Row], known: [Wine]) {
+  require vintages.are_of(rows, known)
+  claim if vintages.pair(newer, older) { succeeds_to(newer, older, rows, known) }
+  claim if succeeds_to(newer, older, rows, known) { vintages.pair(newer, older) }
 }
