@@ -2,6 +2,7 @@
 import ../rules/money { Amount, read_amount }
 import ../rules/wine { Cost, Count, Format, name_key }
 import ./cells { is_empty_cell }
+import ./growers { check_grower }
 import ./headings { names_a_case }
 import ./names { Name }
 import ./packs { Pack, counts_in_heading, read_pack, split_format }
@@ -205,11 +206,12 @@ fn Reading.rows_for(self, cells: [Text], grower: Str, heading: PackHeading) -> L
   var rows = List<Row>()
   if by_format.any(role => role.format == own_format) {
     if has_own_cost { rows.push(:left_out(:second_cost)) }
-  } else if grower.is_empty() and not has_own_cost {
-    // The line's other costs wait for a grower, so its shelf price waits with them.
-    if @is_filled(cells, :price) { rows.push(:left_out(:no_grower)) }
   } else if has_own_cost or @is_filled(cells, :price) {
-    rows.push(row_of(() => @own_entry(cells, title, heading)))
+    rows.push(row_of(() => {
+      // This row may only have a shelf price, but its line has the other formats' costs.
+      if not has_own_cost { check_grower(grower, has_cost: true) }
+      @own_entry(cells, title, heading)
+    }))
   }
 
   prove by_format == columns
@@ -296,7 +298,7 @@ fn Reading.number_in(self, pack: Pack, heading: PackHeading) -> Count? {
 
 fn Reading.name(self, cells: [Text], title: Title) -> Text {
   if title.name.is_empty() { fail Problem.no_name }
-  if title.grower.is_empty() and @roles.has(:grower) { fail Problem.no_grower }
+  check_grower(title.grower, has_column: @roles.has(:grower))
   with_vintage(with_colour(title.name, @cell(cells, :colour)), @cell(cells, :vintage))
 }
 

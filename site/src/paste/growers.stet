@@ -1,7 +1,17 @@
-// Finds the growers of a list that names none, and spells those of any other.
+// Says what becomes of a line that has no grower, and spells the growers of the others.
 import ../rules/wine { Wine, name_key }
 import ./keys { Key, wine_key }
-import ./rows { Entry, Row, entry_key }
+import ./rows { Entry, Problem, Row, entry_key }
+
+// A line that has no grower is turned away if it has a cost, which could be any grower's, or if its
+// list has a column for growers. Any other only has a shelf price, and finds its wine by name.
+//
+// She's only told the first thing that's wrong with a line, so it matters when this is asked. The
+// reader asks about what a row doesn't show: the column, and a cost in another of the line's rows.
+// A row's own cost is asked about in the paste, once its pack and its figures have been read.
+pub fn check_grower(grower: Str, has_cost: Bool = false, has_column: Bool = false) {
+  if grower.is_empty() and (has_cost or has_column) { fail Problem.no_grower }
+}
 
 pub spec fn names_a_grower(rows: [Row]) -> Bool {
   any row in rows { row is :entry(entry) and not entry.grower.is_empty() }
@@ -36,7 +46,7 @@ pub spec fn has_its_grower(row: Row, named: Row, known: [Wine]) -> Bool {
 }
 
 // A list names the grower on all of its rows or on none. If on none, a shelf price gets the grower
-// of the known wine that has its name. A cost doesn't, since it may be some other grower's.
+// of the known wine that has its name.
 pub fn with_growers(rows: [Row], known: [Wine]) -> List<Row> {
   claim result.size == rows.size
   claim if names_a_grower(rows) {
@@ -84,7 +94,10 @@ fn growers_by_wine(known: [Wine]) -> Map<Key, Growers> {
 
 fn with_grower(row: Row, by_wine: Map<Key, Growers>) -> Row {
   :entry(entry) = row else return row
-  if entry.cost is not none { return :left_out(:no_grower) }
+  check_grower(entry.grower, has_cost: entry.cost is not none) catch problem {
+    return :left_out(problem)
+  }
+
   growers = by_wine.get(of_any_grower(entry_key(entry))) else return row
   match growers {
     :one(grower) => :entry(Entry { ..entry, grower })

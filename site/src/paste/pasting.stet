@@ -4,7 +4,7 @@ import ../rules/money { Amount, max_amount }
 import ../rules/pricing { Book }
 import ../rules/recipe { Recipe, still_charges }
 import ../rules/wine { Cost, Wine, name_key }
-import ./growers { is_namesake, names_a_grower, spellings_of, with_growers }
+import ./growers { check_grower, is_namesake, names_a_grower, spellings_of, with_growers }
 import ./keys { Key, have_own_keys, is_between, is_known, is_later_vintage, wine_key }
 import ./outdated { are_current, is_outdated, outdates, without_outdated }
 import ./repeats { covers, has_no_repeats, without_duplicates }
@@ -638,20 +638,17 @@ fn place_rows(
         prove has_taken(wines[at], entry, choices)
         prove is_still_named(known[at], wines[at], known, choices)
         outcomes.push(:known(known[at], wines[at], is_stale(entry, known[at])))
-      } else if entry.cost is some(cost) and not entry.grower.is_empty() and choices.adds_wines {
-        prove every wine in wines { wine_key(wine) != entry_key(entry) }
-        grower = spellings.get(name_key(entry.grower)) else entry.grower
-        wine = updated(
-          Wine { id: next_id, grower, name: entry.name, format: entry.format, cost },
-          entry,
-          choices,
-        )
+      } else {
+        wine = new_wine(entry, next_id, spellings, choices) catch problem {
+          outcomes.push(:left_out(problem))
+          continue
+        }
+
+        prove every other in wines { wine_key(other) != entry_key(entry) }
         prove wine_key(wine) == entry_key(entry)
         wines.push(wine)
         outcomes.push(:added(wine))
         next_id += 1
-      } else {
-        outcomes.push(:left_out(why_not_added(entry)))
       }
     }
   }
@@ -666,9 +663,13 @@ fn place_rows(
   Paste { wines, outcomes: with_unstocked_repeats(outcomes) }
 }
 
-fn why_not_added(entry: Entry) -> Problem {
-  if entry.cost is none { return :unknown_wine }
-  if entry.grower.is_empty() { :no_grower } else { :not_stocked }
+// The wine that an entry adds. It fails with the reason if the entry can't add one.
+fn new_wine(entry: Entry, id: Int, spellings: Map<Text, Text>, choices: Choices) -> Wine {
+  cost = entry.cost else fail Problem.unknown_wine
+  check_grower(entry.grower, has_cost: true)
+  if not choices.adds_wines { fail Problem.not_stocked }
+  grower = spellings.get(name_key(entry.grower)) else entry.grower
+  updated(Wine { id, grower, name: entry.name, format: entry.format, cost }, entry, choices)
 }
 
 // A repeat mustn't say that another row is used, if that one is left out for being new.

@@ -49,6 +49,19 @@ test "a new grower is spelled as the list first spells him" {
 
 expect paste([], "Wine;Pack;Pack cost\nMorgon;6;58").outcomes == [:left_out(:no_grower)]
 
+fn problems_in(list: Str) -> List<Problem> {
+  paste([morgon], list).outcomes
+    .filter_map(it => if it is :left_out(problem) { problem } else { none })
+}
+
+test "a line with no grower is told so before its pack is read, or after, by how its list is headed" {
+  expect problems_in("Grower;Wine;Pack;Pack cost\n;Morgon 2024;crate;58") == [:no_grower]
+  expect problems_in("Grower;Wine;Shelf price\n;Morgon 2024;19") == [:no_grower]
+  expect problems_in("Wine;Pack;Pack cost\nMorgon 2024;crate;58") == [:bad_pack("crate")]
+  expect problems_in("Wine;Magnum cost;Shelf price\nMorgon 2024;22;soon")
+    == [:no_grower, :no_grower]
+}
+
 test "a wine that's listed twice takes its dearer cost, and the price from either row" {
   after = paste([], costs("Roux;Morgon;12;108;19\nRoux;Morgon;bottle;9,50\nRoux;Morgon;6;56"))
   expect after.wines.map(wine => (wine.cost, wine.shelf))
