@@ -1,6 +1,7 @@
 // Last year's list mustn't bring back a vintage that a later one has taken over from.
 import ../rules/wine { Wine }
 import ./keys { Key, by_wine, is_known, is_later_vintage, own_places, wine_key }
+import ./repeats { has_no_repeats }
 import ./rows { Row, entry_key, listed_keys, lists }
 import ./vintages { is_new }
 
@@ -41,6 +42,7 @@ pub spec fn are_current(
 
 pub fn without_outdated(rows: [Row], known: [Wine], replaces_vintages: Bool) -> List<Row> {
   claim are_current(result, rows, known, replaces_vintages)
+  claim if has_no_repeats(rows) { has_no_repeats(result) }
 
   if not replaces_vintages { return rows }
   keys = known.map(wine => wine_key(wine))
