@@ -1,6 +1,7 @@
 // A wine that came in under another spelling is a double. This merges it into the one that stays.
 import ../rules/cellar { Cellar, Ladder }
 import ../rules/money { Amount }
+import ../rules/restraint { after_merge }
 import ../rules/wine { Wine }
 import ./keys { wine_key }
 import ./links { NameLink, leading_to }
@@ -103,12 +104,11 @@ fn combined(double: Wine, kept: Wine) -> Wine {
     if either.restraint is some(theirs)
         and either.shelf == theirs.price
         and result.shelf == theirs.price {
-      result.restraint is some(ours) and ours.price == theirs.price and ours.cost >= theirs.cost
+      result.restraint is some(ours) and ours.price == theirs.price and ours.cost() >= theirs.cost()
     }
   }
 
   shelf = kept.shelf else double.shelf
-  restraints = [kept, double].filter_map(it => it.restraint).filter(it => shelf == it.price)
   var wine = Wine {
     ..kept,
     shelf,
@@ -118,7 +118,7 @@ fn combined(double: Wine, kept: Wine) -> Wine {
     } else {
       kept.pasted_shelf else double.pasted_shelf
     },
-    restraint: restraints.max_by(it => it.cost),
+    restraint: after_merge(kept.restraint, double.restraint, shelf),
     lock: kept.lock else double.lock,
     min_margin: kept.min_margin else double.min_margin,
   }

@@ -1,5 +1,6 @@
+import ../rules/restraint { Move, Restraint }
 import ../rules/samples { DrawnBook, book_of, bottle }
-import ../rules/wine { Cost, Restraint }
+import ../rules/wine { Cost }
 import ./fixtures { named, roux, wines_named }
 
 // The one that stays costs 10,00 €.
@@ -32,7 +33,7 @@ test "the one that stays takes only the settings that it lacks" {
 }
 
 test "a restraint goes with the shelf price that it's about" {
-  restraint = Restraint { price: 1500, due: 1790, cost: 900, max_rise: 1000 }
+  restraint = Restraint { price: 1500, max_rise: 1000, rise: Move { due: 1790, cost: 900 } }
   restrained = Wine { ..bottle(1, 900), shelf: 1500, restraint }
   expect combined(restrained, bottle(2, 900)).restraint == restraint
   expect combined(bottle(2, 900), restrained).restraint == restraint

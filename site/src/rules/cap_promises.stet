@@ -1,6 +1,6 @@
 // The promises about the limit on rises. This file is only proofs, and none of it is in the page.
 import ./caps { Cap }
-import ./money { Rate }
+import ./money { Price, Rate }
 import ./pricing { Book, Pricing }
 import ./room
 import ./settle { Plan, Span }
@@ -8,7 +8,7 @@ import ./step_promises {
   ideal_is_due, is_due, is_held_still, is_high_enough, is_small_change, is_unlocked,
   is_within_limit, run_reaches,
 }
-import ./wine { Restraint, Wine }
+import ./wine { Wine }
 
 // A wine that says "Capped" is never above its limit, or below today's price.
 pub proof fn capped_price_is_in_bounds(book: Book, pricing: Pricing, at: Size) {
@@ -151,7 +151,9 @@ proof fn caps_raise_nothing(
     if cap is some(own) {
       today[at] is some(price)
         and price <= own.limit
-        and (if own.declined is some(declined) { declined.today == price and declined.cut is none })
+        and (if own.restraint is some(restraint) {
+          restraint.price == price and restraint.cut is none
+        })
     }
   }
 
@@ -176,9 +178,7 @@ pub proof fn limit_raises_no_price(book: Book, pricing: Pricing, free: Pricing) 
   require identical(book.reprice(), pricing) and book.max_rise is not none
   require identical(Book { ..book, max_rise: none }.reprice(), free)
   require every wine in book.cellar.wines {
-    if wine.restraint is some(restraint) {
-      restraint.price <= restraint.due and restraint.cut is none
-    }
+    if wine.restraint is some(restraint) { restraint.cut is none }
   }
 
   claim every at, line in pricing.lines { line.price <= free.lines[at].price }
@@ -204,15 +204,19 @@ spec fn asked_for(book: Book, pricing: Pricing, at: Size) -> Int {
   book.plan().ideal(at, book.plan().span_after(pricing.lines.map(it => it.price)[..at]))
 }
 
+// One time that a wine was shelved at `price`, when `due` was asked for and a bottle cost `cost`.
+pub data Shelving { price: Price, due: Int, cost: Int, max_rise: Rate }
+
 // Whether the wine still knows of a shelving at which it was capped. The next three proofs follow
 // that from the shelving, through any later ones, to each run. A paste keeps it by `is_kept`.
-spec fn remembers(wine: Wine, shelving: Restraint) -> Bool {
+spec fn remembers(wine: Wine, shelving: Shelving) -> Bool {
   wine.shelf == shelving.price
     and shelving.price < shelving.due
     and wine.restraint is some(own)
     and own.price == shelving.price
-    and own.due >= shelving.due
-    and own.cost >= shelving.cost
+    and own.rise is some(rise)
+    and rise.due >= shelving.due
+    and rise.cost >= shelving.cost
     and own.max_rise >= shelving.max_rise
 }
 
@@ -221,7 +225,7 @@ pub proof fn capped_shelving_is_remembered(
   pricing: Pricing,
   shelved: Book,
   at: Size,
-  shelving: Restraint,
+  shelving: Shelving,
 ) {
   require identical(book.reprice(), pricing) and at < pricing.lines.size
   require identical(book.shelved(), shelved)
@@ -243,7 +247,7 @@ pub proof fn later_shelving_forgets_nothing(
   book: Book,
   shelved: Book,
   at: Size,
-  shelving: Restraint,
+  shelving: Shelving,
   max_rise: Rate,
 ) {
   require identical(book.shelved(), shelved) and at < book.cellar.wines.size
@@ -251,7 +255,7 @@ pub proof fn later_shelving_forgets_nothing(
   require book.max_rise == max_rise and max_rise <= shelving.max_rise
   require shelved.cellar.wines[at].shelf == shelving.price
 
-  claim remembers(shelved.cellar.wines[at], Restraint { ..shelving, max_rise })
+  claim remembers(shelved.cellar.wines[at], Shelving { ..shelving, max_rise })
 }
 
 // A wine that was shelved as capped only rises for one of these reasons.
@@ -259,7 +263,7 @@ pub proof fn remembered_price_rises_for_a_reason(
   book: Book,
   pricing: Pricing,
   at: Size,
-  shelving: Restraint,
+  shelving: Shelving,
 ) {
   require identical(book.reprice(), pricing) and is_unlocked(book, at) and at < pricing.lines.size
 

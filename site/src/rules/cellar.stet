@@ -1,8 +1,9 @@
 // The wines, and the ladders between them. Ladders may share wines, but no Cellar has ladders that
 // contradict each other, so only a lock can ever stand in a ladder's way.
 import ./money { Amount, Price }
+import ./restraint { Restraint }
 import ./room { RungPair }
-import ./wine { Restraint, Wine }
+import ./wine { Wine }
 
 // `rungs` are wines' ids, cheapest first. Each has to cost at least `gap` more than the one before.
 pub data Ladder { key id: Int, name: Text, gap: Amount, rungs: List<Int> = [] }

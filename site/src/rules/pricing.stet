@@ -1,13 +1,14 @@
 // A whole run, from the merchant's book to her new prices. The claims here are the page's promises.
-import ./caps { Cap, declined_by, limit_on, standing_restraint }
+import ./caps { Cap, limit_on }
 import ./cellar { Cellar, Ladder }
 import ./margin { keeps_margin }
 import ./money { Price, Rate, whole }
 import ./reasons { Reason }
 import ./recipe { Recipe }
+import ./restraint { Move, Restraint, after_shelving, standing }
 import ./room { Footing, RungPair }
 import ./settle { Plan, Threshold }
-import ./wine { Cut, Restraint, Wine }
+import ./wine { Wine }
 
 // Everything that the merchant has entered. `max_rise` is a share of today's price.
 pub data Book { cellar: Cellar, recipe: Recipe, threshold: Threshold, max_rise: Rate? = none }
@@ -41,7 +42,8 @@ pub spec fn Book.is_cap_of(self, wine: Wine, cap: Cap?) -> Bool {
   (some(max_rise), some(today), none) = (@max_rise, wine.shelf, wine.lock) else return cap is none
   cap is some(own)
     and own.limit == today + today * max_rise / whole
-    and own.declined == declined_by(wine, max_rise)
+    and own.restraint == standing(wine.restraint, wine.shelf, max_rise)
+    and own.cost == wine.cost.per_bottle()
 }
 
 pub fn Book.caps(self, plan: Plan) -> List<Cap?> {
@@ -64,7 +66,8 @@ pub fn Book.caps(self, plan: Plan) -> List<Cap?> {
       limit: limit_on(today, max_rise),
       uncapped: uncapped[at],
       spared: if uncapped[at] == ideal { none } else { ideal },
-      declined: declined_by(wines[at], max_rise),
+      restraint: standing(wines[at].restraint, today, max_rise),
+      cost: wines[at].cost.per_bottle(),
     })
   })
 }
@@ -238,24 +241,14 @@ pub fn Book.shelved(self) -> Book {
   Book { ..copy self, cellar: @cellar.with_shelf_prices(prices, restraints) }
 }
 
-// A shelved price is the next run's starting point, so a capped one would climb again on the same
-// cost. This is what the wine has to remember to prevent that, if anything.
+// What the wine has to remember once these prices are shelved. The rule is in restraint.stet.
 pub fn Book.restraint_on(self, at: Size, reason: Reason, prices: [Int], plan: Plan) -> Restraint? {
   max_rise = try @max_rise
   (wine, price) = (@cellar.wines[at], Price(prices[at]))
-  (due, cost) = (plan.ideal(at, plan.span_after(prices[..at])), wine.cost.per_bottle())
+  move = Move { due: plan.ideal(at, plan.span_after(prices[..at])), cost: wine.cost.per_bottle() }
+  is_limited = reason is :capped(_) | :still_capped(_) | :past_limit(_, _)
   fresh_cap = Cap { limit: limit_on(price, max_rise), uncapped: price }
   would_move = plan.choose_after(prices[..at], price, fresh_cap) != price
-
-  // A rise that was declined stays so for as long as the price does, even under a lock.
-  earlier: Restraint? = match standing_restraint(wine, max_rise) {
-    some(it) if it.price == price and it.due > price => Restraint { ..it, cut: none }
-    else => none
-  }
-
-  is_limited = reason is :capped(_) | :still_capped(_) | :past_limit(_, _)
-  if not would_move and not (is_limited and due > price) { return earlier }
-  kept = earlier else return Restraint { price, due, cost, max_rise }
-  if due < price { return Restraint { ..kept, cut: Cut { due, cost } } }
-  Restraint { price, due: max(due, kept.due), cost: max(cost, kept.cost), max_rise }
+  before = standing(wine.restraint, wine.shelf, max_rise)
+  after_shelving(before, price, max_rise, move, is_limited, would_move)
 }

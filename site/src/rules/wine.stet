@@ -2,7 +2,8 @@
 import json { Json }
 import text_search
 import ./margin { Margin }
-import ./money { Amount, Price, Rate }
+import ./money { Amount, Price }
+import ./restraint { Restraint }
 
 pub table Format | label: Str   | volume: Str | milliliters: Int {
   half           | "Half"       | "37,5 cl"   | 375
@@ -20,13 +21,6 @@ pub type Count = Int where 1 <= it <= max_count
 
 // What the grower charges before tax, for `count` bottles.
 pub data Cost { amount: Amount, count: Count }
-
-// A price that was shelved under a limit on rises, in place of the one that was `due`. `cost` is
-// what the grower then charged for a bottle. If it has been kept from rising at several shelvings,
-// these are the highest of them, and `cut` is any that the last shelving kept it from as well.
-pub data Restraint { price: Price, due: Int, cost: Int, max_rise: Rate, cut: Cut? = none }
-
-pub data Cut { due: Int, cost: Int }
 
 pub data Wine {
   key id: Int,
