@@ -8,6 +8,7 @@ import ../example
 import ../paste/catalog { Catalog }
 import ../paste/corrections { Corrections }
 import ../paste/entries { Item, Question, Reading }
+import ../paste/findings { Kind, kind_of }
 import ../paste/link_changes { LinkChanges }
 import ../paste/links { Glossary }
 import ../paste/missing { missing_from }
@@ -19,7 +20,7 @@ import ../paste/suggestions { all_suggested, suggestions_for }
 import ../rules/wine { Count, Wine }
 import ./link_choices { GrowerLinks, WineLink }
 import ./missing_wines { MissingWines }
-import ./paste_preview { Kind, Preview, kind_of, name_column }
+import ./paste_preview { Preview, name_column }
 import ../store
 
 var is_open = false
@@ -63,7 +64,7 @@ fn set_text(typed: Str) {
 fn tally(is_used: Bool = false) -> Text {
   kinds = List.filled_by(
     @outcomes.size,
-    at => kind_of(@items[at], @outcomes[at], not is_used and @suggestions[at] is not none),
+    at => kind_of(@items[at].row, @outcomes[at], not is_used and @suggestions[at] is not none),
   )
   counts = Kind.all.map(kind => (kind, kinds.count(other => other == kind)))
   counts

@@ -1,59 +1,14 @@
 // What each pasted row would do, shown before any of it is done.
 import fields
 import extra/data_table { column }
-import ../paste/doubts { Doubt, are_far_apart, clash_in, doubt_about }
 import ../paste/entries { Item, Reading }
+import ../paste/findings { Change, Doubt, Findings, Kind, findings_of, kind_of }
 import ../paste/links { NameLink }
 import ../paste/pasting { Outcome }
 import ../paste/rows { Problem }
 import ../paste/sheet { Sheet }
 import ../rules/money { euros }
-import ../rules/wine { Cost, Wine, describe_pack }
-
-// The rows that need a look come first.
-pub table Kind | label: Str {
-  left_out     | "Left out"
-  doubtful     | "To check"
-  added        | "New"
-  changed      | "Changed"
-  same         | "Unchanged"
-}
-
-// Whether a bottle costs under three quarters as much by the one as by the other, with no rounding.
-spec fn is_far_under(cheaper: Cost, dearer: Cost) -> Bool {
-  4 * cheaper.amount * dearer.count < 3 * dearer.amount * cheaper.count
-}
-
-pub fn kind_of(item: Item, outcome: Outcome, has_suggestion: Bool) -> Kind {
-  // No line takes a wine's cost far up or down without being marked.
-  claim if outcome is :known(before, after, _)
-      and (is_far_under(before.cost, after.cost) or is_far_under(after.cost, before.cost)) {
-    result == :doubtful
-  }
-
-  if has_suggestion or not warnings(item, outcome).is_empty() { return :doubtful }
-  match outcome {
-    :left_out(_) => :left_out
-    :added(_) => :added
-    :known(before, after, _) => if changes(before, after).is_empty() { :same } else { :changed }
-  }
-}
-
-fn changes(before: Wine, after: Wine) -> List<Text> {
-  var notes = List<Text>()
-  if before.name != after.name { notes.push("Replaces {before.name}.") }
-
-  // A cost that has moved further is given in its warning.
-  if before.cost != after.cost and not are_far_apart(before.cost, after.cost) {
-    notes.push("A bottle used to cost {euros(before.cost.per_bottle())}.")
-  }
-
-  if before.shelf != after.shelf {
-    notes.push("Its price was {before.shelf.map(price => euros(price)) else "not set"}.")
-  }
-
-  notes
-}
+import ../rules/wine { describe_pack }
 
 pub fn name_column(sheet: Sheet, column: Size) -> Text {
   heading = (sheet.headings else []).get(column) else ""
@@ -91,27 +46,27 @@ fn explain_lookalike(columns: [Text]) -> Text {
   "Another line has the same name and is no cheaper, so that one is used. They differ in {columns.join(" and ")}, which can be made part of the name: set {which} to “Wine” above."
 }
 
-table question(doubt: Doubt) -> Str {
-  :very_cheap     => "That's very cheap. Is the cost per bottle?"
-  :far_from_price => "This cost and this shelf price don't seem to go together."
+fn warn(doubt: Doubt) -> Text {
+  match doubt {
+    :two_costs(by_pack, by_bottle) => "A bottle costs {euros(by_pack)} by the pack, and {euros(by_bottle)} by itself. The pack's cost is used."
+    :far_from_old_cost(cost, replaced) => "A bottle would cost {euros(cost)} in place of {euros(replaced)}. Are the format, the pack and the cost's column right?"
+    :very_cheap => "That's very cheap. Is the cost per bottle?"
+    :far_from_price => "This cost and this shelf price don't seem to go together."
+  }
 }
 
-fn warnings(item: Item, outcome: Outcome) -> List<Text> {
-  var notes = List<Text>()
-  if outcome is not :left_out(_) and clash_in(item.row) is some(costs) {
-    notes.push(
-      "A bottle costs {euros(costs.by_pack)} by the pack, and {euros(costs.by_bottle)} by itself. The pack's cost is used."
-    )
+fn describe(change: Change) -> Text {
+  match change {
+    :name(name) => "Replaces {name}."
+    :cost(cost) => "A bottle used to cost {euros(cost)}."
+    :shelf(shelf) => "Its price was {shelf.map(price => euros(price)) else "not set"}."
   }
+}
 
-  if outcome is :known(before, after, _) and are_far_apart(before.cost, after.cost) {
-    notes.push(
-      "A bottle would cost {euros(after.cost.per_bottle())} in place of {euros(before.cost.per_bottle())}. Are the format, the pack and the cost's column right?"
-    )
-  }
-
-  if doubt_about(outcome) is some(doubt) { notes.push(question(doubt)) }
-  notes
+fn note_on(found: Findings) -> Text {
+  var notes = found.doubts.map(doubt => warn(doubt)) + found.changes.map(change => describe(change))
+  if found.keeps_shelf { notes.push("Keeps the price that it's been given since.") }
+  notes.join(" ")
 }
 
 pub data PreviewRow {
@@ -158,8 +113,7 @@ fn row_for(
   outcome: Outcome,
   has_suggestion: Bool = false,
 ) -> PreviewRow {
-  kind = kind_of(items[position], outcome, has_suggestion)
-  var notes = warnings(items[position], outcome)
+  kind = kind_of(items[position].row, outcome, has_suggestion)
   wine = match outcome {
     :left_out(problem) => {
       row = left_out_row(position, sheet, reading, items, problem)
@@ -170,14 +124,7 @@ fn row_for(
       }
     }
     :added(added) => added
-    :known(before, after, is_stale) => {
-      notes.append(changes(before, after))
-      if is_stale and before.shelf == after.shelf {
-        notes.push("Keeps the price that it's been given since.")
-      }
-
-      after
-    }
+    :known(_, after, _) => after
   }
 
   PreviewRow {
@@ -187,7 +134,7 @@ fn row_for(
     detail: "{wine.grower}, {euros(wine.cost.amount)} / {describe_pack(wine.cost.count, wine.format)}",
     cost: euros(wine.cost.per_bottle()),
     price: wine.shelf.map(price => euros(price)) else "–",
-    note: notes.join(" "),
+    note: note_on(findings_of(items[position].row, outcome)),
   }
 }
 
