@@ -32,7 +32,7 @@ header label { display: flex; align-items: center; gap: .5rem; font-size: .85rem
 .name:hover { border-color: var(--input) }
 .rungs { gap: .3rem }
 .rungs:not(:has(:global(li))) { display: none }
-.picker { width: min(20rem, 100%) }
+.add { display: grid; gap: inherit; width: min(20rem, 100%) }
 
 .rung {
   flex: 1;

@@ -1,21 +1,18 @@
 // The ladders, each drawn with its wines from the cheapest to the dearest.
 import icons { Icon }
-import text_search
 import extra/sortable { Sortable }
-import widgets/combobox { Combobox }
 import widgets/menus { Menu, MenuItem }
 import widgets/toasts
 import ../rules/cellar { Ladder }
 import ../rules/money { Amount, euros, max_amount }
 import ../rules/pricing { Line }
-import ../rules/wine { Wine }
 import ../store
 import ./number_field { NumberField }
+import ./picker { Picker }
 import ./wine_sheet
 import ./wording
 
 const usual_gap = 100
-const max_suggestions = 50
 
 fn change_ladders(make_change: pure fn(edit List<Ladder>)) {
   if store.change_ladders(ladders => make_change(edit ladders)) { return }
@@ -140,7 +137,23 @@ view LadderCard(ladder: Ladder) {
         <Rung line={line} ladder={ladder} scale={@scale} is_blocking={@blocking.has(line.wine.id)}/>
       }
     </Sortable>
-    <WinePicker ladder={ladder}/>
+    <div class="add">
+      <Picker
+        label="Add a wine to {ladder.name}"
+        placeholder="Add a wine…"
+        choices={store.lines}
+        words_of={line => if ladder.rungs.has(line.wine.id) {
+          none
+        } else {
+          "{line.wine.grower} {line.wine.title()}"
+        }}
+        on.pick={add_rung(ladder.id, value.wine.id)}
+      >
+        view row(line) {
+          <span>"{line.wine.title()} "<small>{line.wine.grower}</small></span>
+        }
+      </Picker>
+    </div>
   </section>
 }
 
@@ -179,35 +192,3 @@ view Rung(line: Line, ladder: Ladder, scale: Int, is_blocking: Bool) {
 }
 
 fn share(price: Int, scale: Int) -> F64 { 100.0 * F64(price) / F64(scale) }
-
-fn wines_to_offer(search: Str, ladder: Ladder) -> List<Wine> {
-  var found = List<Wine>()
-  for line in store.lines {
-    if found.size == max_suggestions { break }
-    if ladder.rungs.has(line.wine.id) { continue }
-    described = "{line.wine.grower} {line.wine.title()}"
-    if search.words().all(word => text_search.contains(described, word)) { found.push(line.wine) }
-  }
-
-  found
-}
-
-view WinePicker(ladder: Ladder) {
-  var search = ""
-
-  <Combobox
-    class="picker"
-    aria-label="Add a wine to {ladder.name}"
-    placeholder="Add a wine…"
-    mode={:auto_highlight}
-    text={@search}
-    options={wines_to_offer(@search, ladder)}
-    on.input={@search = value}
-    on.pick={
-      add_rung(ladder.id, value.id)
-      @search = ""
-    }
-  >
-    view row(wine) { <span>"{wine.title()} "<small>{wine.grower}</small></span> }
-  </Combobox>
-}

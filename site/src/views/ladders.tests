@@ -68,6 +68,12 @@ test "a wine joins a ladder where its price fits, and can be taken off" {
   expect prices(tab, "Beaujolais") == ["12,90 €", "24,50 €", "27,00 €"]
 }
 
+test "a ladder is only offered the wines that aren't on it" {
+  tab = open_ladders()
+  tab.type("Add a wine to Beaujolais", "aubepin")
+  expect shown(tab, "[role=option]") == ["Morgon 2024 · Magnum Clos Aubépin"]
+}
+
 test "an order that contradicts another ladder is refused" {
   tab = open_ladders()
   tab.click("New ladder")

@@ -39,9 +39,12 @@ pub view GrowerLinks(
             <Picker
               label="Link {grower} to one of my growers"
               placeholder="Link to one of my growers…"
-              labels={@hers}
-              on.pick={on.link(:grower(grower, @hers[value]))}
-            />
+              choices={@hers}
+              words_of={name => name}
+              on.pick={on.link(:grower(grower, value))}
+            >
+              view row(name) { {name} }
+            </Picker>
           }
         </li>
       }
@@ -83,9 +86,12 @@ pub view WineLink(
       <Picker
         label="Link {listed.wine} to one of my wines"
         placeholder="Link to one of my wines…"
-        labels={@choices.map(hers => hers.wine)}
-        on.pick={on.link(:wine(@name, @choices[value]))}
-      />
+        choices={@choices}
+        words_of={hers => hers.wine}
+        on.pick={on.link(:wine(@name, value))}
+      >
+        view row(hers) { {hers.wine} }
+      </Picker>
     </div>
   }
 }

@@ -8,7 +8,7 @@ import ../paste/pasting { Outcome }
 import ../paste/rows { Problem }
 import ../paste/sheet { Sheet }
 import ../rules/money { euros }
-import ../rules/wine { describe_pack }
+import ./wording
 
 pub fn name_column(sheet: Sheet, column: Size) -> Text {
   heading = (sheet.headings else []).get(column) else ""
@@ -131,7 +131,7 @@ fn row_for(
     position,
     kind,
     name: wine.title(),
-    detail: "{wine.grower}, {euros(wine.cost.amount)} / {describe_pack(wine.cost.count, wine.format)}",
+    detail: "{wine.grower}, {wording.describe_cost(wine)}",
     cost: euros(wine.cost.per_bottle()),
     price: wine.shelf.map(price => euros(price)) else "–",
     note: note_on(findings_of(items[position].row, outcome)),

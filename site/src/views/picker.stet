@@ -4,19 +4,27 @@ import widgets/combobox { Combobox }
 
 const max_shown = 50
 
-// The places of the first labels that have all the words.
-fn places_of(search: Str, labels: [Text]) -> List<Size> {
-  var found = List<Size>()
-  for at, label in labels {
+// The first choices that have all the words.
+fn matching<T: Copy>(search: Str, choices: [T], words_of: fn(T) -> Text?) -> List<T> {
+  var found = List<T>()
+  for choice in choices {
     if found.size == max_shown { break }
-    if search.words().all(word => text_search.contains(label, word)) { found.push(at) }
+    words = words_of(choice) else continue
+    if search.words().all(word => text_search.contains(words, word)) { found.push(choice) }
   }
 
   found
 }
 
-// `on.pick` is given the place of the label that was chosen.
-pub view Picker(label: Str, placeholder: Str, labels: [Text], on.pick: Size) {
+// `words_of` gives what a choice is found by, or none if it isn't on offer. `row` draws one.
+pub view Picker<T: Copy + Equal + Owned>(
+  label: Str,
+  placeholder: Str,
+  choices: [T],
+  words_of: fn(T) -> Text?,
+  row: view(T),
+  on.pick: T,
+) {
   var search = ""
 
   <Combobox
@@ -25,13 +33,13 @@ pub view Picker(label: Str, placeholder: Str, labels: [Text], on.pick: Size) {
     placeholder={placeholder}
     mode={:auto_highlight}
     text={@search}
-    options={places_of(@search, labels).map(at => (at, copy labels[at]))}
+    options={matching(@search, choices, words_of)}
     on.input={@search = value}
     on.pick={
       @search = ""
-      on.pick(value.0)
+      on.pick(value)
     }
   >
-    view row(option) { {option.1} }
+    view row(choice) { row(choice) }
   </Combobox>
 }

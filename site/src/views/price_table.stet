@@ -5,7 +5,6 @@ import ../rules/margin
 import ../rules/money { euros, rough_percent, signed_euros }
 import ../rules/pricing { Line }
 import ../rules/summary { change_of }
-import ../rules/wine { describe_pack }
 import ../store
 import ./wine_sheet
 import ./wording { Status }
@@ -32,7 +31,7 @@ fn row_for(line: Line, tax: money.Rate) -> Row {
     id: wine.id,
     name: wine.title(),
     grower: wine.grower,
-    pack: "{euros(wine.cost.amount)} / {describe_pack(wine.cost.count, wine.format)}",
+    pack: wording.describe_cost(wine),
     cost: line.cost,
     today: wine.shelf_price(),
     price: line.price,

@@ -5,7 +5,6 @@ import ../rules/freight { Cents, max_charge }
 import ../rules/margin { Margin, max_margin }
 import ../rules/money { Rate, euros, percent, whole }
 import ../rules/recipe { Recipe, Step, max_steps }
-import ../rules/wine { describe_pack }
 import ../store
 import ./number_field { NumberField }
 import ./step_settings { StepSettings }
@@ -87,7 +86,7 @@ view FollowedWine() {
         </optgroup>
       }
     </select>
-    <small>"{euros(wine.cost.amount)} / {describe_pack(wine.cost.count, wine.format)}"</small>
+    <small>{wording.describe_cost(wine)}</small>
     <span class="running">{euros(wine.cost.per_bottle())}</span>
   </div>
 }

@@ -3,10 +3,11 @@ import widgets/toasts
 import ../paste/doubles { Refusal, Merged, merge_double }
 import ../rules/money { euros, percent }
 import ../rules/pricing { Book }
-import ../rules/wine { Wine, describe_pack }
+import ../rules/wine { Wine }
 import ../store
 import ./picker { Picker }
 import ./wine_links { name_linked }
+import ./wording
 
 type Prospect = merged(Merged) | refused(Refusal)
 
@@ -54,9 +55,12 @@ pub view WineMerge(double: Wine, on.merged) {
     <Picker
       label="Merge into another wine"
       placeholder="Merge into another wine…"
-      labels={@others.map(wine => describe(wine))}
-      on.pick={@kept_id = @others[value].id}
-    />
+      choices={@others}
+      words_of={wine => describe(wine)}
+      on.pick={@kept_id = value.id}
+    >
+      view row(wine) { {describe(wine)} }
+    </Picker>
     if @others.first_where(wine => wine.id == @kept_id) is some(kept) {
       prospect = Prospect.merged(
         merge_double(store.book.cellar, store.links, double.id, kept.id)
@@ -90,10 +94,7 @@ view MergedWine(merged: Merged) {
 
   <dl aria-label="The merged wine">
     <Fact label="It becomes" text={describe(wine)}/>
-    <Fact
-      label="Cost"
-      text="{euros(wine.cost.amount)} / {describe_pack(wine.cost.count, wine.format)}"
-    />
+    <Fact label="Cost" text={wording.describe_cost(wine)}/>
     <Fact label="Today" text={wine.shelf.map(price => euros(price)) else ""}/>
     <Fact label="New price" text={euros(line.price)}/>
     <Fact label="Lock" text={wine.lock.map(price => euros(price)) else ""}/>

@@ -82,10 +82,7 @@ view Workings(line: Line) {
   prices = [wine.cost.per_bottle()] + recipe.trace(wine)
 
   <ol class="workings" aria-label="How the price was made">
-    <Working
-      label="{euros(wine.cost.amount)} / {describe_pack(wine.cost.count, wine.format)}"
-      price={prices[0]}
-    />
+    <Working label={wording.describe_cost(wine)} price={prices[0]}/>
     for i, step in recipe.steps key i {
       if step is :freight(freight) and not freight.applies_to(wine) { continue }
       <Working

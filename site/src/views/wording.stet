@@ -2,7 +2,7 @@
 import ../rules/money { euros, percent }
 import ../rules/pricing { Conflict, Line }
 import ../rules/recipe { Recipe, Step }
-import ../rules/wine { Wine }
+import ../rules/wine { Wine, describe_pack }
 
 pub table Status | label: Str {
   steps          | "By the steps"
@@ -75,4 +75,9 @@ pub fn describe_step(step: Step, recipe: Recipe, wine: Wine) -> Text {
     :tax => "Tax of {percent(recipe.tax)}"
     :endings => "Price ending"
   }
+}
+
+// What the grower charges, as in "63,00 € / case of 6".
+pub fn describe_cost(wine: Wine) -> Text {
+  "{euros(wine.cost.amount)} / {describe_pack(wine.cost.count, wine.format)}"
 }
