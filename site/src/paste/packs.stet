@@ -78,7 +78,7 @@ fn meanings_in(text: Str) -> List<Meaning>? {
       meanings.push(try meaning_of_number(word))
     } else {
       // Half a case isn't a case of halves, and doesn't say how many bottles it has.
-      if meaning_of_word(word) == :named(:half) and meaning_of_word(next) == :case { return none }
+      if format_word(word) == :half and meaning_of_word(next) == :case { return none }
       meanings.push(try meaning_of_word(word))
     }
   }
@@ -87,20 +87,22 @@ fn meanings_in(text: Str) -> List<Meaning>? {
 }
 
 fn meaning_of_pair(first: Str, second: Str) -> Meaning? {
-  match (meaning_of_word(first), meaning_of_word(second)) {
-    (some(:named(:half)), some(:bottle)) => :named(:half)
-    (some(:named(:half)), _) if second is "douzaine" | "dozen" => :count(6)
-    (_, some(:named(:magnum))) if is_double(first) => :named(:jeroboam)
-    else => none
-  }
+  if is_double(first) and format_word(second) == :magnum { return :named(:jeroboam) }
+  if format_word(first) != :half { return none }
+  if second is "douzaine" | "dozen" { return :count(6) }
+  if meaning_of_word(second) == :bottle { :named(:half) } else { none }
 }
 
 fn is_double(word: Str) -> Bool { word is "double" | "doubles" | "dbl" | "dble" }
 
 fn meaning_of_word(word: Str) -> Meaning? {
+  if (meaning_of(word) else meaning_of(word.trim_suffix("s"))) is some(meaning) { return meaning }
   if case_word(word) is not none { return :case }
-  if bottle_word(word)?.in_pack == true { return :bottle }
-  meaning_of(word) else try meaning_of(try word.strip_suffix("s"))
+  if bottle_word(word)?.in_pack == true { :bottle } else { none }
+}
+
+fn format_word(word: Str) -> Format? {
+  if meaning_of(word.trim_suffix("s")) is some(:named(format)) { format } else { none }
 }
 
 // A number with no unit is a count if it can be, and otherwise a volume, as in "6x75".
@@ -244,7 +246,7 @@ fn ends_format(previous: Str, word: Str) -> Bool {
 // "Demi" alone is no format, since it's more often the start of "demi-sec".
 fn is_format(text: Str) -> Bool {
   match folded_words(text) {
-    [word] => meaning_of_word(word) is some(:named(format)) and format != :half
+    [word] => format_word(word) is some(format) and format != :half
     [first, second] => meaning_of_pair(first, second) is some(:named(_))
     else => false
   }
