@@ -9,7 +9,7 @@ import ./keys { Key, have_own_keys, is_between, is_known, is_later_vintage, wine
 import ./outdated { are_current, is_outdated, outdates, without_outdated }
 import ./repeats { covers, has_no_repeats, without_duplicates }
 import ./rows { Entry, Problem, Row, entry_key, is_offer, lists, offers }
-import ./vintages { are_earned, are_places, is_new, places_for, succeeds_to }
+import ./vintages { are_earned, are_places, is_new, places_for }
 
 part pasting_terms, pasting_proofs
 
@@ -153,6 +153,8 @@ fn place_rows(
   for done, row in rows {
     invariant every at, wine in known { is_kept(wine, wines[at]) }
     invariant every at, wine in known { is_still_named(wine, wines[at], known, choices) }
+    invariant every at, wine in known { has_not_gone_back(wine, wines[at], choices) }
+    invariant are_shown(wines, known, outcomes)
     invariant every line in 0..done { is_placed(rows[line], wines, known.size, places, choices) }
     invariant are_in_place(wines, known, places)
     invariant are_known_or_offered(wines, known, rows, choices)

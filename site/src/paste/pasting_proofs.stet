@@ -77,12 +77,6 @@ proof fn offered_costs_come_in(
   }
 
   claim pay_for_offers(wines, known, rows, choices)
-
-  prove every wine in wines {
-    every entry: Entry {
-      if has_taken(wine, entry, choices) { pays_for(wine, entry) }
-    }
-  }
 }
 
 // A repeat that's left out is no dearer than the row that stands for it.
@@ -189,11 +183,6 @@ proof fn unwanted_rows_stay_out(
 
   if choices.adds_wines { return }
   replaces = choices.replaces_vintages
-  prove every key, _ in places { not is_new(key, used, known, replaces) }
-  prove every at, wine in known {
-    wine_key(wines[at]) == wine_key(wine)
-      or (replaces and succeeds_to(wine_key(wines[at]), wine_key(wine), used, known))
-  }
 
   prove every key: Key {
     if lists(used, key) and is_new(key, rows, known, replaces) {
@@ -235,14 +224,6 @@ proof fn settled_rows_are_up_to_date(
   claim if are_up_to_date(known, rows, choices) { have_taken(known, used, places, choices) }
   claim if unplaced_are_unwanted(places, used, rows, wines, choices) {
     are_up_to_date(wines, rows, choices)
-  }
-
-  prove every at, row in used {
-    if row is :entry(entry) {
-      rows[at] == row
-        and lists(used, entry_key(entry))
-        and not is_barred(entry_key(entry), rows, known, choices)
-    }
   }
 }
 

@@ -3,7 +3,7 @@
 import ../rules/pricing { Book }
 import ../rules/wine { Wine }
 import ./growers { has_its_grower, names_a_grower, with_growers }
-import ./keys { Key, have_own_keys, is_known, wine_key }
+import ./keys { Key, have_own_keys }
 import ./pasting { Choices, Paste, are_up_to_date, paste_rows, with_list }
 import ./repeats { without_duplicates }
 import ./rows { Row }
@@ -50,7 +50,6 @@ proof fn taken_rows_stay_taken(rows: [Row], pasted: [Wine], later: [Wine], choic
   claim are_up_to_date(later, rows, choices)
 
   replaces = choices.replaces_vintages
-  prove every key: Key { is_known(key, pasted) == is_known(key, later) }
   prove every key: Key {
     is_new(key, rows, pasted, replaces) == is_new(key, rows, later, replaces)
   } by {
@@ -80,7 +79,6 @@ proof fn same_rows_change_nothing(
     }
   }
 
-  prove identical(named, named_again)
   taken_rows_stay_taken(without_duplicates(named), first.wines, later, choices)
 }
 

@@ -6,7 +6,7 @@ import ./keys {
   wine_key,
 }
 import ./repeats { has_no_repeats }
-import ./rows { Row, entry_key, is_offer, listed_keys, lists, offers }
+import ./rows { Row, entry_key, listed_keys, lists, offers }
 
 // Whether the list offers the next vintage of a known wine, and no longer has the earlier.
 spec fn comes_next(newer: Key, older: Key, rows: [Row], known: [Wine]) -> Bool {
@@ -101,6 +101,7 @@ pub fn places_for(rows: [Row], known: [Wine], replaces_vintages: Bool) -> Map<Ke
     keys.has(key) == is_known(key, known) and own.has(key) == is_known(key, known)
   }
 
+  // The groups say just what the rows and the known wines do, so the succession can go by them.
   prove vintages.are_of(rows, known)
   prove if have_own_keys(known) { are_distinct(keys) }
   places = vintages.with_successors(own)
@@ -207,11 +208,6 @@ fn Vintages.with_successors(self, own: Map<Key, Size>) -> Map<Key, Size> {
 
   var places = copy own
   for wine, _ in @arriving {
-    invariant every key, _ in own { places.has(key) }
-    invariant every key, at in places {
-      own.get(key) == at or (any older, place in own { place == at and @pair(key, older) })
-    }
-
     invariant every newer: Key {
       every older, _ in own {
         if @have_no_repeats() and @pair(newer, older) {
@@ -253,15 +249,7 @@ fn unknown_keys(rows: [Row], places: Map<Key, Size>) -> List<Key> {
   claim are_distinct(result)
 
   var offered = List<Key>()
-  for done, row in rows {
-    invariant are_distinct(offered)
-    invariant every key in offered { offers(rows[..done], key) and not places.has(key) }
-    invariant every earlier in rows[..done] {
-      if earlier is :entry(it) and is_offer(it) {
-        places.has(entry_key(it)) or offered.has(entry_key(it))
-      }
-    }
-
+  for row in rows {
     if row is :entry(entry) and entry.cost is not none and not entry.grower.is_empty() {
       key = entry_key(entry)
       if not places.has(key) { offered.push(key) }
